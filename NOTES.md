@@ -1,0 +1,57 @@
+# Notes
+
+## Open questions
+The brief leaves these open. Each says what the app does today.
+
+- **Is a gain in grams or in percent?** Grams: the plot's weight minus the average of its two
+  standards. A percentage has no answer when both standards yield nothing.
+- **What if the nearest standard is lost?** It's skipped, and the next one along the same row is used.
+- **What if the nearest standard just hasn't been approved yet?** The plot waits for it. It isn't
+  scored against a farther one meanwhile, since that score would be wrong.
+- **Do students see results before the trial closes?** Yes, from approved weights, marked as
+  provisional. The app can't stop a student from telling an assistant what grows where.
+- **May the breeder enter weights?** No, since the breeder knows what grows where.
+- **Is there a least number of scored plots to be ranked?** One is enough. The ranking shows how
+  many each variety has.
+
+## Rules that always hold
+
+| Who | Sees | Does |
+|-|-|-|
+| Someone who has just joined | Nothing | Waits for a role |
+| Student | Varieties, rows, approved weights, scores and ranking | Only looks |
+| Field assistant | Plot numbers and what's been entered for them. Once the trial closes, all that a student sees | Enters weights, and reports lost plots |
+| Breeder | Everything | Gives roles, plans trials, approves or sends back entries, marks plots lost, closes trials |
+
+1. Until a trial closes, an assistant can't learn what grows in any plot, or even which varieties are in it.
+2. Only a field assistant enters a weight. A student never can.
+3. Only a breeder approves an entry or sends it back, and nobody approves a weight that they entered.
+4. A weight counts only once it's approved, and then only a breeder can reopen it.
+5. A plot's score is its weight minus the average of the nearest standard on each side, in its own row.
+6. A lost plot is skipped, and never counts as zero, whether it's a new variety or the standard.
+7. A plot without a usable standard on both sides in its row has no score.
+8. Varieties are ranked by the middle (median) of their scores.
+9. Only a breeder creates, plans, starts, closes or deletes a trial.
+10. The varieties and the layout can't change once the harvest has started.
+11. A trial closes only when every plot has an approved weight or is marked lost.
+12. A closed trial never changes or reopens.
+13. Everything that's entered or decided about a plot is kept, with who did it and when.
+14. Nobody approves or overwrites an entry that has changed since they saw it.
+
+## Other rules that you'd notice
+- Plots are numbered by row: 101, 102, … and then 201, 202, … A trial has up to 60 varieties, and
+  up to 30 rows of up to 60 plots.
+- Weights are whole grams, from 0 to 100,000. A weight of 0 is a real result, and counts.
+- With an even number of scores, the middle is halfway between the two central ones. Nothing is rounded.
+- Varieties with the same middle result share a rank (1, 1, 3). One with no score has no rank.
+- An assistant's report of a lost plot needs approval, as a weight does.
+- Any assistant can correct an entry until it's approved.
+- The breeder sends an entry back with a reason from a fixed list, so that no remark can name a variety.
+- A weight is flagged if it's over twice or under half the trial's middle weight, once five plots
+  have been weighed. A flag stops nothing.
+- The harvest can start once some new variety is planted between two standards.
+- A trial can go back to planning until its first entry, and can be deleted only in planning.
+- A variety can't be removed while it's planted, and no two in a trial share a name.
+- Someone with a variety in a trial that hasn't closed can't be made a field assistant.
+- A shuffled layout has the standard at both ends of each row and at even steps between, which an
+  assistant could guess. The breeder can move them by hand.
