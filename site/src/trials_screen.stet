@@ -1,0 +1,78 @@
+// The first screen, which lists the trials.
+import icons { Icon }
+import widgets/dialog
+import ../../src/account
+import ../../src/model/trial { Stage }
+import ../../src/trials { TrialSummary }
+import ./layout { Field, Shell }
+import ./words
+
+view TrialsScreen() at "/" in Shell {
+  live me = await Server.account.me()
+  live summaries = await Server.trials.list()
+  var is_creating = false
+
+  <title>"Trials"</title>
+  <header>
+    <h1>"Trials"</h1>
+    if @me.may_manage {
+      <button class="primary" on.click={@is_creating = true}>
+        <Icon name={icons.plus}/>"New trial"
+      </button>
+    }
+  </header>
+  if @me.role is :waiting {
+    <div class="empty">
+      <Icon name={icons.hourglass}/>
+      <h2>"You're nearly in"</h2>
+      <p>
+        "Ask the breeder to make you a student or a field assistant. The trials will then appear here."
+      </p>
+    </div>
+  } else if @summaries.is_empty() {
+    <div class="empty">
+      <Icon name={icons.sprout}/>
+      <h2>"No trials yet"</h2>
+      <p>"A trial appears here as soon as the breeder creates it."</p>
+    </div>
+  }
+  <div class="trial-cards">
+    for summary in @summaries { <TrialCard summary={summary}/> }
+  </div>
+  if @is_creating { <NewTrialDialog on.close={@is_creating = false}/> }
+}
+
+view TrialCard(summary: TrialSummary) {
+  <article class="card stack trial-card">
+    <header>
+      <h2>{summary.details.name}</h2>
+      <StageBadge stage={summary.stage}/>
+    </header>
+    <p class="muted">{summary.details.site}</p>
+  </article>
+}
+
+pub view StageBadge(stage: Stage) {
+  <span class="badge" class.warning={stage is :harvest} class.success={stage is :closed}>
+    {words.stage(stage)}
+  </span>
+}
+
+view NewTrialDialog(on.close) {
+  <dialog.Dialog aria-label="New trial" on.close={on.close()}>
+    <form
+      on.submit={
+        _ = await Server.trials.create(form)
+        on.close()
+      }
+    >
+      <h2>"New trial"</h2>
+      <Field label="Name" name="name" placeholder="Bush beans 2027" required autofocus/>
+      <Field label="Site" name="site" placeholder="North field"/>
+      <footer>
+        <button type="button" on.click={on.close()}>"Cancel"</button>
+        <button class="primary">"Create trial"</button>
+      </footer>
+    </form>
+  </dialog.Dialog>
+}

@@ -1,0 +1,41 @@
+import test_tabs { css, open_tab }
+import server/scenarios { anonymous }
+import ./account { join_by_form, signed_in }
+import ./main { play }
+import ./people { invited }
+
+with scenarios
+
+test "the breeder creates trials, and a student sees them, newest first" with test_tabs {
+  play(() => {
+    tab = signed_in("breeder").open_tab("/")
+    expect tab.is_visible("No trials yet")
+    for name in ["Spring", "Summer"] {
+      tab.click("New trial")
+      tab.type("Name", name)
+      tab.click("Create trial")
+    }
+
+    student = invited("sam").0.open_tab("/")
+    expect student.texts(css(".trial-card h2")) == ["Summer", "Spring"]
+    expect not student.is_visible("New trial")
+  })
+}
+
+test "nobody else can create a trial" {
+  play(() => {
+    (ann, _) = invited("ann", each(:waiting, :student, :assistant))
+    creating = Server.trials.create(TrialDetails { name: "Mine" })
+    expect ann.send(creating) fails e and e.kind is :forbidden
+    expect anonymous().send(creating) fails e and e.kind is :signed_out
+  })
+}
+
+test "someone who has just joined sees no trials, and is told why" with test_tabs {
+  play(() => {
+    _ = signed_in("breeder").send(Server.trials.create(TrialDetails { name: "Spring" }))
+    tab = open_tab("/")
+    join_by_form(tab, "ann")
+    expect tab.is_visible("You're nearly in") and not tab.received_text().contains("Spring")
+  })
+}
