@@ -1,5 +1,5 @@
 // Joining, signing in, and a user's own account.
-import calls
+import calls { Edit }
 import server/backend { Password, Session, User }
 import ../share/joining { anyone_may_join }
 import ./access
@@ -9,9 +9,9 @@ import ./state { database, State }
 
 pub type UserName = state.UserName
 
-pub fn name_of(db: State, user_id: Str) -> Text { db.names.get(user_id) else "" }
+pub fn name_of(db: State, user_id: Str) -> UserName { db.names.get(user_id) else "Someone" }
 
-pub data Me { name: Text, role: Role, may_manage: Bool }
+pub data Me { name: UserName, role: Role, may_manage: Bool }
 
 // This is all that someone may see while they wait for a role.
 export query me(user: User, db: State) -> Me {
@@ -20,6 +20,12 @@ export query me(user: User, db: State) -> Me {
     role: roles.with_rank(user.role),
     may_manage: access.allows(user, :manage),
   }
+}
+
+export mutation rename(user: User, edit db: State, name: Edit<UserName>) -> UserName {
+  new_name = name.over(name_of(db, user.id))
+  db.names.put(user.id, new_name)
+  new_name
 }
 
 // The page calls this twice: the first call mails a code, and the second brings it. Without that, a

@@ -80,3 +80,12 @@ test "nobody joins without the code that was mailed to their address" with scena
     expect anonymous().send(Server.account.sign_in("bo@example.com", "a-password")) fails _
   })
 }
+
+test "the first breeder can put their own name on their account" with scenarios, test_tabs {
+  play(() => {
+    tab = signed_in("breeder").open_tab("/account")
+    tab.type("Your name", "Dr Okafor")
+    tab.click("Change name")
+    expect tab.is_visible("Dr Okafor · Breeder")
+  })
+}

@@ -1,6 +1,6 @@
-import test_tabs { open_tab }
+import test_tabs { becomes_true }
 import server/scenarios { TestClient, anonymous, checkpoint }
-import ./account { mailed_code, signed_in }
+import ./account { joined, mailed_code, signed_in }
 import ./main { play }
 import ./people
 import ./reset
@@ -24,17 +24,20 @@ test "a breeder invites another, demotes them, and disables them" with scenarios
   play(() => {
     (office, since) = (signed_in("breeder").open_tab("/"), checkpoint())
     office.click("People")
+    office.click("Invite someone")
     office.type("Their name", "ann")
     office.type("Their email", "ann@example.com")
-    office.type("Their role", "breeder")
+    office.type("Their role", "Breeder")
     office.click("Invite")
     anonymous().send(Server.reset.set_password(mailed_code("ann", since), "a-password"))
 
     ann = signed_in("ann")
     expect ann.send(Server.people.list()).size == 2
-    office.click("Make ann@example.com student")
+    office.click("Change ann@example.com")
+    office.click("Make student")
     expect ann.send(Server.people.list()) fails e and e.kind is :forbidden
-    office.click("Disable ann@example.com")
+    office.click("Change ann@example.com")
+    office.click("Disable")
     expect ann.send(Server.people.list()) fails e and e.kind is :signed_out
   })
 }
@@ -56,5 +59,25 @@ test "a breeder can disable another, even the first, but not themselves" with sc
     ann.send(Server.people.set_disabled(id_of(ann, "breeder"), true))
     expect first.send(Server.people.list()) fails e and e.kind is :signed_out
     expect ann.send(Server.people.set_disabled(ann_id, true)) fails e and e.kind is :forbidden
+  })
+}
+
+test "a newcomer's page opens up once the breeder lets them in" with scenarios, test_tabs {
+  play(() => {
+    newcomer = joined("ann").open_tab("/")
+    signed_in("breeder").open_tab("/people").click("Let ann in as student")
+    expect becomes_true(15s, () => newcomer.is_visible("No trials yet"))
+  })
+}
+
+test "the breeder is warned before making a student an assistant" with scenarios, test_tabs {
+  play(() => {
+    ((ann, _), office) = (invited("ann"), signed_in("breeder").open_tab("/people"))
+    office.click("Change ann@example.com")
+    office.click("Make assistant")
+    expect office.screen().contains("wouldn't be blind")
+    expect ann.send(Server.account.me()).role is :student
+    office.click("Change role")
+    expect ann.send(Server.account.me()).role is :assistant
   })
 }
