@@ -9,7 +9,15 @@
 /* The list of trials */
 .trial-cards { display: grid; gap: 1rem; grid-template-columns: repeat(auto-fill, minmax(min(20rem, 100%), 1fr)) }
 .trial-card > header { display: flex; gap: 1rem; align-items: start; justify-content: space-between }
-.trial-card h2 { overflow-wrap: anywhere }
+.trial-card { position: relative }
+.trial-card:hover { border-color: var(--primary) }
+.trial-card h2 a { color: inherit; text-decoration: none; overflow-wrap: anywhere }
+.trial-card h2 a::after { content: ""; position: absolute; inset: 0 }
+
+/* A trial's heading */
+.trial-heading h1 { overflow-wrap: anywhere }
+.refusal { max-width: 40rem; margin: 2rem auto }
+.refusal h1 { font-size: 1.3rem }
 
 /* Signing in */
 .doorway { display: grid; gap: 2rem 4rem; grid-template-columns: repeat(auto-fit, minmax(min(19rem, 100%), 1fr)); place-content: center; align-items: center; max-width: 58rem; min-height: 100dvh; margin-inline: auto; padding: 1.5rem }

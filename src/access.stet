@@ -2,7 +2,7 @@
 // test the user themselves.
 import calls
 import server/backend { User }
-import ./model/trial { Trial }
+import ./model/trial { Stage, Trial }
 import ./roles
 import ./roles { Role }
 import ./state { State }
@@ -29,4 +29,23 @@ pub fn permit(user: User, action: Action) {
 // Every trial and its id, newest first. Someone who has no role gets none.
 pub fn trials(db: State, user: User) -> List<(Text, Trial)> {
   if allows(user, :see_trials) { db.trials.all().reversed().to_list() } else { [] }
+}
+
+pub fn trial(db: State, user: User, id: Str) -> Trial {
+  permit(user, :see_trials)
+  db.trials.get(id) else fail calls.not_found("There's no such trial. It may have been deleted.")
+}
+
+// Returns the trial if the user may do `action`, and it's at the stage that allows that.
+pub fn trial_at(db: State, user: User, id: Str, action: Action, stage: Stage) -> Trial {
+  permit(user, action)
+  found = trial(db, user, id)
+  if found.stage != stage { fail calls.invalid(wrong_stage(found.stage)) }
+  found
+}
+
+table wrong_stage(current: Stage) -> Str {
+  :planning => "The harvest hasn't started yet."
+  :harvest  => "The harvest has started, so the plan is fixed."
+  :closed   => "This trial has closed, and can't be changed."
 }

@@ -33,6 +33,9 @@ const not_for_newcomers = """
   /_calls/trials/list
   """
 
+const not_for_students = "{not_for_newcomers} /_calls/trials/one"
+const not_for_assistants = "{not_for_newcomers} /_calls/trials/one"
+
 // This is called for each of two groups of users, on one server.
 fn set_up_users(name: Str) -> Customer {
   (breeder, newcomer, signed_out) = (signed_in("breeder"), joined(name), joined("old-{name}"))
@@ -46,8 +49,8 @@ fn set_up_users(name: Str) -> Customer {
       (signed_out, "/_calls/account/me"),
       (leaver, "/_calls/people/* /_calls/trials/*"),
       (newcomer, not_for_newcomers),
-      (student, not_for_newcomers),
-      (assistant, not_for_newcomers),
+      (student, not_for_students),
+      (assistant, not_for_assistants),
     ],
   }
 }

@@ -1,14 +1,27 @@
-// The list of trials, and starting a new one.
+// Listing, creating, renaming and deleting trials.
+import calls { Edit, Seen }
 import server/backend { Tx, User }
 import ./access
 import ./model/trial { Stage, Trial, TrialDetails }
 import ./state { State }
 
-pub data TrialSummary { key id: Text, details: TrialDetails, stage: Stage }
+pub data TrialSummary { key id: Text, details: TrialDetails, stage: Stage, may_manage: Bool }
+
+fn summarize(user: User, id: Str, saved: Trial) -> TrialSummary {
+  TrialSummary {
+    id,
+    details: saved.details,
+    stage: saved.stage,
+    may_manage: access.allows(user, :manage),
+  }
+}
 
 export query list(user: User, db: State) -> List<TrialSummary> {
-  access.trials(db, user)
-    .map(((id, saved)) => TrialSummary { id, details: saved.details, stage: saved.stage })
+  access.trials(db, user).map(((id, saved)) => summarize(user, id, saved))
+}
+
+export query one(user: User, db: State, id: Text) -> TrialSummary {
+  summarize(user, id, access.trial(db, user, id))
 }
 
 // Returns the new trial's id.
@@ -17,4 +30,26 @@ export mutation create(user: User, edit db: State, edit tx: Tx, details: TrialDe
   id = tx.new_id()
   db.trials.insert(id, Trial { details })
   id
+}
+
+export mutation rename(
+  user: User,
+  edit db: State,
+  id: Text,
+  details: Edit<TrialDetails>,
+) -> TrialDetails {
+  access.permit(user, :manage)
+  var saved = access.trial(db, user, id)
+  if saved.stage is :closed {
+    fail calls.invalid("This trial has closed, and can't be changed.")
+  }
+
+  saved.details = details.over(saved.details)
+  db.trials.put(id, saved)
+  saved.details
+}
+
+export mutation delete(user: User, edit db: State, id: Text, seen: Seen<TrialDetails>) {
+  seen.check_unchanged(access.trial_at(db, user, id, :manage, :planning).details)
+  db.trials.remove(id)
 }

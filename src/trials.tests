@@ -14,6 +14,7 @@ test "the breeder creates trials, and a student sees them, newest first" with te
       tab.click("New trial")
       tab.type("Name", name)
       tab.click("Create trial")
+      tab.click("Trials")
     }
 
     student = invited("sam").0.open_tab("/")
@@ -37,5 +38,25 @@ test "someone who has just joined sees no trials, and is told why" with test_tab
     tab = open_tab("/")
     join_by_form(tab, "ann")
     expect tab.is_visible("You're nearly in") and not tab.received_text().contains("Spring")
+  })
+}
+
+test "the breeder renames a trial, and then deletes it" with test_tabs {
+  play(() => {
+    breeder = signed_in("breeder")
+    id = breeder.send(Server.trials.create(TrialDetails { name: "Sprig" }))
+    tab = breeder.open_tab("/trials/{id}")
+    tab.click("More")
+    tab.click("Rename")
+    tab.type("Name", "Spring")
+    tab.click("Save")
+    expect tab.texts(css("h1")) == ["Spring"]
+
+    tab.click("More")
+    tab.click("Delete trial")
+    tab.click("Delete")
+    expect tab.is_visible("No trials yet")
+    tab.visit("/trials/{id}")
+    expect tab.is_visible("There's no such trial. It may have been deleted.")
   })
 }

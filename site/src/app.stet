@@ -7,6 +7,7 @@ import ./account_screen
 import ./people_screen
 import ./reset_screens
 import ./sign_in { SignInForm }
+import ./trial_frame
 import ./trials_screen
 
 const config = site.Config {}
@@ -18,11 +19,9 @@ view ErrorPage(error: CallError) at else in Layout {
   if error.kind is :signed_out and not Server.session_ended {
     <Doorway><SignInForm/></Doorway>
   } else {
-    <main class="flow narrow">
-      <div class="empty">
-        <h1>{error.message}</h1>
-        <a class="button" href="/">"Go to the trials"</a>
-      </div>
-    </main>
+    <div class="empty refusal">
+      <h1>{error.message}</h1>
+      <a class="button" href="/">"Go to the trials"</a>
+    </div>
   }
 }

@@ -1,11 +1,11 @@
 // The first screen, which lists the trials.
 import icons { Icon }
+import router
 import widgets/dialog
 import ../../src/account
-import ../../src/model/trial { Stage }
 import ../../src/trials { TrialSummary }
 import ./layout { Field, Shell }
-import ./words
+import ./trial_frame { StageBadge }
 
 view TrialsScreen() at "/" in Shell {
   live me = await Server.account.me()
@@ -45,25 +45,19 @@ view TrialsScreen() at "/" in Shell {
 view TrialCard(summary: TrialSummary) {
   <article class="card stack trial-card">
     <header>
-      <h2>{summary.details.name}</h2>
+      <h2><a href="/trials/{summary.id}">{summary.details.name}</a></h2>
       <StageBadge stage={summary.stage}/>
     </header>
     <p class="muted">{summary.details.site}</p>
   </article>
 }
 
-pub view StageBadge(stage: Stage) {
-  <span class="badge" class.warning={stage is :harvest} class.success={stage is :closed}>
-    {words.stage(stage)}
-  </span>
-}
-
 view NewTrialDialog(on.close) {
   <dialog.Dialog aria-label="New trial" on.close={on.close()}>
     <form
       on.submit={
-        _ = await Server.trials.create(form)
-        on.close()
+        id = await Server.trials.create(form)
+        router.push("/trials/{id}")
       }
     >
       <h2>"New trial"</h2>
