@@ -2,19 +2,23 @@
 // test the user themselves.
 import calls
 import server/backend { User }
+import server/private_rows
+import ./model/plan { Plan }
 import ./model/trial { Stage, Trial }
 import ./roles
 import ./roles { Role }
 import ./state { State }
 
-pub type Action = see_trials | manage
+pub type Action = see_trials | see_open_plan | manage
 
 // Returns why a role may not do something, or none if it may. The first row that matches wins.
 table refusal(role: Role, action: Action) -> Str? {
-  :waiting | _           => "The breeder hasn't given you a role yet."
-  _        | :see_trials => none
-  :breeder | :manage     => none
-  _        | :manage     => "Only the breeder can do that."
+  :waiting   | _              => "The breeder hasn't given you a role yet."
+  _          | :see_trials    => none
+  :assistant | :see_open_plan => "Field assistants see only plot numbers until the trial closes."
+  _          | :see_open_plan => none
+  :breeder   | :manage        => none
+  _          | :manage        => "Only the breeder can do that."
 }
 
 // The page asks this, so that it offers only what the server would allow.
@@ -48,4 +52,26 @@ table wrong_stage(current: Stage) -> Str {
   :planning => "The harvest hasn't started yet."
   :harvest  => "The harvest has started, so the plan is fixed."
   :closed   => "This trial has closed, and can't be changed."
+}
+
+pub fn may_see_plan(user: User, stage: Stage) -> Bool {
+  allows(user, :see_trials) and (stage is :closed or allows(user, :see_open_plan))
+}
+
+// This is the only way to a saved plan, as main.stet claims.
+pub fn plan(db: State, user: User, id: Str) -> Plan {
+  claim if succeeds {
+    user.role == Role.breeder.rank()
+      or user.role == Role.student.rank()
+      or (user.role == Role.assistant.rank() and db.trials.row(id)?.stage == :closed)
+  }
+
+  if trial(db, user, id).stage is not :closed { permit(user, :see_open_plan) }
+  stored = db.plans.get(id) else panic("a trial is created with its plan")
+  stored.read(private_rows.read_as(id)) else panic("a plan belongs to its trial")
+}
+
+pub fn plan_to_change(db: State, user: User, id: Str) -> Plan {
+  _ = trial_at(db, user, id, :manage, :planning)
+  plan(db, user, id)
 }

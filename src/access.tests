@@ -33,7 +33,7 @@ const not_for_newcomers = """
   /_calls/trials/list
   """
 
-const not_for_students = "{not_for_newcomers} /_calls/trials/one"
+const not_for_students = "{not_for_newcomers} /_calls/trials/one /_calls/varieties/list"
 const not_for_assistants = "{not_for_newcomers} /_calls/trials/one"
 
 // This is called for each of two groups of users, on one server.

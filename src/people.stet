@@ -3,10 +3,12 @@
 //
 // Nothing here sets a password or an address, since whoever can do that can sign in as anyone, and
 // read what's private to them. People choose their own passwords, by a link that's mailed to them.
+import calls
 import fields
-import server/backend { After, Staff, Tx }
+import server/backend { After, Staff, Tx, User }
 import server/members
 import server/password_reset
+import ./access
 import ./account
 import ./account { UserName }
 import ./account_mail
@@ -74,8 +76,22 @@ export mutation withdraw(staff: Staff, edit db: State, edit tx: Tx, id: Text) {
   db.names.remove(id)
 }
 
-export mutation set_role(staff: Staff, edit _db: State, edit tx: Tx, id: Text, role: Role) {
+export mutation set_role(staff: Staff, edit db: State, edit tx: Tx, id: Text, role: Role) {
+  if role is :assistant { check_has_no_variety(db, User.of_staff(staff), id) }
   members.set_role(edit tx, id, role.rank(), members.as_staff(staff), database)
+}
+
+// Nobody should weigh their own variety.
+fn check_has_no_variety(db: State, breeder: User, person_id: Str) {
+  for (trial_id, trial) in access.trials(db, breeder) {
+    if trial.stage is :closed { continue }
+    if access.plan(db, breeder, trial_id).varieties.any(it => it.details.student_id == person_id) {
+      name = account.name_of(db, person_id)
+      fail calls.invalid(
+        "{name} has a variety in {trial.details.name}, so can't be an assistant until that closes."
+      )
+    }
+  }
 }
 
 // For someone who has left. They're signed out and can't sign in, and their rows stay.

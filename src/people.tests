@@ -9,7 +9,7 @@ import ./roles { Role }
 // Returns someone whom the breeder has invited, and their account's id.
 pub fn invited(name: Str, role: Role = :student) -> (TestClient, Text) {
   (breeder, since) = (signed_in("breeder"), checkpoint())
-  breeder.send(Server.people.invite(name, "{name}@example.com", role))
+  breeder.send(Server.people.invite(name, "{name.lower_ascii()}@example.com", role))
   anonymous().send(Server.reset.set_password(mailed_code(name, since), "a-password"))
   (signed_in(name), id_of(breeder, name))
 }
@@ -17,7 +17,7 @@ pub fn invited(name: Str, role: Role = :student) -> (TestClient, Text) {
 pub fn id_of(breeder: TestClient, name: Str) -> Text {
   email = "{name.lower_ascii()}@example.com"
   everyone = breeder.send(Server.people.list())
-  copy (everyone.first_where(it => it.email.lower_ascii() == email) else panic("not listed")).id
+  copy (everyone.first_where(it => it.email == email) else panic("not listed")).id
 }
 
 test "a breeder invites another, demotes them, and disables them" with scenarios, test_tabs {

@@ -1,8 +1,10 @@
 // What the server saves, and the rules that it follows. Rows are held in memory, and each change is
 // synced to a log on disk before the reply is sent.
 import server/members
+import server/private_rows { Private }
 import server/saved_state
 import server/store
+import ./model/plan { Plan }
 import ./model/trial { Trial }
 import ./roles { Role }
 
@@ -14,9 +16,16 @@ pub type State {
   // By user id. Show these to others, and not email addresses.
   pub names: store.Table<Text, UserName> = store.Table(),
   pub trials: store.Table<Text, Trial> = store.Table(),  // by id
+
+  // By trial id. Only access.plan can look inside one.
+  pub plans: store.Table<Text, Private<Plan>> = store.Table(),
 }
 
 pub State is store.Tables
+
+pub fn State.save_plan(edit self, trial_id: Str, take changed: Plan) {
+  @plans.put(trial_id, Private(trial_id, changed))
+}
 
 pub const database = saved_state.Database<State>.new()
 
@@ -38,7 +47,7 @@ pub State is saved_state.Stored {
   // This runs after every change, whichever mutation made it, and nothing is saved if a rule is
   // broken. Each `proved require` has the prover show that no mutation can break that rule.
   fn rules(before: State, after: State, edit tx: saved_state.Tx) {
-    State { names, trials } = after
+    State { names, trials, plans } = after
     is_breeder = tx.role == Role.breeder.rank()
 
     only_own_name = names.all_changes(before.names, (member_id, _, _) => member_id == tx.user_id)
@@ -47,5 +56,12 @@ pub State is saved_state.Stored {
     breeder_runs_trials = trials.all_changes(before.trials, (_, _, _) => is_breeder)
     kept_trials = tx.keeps_rule("only a breeder changes a trial", breeder_runs_trials)
     proved require kept_trials
+
+    plan_is_open = plans.all_changes(before.plans, (id, _, _) => {
+      is_breeder and (before.trials.get(id)?.stage else :planning) is :planning
+    })
+
+    kept_plans = tx.keeps_rule("only a breeder changes a plan, before the harvest", plan_is_open)
+    proved require kept_plans
   }
 }

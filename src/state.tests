@@ -24,3 +24,8 @@ test "only a breeder changes a trial" (role: Role) {
     == (role is :breeder)
   expect is_allowed(role, :planning, db => db.trials.remove("t")) == (role is :breeder)
 }
+
+test "only a breeder changes a plan, before the harvest" (role: Role, stage: Stage) {
+  expect is_allowed(role, stage, db => db.save_plan("t", Plan { standard: "Other" }))
+    == (role is :breeder and stage is :planning)
+}

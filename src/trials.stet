@@ -2,6 +2,7 @@
 import calls { Edit, Seen }
 import server/backend { Tx, User }
 import ./access
+import ./model/plan { Plan, VarietyName }
 import ./model/trial { Stage, Trial, TrialDetails }
 import ./state { State }
 
@@ -25,10 +26,17 @@ export query one(user: User, db: State, id: Text) -> TrialSummary {
 }
 
 // Returns the new trial's id.
-export mutation create(user: User, edit db: State, edit tx: Tx, details: TrialDetails) -> Text {
+export mutation create(
+  user: User,
+  edit db: State,
+  edit tx: Tx,
+  details: TrialDetails,
+  standard: VarietyName,
+) -> Text {
   access.permit(user, :manage)
   id = tx.new_id()
   db.trials.insert(id, Trial { details })
+  db.save_plan(id, Plan { standard })
   id
 }
 
@@ -52,4 +60,5 @@ export mutation rename(
 export mutation delete(user: User, edit db: State, id: Text, seen: Seen<TrialDetails>) {
   seen.check_unchanged(access.trial_at(db, user, id, :manage, :planning).details)
   db.trials.remove(id)
+  db.plans.remove(id)
 }

@@ -1,10 +1,15 @@
 import test_tabs { css, open_tab }
-import server/scenarios { anonymous }
+import server/scenarios { TestClient, anonymous }
 import ./account { join_by_form, signed_in }
 import ./main { play }
 import ./people { invited }
 
 with scenarios
+
+// Creates a trial called Spring, whose standard is Provider, and returns its id.
+pub fn new_trial(breeder: TestClient) -> Text {
+  breeder.send(Server.trials.create(TrialDetails { name: "Spring" }, "Provider"))
+}
 
 test "the breeder creates trials, and a student sees them, newest first" with test_tabs {
   play(() => {
@@ -13,6 +18,7 @@ test "the breeder creates trials, and a student sees them, newest first" with te
     for name in ["Spring", "Summer"] {
       tab.click("New trial")
       tab.type("Name", name)
+      tab.type("Standard variety", "Provider")
       tab.click("Create trial")
       tab.click("Trials")
     }
@@ -26,7 +32,7 @@ test "the breeder creates trials, and a student sees them, newest first" with te
 test "nobody else can create a trial" {
   play(() => {
     (ann, _) = invited("ann", each(:waiting, :student, :assistant))
-    creating = Server.trials.create(TrialDetails { name: "Mine" })
+    creating = Server.trials.create(TrialDetails { name: "Mine" }, "Provider")
     expect ann.send(creating) fails e and e.kind is :forbidden
     expect anonymous().send(creating) fails e and e.kind is :signed_out
   })
@@ -34,7 +40,7 @@ test "nobody else can create a trial" {
 
 test "someone who has just joined sees no trials, and is told why" with test_tabs {
   play(() => {
-    _ = signed_in("breeder").send(Server.trials.create(TrialDetails { name: "Spring" }))
+    _ = new_trial(signed_in("breeder"))
     tab = open_tab("/")
     join_by_form(tab, "ann")
     expect tab.is_visible("You're nearly in") and not tab.received_text().contains("Spring")
@@ -44,13 +50,13 @@ test "someone who has just joined sees no trials, and is told why" with test_tab
 test "the breeder renames a trial, and then deletes it" with test_tabs {
   play(() => {
     breeder = signed_in("breeder")
-    id = breeder.send(Server.trials.create(TrialDetails { name: "Sprig" }))
+    id = new_trial(breeder)
     tab = breeder.open_tab("/trials/{id}")
     tab.click("More")
     tab.click("Rename")
-    tab.type("Name", "Spring")
+    tab.type("Name", "Autumn")
     tab.click("Save")
-    expect tab.texts(css("h1")) == ["Spring"]
+    expect tab.texts(css("h1")) == ["Autumn"]
 
     tab.click("More")
     tab.click("Delete trial")

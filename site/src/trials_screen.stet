@@ -63,6 +63,7 @@ view NewTrialDialog(on.close) {
       <h2>"New trial"</h2>
       <Field label="Name" name="name" placeholder="Bush beans 2027" required autofocus/>
       <Field label="Site" name="site" placeholder="North field"/>
+      <Field label="Standard variety" name="standard" placeholder="Provider" required/>
       <footer>
         <button type="button" on.click={on.close()}>"Cancel"</button>
         <button class="primary">"Create trial"</button>

@@ -1,0 +1,70 @@
+// A trial's varieties, and what's planted in each plot. This is what assistants mustn't learn.
+import calls
+import unicode
+
+pub const max_varieties = 60
+
+pub type VarietyName = Text
+  where not it.is_blank() and it.char_count() <= 40, "Enter a name of up to 40 characters."
+
+pub type Remark = Text where it.char_count() <= 200, "Keep this to 200 characters."
+
+pub data VarietyDetails { name: VarietyName, student_id: Text? = none, remark: Remark = "" }
+pub data Variety { key id: Int, details: VarietyDetails }
+
+// What's planted in one plot: the standard, or a new variety, by its id.
+pub type Seed = standard | variety(Int)
+
+pub data Plan {
+  standard: VarietyName,
+  varieties: List<Variety> = [],
+  rows: List<List<Seed>> = [],
+  // An id is never used again, so a screen that's out of date can't mean another variety by it.
+  next_id: Int = 1,
+}
+
+pub fn Plan.variety(self, id: Int) -> Variety {
+  @varieties.first_where(it => it.id == id)
+    else fail calls.not_found("That variety has been removed.")
+}
+
+pub fn Plan.plot_count(self, seed: Seed) -> Int { @rows.sum(row => row.count(it => it == seed)) }
+
+pub fn Plan.add_variety(edit self, details: VarietyDetails) {
+  if @varieties.size >= max_varieties {
+    fail calls.invalid("A trial can have up to {max_varieties} varieties.")
+  }
+
+  @varieties.push(Variety { id: @next_id, details })
+  @next_id += 1
+  @check_name_is_unique(details.name)
+}
+
+pub fn Plan.change_variety(edit self, id: Int, details: VarietyDetails) {
+  for edit entered in @varieties {
+    if entered.id == id { entered.details = details }
+  }
+
+  @check_name_is_unique(details.name)
+}
+
+pub fn Plan.rename_standard(edit self, name: VarietyName) {
+  @standard = name
+  @check_name_is_unique(name)
+}
+
+pub fn Plan.remove_variety(edit self, id: Int) {
+  if @plot_count(:variety(id)) > 0 {
+    fail calls.invalid("That variety is in the layout. Plant something else in its plots first.")
+  }
+
+  @varieties.retain(it => it.id != id)
+}
+
+// This is called after the name is put in, and its failure stops the plan from being saved.
+fn Plan.check_name_is_unique(self, name: Str) {
+  names = [Text(@standard)] + @varieties.map(it => Text(it.details.name))
+  if names.count(it => unicode.name_key(it) == unicode.name_key(name)) > 1 {
+    fail calls.invalid("This trial already has a variety called {name}.")
+  }
+}

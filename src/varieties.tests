@@ -1,0 +1,40 @@
+import server/scenarios
+import ./account { signed_in }
+import ./main { play }
+import ./people { invited }
+import ./trials { new_trial }
+
+with scenarios
+
+test "a student sees the varieties that the breeder enters, and an assistant doesn't" {
+  play(() => {
+    (breeder, (sam, sam_id), (ada, _)) =
+      (signed_in("breeder"), invited("Sam"), invited("Ada", :assistant))
+    id = new_trial(breeder)
+    breeder.send(Server.varieties.add(id, VarietyDetails { name: "Ruby", student_id: sam_id }))
+    listed = sam.send(Server.varieties.list(id))
+    expect listed.standard == "Provider" and listed.varieties.map(it => it.student) == ["Sam"]
+    expect ada.send(Server.varieties.list(id)) fails e
+      and e.message == "Field assistants see only plot numbers until the trial closes."
+    expect sam.send(Server.varieties.add(id, VarietyDetails { name: "Jade" })) fails e
+      and e.kind is :forbidden
+  })
+}
+
+test "only a student can have a variety, and can't then become an assistant" {
+  play(() => {
+    (breeder, (_, sam_id), (_, ada_id)) =
+      (signed_in("breeder"), invited("Sam"), invited("Ada", :assistant))
+    id = new_trial(breeder)
+    for_ada = VarietyDetails { name: "Ruby", student_id: ada_id }
+    expect breeder.send(Server.varieties.add(id, for_ada)) fails e
+      and e.message == "That person isn't a student."
+
+    for_sam = VarietyDetails { name: "Ruby", student_id: sam_id }
+    breeder.send(Server.varieties.add(id, for_sam))
+    expect breeder.send(Server.varieties.change(id, 1, Edit.of(for_sam, for_ada))) fails e
+      and e.message == "That person isn't a student."
+    expect breeder.send(Server.people.set_role(sam_id, :assistant)) fails e
+      and e.message == "Sam has a variety in Spring, so can't be an assistant until that closes."
+  })
+}
