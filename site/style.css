@@ -16,6 +16,8 @@
 
 /* A trial's heading */
 .trial-heading h1 { overflow-wrap: anywhere }
+.section { --gap: 1.5rem; grid-template-columns: minmax(0, 1fr) }
+.section > * { --gap: initial }
 .refusal { max-width: 40rem; margin: 2rem auto }
 .refusal h1 { font-size: 1.3rem }
 

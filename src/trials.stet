@@ -6,7 +6,13 @@ import ./model/plan { Plan, VarietyName }
 import ./model/trial { Stage, Trial, TrialDetails }
 import ./state { State }
 
-pub data TrialSummary { key id: Text, details: TrialDetails, stage: Stage, may_manage: Bool }
+pub data TrialSummary {
+  key id: Text,
+  details: TrialDetails,
+  stage: Stage,
+  may_manage: Bool,
+  may_see_plan: Bool,
+}
 
 fn summarize(user: User, id: Str, saved: Trial) -> TrialSummary {
   TrialSummary {
@@ -14,6 +20,7 @@ fn summarize(user: User, id: Str, saved: Trial) -> TrialSummary {
     details: saved.details,
     stage: saved.stage,
     may_manage: access.allows(user, :manage),
+    may_see_plan: access.may_see_plan(user, saved.stage),
   }
 }
 

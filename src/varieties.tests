@@ -1,3 +1,4 @@
+import test_tabs { css }
 import server/scenarios
 import ./account { signed_in }
 import ./main { play }
@@ -36,5 +37,33 @@ test "only a student can have a variety, and can't then become an assistant" {
       and e.message == "That person isn't a student."
     expect breeder.send(Server.people.set_role(sam_id, :assistant)) fails e
       and e.message == "Sam has a variety in Spring, so can't be an assistant until that closes."
+  })
+}
+
+test "the breeder adds, edits and removes varieties" with test_tabs {
+  play(() => {
+    (breeder, _) = (signed_in("breeder"), invited("Sam"))
+    tab = breeder.open_tab("/trials/{new_trial(breeder)}/varieties")
+    expect tab.is_visible("No new varieties have been entered yet.")
+    tab.click("Add varieties")
+    for name in ["Ruby", "Jade", "ruby"] {
+      tab.type("Name", name)
+      tab.click("Add")
+    }
+
+    expect tab.is_visible("This trial already has a variety called ruby.")
+    tab.click("Done")
+    tab.click("Edit Ruby")
+    tab.type("Student", "Sam")
+    tab.type("Notes", "Red pods")
+    tab.click("Save")
+    tab.click("Remove Jade")
+    tab.click("Remove")
+    expect tab.texts(css("tbody td")) == ["Ruby", "Sam", "Red pods", "0", ""]
+
+    tab.click("Change the standard")
+    tab.type("Standard variety", "Contender")
+    tab.click("Save")
+    expect tab.is_visible("The one to beat is Contender.")
   })
 }

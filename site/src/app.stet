@@ -9,6 +9,7 @@ import ./reset_screens
 import ./sign_in { SignInForm }
 import ./trial_frame
 import ./trials_screen
+import ./varieties_screen
 
 const config = site.Config {}
 

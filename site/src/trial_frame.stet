@@ -8,6 +8,7 @@ import widgets/menus
 import ../../src/model/trial { Stage }
 import ../../src/trials { TrialSummary }
 import ./layout { Field, Shell }
+import ./sections { SectionTabs, first_section }
 import ./words
 
 pub view TrialFrame(id: Text, children: view()) at "/trials/{id}" in Shell {
@@ -21,10 +22,17 @@ pub view TrialFrame(id: Text, children: view()) at "/trials/{id}" in Shell {
     </hgroup>
     if @summary.may_manage and @summary.stage is not :closed { <TrialMenu summary={@summary}/> }
   </header>
-  children()
+  <SectionTabs summary={@summary}>children()</SectionTabs>
 }
 
-view Overview(id: Text) at "/trials/{id}" in TrialFrame { <p>"Nothing has been planted yet."</p> }
+// A trial's own address suits every role, so it's the one to share.
+view TrialHome(id: Text) at "/trials/{id}" in TrialFrame {
+  live summary = await Server.trials.one(id)
+
+  task go_on {
+    router.replace("/trials/{id}/{first_section(@summary).name}")
+  }
+}
 
 pub view StageBadge(stage: Stage) {
   <span class="badge" class.warning={stage is :harvest} class.success={stage is :closed}>

@@ -5,6 +5,7 @@ import widgets/dialog
 import ../../src/account
 import ../../src/trials { TrialSummary }
 import ./layout { Field, Shell }
+import ./sections { first_section }
 import ./trial_frame { StageBadge }
 
 view TrialsScreen() at "/" in Shell {
@@ -45,7 +46,9 @@ view TrialsScreen() at "/" in Shell {
 view TrialCard(summary: TrialSummary) {
   <article class="card stack trial-card">
     <header>
-      <h2><a href="/trials/{summary.id}">{summary.details.name}</a></h2>
+      <h2>
+        <a href="/trials/{summary.id}/{first_section(summary).name}">{summary.details.name}</a>
+      </h2>
       <StageBadge stage={summary.stage}/>
     </header>
     <p class="muted">{summary.details.site}</p>

@@ -1,0 +1,37 @@
+// The tabs of a trial, and which of them each person gets.
+import router
+import widgets/tabs
+import ../../src/trials { TrialSummary }
+
+pub table Section | label: Str {
+  varieties       | "Varieties"
+}
+
+fn sections_for(summary: TrialSummary) -> List<Section> {
+  Section.all.filter(section => match section {
+    :varieties => summary.may_see_plan
+  })
+}
+
+// The tab that someone is most likely to want.
+pub fn first_section(summary: TrialSummary) -> Section {
+  sections_for(summary).first() else :varieties
+}
+
+pub view SectionTabs(summary: TrialSummary, children: view()) {
+  live offered = sections_for(summary)
+  live current = Section.from_name(router.segments().get(2) else "") else first_section(summary)
+
+  if @offered.size > 1 {
+    <tabs.Tabs
+      id="sections"
+      aria-label="This trial"
+      items={@offered}
+      selected={@current}
+      on.select={router.push("/trials/{summary.id}/{value.name}")}
+    >
+      view label(section) { {section.label} }
+    </tabs.Tabs>
+  }
+  <tabs.Panel id="sections" class="stack section">children()</tabs.Panel>
+}
