@@ -2,6 +2,7 @@ import server/access_test { Customer }
 import server/scenarios { anonymous }
 import server/two_worlds
 import ./account { joined, signed_in }
+import ./layout { planted_trial }
 import ./main { play }
 import ./people { invited }
 
@@ -33,16 +34,20 @@ const not_for_newcomers = """
   /_calls/trials/list
   """
 
-const not_for_students = "{not_for_newcomers} /_calls/trials/one /_calls/varieties/list"
+const not_for_students =
+  "{not_for_newcomers} /_calls/trials/one /_calls/varieties/list /_calls/layout/rows"
+
 const not_for_assistants = "{not_for_newcomers} /_calls/trials/one"
 
 // This is called for each of two groups of users, on one server.
 fn set_up_users(name: Str) -> Customer {
   (breeder, newcomer, signed_out) = (signed_in("breeder"), joined(name), joined("old-{name}"))
   expect signed_out.post("/_calls/sign_out", "").status() == 204
-  ((student, _), (assistant, _)) = (invited("student-{name}"), invited("aide-{name}", :assistant))
+  ((student, student_id), (assistant, _)) =
+    (invited("student-{name}"), invited("aide-{name}", :assistant))
   (leaver, leaver_id) = invited("left-{name}", :breeder)
   breeder.send(Server.people.set_disabled(leaver_id, true))
+  _ = planted_trial(breeder, ["SRS"], rubys_student: student_id)
   Customer {
     people: [breeder, copy assistant, copy student],
     refused: [

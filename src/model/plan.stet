@@ -28,6 +28,21 @@ pub fn Plan.variety(self, id: Int) -> Variety {
     else fail calls.not_found("That variety has been removed.")
 }
 
+pub fn Plan.name_of(self, seed: Seed) -> Text {
+  match seed {
+    :standard => @standard
+    :variety(id) => @variety(id).details.name
+  }
+}
+
+pub fn Plan.check_seed(self, seed: Seed) {
+  if seed is :variety(id) { _ = @variety(id) }
+}
+
+pub fn is_between_standards(row: [Seed], position: Int) -> Bool {
+  row[..position].has(:standard) and row[position + 1..].has(:standard)
+}
+
 pub fn Plan.plot_count(self, seed: Seed) -> Int { @rows.sum(row => row.count(it => it == seed)) }
 
 pub fn Plan.add_variety(edit self, details: VarietyDetails) {

@@ -1,0 +1,76 @@
+import server/scenarios { TestClient }
+import ./account { signed_in }
+import ./main { play }
+import ./model/plan { VarietyDetails }
+import ./trials { new_trial }
+import ./varieties
+
+with scenarios
+
+// Creates a trial with the varieties Ruby, Jade and Onyx, and plants it. Each row has a letter for
+// each plot, which is S for the standard or a variety's initial.
+pub fn planted_trial(breeder: TestClient, letters: [Str], rubys_student: Text? = none) -> Text {
+  id = new_trial(breeder)
+  breeder.send(Server.varieties.add(id, VarietyDetails { name: "Ruby", student_id: rubys_student }))
+  breeder.send(Server.varieties.add(id, VarietyDetails { name: "Jade" }))
+  breeder.send(Server.varieties.add(id, VarietyDetails { name: "Onyx" }))
+  for row, initials in letters {
+    for initial in initials.bytes {
+      breeder.send(Server.layout.add_plot(id, row, seed_for(initial)))
+    }
+  }
+
+  id
+}
+
+table seed_for(initial: u8) -> Seed {
+  'R'  => :variety(1)
+  'J'  => :variety(2)
+  'O'  => :variety(3)
+  else => :standard
+}
+
+fn names(breeder: TestClient, id: Str) -> List<Text> {
+  breeder.send(Server.layout.rows(id)).map(row => row.map(it => "{it.number} {it.name}").join(", "))
+}
+
+test "plots are numbered by row, and afresh when one is removed" {
+  play(() => {
+    breeder = signed_in("breeder")
+    id = planted_trial(breeder, ["S", "SRJ"])
+    expect names(breeder, id) == ["101 Provider", "201 Provider, 202 Ruby, 203 Jade"]
+    breeder.send(Server.layout.remove_plot(id, 202, Seen.of(seed_for('R'))))
+    breeder.send(Server.layout.remove_plot(id, 101, Seen.of(seed_for('S'))))
+    expect names(breeder, id) == ["101 Provider, 102 Jade"]
+  })
+}
+
+test "a screen that's out of date can't change the wrong plot, or plant a removed variety" {
+  play(() => {
+    breeder = signed_in("breeder")
+    id = planted_trial(breeder, ["SJS"])
+    (was_ruby, old_row) = (Seen.of(seed_for('R')), List<Seed>() + [seed_for('S')])
+    expect breeder.send(Server.layout.replant(id, 102, was_ruby, :standard)) fails e
+      and e.code == "changed_elsewhere"
+    expect breeder.send(Server.layout.remove_row(id, 0, Seen.of(old_row))) fails e
+      and e.code == "changed_elsewhere"
+    expect breeder.send(Server.layout.remove_plot(id, each(104, 100, 201, -5), was_ruby)) fails e
+      and e.message == "That plot has been removed."
+    expect breeder.send(Server.layout.add_plot(id, 2, :standard)) fails e
+      and e.message == "That row has been removed."
+    expect breeder.send(Server.layout.add_plot(id, 0, :variety(9))) fails e
+      and e.message == "That variety has been removed."
+    expect names(breeder, id) == ["101 Provider, 102 Jade, 103 Provider"]
+  })
+}
+
+test "a trial has up to 30 rows of up to 60 plots" {
+  play(() => {
+    breeder = signed_in("breeder")
+    id = planted_trial(breeder, ["S".repeat(60)[..]] + List.filled(29, "S"[..]))
+    expect breeder.send(Server.layout.add_plot(id, 0, :standard)) fails e
+      and e.message.contains("60 plots")
+    expect breeder.send(Server.layout.add_plot(id, 30, :standard)) fails e
+      and e.message.contains("30 rows")
+  })
+}
