@@ -1,7 +1,9 @@
+import test_tabs { css }
 import server/scenarios { TestClient }
 import ./account { signed_in }
 import ./main { play }
 import ./model/plan { VarietyDetails }
+import ./people { invited }
 import ./trials { new_trial }
 import ./varieties
 
@@ -72,5 +74,50 @@ test "a trial has up to 30 rows of up to 60 plots" {
       and e.message.contains("60 plots")
     expect breeder.send(Server.layout.add_plot(id, 30, :standard)) fails e
       and e.message.contains("30 rows")
+  })
+}
+
+// ## Through the page
+
+test "the breeder plants a row by hand, and is warned of what couldn't be scored" with test_tabs {
+  play(() => {
+    breeder = signed_in("breeder")
+    tab = breeder.open_tab("/trials/{planted_trial(breeder, [])}/layout")
+    expect tab.is_visible("No rows have been laid out yet.")
+    tab.click("Add a row")
+    tab.click("Ruby × 0")
+    for _ in 0..3 { tab.click("Add a plot to row 1") }
+    tab.click("Provider (standard)")
+    tab.click("Plot 103, Ruby")
+    expect tab.texts(css(".plot-name")) == ["Provider", "Ruby", "Provider", "Ruby"]
+    expect tab.texts(css(".alert p"))
+      == ["Can't be scored without a standard on both sides: 104.", "Not planted yet: Jade, Onyx."]
+
+    tab.click("Remove plots")
+    tab.click("Plot 104, Ruby")
+    expect tab.texts(css(".plot-number")) == ["101", "102", "103"] and tab.is_visible("Ruby × 1")
+    tab.click("Remove row 1")
+    tab.click("Remove")
+    expect tab.count(css(".plot")) == 0
+  })
+}
+
+test "the breeder shuffles a layout, which a student can see but not change" with test_tabs {
+  play(() => {
+    breeder = signed_in("breeder")
+    id = planted_trial(breeder, ["SS"])
+    tab = breeder.open_tab("/trials/{id}/layout")
+    tab.click("Shuffle a layout")
+    tab.type("Plots of each variety", "2")
+    tab.type("Rows", "7")
+    tab.click("Shuffle")
+    expect tab.is_visible("There are too few plots to fill that many rows.")
+    tab.type("Rows", "2")
+    tab.click("Shuffle")
+    expect tab.is_visible("Onyx × 2") and tab.count(css(".alert")) == 0
+
+    student = invited("sam").0.open_tab("/trials/{id}")
+    expect student.count(css(".plot")) == 10 and student.count(css(".plot.standard")) == 4
+    expect student.is_disabled("Plot 101, Provider") and not student.is_visible("Add a row")
   })
 }

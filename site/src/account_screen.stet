@@ -2,7 +2,7 @@
 import editing { Draft }
 import widgets/toasts
 import ../../src/account { UserName }
-import ./layout { Field, Shell }
+import ./frames { Field, Shell }
 import ./words
 
 view AccountScreen() at "/account" in Shell {

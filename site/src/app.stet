@@ -2,8 +2,9 @@
 // import that file here.
 import calls { CallError }
 import site
-import ./layout { Doorway, Layout }
+import ./frames { Doorway, Layout }
 import ./account_screen
+import ./layout_screen
 import ./people_screen
 import ./reset_screens
 import ./sign_in { SignInForm }

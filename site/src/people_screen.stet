@@ -6,7 +6,7 @@ import widgets/dialog
 import widgets/menus
 import ../../src/people { Person }
 import ../../src/roles { Role }
-import ./layout { Field, Shell }
+import ./frames { Field, Shell }
 import ./words
 
 const columns = [

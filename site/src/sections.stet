@@ -4,11 +4,13 @@ import widgets/tabs
 import ../../src/trials { TrialSummary }
 
 pub table Section | label: Str {
+  layout          | "Layout"
   varieties       | "Varieties"
 }
 
 fn sections_for(summary: TrialSummary) -> List<Section> {
   Section.all.filter(section => match section {
+    :layout => summary.may_see_plan and summary.stage is :planning
     :varieties => summary.may_see_plan
   })
 }

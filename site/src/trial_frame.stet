@@ -7,7 +7,7 @@ import widgets/dialog
 import widgets/menus
 import ../../src/model/trial { Stage }
 import ../../src/trials { TrialSummary }
-import ./layout { Field, Shell }
+import ./frames { Field, Shell }
 import ./sections { SectionTabs, first_section }
 import ./words
 

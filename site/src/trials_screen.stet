@@ -4,7 +4,7 @@ import router
 import widgets/dialog
 import ../../src/account
 import ../../src/trials { TrialSummary }
-import ./layout { Field, Shell }
+import ./frames { Field, Shell }
 import ./sections { first_section }
 import ./trial_frame { StageBadge }
 
@@ -60,7 +60,7 @@ view NewTrialDialog(on.close) {
     <form
       on.submit={
         id = await Server.trials.create(form)
-        router.push("/trials/{id}")
+        router.push("/trials/{id}/varieties")
       }
     >
       <h2>"New trial"</h2>

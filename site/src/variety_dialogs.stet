@@ -5,7 +5,7 @@ import widgets/toasts
 import ../../src/model/plan { VarietyDetails, VarietyName }
 import ../../src/people
 import ../../src/varieties { ListedVariety }
-import ./layout { Field }
+import ./frames { Field }
 
 // This stays open after each variety, since a whole class's are usually entered together.
 pub view NewVarietyDialog(trial_id: Text, on.close) {

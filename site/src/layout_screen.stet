@@ -1,0 +1,163 @@
+// Where the breeder plants the rows: pick a variety, and then press the plots to put it in.
+import calls { Seen }
+import icons { Icon }
+import widgets/dialog
+import ../../src/layout { PlannedPlot }
+import ../../src/model/plan { Seed }
+import ../../src/trials
+import ../../src/varieties { VarietyList }
+import ./colors { Swatch, hue_of }
+import ./shuffle_dialog { ShuffleDialog }
+import ./trial_frame { TrialFrame }
+
+type Tool = plant(Seed) | remove
+
+view LayoutScreen(id: Text) at "/trials/{id}/layout" in TrialFrame {
+  live summary = await Server.trials.one(id)
+  live listed = await Server.varieties.list(id)
+  live rows = await Server.layout.rows(id)
+  live may_change = @summary.may_manage and @summary.stage is :planning
+  var tool = Tool.plant(:standard)
+  var is_shuffling = false
+
+  if @may_change {
+    <div class="row">
+      <p class="muted">
+        "Pick a variety, and then press the plots to plant it in. Each change is saved at once."
+      </p>
+      <button class="end" on.click={@is_shuffling = true}>
+        <Icon name={icons.shuffle}/>"Shuffle a layout"
+      </button>
+    </div>
+    <Toolbox listed={@listed} tool={edit @tool}/>
+    <Warnings listed={@listed} rows={@rows}/>
+  }
+  if @rows.is_empty() {
+    <div class="empty"><Icon name={icons.rows_3}/><p>"No rows have been laid out yet."</p></div>
+  } else {
+    <div class="field">
+      for row, planned in @rows key row {
+        <PlannedRow
+          trial_id={id}
+          row={row}
+          planned={planned}
+          tool={if @may_change { @tool } else { none }}
+        />
+      }
+    </div>
+  }
+  if @may_change {
+    <div>
+      <button on.click={await Server.layout.add_plot(id, @rows.size, :standard)}>
+        <Icon name={icons.plus}/>"Add a row"
+      </button>
+    </div>
+  }
+  if @is_shuffling {
+    <ShuffleDialog
+      trial_id={id}
+      variety_count={@listed.varieties.size}
+      rows={@rows.map(planned => planned.map(it => it.seed))}
+      on.close={@is_shuffling = false}
+    />
+  }
+}
+
+view Toolbox(listed: VarietyList, edit tool: Tool) {
+  <div class="toolbox" role="group" aria-label="What to plant">
+    <ToolButton choice={:plant(:standard)} tool={edit @tool}>
+      <Swatch seed={:standard}/>"{listed.standard} (standard)"
+    </ToolButton>
+    for entered in listed.varieties {
+      <ToolButton choice={:plant(:variety(entered.id))} tool={edit @tool}>
+        <Swatch seed={:variety(entered.id)}/>"{entered.details.name} × {entered.plot_count}"
+      </ToolButton>
+    }
+    <ToolButton choice={:remove} tool={edit @tool}>
+      <Icon name={icons.eraser}/>"Remove plots"
+    </ToolButton>
+  </div>
+}
+
+view ToolButton(choice: Tool, edit tool: Tool, children: view()) {
+  <button class="small" aria-pressed={@tool == choice} on.click={@tool = choice}>children()</button>
+}
+
+view Warnings(listed: VarietyList, rows: List<List<PlannedPlot>>) {
+  live stranded =
+    rows.flat_map(planned => planned.filter(it => it.is_stranded).map(it => "{it.number}"))
+  live unplanted = listed.varieties.filter(it => it.plot_count == 0).map(it => "{it.details.name}")
+
+  if not rows.is_empty() and not (@stranded.is_empty() and @unplanted.is_empty()) {
+    <div class="alert warning">
+      if not @stranded.is_empty() {
+        <p>"Can't be scored without a standard on both sides: {@stranded.join(", ")}."</p>
+      }
+      if not @unplanted.is_empty() { <p>"Not planted yet: {@unplanted.join(", ")}."</p> }
+    </div>
+  }
+}
+
+// With no tool, the row is only shown.
+view PlannedRow(trial_id: Text, row: Int, planned: List<PlannedPlot>, tool: Tool?) {
+  live decision = calls.deciding_on(planned.map(it => it.seed))
+
+  action remove_row() {
+    skip if running
+
+    detail = "The rows after it will be numbered afresh."
+    if await dialog.confirm(
+      "Remove row {row + 1}?",
+      detail: detail,
+      accept: "Remove",
+      is_destructive: true,
+    ) {
+      await Server.layout.remove_row(trial_id, row, @decision.seen)
+    }
+  }
+
+  <div class="field-row">
+    <h3>"Row {row + 1}"</h3>
+    <div class="plots">
+      for plot in planned {
+        <PlannedTile trial_id={trial_id} plot={plot} tool={tool}/>
+      }
+      if tool is some(chosen) {
+        <button
+          class="ghost icon"
+          aria-label="Add a plot to row {row + 1}"
+          on.click={Server.layout.add_plot(
+            trial_id,
+            row,
+            if chosen is :plant(seed) { seed } else { :standard },
+          )}
+        >
+          <Icon name={icons.plus}/>
+        </button>
+        <button class="ghost icon" aria-label="Remove row {row + 1}" on.click={remove_row()}>
+          <Icon name={icons.trash_2}/>
+        </button>
+      }
+    </div>
+  </div>
+}
+
+view PlannedTile(trial_id: Text, plot: PlannedPlot, tool: Tool?) {
+  <button
+    class="plain plot planted"
+    class.standard={plot.seed is :standard}
+    class.stranded={plot.is_stranded}
+    style.--hue={hue_of(plot.seed)}
+    aria-label="Plot {plot.number}, {plot.name}"
+    disabled={tool is none}
+    on.click={match tool {
+      some(:plant(seed)) =>
+        await Server.layout.replant(trial_id, plot.number, Seen.of(plot.seed), seed)
+      some(:remove) => await Server.layout.remove_plot(trial_id, plot.number, Seen.of(plot.seed))
+      none => {}
+    }}
+  >
+    <span class="plot-number">"{plot.number}"</span>
+    <span class="plot-name">{plot.name}</span>
+  </button>
+}
