@@ -6,6 +6,7 @@ import ./account_mail
 import ./layout
 import ./people
 import ./reset
+import ./stages
 import ./state { database }
 import ./trials
 import ./varieties
@@ -22,6 +23,7 @@ pub fn add(edit router: backend.Router) {
   layout.add_routes(edit router)
   people.add_routes(edit router)
   reset.add_routes(edit router)
+  stages.add_routes(edit router)
   trials.add_routes(edit router)
   varieties.add_routes(edit router)
   backend.add_sign_out(edit router, database)

@@ -5,8 +5,10 @@ import server/private_rows { Private }
 import server/saved_state
 import server/store
 import ./model/plan { Plan }
+import ./model/record { Record }
 import ./model/trial { Trial }
 import ./roles { Role }
+import ./rules
 
 // A form shows the message that follows each `where`.
 pub type UserName = Text
@@ -19,6 +21,9 @@ pub type State {
 
   // By trial id. Only access.plan can look inside one.
   pub plans: store.Table<Text, Private<Plan>> = store.Table(),
+
+  // By trial id and plot number. A plot has none until its first entry.
+  pub records: store.Table<(Text, Int), Record> = store.Table(),
 }
 
 pub State is store.Tables
@@ -47,7 +52,7 @@ pub State is saved_state.Stored {
   // This runs after every change, whichever mutation made it, and nothing is saved if a rule is
   // broken. Each `proved require` has the prover show that no mutation can break that rule.
   fn rules(before: State, after: State, edit tx: saved_state.Tx) {
-    State { names, trials, plans } = after
+    State { names, trials, plans, records: _ } = after
     is_breeder = tx.role == Role.breeder.rank()
 
     only_own_name = names.all_changes(before.names, (member_id, _, _) => member_id == tx.user_id)
@@ -56,6 +61,12 @@ pub State is saved_state.Stored {
     breeder_runs_trials = trials.all_changes(before.trials, (_, _, _) => is_breeder)
     kept_trials = tx.keeps_rule("only a breeder changes a trial", breeder_runs_trials)
     proved require kept_trials
+
+    stages_in_order =
+      trials.all_changes(before.trials, (id, was, now) => rules.is_next_stage(after, id, was, now))
+    kept_stages =
+      tx.keeps_rule("stages come in order, and a closed trial never changes", stages_in_order)
+    proved require kept_stages
 
     plan_is_open = plans.all_changes(before.plans, (id, _, _) => {
       is_breeder and (before.trials.get(id)?.stage else :planning) is :planning

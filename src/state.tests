@@ -29,3 +29,15 @@ test "only a breeder changes a plan, before the harvest" (role: Role, stage: Sta
   expect is_allowed(role, stage, db => db.save_plan("t", Plan { standard: "Other" }))
     == (role is :breeder and stage is :planning)
 }
+
+test "stages come in order, and a closed trial never changes" (from: Stage, to: Stage) {
+  renamed = Trial { ..trial_at(to), details: TrialDetails { name: "Renamed" } }
+  expect is_allowed(:breeder, from, db => db.trials.put("t", renamed))
+    == (from is :harvest or (from is :planning and to is not :closed))
+  expect is_allowed(:breeder, from, db => db.trials.remove("t")) == (from is :planning)
+  expect is_allowed(:breeder, from, db => db.trials.put("u", renamed)) == (to is :planning)
+  expect not is_allowed(:breeder, :harvest, db => db.trials.put("t", Trial {
+    ..trial_at(:harvest),
+    plots: [999],
+  }))
+}

@@ -6,9 +6,11 @@ import router
 import widgets/dialog
 import widgets/menus
 import ../../src/model/trial { Stage }
+import ../../src/stages
 import ../../src/trials { TrialSummary }
 import ./frames { Field, Shell }
 import ./sections { SectionTabs, first_section }
+import ./stage_buttons { StartButton }
 import ./words
 
 pub view TrialFrame(id: Text, children: view()) at "/trials/{id}" in Shell {
@@ -20,7 +22,12 @@ pub view TrialFrame(id: Text, children: view()) at "/trials/{id}" in Shell {
       <h1>{@summary.details.name}</h1>
       <p class="row"><StageBadge stage={@summary.stage}/>{@summary.details.site}</p>
     </hgroup>
-    if @summary.may_manage and @summary.stage is not :closed { <TrialMenu summary={@summary}/> }
+    if @summary.may_manage and @summary.stage is not :closed {
+      <div class="row">
+        if @summary.stage is :planning { <StartButton trial_id={id}/> }
+        <TrialMenu summary={@summary}/>
+      </div>
+    }
   </header>
   <SectionTabs summary={@summary}>children()</SectionTabs>
 }
@@ -55,11 +62,20 @@ view TrialMenu(summary: TrialSummary) {
     }
   }
 
+  action back_to_planning() {
+    skip if running
+
+    await Server.stages.back_to_planning(summary.id)
+    router.push("/trials/{summary.id}/layout")
+  }
+
   <menus.Menu class="ghost icon" aria-label="More">
     view label() { <Icon name={icons.ellipsis}/> }
     <menus.MenuItem on.click={@is_renaming = true}>"Rename"</menus.MenuItem>
     if summary.stage is :planning {
       <menus.MenuItem on.click={delete()}>"Delete trial"</menus.MenuItem>
+    } else {
+      <menus.MenuItem on.click={back_to_planning()}>"Back to planning"</menus.MenuItem>
     }
   </menus.Menu>
   if @is_renaming {

@@ -1,6 +1,7 @@
 // A trial's varieties, and what's planted in each plot. This is what assistants mustn't learn.
 import calls
 import unicode
+import ../../share/plots { plot_number }
 
 pub const max_varieties = 60
 
@@ -41,6 +42,25 @@ pub fn Plan.check_seed(self, seed: Seed) {
 
 pub fn is_between_standards(row: [Seed], position: Int) -> Bool {
   row[..position].has(:standard) and row[position + 1..].has(:standard)
+}
+
+pub fn Plan.has_plot_to_score(self) -> Bool {
+  for row in @rows {
+    for position, seed in row {
+      if seed is :variety(_) and is_between_standards(row, position) { return true }
+    }
+  }
+
+  false
+}
+
+pub fn Plan.plot_numbers(self) -> List<Int> {
+  var numbers = List<Int>()
+  for row, seeds in @rows {
+    for position in 0..seeds.size { numbers.push(plot_number(row, position)) }
+  }
+
+  numbers
 }
 
 pub fn Plan.plot_count(self, seed: Seed) -> Int { @rows.sum(row => row.count(it => it == seed)) }

@@ -9,4 +9,5 @@ pub data TrialDetails { name: TrialName, site: Site = "" }
 
 pub type Stage = planning | harvest | closed
 
-pub data Trial { details: TrialDetails, stage: Stage = :planning }
+// `plots` has the plots' numbers in order, from when the harvest starts.
+pub data Trial { details: TrialDetails, stage: Stage = :planning, plots: List<Int> = [] }

@@ -1,0 +1,29 @@
+// Moving a trial from one stage to another.
+import calls
+import server/backend { User }
+import ./access
+import ./state { State }
+
+// This fixes the plan, and gives the assistants the plots' numbers.
+export mutation start_harvest(user: User, edit db: State, id: Text) {
+  var saved = access.trial_at(db, user, id, :manage, :planning)
+  planned = access.plan(db, user, id)
+  if not planned.has_plot_to_score() {
+    fail calls.invalid("Plant at least one new variety between two standards first.")
+  }
+
+  saved.stage = :harvest
+  saved.plots = planned.plot_numbers()
+  db.trials.put(id, saved)
+}
+
+export mutation back_to_planning(user: User, edit db: State, id: Text) {
+  var saved = access.trial_at(db, user, id, :manage, :harvest)
+  if db.records.count_under(id) > 0 {
+    fail calls.invalid("Entries have been made, so the plan can't be changed any more.")
+  }
+
+  saved.stage = :planning
+  saved.plots = []
+  db.trials.put(id, saved)
+}
