@@ -4,12 +4,13 @@ import calls
 import server/backend { User }
 import server/private_rows
 import ./model/plan { Plan }
+import ./model/record { Record }
 import ./model/trial { Stage, Trial }
 import ./roles
 import ./roles { Role }
 import ./state { State }
 
-pub type Action = see_trials | see_open_plan | manage
+pub type Action = see_trials | see_open_plan | see_sheet | weigh | manage
 
 // Returns why a role may not do something, or none if it may. The first row that matches wins.
 table refusal(role: Role, action: Action) -> Str? {
@@ -17,6 +18,10 @@ table refusal(role: Role, action: Action) -> Str? {
   _          | :see_trials    => none
   :assistant | :see_open_plan => "Field assistants see only plot numbers until the trial closes."
   _          | :see_open_plan => none
+  :student   | :see_sheet     => "Students see a weight in the results, once it's approved."
+  _          | :see_sheet     => none
+  :assistant | :weigh         => none
+  _          | :weigh         => "Only field assistants enter weights."
   :breeder   | :manage        => none
   _          | :manage        => "Only the breeder can do that."
 }
@@ -74,4 +79,31 @@ pub fn plan(db: State, user: User, id: Str) -> Plan {
 pub fn plan_to_change(db: State, user: User, id: Str) -> Plan {
   _ = trial_at(db, user, id, :manage, :planning)
   plan(db, user, id)
+}
+
+// Each plot's number and record, in order.
+pub fn records(db: State, user: User, trial_id: Str) -> List<(Int, Record?)> {
+  permit(user, :see_sheet)
+  trial(db, user, trial_id).plots.map(number => (number, db.records.get((trial_id, number))))
+}
+
+// Returns none if nothing has been entered for the plot.
+pub fn record(db: State, user: User, trial_id: Str, number: Int) -> Record? {
+  permit(user, :see_sheet)
+  if not trial(db, user, trial_id).plots.has(number) {
+    fail calls.not_found("This trial has no plot {number}.")
+  }
+
+  db.records.get((trial_id, number))
+}
+
+pub fn record_to_change(
+  db: State,
+  user: User,
+  trial_id: Str,
+  number: Int,
+  action: Action,
+) -> Record? {
+  _ = trial_at(db, user, trial_id, action, :harvest)
+  record(db, user, trial_id, number)
 }

@@ -1,3 +1,4 @@
+import calls { Seen }
 import server/access_test { Customer }
 import server/scenarios { anonymous }
 import server/two_worlds
@@ -5,6 +6,9 @@ import ./account { joined, signed_in }
 import ./layout { planted_trial }
 import ./main { play }
 import ./people { invited }
+import ./sheet { Version }
+import ./stages
+import ./weighing
 
 // Everyone works on the same trials, so this is about roles. It finds each export by itself, and
 // fails if a role can use one that isn't on its list below.
@@ -37,7 +41,8 @@ const not_for_newcomers = """
 const not_for_students =
   "{not_for_newcomers} /_calls/trials/one /_calls/varieties/list /_calls/layout/rows"
 
-const not_for_assistants = "{not_for_newcomers} /_calls/trials/one"
+const not_for_assistants =
+  "{not_for_newcomers} /_calls/trials/one /_calls/sheet/* /_calls/weighing/*"
 
 // This is called for each of two groups of users, on one server.
 fn set_up_users(name: Str) -> Customer {
@@ -48,6 +53,11 @@ fn set_up_users(name: Str) -> Customer {
   (leaver, leaver_id) = invited("left-{name}", :breeder)
   breeder.send(Server.people.set_disabled(leaver_id, true))
   _ = planted_trial(breeder, ["SRS"], rubys_student: student_id)
+  harvested = planted_trial(breeder, ["SRS"])
+  breeder.send(Server.stages.start_harvest(harvested))
+  assistant.send(
+    Server.weighing.weigh(harvested, Seen.of(Version { number: 101, revision: 0 }), 900, name)
+  )
   Customer {
     people: [breeder, copy assistant, copy student],
     refused: [

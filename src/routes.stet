@@ -6,10 +6,12 @@ import ./account_mail
 import ./layout
 import ./people
 import ./reset
+import ./sheet
 import ./stages
 import ./state { database }
 import ./trials
 import ./varieties
+import ./weighing
 
 pub fn config() -> http.Config {
   http.Config {
@@ -23,9 +25,11 @@ pub fn add(edit router: backend.Router) {
   layout.add_routes(edit router)
   people.add_routes(edit router)
   reset.add_routes(edit router)
+  sheet.add_routes(edit router)
   stages.add_routes(edit router)
   trials.add_routes(edit router)
   varieties.add_routes(edit router)
+  weighing.add_routes(edit router)
   backend.add_sign_out(edit router, database)
   router.background(() => account_mail.send_codes(database))
   router.background(() => account_mail.send_links(database))

@@ -1,5 +1,6 @@
 // The tests that `State.rules` applies to each change. A row is none before it's added, and after
 // it's removed.
+import ./model/record { Record }
 import ./model/trial { Trial }
 import ./state { State }
 
@@ -11,4 +12,25 @@ pub fn is_next_stage(db: State, id: Str, was: Trial?, now: Trial?) -> Bool {
     (some(:harvest), some(:harvest) | some(:closed)) => was?.plots == now?.plots
     else => false
   }
+}
+
+pub fn is_being_harvested(db: State, trial_id: Str, number: Int) -> Bool {
+  db.trials.get(trial_id) is some(found) and found.stage is :harvest and found.plots.has(number)
+}
+
+pub fn adds_one_entry(was: Record?, now: Record?, user_id: Str, time: Moment) -> Bool {
+  changed = now else return false
+  keeps_history = match was {
+    some(previous) => changed.earlier == previous.earlier + [previous.latest]
+    none => changed.earlier.is_empty()
+  }
+
+  keeps_history and changed.latest.author_id == user_id and changed.latest.at == time
+}
+
+// A decision repeats the reading that it's about, which doesn't count as entering it.
+pub fn enters_weight(was: Record?, now: Record?) -> Bool {
+  entry = now?.latest else return false
+  entry.status is :submitted
+    or (entry.reading is :weighed(_) and was?.latest.reading != entry.reading)
 }

@@ -5,7 +5,7 @@ import server/private_rows { Private }
 import server/saved_state
 import server/store
 import ./model/plan { Plan }
-import ./model/record { Record }
+import ./model/record { Entry, Record }
 import ./model/trial { Trial }
 import ./roles { Role }
 import ./rules
@@ -32,6 +32,11 @@ pub fn State.save_plan(edit self, trial_id: Str, take changed: Plan) {
   @plans.put(trial_id, Private(trial_id, changed))
 }
 
+pub fn State.add_entry(edit self, trial_id: Str, number: Int, take entry: Entry) {
+  earlier = if @records.get((trial_id, number)) is some(was) { was.entries() } else { [] }
+  @records.put((trial_id, number), Record { latest: entry, earlier })
+}
+
 pub const database = saved_state.Database<State>.new()
 
 // Users sign in with an email address that they've shown is theirs. Their session is in a cookie.
@@ -52,7 +57,7 @@ pub State is saved_state.Stored {
   // This runs after every change, whichever mutation made it, and nothing is saved if a rule is
   // broken. Each `proved require` has the prover show that no mutation can break that rule.
   fn rules(before: State, after: State, edit tx: saved_state.Tx) {
-    State { names, trials, plans, records: _ } = after
+    State { names, trials, plans, records } = after
     is_breeder = tx.role == Role.breeder.rank()
 
     only_own_name = names.all_changes(before.names, (member_id, _, _) => member_id == tx.user_id)
@@ -74,5 +79,27 @@ pub State is saved_state.Stored {
 
     kept_plans = tx.keeps_rule("only a breeder changes a plan, before the harvest", plan_is_open)
     proved require kept_plans
+
+    in_harvest = records.all_changes(
+      before.records,
+      (key, _, _) => rules.is_being_harvested(before, key.0, key.1),
+    )
+    kept_harvest =
+      tx.keeps_rule("entries are made only for real plots, during the harvest", in_harvest)
+    proved require kept_harvest
+
+    is_logged = records.all_changes(
+      before.records,
+      (_, was, now) => rules.adds_one_entry(was, now, tx.user_id, tx.now),
+    )
+    kept_log = tx.keeps_rule("every entry is kept, with who made it and when", is_logged)
+    proved require kept_log
+
+    by_assistant = records.all_changes(
+      before.records,
+      (_, was, now) => tx.role == Role.assistant.rank() or not rules.enters_weight(was, now),
+    )
+    kept_weighing = tx.keeps_rule("only an assistant enters a weight", by_assistant)
+    proved require kept_weighing
   }
 }

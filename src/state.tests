@@ -1,13 +1,22 @@
 // These tests break each rule in `State.rules` on purpose. The mutations never do, so nothing else
 // would notice if a rule were weakened or removed.
+import ./model/record { Reading, Status }
 import ./model/trial { Stage, TrialDetails }
 
-fn trial_at(stage: Stage) -> Trial { Trial { details: TrialDetails { name: "Spring" }, stage } }
+fn trial_at(stage: Stage) -> Trial {
+  Trial { details: TrialDetails { name: "Spring" }, stage, plots: [101] }
+}
 
-// Returns whether the rules let Ann, in this role, make an edit to a State with one trial, "t".
-fn is_allowed(role: Role, stage: Stage, make_edit: fn(edit State)) -> Bool {
+fn entry_by(author_id: Str, reading: Reading, status: Status) -> Entry {
+  Entry { reading, status, author_id, at: Moment.epoch() }
+}
+
+// Returns whether the rules let Ann, in this role, make an edit. The State has one trial, "t",
+// whose one plot has the entry `first`.
+fn is_allowed(role: Role, stage: Stage, first: Entry? = none, make_edit: fn(edit State)) -> Bool {
   var before = State {}
   before.trials.insert("t", trial_at(stage))
+  if first is some(entry) { before.add_entry("t", 101, entry) }
   var after = copy before, tx = saved_state.fake_tx("ann", Moment.epoch(), role.rank())
   make_edit(edit after)
   saved_state.run_rules(before, after, edit tx)
@@ -40,4 +49,54 @@ test "stages come in order, and a closed trial never changes" (from: Stage, to: 
     ..trial_at(:harvest),
     plots: [999],
   }))
+}
+
+const anns_weight = entry_by("ann", :weighed(900), :submitted)
+const bos_weight = entry_by("bo", :weighed(800), :submitted)
+
+test "entries are made only for real plots, during the harvest" (stage: Stage) {
+  expect is_allowed(:assistant, stage, db => db.add_entry("t", 101, anns_weight))
+    == (stage is :harvest)
+  expect not is_allowed(:assistant, stage, db => db.add_entry("t", 102, anns_weight))
+}
+
+test "every entry is kept, with who made it and when" {
+  expect is_allowed(
+    :assistant,
+    :harvest,
+    first: bos_weight,
+    db => db.add_entry("t", 101, anns_weight),
+  )
+  expect not is_allowed(:assistant, :harvest, first: bos_weight, db => {
+    db.records.put(("t", 101), Record { latest: anns_weight })
+  })
+
+  expect not is_allowed(:breeder, :harvest, first: bos_weight, db => db.records.remove(("t", 101)))
+  misdated = Entry { ..anns_weight, at: Moment.epoch() + 1h }
+  expect not is_allowed(
+    :assistant,
+    :harvest,
+    db => db.add_entry("t", 101, each(bos_weight, misdated)),
+  )
+}
+
+test "only an assistant enters a weight" (role: Role) {
+  expect is_allowed(role, :harvest, db => db.add_entry("t", 101, anns_weight))
+    == (role is :assistant)
+  altered = entry_by("ann", :weighed(801), each(:approved, :sent_back(:weigh_again)))
+  expect not is_allowed(
+    :breeder,
+    :harvest,
+    first: bos_weight,
+    db => db.add_entry("t", 101, altered),
+  )
+}
+
+test "a trial doesn't go back to planning once it has an entry" {
+  expect not is_allowed(
+    :breeder,
+    :harvest,
+    first: bos_weight,
+    db => db.trials.put("t", trial_at(:planning)),
+  )
 }

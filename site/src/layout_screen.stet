@@ -1,5 +1,5 @@
 // Where the breeder plants the rows: pick a variety, and then press the plots to put it in.
-import calls { Seen }
+import calls
 import icons { Icon }
 import widgets/dialog
 import ../../src/layout { PlannedPlot }
@@ -143,6 +143,8 @@ view PlannedRow(trial_id: Text, row: Int, planned: List<PlannedPlot>, tool: Tool
 }
 
 view PlannedTile(trial_id: Text, plot: PlannedPlot, tool: Tool?) {
+  live decision = calls.deciding_on(plot.seed)
+
   <button
     class="plain plot planted"
     class.standard={plot.seed is :standard}
@@ -151,9 +153,8 @@ view PlannedTile(trial_id: Text, plot: PlannedPlot, tool: Tool?) {
     aria-label="Plot {plot.number}, {plot.name}"
     disabled={tool is none}
     on.click={match tool {
-      some(:plant(seed)) =>
-        await Server.layout.replant(trial_id, plot.number, Seen.of(plot.seed), seed)
-      some(:remove) => await Server.layout.remove_plot(trial_id, plot.number, Seen.of(plot.seed))
+      some(:plant(seed)) => await Server.layout.replant(trial_id, plot.number, @decision.seen, seed)
+      some(:remove) => await Server.layout.remove_plot(trial_id, plot.number, @decision.seen)
       none => {}
     }}
   >

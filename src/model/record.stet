@@ -17,6 +17,8 @@ pub data Entry { reading: Reading, status: Status, note: Note = "", author_id: T
 // `earlier` is oldest first.
 pub data Record { latest: Entry, earlier: List<Entry> = [] }
 
+pub fn Record.entries(self) -> List<Entry> { @earlier + [@latest] }
+
 // This goes up with each entry, and is 0 before the first.
 pub fn revision(saved: Record?) -> Int {
   if saved is some(found) { found.earlier.size + 1 } else { 0 }

@@ -1,0 +1,84 @@
+import calls { ExportCall }
+import server/scenarios { TestClient, anonymous }
+import ./account { signed_in }
+import ./layout { planted_trial }
+import ./main { play }
+import ./people { invited }
+import ./sheet { SheetPlot }
+import ./stages
+
+with scenarios
+
+// A trial whose harvest has started, and someone in each role. Sam bred Ruby.
+pub data Harvest { id: Text, breeder: TestClient, ada: TestClient, sam: TestClient }
+
+// The rows are written as for `planted_trial`.
+pub fn harvest_of(letters: [Str]) -> Harvest {
+  (breeder, (ada, _), (sam, sam_id)) =
+    (signed_in("breeder"), invited("Ada", :assistant), invited("Sam"))
+  id = planted_trial(breeder, letters, rubys_student: sam_id)
+  breeder.send(Server.stages.start_harvest(id))
+  Harvest { id, breeder, ada, sam }
+}
+
+pub fn Harvest.plot(self, number: Int) -> SheetPlot {
+  @breeder.send(Server.sheet.plots(@id)).first_where(it => it.number == number)
+    else panic("no such plot")
+}
+
+pub fn Harvest.seen(self, number: Int) -> Seen<Version> { Seen.of(@plot(number).version) }
+
+pub fn Harvest.weighing(self, number: Int, grams: Grams) -> ExportCall<()> {
+  Server.weighing.weigh(@id, @seen(number), grams, "")
+}
+
+test "an assistant enters a weight and corrects it, and both entries are kept" {
+  play(() => {
+    harvest = harvest_of(["SRS", "SJS"])
+    harvest.ada.send(harvest.weighing(202, 12_000))
+    harvest.ada.send(harvest.weighing(202, 1_200))
+    entries = harvest.ada.send(Server.sheet.history(harvest.id, 202))
+    expect entries.map(it => it.reading) == [:weighed(1_200), :weighed(12_000)]
+    expect entries.all(it => it.author == "Ada" and it.status is :submitted)
+    on_sheet = harvest.ada.send(Server.sheet.plots(harvest.id))
+    expect on_sheet.map(it => it.number) == [101, 102, 103, 201, 202, 203]
+    expect on_sheet.filter(it => it.latest is not none).map(it => it.number) == [202]
+  })
+}
+
+test "nobody but an assistant can enter anything" {
+  play(() => {
+    harvest = harvest_of(["SRS"])
+    losing = Server.weighing.report_lost(harvest.id, harvest.seen(102), :pests, "")
+    for call in [harvest.weighing(102, 900), losing] {
+      for client in [copy harvest.sam, copy harvest.breeder] {
+        expect client.send(call) fails e and e.message == "Only field assistants enter weights."
+      }
+
+      expect anonymous().send(call) fails e and e.kind is :signed_out
+    }
+
+    expect harvest.plot(102).latest is none
+  })
+}
+
+test "a weight needs a plot that exists, and a harvest that has started" {
+  play(() => {
+    harvest = harvest_of(["SRS"])
+    nowhere = Seen.of(Version { number: 104, revision: 0 })
+    expect harvest.ada.send(Server.weighing.weigh(harvest.id, nowhere, 900, "")) fails e
+      and e.message == "This trial has no plot 104."
+    too_late = harvest.weighing(102, 900)
+    harvest.breeder.send(Server.stages.back_to_planning(harvest.id))
+    expect harvest.ada.send(too_late) fails e and e.message == "The harvest hasn't started yet."
+  })
+}
+
+test "a trial can't go back to planning after its first entry" {
+  play(() => {
+    harvest = harvest_of(["SRS"])
+    harvest.ada.send(harvest.weighing(102, 900))
+    expect harvest.breeder.send(Server.stages.back_to_planning(harvest.id)) fails e
+      and e.message.starts_with("Entries have been made")
+  })
+}
