@@ -6,6 +6,7 @@ import ./account_mail
 import ./layout
 import ./people
 import ./reset
+import ./review
 import ./sheet
 import ./stages
 import ./state { database }
@@ -25,6 +26,7 @@ pub fn add(edit router: backend.Router) {
   layout.add_routes(edit router)
   people.add_routes(edit router)
   reset.add_routes(edit router)
+  review.add_routes(edit router)
   sheet.add_routes(edit router)
   stages.add_routes(edit router)
   trials.add_routes(edit router)

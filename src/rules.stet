@@ -34,3 +34,16 @@ pub fn enters_weight(was: Record?, now: Record?) -> Bool {
   entry.status is :submitted
     or (entry.reading is :weighed(_) and was?.latest.reading != entry.reading)
 }
+
+pub fn decides(was: Record?, now: Record?) -> Bool {
+  was?.latest.status == :approved or now?.latest.status != :submitted
+}
+
+pub fn approves_only_anothers_weight(was: Record?, now: Record?) -> Bool {
+  approval = now?.latest else return true
+  if approval.status is not :approved or approval.reading is :lost(_) { return true }
+  entry = was?.latest else return false
+  entry.status is :submitted
+    and entry.reading == approval.reading
+    and entry.author_id != approval.author_id
+}

@@ -101,5 +101,20 @@ pub State is saved_state.Stored {
     )
     kept_weighing = tx.keeps_rule("only an assistant enters a weight", by_assistant)
     proved require kept_weighing
+
+    by_breeder = records.all_changes(
+      before.records,
+      (_, was, now) => is_breeder or not rules.decides(was, now),
+    )
+    kept_deciding = tx.keeps_rule("only a breeder approves, sends back or reopens", by_breeder)
+    proved require kept_deciding
+
+    is_second_look = records.all_changes(
+      before.records,
+      (_, was, now) => rules.approves_only_anothers_weight(was, now),
+    )
+    kept_second_look =
+      tx.keeps_rule("an approved weight was entered by someone else", is_second_look)
+    proved require kept_second_look
   }
 }

@@ -100,3 +100,22 @@ test "a trial doesn't go back to planning once it has an entry" {
     db => db.trials.put("t", trial_at(:planning)),
   )
 }
+
+test "only a breeder approves, sends back or reopens" (role: Role) {
+  decided = entry_by("ann", :weighed(800), each(:approved, :sent_back(:weigh_again)))
+  expect is_allowed(role, :harvest, first: bos_weight, db => db.add_entry("t", 101, decided))
+    == (role is :breeder)
+  approved = entry_by("cy", :weighed(800), :approved)
+  expect not is_allowed(
+    :assistant,
+    :harvest,
+    first: approved,
+    db => db.add_entry("t", 101, anns_weight),
+  )
+}
+
+test "an approved weight was entered by someone else" {
+  approval = entry_by("ann", :weighed(900), :approved)
+  previous = each(anns_weight, entry_by("cy", :weighed(900), :sent_back(:weigh_again)))
+  expect not is_allowed(:breeder, :harvest, first: previous, db => db.add_entry("t", 101, approval))
+}

@@ -1,36 +1,9 @@
-import calls { ExportCall }
-import server/scenarios { TestClient, anonymous }
-import ./account { signed_in }
-import ./layout { planted_trial }
+import server/scenarios { anonymous }
+import ./helpers { harvest_of }
 import ./main { play }
-import ./people { invited }
-import ./sheet { SheetPlot }
 import ./stages
 
 with scenarios
-
-// A trial whose harvest has started, and someone in each role. Sam bred Ruby.
-pub data Harvest { id: Text, breeder: TestClient, ada: TestClient, sam: TestClient }
-
-// The rows are written as for `planted_trial`.
-pub fn harvest_of(letters: [Str]) -> Harvest {
-  (breeder, (ada, _), (sam, sam_id)) =
-    (signed_in("breeder"), invited("Ada", :assistant), invited("Sam"))
-  id = planted_trial(breeder, letters, rubys_student: sam_id)
-  breeder.send(Server.stages.start_harvest(id))
-  Harvest { id, breeder, ada, sam }
-}
-
-pub fn Harvest.plot(self, number: Int) -> SheetPlot {
-  @breeder.send(Server.sheet.plots(@id)).first_where(it => it.number == number)
-    else panic("no such plot")
-}
-
-pub fn Harvest.seen(self, number: Int) -> Seen<Version> { Seen.of(@plot(number).version) }
-
-pub fn Harvest.weighing(self, number: Int, grams: Grams) -> ExportCall<()> {
-  Server.weighing.weigh(@id, @seen(number), grams, "")
-}
 
 test "an assistant enters a weight and corrects it, and both entries are kept" {
   play(() => {
