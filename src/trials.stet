@@ -11,6 +11,7 @@ pub data TrialSummary {
   details: TrialDetails,
   stage: Stage,
   may_manage: Bool,
+  may_weigh: Bool,
   may_see_plan: Bool,
 }
 
@@ -20,6 +21,7 @@ fn summarize(user: User, id: Str, saved: Trial) -> TrialSummary {
     details: saved.details,
     stage: saved.stage,
     may_manage: access.allows(user, :manage),
+    may_weigh: access.allows(user, :weigh),
     may_see_plan: access.may_see_plan(user, saved.stage),
   }
 }

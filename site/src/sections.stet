@@ -5,12 +5,14 @@ import ../../src/trials { TrialSummary }
 
 pub table Section | label: Str {
   layout          | "Layout"
+  sheet           | "Field sheet"
   varieties       | "Varieties"
 }
 
 fn sections_for(summary: TrialSummary) -> List<Section> {
   Section.all.filter(section => match section {
     :layout => summary.may_see_plan and summary.stage is :planning
+    :sheet => summary.may_weigh or (summary.may_manage and summary.stage is not :planning)
     :varieties => summary.may_see_plan
   })
 }

@@ -1,6 +1,8 @@
 // How the page words the server's values.
+import ../../src/model/record { Doubt, Loss, Reading }
 import ../../src/model/trial { Stage }
 import ../../src/roles { Role }
+import ../../src/sheet { ShownEntry }
 
 pub table role(given: Role) -> Str {
   :waiting   => "No role yet"
@@ -13,4 +15,40 @@ pub table stage(current: Stage) -> Str {
   :planning => "Planning"
   :harvest  => "Harvest"
   :closed   => "Closed"
+}
+
+pub table loss(cause: Loss) -> Str {
+  :pests          => "Pests or animals"
+  :disease        => "Disease"
+  :weather        => "Weather or flooding"
+  :no_plants      => "Never came up"
+  :spoiled_sample => "Spilled, mixed up or not picked"
+}
+
+pub table doubt(reason: Doubt) -> Str {
+  :weigh_again       => "Please weigh it again"
+  :check_typing      => "Check for a typing slip"
+  :check_plot_number => "Check the plot number"
+  :look_again        => "Have another look at the plot"
+}
+
+pub fn grams(weight: Int) -> Text { "{weight.with_commas()} g" }
+
+pub fn reading(entered: Reading) -> Text {
+  match entered {
+    :weighed(weight) => grams(weight)
+    :lost(cause) => "Lost ({loss(cause).lower_ascii()})"
+  }
+}
+
+// What an entry's author did, to follow their name.
+pub fn deed(entry: ShownEntry) -> Text {
+  match (entry.status, entry.reading) {
+    (:submitted, :weighed(weight)) => "entered {grams(weight)}"
+    (:submitted, :lost(cause)) => "reported it lost ({loss(cause).lower_ascii()})"
+    (:approved, :weighed(weight)) => "approved {grams(weight)}"
+    (:approved, :lost(cause)) => "marked it lost ({loss(cause).lower_ascii()})"
+    (:sent_back(_), :weighed(weight)) => "sent back {grams(weight)}"
+    (:sent_back(_), :lost(_)) => "sent back the loss"
+  }
 }

@@ -1,0 +1,110 @@
+// One plot of the field sheet: what can be done with it, and what's been done so far.
+import calls
+import widgets/relative_time { RelativeTime }
+import widgets/toasts
+import ../../src/model/record { Grams, Loss, Note }
+import ../../src/sheet { SheetPlot, ShownEntry }
+import ../../src/trials { TrialSummary }
+import ../../src/weighing
+import ./frames { Field }
+import ./words
+
+// `on.saved` gives the plot's number, since another plot may be open by the time that it's saved.
+pub view PlotPanel(summary: TrialSummary, plot: SheetPlot, on.saved: Int) {
+  live entries = Server.sheet.history(summary.id, plot.number)
+
+  <div class="card stack plot-panel">
+    <h2 tabindex="-1" autofocus={not summary.may_weigh}>"Plot {plot.number}"</h2>
+    if plot.latest is some(entry) { <Verdict entry={entry}/> }
+    if summary.stage is :harvest and summary.may_weigh and plot.latest?.status != :approved {
+      <EntryForm trial_id={summary.id} plot={plot} on.saved={on.saved(value)}/>
+    }
+    if @entries is some(found) and not found.is_empty() {
+      <ol class="history" aria-label="History">
+        for i, entry in found key i { <HistoryLine entry={entry}/> }
+      </ol>
+    }
+  </div>
+}
+
+view Verdict(entry: ShownEntry) {
+  live reading = words.reading(entry.reading)
+
+  match entry.status {
+    :submitted => <p class="alert warning">"{@reading}, waiting for approval."</p>
+    :approved => <p class="alert success">"{@reading}, approved."</p>
+    :sent_back(doubt) => <p class="alert danger">"{@reading}, sent back. {words.doubt(doubt)}."</p>
+  }
+}
+
+view HistoryLine(entry: ShownEntry) {
+  <li>
+    <p>"{entry.author} {words.deed(entry)}"</p>
+    if not entry.note.is_blank() { <q>{entry.note}</q> }
+    <small class="muted"><RelativeTime at={entry.at} is_past={true}/></small>
+  </li>
+}
+
+view EntryForm(trial_id: Text, plot: SheetPlot, on.saved: Int) {
+  live decision = calls.deciding_on(plot.version)
+  var is_lost = false
+  var typed = ""
+
+  action weigh(grams: Grams, note: Note) {
+    skip if running
+
+    await Server.weighing.weigh(trial_id, @decision.seen, grams, note)
+    toasts.show("Saved {words.grams(grams)} for plot {plot.number}.", kind: :success)
+    await on.saved(plot.number)
+  }
+
+  action report_lost(loss: Loss, note: Note) {
+    skip if running
+
+    await Server.weighing.report_lost(trial_id, @decision.seen, loss, note)
+    toasts.show("Reported plot {plot.number} as lost.", kind: :success)
+    await on.saved(plot.number)
+  }
+
+  <div class="segmented" role="group" aria-label="What happened">
+    <button aria-pressed={not @is_lost} on.click={@is_lost = false}>"Harvested"</button>
+    <button aria-pressed={@is_lost} on.click={@is_lost = true}>"Plot was lost"</button>
+  </div>
+  if @is_lost {
+    <form key={plot.number} on.submit={report_lost(form)}>
+      <LossField/>
+      <Field label="Note" name="note" placeholder="Optional" autocomplete="off"/>
+      <button class="primary">"Report as lost"</button>
+    </form>
+  } else {
+    <form key={plot.number} on.submit={weigh(form)}>
+      <Field
+        label="Weight in grams"
+        name="grams"
+        class="scale"
+        inputmode="numeric"
+        autocomplete="off"
+        required
+        autofocus
+        on.input={@typed = value}
+      />
+      if @typed.trim().to_int() == 0 {
+        <p class="alert warning">
+          "0 g counts as a real result. If the crop was destroyed, choose “Plot was lost”."
+        </p>
+      }
+      <Field label="Note" name="note" placeholder="Optional" autocomplete="off"/>
+      <button class="primary">"Save and go on"</button>
+    </form>
+  }
+}
+
+pub view LossField() {
+  <label>
+    "Lost to"
+    <select name="loss" required>
+      <option value="">"Choose a cause"</option>
+      for loss in Loss.all key loss { <option value={loss}>{words.loss(loss)}</option> }
+    </select>
+  </label>
+}

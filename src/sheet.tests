@@ -1,0 +1,71 @@
+import test_tabs { css }
+import server/scenarios
+import ./helpers { harvest_of }
+import ./main { play }
+import ./review
+
+with scenarios, test_tabs
+
+test "an assistant works along a row, and is taken to each plot that needs a weight" {
+  play(() => {
+    harvest = harvest_of(["SRJS"])
+    harvest.settle(102, 1_500)
+    tab = harvest.ada.open_tab("/")
+    tab.click("Spring")
+    tab.type("Weight in grams", each("1200", "1,200"))
+    tab.press("enter")
+    expect tab.texts(css("h2")) == ["Plot 103"] and tab.is_focused("Weight in grams")
+    expect tab.value("Weight in grams") == ""
+
+    tab.click("Plot was lost")
+    tab.type("Lost to", "Pests or animals")
+    tab.type("Note", "Deer")
+    tab.click("Report as lost")
+    expect tab.texts(css(".stake span")) == ["1,200 g", "1,500 g", "Lost", "–"]
+    expect tab.texts(css(".legend li"))
+      == ["To weigh: 1", "Waiting for approval: 2", "Sent back: 0", "Approved: 1", "Lost: 0"]
+
+    tab.type("Weight in grams", "0")
+    expect tab.screen().contains("0 g counts as a real result.")
+    tab.click("Save and go on")
+    expect tab.is_visible("Every plot has an entry. Thank you!")
+    tab.click("Plot 103, waiting for approval")
+    expect tab.texts(css(".history p")) == ["Ada reported it lost (pests or animals)"]
+      and tab.is_visible("Deer")
+    for secret in ["Ruby", "Jade", "Onyx", "Provider"] {
+      expect not tab.received_text().contains(secret)
+    }
+  })
+}
+
+test "a weight that isn't whole grams in range is explained, and not saved" {
+  play(() => {
+    harvest = harvest_of(["SRS"])
+    tab = harvest.ada.open_tab("/trials/{harvest.id}/sheet")
+    tab.type("Weight in grams", each("-5", "100001", "1.2", "1,2", "heavy"))
+    tab.click("Save and go on")
+    expect tab.count(css(".field-error")) == 1 and harvest.plot(101).latest is none
+  })
+}
+
+test "an assistant sees what was sent back and why, and has no form for an approved plot" {
+  play(() => {
+    harvest = harvest_of(["SRS"])
+    harvest.settle(101, 1_000)
+    harvest.ada.send(harvest.weighing(103, 95))
+    harvest.breeder.send(Server.review.send_back(harvest.id, harvest.seen(103), :check_typing))
+    tab = harvest.ada.open_tab("/trials/{harvest.id}/sheet?plot=101")
+    expect tab.is_visible("1,000 g, approved.") and tab.count(css("form")) == 0
+    tab.click("Open 103")
+    expect tab.is_visible("95 g, sent back. Check for a typing slip.")
+    expect tab.texts(css(".history p")) == ["Breeder sent back 95 g", "Ada entered 95 g"]
+  })
+}
+
+test "an assistant who follows a link to the varieties is told why they can't see them" {
+  play(() => {
+    harvest = harvest_of(["SRS"])
+    tab = harvest.ada.open_tab("/trials/{harvest.id}/varieties")
+    expect tab.is_visible("Field assistants see only plot numbers until the trial closes.")
+  })
+}
