@@ -1,0 +1,69 @@
+// Scores a plot against the nearest standard on each side of it, in its own row.
+import ./record { Grams }
+
+// What's known of a plot. A weight or a loss is `pending` until the breeder has approved it.
+pub type Outcome = pending | lost | weighed(Grams)
+
+pub data Plot { is_standard: Bool, outcome: Outcome }
+
+// One of the two standards that a plot is judged against.
+pub data Yardstick { position: Int, grams: Grams }
+
+// The average of two weights may end in a half, so a gain is kept doubled.
+pub data Comparison { left: Yardstick, right: Yardstick, twice_gain: Int }
+
+pub type Score = scored(Comparison) | standard | lost | no_standard | pending | standard_pending
+
+// A lost standard is skipped. A pending one isn't, since it will be the nearest once it's approved.
+fn is_yardstick(plot: Plot) -> Bool { plot.is_standard and plot.outcome is not :lost }
+
+pub fn score(row: [Plot], at: Int) -> Score {
+  require 0 <= at < row.size
+
+  // A score is the plot's approved weight, less the average of two standards' approved weights.
+  // They're on either side of it, and any standard between them has been lost.
+  claim if result is :scored(Comparison { left, right, twice_gain }) {
+    0 <= left.position < at < right.position < row.size
+      and row[left.position] == Plot { is_standard: true, outcome: :weighed(left.grams) }
+      and row[right.position] == Plot { is_standard: true, outcome: :weighed(right.grams) }
+      and row[at].outcome is :weighed(own)
+      and twice_gain == 2 * own - left.grams - right.grams
+      and every i in left.position + 1..right.position {
+        not row[i].is_standard or row[i].outcome is :lost
+      }
+  }
+
+  plot = row[at]
+  if plot.outcome is :lost { return :lost }
+  if plot.is_standard { return :standard }
+  before = row[..at].find_last_where(is_yardstick) else return :no_standard
+  after = at + 1 + (row[at + 1..].find_where(is_yardstick) else return :no_standard)
+  :weighed(grams) = plot.outcome else return :pending
+  (:weighed(left_grams), :weighed(right_grams)) =
+    (row[before].outcome, row[after].outcome) else return :standard_pending
+  :scored(Comparison {
+    left: Yardstick { position: before, grams: left_grams },
+    right: Yardstick { position: after, grams: right_grams },
+    twice_gain: 2 * Int(grams) - left_grams - right_grams,
+  })
+}
+
+// No plot is left out that has earned a score.
+pub proof fn scores_whenever_it_can(row: [Plot], left: Int, at: Int, right: Int) {
+  require 0 <= left < at < right < row.size
+  require row[left].is_standard and row[left].outcome is :weighed(_)
+  require row[right].is_standard and row[right].outcome is :weighed(_)
+  require not row[at].is_standard and row[at].outcome is :weighed(_)
+  require every i in left + 1..right { not row[i].is_standard or row[i].outcome is :lost }
+  claim score(row, at) is :scored(_)
+}
+
+// A student's score never depends on how a rival's plot did, or on whether it was lost.
+pub proof fn rivals_make_no_difference(row: [Plot], other: [Plot], at: Int) {
+  require 0 <= at < row.size and other.size == row.size and other[at] == row[at]
+  require every i in 0..row.size {
+    other[i] == row[i] or not (row[i].is_standard or other[i].is_standard)
+  }
+
+  claim score(other, at) == score(row, at)
+}
