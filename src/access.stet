@@ -5,6 +5,7 @@ import server/backend { User }
 import server/private_rows
 import ./model/plan { Plan }
 import ./model/record { Record }
+import ./model/scoring { Outcome }
 import ./model/trial { Stage, Trial }
 import ./roles
 import ./roles { Role }
@@ -79,6 +80,14 @@ pub fn plan(db: State, user: User, id: Str) -> Plan {
 pub fn plan_to_change(db: State, user: User, id: Str) -> Plan {
   _ = trial_at(db, user, id, :manage, :planning)
   plan(db, user, id)
+}
+
+// By plot number. This is all that a student learns of a record.
+pub fn outcomes(db: State, user: User, trial_id: Str) -> Map<Int, Outcome> {
+  Map.of(
+    trial(db, user, trial_id).plots,
+    number => (number, scoring.outcome_of(db.records.get((trial_id, number)))),
+  )
 }
 
 // Each plot's number and record, in order.

@@ -38,8 +38,10 @@ const not_for_newcomers = """
   /_calls/trials/list
   """
 
-const not_for_students =
-  "{not_for_newcomers} /_calls/trials/one /_calls/varieties/list /_calls/layout/rows"
+const not_for_students = """
+  {not_for_newcomers} /_calls/trials/one /_calls/varieties/list /_calls/layout/rows
+  /_calls/results/of_trial
+  """
 
 const not_for_assistants =
   "{not_for_newcomers} /_calls/trials/one /_calls/sheet/* /_calls/weighing/*"

@@ -6,6 +6,7 @@ import ./account_mail
 import ./layout
 import ./people
 import ./reset
+import ./results
 import ./review
 import ./sheet
 import ./stages
@@ -26,6 +27,7 @@ pub fn add(edit router: backend.Router) {
   layout.add_routes(edit router)
   people.add_routes(edit router)
   reset.add_routes(edit router)
+  results.add_routes(edit router)
   review.add_routes(edit router)
   sheet.add_routes(edit router)
   stages.add_routes(edit router)

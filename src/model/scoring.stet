@@ -1,8 +1,21 @@
 // Scores a plot against the nearest standard on each side of it, in its own row.
-import ./record { Grams }
+import ./record { Grams, Record }
 
 // What's known of a plot. A weight or a loss is `pending` until the breeder has approved it.
 pub type Outcome = pending | lost | weighed(Grams)
+
+pub fn outcome_of(saved: Record?) -> Outcome {
+  claim (result is :pending) == (saved?.latest.status != :approved)
+  claim if result is :weighed(grams) { saved?.latest.reading == :weighed(grams) }
+  claim if result is :lost { saved?.latest.reading is some(:lost(_)) }
+
+  entry = saved?.latest else return :pending
+  match (entry.status, entry.reading) {
+    (:approved, :weighed(grams)) => :weighed(grams)
+    (:approved, :lost(_)) => :lost
+    else => :pending
+  }
+}
 
 pub data Plot { is_standard: Bool, outcome: Outcome }
 

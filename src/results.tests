@@ -1,0 +1,68 @@
+import server/scenarios
+import ./helpers { Harvest, harvest_of }
+import ./main { play }
+import ./weighing
+import ./review
+
+with scenarios
+
+// Worked by hand. Ruby's gains are +200, +100.5 and -900, so its middle is +100.5 and its mean is
+// below Jade's. Jade's are -100 and +50.5. Onyx is lost once, and has no standard beyond it once.
+//
+//     Row 1   S 1000   R 1300   J 1000   S 1200   O 5000
+//     Row 2   S 800    R 1000   S lost   J 950    O lost   S 999
+//     Row 3   R 700    S 900    R 0      S 900
+pub fn worked_harvest() -> Harvest {
+  harvest = harvest_of(["SRJSO", "SRSJOS", "RSRS"])
+  weights = [
+    (101, 1_000), (102, 1_300), (103, 1_000), (104, 1_200), (105, 5_000),
+    (201, 800), (202, 1_000), (204, 950), (206, 999),
+    (301, 700), (302, 900), (303, 0), (304, 900),
+  ]
+  for (number, grams) in weights { harvest.settle(number, grams) }
+  harvest.lose([203, 205])
+  harvest
+}
+
+fn ranking_of(harvest: Harvest) -> List<(Int?, Text, Gain?)> {
+  harvest.sam.send(Server.results.of_trial(harvest.id)).ranking
+    .map(it => (it.rank, it.name, it.middle))
+}
+
+test "plots are scored within their row, and varieties are ranked by their middle gain" {
+  play(() => {
+    harvest = worked_harvest()
+    expect ranking_of(harvest) == [(1, "Ruby", 100.5), (2, "Jade", -24.75), (none, "Onyx", none)]
+    rows = harvest.sam.send(Server.results.of_trial(harvest.id)).rows
+    expect rows[0].map(it => it.gain) == [none, 200, -100, none, none]
+    expect rows[1].map(it => it.gain) == [none, 100.5, none, 50.5, none, none]
+    expect rows[2].map(it => it.gain) == [none, none, -900, none]
+  })
+}
+
+test "an entry counts only while it's approved" {
+  play(() => {
+    harvest = harvest_of(["SRSS"])
+    for number in [101, 104] { harvest.settle(number, 1_000) }
+    harvest.ada.send(harvest.weighing(102, 1_100))
+    harvest.ada.send(Server.weighing.report_lost(harvest.id, harvest.seen(103), :disease, ""))
+    expect harvest.sam.send(Server.results.of_trial(harvest.id)).rows[0][1].outcome is :pending
+    harvest.breeder.send(harvest.approving([102]))
+    expect ranking_of(harvest).all(it => it.0 is none)
+    harvest.breeder.send(harvest.approving([103]))
+    expect ranking_of(harvest)[0] == (1, "Ruby", 100)
+    harvest.breeder.send(Server.review.send_back(harvest.id, harvest.seen(101), :weigh_again))
+    expect ranking_of(harvest).all(it => it.0 is none)
+  })
+}
+
+test "varieties that tie share a rank" {
+  play(() => {
+    harvest = harvest_of(["SORJS"])
+    for (number, grams) in [(101, 10), (102, 5), (103, 20), (104, 20), (105, 10)] {
+      harvest.settle(number, grams)
+    }
+
+    expect ranking_of(harvest) == [(1, "Jade", 10), (1, "Ruby", 10), (3, "Onyx", -5)]
+  })
+}
