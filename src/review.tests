@@ -1,3 +1,4 @@
+import test_tabs { becomes_true, css }
 import server/scenarios
 import ./helpers { harvest_of }
 import ./main { play }
@@ -67,5 +68,57 @@ test "a plot that's listed twice is decided once, and an empty one can't be appr
     expect harvest.plot(101).version.revision == 1
     expect harvest.breeder.send(harvest.approving([102])) fails e
       and e.message == "Nothing has been entered for plot 102."
+  })
+}
+
+// ## Through the page
+
+test "the breeder sends back a weight that's flagged, and approves the rest together"
+    with test_tabs {
+  play(() => {
+    harvest = harvest_of(["SRJOS"])
+    for (number, grams) in [(101, 1_000), (102, 11_000), (103, 900), (104, 400), (105, 1_100)] {
+      harvest.ada.send(harvest.weighing(number, grams))
+    }
+
+    tab = harvest.breeder.open_tab("/trials/{harvest.id}/review")
+    expect tab.texts(css("td strong")) == ["1,000 g", "11,000 g", "900 g", "400 g", "1,100 g"]
+    expect tab.texts(css("td .badge")) == ["Unusually heavy", "Unusually light"]
+    tab.click("Send back plot 102")
+    tab.click("Check for a typing slip")
+    tab.click("Approve plot 104")
+    tab.click(css("th input"))
+    tab.click("Approve 3 ticked")
+    expect tab.screen().contains("Nothing is waiting for approval.")
+    expect [101, 102, 103, 104, 105].map(it => harvest.plot(it).latest?.status)
+      == [:approved, :sent_back(:check_typing), :approved, :approved, :approved]
+  })
+}
+
+test "a weight that changes under the breeder's eyes isn't approved unread" with test_tabs {
+  play(() => {
+    harvest = harvest_of(["SRS"])
+    harvest.ada.send(harvest.weighing(102, 80))
+    tab = harvest.breeder.open_tab("/trials/{harvest.id}/review")
+    tab.click(css("th input"))
+    harvest.ada.send(harvest.weighing(102, 8_000))
+    expect becomes_true(15s, () => tab.is_visible("8,000 g"))
+    tab.click(each("Approve plot 102", "Approve 1 ticked"))
+    expect tab.screen().contains("changed since") and harvest.plot(102).latest?.status == :submitted
+  })
+}
+
+test "the breeder marks a plot lost on the field sheet, and then reopens it" with test_tabs {
+  play(() => {
+    harvest = harvest_of(["SRS"])
+    tab = harvest.breeder.open_tab("/trials/{harvest.id}/sheet?plot=102")
+    expect tab.count(css("input")) == 0
+    tab.click("Mark lost")
+    tab.type("Lost to", "Disease")
+    tab.click("Mark as lost")
+    expect tab.is_visible("Lost (disease), approved.") and tab.is_enabled("Plot 102, lost")
+    tab.click("Reopen plot 102")
+    tab.click("Have another look at the plot")
+    expect tab.is_enabled("Plot 102, sent back")
   })
 }

@@ -1,9 +1,11 @@
 // The field sheet: each plot's number, and what's been entered for it. Assistants read this, so
 // nothing here looks at the plan.
+import fields
 import server/backend { User }
 import ./access
 import ./account
-import ./model/record { Entry, Reading, Status }
+import ./model/oddity { Oddity }
+import ./model/record { Entry, Reading, Record, Status }
 import ./state { State }
 
 // A plot as someone saw it. They pass this back with a decision, which is refused if the plot has
@@ -11,7 +13,9 @@ import ./state { State }
 pub data Version { key number: Int, revision: Int }
 
 pub data ShownEntry { reading: Reading, status: Status, note: Text, author: Text, at: Moment }
-pub data SheetPlot { key number: Int, version: Version, latest: ShownEntry? }
+pub data SheetPlot { key number: Int, version: Version, latest: ShownEntry?, oddity: Oddity? }
+
+pub SheetPlot is fields.Fields
 
 fn shown(db: State, entry: Entry) -> ShownEntry {
   ShownEntry {
@@ -23,11 +27,22 @@ fn shown(db: State, entry: Entry) -> ShownEntry {
   }
 }
 
+fn weight_of(saved: Record?) -> Int? {
+  if saved?.latest.reading is some(:weighed(grams)) { grams } else { none }
+}
+
 export query plots(user: User, db: State, trial_id: Text) -> List<SheetPlot> {
-  access.records(db, user, trial_id).map(((number, saved)) => SheetPlot {
+  records = access.records(db, user, trial_id)
+  usual = oddity.usual_weight(records.filter_map(((_, saved)) => weight_of(saved)))
+  records.map(((number, saved)) => SheetPlot {
     number,
     version: Version { number, revision: record.revision(saved) },
     latest: saved.map(it => shown(db, it.latest)),
+    oddity: if (weight_of(saved), usual) is (some(grams), some(twice_usual)) {
+      oddity.oddity_of(grams, twice_usual)
+    } else {
+      none
+    },
   })
 }
 

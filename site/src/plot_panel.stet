@@ -6,7 +6,9 @@ import ../../src/model/record { Grams, Loss, Note }
 import ../../src/sheet { SheetPlot, ShownEntry }
 import ../../src/trials { TrialSummary }
 import ../../src/weighing
+import ./decisions { Decisions, MarkLostButton }
 import ./frames { Field }
+import ./standing { OddityBadge, standing_of }
 import ./words
 
 // `on.saved` gives the plot's number, since another plot may be open by the time that it's saved.
@@ -15,9 +17,22 @@ pub view PlotPanel(summary: TrialSummary, plot: SheetPlot, on.saved: Int) {
 
   <div class="card stack plot-panel">
     <h2 tabindex="-1" autofocus={not summary.may_weigh}>"Plot {plot.number}"</h2>
-    if plot.latest is some(entry) { <Verdict entry={entry}/> }
+    <OddityBadge plot={plot}/>
+    if plot.latest is some(entry) {
+      <Verdict entry={entry}/>
+    } else if not summary.may_weigh {
+      <p class="muted">"Nothing has been entered yet."</p>
+    }
     if summary.stage is :harvest and summary.may_weigh and plot.latest?.status != :approved {
       <EntryForm trial_id={summary.id} plot={plot} on.saved={on.saved(value)}/>
+    }
+    if summary.stage is :harvest and summary.may_manage {
+      <div class="row">
+        <Decisions trial_id={summary.id} plot={plot}/>
+        if standing_of(plot) is not :lost {
+          <MarkLostButton trial_id={summary.id} versions={[plot.version]} label="Mark lost"/>
+        }
+      </div>
     }
     if @entries is some(found) and not found.is_empty() {
       <ol class="history" aria-label="History">

@@ -5,6 +5,7 @@ import ../../src/trials { TrialSummary }
 
 pub table Section | label: Str {
   layout          | "Layout"
+  review          | "Review"
   sheet           | "Field sheet"
   varieties       | "Varieties"
 }
@@ -12,6 +13,7 @@ pub table Section | label: Str {
 fn sections_for(summary: TrialSummary) -> List<Section> {
   Section.all.filter(section => match section {
     :layout => summary.may_see_plan and summary.stage is :planning
+    :review => summary.may_manage and summary.stage is :harvest
     :sheet => summary.may_weigh or (summary.may_manage and summary.stage is not :planning)
     :varieties => summary.may_see_plan
   })

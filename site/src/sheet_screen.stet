@@ -4,26 +4,9 @@ import ../../share/plots { place_of }
 import ../../src/sheet { SheetPlot }
 import ../../src/trials
 import ./plot_panel { PlotPanel }
+import ./standing { Standing, standing_of }
 import ./trial_frame { TrialFrame }
 import ./words
-
-// How far a plot has got.
-table Standing | label: Str {
-  unweighed    | "To weigh"
-  submitted    | "Waiting for approval"
-  sent_back    | "Sent back"
-  approved     | "Approved"
-  lost         | "Lost"
-}
-
-fn standing_of(plot: SheetPlot) -> Standing {
-  entry = plot.latest else return :unweighed
-  match entry.status {
-    :submitted => :submitted
-    :sent_back(_) => :sent_back
-    :approved => if entry.reading is :lost(_) { :lost } else { :approved }
-  }
-}
 
 // The next plot along the rows that needs weighing, going round to the start if need be.
 fn next_to_weigh(all: [SheetPlot], after: Int) -> Int? {

@@ -52,3 +52,13 @@ pub fn deed(entry: ShownEntry) -> Text {
     (:sent_back(_), :lost(_)) => "sent back the loss"
   }
 }
+
+// As in "plot 101" or "plots 101, 102". A long list is cut short.
+pub fn plots(numbers: [Int]) -> Text {
+  listed = numbers[..min(numbers.size, 8)].map(it => "{it}").join(", ")
+  match numbers.size {
+    1 => "plot {listed}"
+    2..=8 => "plots {listed}"
+    else => "plots {listed} and {numbers.size - 8} more"
+  }
+}

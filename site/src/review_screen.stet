@@ -1,0 +1,76 @@
+// The entries that wait for the breeder. It names no varieties, so they can't sway a decision.
+import calls { Seen }
+import icons { Icon }
+import extra/data_table
+import widgets/relative_time { RelativeTime }
+import widgets/toasts
+import ../../src/review
+import ../../src/sheet
+import ../../src/trials
+import ./decisions { Decisions }
+import ./standing { OddityBadge }
+import ./trial_frame { TrialFrame }
+import ./words
+
+const columns = [
+  data_table.column("number", "Plot", width: 90),
+  data_table.column("reading", "Entry", has_data: false),
+  data_table.column("author", "Entered by", has_data: false),
+  data_table.column("note", "Note", cell_class: "wrap", has_data: false),
+  data_table.actions_column("Decide", width: 240),
+]
+
+view ReviewScreen(id: Text) at "/trials/{id}/review" in TrialFrame {
+  live all = await Server.sheet.plots(id)
+  live summary = await Server.trials.one(id)
+  live waiting = @all.filter(it => it.latest?.status == :submitted)
+  live table = data_table.table(
+    @waiting,
+    it => "{it.number}",
+    columns,
+    default_sort: "number",
+    selectable: true,
+  )
+
+  action approve_ticked() {
+    skip if running
+
+    versions = @table.rows_when_selected().map(it => it.version)
+    @table.clear_selection()
+
+    // allow(unchecked-edit): These are the plots as they were when each was ticked.
+    await Server.review.approve(id, Seen.of(versions))
+    toasts.show("Approved {versions.size.with_noun("entry", "entries")}.", kind: :success)
+  }
+
+  if @waiting.is_empty() {
+    <div class="empty">
+      <Icon name={icons.clipboard_check}/>
+      <p>"Nothing is waiting for approval. New entries appear here as the assistants make them."</p>
+    </div>
+    return
+  }
+  if @summary.may_manage {
+    <div class="row">
+      <p class="muted">"Varieties aren't named here, so that they can't sway you."</p>
+      <button class="end" disabled={@table.selected.is_empty()} on.click={approve_ticked()}>
+        <Icon name={icons.check_check}/>"Approve {@table.selected.size} ticked"
+      </button>
+    </div>
+  }
+  <data_table.Table table={@table} label="Waiting for approval">
+    view cell(plot, field) {
+      entry = plot.latest else return
+      match field {
+        "number" => <a href="/trials/{id}/sheet?plot={plot.number}">"{plot.number}"</a>
+        "reading" => <span class="row">
+          <strong>"{words.reading(entry.reading)}"</strong><OddityBadge plot={plot}/>
+        </span>
+        "author" => <span>"{entry.author}, " <RelativeTime at={entry.at} is_past={true}/></span>
+        "note" => "{entry.note}"
+        else => if @summary.may_manage { <Decisions trial_id={id} plot={plot}/> }
+      }
+    }
+  </data_table.Table>
+  if @table.page_count > 1 { <data_table.Footer table={@table}/> }
+}

@@ -1,0 +1,26 @@
+// How far each plot of the field sheet has got.
+import icons { Icon }
+import ../../src/sheet { SheetPlot }
+
+pub table Standing | label: Str {
+  unweighed        | "To weigh"
+  submitted        | "Waiting for approval"
+  sent_back        | "Sent back"
+  approved         | "Approved"
+  lost             | "Lost"
+}
+
+pub fn standing_of(plot: SheetPlot) -> Standing {
+  entry = plot.latest else return :unweighed
+  match entry.status {
+    :submitted => :submitted
+    :sent_back(_) => :sent_back
+    :approved => if entry.reading is :lost(_) { :lost } else { :approved }
+  }
+}
+
+pub view OddityBadge(plot: SheetPlot) {
+  if plot.oddity is some(odd) {
+    <span class="badge danger"><Icon name={icons.triangle_alert}/>"Unusually {odd.name}"</span>
+  }
+}
