@@ -16,6 +16,9 @@
 
 /* A trial's heading */
 .trial-heading h1 { overflow-wrap: anywhere }
+.progress { display: grid; gap: 0.3rem; min-width: 15rem }
+.progress > div { display: flex; height: 6px; overflow: hidden; border-radius: 3px; background: var(--border) }
+.progress span { background: var(--edge) }
 .section { --gap: 1.5rem; grid-template-columns: minmax(0, 1fr) }
 .section > * { --gap: initial }
 .refusal { max-width: 40rem; margin: 2rem auto }

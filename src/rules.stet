@@ -14,6 +14,12 @@ pub fn is_next_stage(db: State, id: Str, was: Trial?, now: Trial?) -> Bool {
   }
 }
 
+pub fn is_open_or_settled(db: State, id: Str, now: Trial?) -> Bool {
+  changed = now else return true
+  changed.stage is not :closed
+    or changed.plots.all(number => db.records.get((id, number))?.latest.status == :approved)
+}
+
 pub fn is_being_harvested(db: State, trial_id: Str, number: Int) -> Bool {
   db.trials.get(trial_id) is some(found) and found.stage is :harvest and found.plots.has(number)
 }

@@ -5,7 +5,7 @@ import server/private_rows { Private }
 import server/saved_state
 import server/store
 import ./model/plan { Plan }
-import ./model/record { Entry, Record }
+import ./model/record { Entry, Record, Status }
 import ./model/trial { Trial }
 import ./roles { Role }
 import ./rules
@@ -30,6 +30,10 @@ pub State is store.Tables
 
 pub fn State.save_plan(edit self, trial_id: Str, take changed: Plan) {
   @plans.put(trial_id, Private(trial_id, changed))
+}
+
+pub fn State.status_of(self, trial_id: Str, number: Int) -> Status? {
+  @records.get((trial_id, number))?.latest.status
 }
 
 pub fn State.add_entry(edit self, trial_id: Str, number: Int, take entry: Entry) {
@@ -72,6 +76,11 @@ pub State is saved_state.Stored {
     kept_stages =
       tx.keeps_rule("stages come in order, and a closed trial never changes", stages_in_order)
     proved require kept_stages
+
+    closes_settled =
+      trials.all_changes(before.trials, (id, _, now) => rules.is_open_or_settled(after, id, now))
+    kept_closing = tx.keeps_rule("a trial closes only when every plot is settled", closes_settled)
+    proved require kept_closing
 
     plan_is_open = plans.all_changes(before.plans, (id, _, _) => {
       is_breeder and (before.trials.get(id)?.stage else :planning) is :planning

@@ -41,7 +41,8 @@ test "only a breeder changes a plan, before the harvest" (role: Role, stage: Sta
 
 test "stages come in order, and a closed trial never changes" (from: Stage, to: Stage) {
   renamed = Trial { ..trial_at(to), details: TrialDetails { name: "Renamed" } }
-  expect is_allowed(:breeder, from, db => db.trials.put("t", renamed))
+  settled = if to is :closed { some(entry_by("bo", :lost(:pests), :approved)) } else { none }
+  expect is_allowed(:breeder, from, first: settled, db => db.trials.put("t", renamed))
     == (from is :harvest or (from is :planning and to is not :closed))
   expect is_allowed(:breeder, from, db => db.trials.remove("t")) == (from is :planning)
   expect is_allowed(:breeder, from, db => db.trials.put("u", renamed)) == (to is :planning)
@@ -118,4 +119,10 @@ test "an approved weight was entered by someone else" {
   approval = entry_by("ann", :weighed(900), :approved)
   previous = each(anns_weight, entry_by("cy", :weighed(900), :sent_back(:weigh_again)))
   expect not is_allowed(:breeder, :harvest, first: previous, db => db.add_entry("t", 101, approval))
+}
+
+test "a trial closes only when every plot is settled" (status: Status?) {
+  first = status.map(it => entry_by("bo", :weighed(800), it))
+  expect is_allowed(:breeder, :harvest, first: first, db => db.trials.put("t", trial_at(:closed)))
+    == (status == :approved)
 }

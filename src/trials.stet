@@ -6,32 +6,47 @@ import ./model/plan { Plan, VarietyName }
 import ./model/trial { Stage, Trial, TrialDetails }
 import ./state { State }
 
+// A plot is settled once its weight or its loss has been approved.
+pub data Progress { plots: Int, settled: Int, waiting: Int }
+
 pub data TrialSummary {
   key id: Text,
   details: TrialDetails,
   stage: Stage,
+  progress: Progress,
   may_manage: Bool,
   may_weigh: Bool,
   may_see_plan: Bool,
 }
 
-fn summarize(user: User, id: Str, saved: Trial) -> TrialSummary {
+fn summarize(db: State, user: User, id: Str, saved: Trial) -> TrialSummary {
   TrialSummary {
     id,
     details: saved.details,
     stage: saved.stage,
+    progress: progress_of(db, id, saved),
     may_manage: access.allows(user, :manage),
     may_weigh: access.allows(user, :weigh),
     may_see_plan: access.may_see_plan(user, saved.stage),
   }
 }
 
+fn progress_of(db: State, id: Str, saved: Trial) -> Progress {
+  plots = saved.plots.size
+  if saved.stage is :closed { return Progress { plots, settled: plots, waiting: 0 } }
+  Progress {
+    plots,
+    settled: saved.plots.count(number => db.status_of(id, number) == :approved),
+    waiting: saved.plots.count(number => db.status_of(id, number) == :submitted),
+  }
+}
+
 export query list(user: User, db: State) -> List<TrialSummary> {
-  access.trials(db, user).map(((id, saved)) => summarize(user, id, saved))
+  access.trials(db, user).map(((id, saved)) => summarize(db, user, id, saved))
 }
 
 export query one(user: User, db: State, id: Text) -> TrialSummary {
-  summarize(user, id, access.trial(db, user, id))
+  summarize(db, user, id, access.trial(db, user, id))
 }
 
 // Returns the new trial's id.

@@ -36,7 +36,12 @@ pub view SectionTabs(summary: TrialSummary, children: view()) {
       selected={@current}
       on.select={router.push("/trials/{summary.id}/{value.name}")}
     >
-      view label(section) { {section.label} }
+      view label(section) {
+        {section.label}
+        if section is :review and summary.progress.waiting > 0 {
+          <span class="badge warning">"{summary.progress.waiting}"</span>
+        }
+      }
     </tabs.Tabs>
   }
   <tabs.Panel id="sections" class="stack section">children()</tabs.Panel>

@@ -2,7 +2,12 @@
 import icons { Icon }
 import router
 import widgets/dialog
+import ../../src/sheet { SheetPlot }
 import ../../src/stages
+import ../../src/trials { TrialSummary }
+import ./decisions { MarkLostButton }
+import ./standing { Standing, standing_of }
+import ./words
 
 pub view StartButton(trial_id: Text) {
   <button
@@ -17,4 +22,68 @@ pub view StartButton(trial_id: Text) {
   >
     <Icon name={icons.weight}/>"Start the harvest"
   </button>
+}
+
+pub view CloseButton(summary: TrialSummary) {
+  var is_asking = false
+
+  <button
+    class.primary={summary.progress.settled == summary.progress.plots}
+    on.click={@is_asking = true}
+  >
+    <Icon name={icons.flag}/>"Close the trial"
+  </button>
+  if @is_asking {
+    <CloseDialog trial_id={summary.id} on.close={@is_asking = false}/>
+  }
+}
+
+view CloseDialog(trial_id: Text, on.close) {
+  live plots = Server.sheet.plots(trial_id)
+
+  action close() {
+    skip if running
+
+    await Server.stages.close(trial_id)
+    router.push("/trials/{trial_id}")
+  }
+
+  <dialog.Dialog aria-label="Close the trial" on.close={on.close()}>
+    <div class="stack">
+      if @plots is some(all) {
+        is_settled = all.all(it => standing_of(it) is :approved | :lost)
+        if is_settled {
+          <h2>"Close the trial?"</h2>
+          <p>
+            "The ranking becomes final, and the assistants see what grew where. A closed trial can't be changed or reopened."
+          </p>
+        } else {
+          <Unsettled trial_id={trial_id} all={all}/>
+        }
+        <div class="row">
+          <button class="end" on.click={on.close()}>"Not yet"</button>
+          <button class="primary" disabled={not is_settled} on.click={close()}>
+            "Close for good"
+          </button>
+        </div>
+      }
+    </div>
+  </dialog.Dialog>
+}
+
+view Unsettled(trial_id: Text, all: List<SheetPlot>) {
+  <h2>"Some plots aren't settled"</h2>
+  <p>"Every plot needs an approved weight, or to be marked lost."</p>
+  <ul class="list">
+    for standing in [Standing.submitted, Standing.sent_back, Standing.unweighed] key standing {
+      versions = all.filter(it => standing_of(it) == standing).map(it => it.version)
+      if versions.is_empty() { continue }
+      <li>
+        <div>{standing.label} <small>"{words.plots(versions.map(it => it.number))}"</small></div>
+        if standing is :unweighed {
+          <MarkLostButton trial_id={trial_id} versions={versions} label="Mark these lost"/>
+        }
+      </li>
+    }
+  </ul>
 }

@@ -9,8 +9,9 @@ import ../../src/model/trial { Stage }
 import ../../src/stages
 import ../../src/trials { TrialSummary }
 import ./frames { Field, Shell }
+import ./progress { ProgressBar }
 import ./sections { SectionTabs, first_section }
-import ./stage_buttons { StartButton }
+import ./stage_buttons { CloseButton, StartButton }
 import ./words
 
 pub view TrialFrame(id: Text, children: view()) at "/trials/{id}" in Shell {
@@ -22,9 +23,14 @@ pub view TrialFrame(id: Text, children: view()) at "/trials/{id}" in Shell {
       <h1>{@summary.details.name}</h1>
       <p class="row"><StageBadge stage={@summary.stage}/>{@summary.details.site}</p>
     </hgroup>
+    if @summary.stage is :harvest { <ProgressBar progress={@summary.progress}/> }
     if @summary.may_manage and @summary.stage is not :closed {
       <div class="row">
-        if @summary.stage is :planning { <StartButton trial_id={id}/> }
+        if @summary.stage is :planning {
+          <StartButton trial_id={id}/>
+        } else {
+          <CloseButton summary={@summary}/>
+        }
         <TrialMenu summary={@summary}/>
       </div>
     }

@@ -5,6 +5,7 @@ import widgets/dialog
 import ../../src/account
 import ../../src/trials { TrialSummary }
 import ./frames { Field, Shell }
+import ./progress { ProgressBar }
 import ./sections { first_section }
 import ./trial_frame { StageBadge }
 
@@ -52,6 +53,7 @@ view TrialCard(summary: TrialSummary) {
       <StageBadge stage={summary.stage}/>
     </header>
     <p class="muted">{summary.details.site}</p>
+    if summary.stage is not :planning { <ProgressBar progress={summary.progress}/> }
   </article>
 }
 
