@@ -78,6 +78,29 @@
   .plot-panel { position: sticky; top: 4.5rem }
 }
 
+/* The ranking */
+:root { --ahead: light-dark(#2f7a1f, #7cc566); --behind: light-dark(#b5471f, #f0946f) }
+.gain { font-variant-numeric: tabular-nums; white-space: nowrap }
+.ahead { color: var(--ahead) }
+.behind { color: var(--behind) }
+.headlines { display: grid; gap: 1rem; grid-template-columns: repeat(auto-fit, minmax(10rem, 1fr)); margin: 0 }
+.headlines dt { display: flex; align-items: center; gap: 0.4rem; font-size: 0.85rem; color: var(--muted-foreground) }
+.headlines dd { margin: 0; color: var(--muted-foreground) }
+.headlines dt + dd { font: 700 1.7rem / 1.3 var(--font-heading); color: var(--foreground); overflow-wrap: anywhere }
+.headlines > .leader { border-color: transparent; background: light-dark(#2c561f, #28451d) }
+.headlines > .leader > * { color: #d9ebcf }
+.headlines > .leader > dt + dd { color: white }
+.rank { display: inline-grid; place-items: center; width: 1.7rem; height: 1.7rem; border-radius: 50%; background: var(--muted); font-weight: 650 }
+.rank.first { background: #f0c64b; color: #3a2c00 }
+.ranking a { font-weight: 600 }
+.ranking tr:has(.mine) { --row-background: color-mix(in srgb, var(--primary) 9%, var(--background)) }
+.mine { margin-inline-start: 0.5rem }
+.spread { position: relative; height: 1.5rem; min-width: 9rem; background: linear-gradient(var(--input) 0 0) center / 1px 100% no-repeat, linear-gradient(var(--border) 0 0) center / 100% 1px no-repeat }
+.spread > span { position: absolute; top: 50%; translate: -50% -50% }
+.spread > .dot { width: 11px; height: 11px; border-radius: 50%; background: currentColor; opacity: 0.6 }
+.spread > .middle { width: 3px; height: 100%; border-radius: 2px; background: var(--foreground) }
+.footnote { max-width: 48rem; font-size: 0.9rem }
+
 /* Signing in */
 .doorway { display: grid; gap: 2rem 4rem; grid-template-columns: repeat(auto-fit, minmax(min(19rem, 100%), 1fr)); place-content: center; align-items: center; max-width: 58rem; min-height: 100dvh; margin-inline: auto; padding: 1.5rem }
 .doorway > :first-child > svg { width: 3.5rem; height: 3.5rem; color: var(--primary-text) }

@@ -1,8 +1,10 @@
+import test_tabs { becomes_true, css }
 import server/scenarios
 import ./helpers { Harvest, harvest_of }
 import ./main { play }
 import ./weighing
 import ./review
+import ./stages
 
 with scenarios
 
@@ -64,5 +66,47 @@ test "varieties that tie share a rank" {
     }
 
     expect ranking_of(harvest) == [(1, "Jade", 10), (1, "Ruby", 10), (3, "Onyx", -5)]
+  })
+}
+
+// ## Through the page
+
+test "a student reads the ranking, and where their own variety stands" with test_tabs {
+  play(() => {
+    harvest = worked_harvest()
+    tab = harvest.sam.open_tab("/trials/{harvest.id}")
+    expect tab.texts(css(".ranking .rank")) == ["1", "2", "–"]
+    expect tab.texts(css(".ranking a")) == ["Ruby", "Jade", "Onyx"]
+    expect tab.texts(css(".ranking td:nth-child(4)")) == ["+100.5 g", "−24.75 g", "No score"]
+    expect tab.texts(css(".ranking td:last-child")) == ["3 of 4", "2 of 2", "0 of 2"]
+    expect tab.texts(css(".headlines dd")) == [
+      "Ruby",
+      "+100.5 g against Provider",
+      "1 of 2",
+      "scored varieties",
+      "Ruby",
+      "Rank 1 of 2, at +100.5 g",
+    ]
+    expect tab.is_visible("Leading so far")
+
+    // The widest gain, 900 g, is 48% from the center.
+    rubys = ".ranking tr:first-child .spread"
+    expect tab.attribute(css(rubys), "aria-label") == "−900 g, +100.5 g, +200 g"
+    drawn = [1, 2, 3, 4].map(n => tab.attribute(css("{rubys} > :nth-child({n})"), "style") else "")
+    for i, left in [" 2%", "55.4%", "60.7%", "55.4%"] { expect drawn[i].contains(left) }
+  })
+}
+
+test "the ranking follows the breeder's approvals, and becomes final" with test_tabs {
+  play(() => {
+    harvest = harvest_of(["SRJS"])
+    tab = harvest.sam.open_tab("/trials/{harvest.id}")
+    expect tab.screen().contains("No plot has a score yet.")
+    for number in 101..=104 { harvest.settle(number, 1_000) }
+    harvest.breeder.send(Server.stages.close(harvest.id))
+    expect becomes_true(15s, () => tab.is_visible("First place"))
+    expect tab.texts(css(".headlines dd"))[..3]
+      == ["Jade and Ruby", "0 g against Provider", "0 of 2"]
+    expect not tab.screen().contains("provisional")
   })
 }

@@ -6,6 +6,7 @@ import ./frames { Doorway, Layout }
 import ./account_screen
 import ./layout_screen
 import ./people_screen
+import ./ranking_screen
 import ./reset_screens
 import ./review_screen
 import ./sheet_screen

@@ -4,23 +4,27 @@ import widgets/tabs
 import ../../src/trials { TrialSummary }
 
 pub table Section | label: Str {
+  ranking         | "Ranking"
   layout          | "Layout"
+  varieties       | "Varieties"
   review          | "Review"
   sheet           | "Field sheet"
-  varieties       | "Varieties"
 }
 
 fn sections_for(summary: TrialSummary) -> List<Section> {
+  is_planning = summary.stage is :planning
   Section.all.filter(section => match section {
-    :layout => summary.may_see_plan and summary.stage is :planning
-    :review => summary.may_manage and summary.stage is :harvest
-    :sheet => summary.may_weigh or (summary.may_manage and summary.stage is not :planning)
+    :ranking => summary.may_see_plan and not is_planning
+    :layout => summary.may_see_plan and is_planning
     :varieties => summary.may_see_plan
+    :review => summary.may_manage and summary.stage is :harvest
+    :sheet => summary.may_weigh or (summary.may_manage and not is_planning)
   })
 }
 
 // The tab that someone is most likely to want.
 pub fn first_section(summary: TrialSummary) -> Section {
+  if summary.may_manage and summary.progress.waiting > 0 { return :review }
   sections_for(summary).first() else :varieties
 }
 

@@ -1,4 +1,5 @@
 // How the page words the server's values.
+import ../../src/model/ranking { Gain }
 import ../../src/model/record { Doubt, Loss, Reading }
 import ../../src/model/trial { Stage }
 import ../../src/roles { Role }
@@ -33,6 +34,23 @@ pub table doubt(reason: Doubt) -> Str {
 }
 
 pub fn grams(weight: Int) -> Text { "{weight.with_commas()} g" }
+
+// The size of an amount, with its decimals only if it has any.
+pub fn exact_grams(amount: Gain) -> Text {
+  hundredths = amount.units.abs()
+  decimals = match hundredths % 100 {
+    0 => ""
+    50 => ".5"
+    else => ".{hundredths % 100}"
+  }
+
+  "{(hundredths / 100).with_commas()}{decimals} g"
+}
+
+pub fn gain(amount: Gain) -> Text {
+  sign = if amount > 0 { "+" } else if amount < 0 { "−" } else { "" }
+  "{sign}{exact_grams(amount)}"
+}
 
 pub fn reading(entered: Reading) -> Text {
   match entered {
