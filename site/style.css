@@ -37,7 +37,7 @@
 .field-row > h3 { font: 600 0.8rem var(--font-sans); color: var(--muted-foreground) }
 .plots { display: flex; gap: 4px; align-items: center; overflow-x: auto; padding: 4px }
 .plots > .icon { flex: none }
-.plot { display: grid; flex: 1 0 4.4rem; align-self: stretch; align-content: start; justify-items: center; gap: 2px; min-width: 0; max-width: 7rem; padding: 0.4rem 0.2rem; border-radius: 6px; text-align: center }
+.plot { display: grid; flex: 0 0 clamp(4.3rem, 100% / var(--longest) - 4px, 7rem); align-self: stretch; align-content: start; justify-items: center; gap: 2px; min-width: 0; padding: 0.4rem 0.2rem; border-radius: 6px; text-align: center }
 .plot:disabled { opacity: 1; cursor: default }
 .plot-number { font-size: 0.75rem; font-variant-numeric: tabular-nums; color: var(--muted-foreground) }
 .plot-name { display: -webkit-box; -webkit-box-orient: vertical; -webkit-line-clamp: 2; max-width: 100%; min-height: 2.3em; overflow: hidden; overflow-wrap: break-word; font-size: 0.78rem; font-weight: 550; line-height: 1.15 }
@@ -100,6 +100,33 @@
 .spread > .dot { width: 11px; height: 11px; border-radius: 50%; background: currentColor; opacity: 0.6 }
 .spread > .middle { width: 3px; height: 100%; border-radius: 2px; background: var(--foreground) }
 .footnote { max-width: 48rem; font-size: 0.9rem }
+
+/* The rows, drawn as bars */
+.picker { width: auto; max-width: 100% }
+.track { position: relative; width: 100%; height: 6rem; border-bottom: 2px solid light-dark(#a08b72, #6b5b49) }
+.track > span { position: absolute; inset: auto 14% 0 }
+.track.is-lost { border-radius: 4px 4px 0 0; background: var(--fill) }
+.track.is-pending { border: 1px dashed var(--input); border-radius: 4px 4px 0 0 }
+.plot:has(.track) { gap: 0; padding: 0.3rem 0 }
+.plot:has(.track):hover { background: var(--muted) }
+.plot.standard:has(.track) .plot-name { font-weight: 400; color: var(--muted-foreground) }
+.track + .plot-number { margin-top: 0.2rem }
+.bar-standard { background: light-dark(#8a7259, #9c8569) }
+.bar-variety { background: light-dark(#c9dfb9, #3d5533) }
+.bar-ahead { background: var(--ahead) }
+.bar-behind { background: repeating-linear-gradient(135deg, var(--behind) 0 1.5px, transparent 1.5px 4px) }
+.track > .bar-baseline { inset-inline: -2px; border-top: 1.5px solid var(--foreground) }
+.key.bar-baseline { height: 0; border-top: 2px solid var(--foreground); border-radius: 0 }
+.caption { font-size: 0.78rem; font-variant-numeric: tabular-nums; color: var(--muted-foreground) }
+.faded { opacity: 0.25 }
+.plot[aria-pressed=true] { opacity: 1; outline: 2px solid var(--foreground) }
+.compared { outline: 2px dashed var(--ink) }
+.working { grid-column: 2; display: grid; gap: 0.3rem; margin-block: 0.5rem }
+.sum { font-size: 1.25rem }
+@media (width < 40rem) {
+  .field-row { grid-template-columns: minmax(0, 1fr) }
+  .working { grid-column: 1 }
+}
 
 /* Signing in */
 .doorway { display: grid; gap: 2rem 4rem; grid-template-columns: repeat(auto-fit, minmax(min(19rem, 100%), 1fr)); place-content: center; align-items: center; max-width: 58rem; min-height: 100dvh; margin-inline: auto; padding: 1.5rem }

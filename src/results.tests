@@ -110,3 +110,48 @@ test "the ranking follows the breeder's approvals, and becomes final" with test_
     expect not tab.screen().contains("provisional")
   })
 }
+
+test "the rows show each plot's score, and how it was worked out" with test_tabs {
+  play(() => {
+    harvest = worked_harvest()
+    tab = harvest.sam.open_tab("/trials/{harvest.id}/rows")
+    expect tab.texts(css(".caption")).join(" | ")
+      == "1,000 g | +200 g | −100 g | 1,200 g | Unscored | "
+        + "800 g | +100.5 g | Lost | +50.5 g | Lost | 999 g | "
+        + "Unscored | 900 g | −900 g | 900 g"
+
+    tab.click("Plot 204, Jade, +50.5 g")
+    expect tab.texts(css(".working p")) == [
+      "The nearest Provider plots are 201 (800 g) and 206 (999 g), which average 899.5 g. That skips lost plot 203.",
+      "950 g − 899.5 g = +50.5 g",
+    ]
+    expect tab.texts(css(".compared .plot-number")) == ["201", "206"]
+    tab.click("Plot 105, Onyx, Unscored")
+    expect tab.has_text(css(".working"), "no usable Provider plot on one side")
+      and tab.count(css(".compared")) == 0
+  })
+}
+
+test "bars are drawn to the heaviest plot, and a variety's link picks out its plots"
+    with test_tabs {
+  play(() => {
+    harvest = worked_harvest()
+    tab = harvest.sam.open_tab("/trials/{harvest.id}")
+    tab.click("Jade")
+    expect tab.texts(css(".plot:not(.faded, .standard) .plot-number")) == ["103", "204"]
+
+    // Out of 5,000 g, Ruby's 1,300 g is 26% and Jade's 1,000 g is 20%, against 22% for the
+    // standards.
+    for (position, part, drawn) in [
+      (2, "variety", "height: 26%"), (2, "ahead", "bottom: 22%"), (2, "ahead", "height: 4%"),
+      (2, "baseline", "bottom: 22%"), (3, "variety", "height: 20%"), (3, "behind", "bottom: 20%"),
+      (3, "behind", "height: 2%"), (4, "standard", "height: 24%"),
+    ] {
+      bar = css(".field-row:first-child .plot:nth-child({position}) .bar-{part}")
+      expect (tab.attribute(bar, "style") else "").contains(drawn)
+    }
+
+    tab.type("Pick out a variety", "All varieties")
+    expect tab.count(css(".faded")) == 0
+  })
+}

@@ -9,6 +9,7 @@ import ./people_screen
 import ./ranking_screen
 import ./reset_screens
 import ./review_screen
+import ./rows_screen
 import ./sheet_screen
 import ./sign_in { SignInForm }
 import ./trial_frame

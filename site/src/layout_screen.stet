@@ -35,7 +35,7 @@ view LayoutScreen(id: Text) at "/trials/{id}/layout" in TrialFrame {
   if @rows.is_empty() {
     <div class="empty"><Icon name={icons.rows_3}/><p>"No rows have been laid out yet."</p></div>
   } else {
-    <div class="field">
+    <div class="field" style.--longest={(@rows.map(it => it.size).max() else 0) + 1}>
       for row, planned in @rows key row {
         <PlannedRow
           trial_id={id}

@@ -5,6 +5,7 @@ import ../../src/trials { TrialSummary }
 
 pub table Section | label: Str {
   ranking         | "Ranking"
+  rows            | "Rows"
   layout          | "Layout"
   varieties       | "Varieties"
   review          | "Review"
@@ -14,7 +15,7 @@ pub table Section | label: Str {
 fn sections_for(summary: TrialSummary) -> List<Section> {
   is_planning = summary.stage is :planning
   Section.all.filter(section => match section {
-    :ranking => summary.may_see_plan and not is_planning
+    :ranking | :rows => summary.may_see_plan and not is_planning
     :layout => summary.may_see_plan and is_planning
     :varieties => summary.may_see_plan
     :review => summary.may_manage and summary.stage is :harvest
