@@ -8,19 +8,25 @@
 
 /* The list of trials */
 .trial-cards { display: grid; gap: 1rem; grid-template-columns: repeat(auto-fill, minmax(min(20rem, 100%), 1fr)) }
-.trial-card > header { display: flex; gap: 1rem; align-items: start; justify-content: space-between }
-.trial-card { position: relative }
+.trial-card { position: relative; display: flex; flex-direction: column; gap: 0.9rem; overflow: hidden; padding-top: 0 }
 .trial-card:hover { border-color: var(--primary) }
+.trial-card h2 { margin: 0; font: 700 1.3rem / 1.25 var(--font-heading) }
 .trial-card h2 a { color: inherit; text-decoration: none; overflow-wrap: anywhere }
 .trial-card h2 a::after { content: ""; position: absolute; inset: 0 }
+.trial-card p { margin: 0 }
+.trial-card > .progress { margin-top: auto }
+.seedbed { display: flex; align-items: end; justify-content: space-around; height: 4.2rem; margin-inline: -1.5rem; padding-inline: 1rem; border-bottom: 6px solid light-dark(#8a7259, #6b5b49); background: light-dark(#eef5e6, #1f2b19); color: var(--ahead) }
+.seedbed > svg { width: 2rem; height: 2rem; margin-bottom: -4px }
+.seedbed > :nth-child(3n + 1) { width: 1.6rem; height: 1.6rem; color: light-dark(#8a7259, #9c8569) }
+.seedbed.planning > svg { width: 1.1rem; height: 1.1rem; margin-bottom: 0 }
 
 /* A trial's heading */
 .trial-heading h1 { overflow-wrap: anywhere }
+.trial-heading > .progress:not(:last-child) { margin-inline-end: 1rem }
 .progress { display: grid; gap: 0.3rem; min-width: 15rem }
 .progress > div { display: flex; height: 6px; overflow: hidden; border-radius: 3px; background: var(--border) }
 .progress span { background: var(--edge) }
-.section { --gap: 1.5rem; grid-template-columns: minmax(0, 1fr) }
-.section > * { --gap: initial }
+.section { gap: 1.5rem; grid-template-columns: minmax(0, 1fr) }
 .refusal { max-width: 40rem; margin: 2rem auto }
 .refusal h1 { font-size: 1.3rem }
 
@@ -37,10 +43,10 @@
 .field-row > h3 { font: 600 0.8rem var(--font-sans); color: var(--muted-foreground) }
 .plots { display: flex; gap: 4px; align-items: center; overflow-x: auto; padding: 4px }
 .plots > .icon { flex: none }
-.plot { display: grid; flex: 0 0 clamp(4.3rem, 100% / var(--longest) - 4px, 7rem); align-self: stretch; align-content: start; justify-items: center; gap: 2px; min-width: 0; padding: 0.4rem 0.2rem; border-radius: 6px; text-align: center }
+.plot { display: grid; grid-template-columns: minmax(0, 1fr); flex: 0 0 clamp(4.3rem, 100% / var(--longest) - 4px, 7rem); align-self: stretch; align-content: start; justify-items: center; gap: 2px; min-width: 0; padding: 0.4rem 0; border-radius: 6px; text-align: center }
 .plot:disabled { opacity: 1; cursor: default }
 .plot-number { font-size: 0.75rem; font-variant-numeric: tabular-nums; color: var(--muted-foreground) }
-.plot-name { display: -webkit-box; -webkit-box-orient: vertical; -webkit-line-clamp: 2; max-width: 100%; min-height: 2.3em; overflow: hidden; overflow-wrap: break-word; font-size: 0.78rem; font-weight: 550; line-height: 1.15 }
+.plot-name { display: -webkit-box; -webkit-box-orient: vertical; -webkit-line-clamp: 2; max-width: 100%; min-height: 2.3em; overflow: hidden; overflow-wrap: normal; text-overflow: ellipsis; font-size: 0.72rem; font-weight: 600; line-height: 1.15 }
 
 /* The layout */
 .toolbox { display: flex; flex-wrap: wrap; gap: 0.4rem }
@@ -66,24 +72,32 @@
 .stake > span { display: flex; align-items: center; gap: 2px; font-size: 0.75rem; white-space: nowrap }
 .stake svg { width: 0.8rem; height: 0.8rem }
 .stake[aria-pressed=true] { outline: 3px solid var(--foreground); outline-offset: -1px }
-.plot-panel > h2 { font-size: 2rem; outline: none; scroll-margin-top: 6rem }
+.plot-panel { gap: 0.9rem }
+.plot-panel form { gap: 0.9rem }
+.plot-panel > .row:first-child { justify-content: space-between }
+.plot-panel > .row > h2 { margin: 0; font-size: 2rem; outline: none; scroll-margin-top: 6rem }
 .plot-panel .segmented, .plot-panel form > button { width: 100% }
 .plot-panel .segmented > button { flex: 1 }
 .plot-panel form > button { min-height: 2.9rem }
 .scale { height: 3.4rem; font-size: 1.8rem; font-variant-numeric: tabular-nums; scroll-margin-top: 14rem }
 .history { display: grid; gap: 0.6rem; margin: 0; padding: 1rem 0 0; border-top: 1px solid var(--border); list-style: none; overflow-wrap: anywhere }
 .history > li { display: grid; margin: 0 }
+.history p { margin: 0 }
 @media (width >= 52rem) {
   .sheet { grid-template-columns: 21rem minmax(0, 1fr) }
   .plot-panel { position: sticky; top: 4.5rem }
 }
+
+/* The review */
+.reading { display: flex; flex-wrap: wrap; align-items: center; gap: 0.2rem 0.5rem }
 
 /* The ranking */
 :root { --ahead: light-dark(#2f7a1f, #7cc566); --behind: light-dark(#b5471f, #f0946f) }
 .gain { font-variant-numeric: tabular-nums; white-space: nowrap }
 .ahead { color: var(--ahead) }
 .behind { color: var(--behind) }
-.headlines { display: grid; gap: 1rem; grid-template-columns: repeat(auto-fit, minmax(10rem, 1fr)); margin: 0 }
+.headlines { display: flex; flex-wrap: wrap; gap: 0.75rem; margin: 0 }
+.headlines > .card { flex: 1 1 15rem; padding-block: 1rem }
 .headlines dt { display: flex; align-items: center; gap: 0.4rem; font-size: 0.85rem; color: var(--muted-foreground) }
 .headlines dd { margin: 0; color: var(--muted-foreground) }
 .headlines dt + dd { font: 700 1.7rem / 1.3 var(--font-heading); color: var(--foreground); overflow-wrap: anywhere }
@@ -102,7 +116,7 @@
 .footnote { max-width: 48rem; font-size: 0.9rem }
 
 /* The rows, drawn as bars */
-.picker { width: auto; max-width: 100% }
+.variety-choice { width: auto; max-width: 100% }
 .track { position: relative; width: 100%; height: 6rem; border-bottom: 2px solid light-dark(#a08b72, #6b5b49) }
 .track > span { position: absolute; inset: auto 14% 0 }
 .track.is-lost { border-radius: 4px 4px 0 0; background: var(--fill) }
@@ -126,6 +140,7 @@
 @media (width < 40rem) {
   .field-row { grid-template-columns: minmax(0, 1fr) }
   .working { grid-column: 1 }
+  [role=tablist] { gap: 0.75rem }
 }
 
 /* Signing in */

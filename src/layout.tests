@@ -85,7 +85,7 @@ test "the breeder plants a row by hand, and is warned of what couldn't be scored
     tab = breeder.open_tab("/trials/{planted_trial(breeder, [])}/layout")
     expect tab.is_visible("No rows have been laid out yet.")
     tab.click("Add a row")
-    tab.click("Ruby × 0")
+    tab.click("Ruby (0)")
     for _ in 0..3 { tab.click("Add a plot to row 1") }
     tab.click("Provider (standard)")
     tab.click("Plot 103, Ruby")
@@ -95,7 +95,7 @@ test "the breeder plants a row by hand, and is warned of what couldn't be scored
 
     tab.click("Remove plots")
     tab.click("Plot 104, Ruby")
-    expect tab.texts(css(".plot-number")) == ["101", "102", "103"] and tab.is_visible("Ruby × 1")
+    expect tab.texts(css(".plot-number")) == ["101", "102", "103"] and tab.is_visible("Ruby (1)")
     tab.click("Remove row 1")
     tab.click("Remove")
     expect tab.count(css(".plot")) == 0
@@ -114,9 +114,9 @@ test "the breeder shuffles a layout, which a student can see but not change" wit
     expect tab.is_visible("There are too few plots to fill that many rows.")
     tab.type("Rows", "2")
     tab.click("Shuffle")
-    expect tab.is_visible("Onyx × 2") and tab.count(css(".alert")) == 0
+    expect tab.is_visible("Onyx (2)") and tab.count(css(".alert")) == 0
 
-    student = invited("sam").0.open_tab("/trials/{id}")
+    student = invited("sam").0.open_tab("/trials/{id}/layout")
     expect student.count(css(".plot")) == 10 and student.count(css(".plot.standard")) == 4
     expect student.is_disabled("Plot 101, Provider") and not student.is_visible("Add a row")
   })

@@ -65,7 +65,9 @@ test "a breeder can disable another, even the first, but not themselves" with sc
 test "a newcomer's page opens up once the breeder lets them in" with scenarios, test_tabs {
   play(() => {
     newcomer = joined("ann").open_tab("/")
-    signed_in("breeder").open_tab("/people").click("Let ann in as student")
+    office = signed_in("breeder").open_tab("/")
+    office.click("1 person is waiting for a role")
+    office.click("Let ann in as student")
     expect becomes_true(15s, () => newcomer.is_visible("No trials yet"))
   })
 }

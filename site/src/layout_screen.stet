@@ -70,7 +70,7 @@ view Toolbox(listed: VarietyList, edit tool: Tool) {
     </ToolButton>
     for entered in listed.varieties {
       <ToolButton choice={:plant(:variety(entered.id))} tool={edit @tool}>
-        <Swatch seed={:variety(entered.id)}/>"{entered.details.name} × {entered.plot_count}"
+        <Swatch seed={:variety(entered.id)}/>"{entered.details.name} ({entered.plot_count})"
       </ToolButton>
     }
     <ToolButton choice={:remove} tool={edit @tool}>
@@ -159,6 +159,6 @@ view PlannedTile(trial_id: Text, plot: PlannedPlot, tool: Tool?) {
     }}
   >
     <span class="plot-number">"{plot.number}"</span>
-    <span class="plot-name">{plot.name}</span>
+    <span class="plot-name" title={plot.name}>{plot.name}</span>
   </button>
 }

@@ -14,16 +14,20 @@ import ./words
 // `on.saved` gives the plot's number, since another plot may be open by the time that it's saved.
 pub view PlotPanel(summary: TrialSummary, plot: SheetPlot, on.saved: Int) {
   live entries = Server.sheet.history(summary.id, plot.number)
+  live is_open_to_entry =
+    summary.stage is :harvest and summary.may_weigh and plot.latest?.status != :approved
 
   <div class="card stack plot-panel">
-    <h2 tabindex="-1" autofocus={not summary.may_weigh}>"Plot {plot.number}"</h2>
-    <OddityBadge plot={plot}/>
+    <div class="row">
+      <h2 tabindex="-1" autofocus={not @is_open_to_entry}>"Plot {plot.number}"</h2>
+      <OddityBadge plot={plot}/>
+    </div>
     if plot.latest is some(entry) {
       <Verdict entry={entry}/>
     } else if not summary.may_weigh {
       <p class="muted">"Nothing has been entered yet."</p>
     }
-    if summary.stage is :harvest and summary.may_weigh and plot.latest?.status != :approved {
+    if @is_open_to_entry {
       <EntryForm trial_id={summary.id} plot={plot} on.saved={on.saved(value)}/>
     }
     if summary.stage is :harvest and summary.may_manage {

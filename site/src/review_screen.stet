@@ -63,7 +63,7 @@ view ReviewScreen(id: Text) at "/trials/{id}/review" in TrialFrame {
       entry = plot.latest else return
       match field {
         "number" => <a href="/trials/{id}/sheet?plot={plot.number}">"{plot.number}"</a>
-        "reading" => <span class="row">
+        "reading" => <span class="reading">
           <strong>"{words.reading(entry.reading)}"</strong><OddityBadge plot={plot}/>
         </span>
         "author" => <span>"{entry.author}, " <RelativeTime at={entry.at} is_past={true}/></span>

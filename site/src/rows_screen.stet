@@ -17,7 +17,7 @@ view RowsScreen(
   live longest = @found.rows.map(row => row.size).max() else 1
 
   <div class="row">
-    <select aria-label="Pick out a variety" class="picker" value={edit @variety}>
+    <select aria-label="Pick out a variety" class="variety-choice" value={edit @variety}>
       <option value="">"All varieties"</option>
       for contender in @found.ranking.sorted_by(it => it.name) {
         <option value="{contender.id}">{contender.name}</option>
@@ -105,10 +105,10 @@ view PlotBar(plot: ResultPlot, heaviest: Int, ...button) {
       }
     </span>
     <span class="plot-number">"{plot.number}"</span>
-    <span class="plot-name">{plot.name}</span>
     <span class="caption">
       if plot.gain is some(gain) { <GainText gain={gain}/> } else { "{caption(plot)}" }
     </span>
+    <span class="plot-name" title={plot.name}>{plot.name}</span>
   </button>
 }
 

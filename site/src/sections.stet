@@ -6,8 +6,8 @@ import ../../src/trials { TrialSummary }
 pub table Section | label: Str {
   ranking         | "Ranking"
   rows            | "Rows"
-  layout          | "Layout"
   varieties       | "Varieties"
+  layout          | "Layout"
   review          | "Review"
   sheet           | "Field sheet"
 }

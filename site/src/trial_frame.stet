@@ -80,7 +80,7 @@ view TrialMenu(summary: TrialSummary) {
     <menus.MenuItem on.click={@is_renaming = true}>"Rename"</menus.MenuItem>
     if summary.stage is :planning {
       <menus.MenuItem on.click={delete()}>"Delete trial"</menus.MenuItem>
-    } else {
+    } else if summary.progress.settled + summary.progress.waiting == 0 {
       <menus.MenuItem on.click={back_to_planning()}>"Back to planning"</menus.MenuItem>
     }
   </menus.Menu>

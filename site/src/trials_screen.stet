@@ -3,6 +3,8 @@ import icons { Icon }
 import router
 import widgets/dialog
 import ../../src/account
+import ../../src/model/trial { Stage }
+import ../../src/people
 import ../../src/trials { TrialSummary }
 import ./frames { Field, Shell }
 import ./progress { ProgressBar }
@@ -23,6 +25,7 @@ view TrialsScreen() at "/" in Shell {
       </button>
     }
   </header>
+  if @me.may_manage { <NewcomersNotice/> }
   if @me.role is :waiting {
     <div class="empty">
       <Icon name={icons.hourglass}/>
@@ -44,17 +47,39 @@ view TrialsScreen() at "/" in Shell {
   if @is_creating { <NewTrialDialog on.close={@is_creating = false}/> }
 }
 
+view NewcomersNotice() {
+  live everyone = Server.people.list()
+  live count = (@everyone else []).count(it => it.role is :waiting and not it.is_disabled)
+
+  if @count > 0 {
+    <div class="alert warning">
+      <a href="/people">"{@count.with_noun("person is", "people are")} waiting for a role"</a>
+    </div>
+  }
+}
+
 view TrialCard(summary: TrialSummary) {
-  <article class="card stack trial-card">
-    <header>
-      <h2>
-        <a href="/trials/{summary.id}/{first_section(summary).name}">{summary.details.name}</a>
-      </h2>
-      <StageBadge stage={summary.stage}/>
-    </header>
-    <p class="muted">{summary.details.site}</p>
-    if summary.stage is not :planning { <ProgressBar progress={summary.progress}/> }
+  <article class="card trial-card">
+    <div class="seedbed" class.planning={summary.stage is :planning}>
+      for _plant in 0..7 {
+        <Icon name={if summary.stage is :planning { icons.bean } else { icons.sprout }}/>
+      }
+    </div>
+    <h2><a href="/trials/{summary.id}/{first_section(summary).name}">{summary.details.name}</a></h2>
+    <p class="row muted"><StageBadge stage={summary.stage}/>{summary.details.site}</p>
+    <p>{next_step(summary.stage, summary.may_manage, summary.may_weigh)}</p>
+    if summary.stage is :harvest { <ProgressBar progress={summary.progress}/> }
   </article>
+}
+
+table next_step(stage: Stage, may_manage: Bool, may_weigh: Bool) -> Str {
+  :planning | true | _    => "Enter the varieties, and lay out the rows."
+  :planning | _    | true => "There's nothing to weigh yet."
+  :planning | _    | _    => "See what's being planted."
+  :harvest  | true | _    => "Approve the weights as they come in."
+  :harvest  | _    | true => "Enter the weights, by plot number."
+  :harvest  | _    | _    => "Follow the ranking as the weights come in."
+  :closed   | _    | _    => "See the final ranking."
 }
 
 view NewTrialDialog(on.close) {
