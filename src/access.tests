@@ -40,7 +40,7 @@ const not_for_newcomers = """
 
 const not_for_students = """
   {not_for_newcomers} /_calls/trials/one /_calls/varieties/list /_calls/layout/rows
-  /_calls/results/of_trial
+  /_calls/results/of_trial /_calls/spreadsheet/plots_csv
   """
 
 const not_for_assistants =

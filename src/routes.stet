@@ -9,6 +9,7 @@ import ./reset
 import ./results
 import ./review
 import ./sheet
+import ./spreadsheet
 import ./stages
 import ./state { database }
 import ./trials
@@ -30,6 +31,7 @@ pub fn add(edit router: backend.Router) {
   results.add_routes(edit router)
   review.add_routes(edit router)
   sheet.add_routes(edit router)
+  spreadsheet.add_routes(edit router)
   stages.add_routes(edit router)
   trials.add_routes(edit router)
   varieties.add_routes(edit router)

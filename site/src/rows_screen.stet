@@ -1,7 +1,10 @@
 // The rows drawn out, with a bar for each plot's weight, so that the soil's rise and fall shows.
+import icons { Icon }
 import ../../share/plots { place_of }
 import ../../src/model/ranking { Gain }
 import ../../src/results { ResultPlot }
+import ../../src/spreadsheet
+import ../../src/trials
 import ./ranking_screen { GainText }
 import ./trial_frame { TrialFrame }
 import ./words
@@ -12,9 +15,17 @@ view RowsScreen(
   edit variety: Int? = none,
   edit plot: Int? = none,
 ) at "/trials/{id}/rows" in TrialFrame {
+  live summary = await Server.trials.one(id)
   live found = await Server.results.of_trial(id)
   live heaviest = @found.rows.flat_map(row => row.map(weight_of)).max() else 0
   live longest = @found.rows.map(row => row.size).max() else 1
+
+  action download() {
+    skip if running
+
+    text = await Server.spreadsheet.plots_csv(id)
+    Files.download(Files.from_bytes("{@summary.details.name}.csv", "text/csv", text.bytes))
+  }
 
   <div class="row">
     <select aria-label="Pick out a variety" class="variety-choice" value={edit @variety}>
@@ -24,6 +35,9 @@ view RowsScreen(
       }
     </select>
     <p class="muted">"Press a plot to see how it was scored."</p>
+    <button class="ghost end" on.click={download()}>
+      <Icon name={icons.download}/>"Download as CSV"
+    </button>
   </div>
   <Legend standard={@found.standard}/>
   <div class="field" style.--longest={@longest}>
