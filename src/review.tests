@@ -122,3 +122,18 @@ test "the breeder marks a plot lost on the field sheet, and then reopens it" wit
     expect tab.is_enabled("Plot 102, sent back")
   })
 }
+
+test "the breeder ticks every entry, sends one back, and approves those that are left"
+    with test_tabs {
+  play(() => {
+    harvest = harvest_of(["SRS"])
+    for number in 101..=103 { harvest.ada.send(harvest.weighing(number, 900)) }
+    tab = harvest.breeder.open_tab("/trials/{harvest.id}/review")
+    tab.click(css("th input"))
+    tab.click("Send back plot 102")
+    tab.click("Please weigh it again")
+    tab.click("Approve 2 ticked")
+    expect [101, 102, 103].map(it => harvest.plot(it).latest?.status)
+      == [:approved, :sent_back(:weigh_again), :approved]
+  })
+}

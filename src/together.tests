@@ -162,3 +162,17 @@ test "an assistant who has been made a student can't save from a form that's sti
     expect harvest.plot(101).latest is none
   })
 }
+
+test "an assistant who has moved on is still told that a weight wasn't saved" with test_tabs {
+  play(() => {
+    harvest = harvest_of(["SRS"])
+    tab = harvest.ada.open_tab("/trials/{harvest.id}/sheet")
+    tab.type("Weight in grams", "900")
+    tab.set_network(:offline)
+    tab.click("Save and go on")
+    tab.click("Plot 103, to weigh")
+    wait(1m)
+    expect tab.screen().contains("may not have been saved. You had typed: “900”")
+    expect tab.is_enabled("Plot 101, to weigh") and tab.value("Weight in grams") == ""
+  })
+}
