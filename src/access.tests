@@ -1,14 +1,19 @@
-import calls { Seen }
+import calls { Edit, Seen }
 import server/access_test { Customer }
-import server/scenarios { anonymous }
+import server/request_search
+import server/scenarios { TestClient, anonymous }
 import server/two_worlds
 import ./account { joined, signed_in }
+import ./helpers { Harvest, harvest_of }
 import ./layout { planted_trial }
 import ./main { play }
+import ./model/plan { Seed, Variety, VarietyDetails }
+import ./model/shuffle { Design }
 import ./people { invited }
-import ./sheet { Version }
+import ./review
 import ./stages
 import ./weighing
+import ./varieties
 
 // Everyone works on the same trials, so this is about roles. It finds each export by itself, and
 // fails if a role can use one that isn't on its list below.
@@ -17,8 +22,77 @@ test "each role is refused all but its own routes" with scenarios {
   access_test.run(play, set_up_users, [:shared("/*")])
 }
 
-// This plays a scene twice, changing only a secret, and fails if any route then sends an outsider
-// something different.
+// Each search takes about half a minute, so only eight of the 128 seeds are used.
+type SearchSeed = u8 where it < 8
+
+// Generated requests must be refused in words, and never get as far as breaking a rule.
+test "no request breaks a rule or panics" (seed: SearchSeed) with scenarios {
+  set_time_limit(5m)
+  request_search.run(play, seed, set_up_users)
+}
+
+// Each test below plays a scene twice, changing only a secret, and fails if any route then sends an
+// outsider something different.
+
+test "nothing that an assistant reads or does tells them what grows where" with scenarios {
+  set_time_limit(5m)
+  is_about_place = each(true, false)
+  two_worlds.run(play, worlds => {
+    (breeder, (ada, _), newcomer) =
+      (signed_in("breeder"), invited("Ada", :assistant), joined("new"))
+    id = planted_trial(breeder, ["SRJSOS"])
+    plant = Server.layout.replant(
+      id,
+      103,
+      Seen.of(Seed.variety(2)),
+      if is_about_place { :standard } else { :variety(3) },
+    )
+    outsiders = [copy ada, newcomer, anonymous()]
+    _ = worlds.secretly(owner: breeder, outsiders: outsiders, () => {
+      breeder.send(Server.varieties.add(id, VarietyDetails { name: "Secret" }))
+      breeder.post_call(plant)
+    })
+
+    breeder.send(Server.stages.start_harvest(id))
+    harvest = Harvest { id, breeder: copy breeder, ada, sam: anonymous() }
+    for (number, grams) in [(101, 900), (102, 950), (103, 3_000), (104, 1_000), (105, 990)] {
+      harvest.settle(number, grams)
+    }
+
+    harvest.ada.send(harvest.weighing(106, 1_000))
+    for client in outsiders {
+      _ = client.post_call(Server.weighing.report_lost(id, harvest.seen(106), :pests, ""))
+      _ = client.post_call(Server.review.send_back(id, harvest.seen(103), :weigh_again))
+      _ = client.post_call(Server.review.mark_lost(id, harvest.all_seen([103]), :pests))
+    }
+
+    try_reshuffling(outsiders, id)
+  })
+}
+
+// two_worlds can't make up this call's arguments by itself.
+fn try_reshuffling(clients: [TestClient], id: Str) {
+  design = Design { repeats: 1, row_count: 1, spacing: 1 }
+  reshuffling = Server.layout.reshuffle(id, Seen.of(List<List<Seed>>()), 1, design)
+  for client in clients { expect client.send(reshuffling) fails _ }
+}
+
+test "a student can't tell what weight is waiting for approval" with scenarios {
+  set_time_limit(5m)
+  two_worlds.run(play, worlds => {
+    harvest = harvest_of(["SRS"])
+    for number in [101, 103] { harvest.settle(number, 1_000) }
+    (light, heavy) = (harvest.weighing(102, 700), harvest.weighing(102, 1_900))
+    _ = worlds.secretly_either(
+      owner: harvest.ada,
+      outsiders: [harvest.sam],
+      () => harvest.ada.post_call(light),
+      () => harvest.ada.post_call(heavy),
+    )
+    try_reshuffling([harvest.sam], harvest.id)
+  })
+}
+
 test "only a breeder can tell what someone's email address is" with scenarios {
   set_time_limit(5m)
   two_worlds.run(play, worlds => {
@@ -29,6 +103,7 @@ test "only a breeder can tell what someone's email address is" with scenarios {
       () => breeder.post_call(Server.people.invite("Ann", "ann@example.com", :student)),
       () => breeder.post_call(Server.people.invite("Ann", "amy@example.com", :student)),
     )
+    try_reshuffling([bo, anonymous()], "none")
   })
 }
 
@@ -54,12 +129,8 @@ fn set_up_users(name: Str) -> Customer {
     (invited("student-{name}"), invited("aide-{name}", :assistant))
   (leaver, leaver_id) = invited("left-{name}", :breeder)
   breeder.send(Server.people.set_disabled(leaver_id, true))
-  _ = planted_trial(breeder, ["SRS"], rubys_student: student_id)
-  harvested = planted_trial(breeder, ["SRS"])
-  breeder.send(Server.stages.start_harvest(harvested))
-  assistant.send(
-    Server.weighing.weigh(harvested, Seen.of(Version { number: 101, revision: 0 }), 900, name)
-  )
+  plan_a_trial(breeder, student_id)
+  harvest_a_trial(breeder, assistant, student)
   Customer {
     people: [breeder, copy assistant, copy student],
     refused: [
@@ -70,4 +141,32 @@ fn set_up_users(name: Str) -> Customer {
       (assistant, not_for_assistants),
     ],
   }
+}
+
+// The searches copy these requests, which they can't find by chance.
+fn plan_a_trial(breeder: TestClient, student_id: Text) {
+  id = planted_trial(breeder, [], rubys_student: student_id)
+  (jade, onyx) = (VarietyDetails { name: "Jade" }, VarietyDetails { name: "Onyx" })
+  _ = breeder.send(Server.varieties.change(id, 2, Edit.of(jade, VarietyDetails {
+    name: "Jade",
+    student_id,
+  })))
+
+  breeder.send(Server.varieties.remove(id, Seen.of(Variety { id: 3, details: onyx })))
+  design = Design { repeats: 1, row_count: 1, spacing: 2 }
+  breeder.send(Server.layout.reshuffle(id, Seen.of(List<List<Seed>>()), 1, design))
+  breeder.send(Server.layout.add_plot(id, 0, :standard))
+  breeder.send(Server.layout.replant(id, 105, Seen.of(Seed.standard), :variety(1)))
+  breeder.send(Server.stages.start_harvest(id))
+  breeder.send(Server.stages.back_to_planning(id))
+}
+
+// Leaves a trial with one weight waiting for approval.
+fn harvest_a_trial(breeder: TestClient, assistant: TestClient, student: TestClient) {
+  id = planted_trial(breeder, ["SRS"])
+  breeder.send(Server.stages.start_harvest(id))
+  harvest = Harvest { id, breeder, ada: assistant, sam: student }
+  harvest.settle(101, 900)
+  harvest.lose([103])
+  assistant.send(harvest.weighing(102, 950))
 }
