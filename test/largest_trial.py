@@ -1,0 +1,116 @@
+#!/usr/bin/env python3
+"""Takes a trial of the largest size through the built server, from planning to closing, and
+compares its ranking with one that's worked out here in fractions."""
+import http.client
+import json
+import os
+import random
+import re
+import statistics
+import subprocess
+import time
+from fractions import Fraction
+
+PORT = int(os.environ["PORT"])
+PASSWORD = "a-long-password"
+VARIETIES, ROWS, ROW_SIZE = 60, 30, 60
+
+
+def wait_for_log(pattern):
+    for _ in range(600):
+        with open("server.log") as log:
+            if found := re.search(pattern, log.read()):
+                return found
+        time.sleep(0.1)
+    raise TimeoutError(f"the server never logged {pattern}")
+
+
+class Person:
+    cookie = ""
+
+    def call(self, export, **arguments):
+        connection = http.client.HTTPConnection("127.0.0.1", PORT, timeout=60)
+        headers = {"content-type": "application/json", "origin": os.environ["URL"], "cookie": self.cookie}
+        connection.request("POST", f"/_calls/{export}", json.dumps(arguments), headers)
+        reply = connection.getresponse()
+        body = reply.read()
+        assert reply.status == 200, (export, reply.status, body)
+        self.cookie = reply.getheader("set-cookie", self.cookie).split(";")[0]
+        return json.loads(body, parse_float=Fraction)
+
+
+def signed_in(email):
+    person = Person()
+    person.call("account/sign_in", email=email, password=PASSWORD)
+    return person
+
+
+def expected_middles(rows):
+    """Each row is a list of (variety or None for the standard, grams or None if lost)."""
+    gains = {}
+    for row in rows:
+        kept = [plot for plot in row if plot[1] is not None]
+        for at, (variety, grams) in enumerate(kept):
+            left = [weight for other, weight in kept[:at] if other is None]
+            right = [weight for other, weight in kept[at:] if other is None]
+            if variety and left and right:
+                gains.setdefault(variety, []).append(grams - Fraction(left[-1] + right[0], 2))
+    return {variety: statistics.median(own) for variety, own in gains.items()}
+
+
+def random_plot(chance):
+    variety = None if chance.random() < 0.2 else chance.randint(1, VARIETIES)
+    return variety, None if chance.random() < 0.1 else chance.randint(0, 100_000)
+
+
+def plant(breeder, rows):
+    trial = breeder.call("trials/create", details={"name": "Largest"}, standard="Provider")
+    for variety in range(1, VARIETIES + 1):
+        breeder.call("varieties/add", trial_id=trial, details={"name": f"Bean {variety}"})
+    for index, row in enumerate(rows):
+        for variety, _ in row:
+            seed = {"variety": variety} if variety else "standard"
+            breeder.call("layout/add_plot", trial_id=trial, row=index, seed=seed)
+    return trial
+
+
+def harvest(breeder, assistant, trial, rows):
+    breeder.call("stages/start_harvest", id=trial)
+    weights = [grams for row in rows for _, grams in row]
+    for plot, grams in zip(assistant.call("sheet/plots", trial_id=trial), weights, strict=True):
+        entry = {"trial_id": trial, "seen": plot["version"], "note": ""}
+        if grams is None:
+            assistant.call("weighing/report_lost", loss="pests", **entry)
+        else:
+            assistant.call("weighing/weigh", grams=grams, **entry)
+    versions = [plot["version"] for plot in breeder.call("sheet/plots", trial_id=trial)]
+    breeder.call("review/approve", trial_id=trial, seen=versions)
+    breeder.call("stages/close", id=trial)
+
+
+def run():
+    wait_for_log("ready")
+    breeder = signed_in("breeder@example.com")
+    breeder.call("people/invite", name="Ada", email="ada@example.com", role="assistant")
+    Person().call("reset/set_password", code=wait_for_log(r"/reset#([\w-]+)")[1], password=PASSWORD)
+    assistant = signed_in("ada@example.com")
+
+    chance = random.Random(1)
+    rows = [[random_plot(chance) for _ in range(ROW_SIZE)] for _ in range(ROWS)]
+    trial = plant(breeder, rows)
+    harvest(breeder, assistant, trial, rows)
+
+    ranking = assistant.call("results/of_trial", trial_id=trial)["ranking"]
+    expected = sorted(expected_middles(rows).items(), key=lambda pair: -pair[1])
+    assert [(it["id"], Fraction(it["middle"])) for it in ranking] == expected
+    assert [it["rank"] for it in ranking] == list(range(1, VARIETIES + 1))
+
+
+settings = {"SMTP": "log", "ADMIN_EMAIL": "breeder@example.com", "ADMIN_PASSWORD": PASSWORD}
+with open("server.log", "w") as output:
+    server = subprocess.Popen([os.environ["PROGRAM"]], env=os.environ | settings, stdout=output, stderr=output)
+try:
+    run()
+finally:
+    server.terminate()
+    server.wait()
