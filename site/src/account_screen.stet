@@ -10,7 +10,7 @@ view AccountScreen() at "/account" in Shell {
 
   <title>"Your account"</title>
   <hgroup><h1>"Your account"</h1><p>{words.role(@me.role)}</p></hgroup>
-  <div class="columns">
+  <div class="columns account">
     <NameForm name={@me.name}/>
     <PasswordForm/>
   </div>

@@ -159,6 +159,6 @@ view PlannedTile(trial_id: Text, plot: PlannedPlot, tool: Tool?) {
     }}
   >
     <span class="plot-number">"{plot.number}"</span>
-    <span class="plot-name" title={plot.name}>{plot.name}</span>
+    <span class="plot-name" data-tip={plot.name}>{plot.name}</span>
   </button>
 }

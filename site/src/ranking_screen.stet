@@ -126,7 +126,7 @@ view Spread(contender: Contender, widest: Int) {
         class.ahead={gain > 0}
         class.behind={gain < 0}
         style.left="{percent_across(gain, widest)}%"
-        title={words.gain(gain)}
+        data-tip={words.gain(gain)}
       ></span>
     }
     if contender.middle is some(middle) {

@@ -1,0 +1,65 @@
+/* Rows of plots. A variety's colors follow from its --hue, and the standard's are those of soil. */
+.swatch, .plot {
+  --ink: light-dark(oklch(0.56 0.13 var(--hue)), oklch(0.74 0.12 var(--hue)));
+  --wash: light-dark(oklch(0.95 0.035 var(--hue)), oklch(0.3 0.04 var(--hue)));
+}
+.standard { --ink: light-dark(#5c4a39, #b9a48d); --wash: light-dark(#e4d9ca, #453a2f) }
+.swatch {
+  display: inline-block;
+  flex: none;
+  width: 0.75rem;
+  height: 0.75rem;
+  border-radius: 50%;
+  background: var(--ink);
+}
+.swatch.standard { border-radius: 2px }
+.field { display: grid; gap: 0.75rem; grid-template-columns: minmax(0, 1fr) }
+.field-row { display: grid; grid-template-columns: 3.5rem minmax(0, 1fr); align-items: center }
+.field-row > h3 { font: 600 0.8rem var(--font-sans); color: var(--muted-foreground) }
+.plots { display: flex; gap: 4px; align-items: center; overflow-x: auto; padding: 4px }
+.plots > .icon { flex: none }
+.plot {
+  display: grid;
+  grid-template-columns: minmax(0, 1fr);
+  flex: 0 0 clamp(4.3rem, 100% / var(--longest) - 4px, 7rem);
+  align-self: stretch;
+  align-content: start;
+  justify-items: center;
+  gap: 2px;
+  min-width: 0;
+  padding: 0.4rem 0;
+  border-radius: 6px;
+  text-align: center;
+}
+.plot:disabled { opacity: 1; cursor: default }
+.plot-number {
+  font-size: 0.75rem;
+  font-variant-numeric: tabular-nums;
+  color: var(--muted-foreground);
+}
+.plot-name {
+  display: -webkit-box;
+  -webkit-box-orient: vertical;
+  -webkit-line-clamp: 2;
+  max-width: 100%;
+  min-height: 2.3em;
+  padding-inline: 2px;
+  overflow: hidden;
+  overflow-wrap: normal;
+  text-overflow: ellipsis;
+  font-size: 0.72rem;
+  font-weight: 600;
+  line-height: 1.15;
+}
+
+@media print {
+  .plots { flex-wrap: wrap; print-color-adjust: exact }
+}
+
+/* The layout */
+.toolbox { display: flex; flex-wrap: wrap; gap: 0.4rem }
+.toolbox > [aria-pressed=true] { outline: 2px solid var(--primary); outline-offset: -1px }
+.planted { background: var(--wash); box-shadow: inset 0 -4px var(--ink) }
+.planted .plot-number { color: inherit }
+.planted:enabled:hover { outline: 2px solid var(--ink) }
+.stranded { outline: 2px dashed var(--destructive) }
