@@ -88,6 +88,12 @@ test "a student reads the ranking, and where their own variety stands" with test
       "Rank 1 of 2, at +100.5 g",
     ]
     expect tab.is_visible("Leading so far")
+    expect tab.texts(css(".gain.ahead")) == ["+100.5 g"]
+      and tab.texts(css(".gain.behind")) == ["−24.75 g"]
+    expect tab.count(css(".dot.ahead")) == 3 and tab.count(css(".dot.behind")) == 2
+    expect tab.count(css(".mine")) == 1
+    expect harvest.breeder.open_tab("/trials/{harvest.id}", browser: "office").count(css(".mine"))
+      == 0
 
     // The widest gain, 900 g, is 48% from the center.
     rubys = ".ranking tr:first-child .spread"

@@ -69,3 +69,17 @@ test "an assistant who follows a link to the varieties is told why they can't se
     expect tab.is_visible("Field assistants see only plot numbers until the trial closes.")
   })
 }
+
+test "an assistant who starts partway goes on from there, and then round to the first row" {
+  play(() => {
+    harvest = harvest_of(["SRS", "SJ"])
+    tab = harvest.ada.open_tab("/trials/{harvest.id}/sheet")
+    expect tab.texts(css(".sheet-row:last-child strong")) == ["201", "202"]
+    tab.click("Plot 201, to weigh")
+    for next in ["Plot 202", "Plot 101"] {
+      tab.type("Weight in grams", "900")
+      tab.click("Save and go on")
+      expect tab.texts(css("h2")) == [next]
+    }
+  })
+}

@@ -52,6 +52,11 @@ test "the breeder settles what's left, and then closes the trial" with test_tabs
 
     tab = harvest.breeder.open_tab("/trials/{harvest.id}/review")
     expect tab.is_visible("2 of 5 plots settled, 1 waiting for approval")
+    expect tab.texts(css("[role=tab] .badge")) == ["1"]
+    for (part, width) in [("approved", "40%"), ("submitted", "20%")] {
+      expect (tab.attribute(css(".progress .is-{part}"), "style") else "").contains(width)
+    }
+
     tab.click("Close the trial")
     expect tab.texts(css("dialog small")) == ["plot 103", "plots 104, 105"]
       and tab.is_disabled("Close for good")
