@@ -45,13 +45,17 @@ The brief leaves these open. Each says what the app does today.
 - With an even number of scores, the middle is halfway between the two central ones. Nothing is rounded.
 - Varieties with the same middle result share a rank (1, 1, 3). One with no score has no rank.
 - An assistant's report of a lost plot needs approval, as a weight does.
+- The breeder can mark any plot lost directly, even one that has a weight.
 - Any assistant can correct an entry until it's approved.
 - The breeder sends an entry back with a reason from a fixed list, so that no remark can name a variety.
+- Assistants see each other's weights and notes, and the trial's name and site, so the breeder
+  should keep varieties out of those two.
 - A weight is flagged if it's over twice or under half the trial's middle weight, once five plots
   have been weighed. A flag stops nothing.
 - The harvest can start once some new variety is planted between two standards.
 - A trial can go back to planning until its first entry, and can be deleted only in planning.
 - A variety can't be removed while it's planted, and no two in a trial share a name.
-- Someone with a variety in a trial that hasn't closed can't be made a field assistant.
+- A variety can be credited only to a student, who can't then be made a field assistant until that
+  trial closes. The breeder is warned before any other change of role that would spoil the blind.
 - A shuffled layout has the standard at both ends of each row and at even steps between, which an
   assistant could guess. The breeder can move them by hand.
