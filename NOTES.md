@@ -55,7 +55,9 @@ The brief leaves these open. Each says what the app does today.
 - The harvest can start once some new variety is planted between two standards.
 - A trial can go back to planning until its first entry, and can be deleted only in planning.
 - A variety can't be removed while it's planted, and no two in a trial share a name.
-- A variety can be credited only to a student, who can't then be made a field assistant until that
-  trial closes. The breeder is warned before any other change of role that would spoil the blind.
+- A variety can be credited only to a student. Until that trial closes, they can't be made a field
+  assistant, by a change of role or by a second invitation. Nor can their invitation be withdrawn,
+  since they could then be invited afresh, but they can be disabled.
+- The breeder is warned before any other change of role that would spoil the blind.
 - A shuffled layout has the standard at both ends of each row and at even steps between, which an
   assistant could guess. The breeder can move them by hand.

@@ -65,31 +65,41 @@ data Invitation { name: UserName, email: Text, role: Role }
 Invitation is backend.Change {
   fn save(self, staff: Staff, edit db: State, edit tx: Tx) {
     member = password_reset.invite(edit tx, @email, members.as_staff(staff), database)
-    members.set_role(edit tx, member.id, @role.rank(), members.as_staff(staff), database)
+    give_role(staff, db, edit tx, member.id, @role)
     db.names.put(member.id, @name)
   }
 }
 
 // Removes someone who hasn't accepted, which ends their link and frees their address.
 export mutation withdraw(staff: Staff, edit db: State, edit tx: Tx, id: Text) {
+  // They could otherwise be invited afresh as an assistant, under an id that has no variety.
+  check_has_no_variety(db, staff, id, "be removed until that closes. Disable them instead.")
   members.withdraw_invitation(edit tx, id, members.as_staff(staff), database)
   db.names.remove(id)
 }
 
 export mutation set_role(staff: Staff, edit db: State, edit tx: Tx, id: Text, role: Role) {
-  if role is :assistant { check_has_no_variety(db, User.of_staff(staff), id) }
-  members.set_role(edit tx, id, role.rank(), members.as_staff(staff), database)
+  give_role(staff, db, edit tx, id, role)
 }
 
 // Nobody should weigh their own variety.
-fn check_has_no_variety(db: State, breeder: User, person_id: Str) {
+fn give_role(staff: Staff, db: State, edit tx: Tx, id: Str, role: Role) {
+  if role is :assistant {
+    check_has_no_variety(db, staff, id, "be an assistant until that closes.")
+  }
+
+  members.set_role(edit tx, id, role.rank(), members.as_staff(staff), database)
+}
+
+// `refused` ends the message, by saying what they can't do.
+fn check_has_no_variety(db: State, staff: Staff, person_id: Str, refused: Str) {
+  breeder = User.of_staff(staff)
+  access.permit(breeder, :manage)
   for (trial_id, trial) in access.trials(db, breeder) {
     if trial.stage is :closed { continue }
     if access.plan(db, breeder, trial_id).varieties.any(it => it.details.student_id == person_id) {
       name = account.name_of(db, person_id)
-      fail calls.invalid(
-        "{name} has a variety in {trial.details.name}, so can't be an assistant until that closes."
-      )
+      fail calls.invalid("{name} has a variety in {trial.details.name}, so can't {refused}")
     }
   }
 }

@@ -1,10 +1,13 @@
 import test_tabs { becomes_true }
 import server/scenarios { TestClient, anonymous, checkpoint }
 import ./account { joined, mailed_code, signed_in }
+import ./helpers { Harvest }
+import ./layout { planted_trial }
 import ./main { play }
 import ./people
 import ./reset
 import ./roles { Role }
+import ./stages
 
 // Returns someone whom the breeder has invited, and their account's id.
 pub fn invited(name: Str, role: Role = :student) -> (TestClient, Text) {
@@ -81,5 +84,63 @@ test "the breeder is warned before making a student an assistant" with scenarios
     expect ann.send(Server.account.me()).role is :student
     office.click("Change role")
     expect ann.send(Server.account.me()).role is :assistant
+  })
+}
+
+// Ivy is invited as a student, and credited with Ruby before she has accepted.
+fn credit_ivy(breeder: TestClient) -> (Text, Text) {
+  breeder.send(Server.people.invite("Ivy", "ivy@example.com", :student))
+  ivy_id = id_of(breeder, "Ivy")
+  (planted_trial(breeder, ["SRS"], rubys_student: ivy_id), ivy_id)
+}
+
+fn role_of(breeder: TestClient, id: Str) -> Role? {
+  breeder.send(Server.people.list()).first_where(it => it.id == id)?.role
+}
+
+test "a second invitation can't make an assistant of someone with a variety" with scenarios {
+  play(() => {
+    breeder = signed_in("breeder")
+    (id, ivy_id) = credit_ivy(breeder)
+    if each(false, true) { breeder.send(Server.stages.start_harvest(id)) }
+    for address in ["ivy@example.com", "IVY@example.com"] {
+      expect breeder.send(Server.people.invite("Ivy", address, :assistant)) fails e
+        and e.message == "Ivy has a variety in Spring, so can't be an assistant until that closes."
+    }
+
+    expect role_of(breeder, ivy_id) == :student
+    breeder.send(Server.people.invite("Ivy", "ivy@example.com", :student))
+  })
+}
+
+test "nor can withdrawing their invitation, which would free their address" with scenarios {
+  play(() => {
+    breeder = signed_in("breeder")
+    (_, ivy_id) = credit_ivy(breeder)
+    expect breeder.send(Server.people.withdraw(ivy_id)) fails e
+      and e.message
+        == "Ivy has a variety in Spring, so can't be removed until that closes. Disable them instead."
+    breeder.send(Server.people.set_disabled(ivy_id, true))
+    expect breeder.send(Server.people.invite("Ivy", "ivy@example.com", :assistant)) fails _
+    expect role_of(breeder, ivy_id) == :student
+  })
+}
+
+test "once their trial has closed, they can be made an assistant or removed" with scenarios {
+  play(() => {
+    breeder = signed_in("breeder")
+    (id, ivy_id) = credit_ivy(breeder)
+    breeder.send(Server.stages.start_harvest(id))
+    Harvest { id, breeder, ada: anonymous(), sam: anonymous() }.lose([101, 102, 103])
+    breeder.send(Server.stages.close(id))
+    breeder.send(
+      each(
+        Server.people.invite("Ivy", "ivy@example.com", :assistant),
+        Server.people.set_role(ivy_id, :assistant),
+      )
+    )
+    expect role_of(breeder, ivy_id) == :assistant
+    breeder.send(Server.people.withdraw(ivy_id))
+    expect role_of(breeder, ivy_id) is none
   })
 }
