@@ -13,6 +13,9 @@ The brief leaves these open. Each says what the app does today.
 - **May the breeder enter weights?** No, since the breeder knows what grows where.
 - **Is there a least number of scored plots to be ranked?** One is enough. The ranking shows how
   many each variety has.
+- **What about someone whom an earlier release made an assistant despite their variety?** They keep
+  the role, but every entry of theirs in that trial is refused, and they're told why. Entries that
+  they've already made stand, so the breeder should look at those and send them back.
 
 ## Rules that always hold
 
@@ -37,6 +40,7 @@ The brief leaves these open. Each says what the app does today.
 12. A closed trial never changes or reopens.
 13. Everything that's entered or decided about a plot is kept, with who did it and when.
 14. Nobody approves or overwrites an entry that has changed since they saw it.
+15. Nobody with a variety in an open trial is made an assistant, or enters anything for its plots.
 
 ## Other rules that you'd notice
 - Plots are numbered by row: 101, 102, … and then 201, 202, … A trial has up to 60 varieties, and

@@ -10,6 +10,7 @@ import server/compression
 import server/config
 import server/earlier_pages
 import server/http
+import server/members
 import server/private_rows
 import server/saved_state
 import ./access
@@ -17,8 +18,12 @@ import ./people
 import ./routes
 import ./state { database }
 
-// No route can look inside a saved plan except through access.plan, which keeps assistants out.
-claim never uses private_rows.read_as except [access.plan]
+// No route can look inside a saved plan except through access.plan, which keeps assistants out. The
+// rules look too, but only to say whether a change may be saved.
+claim never uses private_rows.read_as except [access.plan, state.State.rules]
+
+// Every role but the first breeder's is given by people.give_role, which looks for their varieties.
+claim never uses members.set_role except [people.give_role, people.add_first_breeder]
 
 fn main() {
   system.private_file_modes()  // so that this machine's other users can't read what it saves

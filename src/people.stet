@@ -14,6 +14,7 @@ import ./account { UserName }
 import ./account_mail
 import ./roles
 import ./roles { Role }
+import ./rules
 import ./state { database, State }
 
 // If the role went to whoever joined first, a stranger could take over a new server. If no breeder
@@ -72,6 +73,8 @@ Invitation is backend.Change {
 
 // Removes someone who hasn't accepted, which ends their link and frees their address.
 export mutation withdraw(staff: Staff, edit db: State, edit tx: Tx, id: Text) {
+  claim if succeeds { not rules.has_open_variety(db, id) }
+
   // They could otherwise be invited afresh as an assistant, under an id that has no variety.
   check_has_no_variety(db, staff, id, "be removed until that closes. Disable them instead.")
   members.withdraw_invitation(edit tx, id, members.as_staff(staff), database)
@@ -84,6 +87,8 @@ export mutation set_role(staff: Staff, edit db: State, edit tx: Tx, id: Text, ro
 
 // Nobody should weigh their own variety.
 fn give_role(staff: Staff, db: State, edit tx: Tx, id: Str, role: Role) {
+  claim if succeeds and role is :assistant { not rules.has_open_variety(db, id) }
+
   if role is :assistant {
     check_has_no_variety(db, staff, id, "be an assistant until that closes.")
   }
@@ -93,9 +98,17 @@ fn give_role(staff: Staff, db: State, edit tx: Tx, id: Str, role: Role) {
 
 // `refused` ends the message, by saying what they can't do.
 fn check_has_no_variety(db: State, staff: Staff, person_id: Str, refused: Str) {
+  claim if succeeds { not rules.has_open_variety(db, person_id) }
+
   breeder = User.of_staff(staff)
   access.permit(breeder, :manage)
-  for (trial_id, trial) in access.trials(db, breeder) {
+  listed = access.trials(db, breeder)
+  prove every entry in db.trials.entries() { listed.has(entry) }
+  for done, (trial_id, trial) in listed {
+    invariant every entry in listed[..done] {
+      entry.1.stage is :closed or not rules.has_variety(db.plans.row(entry.0), person_id)
+    }
+
     if trial.stage is :closed { continue }
     if access.plan(db, breeder, trial_id).varieties.any(it => it.details.student_id == person_id) {
       name = account.name_of(db, person_id)

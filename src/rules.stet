@@ -1,7 +1,12 @@
 // The tests that `State.rules` applies to each change. A row is none before it's added, and after
 // it's removed.
+import server/members { Members }
+import server/private_rows
+import server/private_rows { Private }
+import ./model/plan { Plan }
 import ./model/record { Record }
 import ./model/trial { Trial }
+import ./roles { Role }
 import ./state { State }
 
 // A trial moves on one stage at a time, and only goes back while nothing has been entered.
@@ -52,4 +57,29 @@ pub fn approves_only_anothers_weight(was: Record?, now: Record?) -> Bool {
   entry.status is :submitted
     and entry.reading == approval.reading
     and entry.author_id != approval.author_id
+}
+
+// Only the rules and claims may call this, as main.stet claims, since it doesn't ask who's looking.
+pub fn opened(stored: Private<Plan>?) -> Plan? {
+  found = try stored
+  found.read(private_rows.read_as(found.owner))
+}
+
+pub fn has_variety(stored: Private<Plan>?, person_id: Str) -> Bool {
+  opened(stored) is some(found) and found.varieties.any(it => it.details.student_id == person_id)
+}
+
+pub fn has_open_variety(db: State, person_id: Str) -> Bool {
+  db.trials.all().to_list().any(((id, found)) => {
+    found.stage is not :closed and has_variety(db.plans.get(id), person_id)
+  })
+}
+
+// Someone who was credited as a student may since have become a breeder.
+pub fn credits_only_students(was: Private<Plan>?, now: Private<Plan>?, people: Members) -> Bool {
+  changed = opened(now) else return true
+  changed.varieties.all(it => {
+    id = it.details.student_id else return true
+    has_variety(was, id) or people.get(id)?.role == Role.student.rank()
+  })
 }

@@ -89,6 +89,21 @@ pub State is saved_state.Stored {
     kept_plans = tx.keeps_rule("only a breeder changes a plan, before the harvest", plan_is_open)
     proved require kept_plans
 
+    for_students = plans.all_changes(
+      before.plans,
+      (_, was, now) => rules.credits_only_students(was, now, tx.members),
+    )
+    kept_credits = tx.keeps_rule("a variety is credited only to a student", for_students)
+    proved require kept_credits
+
+    // A proof can't tell that a change begins with no new roles, so this is proved of
+    // people.give_role instead, and main.stet claims that nothing else gives one.
+    no_stake = tx.members.new_roles().all(given => {
+      given.role != Role.assistant.rank() or not rules.has_open_variety(after, given.id)
+    })
+
+    tx.guard_rule("nobody with a variety in an open trial is made an assistant", no_stake)
+
     in_harvest = records.all_changes(
       before.records,
       (key, _, _) => rules.is_being_harvested(before, key.0, key.1),
@@ -110,6 +125,18 @@ pub State is saved_state.Stored {
     )
     kept_weighing = tx.keeps_rule("only an assistant enters a weight", by_assistant)
     proved require kept_weighing
+
+    // An earlier release could make an assistant of such a person. They're refused for every plot
+    // of the trial, since a refusal for their own plots alone would show them which those are.
+    is_impartial = records.all_changes(before.records, (key, was, now) => {
+      not (rules.enters_weight(was, now) and rules.has_variety(plans.get(key.0), tx.user_id))
+    })
+
+    tx.guard_rule(
+      "nobody weighs in a trial that has their variety",
+      is_impartial,
+      message: "You have a variety in this trial, so another assistant has to enter its plots.",
+    )
 
     by_breeder = records.all_changes(
       before.records,

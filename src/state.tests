@@ -1,5 +1,6 @@
 // These tests break each rule in `State.rules` on purpose. The mutations never do, so nothing else
 // would notice if a rule were weakened or removed.
+import ./model/plan { Variety, VarietyDetails }
 import ./model/record { Reading, Status }
 import ./model/trial { Stage, TrialDetails }
 
@@ -125,4 +126,52 @@ test "a trial closes only when every plot is settled" (status: Status?) {
   first = status.map(it => entry_by("bo", :weighed(800), it))
   expect is_allowed(:breeder, :harvest, first: first, db => db.trials.put("t", trial_at(:closed)))
     == (status == :approved)
+}
+
+// ## Who has a variety
+
+fn plan_crediting(student_id: Text?) -> Plan {
+  ruby = Variety { id: 1, details: VarietyDetails { name: "Ruby", student_id } }
+  Plan { standard: "Provider", varieties: [ruby], rows: [[:variety(1)]] }
+}
+
+// Adds an account in this change, and returns its id.
+fn add_person(edit tx: saved_state.Tx, role: Role) -> Text {
+  person = members.add_account(edit tx, "ivy@example.com", members.no_password(), database)
+  members.set_role(edit tx, person.id, role.rank(), members.allowed_by_app(), database)
+  copy person.id
+}
+
+fn state_with(stage: Stage, planned: Plan) -> State {
+  var db = State {}
+  db.trials.insert("t", trial_at(stage))
+  db.save_plan("t", planned)
+  db
+}
+
+test "a variety is credited only to a student" (role: Role) {
+  var tx = saved_state.fake_tx("ann", Moment.epoch(), Role.breeder.rank())
+  id = add_person(edit tx, role)
+  before = state_with(:planning, plan_crediting(none))
+  var after = copy before
+  after.save_plan("t", plan_crediting(id))
+  saved_state.run_rules(before, after, edit tx)
+  expect (tx.broken_rule is none) == (role is :student)
+}
+
+test "nobody with a variety in an open trial is made an assistant" (role: Role, stage: Stage) {
+  var tx = saved_state.fake_tx("ann", Moment.epoch(), Role.breeder.rank())
+  (id, is_theirs) = (add_person(edit tx, role), each(true, false))
+  db = state_with(stage, plan_crediting(if is_theirs { id } else { "bo" }))
+  saved_state.run_rules(db, db, edit tx)
+  expect (tx.broken_rule is not none) == (is_theirs and role is :assistant and stage is not :closed)
+}
+
+test "nobody weighs in a trial that has their variety" {
+  student_id = each("ann", "bo")
+  before = state_with(:harvest, plan_crediting(student_id))
+  var after = copy before, tx = saved_state.fake_tx("ann", Moment.epoch(), Role.assistant.rank())
+  after.add_entry("t", 101, entry_by("ann", each(:weighed(900), :lost(:pests)), :submitted))
+  saved_state.run_rules(before, after, edit tx)
+  expect (tx.broken_rule is none) == (student_id == "bo")
 }

@@ -76,10 +76,7 @@ pub fn Plan.add_variety(edit self, details: VarietyDetails) {
 }
 
 pub fn Plan.change_variety(edit self, id: Int, details: VarietyDetails) {
-  for edit entered in @varieties {
-    if entered.id == id { entered.details = details }
-  }
-
+  @varieties = @varieties.map(it => if it.id == id { Variety { id, details } } else { it })
   @check_name_is_unique(details.name)
 }
 
