@@ -20,7 +20,11 @@ import ./state { database }
 
 // No route can look inside a saved plan except through access.plan, which keeps assistants out. The
 // rules look too, but only to say whether a change may be saved.
-claim never uses private_rows.read_as except [access.plan, state.State.rules]
+claim never uses private_rows.read_as except [
+  access.plan,
+  state.State.rules,
+  state.State.invariants,
+]
 
 // Every role but the first breeder's is given by people.give_role, which looks for their varieties.
 claim never uses members.set_role except [people.give_role, people.add_first_breeder]

@@ -3,6 +3,7 @@
 import server/members { Members }
 import server/private_rows
 import server/private_rows { Private }
+import ../share/plots { plot_number }
 import ./model/plan { Plan }
 import ./model/record { Record }
 import ./model/trial { Trial }
@@ -82,4 +83,30 @@ pub fn credits_only_students(was: Private<Plan>?, now: Private<Plan>?, people: M
     id = it.details.student_id else return true
     has_variety(was, id) or people.get(id)?.role == Role.student.rank()
   })
+}
+
+// A trial and its plan come and go together. Once the harvest starts, it lists the layout's plots.
+pub fn matches_its_plan(db: State, id: Str) -> Bool {
+  found = db.trials.get(id) else return db.plans.get(id) is none
+  planned = opened(db.plans.get(id)) else return false
+  if found.stage is :planning {
+    found.plots.is_empty()
+  } else {
+    found.plots == planned.plot_numbers()
+  }
+}
+
+pub fn still_matches(before: State, after: State, id: Str) -> Bool {
+  matches_its_plan(after, id) or not matches_its_plan(before, id)
+}
+
+pub fn fits(stored: Private<Plan>?) -> Bool { opened(stored)?.fits() else true }
+
+// The rule about closing reads the trial's list of numbers. This says what that means in the field.
+pub proof fn closing_leaves_no_plot_out(db: State, id: Str) {
+  require db.trials.row(id)?.stage == :closed
+  require is_open_or_settled(db, id, db.trials.row(id)) and matches_its_plan(db, id)
+  claim opened(db.plans.row(id)) is some(planned) and every row, seeds in planned.rows {
+    every at in 0..seeds.size { db.records.row((id, plot_number(row, at)))?.latest.status == :approved }
+  }
 }

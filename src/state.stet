@@ -153,4 +153,22 @@ pub State is saved_state.Stored {
       tx.keeps_rule("an approved weight was entered by someone else", is_second_look)
     proved require kept_second_look
   }
+
+  // These are true of all the rows. A proof starts from any rows at all, so it shows that no change
+  // makes one false where it was true. A start tests every row, since `before` is then empty.
+  fn invariants(before: State, after: State, edit checks: saved_state.Checks) {
+    State { trials, plans, .. } = after
+
+    in_step = trials.all_changes(
+      before.trials,
+      (id, _, _) => rules.still_matches(before, after, id),
+    ) and plans.all_changes(before.plans, (id, _, _) => rules.still_matches(before, after, id))
+    kept_plots = checks.keeps_rule("a trial lists exactly the plots of its layout", in_step)
+    proved require kept_plots
+
+    in_limits =
+      plans.all_changes(before.plans, (_, was, now) => rules.fits(now) or not rules.fits(was))
+    kept_limits = checks.keeps_rule("a layout has up to 30 rows of up to 60 plots", in_limits)
+    proved require kept_limits
+  }
 }

@@ -1,27 +1,57 @@
 // These tests break each rule in `State.rules` on purpose. The mutations never do, so nothing else
 // would notice if a rule were weakened or removed.
-import ./model/plan { Variety, VarietyDetails }
+import ./model/plan { Seed, Variety, VarietyDetails }
 import ./model/record { Reading, Status }
 import ./model/trial { Stage, TrialDetails }
 
 fn trial_at(stage: Stage) -> Trial {
-  Trial { details: TrialDetails { name: "Spring" }, stage, plots: [101] }
+  Trial {
+    details: TrialDetails { name: "Spring" },
+    stage,
+    plots: if stage is :planning { [] } else { [101] },
+  }
+}
+
+fn plan_crediting(student_id: Text?) -> Plan {
+  ruby = Variety { id: 1, details: VarietyDetails { name: "Ruby", student_id } }
+  Plan { standard: "Provider", varieties: [ruby], rows: [[:variety(1)]], next_id: 2 }
+}
+
+const one_plot = plan_crediting(none)
+
+fn State.add_trial(edit self, id: Str, added: Trial, planned: Plan = one_plot) {
+  @trials.insert(id, added)
+  @save_plan(id, planned)
+}
+
+fn State.remove_trial(edit self, id: Str) {
+  @trials.remove(id)
+  @plans.remove(id)
 }
 
 fn entry_by(author_id: Str, reading: Reading, status: Status) -> Entry {
   Entry { reading, status, author_id, at: Moment.epoch() }
 }
 
-// Returns whether the rules let Ann, in this role, make an edit. The State has one trial, "t",
+// Returns the first rule that Ann, in this role, breaks by an edit. The State has one trial, "t",
 // whose one plot has the entry `first`.
-fn is_allowed(role: Role, stage: Stage, first: Entry? = none, make_edit: fn(edit State)) -> Bool {
-  var before = State {}
-  before.trials.insert("t", trial_at(stage))
+fn rule_broken(role: Role, stage: Stage, first: Entry? = none, make_edit: fn(edit State)) -> Text? {
+  var before = state_with(stage, one_plot)
   if first is some(entry) { before.add_entry("t", 101, entry) }
   var after = copy before, tx = saved_state.fake_tx("ann", Moment.epoch(), role.rank())
   make_edit(edit after)
   saved_state.run_rules(before, after, edit tx)
-  tx.broken_rule is none
+  tx.broken_rule.map(it => "{it.text()}")
+}
+
+fn is_allowed(role: Role, stage: Stage, first: Entry? = none, make_edit: fn(edit State)) -> Bool {
+  rule_broken(role, stage, first: first, make_edit) is none
+}
+
+fn state_with(stage: Stage, planned: Plan) -> State {
+  var db = State {}
+  db.add_trial("t", trial_at(stage), planned: planned)
+  db
 }
 
 test "only a breeder sets someone else's name" (role: Role) {
@@ -30,13 +60,13 @@ test "only a breeder sets someone else's name" (role: Role) {
 }
 
 test "only a breeder changes a trial" (role: Role) {
-  expect is_allowed(role, :planning, db => db.trials.put("u", trial_at(:planning)))
+  expect is_allowed(role, :planning, db => db.add_trial("u", trial_at(:planning)))
     == (role is :breeder)
-  expect is_allowed(role, :planning, db => db.trials.remove("t")) == (role is :breeder)
+  expect is_allowed(role, :planning, db => db.remove_trial("t")) == (role is :breeder)
 }
 
 test "only a breeder changes a plan, before the harvest" (role: Role, stage: Stage) {
-  expect is_allowed(role, stage, db => db.save_plan("t", Plan { standard: "Other" }))
+  expect is_allowed(role, stage, db => db.save_plan("t", Plan { ..one_plot, standard: "Other" }))
     == (role is :breeder and stage is :planning)
 }
 
@@ -45,12 +75,11 @@ test "stages come in order, and a closed trial never changes" (from: Stage, to: 
   settled = if to is :closed { some(entry_by("bo", :lost(:pests), :approved)) } else { none }
   expect is_allowed(:breeder, from, first: settled, db => db.trials.put("t", renamed))
     == (from is :harvest or (from is :planning and to is not :closed))
-  expect is_allowed(:breeder, from, db => db.trials.remove("t")) == (from is :planning)
-  expect is_allowed(:breeder, from, db => db.trials.put("u", renamed)) == (to is :planning)
-  expect not is_allowed(:breeder, :harvest, db => db.trials.put("t", Trial {
-    ..trial_at(:harvest),
-    plots: [999],
-  }))
+  expect is_allowed(:breeder, from, db => db.remove_trial("t")) == (from is :planning)
+  expect is_allowed(:breeder, from, db => db.add_trial("u", renamed)) == (to is :planning)
+  renumbered = Trial { ..trial_at(:harvest), plots: [999] }
+  expect rule_broken(:breeder, :harvest, db => db.trials.put("t", renumbered))
+    == "stages come in order, and a closed trial never changes"
 }
 
 const anns_weight = entry_by("ann", :weighed(900), :submitted)
@@ -128,25 +157,36 @@ test "a trial closes only when every plot is settled" (status: Status?) {
     == (status == :approved)
 }
 
-// ## Who has a variety
+test "a trial lists exactly the plots of its layout" {
+  wrong = "a trial lists exactly the plots of its layout"
+  for plots in [List<Int>(), [102], [101, 102], [101, 101]] {
+    started = Trial { ..trial_at(:harvest), plots }
+    expect rule_broken(:breeder, :planning, db => db.trials.put("t", started)) == wrong
+  }
 
-fn plan_crediting(student_id: Text?) -> Plan {
-  ruby = Variety { id: 1, details: VarietyDetails { name: "Ruby", student_id } }
-  Plan { standard: "Provider", varieties: [ruby], rows: [[:variety(1)]] }
+  expect rule_broken(:breeder, :planning, db => {
+    db.trials.put("t", trial_at(:harvest))
+    db.save_plan("t", Plan { ..one_plot, rows: [[:variety(1), :standard]] })
+  }) == wrong
+
+  expect rule_broken(:breeder, :planning, db => db.plans.remove("t")) == wrong
+  expect rule_broken(:breeder, :planning, db => db.trials.remove("t")) == wrong
 }
+
+test "a layout has up to 30 rows of up to 60 plots" {
+  (row_count, row_size) = (each(30, 31), each(60, 61))
+  large = Plan { ..one_plot, rows: List.filled(row_count, List.filled(row_size, Seed.standard)) }
+  expect is_allowed(:breeder, :planning, db => db.save_plan("t", large))
+    == (row_count == 30 and row_size == 60)
+}
+
+// ## Who has a variety
 
 // Adds an account in this change, and returns its id.
 fn add_person(edit tx: saved_state.Tx, role: Role) -> Text {
   person = members.add_account(edit tx, "ivy@example.com", members.no_password(), database)
   members.set_role(edit tx, person.id, role.rank(), members.allowed_by_app(), database)
   copy person.id
-}
-
-fn state_with(stage: Stage, planned: Plan) -> State {
-  var db = State {}
-  db.trials.insert("t", trial_at(stage))
-  db.save_plan("t", planned)
-  db
 }
 
 test "a variety is credited only to a student" (role: Role) {

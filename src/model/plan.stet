@@ -1,7 +1,7 @@
 // A trial's varieties, and what's planted in each plot. This is what assistants mustn't learn.
 import calls
 import unicode
-import ../../share/plots { plot_number }
+import ../../share/plots { max_row_size, max_rows, place_of, plot_number }
 
 pub const max_varieties = 60
 
@@ -54,10 +54,61 @@ pub fn Plan.has_plot_to_score(self) -> Bool {
   false
 }
 
+// A longer row's numbers would run into those of the next.
+pub fn Plan.fits(self) -> Bool {
+  @rows.size <= max_rows and @rows.all(row => row.size <= max_row_size)
+}
+
+pub spec fn Plan.has_plot(self, number: Int) -> Bool {
+  (row, position) = place_of(number)
+  0 <= row < @rows.size and 0 <= position < @rows[row].size
+}
+
 pub fn Plan.plot_numbers(self) -> List<Int> {
+  // Every plot of the layout is listed, and nothing else is.
+  claim every row, seeds in @rows {
+    every position in 0..seeds.size { result.has(plot_number(row, position)) }
+  }
+
+  claim if @fits() {
+    every number in result { @has_plot(number) }
+  }
+
+  // They're in order, so none is listed twice.
+  claim if @fits() {
+    every i in 1..result.size { result[i - 1] < result[i] }
+  }
+
   var numbers = List<Int>()
   for row, seeds in @rows {
-    for position in 0..seeds.size { numbers.push(plot_number(row, position)) }
+    invariant every done in 0..row {
+      every at in 0..@rows[done].size { numbers.has(plot_number(done, at)) }
+    }
+
+    invariant if @fits() {
+      every number in numbers { @has_plot(number) and number < plot_number(row, 0) }
+    }
+
+    invariant if @fits() {
+      every i in 1..numbers.size { numbers[i - 1] < numbers[i] }
+    }
+
+    for position in 0..seeds.size {
+      invariant every done in 0..row {
+        every at in 0..@rows[done].size { numbers.has(plot_number(done, at)) }
+      }
+
+      invariant every at in 0..position { numbers.has(plot_number(row, at)) }
+      invariant if @fits() {
+        every number in numbers { @has_plot(number) and number < plot_number(row, position) }
+      }
+
+      invariant if @fits() {
+        every i in 1..numbers.size { numbers[i - 1] < numbers[i] }
+      }
+
+      numbers.push(plot_number(row, position))
+    }
   }
 
   numbers
@@ -76,6 +127,13 @@ pub fn Plan.add_variety(edit self, details: VarietyDetails) {
 }
 
 pub fn Plan.change_variety(edit self, id: Int, details: VarietyDetails) {
+  claim identical(self, Plan { ..old self, varieties: @varieties })
+  claim @varieties.size == (old @varieties).size
+  claim every i, was in old @varieties {
+    @varieties[i].id == was.id
+      and identical(@varieties[i].details, if was.id == id { details } else { was.details })
+  }
+
   @varieties = @varieties.map(it => if it.id == id { Variety { id, details } } else { it })
   @check_name_is_unique(details.name)
 }

@@ -13,6 +13,10 @@ pub data Design { repeats: Repeats, row_count: RowCount, spacing: Spacing }
 
 // Every variety is planted once before any is planted again, which spreads each over the field.
 pub fn shuffled_rows(variety_ids: [Int], design: Design, luck: Int) -> List<List<Seed>> {
+  claim if succeeds {
+    result.size <= max_rows and result.all(row => row.size <= max_row_size)
+  }
+
   var rng = random.new(luck), seeds = List<Seed>()
   for _ in 0..design.repeats {
     var round = variety_ids.map(id => Seed.variety(id))
