@@ -30,6 +30,10 @@ pub type Score = scored(Comparison) | standard | lost | no_standard | pending | 
 // A lost standard is skipped. A pending one isn't, since it will be the nearest once it's approved.
 fn is_yardstick(plot: Plot) -> Bool { plot.is_standard and plot.outcome is not :lost }
 
+spec fn has_usable_standard(row: [Plot], from: Int, to: Int) -> Bool {
+  any i in from..to { row[i].is_standard and row[i].outcome is not :lost }
+}
+
 pub fn score(row: [Plot], at: Int) -> Score {
   require 0 <= at < row.size
 
@@ -44,6 +48,20 @@ pub fn score(row: [Plot], at: Int) -> Score {
       and every i in left.position + 1..right.position {
         not row[i].is_standard or row[i].outcome is :lost
       }
+  }
+
+  // A plot with no score is given the true reason, and the first of these that applies.
+  spec is_contender = not row[at].is_standard and row[at].outcome is not :lost
+  spec is_flanked = has_usable_standard(row, 0, at) and has_usable_standard(row, at + 1, row.size)
+  claim (result is :lost) == (row[at].outcome is :lost)
+  claim (result is :standard) == (row[at].is_standard and row[at].outcome is not :lost)
+  claim (result is :no_standard) == (is_contender and not is_flanked)
+  claim (result is :pending) == (is_contender and is_flanked and row[at].outcome is :pending)
+  claim if result is :standard_pending {
+    any i in 0..row.size {
+      row[i] == Plot { is_standard: true, outcome: :pending }
+        and not has_usable_standard(row, min(i, at) + 1, max(i, at))
+    }
   }
 
   plot = row[at]
@@ -79,4 +97,22 @@ pub proof fn rivals_make_no_difference(row: [Plot], other: [Plot], at: Int) {
   }
 
   claim score(other, at) == score(row, at)
+}
+
+// Nobody is told to wait when there's nothing left to wait for, as in a trial that has closed.
+pub proof fn settled_rows_keep_nobody_waiting(row: [Plot], at: Int) {
+  require 0 <= at < row.size and every plot in row { plot.outcome is not :pending }
+  claim score(row, at) is not :pending | :standard_pending
+}
+
+// Nor is anyone given a score, or told that there'll be none, that the rest of the harvest could
+// overturn. That takes the breeder's reopening a plot, or marking an approved one lost.
+pub proof fn answers_dont_change_as_plots_are_settled(row: [Plot], later: [Plot], at: Int) {
+  require 0 <= at < row.size and later.size == row.size and later[at] == row[at]
+  require every i in 0..row.size {
+    later[i].is_standard == row[i].is_standard
+      and (row[i].outcome is :pending or later[i].outcome == row[i].outcome)
+  }
+
+  claim if score(row, at) is :scored(_) | :no_standard { score(later, at) == score(row, at) }
 }

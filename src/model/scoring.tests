@@ -59,3 +59,10 @@ fn plain_gains(row: [Plot]) -> List<F64> {
 test "scores match a plain walk along the row" (row: List<Plot>) {
   expect List.filled_by(row.size, at => gain(row, at)).filter_map(it => it) == plain_gains(row)
 }
+
+test "a plot that could never be scored isn't said to be waiting" {
+  unweighed = Plot { is_standard: false, outcome: :pending }
+  expect score([pending_standard, unweighed, lost_standard], 1) is :no_standard
+  expect score([pending_standard, bean(900)], 1) is :no_standard
+  expect score([pending_standard, unweighed, standard(800)], 1) is :pending
+}
