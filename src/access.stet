@@ -85,8 +85,21 @@ pub fn plan_to_change(db: State, user: User, id: Str) -> Plan {
   plan(db, user, id)
 }
 
+// From the start of the harvest, a trial lists every plot of its layout, as State.invariants shows.
+pub spec fn approved_outcome(db: State, trial_id: Str, number: Int) -> Outcome {
+  if db.trials.row(trial_id) is some(found) and found.plots.has(number) {
+    scoring.outcome_of(db.records.row((trial_id, number)))
+  } else {
+    :pending
+  }
+}
+
 // By plot number. This is all that a student learns of a record.
 pub fn outcomes(db: State, user: User, trial_id: Str) -> Map<Int, Outcome> {
+  claim if succeeds {
+    every number: Int { (result.get(number) else :pending) == approved_outcome(db, trial_id, number) }
+  }
+
   Map.of(
     trial(db, user, trial_id).plots,
     number => (number, scoring.outcome_of(db.records.get((trial_id, number)))),
