@@ -50,12 +50,29 @@ export query of_trial(user: User, db: State, trial_id: Text) -> Results {
       }
   }
 
+  // Each variety is listed once, and is judged by all of its own scored plots and no others.
+  claim if succeeds {
+    rules.opened(db.plans.row(trial_id)) is some(planned)
+      and is_permutation(
+        result.ranking.map(it => (it.id, it.name)),
+        planned.varieties.map(it => (it.id, Text(it.details.name))),
+      )
+      and every listed in result.ranking { sums_up(listed, result.rows.flat_map(it => it)) }
+  }
+
+  claim if succeeds { is_ranked(result.ranking) }
+
   saved = access.plan(db, user, trial_id)
   outcomes = access.outcomes(db, user, trial_id)
   rows = List.filled_by(saved.rows.size, row => scored_row(saved, row, outcomes))
   all_plots = rows.flat_map(it => it)
   contenders = saved.varieties.map(entered => contender(db, user, entered, all_plots))
-  Results { standard: saved.standard, rows, ranking: ranked(contenders) }
+  in_order = ranked(contenders)
+  proof permutation_map(in_order.map(unranked), contenders.map(unranked), it => (it.id, it.name))
+  prove in_order.map(unranked).map(it => (it.id, it.name)) == in_order.map(it => (it.id, it.name))
+  prove contenders.map(unranked).map(it => (it.id, it.name))
+    == saved.varieties.map(it => (it.id, Text(it.details.name)))
+  Results { standard: saved.standard, rows, ranking: in_order }
 }
 
 fn scored_row(saved: Plan, row: Int, outcomes: Map<Int, Outcome>) -> List<ResultPlot> {
@@ -101,6 +118,9 @@ fn gain_of(score: Score) -> Gain? {
 }
 
 fn contender(db: State, user: User, entered: Variety, all_plots: [ResultPlot]) -> Contender {
+  claim result.id == entered.id and result.name == entered.details.name
+  claim sums_up(result, all_plots)
+
   own = all_plots.filter(it => it.seed == :variety(entered.id))
   twice_gains =
     own.filter_map(it => if it.score is :scored(found) { some(found.twice_gain) } else { none })
@@ -115,13 +135,49 @@ fn contender(db: State, user: User, entered: Variety, all_plots: [ResultPlot]) -
   }
 }
 
-fn ranked(take contenders: List<Contender>) -> List<Contender> {
+fn ranked(contenders: [Contender]) -> List<Contender> {
+  claim is_permutation(result.map(unranked), contenders.map(unranked))
+  claim is_ranked(result)
+
   middles = contenders.filter_map(it => it.middle)
-  for edit it in contenders {
-    it.rank = it.middle.map(own => ranking.rank_among(middles, own))
+  with_ranks = contenders.map(it => Contender {
+    ..it,
+    rank: it.middle.map(own => ranking.rank_among(middles, own)),
+  })
+
+  prove with_ranks.map(unranked) == contenders.map(unranked)
+  prove with_ranks.filter_map(it => it.middle) == middles
+  prove every one in with_ranks { has_its_rank(one, with_ranks) } by {
+    counts_those_ahead(with_ranks, one)
   }
 
-  contenders.sorted_by(it => (it.rank is none, it.rank else 0, it.name[..]))
+  spec unsorted = with_ranks
+  listed = with_ranks.sorted_by(it => (it.rank is none, it.rank else 0, it.name[..]))
+  prove every one in listed { has_its_rank(one, listed) } by {
+    prove unsorted.has(one)
+    prove listed.count(other => beats(other, one)) == unsorted.count(other => beats(other, one))
+  }
+
+  prove every one in listed {
+    every other in listed {
+      if beats(one, other) and other.rank is some(lower) {
+        one.rank is some(higher) and higher < lower
+      }
+    }
+  } by {
+    if (one.middle, other.middle) is (some(a), some(b)) {
+      ranking.better_results_rank_higher(middles, a, b)
+    }
+  }
+
+  listed
+}
+
+proof fn counts_those_ahead(listed: [Contender], one: Contender) {
+  claim if one.middle is some(own) {
+    listed.filter_map(it => it.middle).count(other => other > own)
+      == listed.count(other => beats(other, one))
+  }
 }
 
 // ## What the claims mean
@@ -154,4 +210,31 @@ spec fn shows_its_gain(plot: ResultPlot) -> Bool {
   (some(baseline), some(gain)) = (plot.baseline, plot.gain) else return false
   2 * baseline.units == 100 * (found.left.grams + found.right.grams)
     and 2 * gain.units == 100 * found.twice_gain
+}
+
+spec fn sums_up(listed: Contender, all_plots: [ResultPlot]) -> Bool {
+  own = all_plots.filter(it => it.seed == :variety(listed.id))
+  twice_gains =
+    own.filter_map(it => if it.score is :scored(found) { some(found.twice_gain) } else { none })
+  listed.middle == ranking.middle_gain(twice_gains)
+    and listed.gains == twice_gains.sorted().map(ranking.gain_from_doubled)
+    and listed.plot_count == own.size
+}
+
+spec fn unranked(listed: Contender) -> Contender { Contender { ..listed, rank: none } }
+
+spec fn beats(one: Contender, other: Contender) -> Bool {
+  one.middle is some(higher)
+    and (other.middle is none or (other.middle is some(lower) and higher > lower))
+}
+
+spec fn has_its_rank(one: Contender, listed: [Contender]) -> Bool {
+  if one.middle is none { return one.rank is none }
+  one.rank == 1 + listed.count(other => beats(other, one))
+}
+
+spec fn is_ranked(listed: [Contender]) -> Bool {
+  every i, one in listed {
+    has_its_rank(one, listed) and every above in 0..i { not beats(one, listed[above]) }
+  }
 }
