@@ -97,7 +97,9 @@ pub spec fn approved_outcome(db: State, trial_id: Str, number: Int) -> Outcome {
 // By plot number. This is all that a student learns of a record.
 pub fn outcomes(db: State, user: User, trial_id: Str) -> Map<Int, Outcome> {
   claim if succeeds {
-    every number: Int { (result.get(number) else :pending) == approved_outcome(db, trial_id, number) }
+    every number: Int {
+      (result.get(number) else :pending) == approved_outcome(db, trial_id, number)
+    }
   }
 
   Map.of(

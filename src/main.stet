@@ -15,8 +15,10 @@ import server/private_rows
 import server/saved_state
 import ./access
 import ./people
+import ./review
 import ./routes
 import ./state { database }
+import ./weighing
 
 // No route can look inside a saved plan except through access.plan, which keeps assistants out. The
 // rules look too, but only to say whether a change may be saved.
@@ -28,6 +30,15 @@ claim never uses private_rows.read_as except [
 
 // Every role but the first breeder's is given by people.give_role, which looks for their varieties.
 claim never uses members.set_role except [people.give_role, people.add_first_breeder]
+
+// Each of these has a claim that it changes a plot only if that's still as its caller saw it.
+claim never uses state.State.add_entry except [
+  weighing.weigh,
+  weighing.report_lost,
+  review.approve,
+  review.send_back,
+  review.mark_lost,
+]
 
 fn main() {
   system.private_file_modes()  // so that this machine's other users can't read what it saves

@@ -3,7 +3,8 @@ import calls { Seen }
 import server/backend { Tx, User }
 import ./access
 import ./model/record { Doubt, Entry, Loss, Reading, Status }
-import ./sheet { Version }
+import ./model/scoring
+import ./sheet { Version, changes_only_as_seen }
 import ./state { State }
 
 // Approves all of these plots, or none of them.
@@ -14,7 +15,15 @@ export mutation approve(
   trial_id: Text,
   seen: Seen<List<Version>>,
 ) {
-  for number in unchanged_plots(db, user, trial_id, seen) {
+  claim if succeeds { changes_only_as_seen(old db, db, trial_id, seen.value) }
+  claim if succeeds {
+    every plot in seen.value { db.status_of(trial_id, plot.number) == :approved }
+  }
+
+  numbers = unchanged_plots(db, user, trial_id, seen)
+  for number in numbers {
+    invariant every done in numbers { _rest.has(done) or db.status_of(trial_id, done) == :approved }
+
     entry = latest_entry(db, user, trial_id, number)
     if entry.status is not :submitted {
       fail calls.invalid("Plot {number} isn't waiting for approval.")
@@ -37,6 +46,11 @@ export mutation send_back(
   seen: Seen<Version>,
   doubt: Doubt,
 ) {
+  claim if succeeds { changes_only_as_seen(old db, db, trial_id, [seen.value]) }
+  claim if succeeds {
+    db.status_of(trial_id, seen.value.number) == :sent_back(doubt)
+  }
+
   number = seen.value.number
   entry = latest_entry(db, user, trial_id, number)
   seen.check_unchanged(version_of(db, user, trial_id, number))
@@ -51,7 +65,20 @@ export mutation mark_lost(
   seen: Seen<List<Version>>,
   loss: Loss,
 ) {
-  for number in unchanged_plots(db, user, trial_id, seen) {
+  claim if succeeds { changes_only_as_seen(old db, db, trial_id, seen.value) }
+  claim if succeeds {
+    every plot in seen.value {
+      scoring.outcome_of(db.records.row((trial_id, plot.number))) is :lost
+    }
+  }
+
+  numbers = unchanged_plots(db, user, trial_id, seen)
+  for number in numbers {
+    // This step keeps the proof quick.
+    invariant every done in numbers {
+      _rest.has(done) or scoring.outcome_of(db.records.row((trial_id, done))) is :lost
+    }
+
     _ = access.record_to_change(db, user, trial_id, number, :manage)
     db.add_entry(trial_id, number, decision(tx, :lost(loss), :approved))
   }
@@ -71,7 +98,31 @@ fn version_of(db: State, user: User, trial_id: Str, number: Int) -> Version {
 }
 
 fn unchanged_plots(db: State, user: User, trial_id: Str, seen: Seen<List<Version>>) -> Set<Int> {
+  claim if succeeds {
+    every number: Int {
+      result.has(number) == seen.value.any(it => it.number == number)
+    }
+  }
+
+  claim if succeeds {
+    every number in result {
+      seen.value.has(Version {
+        number,
+        revision: record.revision(db.records.row((trial_id, number))),
+      })
+    }
+  }
+
   _ = access.trial_at(db, user, trial_id, :manage, :harvest)
-  seen.check_unchanged(seen.value.map(it => version_of(db, user, trial_id, it.number)))
+  var current = List<Version>()
+  for done, plot in seen.value {
+    invariant current.size == done and every it in current {
+      it.revision == record.revision(db.records.row((trial_id, it.number)))
+    }
+
+    current.push(version_of(db, user, trial_id, plot.number))
+  }
+
+  seen.check_unchanged(current)
   Set.of(seen.value.map(it => it.number))
 }

@@ -107,6 +107,14 @@ pub proof fn closing_leaves_no_plot_out(db: State, id: Str) {
   require db.trials.row(id)?.stage == :closed
   require is_open_or_settled(db, id, db.trials.row(id)) and matches_its_plan(db, id)
   claim opened(db.plans.row(id)) is some(planned) and every row, seeds in planned.rows {
-    every at in 0..seeds.size { db.records.row((id, plot_number(row, at)))?.latest.status == :approved }
+    every at in 0..seeds.size {
+      db.records.row((id, plot_number(row, at)))?.latest.status == :approved
+    }
   }
+}
+
+// So a plot that has the revision that someone saw has had no entry since, and still has that one.
+pub proof fn each_change_is_a_new_revision(was: Record?, now: Record?, user_id: Str, time: Moment) {
+  require adds_one_entry(was, now, user_id, time)
+  claim record.revision(now) == record.revision(was) + 1
 }

@@ -12,6 +12,22 @@ import ./state { State }
 // had another entry since.
 pub data Version { key number: Int, revision: Int }
 
+// Every record that has changed is of a plot in `seen`, and was still just as it had been seen.
+pub spec fn changes_only_as_seen(
+  before: State,
+  after: State,
+  trial_id: Str,
+  seen: [Version],
+) -> Bool {
+  every id: Text {
+    every number: Int {
+      was = before.records.row((id, number))
+      identical(after.records.row((id, number)), was)
+        or (id == trial_id and seen.has(Version { number, revision: record.revision(was) }))
+    }
+  }
+}
+
 pub data ShownEntry { reading: Reading, status: Status, note: Text, author: Text, at: Moment }
 pub data SheetPlot { key number: Int, version: Version, latest: ShownEntry?, oddity: Oddity? }
 
@@ -32,6 +48,16 @@ fn weight_of(saved: Record?) -> Int? {
 }
 
 export query plots(user: User, db: State, trial_id: Text) -> List<SheetPlot> {
+  // Every plot is listed, and the version that's sent with an entry is that entry's own.
+  claim if succeeds {
+    db.trials.row(trial_id)?.plots == result.map(it => it.number) and every plot in result {
+      saved = db.records.row((trial_id, plot.number))
+      plot.version == Version { number: plot.number, revision: record.revision(saved) }
+        and plot.latest?.reading == saved?.latest.reading
+        and plot.latest?.status == saved?.latest.status
+    }
+  }
+
   records = access.records(db, user, trial_id)
   usual = oddity.usual_weight(records.filter_map(((_, saved)) => weight_of(saved)))
   records.map(((number, saved)) => SheetPlot {

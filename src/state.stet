@@ -22,8 +22,8 @@ pub type State {
   // By trial id. Only access.plan can look inside one.
   pub plans: store.Table<Text, Private<Plan>> = store.Table(),
 
-  // By trial id and plot number. A plot has none until its first entry.
-  pub records: store.Table<(Text, Int), Record> = store.Table(),
+  // By trial id and plot number. A plot has none until its first entry. Only `add_entry` edits it.
+  pub readonly records: store.Table<(Text, Int), Record> = store.Table(),
 }
 
 pub State is store.Tables

@@ -3,7 +3,8 @@ import calls { Seen }
 import server/backend { Tx, User }
 import ./access
 import ./model/record { Entry, Grams, Loss, Note, Reading }
-import ./sheet { Version }
+import ./roles { Role }
+import ./sheet { Version, changes_only_as_seen }
 import ./state { State }
 
 export mutation weigh(
@@ -15,6 +16,13 @@ export mutation weigh(
   grams: Grams,
   note: Note,
 ) {
+  claim if succeeds { changes_only_as_seen(old db, db, trial_id, [seen.value]) }
+  claim if succeeds {
+    db.records.row((trial_id, seen.value.number))?.latest.reading == :weighed(grams)
+  }
+
+  claim succeeds == is_open_to(old db, user, trial_id, seen.value)
+
   submit(user, edit db, tx, trial_id, seen, :weighed(grams), note)
 }
 
@@ -27,7 +35,25 @@ export mutation report_lost(
   loss: Loss,
   note: Note,
 ) {
+  claim if succeeds { changes_only_as_seen(old db, db, trial_id, [seen.value]) }
+  claim if succeeds {
+    db.records.row((trial_id, seen.value.number))?.latest.reading == :lost(loss)
+  }
+
+  claim succeeds == is_open_to(old db, user, trial_id, seen.value)
+
   submit(user, edit db, tx, trial_id, seen, :lost(loss), note)
+}
+
+// An assistant can enter any plot of a harvest that isn't approved, if they've seen it as it is.
+spec fn is_open_to(db: State, user: User, trial_id: Str, seen: Version) -> Bool {
+  saved = db.records.row((trial_id, seen.number))
+  user.role == Role.assistant.rank()
+    and db.trials.row(trial_id) is some(found)
+    and found.stage is :harvest
+    and found.plots.has(seen.number)
+    and saved?.latest.status != :approved
+    and seen.revision == record.revision(saved)
 }
 
 fn submit(
