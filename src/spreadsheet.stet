@@ -17,9 +17,13 @@ const headings: List<Text> = [
 ]
 
 export query plots_csv(user: User, db: State, trial_id: Text) -> Text {
+  as_csv(results.of_trial(user, db, trial_id).rows)
+}
+
+fn as_csv(rows: [List<ResultPlot>]) -> Text {
   var sheet = csv.Writer.for_people(',', [:general, :words])
   sheet.write_row(headings)
-  for row in results.of_trial(user, db, trial_id).rows {
+  for row in rows {
     for plot in row { sheet.write_row(cells(plot, row)) }
   }
 

@@ -1,0 +1,146 @@
+// Proves that replies don't depend on what their caller may not know. Nothing calls this code. Each
+// proof makes a request, swaps the secret for any other, and makes it again. Add one for each new
+// query, and for each new mutation that an assistant may call.
+import calls { Seen }
+import server/backend { Tx, User }
+import ./account
+import ./layout
+import ./model/plan { Plan }
+import ./model/record { Note, Reading }
+import ./results
+import ./roles { Role }
+import ./sheet
+import ./sheet { Version }
+import ./spreadsheet
+import ./state { State }
+import ./trials
+import ./varieties
+import ./weighing
+
+// What's swapped in: another plan for one trial.
+pub data Swap { trial_id: Text, other: Plan }
+
+// Returns the data with the swap made, or none if the user is allowed to tell the difference. This
+// doesn't ask access.stet, or a mistake there would change the rule along with the code.
+fn swapped(db: State, user: User, swap: Swap) -> State? {
+  if user.role == Role.breeder.rank() or user.role == Role.student.rank() { return none }
+  if user.role == Role.assistant.rank() and db.trials.get(swap.trial_id)?.stage == :closed {
+    return none
+  }
+
+  var changed = copy db
+  changed.save_plan(swap.trial_id, swap.other)
+  changed
+}
+
+// A refusal could give the secret away too, so it's compared like any other reply.
+type Reply<T, E> = sent(T) | refused(E)
+
+fn reply<T, E>(request: fn() -> T fails E) -> Reply<T, E> {
+  :sent(request() catch refusal { return :refused(refusal) })
+}
+
+inline fn reads_the_same<T, E>(
+  db: State,
+  user: User,
+  swap: Swap,
+  ask: fn(State) -> T fails E,
+) -> ProofOnly<Bool> fails nothing {
+  other = swapped(db, user, swap) else return proof_only(true)
+  (before, after) = (reply(() => ask(db)), reply(() => ask(other)))
+  proof_only(identical(before, after))
+}
+
+// ## Every query that takes the saved data
+
+pub fn own_account(db: State, user: User, swap: Swap) -> ProofOnly<Bool> {
+  claim result
+
+  reads_the_same(db, user, swap, it => account.me(user, it))
+}
+
+pub fn trial_list(db: State, user: User, swap: Swap) -> ProofOnly<Bool> {
+  claim result
+
+  reads_the_same(db, user, swap, it => trials.list(user, it))
+}
+
+pub fn one_trial(db: State, user: User, swap: Swap, id: Text) -> ProofOnly<Bool> {
+  claim result
+
+  reads_the_same(db, user, swap, it => trials.one(user, it, id))
+}
+
+pub fn field_sheet(db: State, user: User, swap: Swap, id: Text) -> ProofOnly<Bool> {
+  claim result
+
+  reads_the_same(db, user, swap, it => sheet.plots(user, it, id))
+}
+
+pub fn plot_history(db: State, user: User, swap: Swap, id: Text, number: Int) -> ProofOnly<Bool> {
+  claim result
+
+  reads_the_same(db, user, swap, it => sheet.history(user, it, id, number))
+}
+
+pub fn variety_list(db: State, user: User, swap: Swap, id: Text) -> ProofOnly<Bool> {
+  claim result
+
+  reads_the_same(db, user, swap, it => varieties.list(user, it, id))
+}
+
+pub fn layout_rows(db: State, user: User, swap: Swap, id: Text) -> ProofOnly<Bool> {
+  claim result
+
+  reads_the_same(db, user, swap, it => layout.rows(user, it, id))
+}
+
+pub fn trial_results(db: State, user: User, swap: Swap, id: Text) -> ProofOnly<Bool> {
+  claim result
+
+  reads_the_same(db, user, swap, it => results.of_trial(user, it, id))
+}
+
+pub fn plots_csv(db: State, user: User, swap: Swap, id: Text) -> ProofOnly<Bool> {
+  claim result
+
+  reads_the_same(db, user, swap, it => spreadsheet.plots_csv(user, it, id))
+}
+
+// ## What an assistant enters
+
+// The reply is the same, and so are the records that it leaves.
+pub fn entering(
+  edit db: State,
+  user: User,
+  edit tx: Tx,
+  swap: Swap,
+  id: Text,
+  seen: Seen<Version>,
+  reading: Reading,
+  note: Note,
+) -> ProofOnly<Bool> fails nothing {
+  claim result
+
+  var other = swapped(db, user, swap) else return proof_only(true)
+  before = reply(() => enter(user, edit db, edit tx, id, seen, reading, note))
+
+  // allow(lost-edit): the copy is only compared.
+  after = reply(() => enter(user, edit other, edit tx, id, seen, reading, note))
+  proof_only(identical(before, after) and identical(db.records, other.records))
+}
+
+fn enter(
+  user: User,
+  edit db: State,
+  edit tx: Tx,
+  id: Text,
+  seen: Seen<Version>,
+  reading: Reading,
+  note: Note,
+) {
+  match reading {
+    :weighed(grams) => weighing.weigh(user, edit db, edit tx, id, seen, grams, note)
+    :lost(loss) => weighing.report_lost(user, edit db, edit tx, id, seen, loss, note)
+  }
+}
