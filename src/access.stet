@@ -102,10 +102,12 @@ pub fn outcomes(db: State, user: User, trial_id: Str) -> Map<Int, Outcome> {
     }
   }
 
-  Map.of(
-    trial(db, user, trial_id).plots,
-    number => (number, scoring.outcome_of(db.records.get((trial_id, number)))),
-  )
+  // The records are read into a list first, which lets blind.stet compare two runs of this.
+  listed = trial(db, user, trial_id).plots.map(number => {
+    (number, scoring.outcome_of(db.records.get((trial_id, number))))
+  })
+
+  Map.of(listed, it => it)
 }
 
 // Each plot's number and record, in order.

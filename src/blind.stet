@@ -6,7 +6,7 @@ import server/backend { Tx, User }
 import ./account
 import ./layout
 import ./model/plan { Plan }
-import ./model/record { Note, Reading }
+import ./model/record { Entry, Note, Reading }
 import ./results
 import ./roles { Role }
 import ./sheet
@@ -17,19 +17,29 @@ import ./trials
 import ./varieties
 import ./weighing
 
-// What's swapped in: another plan for one trial.
-pub data Swap { trial_id: Text, other: Plan }
+// Assistants mustn't learn a plan, and students mustn't learn an entry that isn't approved.
+pub type Swap = plan(trial_id: Text, other: Plan) | entry(trial_id: Text, number: Int, other: Entry)
 
 // Returns the data with the swap made, or none if the user is allowed to tell the difference. This
 // doesn't ask access.stet, or a mistake there would change the rule along with the code.
 fn swapped(db: State, user: User, swap: Swap) -> State? {
-  if user.role == Role.breeder.rank() or user.role == Role.student.rank() { return none }
-  if user.role == Role.assistant.rank() and db.trials.get(swap.trial_id)?.stage == :closed {
-    return none
+  if user.role == Role.breeder.rank() { return none }
+  (is_student, is_assistant) =
+    (user.role == Role.student.rank(), user.role == Role.assistant.rank())
+  var changed = copy db
+  match swap {
+    :plan(trial_id, other) => {
+      if is_student or (is_assistant and db.trials.get(trial_id)?.stage == :closed) { return none }
+      changed.save_plan(trial_id, other)
+    }
+    :entry(trial_id, number, other) => {
+      // A student is told how many entries are waiting, so the status stays as it was.
+      status = try db.records.get((trial_id, number))?.latest.status
+      if is_assistant or status is :approved or other.status != status { return none }
+      changed.add_entry(trial_id, number, other)
+    }
   }
 
-  var changed = copy db
-  changed.save_plan(swap.trial_id, swap.other)
   changed
 }
 
@@ -109,7 +119,7 @@ pub fn plots_csv(db: State, user: User, swap: Swap, id: Text) -> ProofOnly<Bool>
 
 // ## What an assistant enters
 
-// The reply is the same, and so are the records that it leaves.
+// The reply is the same, and another plan would leave the same records too.
 pub fn entering(
   edit db: State,
   user: User,
@@ -127,7 +137,9 @@ pub fn entering(
 
   // allow(lost-edit): the copy is only compared.
   after = reply(() => enter(user, edit other, edit tx, id, seen, reading, note))
-  proof_only(identical(before, after) and identical(db.records, other.records))
+  proof_only(
+    identical(before, after) and (swap is :entry(_, _, _) or identical(db.records, other.records))
+  )
 }
 
 fn enter(

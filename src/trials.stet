@@ -34,10 +34,11 @@ fn summarize(db: State, user: User, id: Str, saved: Trial) -> TrialSummary {
 fn progress_of(db: State, id: Str, saved: Trial) -> Progress {
   plots = saved.plots.size
   if saved.stage is :closed { return Progress { plots, settled: plots, waiting: 0 } }
+  statuses = saved.plots.map(number => db.status_of(id, number))
   Progress {
     plots,
-    settled: saved.plots.count(number => db.status_of(id, number) == :approved),
-    waiting: saved.plots.count(number => db.status_of(id, number) == :submitted),
+    settled: statuses.count(it => it == :approved),
+    waiting: statuses.count(it => it == :submitted),
   }
 }
 
