@@ -7,6 +7,7 @@ import ./access
 import ./model/plan { Plan, Seed, Variety }
 import ./model/ranking { Gain }
 import ./model/scoring { Outcome, Plot, Score }
+import ./roles { Role }
 import ./rules
 import ./state { State }
 import ./varieties
@@ -62,6 +63,14 @@ export query of_trial(user: User, db: State, trial_id: Text) -> Results {
 
   claim if succeeds { is_ranked(result.ranking) }
 
+  // A student or a breeder is never refused them. State.invariants shows that each plan is like
+  // this.
+  claim if (user.role == Role.student.rank() or user.role == Role.breeder.rank())
+      and db.trials.row(trial_id) is not none
+      and rules.knows_its_seeds(db.plans.row(trial_id)) {
+    succeeds
+  }
+
   saved = access.plan(db, user, trial_id)
   outcomes = access.outcomes(db, user, trial_id)
   rows = List.filled_by(saved.rows.size, row => scored_row(saved, row, outcomes))
@@ -82,6 +91,8 @@ fn scored_row(saved: Plan, row: Int, outcomes: Map<Int, Outcome>) -> List<Result
       and is_scored(result)
       and every plot in result { plot.outcome == (outcomes.get(plot.number) else :pending) }
   }
+
+  claim if saved.knows_its_seeds() { succeeds }
 
   seeds = saved.rows[row]
   harvested = List.filled_by(seeds.size, at => Plot {

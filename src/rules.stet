@@ -102,6 +102,10 @@ pub fn still_matches(before: State, after: State, id: Str) -> Bool {
 
 pub fn fits(stored: Private<Plan>?) -> Bool { opened(stored)?.fits() else true }
 
+pub fn knows_its_seeds(stored: Private<Plan>?) -> Bool {
+  opened(stored)?.knows_its_seeds() else true
+}
+
 // The rule about closing reads the trial's list of numbers. This says what that means in the field.
 pub proof fn closing_leaves_no_plot_out(db: State, id: Str) {
   require db.trials.row(id)?.stage == :closed

@@ -170,5 +170,13 @@ pub State is saved_state.Stored {
       plans.all_changes(before.plans, (_, was, now) => rules.fits(now) or not rules.fits(was))
     kept_limits = checks.keeps_rule("a layout has up to 30 rows of up to 60 plots", in_limits)
     proved require kept_limits
+
+    are_entered = plans.all_changes(
+      before.plans,
+      (_, was, now) => rules.knows_its_seeds(now) or not rules.knows_its_seeds(was),
+    )
+    kept_seeds =
+      checks.keeps_rule("each plot has the standard, or one of the trial's varieties", are_entered)
+    proved require kept_seeds
   }
 }

@@ -180,6 +180,16 @@ test "a layout has up to 30 rows of up to 60 plots" {
     == (row_count == 30 and row_size == 60)
 }
 
+test "each plot has the standard, or one of the trial's varieties" {
+  broken = each(
+    Plan { ..one_plot, varieties: [] },
+    Plan { ..one_plot, varieties: one_plot.varieties + one_plot.varieties },
+    Plan { ..one_plot, next_id: 1 },
+  )
+  expect rule_broken(:breeder, :planning, db => db.save_plan("t", broken))
+    == "each plot has the standard, or one of the trial's varieties"
+}
+
 // ## Who has a variety
 
 // Adds an account in this change, and returns its id.

@@ -59,6 +59,28 @@ pub fn Plan.fits(self) -> Bool {
   @rows.size <= max_rows and @rows.all(row => row.size <= max_row_size)
 }
 
+// Otherwise a plot would count for no variety, or for two.
+pub fn Plan.knows_its_seeds(self) -> Bool {
+  @rows.all(row => row.all(seed => @knows(seed))) and ids_go_up(@varieties, @next_id)
+}
+
+fn ids_go_up(entered: [Variety], next_id: Int) -> Bool {
+  claim result == every i, later in entered {
+    later.id < next_id and every j in 0..i { entered[j].id < later.id }
+  }
+
+  for i, later in entered {
+    if later.id >= next_id or entered[..i].any(it => it.id >= later.id) { return false }
+  }
+
+  true
+}
+
+fn Plan.knows(self, seed: Seed) -> Bool {
+  :variety(id) = seed else return true
+  @varieties.any(it => it.id == id)
+}
+
 pub spec fn Plan.has_plot(self, number: Int) -> Bool {
   (row, position) = place_of(number)
   0 <= row < @rows.size and 0 <= position < @rows[row].size
@@ -117,6 +139,8 @@ pub fn Plan.plot_numbers(self) -> List<Int> {
 pub fn Plan.plot_count(self, seed: Seed) -> Int { @rows.sum(row => row.count(it => it == seed)) }
 
 pub fn Plan.add_variety(edit self, details: VarietyDetails) {
+  claim if succeeds and (old self).knows_its_seeds() { @knows_its_seeds() }
+
   if @varieties.size >= max_varieties {
     fail calls.invalid("A trial can have up to {max_varieties} varieties.")
   }
@@ -127,6 +151,7 @@ pub fn Plan.add_variety(edit self, details: VarietyDetails) {
 }
 
 pub fn Plan.change_variety(edit self, id: Int, details: VarietyDetails) {
+  claim if succeeds and (old self).knows_its_seeds() { @knows_its_seeds() }
   claim identical(self, Plan { ..old self, varieties: @varieties })
   claim @varieties.size == (old @varieties).size
   claim every i, was in old @varieties {
@@ -144,6 +169,8 @@ pub fn Plan.rename_standard(edit self, name: VarietyName) {
 }
 
 pub fn Plan.remove_variety(edit self, id: Int) {
+  claim if succeeds and (old self).knows_its_seeds() { @knows_its_seeds() }
+
   if @plot_count(:variety(id)) > 0 {
     fail calls.invalid("That variety is in the layout. Plant something else in its plots first.")
   }

@@ -11,14 +11,27 @@ pub type Spacing = Int where 1 <= it <= 12, "Choose from 1 to 12 plots."
 // `spacing` is the most plots that may lie between two standards.
 pub data Design { repeats: Repeats, row_count: RowCount, spacing: Spacing }
 
+pub spec fn is_from(variety_ids: [Int], seed: Seed) -> Bool {
+  :variety(id) = seed else return true
+  variety_ids.has(id)
+}
+
 // Every variety is planted once before any is planted again, which spreads each over the field.
 pub fn shuffled_rows(variety_ids: [Int], design: Design, luck: Int) -> List<List<Seed>> {
   claim if succeeds {
     result.size <= max_rows and result.all(row => row.size <= max_row_size)
   }
 
+  claim if succeeds {
+    every row in result {
+      every seed in row { is_from(variety_ids, seed) }
+    }
+  }
+
   var rng = random.new(luck), seeds = List<Seed>()
   for _ in 0..design.repeats {
+    invariant every seed in seeds { is_from(variety_ids, seed) }
+
     var round = variety_ids.map(id => Seed.variety(id))
     rng.shuffle(edit round)
     seeds.append(round)
@@ -41,6 +54,8 @@ pub fn shuffled_rows(variety_ids: [Int], design: Design, luck: Int) -> List<List
 }
 
 fn with_standards(seeds: [Seed], spacing: Spacing) -> List<Seed> {
+  claim every seed in result { seed is :standard or seeds.has(seed) }
+
   var row: List<Seed> = [:standard]
   for group in split_evenly(seeds, seeds.size.ceil_div(spacing)) {
     row.extend(group)
@@ -52,5 +67,9 @@ fn with_standards(seeds: [Seed], spacing: Spacing) -> List<Seed> {
 
 // The parts' sizes differ by at most one.
 fn split_evenly(seeds: [Seed], parts: Int) -> List<List<Seed>> {
+  claim every part in result {
+    every seed in part { seeds.has(seed) }
+  }
+
   List.filled_by(parts, i => seeds[i * seeds.size / parts..(i + 1) * seeds.size / parts].list())
 }
