@@ -9,7 +9,7 @@ import ./layout { planted_trial }
 import ./main { play }
 import ./model/plan { Seed, Variety, VarietyDetails }
 import ./model/shuffle { Design }
-import ./people { invited }
+import ./people { id_of, invited }
 import ./review
 import ./stages
 import ./weighing
@@ -131,6 +131,8 @@ fn set_up_users(name: Str) -> Customer {
   breeder.send(Server.people.set_disabled(leaver_id, true))
   plan_a_trial(breeder, student_id)
   harvest_a_trial(breeder, assistant, student)
+  close_a_trial(breeder, assistant, student)
+  invite_guests(breeder, name)
   Customer {
     people: [breeder, copy assistant, copy student],
     refused: [
@@ -157,6 +159,8 @@ fn plan_a_trial(breeder: TestClient, student_id: Text) {
   breeder.send(Server.layout.reshuffle(id, Seen.of(List<List<Seed>>()), 1, design))
   breeder.send(Server.layout.add_plot(id, 0, :standard))
   breeder.send(Server.layout.replant(id, 105, Seen.of(Seed.standard), :variety(1)))
+  breeder.send(Server.layout.add_plot(id, 1, :standard))
+  breeder.send(Server.layout.remove_row(id, 1, Seen.of(List.filled(1, Seed.standard))))
   breeder.send(Server.stages.start_harvest(id))
   breeder.send(Server.stages.back_to_planning(id))
 }
@@ -169,4 +173,27 @@ fn harvest_a_trial(breeder: TestClient, assistant: TestClient, student: TestClie
   harvest.settle(101, 900)
   harvest.lose([103])
   assistant.send(harvest.weighing(102, 950))
+}
+
+// Takes a trial all the way to its close, with a report of a lost plot on the way.
+fn close_a_trial(breeder: TestClient, assistant: TestClient, student: TestClient) {
+  id = planted_trial(breeder, ["SRS"])
+  breeder.send(Server.stages.start_harvest(id))
+  harvest = Harvest { id, breeder, ada: assistant, sam: student }
+  assistant.send(Server.weighing.report_lost(id, harvest.seen(102), :pests, ""))
+  breeder.send(Server.review.send_back(id, harvest.seen(102), :look_again))
+  assistant.send(Server.weighing.report_lost(id, harvest.seen(102), :disease, ""))
+  breeder.send(harvest.approving([102]))
+  harvest.lose([101, 103])
+  breeder.send(Server.stages.close(id))
+}
+
+// Leaves two people who haven't accepted their invitations, one of whom has a variety.
+fn invite_guests(breeder: TestClient, name: Str) {
+  for guest in ["guest-{name}", "spare-{name}", "gone-{name}"] {
+    breeder.send(Server.people.invite(guest, "{guest}@example.com", :student))
+  }
+
+  breeder.send(Server.people.withdraw(id_of(breeder, "gone-{name}")))
+  _ = planted_trial(breeder, [], rubys_student: id_of(breeder, "guest-{name}"))
 }
