@@ -94,7 +94,7 @@ fn credit_ivy(breeder: TestClient) -> (Text, Text) {
   (planted_trial(breeder, ["SRS"], rubys_student: ivy_id), ivy_id)
 }
 
-fn role_of(breeder: TestClient, id: Str) -> Role? {
+pub fn role_of(breeder: TestClient, id: Str) -> Role? {
   breeder.send(Server.people.list()).first_where(it => it.id == id)?.role
 }
 

@@ -2,14 +2,18 @@
 import tasks
 import test_tabs { becomes_true, css, wait }
 import server/scenarios { kill, start }
+import ./account { signed_in }
 import ./helpers { harvest_of }
 import ./main { play }
-import ./people { id_of, invited }
+import ./model/plan { VarietyDetails }
+import ./people { id_of, invited, role_of }
 import ./results
 import ./review
+import ./roles { Role }
 import ./sheet
 import ./stages
-import ./trials
+import ./trials { new_trial }
+import ./varieties
 
 with scenarios
 
@@ -59,6 +63,27 @@ test "one breeder closes as another reopens a plot, and only one of them succeed
       _ = tasks.map_index(2, i => breeders[i].post_call(calls[i]))
       is_closed = harvest.sam.send(Server.trials.one(harvest.id)).stage is :closed
       expect is_closed == (harvest.plot(102).latest?.status == :approved)
+    })
+  })
+}
+
+test "one breeder credits a student as another makes them an assistant, and only one succeeds" {
+  play(() => {
+    breeders = [signed_in("breeder"), invited("Bo", :breeder).0]
+    breeders[0].send(Server.people.invite("Ivy", "ivy@example.com", :student))
+    (id, ivy_id) = (new_trial(breeders[0]), id_of(breeders[0], "Ivy"))
+    calls = [
+      Server.varieties.add(id, VarietyDetails { name: "Ruby", student_id: ivy_id }),
+      each(
+        Server.people.set_role(ivy_id, :assistant),
+        Server.people.invite("Ivy", "ivy@example.com", :assistant),
+      ),
+    ]
+    simulate(only: [], () => {
+      replies = tasks.map_index(2, i => breeders[i].post_call(calls[i]))
+      is_credited = breeders[0].send(Server.varieties.list(id)).varieties.size == 1
+      expect replies.map(it => it.status()) == if is_credited { [200, 400] } else { [400, 200] }
+      expect role_of(breeders[0], ivy_id) == if is_credited { Role.student } else { :assistant }
     })
   })
 }
