@@ -144,3 +144,16 @@ test "once their trial has closed, they can be made an assistant or removed" wit
     expect role_of(breeder, ivy_id) is none
   })
 }
+
+test "someone invited can't shed their variety by joining afresh at that address" with scenarios {
+  play(() => {
+    (breeder, at_first) = (signed_in("breeder"), checkpoint())
+    (_, ivy_id) = credit_ivy(breeder)
+    _ = mailed_code("Ivy", at_first)  // Her invitation arrives first.
+    since = checkpoint()
+    _ = anonymous().post_call(Server.account.join("Ivy", "ivy@example.com", "a-password", none))
+    joining = Server.account.join("Ivy", "ivy@example.com", "a-password", mailed_code("Ivy", since))
+    expect anonymous().send(joining) fails e and e.code == "invited"
+    expect id_of(breeder, "Ivy") == ivy_id and role_of(breeder, ivy_id) == :student
+  })
+}
