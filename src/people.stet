@@ -87,7 +87,9 @@ export mutation set_role(staff: Staff, edit db: State, edit tx: Tx, id: Text, ro
 
 // Nobody should weigh their own variety.
 fn give_role(staff: Staff, db: State, edit tx: Tx, id: Str, role: Role) {
-  claim if succeeds and role is :assistant { not rules.has_open_variety(db, id) }
+  claim before members.set_role(_, given_id, rank, _, _) {
+    rank != Role.assistant.rank() or not rules.has_open_variety(db, given_id)
+  }
 
   if role is :assistant {
     check_has_no_variety(db, staff, id, "be an assistant until that closes.")
