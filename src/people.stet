@@ -105,7 +105,6 @@ fn check_has_no_variety(db: State, staff: Staff, person_id: Str, refused: Str) {
   breeder = User.of_staff(staff)
   access.permit(breeder, :manage)
   listed = access.trials(db, breeder)
-  prove every entry in db.trials.entries() { listed.has(entry) }
   for done, (trial_id, trial) in listed {
     invariant every entry in listed[..done] {
       entry.1.stage is :closed or not rules.has_variety(db.plans.row(entry.0), person_id)

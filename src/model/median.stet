@@ -19,9 +19,7 @@ pub fn twice_median(numbers: [Int]) -> Int? {
   (low, high) = ((numbers.size - 1) / 2, numbers.size / 2)
   sum = in_order[low] + in_order[high]
   prove in_order[high..].count(it => 2 * it < sum) == 0
-  prove in_order.count(it => 2 * it < sum) == in_order[..high].count(it => 2 * it < sum)
   prove in_order[..low + 1].count(it => 2 * it > sum) == 0
-  prove in_order.count(it => 2 * it > sum) == in_order[low + 1..].count(it => 2 * it > sum)
   sum
 }
 

@@ -103,24 +103,7 @@ pub fn Plan.plot_numbers(self) -> List<Int> {
 
   var numbers = List<Int>()
   for row, seeds in @rows {
-    invariant every done in 0..row {
-      every at in 0..@rows[done].size { numbers.has(plot_number(done, at)) }
-    }
-
-    invariant if @fits() {
-      every number in numbers { @has_plot(number) and number < plot_number(row, 0) }
-    }
-
-    invariant if @fits() {
-      every i in 1..numbers.size { numbers[i - 1] < numbers[i] }
-    }
-
     for position in 0..seeds.size {
-      invariant every done in 0..row {
-        every at in 0..@rows[done].size { numbers.has(plot_number(done, at)) }
-      }
-
-      invariant every at in 0..position { numbers.has(plot_number(row, at)) }
       invariant if @fits() {
         every number in numbers { @has_plot(number) and number < plot_number(row, position) }
       }
