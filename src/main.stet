@@ -14,7 +14,7 @@ import server/members
 import server/private_rows
 import server/saved_state
 import ./access
-import ./blind
+import ./blind  // so that its claims are proved
 import ./people
 import ./review
 import ./routes

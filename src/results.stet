@@ -156,6 +156,7 @@ fn ranked(contenders: [Contender]) -> List<Contender> {
     rank: it.middle.map(own => ranking.rank_among(middles, own)),
   })
 
+  // Giving out the ranks changes nothing else, so each is right of this list too.
   prove with_ranks.map(unranked) == contenders.map(unranked)
   prove with_ranks.filter_map(it => it.middle) == middles
   prove every one in with_ranks { has_its_rank(one, with_ranks) } by {
@@ -169,6 +170,7 @@ fn ranked(contenders: [Contender]) -> List<Contender> {
     prove listed.count(other => beats(other, one)) == unsorted.count(other => beats(other, one))
   }
 
+  // Sorting by rank puts them in order of their results.
   prove every one in listed {
     every other in listed {
       if beats(one, other) and other.rank is some(lower) {
