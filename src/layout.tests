@@ -1,4 +1,4 @@
-import test_tabs { css }
+import test_tabs { css, wait }
 import server/scenarios { TestClient }
 import ./account { signed_in }
 import ./main { play }
@@ -119,5 +119,62 @@ test "the breeder shuffles a layout, which a student can see but not change" wit
     student = invited("sam").0.open_tab("/trials/{id}/layout")
     expect student.count(css(".plot")) == 10 and student.count(css(".plot.standard")) == 4
     expect student.is_disabled("Plot 101, Provider") and not student.is_visible("Add a row")
+  })
+}
+
+test "on a slow connection, a second removal doesn't take the plot that has moved up"
+    with test_tabs {
+  play(() => {
+    breeder = signed_in("breeder")
+    id = planted_trial(breeder, ["S", "SRS", "SJS"])
+    tab = breeder.open_tab("/trials/{id}/layout")
+    tab.click("Remove plots")
+    tab.set_network(:late_request(2s))
+    tab.click("Plot 101, Provider")
+    tab.click("Plot 201, Provider")
+    wait(20s)
+    expect names(breeder, id)
+      == ["101 Provider, 102 Ruby, 103 Provider", "201 Provider, 202 Jade, 203 Provider"]
+    expect tab.screen().contains("numbered afresh")
+  })
+}
+
+test "two breeders add a row at once, and each gets one" with test_tabs {
+  play(() => {
+    breeder = signed_in("breeder")
+    id = planted_trial(breeder, [])
+    slow = breeder.open_tab("/trials/{id}/layout")
+    quick = invited("Bo", :breeder).0.open_tab("/trials/{id}/layout", browser: "office")
+    slow.set_network(:late_request(2s))
+    slow.click("Add a row")
+    quick.click("Add a row")
+    wait(20s)
+    expect names(breeder, id) == ["101 Provider", "201 Provider"]
+  })
+}
+
+test "the breeder's own renumbering doesn't stop their next press" with test_tabs {
+  play(() => {
+    breeder = signed_in("breeder")
+    id = planted_trial(breeder, ["SRJOS", "SJS", "SOS"])
+    tab = breeder.open_tab("/trials/{id}/layout")
+    tab.click("Remove plots")
+    for plot in ["Plot 102, Ruby", "Plot 103, Onyx"] {
+      tab.click(plot)
+      wait(1s)
+    }
+
+    for row in [2, 2] {
+      tab.click("Remove row {row}")
+      tab.click("Remove")
+      wait(1s)
+    }
+
+    expect names(breeder, id) == ["101 Provider, 102 Jade, 103 Provider"]
+    tab.click("Shuffle a layout")
+    tab.click("Shuffle")
+    wait(1s)
+    tab.click("Plot 101, Provider")
+    expect tab.count(css(".plot.standard")) == 7
   })
 }
