@@ -1,3 +1,4 @@
+import calls { ExportCall }
 import test_tabs { css, wait }
 import server/scenarios { TestClient }
 import ./account { signed_in }
@@ -74,6 +75,122 @@ test "a trial has up to 30 rows of up to 60 plots" {
       and e.message.contains("60 plots")
     expect breeder.send(Server.layout.add_plot(id, 30, :standard)) fails e
       and e.message.contains("30 rows")
+  })
+}
+
+// ## Screens that are out of date
+
+// A model of the field, in which a row or a plot keeps its id when its number changes.
+data Stake { id: Int, seed: Seed }
+data Strip { id: Int, stakes: List<Stake> }
+data Ground { strips: List<Strip> = [], next_id: Int = 0 }
+
+fn Ground.new_id(edit self) -> Int {
+  @next_id += 1
+  @next_id
+}
+
+fn Ground.lay_out(edit self, seeds: [List<Seed>]) {
+  @strips = []
+  for row in seeds {
+    var strip = Strip { id: @new_id(), stakes: [] }
+    for seed in row { strip.stakes.push(Stake { id: @new_id(), seed }) }
+    @strips.push(strip)
+  }
+}
+
+fn Ground.seeds(self) -> List<List<Seed>> { @strips.map(strip => strip.stakes.map(it => it.seed)) }
+
+type Button = add_row | add_plot | replant | remove_plot | remove_row
+type Place = Int where 0 <= it < 3
+data Press { button: Button, row: Place, position: Place }
+
+// The row and the position that a press lands on, in the layout that's shown.
+fn Press.place_in(self, shown: Ground) -> (Int, Int) {
+  row = @row % shown.strips.size
+  (row, @position % shown.strips[row].stakes.size)
+}
+
+// Does what the breeder meant by a press. Returns false if its row or its plot has gone.
+fn Ground.apply(edit self, press: Press, shown: Ground) -> Bool {
+  new_id = @new_id()
+  if press.button is :add_row {
+    @strips.push(Strip { id: new_id, stakes: [Stake { id: new_id, seed: :standard }] })
+    return true
+  }
+
+  (shown_row, shown_position) = press.place_in(shown)
+  meant = shown.strips[shown_row]
+  row = @strips.find_where(it => it.id == meant.id) else return false
+  found = @strips[row].stakes.find_where(it => it.id == meant.stakes[shown_position].id)
+  match (press.button, found) {
+    (:add_plot, _) => @strips[row].stakes.push(Stake { id: new_id, seed: seed_for('O') })
+    (:remove_row, _) => @strips[row].stakes.clear()
+    (:replant, some(position)) => @strips[row].stakes[position].seed = seed_for('O')
+    (:remove_plot, some(position)) => _ = @strips[row].stakes.remove(position)
+    else => return false
+  }
+
+  @strips.retain(it => not it.stakes.is_empty())
+  true
+}
+
+// The call that a screen which is drawn now would make.
+fn call_for(_breeder: TestClient, id: Text, press: Press, shown: Ground) -> ExportCall<()> {
+  (row, position) = press.place_in(shown)
+  (number, seeds) = (plot_number(row, position), shown.seeds()[row])
+  match press.button {
+    :add_row => Server.layout.add_plot(id, shown.strips.size, :standard)
+    :add_plot => Server.layout.add_plot(id, row, seed_for('O'))
+    :replant => Server.layout.replant(id, number, Seen.of(seeds[position]), seed_for('O'))
+    :remove_plot => Server.layout.remove_plot(id, number, Seen.of(seeds[position]))
+    :remove_row => Server.layout.remove_row(id, row, Seen.of(seeds))
+  }
+}
+
+fn saved_seeds(breeder: TestClient, id: Str) -> List<List<Seed>> {
+  breeder.send(Server.layout.rows(id)).map(row => row.map(it => it.seed))
+}
+
+// Rows that are alike are the hard case, since nothing that's planted tells them apart.
+test "a late press does what was meant or nothing, whatever has happened meanwhile" (
+  first: Press,
+  second: Press?,
+  is_shuffled: Bool,
+  late: Press,
+) {
+  play(() => {
+    breeder = signed_in("breeder")
+    id = planted_trial(breeder, ["S", "SSR", "SSR", "SSR"])
+    var ground = Ground {}
+    ground.lay_out(saved_seeds(breeder, id))
+    (shown, late_call) = (copy ground, call_for(breeder, id, late, ground))
+
+    meanwhile = [some(first), second].filter_map(it => it)
+    for press in meanwhile {
+      current = copy ground
+      breeder.send(call_for(breeder, id, press, current))
+      expect ground.apply(press, current) and saved_seeds(breeder, id) == ground.seeds()
+    }
+
+    if is_shuffled {
+      design = Design { repeats: 1, row_count: 3, spacing: 1 }
+      breeder.send(Server.layout.reshuffle(id, Seen.of(ground.seeds()), 1, design))
+      ground.lay_out(saved_seeds(breeder, id))
+    }
+
+    if breeder.post_call(late_call).status() == 200 {
+      expect ground.apply(late, shown)
+    } else {
+      // Only a removal, a shuffle or a change to the same row is a reason to refuse it.
+      row = late.place_in(shown).0
+      expect late.button is not :add_row
+      expect is_shuffled
+        or meanwhile.any(it => it.button is :remove_plot | :remove_row)
+        or (late.button is not :add_plot and ground.strips[row] != shown.strips[row])
+    }
+
+    expect saved_seeds(breeder, id) == ground.seeds()
   })
 }
 
