@@ -5,7 +5,7 @@ import server/scenarios { TestClient, anonymous }
 import server/two_worlds
 import ./account { joined, signed_in }
 import ./helpers { Harvest, harvest_of }
-import ./layout { planted_trial }
+import ./layout { as_first_numbered, as_now_numbered, planted_trial }
 import ./main { play }
 import ./model/plan { Seed, Variety, VarietyDetails }
 import ./model/shuffle { Design }
@@ -43,6 +43,7 @@ test "nothing that an assistant reads or does tells them what grows where" with 
     id = planted_trial(breeder, ["SRJSOS"])
     plant = Server.layout.replant(
       id,
+      as_first_numbered(),
       103,
       Seen.of(Seed.variety(2)),
       if is_about_place { :standard } else { :variety(3) },
@@ -66,15 +67,20 @@ test "nothing that an assistant reads or does tells them what grows where" with 
       _ = client.post_call(Server.review.mark_lost(id, harvest.all_seen([103]), :pests))
     }
 
-    try_reshuffling(outsiders, id)
+    try_changing_layout(outsiders, id)
   })
 }
 
-// two_worlds can't make up this call's arguments by itself.
-fn try_reshuffling(clients: [TestClient], id: Str) {
+// two_worlds can't make up these calls' arguments by itself.
+fn try_changing_layout(clients: [TestClient], id: Str) {
   design = Design { repeats: 1, row_count: 1, spacing: 1 }
-  reshuffling = Server.layout.reshuffle(id, Seen.of(List<List<Seed>>()), 1, design)
-  for client in clients { expect client.send(reshuffling) fails _ }
+  for call in [
+    Server.layout.reshuffle(id, Seen.of(List<List<Seed>>()), 1, design),
+    Server.layout.remove_plot(id, as_first_numbered(), 103, Seen.of(Seed.variety(2))),
+    Server.layout.remove_row(id, as_first_numbered(), 0, Seen.of(List<Seed>())),
+  ] {
+    for client in clients { expect client.send(call) fails _ }
+  }
 }
 
 test "a student can't tell what weight is waiting for approval" with scenarios {
@@ -89,7 +95,7 @@ test "a student can't tell what weight is waiting for approval" with scenarios {
       () => harvest.ada.post_call(light),
       () => harvest.ada.post_call(heavy),
     )
-    try_reshuffling([harvest.sam], harvest.id)
+    try_changing_layout([harvest.sam], harvest.id)
   })
 }
 
@@ -103,7 +109,7 @@ test "only a breeder can tell what someone's email address is" with scenarios {
       () => breeder.post_call(Server.people.invite("Ann", "ann@example.com", :student)),
       () => breeder.post_call(Server.people.invite("Ann", "amy@example.com", :student)),
     )
-    try_reshuffling([bo, anonymous()], "none")
+    try_changing_layout([bo, anonymous()], "none")
   })
 }
 
@@ -157,10 +163,14 @@ fn plan_a_trial(breeder: TestClient, student_id: Text) {
   breeder.send(Server.varieties.remove(id, Seen.of(Variety { id: 3, details: onyx })))
   design = Design { repeats: 1, row_count: 1, spacing: 2 }
   breeder.send(Server.layout.reshuffle(id, Seen.of(List<List<Seed>>()), 1, design))
-  breeder.send(Server.layout.add_plot(id, 0, :standard))
-  breeder.send(Server.layout.replant(id, 105, Seen.of(Seed.standard), :variety(1)))
-  breeder.send(Server.layout.add_plot(id, 1, :standard))
-  breeder.send(Server.layout.remove_row(id, 1, Seen.of(List.filled(1, Seed.standard))))
+  numbering = as_now_numbered(breeder, id)
+  breeder.send(Server.layout.add_plot(id, numbering, 0, :standard))
+  breeder.send(Server.layout.replant(id, numbering, 105, Seen.of(Seed.standard), :variety(1)))
+  breeder.send(Server.layout.add_row(id))
+  breeder.send(Server.layout.remove_row(id, numbering, 1, Seen.of(List.filled(1, Seed.standard))))
+  breeder.send(
+    Server.layout.remove_plot(id, as_now_numbered(breeder, id), 105, Seen.of(Seed.variety(1)))
+  )
   breeder.send(Server.stages.start_harvest(id))
   breeder.send(Server.stages.back_to_planning(id))
 }

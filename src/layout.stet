@@ -10,9 +10,15 @@ import ./state { State }
 // A stranded plot has a new variety with no standard on one side, so it could never be scored.
 pub data PlannedPlot { key number: Int, seed: Seed, name: Text, is_stranded: Bool }
 
-export query rows(user: User, db: State, trial_id: Text) -> List<List<PlannedPlot>> {
+// An edit that names a row or a plot passes `numbering` back.
+pub data PlannedRows { numbering: Int, rows: List<List<PlannedPlot>> }
+
+export query rows(user: User, db: State, trial_id: Text) -> PlannedRows {
   saved = access.plan(db, user, trial_id)
-  List.filled_by(saved.rows.size, row => planned_row(saved, row))
+  PlannedRows {
+    numbering: saved.numbering,
+    rows: List.filled_by(saved.rows.size, row => planned_row(saved, row)),
+  }
 }
 
 fn planned_row(saved: Plan, row: Int) -> List<PlannedPlot> {
@@ -25,20 +31,47 @@ fn planned_row(saved: Plan, row: Int) -> List<PlannedPlot> {
   })
 }
 
-// Adds a plot at the end of a row. The row after the last is a new one.
-export mutation add_plot(user: User, edit db: State, trial_id: Text, row: Int, seed: Seed) {
+// A new row starts with the standard.
+export mutation add_row(user: User, edit db: State, trial_id: Text) {
   var saved = access.plan_to_change(db, user, trial_id)
-  saved.check_seed(seed)
-  if row == saved.rows.size {
-    if row >= max_rows {
-      fail calls.invalid("A trial can have up to {max_rows} rows.")
-    }
-
-    saved.rows.push([])
+  if saved.rows.size >= max_rows {
+    fail calls.invalid("A trial can have up to {max_rows} rows.")
   }
 
-  if not (0 <= row < saved.rows.size) { fail calls.not_found("That row has been removed.") }
-  if saved.rows[row].size >= max_row_size {
+  saved.rows.push([:standard])
+  db.save_plan(trial_id, saved)
+}
+
+// Makes sure that a row's number, and those of its plots, still mean what the breeder saw. What's
+// planted there can't show that, since rows are often alike.
+fn find_row(saved: Plan, numbering: Seen<Int>, row: Int) -> List<Seed> {
+  numbering.check_unchanged(
+    saved.numbering,
+    message: "That wasn't saved, because the plots have been numbered afresh. Please try again.",
+  )
+
+  saved.rows.get(row) else fail calls.not_found("That row has been removed.")
+}
+
+fn find_plot(saved: Plan, numbering: Seen<Int>, number: Int, seen: Seen<Seed>) -> (Int, Int) {
+  (row, position) = place_of(number)
+  seeds = find_row(saved, numbering, row)
+  seen.check_unchanged(seeds.get(position) else fail calls.not_found("That plot has been removed."))
+  (row, position)
+}
+
+// Adds a plot at the end of a row.
+export mutation add_plot(
+  user: User,
+  edit db: State,
+  trial_id: Text,
+  numbering: Seen<Int>,
+  row: Int,
+  seed: Seed,
+) {
+  var saved = access.plan_to_change(db, user, trial_id)
+  saved.check_seed(seed)
+  if find_row(saved, numbering, row).size >= max_row_size {
     fail calls.invalid("A row can have up to {max_row_size} plots.")
   }
 
@@ -46,27 +79,18 @@ export mutation add_plot(user: User, edit db: State, trial_id: Text, row: Int, s
   db.save_plan(trial_id, saved)
 }
 
-// Plots are numbered afresh when one is removed, so this makes sure that a number still means the
-// plot that the breeder saw.
-fn find_plot(saved: Plan, number: Int, seen: Seen<Seed>) -> (Int, Int) {
-  (row, position) = place_of(number)
-  planted =
-    saved.rows.get(row)?.get(position) else fail calls.not_found("That plot has been removed.")
-  seen.check_unchanged(planted)
-  (row, position)
-}
-
 export mutation replant(
   user: User,
   edit db: State,
   trial_id: Text,
+  numbering: Seen<Int>,
   number: Int,
   seen: Seen<Seed>,
   seed: Seed,
 ) {
   var saved = access.plan_to_change(db, user, trial_id)
   saved.check_seed(seed)
-  (row, position) = find_plot(saved, number, seen)
+  (row, position) = find_plot(saved, numbering, number, seen)
   saved.rows[row][position] = seed
   db.save_plan(trial_id, saved)
 }
@@ -76,13 +100,15 @@ export mutation remove_plot(
   user: User,
   edit db: State,
   trial_id: Text,
+  numbering: Seen<Int>,
   number: Int,
   seen: Seen<Seed>,
 ) {
   var saved = access.plan_to_change(db, user, trial_id)
-  (row, position) = find_plot(saved, number, seen)
+  (row, position) = find_plot(saved, numbering, number, seen)
   _ = saved.rows[row].remove(position)
   saved.rows.retain(it => not it.is_empty())
+  saved.numbering += 1
   db.save_plan(trial_id, saved)
 }
 
@@ -90,12 +116,14 @@ export mutation remove_row(
   user: User,
   edit db: State,
   trial_id: Text,
+  numbering: Seen<Int>,
   row: Int,
   seen: Seen<List<Seed>>,
 ) {
   var saved = access.plan_to_change(db, user, trial_id)
-  seen.check_unchanged(saved.rows.get(row) else fail calls.not_found("That row has been removed."))
+  seen.check_unchanged(find_row(saved, numbering, row))
   _ = saved.rows.remove(row)
+  saved.numbering += 1
   db.save_plan(trial_id, saved)
 }
 
@@ -112,5 +140,6 @@ export mutation reshuffle(
   var saved = access.plan_to_change(db, user, trial_id)
   seen.check_unchanged(saved.rows)
   saved.rows = shuffle.shuffled_rows(saved.varieties.map(it => it.id), design, luck)
+  saved.numbering += 1
   db.save_plan(trial_id, saved)
 }

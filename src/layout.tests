@@ -18,12 +18,28 @@ pub fn planted_trial(breeder: TestClient, letters: [Str], rubys_student: Text? =
   breeder.send(Server.varieties.add(id, VarietyDetails { name: "Jade" }))
   breeder.send(Server.varieties.add(id, VarietyDetails { name: "Onyx" }))
   for row, initials in letters {
-    for initial in initials.bytes {
-      breeder.send(Server.layout.add_plot(id, row, seed_for(initial)))
+    breeder.send(Server.layout.add_row(id))
+    for position, initial in initials.bytes {
+      seed = seed_for(initial)
+      if position > 0 {
+        breeder.send(Server.layout.add_plot(id, as_first_numbered(), row, seed))
+      } else if seed is not :standard {
+        first = plot_number(row, 0)
+        breeder.send(
+          Server.layout.replant(id, as_first_numbered(), first, Seen.of(Seed.standard), seed)
+        )
+      }
     }
   }
 
   id
+}
+
+// For a layout that has had no removal or shuffle.
+pub fn as_first_numbered() -> Seen<Int> { Seen.of(0) }
+
+pub fn as_now_numbered(breeder: TestClient, id: Str) -> Seen<Int> {
+  Seen.of(breeder.send(Server.layout.rows(id)).numbering)
 }
 
 table seed_for(initial: u8) -> Seed {
@@ -34,7 +50,8 @@ table seed_for(initial: u8) -> Seed {
 }
 
 fn names(breeder: TestClient, id: Str) -> List<Text> {
-  breeder.send(Server.layout.rows(id)).map(row => row.map(it => "{it.number} {it.name}").join(", "))
+  breeder.send(Server.layout.rows(id)).rows
+    .map(row => row.map(it => "{it.number} {it.name}").join(", "))
 }
 
 test "plots are numbered by row, and afresh when one is removed" {
@@ -42,8 +59,12 @@ test "plots are numbered by row, and afresh when one is removed" {
     breeder = signed_in("breeder")
     id = planted_trial(breeder, ["S", "SRJ"])
     expect names(breeder, id) == ["101 Provider", "201 Provider, 202 Ruby, 203 Jade"]
-    breeder.send(Server.layout.remove_plot(id, 202, Seen.of(seed_for('R'))))
-    breeder.send(Server.layout.remove_plot(id, 101, Seen.of(seed_for('S'))))
+    breeder.send(
+      Server.layout.remove_plot(id, as_now_numbered(breeder, id), 202, Seen.of(seed_for('R')))
+    )
+    breeder.send(
+      Server.layout.remove_plot(id, as_now_numbered(breeder, id), 101, Seen.of(seed_for('S')))
+    )
     expect names(breeder, id) == ["101 Provider, 102 Jade"]
   })
 }
@@ -52,16 +73,19 @@ test "a screen that's out of date can't change the wrong plot, or plant a remove
   play(() => {
     breeder = signed_in("breeder")
     id = planted_trial(breeder, ["SJS"])
+    numbering = as_first_numbered()
     (was_ruby, old_row) = (Seen.of(seed_for('R')), List<Seed>() + [seed_for('S')])
-    expect breeder.send(Server.layout.replant(id, 102, was_ruby, :standard)) fails e
+    expect breeder.send(Server.layout.replant(id, numbering, 102, was_ruby, :standard)) fails e
       and e.code == "changed_elsewhere"
-    expect breeder.send(Server.layout.remove_row(id, 0, Seen.of(old_row))) fails e
+    expect breeder.send(Server.layout.remove_row(id, numbering, 0, Seen.of(old_row))) fails e
       and e.code == "changed_elsewhere"
-    expect breeder.send(Server.layout.remove_plot(id, each(104, 100, 201, -5), was_ruby)) fails e
+    expect breeder.send(Server.layout.remove_plot(id, numbering, each(104, 100), was_ruby)) fails e
       and e.message == "That plot has been removed."
-    expect breeder.send(Server.layout.add_plot(id, 2, :standard)) fails e
+    expect breeder.send(Server.layout.remove_plot(id, numbering, each(201, -5), was_ruby)) fails e
       and e.message == "That row has been removed."
-    expect breeder.send(Server.layout.add_plot(id, 0, :variety(9))) fails e
+    expect breeder.send(Server.layout.add_plot(id, numbering, each(1, 2), :standard)) fails e
+      and e.message == "That row has been removed."
+    expect breeder.send(Server.layout.add_plot(id, numbering, 0, :variety(9))) fails e
       and e.message == "That variety has been removed."
     expect names(breeder, id) == ["101 Provider, 102 Jade, 103 Provider"]
   })
@@ -71,10 +95,9 @@ test "a trial has up to 30 rows of up to 60 plots" {
   play(() => {
     breeder = signed_in("breeder")
     id = planted_trial(breeder, ["S".repeat(60)[..]] + List.filled(29, "S"[..]))
-    expect breeder.send(Server.layout.add_plot(id, 0, :standard)) fails e
+    expect breeder.send(Server.layout.add_plot(id, as_first_numbered(), 0, :standard)) fails e
       and e.message.contains("60 plots")
-    expect breeder.send(Server.layout.add_plot(id, 30, :standard)) fails e
-      and e.message.contains("30 rows")
+    expect breeder.send(Server.layout.add_row(id)) fails e and e.message.contains("30 rows")
   })
 }
 
@@ -136,20 +159,22 @@ fn Ground.apply(edit self, press: Press, shown: Ground) -> Bool {
 }
 
 // The call that a screen which is drawn now would make.
-fn call_for(_breeder: TestClient, id: Text, press: Press, shown: Ground) -> ExportCall<()> {
+fn call_for(breeder: TestClient, id: Text, press: Press, shown: Ground) -> ExportCall<()> {
   (row, position) = press.place_in(shown)
   (number, seeds) = (plot_number(row, position), shown.seeds()[row])
+  numbering = as_now_numbered(breeder, id)
   match press.button {
-    :add_row => Server.layout.add_plot(id, shown.strips.size, :standard)
-    :add_plot => Server.layout.add_plot(id, row, seed_for('O'))
-    :replant => Server.layout.replant(id, number, Seen.of(seeds[position]), seed_for('O'))
-    :remove_plot => Server.layout.remove_plot(id, number, Seen.of(seeds[position]))
-    :remove_row => Server.layout.remove_row(id, row, Seen.of(seeds))
+    :add_row => Server.layout.add_row(id)
+    :add_plot => Server.layout.add_plot(id, numbering, row, seed_for('O'))
+    :replant =>
+      Server.layout.replant(id, numbering, number, Seen.of(seeds[position]), seed_for('O'))
+    :remove_plot => Server.layout.remove_plot(id, numbering, number, Seen.of(seeds[position]))
+    :remove_row => Server.layout.remove_row(id, numbering, row, Seen.of(seeds))
   }
 }
 
 fn saved_seeds(breeder: TestClient, id: Str) -> List<List<Seed>> {
-  breeder.send(Server.layout.rows(id)).map(row => row.map(it => it.seed))
+  breeder.send(Server.layout.rows(id)).rows.map(row => row.map(it => it.seed))
 }
 
 // Rows that are alike are the hard case, since nothing that's planted tells them apart.
@@ -293,5 +318,25 @@ test "the breeder's own renumbering doesn't stop their next press" with test_tab
     wait(1s)
     tab.click("Plot 101, Provider")
     expect tab.count(css(".plot.standard")) == 7
+  })
+}
+
+test "a row that moves up while the breeder is asked to confirm isn't removed" with test_tabs {
+  play(() => {
+    breeder = signed_in("breeder")
+    id = planted_trial(breeder, ["SR", "SR", "SJ"])
+    tab = breeder.open_tab("/trials/{id}/layout")
+    tab.click("Remove row 1")
+    first_row = Seen.of(saved_seeds(breeder, id)[0])
+    breeder.send(Server.layout.remove_row(id, as_first_numbered(), 0, first_row))
+    wait(15s)
+    tab.click("Remove")
+    expect names(breeder, id) == ["101 Provider, 102 Ruby", "201 Provider, 202 Jade"]
+    expect tab.screen().contains("That wasn't saved")
+
+    wait(1s)
+    tab.click("Remove row 1")
+    tab.click("Remove")
+    expect names(breeder, id) == ["101 Provider, 102 Jade"]
   })
 }

@@ -2,7 +2,7 @@ import test_tabs { css }
 import server/scenarios
 import ./account { signed_in }
 import ./helpers { harvest_of }
-import ./layout { planted_trial }
+import ./layout { as_first_numbered, planted_trial }
 import ./main { play }
 import ./model/plan { VarietyDetails }
 import ./varieties
@@ -29,7 +29,8 @@ test "starting the harvest fixes the plan, until the breeder goes back" with tes
     tab.click("Start the harvest")
     tab.click("Start")
     fixed = "The harvest has started, so the plan is fixed."
-    expect breeder.send(Server.layout.add_plot(id, 0, :standard)) fails e and e.message == fixed
+    expect breeder.send(Server.layout.add_plot(id, as_first_numbered(), 0, :standard)) fails e
+      and e.message == fixed
     expect breeder.send(Server.varieties.add(id, VarietyDetails { name: "Late" })) fails e
       and e.message == fixed
     details = breeder.send(Server.trials.one(id)).details
@@ -38,7 +39,7 @@ test "starting the harvest fixes the plan, until the breeder goes back" with tes
 
     tab.click("More")
     tab.click("Back to planning")
-    breeder.send(Server.layout.add_plot(id, 0, :standard))
+    breeder.send(Server.layout.add_plot(id, as_first_numbered(), 0, :standard))
   })
 }
 

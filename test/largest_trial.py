@@ -68,9 +68,11 @@ def plant(breeder, rows):
     for variety in range(1, VARIETIES + 1):
         breeder.call("varieties/add", trial_id=trial, details={"name": f"Bean {variety}"})
     for index, row in enumerate(rows):
-        for variety, _ in row:
-            seed = {"variety": variety} if variety else "standard"
-            breeder.call("layout/add_plot", trial_id=trial, row=index, seed=seed)
+        first, *rest = [{"variety": variety} if variety else "standard" for variety, _ in row]
+        breeder.call("layout/add_row", trial_id=trial)
+        breeder.call("layout/replant", trial_id=trial, numbering=0, number=index * 100 + 101, seen="standard", seed=first)
+        for seed in rest:
+            breeder.call("layout/add_plot", trial_id=trial, numbering=0, row=index, seed=seed)
     return trial
 
 

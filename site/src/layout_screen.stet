@@ -1,5 +1,5 @@
 // Where the breeder plants the rows: pick a variety, and then press the plots to put it in.
-import calls
+import calls { Seen }
 import icons { Icon }
 import widgets/dialog
 import ../../src/layout { PlannedPlot }
@@ -15,7 +15,9 @@ type Tool = plant(Seed) | remove
 view LayoutScreen(id: Text) at "/trials/{id}/layout" in TrialFrame {
   live summary = await Server.trials.one(id)
   live listed = await Server.varieties.list(id)
-  live rows = await Server.layout.rows(id)
+  live laid_out = await Server.layout.rows(id)
+  live rows = @laid_out.rows
+  live decision = calls.deciding_on(@laid_out.numbering)
   live may_change = @summary.may_manage and @summary.stage is :planning
   var tool = Tool.plant(:standard)
   var is_shuffling = false
@@ -39,6 +41,7 @@ view LayoutScreen(id: Text) at "/trials/{id}/layout" in TrialFrame {
       for row, planned in @rows key row {
         <PlannedRow
           trial_id={id}
+          numbering={@decision.seen}
           row={row}
           planned={planned}
           tool={if @may_change { @tool } else { none }}
@@ -48,7 +51,7 @@ view LayoutScreen(id: Text) at "/trials/{id}/layout" in TrialFrame {
   }
   if @may_change {
     <div>
-      <button on.click={await Server.layout.add_plot(id, @rows.size, :standard)}>
+      <button on.click={await Server.layout.add_row(id)}>
         <Icon name={icons.plus}/>"Add a row"
       </button>
     </div>
@@ -99,12 +102,18 @@ view Warnings(listed: VarietyList, rows: List<List<PlannedPlot>>) {
 }
 
 // With no tool, the row is only shown.
-view PlannedRow(trial_id: Text, row: Int, planned: List<PlannedPlot>, tool: Tool?) {
-  live decision = calls.deciding_on(planned.map(it => it.seed))
-
+view PlannedRow(
+  trial_id: Text,
+  numbering: Seen<Int>,
+  row: Int,
+  planned: List<PlannedPlot>,
+  tool: Tool?,
+) {
   action remove_row() {
     skip if running
 
+    // allow(unchecked-edit): This is the row as it was when they were asked.
+    (asked_at, seen) = (copy numbering, Seen.of(planned.map(it => it.seed)))
     detail = "The rows after it will be numbered afresh."
     if await dialog.confirm(
       "Remove row {row + 1}?",
@@ -112,7 +121,7 @@ view PlannedRow(trial_id: Text, row: Int, planned: List<PlannedPlot>, tool: Tool
       accept: "Remove",
       is_destructive: true,
     ) {
-      await Server.layout.remove_row(trial_id, row, @decision.seen)
+      await Server.layout.remove_row(trial_id, asked_at, row, seen)
     }
   }
 
@@ -120,7 +129,7 @@ view PlannedRow(trial_id: Text, row: Int, planned: List<PlannedPlot>, tool: Tool
     <h3>"Row {row + 1}"</h3>
     <div class="plots">
       for plot in planned {
-        <PlannedTile trial_id={trial_id} plot={plot} tool={tool}/>
+        <PlannedTile trial_id={trial_id} numbering={numbering} plot={plot} tool={tool}/>
       }
       if tool is some(chosen) {
         <button
@@ -128,6 +137,7 @@ view PlannedRow(trial_id: Text, row: Int, planned: List<PlannedPlot>, tool: Tool
           aria-label="Add a plot to row {row + 1}"
           on.click={Server.layout.add_plot(
             trial_id,
+            numbering,
             row,
             if chosen is :plant(seed) { seed } else { :standard },
           )}
@@ -142,8 +152,9 @@ view PlannedRow(trial_id: Text, row: Int, planned: List<PlannedPlot>, tool: Tool
   </div>
 }
 
-view PlannedTile(trial_id: Text, plot: PlannedPlot, tool: Tool?) {
-  live decision = calls.deciding_on(plot.seed)
+view PlannedTile(trial_id: Text, numbering: Seen<Int>, plot: PlannedPlot, tool: Tool?) {
+  // allow(unchecked-edit): `deciding_on` would stop the breeder at each plot that they had moved.
+  live seen = Seen.of(plot.seed)
 
   <button
     class="plain plot planted"
@@ -153,8 +164,9 @@ view PlannedTile(trial_id: Text, plot: PlannedPlot, tool: Tool?) {
     aria-label="Plot {plot.number}, {plot.name}"
     disabled={tool is none}
     on.click={match tool {
-      some(:plant(seed)) => await Server.layout.replant(trial_id, plot.number, @decision.seen, seed)
-      some(:remove) => await Server.layout.remove_plot(trial_id, plot.number, @decision.seen)
+      some(:plant(seed)) =>
+        await Server.layout.replant(trial_id, numbering, plot.number, @seen, seed)
+      some(:remove) => await Server.layout.remove_plot(trial_id, numbering, plot.number, @seen)
       none => {}
     }}
   >

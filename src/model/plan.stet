@@ -22,6 +22,8 @@ pub data Plan {
   rows: List<List<Seed>> = [],
   // An id is never used again, so a screen that's out of date can't mean another variety by it.
   next_id: Int = 1,
+  // This goes up with each removal or shuffle, after which a number may mean another row or plot.
+  numbering: Int = 0,
 }
 
 pub fn Plan.variety(self, id: Int) -> Variety {
