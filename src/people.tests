@@ -1,4 +1,4 @@
-import test_tabs { becomes_true }
+import test_tabs { becomes_true, wait }
 import server/scenarios { TestClient, anonymous, checkpoint }
 import ./account { joined, mailed_code, signed_in }
 import ./helpers { Harvest }
@@ -21,6 +21,10 @@ pub fn id_of(breeder: TestClient, name: Str) -> Text {
   email = "{name.lower_ascii()}@example.com"
   everyone = breeder.send(Server.people.list())
   copy (everyone.first_where(it => it.email == email) else panic("not listed")).id
+}
+
+pub fn change_role(breeder: TestClient, id: Text, role: Role) {
+  breeder.send(Server.people.set_role(id, role))
 }
 
 test "a breeder invites another, demotes them, and disables them" with scenarios, test_tabs {
@@ -84,6 +88,20 @@ test "the breeder is warned before making a student an assistant" with scenarios
     expect ann.send(Server.account.me()).role is :student
     office.click("Change role")
     expect ann.send(Server.account.me()).role is :assistant
+  })
+}
+
+test "a late press doesn't let in as an assistant someone who has just been made a student"
+    with scenarios, test_tabs {
+  play(() => {
+    (breeder, (bo, _), (_, cy_id)) =
+      (signed_in("breeder"), invited("Bo", :breeder), invited("Cy", :waiting))
+    office = breeder.open_tab("/people")
+    office.set_network(:late_request(10s))
+    office.click("Let Cy in as assistant")
+    change_role(bo, cy_id, :student)
+    wait(40s)
+    expect role_of(breeder, cy_id) == :student and office.screen().contains("changed since")
   })
 }
 
