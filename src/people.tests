@@ -105,6 +105,30 @@ test "a late press doesn't let in as an assistant someone who has just been made
   })
 }
 
+test "a role is changed only from the one that the breeder was shown" with scenarios, test_tabs {
+  (shown, meanwhile, pressed) = (
+    each(Role.waiting, :student, :assistant, :breeder),
+    each(Role.waiting, :student, :assistant, :breeder),
+    each(Role.student, :assistant, :breeder),
+  )
+  if pressed == shown { return }
+  play(() => {
+    (breeder, (bo, _), (_, cy_id)) =
+      (signed_in("breeder"), invited("Bo", :breeder), invited("Cy", shown))
+    office = breeder.open_tab("/people")
+    office.click("Change cy@example.com")
+    office.set_network(:late_request(3s))
+    office.click("Make {pressed.name}")
+    change_role(bo, cy_id, meanwhile)
+
+    // If there's a warning, the other change reaches the screen while that's open.
+    wait(20s)
+    if office.is_visible("Change role") { office.click("Change role") }
+    wait(20s)
+    expect role_of(breeder, cy_id) == if meanwhile == shown { pressed } else { meanwhile }
+  })
+}
+
 // Ivy is invited as a student, and credited with Ruby before she has accepted.
 fn credit_ivy(breeder: TestClient) -> (Text, Text) {
   breeder.send(Server.people.invite("Ivy", "ivy@example.com", :student))
