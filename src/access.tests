@@ -9,7 +9,7 @@ import ./layout { as_first_numbered, as_now_numbered, planted_trial }
 import ./main { play }
 import ./model/plan { Seed, Variety, VarietyDetails }
 import ./model/shuffle { Design }
-import ./people { id_of, invited }
+import ./people { change_role, id_of, invited }
 import ./review
 import ./stages
 import ./weighing
@@ -204,6 +204,7 @@ fn invite_guests(breeder: TestClient, name: Str) {
     breeder.send(Server.people.invite(guest, "{guest}@example.com", :student))
   }
 
+  change_role(breeder, id_of(breeder, "spare-{name}"), :assistant)
   breeder.send(Server.people.withdraw(id_of(breeder, "gone-{name}")))
   _ = planted_trial(breeder, [], rubys_student: id_of(breeder, "guest-{name}"))
 }

@@ -3,7 +3,7 @@
 //
 // Nothing here sets a password or an address, since whoever can do that can sign in as anyone, and
 // read what's private to them. People choose their own passwords, by a link that's mailed to them.
-import calls
+import calls { Seen }
 import fields
 import server/backend { After, Staff, Tx, User }
 import server/members
@@ -81,7 +81,17 @@ export mutation withdraw(staff: Staff, edit db: State, edit tx: Tx, id: Text) {
   db.names.remove(id)
 }
 
-export mutation set_role(staff: Staff, edit db: State, edit tx: Tx, id: Text, role: Role) {
+// The page warns of a change that would spoil the blind, going by the role that it showed.
+export mutation set_role(
+  staff: Staff,
+  edit db: State,
+  edit tx: Tx,
+  id: Text,
+  seen: Seen<Role>,
+  role: Role,
+) {
+  member = tx.members.get(id) else fail calls.not_found("That account has been removed.")
+  seen.check_unchanged(roles.with_rank(member.role))
   give_role(staff, db, edit tx, id, role)
 }
 

@@ -24,7 +24,8 @@ pub fn id_of(breeder: TestClient, name: Str) -> Text {
 }
 
 pub fn change_role(breeder: TestClient, id: Text, role: Role) {
-  breeder.send(Server.people.set_role(id, role))
+  shown = role_of(breeder, id) else panic("not listed")
+  breeder.send(Server.people.set_role(id, Seen.of(shown), role))
 }
 
 test "a breeder invites another, demotes them, and disables them" with scenarios, test_tabs {
@@ -55,7 +56,9 @@ test "nobody else can invite someone, give a role or disable an account" with sc
       (invited("ann", each(:waiting, :student, :assistant)), invited("bo"))
     inviting = Server.people.invite("cy", "cy@example.com", :student)
     expect ann.send(inviting) fails e and e.kind is :forbidden
-    expect ann.send(Server.people.set_role(ann_id, :breeder)) fails e and e.kind is :forbidden
+    expect ann.send(
+      Server.people.set_role(ann_id, Seen.of(ann.send(Server.account.me()).role), :breeder)
+    ) fails e and e.kind is :forbidden
     expect ann.send(Server.people.set_disabled(bo_id, true)) fails e and e.kind is :forbidden
   })
 }
@@ -117,7 +120,7 @@ test "a role is changed only from the one that the breeder was shown" with scena
       (signed_in("breeder"), invited("Bo", :breeder), invited("Cy", shown))
     office = breeder.open_tab("/people")
     office.click("Change cy@example.com")
-    office.set_network(:late_request(3s))
+    office.set_network(:late_request(3s), optional: true)  // The page may refuse it unsent.
     office.click("Make {pressed.name}")
     change_role(bo, cy_id, meanwhile)
 
@@ -178,7 +181,7 @@ test "once their trial has closed, they can be made an assistant or removed" wit
     breeder.send(
       each(
         Server.people.invite("Ivy", "ivy@example.com", :assistant),
-        Server.people.set_role(ivy_id, :assistant),
+        Server.people.set_role(ivy_id, Seen.of(Role.student), :assistant),
       )
     )
     expect role_of(breeder, ivy_id) == :assistant

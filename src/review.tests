@@ -2,7 +2,7 @@ import test_tabs { becomes_true, css }
 import server/scenarios
 import ./helpers { harvest_of }
 import ./main { play }
-import ./people { id_of }
+import ./people { change_role, id_of }
 
 with scenarios
 
@@ -55,7 +55,7 @@ test "an assistant who becomes a breeder can't approve their own weight" {
   play(() => {
     harvest = harvest_of(["SRS"])
     harvest.ada.send(harvest.weighing(102, 900))
-    harvest.breeder.send(Server.people.set_role(id_of(harvest.breeder, "Ada"), :breeder))
+    change_role(harvest.breeder, id_of(harvest.breeder, "Ada"), :breeder)
     expect harvest.ada.send(harvest.approving([102])) fails e
       and e.message.starts_with("You entered plot 102")
   })

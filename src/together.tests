@@ -1,4 +1,5 @@
 // What happens between people: acting at once, on a poor connection, or across a restart.
+import calls { Seen }
 import tasks
 import test_tabs { becomes_true, css, wait }
 import server/scenarios { kill, start }
@@ -6,7 +7,7 @@ import ./account { signed_in }
 import ./helpers { harvest_of }
 import ./main { play }
 import ./model/plan { VarietyDetails }
-import ./people { id_of, invited, role_of }
+import ./people { change_role, id_of, invited, role_of }
 import ./results
 import ./review
 import ./roles { Role }
@@ -75,7 +76,7 @@ test "one breeder credits a student as another makes them an assistant, and only
     calls = [
       Server.varieties.add(id, VarietyDetails { name: "Ruby", student_id: ivy_id }),
       each(
-        Server.people.set_role(ivy_id, :assistant),
+        Server.people.set_role(ivy_id, Seen.of(Role.student), :assistant),
         Server.people.invite("Ivy", "ivy@example.com", :assistant),
       ),
     ]
@@ -182,7 +183,7 @@ test "an assistant who has been made a student can't save from a form that's sti
     tab.type("Weight in grams", "900")
     tab.set_network(:late_request(2s))
     tab.click("Save and go on")
-    harvest.breeder.send(Server.people.set_role(id_of(harvest.breeder, "Ada"), :student))
+    change_role(harvest.breeder, id_of(harvest.breeder, "Ada"), :student)
     expect becomes_true(10s, () => tab.screen().contains("Only field assistants enter weights."))
     expect harvest.plot(101).latest is none
   })

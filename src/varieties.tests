@@ -2,7 +2,7 @@ import test_tabs { css }
 import server/scenarios
 import ./account { signed_in }
 import ./main { play }
-import ./people { invited }
+import ./people { change_role, invited }
 import ./trials { new_trial }
 
 with scenarios
@@ -35,7 +35,7 @@ test "only a student can have a variety, and can't then become an assistant" {
     breeder.send(Server.varieties.add(id, for_sam))
     expect breeder.send(Server.varieties.change(id, 1, Edit.of(for_sam, for_ada))) fails e
       and e.message == "That person isn't a student."
-    expect breeder.send(Server.people.set_role(sam_id, :assistant)) fails e
+    expect change_role(breeder, sam_id, :assistant) fails e
       and e.message == "Sam has a variety in Spring, so can't be an assistant until that closes."
   })
 }

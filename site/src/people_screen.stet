@@ -1,5 +1,6 @@
 // The breeder's list of accounts. For anyone else the query is refused, and they get the error
 // page.
+import calls { Seen }
 import icons { Icon }
 import extra/data_table
 import widgets/dialog
@@ -54,12 +55,14 @@ view PeopleScreen() at "/people" in Shell {
 }
 
 view Newcomer(person: Person) {
+  live decision = calls.deciding_on(person.role)
+
   <li>
     <div>{person.name} <small>{person.email}</small></div>
     for role in [Role.student, Role.assistant] key role {
       <button
         aria-label="Let {person.name} in as {role.name}"
-        on.click={await give_role(person, role)}
+        on.click={await give_role(person, @decision.seen, role)}
       >
         {words.role(role)}
       </button>
@@ -76,10 +79,14 @@ view RoleCell(person: Person) {
 }
 
 view PersonMenu(person: Person) {
+  live decision = calls.deciding_on(person.role)
+
   <menus.Menu class="small" aria-label="Change {person.email}">
     view label() { "Change" <Icon name={icons.chevron_down}/> }
     for role in Role.all if role != person.role and role is not :waiting key role {
-      <menus.MenuItem on.click={await give_role(person, role)}>"Make {role.name}"</menus.MenuItem>
+      <menus.MenuItem on.click={await give_role(person, @decision.seen, role)}>
+        "Make {role.name}"
+      </menus.MenuItem>
     }
     <menus.MenuItem on.click={await Server.people.set_disabled(person.id, not person.is_disabled)}>
       if person.is_disabled { "Enable" } else { "Disable" }
@@ -99,13 +106,13 @@ table caution(from: Role, to: Role) -> Str? {
   _                    | _          => none
 }
 
-fn give_role(person: Person, role: Role) {
-  if caution(person.role, role) is some(detail) {
+fn give_role(person: Person, seen: Seen<Role>, role: Role) {
+  if caution(seen.value, role) is some(detail) {
     question = "Make {person.name} a {words.role(role).lower_ascii()}?"
     if not await dialog.confirm(question, detail: detail, accept: "Change role") { return }
   }
 
-  await Server.people.set_role(person.id, role)
+  await Server.people.set_role(person.id, seen, role)
 }
 
 view InviteDialog(on.close) {
