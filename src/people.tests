@@ -6,8 +6,10 @@ import ./layout { planted_trial }
 import ./main { play }
 import ./people
 import ./reset
+import ./results
 import ./roles { Role }
 import ./stages
+import ./varieties
 
 // Returns someone whom the breeder has invited, and their account's id.
 pub fn invited(name: Str, role: Role = :student) -> (TestClient, Text) {
@@ -187,6 +189,20 @@ test "once their trial has closed, they can be made an assistant or removed" wit
     expect role_of(breeder, ivy_id) == :assistant
     breeder.send(Server.people.withdraw(ivy_id))
     expect role_of(breeder, ivy_id) is none
+  })
+}
+
+test "a closed trial still names a student whose invitation has been withdrawn" with scenarios {
+  play(() => {
+    breeder = signed_in("breeder")
+    (id, ivy_id) = credit_ivy(breeder)
+    breeder.send(Server.stages.start_harvest(id))
+    Harvest { id, breeder, ada: anonymous(), sam: anonymous() }.lose([101, 102, 103])
+    breeder.send(Server.stages.close(id))
+    final = breeder.send(Server.results.of_trial(id))
+    breeder.send(Server.people.withdraw(ivy_id))
+    expect breeder.send(Server.varieties.list(id)).varieties[0].student == "Ivy"
+    expect breeder.send(Server.results.of_trial(id)) == final
   })
 }
 
