@@ -67,6 +67,11 @@ pub State is saved_state.Stored {
     only_own_name = names.all_changes(before.names, (member_id, _, _) => member_id == tx.user_id)
     tx.guard_rule("only a breeder sets someone else's name", only_own_name or is_breeder)
 
+    // A closed trial's ranking and its plots' histories look people's names up here.
+    stay_named = names.all_changes(before.names, (_, _, now) => now is not none)
+    kept_names = tx.keeps_rule("a name is never removed", stay_named)
+    proved require kept_names
+
     breeder_runs_trials = trials.all_changes(before.trials, (_, _, _) => is_breeder)
     kept_trials = tx.keeps_rule("only a breeder changes a trial", breeder_runs_trials)
     proved require kept_trials

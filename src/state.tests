@@ -59,6 +59,13 @@ test "only a breeder sets someone else's name" (role: Role) {
   expect is_allowed(role, :planning, db => db.names.put("bo", "Bo")) == (role is :breeder)
 }
 
+test "a name is never removed" (role: Role) {
+  var before = State {}, tx = saved_state.fake_tx("ann", Moment.epoch(), role.rank())
+  before.names.put("ann", "Ann")
+  saved_state.run_rules(before, State {}, edit tx)
+  expect tx.broken_rule.map(it => "{it.text()}") == "a name is never removed"
+}
+
 test "only a breeder changes a trial" (role: Role) {
   expect is_allowed(role, :planning, db => db.add_trial("u", trial_at(:planning)))
     == (role is :breeder)
