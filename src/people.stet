@@ -71,14 +71,14 @@ Invitation is backend.Change {
   }
 }
 
-// Removes someone who hasn't accepted, which ends their link and frees their address.
+// Removes someone who hasn't accepted, which ends their link and frees their address. Their name
+// stays, since a closed trial may credit them.
 export mutation withdraw(staff: Staff, edit db: State, edit tx: Tx, id: Text) {
   claim if succeeds { not rules.has_open_variety(db, id) }
 
   // They could otherwise be invited afresh as an assistant, under an id that has no variety.
   check_has_no_variety(db, staff, id, "be removed until that closes. Disable them instead.")
   members.withdraw_invitation(edit tx, id, members.as_staff(staff), database)
-  db.names.remove(id)
 }
 
 // The page warns of a change that would spoil the blind, going by the role that it showed.
