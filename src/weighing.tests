@@ -1,6 +1,7 @@
 import server/scenarios { anonymous }
 import ./helpers { harvest_of }
 import ./main { play }
+import ./review
 import ./stages
 
 with scenarios
@@ -53,5 +54,26 @@ test "a trial can't go back to planning after its first entry" {
     harvest.ada.send(harvest.weighing(102, 900))
     expect harvest.breeder.send(Server.stages.back_to_planning(harvest.id)) fails e
       and e.message.starts_with("Entries have been made")
+  })
+}
+
+test "a plot takes 20 entries in a row, and then waits for the breeder" {
+  play(() => {
+    harvest = harvest_of(["SRS"])
+    for _round in 0..2 {
+      for grams in 1..=20 { harvest.ada.send(harvest.weighing(102, grams)) }
+      losing = Server.weighing.report_lost(harvest.id, harvest.seen(102), :pests, "")
+      for call in [harvest.weighing(102, 21), losing] {
+        expect harvest.ada.send(call) fails e
+          and e.message == "Plot 102 has been corrected too often. Ask the breeder to send it back."
+      }
+
+      harvest.ada.send(harvest.weighing(101, 900))
+      harvest.breeder.send(Server.review.send_back(harvest.id, harvest.seen(102), :weigh_again))
+    }
+
+    for grams in 1..=20 { harvest.ada.send(harvest.weighing(102, grams)) }
+    harvest.breeder.send(harvest.approving([102]))
+    expect harvest.ada.send(Server.sheet.history(harvest.id, 102)).size == 63
   })
 }
