@@ -124,6 +124,13 @@ pub State is saved_state.Stored {
     kept_log = tx.keeps_rule("every entry is kept, with who made it and when", is_logged)
     proved require kept_log
 
+    is_bounded = records.all_changes(
+      before.records,
+      (_, was, _) => is_breeder or not record.needs_decision(was),
+    )
+    kept_bound = tx.keeps_rule("after 20 entries in a row, a plot waits for a breeder", is_bounded)
+    proved require kept_bound
+
     by_assistant = records.all_changes(
       before.records,
       (_, was, now) => tx.role == Role.assistant.rank() or not rules.enters_weight(was, now),

@@ -118,6 +118,17 @@ test "every entry is kept, with who made it and when" {
   )
 }
 
+test "after 20 entries in a row, a plot waits for a breeder" {
+  (count, role) = (each(19, 20, 500), each(Role.assistant, :breeder))
+  var before = state_with(:harvest, one_plot)
+  for _ in 0..count { before.add_entry("t", 101, bos_weight) }
+  var after = copy before, tx = saved_state.fake_tx("ann", Moment.epoch(), role.rank())
+  status = if role is :breeder { Status.approved } else { :submitted }
+  after.add_entry("t", 101, entry_by("ann", :weighed(800), status))
+  saved_state.run_rules(before, after, edit tx)
+  expect (tx.broken_rule is none) == (role is :breeder or count < 20)
+}
+
 test "only an assistant enters a weight" (role: Role) {
   expect is_allowed(role, :harvest, db => db.add_entry("t", 101, anns_weight))
     == (role is :assistant)

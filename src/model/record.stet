@@ -19,6 +19,16 @@ pub data Record { latest: Entry, earlier: List<Entry> = [] }
 
 pub fn Record.entries(self) -> List<Entry> { @earlier + [@latest] }
 
+// A record is saved whole with each entry, so one that grew without end would swamp the disk.
+const max_undecided = 20
+
+// Whether a plot has had so many entries in a row that its next has to be the breeder's decision.
+pub fn needs_decision(saved: Record?) -> Bool {
+  entries = saved?.entries() else return false
+  entries.size >= max_undecided
+    and entries[entries.size - max_undecided..].all(it => it.status is :submitted)
+}
+
 // This goes up with each entry, and is 0 before the first.
 pub fn revision(saved: Record?) -> Int {
   if saved is some(found) { found.earlier.size + 1 } else { 0 }
