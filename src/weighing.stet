@@ -45,7 +45,8 @@ export mutation report_lost(
   submit(user, edit db, tx, trial_id, seen, :lost(loss), note)
 }
 
-// An assistant can enter any plot of a harvest that isn't approved, if they've seen it as it is.
+// An assistant can enter any plot of a harvest that they've seen as it is, unless it's approved or
+// has had 20 entries in a row.
 spec fn is_open_to(db: State, user: User, trial_id: Str, seen: Version) -> Bool {
   saved = db.records.row((trial_id, seen.number))
   user.role == Role.assistant.rank()
@@ -53,6 +54,7 @@ spec fn is_open_to(db: State, user: User, trial_id: Str, seen: Version) -> Bool 
     and found.stage is :harvest
     and found.plots.has(seen.number)
     and saved?.latest.status != :approved
+    and not record.needs_decision(saved)
     and seen.revision == record.revision(saved)
 }
 
@@ -69,6 +71,12 @@ fn submit(
   saved = access.record_to_change(db, user, trial_id, number, :weigh)
   if saved?.latest.status == :approved {
     fail calls.invalid("Plot {number} has been approved. Ask the breeder to reopen it.")
+  }
+
+  if record.needs_decision(saved) {
+    fail calls.invalid(
+      "Plot {number} has been corrected too often. Ask the breeder to send it back."
+    )
   }
 
   seen.check_unchanged(Version { number, revision: record.revision(saved) })
