@@ -152,6 +152,7 @@ view PlannedRow(
   </div>
 }
 
+// With no tool it does nothing, but still takes the focus, which shows a name that's cut short.
 view PlannedTile(trial_id: Text, numbering: Seen<Int>, plot: PlannedPlot, tool: Tool?) {
   // allow(unchecked-edit): `deciding_on` would stop the breeder at each plot that they had moved.
   live seen = Seen.of(plot.seed)
@@ -162,7 +163,8 @@ view PlannedTile(trial_id: Text, numbering: Seen<Int>, plot: PlannedPlot, tool: 
     class.stranded={plot.is_stranded}
     style.--hue={hue_of(plot.seed)}
     aria-label="Plot {plot.number}, {plot.name}"
-    disabled={tool is none}
+    aria-disabled={tool is none}
+    data-tip={plot.name}
     on.click={match tool {
       some(:plant(seed)) =>
         await Server.layout.replant(trial_id, numbering, plot.number, @seen, seed)
@@ -171,6 +173,6 @@ view PlannedTile(trial_id: Text, numbering: Seen<Int>, plot: PlannedPlot, tool: 
     }}
   >
     <span class="plot-number">"{plot.number}"</span>
-    <span class="plot-name" data-tip={plot.name}>{plot.name}</span>
+    <span class="plot-name">{plot.name}</span>
   </button>
 }

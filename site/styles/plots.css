@@ -31,7 +31,7 @@
   border-radius: 6px;
   text-align: center;
 }
-.plot:disabled { opacity: 1; cursor: default }
+.plot[aria-disabled=true] { opacity: 1; cursor: default }
 .plot-number {
   font-size: 0.75rem;
   font-variant-numeric: tabular-nums;
@@ -61,5 +61,5 @@
 .toolbox > [aria-pressed=true] { outline: 2px solid var(--primary); outline-offset: -1px }
 .planted { background: var(--wash); box-shadow: inset 0 -4px var(--ink) }
 .planted .plot-number { color: inherit }
-.planted:enabled:hover { outline: 2px solid var(--ink) }
+.planted:not([aria-disabled=true]):hover { outline: 2px solid var(--ink) }
 .stranded { outline: 2px dashed var(--destructive) }
