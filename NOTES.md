@@ -3,6 +3,20 @@
 ## Open questions
 The brief leaves these open. Each says what the app does today.
 
+- **May a student with a variety in an open trial be made a breeder?** Yes, after the usual warning,
+  which doesn't mention their variety. They can then mark its poor plots lost, and so raise its rank.
+  It could be refused until the trial closes, as making them an assistant is. Please decide this
+  before a release.
+- **May someone who has seen an open plan be made an assistant?** Yes, after a warning, unless they
+  have a variety. It could be refused while any trial is open.
+- **Should a shuffle hide where the standards are?** It doesn't. They're at both ends of each row and
+  at even steps between, in the same places every time, so an assistant can work them out. The inner
+  ones could be placed by chance, at the cost of uneven gaps. The breeder can move them by hand.
+- **May two people have the same name?** Yes, and anyone can change theirs at any time. Histories, the
+  review and the list of students to credit show only today's name, so an assistant can make their
+  entries look like another's. Names could be unique, or be set only by a breeder.
+- **Should starting, closing or deleting a trial stop if another breeder has just changed it?** They
+  go ahead, except that a deletion stops at a new name or site. Each could ask for another look.
 - **Is a gain in grams or in percent?** Grams: the plot's weight minus the average of its two
   standards. A percentage has no answer when both standards yield nothing.
 - **What if the nearest standard is lost?** It's skipped, and the next one along the same row is used.
@@ -15,7 +29,8 @@ The brief leaves these open. Each says what the app does today.
   many each variety has.
 - **What about someone whom an earlier release made an assistant despite their variety?** They keep
   the role, but every entry of theirs in that trial is refused, and they're told why. Entries that
-  they've already made stand, so the breeder should look at those and send them back.
+  they've already made stand, and can be approved with no warning, so the breeder should look at
+  those and send them back. Approving them could be refused instead.
 
 ## Rules that always hold
 
@@ -40,7 +55,8 @@ The brief leaves these open. Each says what the app does today.
 12. A closed trial never changes or reopens.
 13. Everything that's entered or decided about a plot is kept, with who did it and when.
 14. Nobody approves or overwrites an entry that has changed since they saw it.
-15. Nobody with a variety in an open trial is made an assistant, or enters anything for its plots.
+15. Nobody with a variety in an open trial is made an assistant, or weighs or reports its plots.
+16. Nobody changes a role, or a row or plot of a layout, that isn't the one that they saw.
 
 ## Other rules that you'd notice
 - Plots are numbered by row: 101, 102, … and then 201, 202, … A trial has up to 60 varieties, and
@@ -50,7 +66,8 @@ The brief leaves these open. Each says what the app does today.
 - Varieties with the same middle result share a rank (1, 1, 3). One with no score has no rank.
 - An assistant's report of a lost plot needs approval, as a weight does.
 - The breeder can mark any plot lost directly, even one that has a weight.
-- Any assistant can correct an entry until it's approved.
+- Any assistant can correct an entry until it's approved. After 20 entries in a row for one plot, the
+  breeder has to approve it or send it back, which allows 20 more.
 - The breeder sends an entry back with a reason from a fixed list, so that no remark can name a variety.
 - Assistants see each other's weights and notes, and the trial's name and site, so the breeder
   should keep varieties out of those two.
@@ -63,5 +80,6 @@ The brief leaves these open. Each says what the app does today.
   assistant, by a change of role or by a second invitation. Nor can their invitation be withdrawn,
   since they could then be invited afresh, but they can be disabled.
 - The breeder is warned before any other change of role that would spoil the blind.
-- A shuffled layout has the standard at both ends of each row and at even steps between, which an
-  assistant could guess. The breeder can move them by hand.
+- Someone whose invitation is withdrawn keeps their name in any closed trial that credits them.
+- Removing a plot or a row, or shuffling, numbers the plots afresh. A press on a row or a plot that
+  was made before the screen had caught up is refused.
