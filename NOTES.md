@@ -56,7 +56,8 @@ The brief leaves these open. Each says what the app does today.
 13. Everything that's entered or decided about a plot is kept, with who did it and when.
 14. Nobody approves or overwrites an entry that has changed since they saw it.
 15. Nobody with a variety in an open trial is made an assistant, or weighs or reports its plots.
-16. Nobody changes a role, or a row or plot of a layout, that isn't the one that they saw.
+16. An edit of a layout changes the row or plot that the breeder saw, or nothing.
+17. Once someone has signed in, their role changes only from the one that the breeder saw.
 
 ## Other rules that you'd notice
 - Plots are numbered by row: 101, 102, … and then 201, 202, … A trial has up to 60 varieties, and
