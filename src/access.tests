@@ -22,12 +22,12 @@ test "each role is refused all but its own routes" with scenarios {
   access_test.run(play, set_up_users, [:shared("/*")])
 }
 
-// Each search takes about half a minute, so only eight of the 128 seeds are used.
+// Each search takes a minute or two, so only eight of the 128 seeds are used.
 type SearchSeed = u8 where it < 8
 
 // Generated requests must be refused in words, and never get as far as breaking a rule.
 test "no request breaks a rule or panics" (seed: SearchSeed) with scenarios {
-  set_time_limit(5m)
+  set_time_limit(20m)
   request_search.run(play, seed, set_up_users)
 }
 
@@ -204,7 +204,11 @@ fn invite_guests(breeder: TestClient, name: Str) {
     breeder.send(Server.people.invite(guest, "{guest}@example.com", :student))
   }
 
-  change_role(breeder, id_of(breeder, "spare-{name}"), :assistant)
+  // The role is changed back, so that a copy of a request isn't out of date.
+  for role in [Role.assistant, :student, :breeder, :student] {
+    change_role(breeder, id_of(breeder, "spare-{name}"), role)
+  }
+
   breeder.send(Server.people.withdraw(id_of(breeder, "gone-{name}")))
   _ = planted_trial(breeder, [], rubys_student: id_of(breeder, "guest-{name}"))
 }
