@@ -1,0 +1,2 @@
+
+3311289147 15499 43 2 4985

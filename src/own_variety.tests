@@ -1,0 +1,154 @@
+// Nobody judges a trial that has their own variety.
+import calls { Edit, Seen }
+import server/scenarios { TestClient, anonymous, checkpoint }
+import ./account { mailed_code, signed_in }
+import ./helpers { Harvest }
+import ./layout { planted_trial }
+import ./main { play, play_with }
+import ./model/plan { VarietyDetails }
+import ./model/ranking { Gain }
+import ./model/trial { TrialDetails }
+import ./people { change_role, id_of, invited, role_of }
+import ./reset
+import ./results
+import ./review
+import ./roles { Role }
+import ./stages
+import ./trials
+import ./varieties
+
+with scenarios
+
+fn middles(client: TestClient, id: Str) -> List<(Text, Gain)> {
+  ranking = client.send(Server.results.of_trial(id)).ranking
+  ranking.filter_map(listed => listed.middle.map(it => (listed.name, it)))
+}
+
+test "a student isn't made a breeder while their trial is being planned or harvested" {
+  play(() => {
+    (breeder, (ada, _), (sam, sam_id)) =
+      (signed_in("breeder"), invited("Ada", :assistant), invited("Sam"))
+    id = planted_trial(breeder, ["SRRRJS"], rubys_student: sam_id)
+    refusal = "Sam has a variety in Spring, so can't be a breeder until that closes."
+    expect change_role(breeder, sam_id, :breeder) fails e and e.message == refusal
+
+    breeder.send(Server.stages.start_harvest(id))
+    harvest = Harvest { id, breeder, ada, sam }
+    for at, grams in [1_000, 700, 800, 1_500, 1_100, 1_000] { harvest.settle(101 + at, grams) }
+    expect change_role(breeder, sam_id, :breeder) fails e and e.message == refusal
+    expect role_of(breeder, sam_id) == :student
+    expect sam.send(Server.review.mark_lost(id, harvest.all_seen([102, 103]), :pests)) fails e
+      and e.kind is :forbidden
+    expect middles(sam, id) == [("Jade", 100), ("Ruby", -200)]
+  })
+}
+
+test "nor by a second invitation, and their first link still makes a student" {
+  play(() => {
+    (breeder, since) = (signed_in("breeder"), checkpoint())
+    breeder.send(Server.people.invite("Ivy", "ivy@example.com", :student))
+    first_code = mailed_code("Ivy", since)
+    _ = planted_trial(breeder, ["SRS"], rubys_student: id_of(breeder, "Ivy"))
+    for address in ["ivy@example.com", "IVY@example.com"] {
+      expect breeder.send(Server.people.invite("Ivy", address, :breeder)) fails e
+        and e.message == "Ivy has a variety in Spring, so can't be a breeder until that closes."
+    }
+
+    anonymous().send(Server.reset.set_password(first_code, "a-password"))
+    expect signed_in("Ivy").send(Server.account.me()).role is :student
+  })
+}
+
+test "they can be made a breeder once no open trial has a variety of theirs" {
+  play(() => {
+    (breeder, (sam, sam_id)) = (signed_in("breeder"), invited("Sam"))
+    autumn = breeder.send(Server.trials.create(TrialDetails { name: "Autumn" }, "Provider"))
+    opal = VarietyDetails { name: "Opal", student_id: sam_id }
+    breeder.send(Server.varieties.add(autumn, opal))
+    spring = planted_trial(breeder, ["SRS"], rubys_student: sam_id)
+    breeder.send(Server.stages.start_harvest(spring))
+    Harvest { id: spring, breeder, ada: anonymous(), sam }.lose([101, 102, 103])
+    breeder.send(Server.stages.close(spring))
+    expect change_role(breeder, sam_id, :breeder) fails e
+      and e.message == "Sam has a variety in Autumn, so can't be a breeder until that closes."
+
+    uncredited = Edit.of(opal, VarietyDetails { name: "Opal" })
+    _ = breeder.send(Server.varieties.change(autumn, 1, uncredited))
+    change_role(breeder, sam_id, :breeder)
+    expect role_of(breeder, sam_id) == :breeder
+    expect sam.send(Server.varieties.list(spring)).varieties[0].student == "Sam"
+  })
+}
+
+// ## Someone whom an earlier release promoted
+
+// A release that allowed it saved this, after making Sam a breeder. Spring and Autumn both credit
+// Ruby to Sam, and Autumn is being planned. Spring's row is SRRRJS, and Ada weighed it at 1,000,
+// 700, 800, 1,500, 1,100 and 1,000 g. Sam then marked 103 lost, 104 is waiting, and the rest are
+// approved.
+const old_data = embed "old_data/promoted_student/"
+
+// A scene can't check a password that a real server saved, so this sets a new one.
+fn returning(name: Str) -> TestClient {
+  since = checkpoint()
+  anonymous().send(Server.reset.send_link("{name}@example.com"))
+  anonymous().send(Server.reset.set_password(mailed_code(name, since), "a-password"))
+  signed_in(name)
+}
+
+fn trial_named(client: TestClient, name: Str) -> Text {
+  listed = client.send(Server.trials.list())
+  copy (listed.first_where(it => it.details.name == name) else panic("no such trial")).id
+}
+
+fn old_spring() -> Harvest {
+  breeder = returning("breeder")
+  Harvest {
+    id: trial_named(breeder, "Spring"),
+    breeder,
+    ada: returning("ada"),
+    sam: returning("sam"),
+  }
+}
+
+const why = "You have a variety in this trial, so only another breeder can change it."
+
+test "a breeder with a variety can't run its harvest, and the first breeder can" {
+  play_with(old_data, () => {
+    spring = old_spring()
+    (id, breeder, sam) = (copy spring.id, copy spring.breeder, copy spring.sam)
+    expect sam.send(Server.account.me()).role is :breeder
+    expect spring.plot(103).latest?.reading == :lost(:pests)
+    expect middles(sam, id) == [("Jade", 100), ("Ruby", -300)]
+
+    renamed = Edit.of(TrialDetails { name: "Spring" }, TrialDetails { name: "May" })
+    expect sam.send(Server.trials.rename(id, renamed)) fails e and e.message == why
+    _ = breeder.send(Server.trials.rename(id, renamed))
+    for step in 0..4 {
+      call = match step {
+        0 => Server.review.send_back(id, spring.seen(102), :weigh_again)
+        1 => Server.review.mark_lost(id, spring.all_seen([102]), :pests)
+        2 => spring.approving([104])
+        else => Server.stages.close(id)
+      }
+
+      expect sam.send(call) fails e and e.message == why
+      breeder.send(call)
+    }
+  })
+}
+
+test "they can create and run another trial" {
+  play_with(old_data, () => {
+    (sam, ada) = (returning("sam"), returning("ada"))
+    id = planted_trial(sam, ["SRS"])
+    sam.send(Server.stages.start_harvest(id))
+    harvest = Harvest { id, breeder: sam, ada, sam }
+    for (number, grams) in [(101, 900), (102, 1_200), (103, 1_100)] {
+      harvest.settle(number, grams)
+    }
+
+    sam.send(Server.stages.close(id))
+    expect middles(sam, id) == [("Ruby", 200)]
+  })
+}
