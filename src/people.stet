@@ -98,7 +98,7 @@ export mutation set_role(
 // Nobody should weigh their own variety.
 fn give_role(staff: Staff, db: State, edit tx: Tx, id: Str, role: Role) {
   claim before members.set_role(_, given_id, rank, _, _) {
-    rank != Role.assistant.rank() or not rules.has_open_variety(db, given_id)
+    not rules.judges(rank) or not rules.has_open_variety(db, given_id)
   }
 
   if role is :assistant {

@@ -70,6 +70,15 @@ pub fn has_variety(stored: Private<Plan>?, person_id: Str) -> Bool {
   opened(stored) is some(found) and found.varieties.any(it => it.details.student_id == person_id)
 }
 
+pub fn competes_in(db: State, trial_id: Str, person_id: Str) -> Bool {
+  db.trials.get(trial_id) is some(found)
+    and found.stage is not :closed
+    and has_variety(db.plans.get(trial_id), person_id)
+}
+
+// Whether someone of this rank has a say in a trial's results.
+pub fn judges(rank: Int) -> Bool { rank == Role.assistant.rank() or rank == Role.breeder.rank() }
+
 pub fn has_open_variety(db: State, person_id: Str) -> Bool {
   db.trials.all().to_list().any(((id, found)) => {
     found.stage is not :closed and has_variety(db.plans.get(id), person_id)

@@ -104,10 +104,30 @@ pub State is saved_state.Stored {
     // A proof can't tell that a change begins with no new roles, so this is proved of
     // people.give_role instead, and main.stet claims that nothing else gives one.
     no_stake = tx.members.new_roles().all(given => {
-      given.role != Role.assistant.rank() or not rules.has_open_variety(after, given.id)
+      not rules.judges(given.role) or not rules.has_open_variety(after, given.id)
     })
 
-    tx.guard_rule("nobody with a variety in an open trial is made an assistant", no_stake)
+    tx.guard_rule(
+      "nobody with a variety in an open trial is made an assistant or a breeder",
+      no_stake,
+    )
+
+    // An earlier release could make a breeder of such a person. This goes by the plan as it was, so
+    // they can't take their own name off it either.
+    stays_out = trials.all_changes(
+      before.trials,
+      (id, _, _) => not rules.competes_in(before, id, tx.user_id),
+    )
+      and plans.all_changes(
+        before.plans,
+        (id, _, _) => not rules.competes_in(before, id, tx.user_id),
+      )
+      and records.all_changes(
+        before.records,
+        (key, _, _) => not (is_breeder and rules.competes_in(before, key.0, tx.user_id)),
+      )
+    kept_out = tx.keeps_rule("no breeder changes an open trial that has their variety", stays_out)
+    proved require kept_out
 
     in_harvest = records.all_changes(
       before.records,

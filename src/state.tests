@@ -227,12 +227,16 @@ test "a variety is credited only to a student" (role: Role) {
   expect (tx.broken_rule is none) == (role is :student)
 }
 
-test "nobody with a variety in an open trial is made an assistant" (role: Role, stage: Stage) {
+test "nobody with a variety in an open trial is made an assistant or a breeder" (
+  role: Role,
+  stage: Stage,
+) {
   var tx = saved_state.fake_tx("ann", Moment.epoch(), Role.breeder.rank())
   (id, is_theirs) = (add_person(edit tx, role), each(true, false))
   db = state_with(stage, plan_crediting(if is_theirs { id } else { "bo" }))
   saved_state.run_rules(db, db, edit tx)
-  expect (tx.broken_rule is not none) == (is_theirs and role is :assistant and stage is not :closed)
+  expect (tx.broken_rule is not none)
+    == (is_theirs and role is :assistant | :breeder and stage is not :closed)
 }
 
 test "nobody weighs in a trial that has their variety" {
@@ -242,4 +246,28 @@ test "nobody weighs in a trial that has their variety" {
   after.add_entry("t", 101, entry_by("ann", each(:weighed(900), :lost(:pests)), :submitted))
   saved_state.run_rules(before, after, edit tx)
   expect (tx.broken_rule is none) == (student_id == "bo")
+}
+
+type Part = details | existence | credit | decision
+
+test "no breeder changes an open trial that has their variety" (part: Part) {
+  student_id = each("ann", "bo")
+  var before =
+    state_with(if part is :decision { :harvest } else { :planning }, plan_crediting(student_id))
+  before.add_trial("u", trial_at(:planning), planned: plan_crediting("ann"))
+  var after = copy before, tx = saved_state.fake_tx("ann", Moment.epoch(), Role.breeder.rank())
+  match part {
+    :details => after.trials.put("t", Trial { details: TrialDetails { name: "Renamed" } })
+    :existence => after.remove_trial("t")
+    :credit => after.save_plan("t", plan_crediting(none))
+    :decision => after.add_entry("t", 101, entry_by("ann", :lost(:pests), :approved))
+  }
+
+  saved_state.run_rules(before, after, edit tx)
+  expect tx.broken_rule.map(it => "{it.text()}")
+    == if student_id == "ann" {
+      some("no breeder changes an open trial that has their variety")
+    } else {
+      none
+    }
 }
