@@ -3,10 +3,6 @@
 ## Open questions
 The brief leaves these open. Each says what the app does today.
 
-- **May a student with a variety in an open trial be made a breeder?** Yes, after the usual warning,
-  which doesn't mention their variety. They can then mark its poor plots lost, and so raise its rank.
-  It could be refused until the trial closes, as making them an assistant is. Please decide this
-  before a release.
 - **May someone who has seen an open plan be made an assistant?** Yes, after a warning, unless they
   have a variety. It could be refused while any trial is open.
 - **Should a shuffle hide where the standards are?** It doesn't. They're at both ends of each row and
@@ -55,7 +51,8 @@ The brief leaves these open. Each says what the app does today.
 12. A closed trial never changes or reopens.
 13. Everything that's entered or decided about a plot is kept, with who did it and when.
 14. Nobody approves or overwrites an entry that has changed since they saw it.
-15. Nobody with a variety in an open trial is made an assistant, or weighs or reports its plots.
+15. Nobody with a variety in an open trial is made a breeder or an assistant, or changes anything in
+    that trial.
 16. An edit of a layout changes the row or plot that the breeder saw, or nothing.
 17. Once someone has signed in, their role changes only from the one that the breeder saw.
 
@@ -77,9 +74,12 @@ The brief leaves these open. Each says what the app does today.
 - The harvest can start once some new variety is planted between two standards.
 - A trial can go back to planning until its first entry, and can be deleted only in planning.
 - A variety can't be removed while it's planted, and no two in a trial share a name.
-- A variety can be credited only to a student. Until that trial closes, they can't be made a field
-  assistant, by a change of role or by a second invitation. Nor can their invitation be withdrawn,
-  since they could then be invited afresh, but they can be disabled.
+- A variety can be credited only to a student. Until that trial closes, they can't be made a breeder
+  or a field assistant, by a change of role or by a second invitation. Nor can their invitation be
+  withdrawn, since they could then be invited afresh, but they can be disabled.
+- Someone whom an earlier release made a breeder despite their variety keeps the role, and their
+  earlier decisions stand. They can look at that trial and run the others, but can change nothing in
+  it, and its screens say why. While it's being planned, another breeder can take their name off.
 - The breeder is warned before any other change of role that would spoil the blind.
 - Someone whose invitation is withdrawn keeps their name in any closed trial that credits them.
 - Removing a plot or a row, or shuffling, numbers the plots afresh. A press on a row or a plot that

@@ -47,10 +47,25 @@ pub fn trial(db: State, user: User, id: Str) -> Trial {
   db.trials.get(id) else fail calls.not_found("There's no such trial. It may have been deleted.")
 }
 
-// Returns the trial if the user may do `action`, and it's at the stage that allows that.
-pub fn trial_at(db: State, user: User, id: Str, action: Action, stage: Stage) -> Trial {
+// Returns why a breeder may only look at an open trial, or none if they may change it. An earlier
+// release could make a breeder of someone with a variety. For any other role this is none, since
+// the answer would tell an assistant something of the plan.
+pub fn why_barred(db: State, user: User, id: Str) -> Text? {
+  if not allows(user, :manage) or trial(db, user, id).stage is :closed { return none }
+  if not plan(db, user, id).credits(user.id) { return none }
+  "You have a variety in this trial, so only another breeder can change it."
+}
+
+// Returns the trial if the user may do `action` to it.
+pub fn trial_to_change(db: State, user: User, id: Str, action: Action) -> Trial {
   permit(user, action)
-  found = trial(db, user, id)
+  if why_barred(db, user, id) is some(reason) { fail calls.forbidden(reason) }
+  trial(db, user, id)
+}
+
+// The same, if it's also at the stage that allows that.
+pub fn trial_at(db: State, user: User, id: Str, action: Action, stage: Stage) -> Trial {
+  found = trial_to_change(db, user, id, action)
   if found.stage != stage { fail calls.invalid(wrong_stage(found.stage)) }
   found
 }

@@ -1,9 +1,10 @@
 // Nobody judges a trial that has their own variety.
 import calls { Edit, Seen }
-import server/scenarios { TestClient, anonymous, checkpoint }
+import test_tabs { css }
+import server/scenarios { TestClient, anonymous, checkpoint, start }
 import ./account { mailed_code, signed_in }
 import ./helpers { Harvest }
-import ./layout { planted_trial }
+import ./layout { as_first_numbered, planted_trial }
 import ./main { play, play_with }
 import ./model/plan { VarietyDetails }
 import ./model/ranking { Gain }
@@ -56,6 +57,15 @@ test "nor by a second invitation, and their first link still makes a student" {
 
     anonymous().send(Server.reset.set_password(first_code, "a-password"))
     expect signed_in("Ivy").send(Server.account.me()).role is :student
+  })
+}
+
+test "nor by starting the server with their address as ADMIN_EMAIL" {
+  play(() => {
+    (breeder, (_, sam_id)) = (signed_in("breeder"), invited("Sam"))
+    _ = planted_trial(breeder, ["SRS"], rubys_student: sam_id)
+    start(["ADMIN_EMAIL=sam@example.com"])
+    expect role_of(breeder, sam_id) == :student
   })
 }
 
@@ -135,6 +145,57 @@ test "a breeder with a variety can't run its harvest, and the first breeder can"
       expect sam.send(call) fails e and e.message == why
       breeder.send(call)
     }
+
+    expect sam.send(Server.trials.one(id)).why_barred is none
+  })
+}
+
+test "nor can they change its plan, even to take their name off the variety" {
+  play_with(old_data, () => {
+    (sam, breeder) = (returning("sam"), returning("breeder"))
+    id = trial_named(sam, "Autumn")
+    ruby = copy sam.send(Server.varieties.list(id)).varieties[0].details
+    uncrediting = Server.varieties.change(id, 1, Edit.of(ruby, VarietyDetails { name: "Ruby" }))
+    expect sam.send(uncrediting) fails e and e.message == why
+    planting = Server.layout.add_plot(id, as_first_numbered(), 0, :variety(1))
+    for call in [
+      copy planting,
+      Server.varieties.add(id, VarietyDetails { name: "Opal" }),
+      Server.stages.start_harvest(id),
+      Server.trials.delete(id, Seen.of(TrialDetails { name: "Autumn" })),
+    ] {
+      expect sam.send(call) fails e and e.message == why
+    }
+
+    _ = breeder.send(uncrediting)
+    sam.send(planting)
+  })
+}
+
+test "their page shows the trial, says why they can't change it, and offers no change"
+    with test_tabs {
+  play_with(old_data, () => {
+    (name, is_barred) = each(("sam", true), ("breeder", false))
+    tab = returning(name).open_tab("/")
+    tab.click("Spring")
+    expect tab.is_visible(why) == is_barred
+    tab.click("Ranking")
+    expect tab.screen().contains("+100 g") and tab.screen().contains("−300 g")
+    tab.click(css("[role=tab]", showing: "Review"))
+    expect tab.is_visible("1,500 g")
+    for label in ["Approve plot 104", "Send back plot 104", "Close the trial", "More"] {
+      expect tab.is_visible(label) != is_barred
+    }
+
+    tab.click("Field sheet")
+    tab.click("Plot 102, approved")
+    for label in ["Mark lost", "Reopen plot 102"] { expect tab.is_visible(label) != is_barred }
+
+    tab.click("Trials")
+    tab.click("Autumn")
+    expect tab.is_visible(why) == is_barred and tab.is_visible("Add varieties") != is_barred
+    tab.click("Layout")
+    for label in ["Add a row", "Start the harvest"] { expect tab.is_visible(label) != is_barred }
   })
 }
 

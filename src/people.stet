@@ -95,14 +95,16 @@ export mutation set_role(
   give_role(staff, db, edit tx, id, role)
 }
 
-// Nobody should weigh their own variety.
+// Nobody should weigh their own variety, or decide about its plots.
 fn give_role(staff: Staff, db: State, edit tx: Tx, id: Str, role: Role) {
   claim before members.set_role(_, given_id, rank, _, _) {
     not rules.judges(rank) or not rules.has_open_variety(db, given_id)
   }
 
-  if role is :assistant {
-    check_has_no_variety(db, staff, id, "be an assistant until that closes.")
+  match role {
+    :assistant => check_has_no_variety(db, staff, id, "be an assistant until that closes.")
+    :breeder => check_has_no_variety(db, staff, id, "be a breeder until that closes.")
+    :waiting | :student => {}
   }
 
   members.set_role(edit tx, id, role.rank(), members.as_staff(staff), database)
@@ -121,7 +123,7 @@ fn check_has_no_variety(db: State, staff: Staff, person_id: Str, refused: Str) {
     }
 
     if trial.stage is :closed { continue }
-    if access.plan(db, breeder, trial_id).varieties.any(it => it.details.student_id == person_id) {
+    if access.plan(db, breeder, trial_id).credits(person_id) {
       name = account.name_of(db, person_id)
       fail calls.invalid("{name} has a variety in {trial.details.name}, so can't {refused}")
     }

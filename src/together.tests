@@ -68,7 +68,8 @@ test "one breeder closes as another reopens a plot, and only one of them succeed
   })
 }
 
-test "one breeder credits a student as another makes them an assistant, and only one succeeds" {
+test "one breeder credits a student as another changes their role, and only one succeeds" {
+  role = each(Role.assistant, :breeder)
   play(() => {
     breeders = [signed_in("breeder"), invited("Bo", :breeder).0]
     breeders[0].send(Server.people.invite("Ivy", "ivy@example.com", :student))
@@ -76,15 +77,15 @@ test "one breeder credits a student as another makes them an assistant, and only
     calls = [
       Server.varieties.add(id, VarietyDetails { name: "Ruby", student_id: ivy_id }),
       each(
-        Server.people.set_role(ivy_id, Seen.of(Role.student), :assistant),
-        Server.people.invite("Ivy", "ivy@example.com", :assistant),
+        Server.people.set_role(ivy_id, Seen.of(Role.student), role),
+        Server.people.invite("Ivy", "ivy@example.com", role),
       ),
     ]
     simulate(only: [], () => {
       replies = tasks.map_index(2, i => breeders[i].post_call(calls[i]))
       is_credited = breeders[0].send(Server.varieties.list(id)).varieties.size == 1
       expect replies.map(it => it.status()) == if is_credited { [200, 400] } else { [400, 200] }
-      expect role_of(breeders[0], ivy_id) == if is_credited { Role.student } else { :assistant }
+      expect role_of(breeders[0], ivy_id) == if is_credited { Role.student } else { role }
     })
   })
 }

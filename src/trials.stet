@@ -14,18 +14,24 @@ pub data TrialSummary {
   details: TrialDetails,
   stage: Stage,
   progress: Progress,
+  may_review: Bool,
+  // A breeder may manage a trial unless there's a reason that they're barred from it.
   may_manage: Bool,
+  why_barred: Text?,
   may_weigh: Bool,
   may_see_plan: Bool,
 }
 
 fn summarize(db: State, user: User, id: Str, saved: Trial) -> TrialSummary {
+  (is_breeder, why_barred) = (access.allows(user, :manage), access.why_barred(db, user, id))
   TrialSummary {
     id,
     details: saved.details,
     stage: saved.stage,
     progress: progress_of(db, id, saved),
-    may_manage: access.allows(user, :manage),
+    may_review: is_breeder,
+    may_manage: is_breeder and why_barred is none,
+    why_barred,
     may_weigh: access.allows(user, :weigh),
     may_see_plan: access.may_see_plan(user, saved.stage),
   }
@@ -71,8 +77,7 @@ export mutation rename(
   id: Text,
   details: Edit<TrialDetails>,
 ) -> TrialDetails {
-  access.permit(user, :manage)
-  var saved = access.trial(db, user, id)
+  var saved = access.trial_to_change(db, user, id, :manage)
   if saved.stage is :closed {
     fail calls.invalid("This trial has closed, and can't be changed.")
   }

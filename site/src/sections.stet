@@ -18,8 +18,8 @@ fn sections_for(summary: TrialSummary) -> List<Section> {
     :ranking | :rows => summary.may_see_plan and not is_planning
     :layout => summary.may_see_plan and is_planning
     :varieties => summary.may_see_plan
-    :review => summary.may_manage and summary.stage is :harvest
-    :sheet => summary.may_weigh or (summary.may_manage and not is_planning)
+    :review => summary.may_review and summary.stage is :harvest
+    :sheet => summary.may_weigh or (summary.may_review and not is_planning)
   })
 }
 

@@ -35,6 +35,7 @@ pub view TrialFrame(id: Text, children: view()) at "/trials/{id}" in Shell {
       </div>
     }
   </header>
+  if @summary.why_barred is some(reason) { <p class="alert warning">{reason}</p> }
   <SectionTabs summary={@summary}>children()</SectionTabs>
 }
 

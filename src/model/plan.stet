@@ -31,6 +31,10 @@ pub fn Plan.variety(self, id: Int) -> Variety {
     else fail calls.not_found("That variety has been removed.")
 }
 
+pub fn Plan.credits(self, person_id: Str) -> Bool {
+  @varieties.any(it => it.details.student_id == person_id)
+}
+
 pub fn Plan.name_of(self, seed: Seed) -> Text {
   match seed {
     :standard => @standard
