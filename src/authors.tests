@@ -5,9 +5,10 @@ import server/scenarios { TestClient }
 import ./account { signed_in }
 import ./helpers { Harvest, harvest_of }
 import ./main { play }
-import ./people { id_of, invited }
+import ./people { change_role, id_of, invited, role_of }
 import ./results
 import ./review
+import ./roles { Role }
 import ./trials { new_trial }
 import ./varieties
 import ./stages
@@ -67,5 +68,80 @@ test "the breeder credits the right one of two Sams, and students see just the n
     students_tab = harvest.sam.open_tab("/trials/{harvest.id}/ranking")
     expect students_tab.screen().contains("Sam")
       and not students_tab.received_text().contains("sam2@")
+  })
+}
+
+// Ada and Una start as assistants, and Bo as a second breeder. Each is their address's first part.
+type Person = ada | una | bo | breeder
+type Alias = ada | breeder | with_address
+
+type Step =
+  | weigh(Person)
+  | lose(Person)
+  | approve(Person)
+  | send_back(Person)
+  | rename(Person, Alias)
+  | switch_role(Person)
+  | disable(Person)
+
+type Steps = List<Step> where it.size <= 12
+
+table Alias.text(self) -> account.UserName {
+  :ada          => "Ada"
+  :breeder      => "Breeder"
+  :with_address => "Ada, ada@example.com"
+}
+
+test "whatever people do, a breeder is shown the account behind each entry and decision" (
+  steps: Steps,
+) {
+  set_time_limit(5m)
+  play(() => {
+    harvest = harvest_of(["SRS"])
+    (id, first) = (copy harvest.id, copy harvest.breeder)
+    clients = [
+      copy harvest.ada,
+      invited("Una", :assistant).0,
+      invited("Bo", :breeder).0,
+      copy first,
+    ]
+    var authors = List<Text>()  // The newest is first.
+    for step in [Step.weigh(:ada)] + steps {
+      (person, call) = match step {
+        :weigh(who) => (who, harvest.weighing(102, 900))
+        :lose(who) => (who, Server.review.mark_lost(id, harvest.all_seen([102]), :pests))
+        :approve(who) => (who, harvest.approving([102]))
+        :send_back(who) => (who, Server.review.send_back(id, harvest.seen(102), :look_again))
+        :rename(who, alias) => {
+          rename(clients[Int(who)], alias.text()) catch e { expect e.kind is :signed_out }
+          continue
+        }
+        // They can't change their own account.
+        :switch_role(:breeder) | :disable(:breeder) => continue
+        :switch_role(who) => {
+          person_id = id_of(first, who.name)
+          change_role(
+            first,
+            person_id,
+            if role_of(first, person_id) == :breeder { :assistant } else { :breeder },
+          )
+          continue
+        }
+        :disable(who) => {
+          first.send(Server.people.set_disabled(id_of(first, who.name), true))
+          continue
+        }
+      }
+
+      if clients[Int(person)].post_call(call).status() == 200 {
+        authors.insert(0, "{person.name}@example.com")
+      }
+    }
+
+    tab = first.open_tab("/trials/{id}/sheet?plot=102")
+    expect tab.texts(css(".history .address")) == authors
+    tab.visit("/trials/{id}/review")
+    is_waiting = harvest.plot(102).latest?.status == :submitted
+    expect tab.texts(css("td .address")) == if is_waiting { authors[..1] } else { [] }
   })
 }

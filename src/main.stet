@@ -32,6 +32,11 @@ claim never uses private_rows.read_as except [
 // Every role but the first breeder's is given by people.give_role, which looks for their varieties.
 claim never uses members.set_role except [people.give_role, people.add_first_breeder]
 
+// So whoever has made an entry still has an account, whose address a breeder can be shown. The
+// library withdraws an invitation only if its owner has never had a password.
+claim never uses members.remove_account except [people.withdraw]
+claim never uses members.delete_account
+
 // Each of these has a claim that it changes a plot only if that's still as its caller saw it.
 claim never uses state.State.add_entry except [
   weighing.weigh,
