@@ -8,9 +8,6 @@ The brief leaves these open. Each says what the app does today.
 - **Should a shuffle hide where the standards are?** It doesn't. They're at both ends of each row and
   at even steps between, in the same places every time, so an assistant can work them out. The inner
   ones could be placed by chance, at the cost of uneven gaps. The breeder can move them by hand.
-- **May two people have the same name?** Yes, and anyone can change theirs at any time. Histories, the
-  review and the list of students to credit show only today's name, so an assistant can make their
-  entries look like another's. Names could be unique, or be set only by a breeder.
 - **Should starting, closing or deleting a trial stop if another breeder has just changed it?** They
   go ahead, except that a deletion stops at a new name or site. Each could ask for another look.
 - **Is a gain in grams or in percent?** Grams: the plot's weight minus the average of its two
@@ -55,6 +52,8 @@ The brief leaves these open. Each says what the app does today.
     that trial.
 16. An edit of a layout changes the row or plot that the breeder saw, or nothing.
 17. Once someone has signed in, their role changes only from the one that the breeder saw.
+18. A breeder can always tell which account made an entry or a decision.
+19. Only a breeder sees other people's email addresses.
 
 ## Other rules that you'd notice
 - Plots are numbered by row: 101, 102, … and then 201, 202, … A trial has up to 60 varieties, and
@@ -81,6 +80,8 @@ The brief leaves these open. Each says what the app does today.
   earlier decisions stand. They can look at that trial and run the others, but can change nothing in
   it, and its screens say why. While it's being planned, another breeder can take their name off.
 - The breeder is warned before any other change of role that would spoil the blind.
+- People may share a name, and change theirs at any time. Every screen shows today's name. A breeder
+  sees the email address with it in the review, each plot's history and the list of students to credit.
 - Someone whose invitation is withdrawn keeps their name in any closed trial that credits them.
 - Removing a plot or a row, or shuffling, numbers the plots afresh. A press on a row or a plot that
   was made before the screen had caught up is refused.

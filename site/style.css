@@ -3,6 +3,7 @@
 @import "./styles/plots.css";
 @import "./styles/sheet.css";
 @import "./styles/results.css";
+@import "./styles/people.css";
 @import "./styles/sign_in.css";
 
 @palette { color: #3d7a2a; gray: warm }

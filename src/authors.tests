@@ -4,12 +4,13 @@ import test_tabs { css }
 import server/scenarios { TestClient }
 import ./account { signed_in }
 import ./helpers { Harvest, harvest_of }
+import ./layout { planted_trial }
 import ./main { play }
 import ./people { change_role, id_of, invited, role_of }
 import ./results
 import ./review
 import ./roles { Role }
-import ./trials { new_trial }
+import ./spreadsheet
 import ./varieties
 import ./stages
 
@@ -47,6 +48,38 @@ test "the review and the history show the breeder which Ada entered which weight
   })
 }
 
+test "no screen sends an assistant or a student another's address, even once the trial closes" {
+  is_closed = each(false, true)
+  play(() => {
+    (harvest, una) = two_adas()
+    if is_closed {
+      harvest.breeder.send(harvest.approving([105]))
+      harvest.lose([101, 102, 103, 104, 106])
+      harvest.breeder.send(Server.stages.close(harvest.id))
+    }
+
+    // The breeder is here to show that an address would be found.
+    for (name, client) in [
+      ("ada", harvest.ada),
+      ("una", una),
+      ("sam", harvest.sam),
+      ("breeder", harvest.breeder),
+    ] {
+      tab = client.open_tab("/")
+      for screen in ["sheet?plot=105", "review", "ranking", "rows", "varieties", "layout"] {
+        tab.visit("/trials/{harvest.id}/{screen}")
+      }
+
+      spreadsheet = client.post_call(Server.spreadsheet.plots_csv(harvest.id))
+      received = tab.received_text() + spreadsheet.body
+      for other in ["ada", "una", "sam", "breeder"] {
+        if other == name { continue }
+        expect received.contains("{other}@example.com") == (name == "breeder")
+      }
+    }
+  })
+}
+
 test "the breeder credits the right one of two Sams, and students see just the name" {
   play(() => {
     (harvest, (other_sam, other_id)) = (harvest_of(["SRS"]), invited("Sam2"))
@@ -68,6 +101,33 @@ test "the breeder credits the right one of two Sams, and students see just the n
     students_tab = harvest.sam.open_tab("/trials/{harvest.id}/ranking")
     expect students_tab.screen().contains("Sam")
       and not students_tab.received_text().contains("sam2@")
+  })
+}
+
+test "a long address is shown whole on a phone, and doesn't widen the screen" {
+  play(() => {
+    name = "x".repeat(60)
+    (harvest, (aide, _), (student, _)) =
+      (harvest_of(["SRS"]), invited(name, :assistant), invited("{name}2"))
+    rename(student, "Sam")
+    rename(aide, "Una")
+    aide.send(harvest.weighing(102, 900))
+    tab = harvest.breeder.open_tab("/")
+    tab.resize(360, 740)
+    for screen in ["review", "sheet?plot=102"] {
+      tab.visit("/trials/{harvest.id}/{screen}")
+      expect tab.texts(css(".address")) == ["{name}@example.com"]
+      expect not tab.overflows_horizontally(css("html, td, .history, .address"))
+    }
+
+    tab.visit("/trials/{planted_trial(harvest.breeder, [])}/varieties")
+    tab.click("Edit Ruby")
+    tab.click("Student")
+    expect not tab.overflows_horizontally(css("html, dialog, dialog option"))
+    expect tab.bounding_boxes(css("dialog option")).all(it => it.x + it.width <= 360.0)
+    tab.click(css("option", showing: "{name}2@example.com"))
+    expect tab.texts(css(".address")) == ["{name}2@example.com"]
+    expect not tab.overflows_horizontally(css("html, dialog, .address"))
   })
 }
 

@@ -28,7 +28,16 @@ pub spec fn changes_only_as_seen(
   }
 }
 
-pub data ShownEntry { reading: Reading, status: Status, note: Text, author: Text, at: Moment }
+// `author` is today's name. A breeder's page finds their address in people.list, by `author_id`.
+pub data ShownEntry {
+  reading: Reading,
+  status: Status,
+  note: Text,
+  author: Text,
+  author_id: Text,
+  at: Moment,
+}
+
 pub data SheetPlot { key number: Int, version: Version, latest: ShownEntry?, oddity: Oddity? }
 
 pub SheetPlot is fields.Fields
@@ -39,6 +48,7 @@ fn shown(db: State, entry: Entry) -> ShownEntry {
     status: entry.status,
     note: entry.note,
     author: account.name_of(db, entry.author_id),
+    author_id: entry.author_id,
     at: entry.at,
   }
 }
@@ -48,13 +58,14 @@ fn weight_of(saved: Record?) -> Int? {
 }
 
 export query plots(user: User, db: State, trial_id: Text) -> List<SheetPlot> {
-  // Every plot is listed, and the version that's sent with an entry is that entry's own.
+  // Every plot is listed, and the version and the author that are sent with an entry are its own.
   claim if succeeds {
     db.trials.row(trial_id)?.plots == result.map(it => it.number) and every plot in result {
       saved = db.records.row((trial_id, plot.number))
       plot.version == Version { number: plot.number, revision: record.revision(saved) }
         and plot.latest?.reading == saved?.latest.reading
         and plot.latest?.status == saved?.latest.status
+        and plot.latest?.author_id == saved?.latest.author_id
     }
   }
 
@@ -74,6 +85,13 @@ export query plots(user: User, db: State, trial_id: Text) -> List<SheetPlot> {
 
 // Every entry for one plot, newest first.
 export query history(user: User, db: State, trial_id: Text, number: Int) -> List<ShownEntry> {
+  // Each is sent with the account that made it.
+  claim if succeeds and db.records.row((trial_id, number)) is some(found) {
+    result.map(it => (it.reading, it.status, it.author_id))
+      == (found.earlier + [found.latest]).reversed()
+        .map(it => (it.reading, it.status, it.author_id))
+  }
+
   saved = access.record(db, user, trial_id, number) else return []
   saved.entries().reversed().map(entry => shown(db, entry))
 }

@@ -54,7 +54,7 @@ test "the breeder adds, edits and removes varieties" with test_tabs {
     expect tab.is_visible("This trial already has a variety called ruby.")
     tab.click("Done")
     tab.click("Edit Ruby")
-    tab.type("Student", "Sam")
+    tab.type("Student", "Sam (sam@example.com)")
     tab.type("Notes", "Red pods")
     tab.click("Save")
     tab.click("Remove Jade")

@@ -6,6 +6,7 @@ import ../../src/model/record { Grams, Loss, Note }
 import ../../src/sheet { SheetPlot, ShownEntry }
 import ../../src/trials { TrialSummary }
 import ../../src/weighing
+import ./address { Address }
 import ./decisions { Decisions, MarkLostButton }
 import ./frames { Field }
 import ./standing { OddityBadge, standing_of }
@@ -40,7 +41,7 @@ pub view PlotPanel(summary: TrialSummary, plot: SheetPlot, on.saved: Int) {
     }
     if @entries is some(found) and not found.is_empty() {
       <ol class="history" aria-label="History">
-        for i, entry in found key i { <HistoryLine entry={entry}/> }
+        for i, entry in found key i { <HistoryLine entry={entry} shows_address={summary.may_review}/> }
       </ol>
     }
   </div>
@@ -56,9 +57,10 @@ view Verdict(entry: ShownEntry) {
   }
 }
 
-view HistoryLine(entry: ShownEntry) {
+view HistoryLine(entry: ShownEntry, shows_address: Bool) {
   <li>
     <p>"{entry.author} {words.deed(entry)}"</p>
+    if shows_address { <Address person_id={entry.author_id}/> }
     if not entry.note.is_blank() { <q>{entry.note}</q> }
     <small class="muted"><RelativeTime at={entry.at} is_past={true}/></small>
   </li>

@@ -7,6 +7,7 @@ import widgets/toasts
 import ../../src/review
 import ../../src/sheet
 import ../../src/trials
+import ./address { Address }
 import ./decisions { Decisions }
 import ./standing { OddityBadge }
 import ./trial_frame { TrialFrame }
@@ -15,7 +16,7 @@ import ./words
 const columns = [
   data_table.column("number", "Plot", width: 90),
   data_table.column("reading", "Entry", has_data: false),
-  data_table.column("author", "Entered by", has_data: false),
+  data_table.column("author", "Entered by", cell_class: "wrap", has_data: false),
   data_table.column("note", "Note", cell_class: "wrap", has_data: false),
   data_table.actions_column("Decide", width: 240),
 ]
@@ -66,7 +67,10 @@ view ReviewScreen(id: Text) at "/trials/{id}/review" in TrialFrame {
         "reading" => <span class="reading">
           <strong>"{words.reading(entry.reading)}"</strong><OddityBadge plot={plot}/>
         </span>
-        "author" => <span>"{entry.author}, " <RelativeTime at={entry.at} is_past={true}/></span>
+        "author" => <span>
+          "{entry.author}, " <RelativeTime at={entry.at} is_past={true}/>
+          if @summary.may_review { <Address person_id={entry.author_id}/> }
+        </span>
         "note" => "{entry.note}"
         else => if @summary.may_manage { <Decisions trial_id={id} plot={plot}/> }
       }

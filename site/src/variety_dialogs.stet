@@ -5,6 +5,7 @@ import widgets/toasts
 import ../../src/model/plan { VarietyDetails, VarietyName }
 import ../../src/people
 import ../../src/varieties { ListedVariety }
+import ./address { Address }
 import ./frames { Field }
 
 // This stays open after each variety, since a whole class's are usually entered together.
@@ -63,15 +64,19 @@ view VarietyFields(edit details: Draft<VarietyDetails>, saved_student: Text? = n
   )
 
   <Field label="Name" id="variety-name" value={edit @details.name} required autofocus/>
-  <label>
-    "Student"
-    <select value={edit @details.student_id}>
-      <option value="">"Nobody in particular"</option>
-      for student in @students.sorted_by(it => it.name) {
-        <option value={student.id}>{student.name}</option>
-      }
-    </select>
-  </label>
+  <div class="student-field">
+    <label>
+      "Student"
+      <select value={edit @details.student_id}>
+        <option value="">"Nobody in particular"</option>
+        for student in @students.sorted_by(it => it.name) {
+          <option value={student.id}>"{student.name} " <small class="muted">"({student.email})"</small></option>
+        }
+      </select>
+    </label>
+    // A select cuts a long choice short, so this has the whole address.
+    <Address person_id={@details.student_id.text()}/>
+  </div>
   <Field label="Notes" value={edit @details.remark} placeholder="Parents, habit, seed lot"/>
 }
 
