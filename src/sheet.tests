@@ -1,5 +1,5 @@
 import test_tabs { css }
-import server/scenarios
+import server/scenarios { wait }
 import ./helpers { harvest_of }
 import ./main { play }
 import ./review
@@ -81,5 +81,38 @@ test "an assistant who starts partway goes on from there, and then round to the 
       tab.click("Save and go on")
       expect tab.texts(css("h2")) == [next]
     }
+  })
+}
+
+test "the last plot's form is empty once it's saved, so a second press saves nothing" {
+  play(() => {
+    harvest = harvest_of(["SRS"])
+    for number in [101, 102] { harvest.settle(number, 900) }
+    tab = harvest.ada.open_tab("/trials/{harvest.id}/sheet")
+    for earlier, grams in ["1000", "1010"] {
+      tab.type("Weight in grams", grams)
+      tab.type("Note", "wet pods")
+      tab.click("Save and go on")
+      expect tab.value("Weight in grams") == "" and tab.value("Note") == ""
+      wait(2s)
+      tab.click("Save and go on")
+      expect harvest.plot(103).version.revision == earlier + 1
+    }
+
+    tab.type("Weight in grams", "100001")
+    tab.click("Save and go on")
+    expect tab.count(css(".field-error")) == 1 and tab.value("Weight in grams") == "100001"
+
+    tab.click("Plot was lost")
+    tab.type("Lost to", "Disease")
+    tab.type("Note", "rust")
+    tab.click("Report as lost")
+    expect tab.value("Lost to") == "" and tab.value("Note") == ""
+    wait(2s)
+    tab.click("Report as lost")
+    expect harvest.ada.send(Server.sheet.history(harvest.id, 103)).map(it => it.reading)
+      == [:lost(:disease), :weighed(1_010), :weighed(1_000)]
+    tab.click("Harvested")
+    expect tab.value("Weight in grams") == "" and tab.value("Note") == ""
   })
 }
