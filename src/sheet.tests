@@ -2,6 +2,7 @@ import test_tabs { css }
 import server/scenarios { wait }
 import ./helpers { harvest_of }
 import ./main { play }
+import ./people { invited }
 import ./review
 
 with scenarios, test_tabs
@@ -114,5 +115,60 @@ test "the last plot's form is empty once it's saved, so a second press saves not
       == [:lost(:disease), :weighed(1_010), :weighed(1_000)]
     tab.click("Harvested")
     expect tab.value("Weight in grams") == "" and tab.value("Note") == ""
+  })
+}
+
+type Typing = weight | zero | too_heavy | loss
+type Signal = good | slow | lost_reply | overtaken
+data Attempt { typing: Typing, signal: Signal, is_followed_by_reload: Bool }
+type Attempts = List<Attempt> where 1 <= it.size <= 5
+
+// The row has three plots, so the attempts may start with one to go on to, and then run out.
+test "a form is empty after each save, and keeps what was typed after each refusal" (
+  attempts: Attempts,
+) {
+  set_time_limit(5m)
+  play(() => {
+    (harvest, (bo, _)) = (harvest_of(["SRS"]), invited("Bo", :assistant))
+    harvest.settle(101, 900)
+    tab = harvest.ada.open_tab("/trials/{harvest.id}/sheet")
+    for attempt in attempts {
+      number = tab.texts(css("h2"))[0].strip_prefix("Plot ")?.to_int() else panic("a plot is open")
+      is_loss = attempt.typing is :loss
+      tab.click(if is_loss { "Plot was lost" } else { "Harvested" })
+      field = if is_loss { "Lost to" } else { "Weight in grams" }
+      tab.type(field, match attempt.typing {
+        :weight => "1000"
+        :zero => "0"
+        :too_heavy => "100001"
+        :loss => "Disease"
+      })
+
+      tab.type("Note", "wet pods")
+      typed = [tab.value(field), tab.value("Note")]
+      match attempt.signal {
+        :good => {}
+        :slow => tab.set_network(:late_request(3s), optional: true)
+        :lost_reply => tab.set_network(:lost_reply(1), optional: true)
+        :overtaken => bo.send(harvest.weighing(number, 950))
+      }
+
+      revision = harvest.plot(number).version.revision
+      tab.click(css("form button"))
+      wait(15s)
+      tab.set_network(:ok)
+      is_saved = attempt.typing is not :too_heavy and attempt.signal is not :overtaken
+      expect harvest.plot(number).version.revision == revision + if is_saved { 1 } else { 0 }
+      if not is_saved {
+        expect [tab.value(field), tab.value("Note")] == typed
+        continue
+      }
+
+      if attempt.is_followed_by_reload { tab.reload() }
+      shown = if tab.is_visible("Lost to") { "Lost to" } else { "Weight in grams" }
+      expect tab.value(shown) == "" and tab.value("Note") == ""
+      tab.click("Harvested")
+      expect tab.value("Weight in grams") == "" and not tab.screen().contains("0 g counts")
+    }
   })
 }
