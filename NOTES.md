@@ -65,6 +65,8 @@ The brief leaves these open. Each says what the app does today.
 - The breeder can mark any plot lost directly, even one that has a weight.
 - Any assistant can correct an entry until it's approved. After 20 entries in a row for one plot, the
   breeder has to approve it or send it back, which allows 20 more.
+- Once a weight or a loss is saved, the form is empty, even if there's no plot to go on to. After a
+  refusal it keeps what was typed.
 - The breeder sends an entry back with a reason from a fixed list, so that no remark can name a variety.
 - Assistants see each other's weights and notes, and the trial's name and site, so the breeder
   should keep varieties out of those two.

@@ -132,6 +132,7 @@ test "a form is empty after each save, and keeps what was typed after each refus
     (harvest, (bo, _)) = (harvest_of(["SRS"]), invited("Bo", :assistant))
     harvest.settle(101, 900)
     tab = harvest.ada.open_tab("/trials/{harvest.id}/sheet")
+    var is_overtaken = false  // Bo's entry stops the next press that has a valid weight or loss.
     for attempt in attempts {
       number = tab.texts(css("h2"))[0].strip_prefix("Plot ")?.to_int() else panic("a plot is open")
       is_loss = attempt.typing is :loss
@@ -150,14 +151,18 @@ test "a form is empty after each save, and keeps what was typed after each refus
         :good => {}
         :slow => tab.set_network(:late_request(3s), optional: true)
         :lost_reply => tab.set_network(:lost_reply(1), optional: true)
-        :overtaken => bo.send(harvest.weighing(number, 950))
+        :overtaken => {
+          bo.send(harvest.weighing(number, 950))
+          is_overtaken = true
+        }
       }
 
       revision = harvest.plot(number).version.revision
       tab.click(css("form button"))
       wait(15s)
       tab.set_network(:ok)
-      is_saved = attempt.typing is not :too_heavy and attempt.signal is not :overtaken
+      is_saved = attempt.typing is not :too_heavy and not is_overtaken
+      if attempt.typing is not :too_heavy { is_overtaken = false }
       expect harvest.plot(number).version.revision == revision + if is_saved { 1 } else { 0 }
       if not is_saved {
         expect [tab.value(field), tab.value("Note")] == typed

@@ -71,19 +71,19 @@ view EntryForm(trial_id: Text, plot: SheetPlot, on.saved: Int) {
   var is_lost = false
   var typed = ""
 
-  action weigh(grams: Grams, note: Note) {
-    skip if running
-
+  fn weigh(grams: Grams, note: Note) {
     await Server.weighing.weigh(trial_id, @decision.seen, grams, note)
     toasts.show("Saved {words.grams(grams)} for plot {plot.number}.", kind: :success)
-    await on.saved(plot.number)
   }
 
-  action report_lost(loss: Loss, note: Note) {
-    skip if running
-
+  fn report_lost(loss: Loss, note: Note) {
     await Server.weighing.report_lost(trial_id, @decision.seen, loss, note)
     toasts.show("Reported plot {plot.number} as lost.", kind: :success)
+  }
+
+  // The last plot has none to go on to, so each form resets itself before it calls this.
+  fn go_on() {
+    @typed = ""
     await on.saved(plot.number)
   }
 
@@ -92,13 +92,27 @@ view EntryForm(trial_id: Text, plot: SheetPlot, on.saved: Int) {
     <button aria-pressed={@is_lost} on.click={@is_lost = true}>"Plot was lost"</button>
   </div>
   if @is_lost {
-    <form key={plot.number} on.submit={report_lost(form)}>
+    <form
+      key={plot.number}
+      on.submit={
+        await report_lost(form)
+        form.reset()
+        await go_on()
+      }
+    >
       <LossField/>
       <Field label="Note" name="note" placeholder="Optional" autocomplete="off"/>
       <button class="primary">"Report as lost"</button>
     </form>
   } else {
-    <form key={plot.number} on.submit={weigh(form)}>
+    <form
+      key={plot.number}
+      on.submit={
+        await weigh(form)
+        form.reset()
+        await go_on()
+      }
+    >
       <Field
         label="Weight in grams"
         name="grams"
