@@ -1,29 +1,7 @@
 # Notes
 
 ## Open questions
-The brief leaves these open. Each says what the app does today.
-
-- **May someone who has seen an open plan be made an assistant?** Yes, after a warning, unless they
-  have a variety. It could be refused while any trial is open.
-- **Should a shuffle hide where the standards are?** It doesn't. They're at both ends of each row and
-  at even steps between, in the same places every time, so an assistant can work them out. The inner
-  ones could be placed by chance, at the cost of uneven gaps. The breeder can move them by hand.
-- **Should starting, closing or deleting a trial stop if another breeder has just changed it?** They
-  go ahead, except that a deletion stops at a new name or site. Each could ask for another look.
-- **Is a gain in grams or in percent?** Grams: the plot's weight minus the average of its two
-  standards. A percentage has no answer when both standards yield nothing.
-- **What if the nearest standard is lost?** It's skipped, and the next one along the same row is used.
-- **What if the nearest standard just hasn't been approved yet?** The plot waits for it. It isn't
-  scored against a farther one meanwhile, since that score would be wrong.
-- **Do students see results before the trial closes?** Yes, from approved weights, marked as
-  provisional. The app can't stop a student from telling an assistant what grows where.
-- **May the breeder enter weights?** No, since the breeder knows what grows where.
-- **Is there a least number of scored plots to be ranked?** One is enough. The ranking shows how
-  many each variety has.
-- **What about someone whom an earlier release made an assistant despite their variety?** They keep
-  the role, but every entry of theirs in that trial is refused, and they're told why. Entries that
-  they've already made stand, and can be approved with no warning, so the breeder should look at
-  those and send them back. Approving them could be refused instead.
+None.
 
 ## Rules that always hold
 
@@ -34,8 +12,10 @@ The brief leaves these open. Each says what the app does today.
 | Field assistant | Plot numbers and what's been entered for them. Once the trial closes, all that a student sees | Enters weights, and reports lost plots |
 | Breeder | Everything | Gives roles, plans trials, approves or sends back entries, marks plots lost, closes trials |
 
-1. Until a trial closes, an assistant can't learn what grows in any plot, or even which varieties are in it.
-2. Only a field assistant enters a weight. A student never can.
+1. Until a trial closes, the app tells an assistant nothing of what grows in any plot, or even which
+   varieties are in it.
+2. Only a field assistant enters a weight. A student never can, and nor can a breeder, who knows what
+   grows where.
 3. Only a breeder approves an entry or sends it back, and nobody approves a weight that they entered.
 4. A weight counts only once it's approved, and then only a breeder can reopen it.
 5. A plot's score is its weight minus the average of the nearest standard on each side, in its own row.
@@ -59,6 +39,11 @@ The brief leaves these open. Each says what the app does today.
 - Plots are numbered by row: 101, 102, … and then 201, 202, … A trial has up to 60 varieties, and
   up to 30 rows of up to 60 plots.
 - Weights are whole grams, from 0 to 100,000. A weight of 0 is a real result, and counts.
+- A gain is in grams, and not in percent.
+- If the nearest standard is lost, the next one along the same row is used. If it just hasn't been
+  approved yet, the plot waits for it, and isn't scored against a farther one meanwhile.
+- Students see the results of approved weights before the trial closes, marked as provisional.
+- One scored plot is enough for a variety to be ranked. The ranking shows how many each has.
 - With an even number of scores, the middle is halfway between the two central ones. Nothing is rounded.
 - Varieties with the same middle result share a rank (1, 1, 3). One with no score has no rank.
 - An assistant's report of a lost plot needs approval, as a weight does.
@@ -72,6 +57,10 @@ The brief leaves these open. Each says what the app does today.
   should keep varieties out of those two.
 - A weight is flagged if it's over twice or under half the trial's middle weight, once five plots
   have been weighed. A flag stops nothing.
+- A shuffle puts the standards at both ends of each row and at even steps between, in the same places
+  every time, since that makes the scores fairer. The breeder can move them by hand.
+- Starting, closing and deleting a trial go ahead despite another breeder's change, except that a
+  deletion stops at a new name or site.
 - The harvest can start once some new variety is planted between two standards.
 - A trial can go back to planning until its first entry, and can be deleted only in planning.
 - A variety can't be removed while it's planted, and no two in a trial share a name.
@@ -81,7 +70,11 @@ The brief leaves these open. Each says what the app does today.
 - Someone whom an earlier release made a breeder despite their variety keeps the role, and their
   earlier decisions stand. They can look at that trial and run the others, but can change nothing in
   it, and its screens say why. While it's being planned, another breeder can take their name off.
-- The breeder is warned before any other change of role that would spoil the blind.
+- Someone whom an earlier release made an assistant despite their variety keeps the role, but each
+  new entry of theirs in that trial is refused, and they're told why. Entries that an earlier release
+  let through can still be approved, with no warning.
+- The breeder is warned before any other change of role that would spoil the blind. After that
+  warning, someone with no variety may be made an assistant, even if they have seen a plan.
 - People may share a name, and change theirs at any time. Every screen shows today's name. A breeder
   sees the email address with it in the review, each plot's history and the list of students to credit.
 - Someone whose invitation is withdrawn keeps their name in any closed trial that credits them.
