@@ -41,7 +41,9 @@ pub view PlotPanel(summary: TrialSummary, plot: SheetPlot, on.saved: Int) {
     }
     if @entries is some(found) and not found.is_empty() {
       <ol class="history" aria-label="History">
-        for i, entry in found key i { <HistoryLine entry={entry} shows_address={summary.may_review}/> }
+        for i, entry in found key i {
+          <HistoryLine entry={entry} shows_address={summary.may_review}/>
+        }
       </ol>
     }
   </div>

@@ -70,7 +70,9 @@ view VarietyFields(edit details: Draft<VarietyDetails>, saved_student: Text? = n
       <select value={edit @details.student_id}>
         <option value="">"Nobody in particular"</option>
         for student in @students.sorted_by(it => it.name) {
-          <option value={student.id}>"{student.name} " <small class="muted">"({student.email})"</small></option>
+          <option value={student.id}>
+            "{student.name} " <small class="muted">"({student.email})"</small>
+          </option>
         }
       </select>
     </label>
