@@ -114,18 +114,15 @@ pub State is saved_state.Stored {
 
     // An earlier release could make a breeder of such a person. This goes by the plan as it was, so
     // they can't take their own name off it either.
-    stays_out = trials.all_changes(
-      before.trials,
-      (id, _, _) => not rules.competes_in(before, id, tx.user_id),
+    not_own_trial =
+      trials.all_changes(before.trials, (id, _, _) => not rules.competes_in(before, id, tx.user_id))
+    not_own_plan =
+      plans.all_changes(before.plans, (id, _, _) => not rules.competes_in(before, id, tx.user_id))
+    not_own_plots = records.all_changes(
+      before.records,
+      (key, _, _) => not (is_breeder and rules.competes_in(before, key.0, tx.user_id)),
     )
-      and plans.all_changes(
-        before.plans,
-        (id, _, _) => not rules.competes_in(before, id, tx.user_id),
-      )
-      and records.all_changes(
-        before.records,
-        (key, _, _) => not (is_breeder and rules.competes_in(before, key.0, tx.user_id)),
-      )
+    stays_out = not_own_trial and not_own_plan and not_own_plots
     kept_out = tx.keeps_rule("no breeder changes an open trial that has their variety", stays_out)
     proved require kept_out
 
