@@ -10,7 +10,7 @@ None.
 | Someone who has just joined | Nothing | Waits for a role |
 | Student | Varieties, rows, approved weights, scores and ranking | Only looks |
 | Field assistant | Plot numbers and what's been entered for them. Once the trial closes, all that a student sees | Enters weights, and reports lost plots |
-| Breeder | Everything | Gives roles, plans trials, approves or sends back entries, marks plots lost, closes trials |
+| Breeder | Everything | Gives roles, plans trials, opens and removes pickings, approves or sends back entries, marks plots lost, closes trials |
 
 1. Until a trial closes, the app tells an assistant nothing of what grows in any plot, or even which
    varieties are in it.
@@ -19,12 +19,15 @@ None.
 3. Only a breeder approves an entry or sends it back, and nobody approves a weight that they entered.
 4. A weight counts only once it's approved, and then only a breeder can reopen it.
 5. A plot's score is its weight minus the average of the nearest standard on each side, in its own row.
-6. A lost plot is skipped, and never counts as zero, whether it's a new variety or the standard.
+   Each of the three weights is a total over exactly the same pickings.
+6. A lost plot is skipped, and never counts as zero, whether it's a new variety or the standard. A
+   missing, unapproved or lost picking is never counted as zero, or left out of a total.
 7. A plot without a usable standard on both sides in its row has no score.
 8. Varieties are ranked by the middle (median) of their scores.
 9. Only a breeder creates, plans, starts, closes or deletes a trial.
 10. The varieties and the layout can't change once the harvest has started.
-11. A trial closes only when every plot has an approved weight or is marked lost.
+11. A trial closes only when every picking is settled: each plot has an approved weight or loss in
+    it, or was lost earlier.
 12. A closed trial never changes or reopens.
 13. Everything that's entered or decided about a plot is kept, with who did it and when.
 14. Nobody approves or overwrites an entry that has changed since they saw it.
@@ -34,11 +37,35 @@ None.
 17. Once someone has signed in, their role changes only from the one that the breeder saw.
 18. A breeder can always tell which account made an entry or a decision.
 19. Only a breeder sees other people's email addresses.
+20. An entry or a decision lands in the picking that the person saw, or nowhere.
+21. A harvest has 1 to 8 pickings. A breeder opens another only once the newest has an entry, and
+    removes only the newest, while it has none. Picking 1 is never removed.
+22. An approved loss loses the plot from that picking on. Its later pickings take no entry or
+    decision, and what they already have counts for nothing unless the loss is reopened.
+23. A student sees no unapproved weight in any picking, nor a total that has one.
 
 ## Other rules that you'd notice
 - Plots are numbered by row: 101, 102, … and then 201, 202, … A trial has up to 60 varieties, and
   up to 30 rows of up to 60 plots.
-- Weights are whole grams, from 0 to 100,000. A weight of 0 is a real result, and counts.
+- Each plot takes its own weight or loss in each picking, with its own history. Earlier pickings
+  needn't be finished, and stay open. A trial that an earlier release saved has one picking.
+- Weights are whole grams, from 0 to 100,000 in each picking. A weight of 0 is a real result, as when
+  nothing is ripe, and counts.
+- For opening and removing a picking, anything in a plot's history there is an entry, even the
+  breeder's own mark of a loss, or a weight that an earlier loss has set aside.
+- A picking that's removed and opened again is a new one, and refuses what was typed for the old one.
+- The field sheet starts on the newest picking, and then stays where it is, even through a reload. It
+  says when there's a newer one. If its picking is removed, it says so in place of the form.
+- The review lists the waiting entries of every picking. A plot's loss can be approved together with
+  its entry in a later picking, which is then approved too, but counts only if the loss is reopened.
+- Up to a picking, a plot is lost if it has an approved loss by then, has its total if every weight
+  is approved, and otherwise waits. Later pickings make no difference.
+- The results start on the latest picking that's settled along with all before it, or else on
+  picking 1. They go back to that if the chosen picking is removed. A choice carries over between the
+  ranking, the rows and the spreadsheet.
+- In a trial with several pickings, the spreadsheet's weight is the total, and it has a column for
+  each picking covered, even if that's only picking 1. A cell there is blank unless its weight is
+  approved and comes before any approved loss.
 - A gain is in grams, and not in percent.
 - If the nearest standard is lost, the next one along the same row is used. If it just hasn't been
   approved yet, the plot waits for it, and isn't scored against a farther one meanwhile.
@@ -48,15 +75,15 @@ None.
 - Varieties with the same middle result share a rank (1, 1, 3). One with no score has no rank.
 - An assistant's report of a lost plot needs approval, as a weight does.
 - The breeder can mark any plot lost directly, even one that has a weight.
-- Any assistant can correct an entry until it's approved. After 20 entries in a row for one plot, the
-  breeder has to approve it or send it back, which allows 20 more.
+- Any assistant can correct an entry until it's approved. After 20 entries in a row for one plot in
+  one picking, the breeder has to approve it or send it back, which allows 20 more.
 - Once a weight or a loss is saved, the form is empty, even if there's no plot to go on to. After a
   refusal it keeps what was typed.
 - The breeder sends an entry back with a reason from a fixed list, so that no remark can name a variety.
 - Assistants see each other's weights and notes, and the trial's name and site, so the breeder
   should keep varieties out of those two.
-- A weight is flagged if it's over twice or under half the trial's middle weight, once five plots
-  have been weighed. A flag stops nothing.
+- A weight is flagged if it's over twice or under half its picking's middle weight, once five plots
+  have been weighed in that picking, leaving out any that were lost earlier. A flag stops nothing.
 - A shuffle puts the standards at both ends of each row and at even steps between, in the same places
   every time, since that makes the scores fairer. The breeder can move them by hand.
 - Starting, closing and deleting a trial go ahead despite another breeder's change, except that a
