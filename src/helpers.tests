@@ -1,13 +1,15 @@
 // What the scenes of a harvest share.
 import calls { ExportCall, Seen }
-import server/scenarios { TestClient }
-import ./account { signed_in }
+import server/scenarios { TestClient, anonymous, checkpoint }
+import ./account { mailed_code, signed_in }
 import ./layout { planted_trial }
 import ./model/record { Grams }
 import ./people { invited }
+import ./reset
 import ./review
 import ./sheet { SheetPlot, Version }
 import ./stages
+import ./trials
 import ./weighing
 
 // A trial whose harvest has started, and someone in each role. Sam bred Ruby.
@@ -49,4 +51,29 @@ pub fn Harvest.settle(self, number: Int, grams: Grams) {
 
 pub fn Harvest.lose(self, numbers: [Int]) {
   @breeder.send(Server.review.mark_lost(@id, @all_seen(numbers), :pests))
+}
+
+// ## Data that an earlier release saved
+
+// A scene can't check a password that a real server saved, so this sets a new one.
+pub fn returning(name: Str) -> TestClient {
+  since = checkpoint()
+  anonymous().send(Server.reset.send_link("{name}@example.com"))
+  anonymous().send(Server.reset.set_password(mailed_code(name, since), "a-password"))
+  signed_in(name)
+}
+
+pub fn trial_named(client: TestClient, name: Str) -> Text {
+  listed = client.send(Server.trials.list())
+  copy (listed.first_where(it => it.details.name == name) else panic("no such trial")).id
+}
+
+pub fn old_spring() -> Harvest {
+  breeder = returning("breeder")
+  Harvest {
+    id: trial_named(breeder, "Spring"),
+    breeder,
+    ada: returning("ada"),
+    sam: returning("sam"),
+  }
 }

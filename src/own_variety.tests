@@ -3,7 +3,7 @@ import calls { Edit, Seen }
 import test_tabs { css }
 import server/scenarios { TestClient, anonymous, checkpoint, start }
 import ./account { mailed_code, signed_in }
-import ./helpers { Harvest }
+import ./helpers { Harvest, old_spring, returning, trial_named }
 import ./layout { as_first_numbered, planted_trial }
 import ./main { play, play_with }
 import ./model/plan { VarietyDetails }
@@ -97,29 +97,6 @@ test "they can be made a breeder once no open trial has a variety of theirs" {
 // 700, 800, 1,500, 1,100 and 1,000 g. Sam then marked 103 lost, 104 is waiting, and the rest are
 // approved.
 const old_data = embed "old_data/promoted_student/"
-
-// A scene can't check a password that a real server saved, so this sets a new one.
-fn returning(name: Str) -> TestClient {
-  since = checkpoint()
-  anonymous().send(Server.reset.send_link("{name}@example.com"))
-  anonymous().send(Server.reset.set_password(mailed_code(name, since), "a-password"))
-  signed_in(name)
-}
-
-fn trial_named(client: TestClient, name: Str) -> Text {
-  listed = client.send(Server.trials.list())
-  copy (listed.first_where(it => it.details.name == name) else panic("no such trial")).id
-}
-
-fn old_spring() -> Harvest {
-  breeder = returning("breeder")
-  Harvest {
-    id: trial_named(breeder, "Spring"),
-    breeder,
-    ada: returning("ada"),
-    sam: returning("sam"),
-  }
-}
 
 const why = "You have a variety in this trial, so only another breeder can change it."
 

@@ -1,0 +1,43 @@
+// Data from before a trial could have several pickings.
+import server/scenarios
+import ./helpers { old_spring }
+import ./main { play_with }
+import ./results
+import ./sheet
+import ./spreadsheet
+
+with scenarios
+
+// The last release with one weight to a plot saved this. Spring's row is SRSJS, and its weights of
+// 400, 700, 600, 500 and 600 g are approved. Plot 102 was first entered as 70 g, and sent back.
+const old_data = embed "old_data/one_picking/"
+
+// That release sent this for it.
+const old_lines: List<Text> = [
+  "\u{feff}Plot,Variety,Result,Weight (g),Left standard,Right standard,Standards' average (g),Gain (g)",
+  "101,Provider,standard,400,,,,",
+  "102,Ruby,scored,700,101,103,500.00,200.00",
+  "103,Provider,standard,600,,,,",
+  `"104","Jade","scored","500","103","105","600.00","-100.00"`,
+  "105,Provider,standard,600,,,,",
+]
+
+test "an earlier release's harvest opens with the same ranking, histories and spreadsheet" {
+  play_with(old_data, () => {
+    spring = old_spring()
+    ranking = spring.sam.send(Server.results.of_trial(spring.id)).ranking
+    expect ranking.map(it => (it.rank, it.name, it.middle)) == [(1, "Ruby", 200), (2, "Jade", -100)]
+    expect spring.sam.send(Server.spreadsheet.plots_csv(spring.id))
+      == old_lines.map(it => "{it}\r\n").join("")
+
+    histories =
+      [101, 102, 103, 104, 105].map(it => spring.ada.send(Server.sheet.history(spring.id, it)))
+    expect histories.map(it => it.size) == [2, 4, 2, 2, 2]
+    expect histories[1].map(it => (it.author, it.reading, it.status, it.note)) == [
+      ("Breeder", :weighed(700), :approved, ""),
+      ("Ada", :weighed(700), :submitted, ""),
+      ("Breeder", :weighed(70), :sent_back(:check_typing), ""),
+      ("Ada", :weighed(70), :submitted, "wet pods"),
+    ]
+  })
+}
