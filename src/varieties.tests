@@ -67,3 +67,18 @@ test "the breeder adds, edits and removes varieties" with test_tabs {
     expect tab.is_visible("The one to beat is Contender.")
   })
 }
+
+test "on a phone, a variety's Edit and Remove buttons are apart, and clear of its name"
+    with test_tabs {
+  play(() => {
+    breeder = signed_in("breeder")
+    (id, name) = (new_trial(breeder), "Cherokee Trail of Tears Improved, No. 12")
+    breeder.send(Server.varieties.add(id, VarietyDetails { name }))
+    tab = breeder.open_tab("/trials/{id}/varieties")
+    tab.resize(each(1_200, 320, 390), 800)
+    (pencil, bin) = (tab.bounding_box("Edit {name}"), tab.bounding_box("Remove {name}"))
+    expect not pencil.overlaps(bin) and pencil.width >= 24.0 and bin.width >= 24.0
+    expect not pencil.overlaps(tab.bounding_box(css("td:first-child")))
+    expect not tab.overflows_horizontally(css("html"))
+  })
+}

@@ -67,20 +67,23 @@ view VarietyButtons(trial_id: Text, entered: ListedVariety) {
   live decision = calls.deciding_on(Variety { id: entered.id, details: entered.details })
   var is_editing = false
 
-  <button class="ghost icon small" aria-label="Edit {@name}" on.click={@is_editing = true}>
-    <Icon name={icons.pencil}/>
-  </button>
-  <button
-    class="ghost icon small"
-    aria-label="Remove {@name}"
-    on.click={
-      if await dialog.confirm("Remove {@name}?", accept: "Remove", is_destructive: true) {
-        await Server.varieties.remove(trial_id, @decision.seen)
+  // On a phone the table pulls its cell's own buttons together, so these have a box.
+  <div class="variety-buttons">
+    <button class="ghost icon small" aria-label="Edit {@name}" on.click={@is_editing = true}>
+      <Icon name={icons.pencil}/>
+    </button>
+    <button
+      class="ghost icon small"
+      aria-label="Remove {@name}"
+      on.click={
+        if await dialog.confirm("Remove {@name}?", accept: "Remove", is_destructive: true) {
+          await Server.varieties.remove(trial_id, @decision.seen)
+        }
       }
-    }
-  >
-    <Icon name={icons.trash_2}/>
-  </button>
+    >
+      <Icon name={icons.trash_2}/>
+    </button>
+  </div>
   if @is_editing {
     <EditVarietyDialog trial_id={trial_id} entered={entered} on.close={@is_editing = false}/>
   }
