@@ -118,6 +118,19 @@ test "the last plot's form is empty once it's saved, so a second press saves not
   })
 }
 
+test "the warning about 0 g goes with the 0, and not before" {
+  play(() => {
+    harvest = harvest_of(["SRS"])
+    tab = harvest.ada.open_tab("/trials/{harvest.id}/sheet")
+    tab.type("Weight in grams", "0")
+    tab.click("Harvested")
+    expect tab.value("Weight in grams") == "0" and tab.screen().contains("0 g counts")
+    tab.click("Plot was lost")
+    tab.click("Harvested")
+    expect tab.value("Weight in grams") == "" and not tab.screen().contains("0 g counts")
+  })
+}
+
 type Typing = weight | zero | too_heavy | loss
 type Signal = good | slow | lost_reply | overtaken
 data Attempt { typing: Typing, signal: Signal, is_followed_by_reload: Bool }

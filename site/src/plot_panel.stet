@@ -83,6 +83,12 @@ view EntryForm(trial_id: Text, plot: SheetPlot, on.saved: Int) {
     toasts.show("Reported plot {plot.number} as lost.", kind: :success)
   }
 
+  // The weight's field goes, and comes back empty.
+  fn choose_lost() {
+    @is_lost = true
+    @typed = ""
+  }
+
   // The last plot has none to go on to, so each form resets itself before it calls this.
   fn go_on() {
     @typed = ""
@@ -91,7 +97,7 @@ view EntryForm(trial_id: Text, plot: SheetPlot, on.saved: Int) {
 
   <div class="segmented" role="group" aria-label="What happened">
     <button aria-pressed={not @is_lost} on.click={@is_lost = false}>"Harvested"</button>
-    <button aria-pressed={@is_lost} on.click={@is_lost = true}>"Plot was lost"</button>
+    <button aria-pressed={@is_lost} on.click={choose_lost()}>"Plot was lost"</button>
   </div>
   if @is_lost {
     <form
