@@ -161,3 +161,24 @@ test "bars are drawn to the heaviest plot, and a variety's link picks out its pl
     expect tab.count(css(".faded")) == 0
   })
 }
+
+test "a row that runs off the screen says so, and one that fits doesn't" with test_tabs {
+  play(() => {
+    harvest = harvest_of(["SRJOSRJOSRJOS", "SRS"])
+    screen = each("rows", "layout")
+    if screen == "layout" {
+      harvest.breeder.send(Server.stages.back_to_planning(harvest.id))
+    }
+
+    tab = harvest.breeder.open_tab("/trials/{harvest.id}/{screen}")
+    for (width, is_cut_off) in [(390, true), (800, true), (1_400, false)] {
+      tab.resize(width, 800)
+      expect tab.overflows_horizontally(css(".field-row:first-child .plots")) == is_cut_off
+      expect tab.bounding_boxes(css(".scroll-hint small")).map(it => it.height > 0.0)
+        == [is_cut_off, false]
+    }
+
+    tab.resize(390, 800)
+    expect tab.texts(css(".scroll-hint small"))[0] == "13 plots. Scroll sideways for more"
+  })
+}

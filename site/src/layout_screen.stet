@@ -7,6 +7,7 @@ import ../../src/model/plan { Seed }
 import ../../src/trials
 import ../../src/varieties { VarietyList }
 import ./colors { Swatch, hue_of }
+import ./scroll_hint { ScrollHint }
 import ./shuffle_dialog { ShuffleDialog }
 import ./trial_frame { TrialFrame }
 
@@ -149,6 +150,7 @@ view PlannedRow(
         </button>
       }
     </div>
+    <ScrollHint plots={planned.size} places={planned.size + if tool is none { 0 } else { 1 }}/>
   </div>
 }
 

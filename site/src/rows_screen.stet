@@ -6,6 +6,7 @@ import ../../src/results { ResultPlot }
 import ../../src/spreadsheet
 import ../../src/trials
 import ./ranking_screen { GainText }
+import ./scroll_hint { ScrollHint }
 import ./trial_frame { TrialFrame }
 import ./words
 import ./working { Working }
@@ -59,6 +60,7 @@ view RowsScreen(
             />
           }
         </div>
+        <ScrollHint plots={row.size} places={row.size}/>
         if open_plot is some(opened) {
           <Working plot={opened} row={row} standard={@found.standard}/>
         }

@@ -13,15 +13,26 @@
   background: var(--ink);
 }
 .swatch.standard { border-radius: 2px }
-.field { display: grid; gap: 0.75rem; grid-template-columns: minmax(0, 1fr) }
+.field { --least-plot: 4.3rem; display: grid; gap: 0.75rem; grid-template-columns: minmax(0, 1fr) }
 .field-row { display: grid; grid-template-columns: 3.5rem minmax(0, 1fr); align-items: center }
 .field-row > h3 { font: 600 0.8rem var(--font-sans); color: var(--muted-foreground) }
 .plots { display: flex; gap: 4px; align-items: center; overflow-x: auto; padding: 4px }
 .plots > .icon { flex: none }
+.scroll-hint { grid-column: -2; container-type: inline-size }
+.scroll-hint > small {
+  --hidden-width: calc(var(--places) * (var(--least-plot) + 4px) - 100cqi);
+  display: flex;
+  align-items: center;
+  justify-content: end;
+  gap: 0.3rem;
+  height: clamp(0px, 1000 * var(--hidden-width), 1.5rem);
+  overflow: hidden;
+  font-weight: 600;
+}
 .plot {
   display: grid;
   grid-template-columns: minmax(0, 1fr);
-  flex: 0 0 clamp(4.3rem, 100% / var(--longest) - 4px, 7rem);
+  flex: 0 0 clamp(var(--least-plot), 100% / var(--longest) - 4px, 7rem);
   align-self: stretch;
   align-content: start;
   justify-items: center;
@@ -54,6 +65,7 @@
 
 @media print {
   .plots { flex-wrap: wrap; print-color-adjust: exact }
+  .scroll-hint { display: none }
 }
 
 /* The layout */
