@@ -2,6 +2,7 @@
 
 pub const max_rows = 30
 pub const max_row_size = 60
+pub const max_pickings = 8
 
 // Rows and positions count from 0.
 pub fn plot_number(row: Int, position: Int) -> Int { (row + 1) * 100 + position + 1 }

@@ -6,7 +6,7 @@ import server/private_rows
 import ./model/plan { Plan }
 import ./model/record { Record }
 import ./model/scoring { Outcome }
-import ./model/trial { Stage, Trial }
+import ./model/trial { Picking, Stage, Trial }
 import ./roles
 import ./roles { Role }
 import ./rules
@@ -103,7 +103,7 @@ pub fn plan_to_change(db: State, user: User, id: Str) -> Plan {
 // From the start of the harvest, a trial lists every plot of its layout, as State.invariants shows.
 pub spec fn approved_outcome(db: State, trial_id: Str, number: Int) -> Outcome {
   if db.trials.row(trial_id) is some(found) and found.plots.has(number) {
-    scoring.outcome_of(db.records.row((trial_id, number)))
+    scoring.outcome_of(db.records.row((trial_id, 1, number)))
   } else {
     :pending
   }
@@ -119,35 +119,42 @@ pub fn outcomes(db: State, user: User, trial_id: Str) -> Map<Int, Outcome> {
 
   // The records are read into a list first, which lets blind.stet compare two runs of this.
   listed = trial(db, user, trial_id).plots.map(number => {
-    (number, scoring.outcome_of(db.records.get((trial_id, number))))
+    (number, scoring.outcome_of(db.records.get((trial_id, 1, number))))
   })
 
   Map.of(listed, it => it)
 }
 
-// Each plot's number and record, in order.
-pub fn records(db: State, user: User, trial_id: Str) -> List<(Int, Record?)> {
+// Each plot's number and its record in one picking, in order. It's empty if there's no such
+// picking.
+pub fn records(db: State, user: User, trial_id: Str, picking: Int) -> List<(Int, Record?)> {
   permit(user, :see_sheet)
-  trial(db, user, trial_id).plots.map(number => (number, db.records.get((trial_id, number))))
+  found = trial(db, user, trial_id)
+  if not (1 <= picking <= found.pickings) { return [] }
+  found.plots.map(number => (number, db.records.get((trial_id, picking, number))))
 }
 
-// Returns none if nothing has been entered for the plot.
-pub fn record(db: State, user: User, trial_id: Str, number: Int) -> Record? {
+// Returns none if nothing has been entered for the plot in that picking.
+pub fn record(db: State, user: User, trial_id: Str, picking: Int, number: Int) -> Record? {
   permit(user, :see_sheet)
   if not trial(db, user, trial_id).plots.has(number) {
     fail calls.not_found("This trial has no plot {number}.")
   }
 
-  db.records.get((trial_id, number))
+  db.records.get((trial_id, picking, number))
 }
 
 pub fn record_to_change(
   db: State,
   user: User,
   trial_id: Str,
+  picking: Picking,
   number: Int,
   action: Action,
 ) -> Record? {
-  _ = trial_at(db, user, trial_id, action, :harvest)
-  record(db, user, trial_id, number)
+  if not trial_at(db, user, trial_id, action, :harvest).has_picking(picking) {
+    fail calls.invalid("Picking {picking.number} has been removed, so that wasn't saved.")
+  }
+
+  record(db, user, trial_id, picking.number, number)
 }

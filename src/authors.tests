@@ -9,7 +9,6 @@ import ./main { play }
 import ./people { change_role, id_of, invited, role_of }
 import ./results
 import ./review
-import ./roles { Role }
 import ./spreadsheet
 import ./varieties
 import ./stages

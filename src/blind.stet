@@ -18,7 +18,9 @@ import ./varieties
 import ./weighing
 
 // Assistants mustn't learn a plan, and students mustn't learn an entry that isn't approved.
-pub type Swap = plan(trial_id: Text, other: Plan) | entry(trial_id: Text, number: Int, other: Entry)
+pub type Swap =
+  | plan(trial_id: Text, other: Plan)
+  | entry(trial_id: Text, picking: Int, number: Int, other: Entry)
 
 // Returns the data with the swap made, or none if the user is allowed to tell the difference. This
 // doesn't ask access.stet, or a mistake there would change the rule along with the code.
@@ -32,11 +34,11 @@ fn swapped(db: State, user: User, swap: Swap) -> State? {
       if is_student or (is_assistant and db.trials.get(trial_id)?.stage == :closed) { return none }
       changed.save_plan(trial_id, other)
     }
-    :entry(trial_id, number, other) => {
+    :entry(trial_id, picking, number, other) => {
       // A student is told how many entries are waiting, so the status stays as it was.
-      status = try db.records.get((trial_id, number))?.latest.status
+      status = try db.records.get((trial_id, picking, number))?.latest.status
       if is_assistant or status is :approved or other.status != status { return none }
-      changed.add_entry(trial_id, number, other)
+      changed.add_entry(trial_id, picking, number, other)
     }
   }
 
@@ -81,16 +83,23 @@ pub fn one_trial(db: State, user: User, swap: Swap, id: Text) -> ProofOnly<Bool>
   reads_the_same(db, user, swap, it => trials.one(user, it, id))
 }
 
-pub fn field_sheet(db: State, user: User, swap: Swap, id: Text) -> ProofOnly<Bool> {
+pub fn field_sheet(db: State, user: User, swap: Swap, id: Text, picking: Int?) -> ProofOnly<Bool> {
   claim result
 
-  reads_the_same(db, user, swap, it => sheet.plots(user, it, id))
+  reads_the_same(db, user, swap, it => sheet.plots(user, it, id, picking: picking))
 }
 
-pub fn plot_history(db: State, user: User, swap: Swap, id: Text, number: Int) -> ProofOnly<Bool> {
+pub fn plot_history(
+  db: State,
+  user: User,
+  swap: Swap,
+  id: Text,
+  picking: Int,
+  number: Int,
+) -> ProofOnly<Bool> {
   claim result
 
-  reads_the_same(db, user, swap, it => sheet.history(user, it, id, number))
+  reads_the_same(db, user, swap, it => sheet.history(user, it, id, picking, number))
 }
 
 pub fn variety_list(db: State, user: User, swap: Swap, id: Text) -> ProofOnly<Bool> {
@@ -138,7 +147,8 @@ pub fn entering(
   // allow(lost-edit): the copy is only compared.
   after = reply(() => enter(user, edit other, edit tx, id, seen, reading, note))
   proof_only(
-    identical(before, after) and (swap is :entry(_, _, _) or identical(db.records, other.records))
+    identical(before, after)
+      and (swap is :entry(_, _, _, _) or identical(db.records, other.records))
   )
 }
 

@@ -12,8 +12,15 @@ import ./stages
 import ./trials
 import ./weighing
 
-// A trial whose harvest has started, and someone in each role. Sam bred Ruby.
-pub data Harvest { id: Text, breeder: TestClient, ada: TestClient, sam: TestClient }
+// A trial whose harvest has started, and someone in each role. Sam bred Ruby. Its methods are
+// about one picking.
+pub data Harvest {
+  id: Text,
+  breeder: TestClient,
+  ada: TestClient,
+  sam: TestClient,
+  picking: Int = 1,
+}
 
 // The rows are written as for `planted_trial`.
 pub fn harvest_of(letters: [Str]) -> Harvest {
@@ -25,7 +32,8 @@ pub fn harvest_of(letters: [Str]) -> Harvest {
 }
 
 pub fn Harvest.plot(self, number: Int) -> SheetPlot {
-  @breeder.send(Server.sheet.plots(@id)).first_where(it => it.number == number)
+  @breeder.send(Server.sheet.plots(@id, picking: @picking)).plots
+      .first_where(it => it.number == number)
     else panic("no such plot")
 }
 

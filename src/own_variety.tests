@@ -13,7 +13,6 @@ import ./people { change_role, id_of, invited, role_of }
 import ./reset
 import ./results
 import ./review
-import ./roles { Role }
 import ./stages
 import ./trials
 import ./varieties

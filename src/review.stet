@@ -17,14 +17,16 @@ export mutation approve(
 ) {
   claim if succeeds { changes_only_as_seen(old db, db, trial_id, seen.value) }
   claim if succeeds {
-    every plot in seen.value { db.status_of(trial_id, plot.number) == :approved }
+    every plot in seen.value { plot.saved_in(db, trial_id)?.latest.status == :approved }
   }
 
-  numbers = unchanged_plots(db, user, trial_id, seen)
-  for number in numbers {
-    invariant every done in numbers { _rest.has(done) or db.status_of(trial_id, done) == :approved }
+  places = unchanged_plots(db, user, trial_id, seen)
+  for (picking, number) in places {
+    invariant every done in places {
+      _rest.has(done) or db.status_of(trial_id, done.0, done.1) == :approved
+    }
 
-    entry = latest_entry(db, user, trial_id, number)
+    entry = latest_entry(db, user, trial_id, picking, number)
     if entry.status is not :submitted {
       fail calls.invalid("Plot {number} isn't waiting for approval.")
     }
@@ -33,7 +35,7 @@ export mutation approve(
       fail calls.forbidden("You entered plot {number} yourself, so you can't approve it.")
     }
 
-    db.add_entry(trial_id, number, decision(tx, entry.reading, :approved))
+    db.add_entry(trial_id, picking, number, decision(tx, entry.reading, :approved))
   }
 }
 
@@ -48,13 +50,14 @@ export mutation send_back(
 ) {
   claim if succeeds { changes_only_as_seen(old db, db, trial_id, [seen.value]) }
   claim if succeeds {
-    db.status_of(trial_id, seen.value.number) == :sent_back(doubt)
+    seen.value.saved_in(db, trial_id)?.latest.status == :sent_back(doubt)
   }
 
-  number = seen.value.number
-  entry = latest_entry(db, user, trial_id, number)
-  seen.check_unchanged(version_of(db, user, trial_id, number))
-  db.add_entry(trial_id, number, decision(tx, entry.reading, :sent_back(doubt)))
+  (picking, number) = (seen.value.picking.number, seen.value.number)
+  current = version_now(db, user, trial_id, seen.value)
+  entry = latest_entry(db, user, trial_id, picking, number)
+  seen.check_unchanged(current)
+  db.add_entry(trial_id, picking, number, decision(tx, entry.reading, :sent_back(doubt)))
 }
 
 export mutation mark_lost(
@@ -67,20 +70,17 @@ export mutation mark_lost(
 ) {
   claim if succeeds { changes_only_as_seen(old db, db, trial_id, seen.value) }
   claim if succeeds {
-    every plot in seen.value {
-      scoring.outcome_of(db.records.row((trial_id, plot.number))) is :lost
-    }
+    every plot in seen.value { scoring.outcome_of(plot.saved_in(db, trial_id)) is :lost }
   }
 
-  numbers = unchanged_plots(db, user, trial_id, seen)
-  for number in numbers {
+  places = unchanged_plots(db, user, trial_id, seen)
+  for (picking, number) in places {
     // This step keeps the proof quick.
-    invariant every done in numbers {
-      _rest.has(done) or scoring.outcome_of(db.records.row((trial_id, done))) is :lost
+    invariant every done in places {
+      _rest.has(done) or scoring.outcome_of(db.records.row((trial_id, done.0, done.1))) is :lost
     }
 
-    _ = access.record_to_change(db, user, trial_id, number, :manage)
-    db.add_entry(trial_id, number, decision(tx, :lost(loss), :approved))
+    db.add_entry(trial_id, picking, number, decision(tx, :lost(loss), :approved))
   }
 }
 
@@ -88,41 +88,41 @@ fn decision(tx: Tx, reading: Reading, status: Status) -> Entry {
   Entry { reading, status, author_id: tx.user_id, at: tx.now }
 }
 
-fn latest_entry(db: State, user: User, trial_id: Str, number: Int) -> Entry {
-  access.record_to_change(db, user, trial_id, number, :manage)?.latest
+fn latest_entry(db: State, user: User, trial_id: Str, picking: Int, number: Int) -> Entry {
+  access.record(db, user, trial_id, picking, number)?.latest
     else fail calls.invalid("Nothing has been entered for plot {number}.")
 }
 
-fn version_of(db: State, user: User, trial_id: Str, number: Int) -> Version {
-  Version { number, revision: record.revision(access.record(db, user, trial_id, number)) }
+// This refuses a plot that the user can't decide on in that picking.
+fn version_now(db: State, user: User, trial_id: Str, seen: Version) -> Version {
+  saved = access.record_to_change(db, user, trial_id, seen.picking, seen.number, :manage)
+  Version { ..seen, revision: record.revision(saved) }
 }
 
-fn unchanged_plots(db: State, user: User, trial_id: Str, seen: Seen<List<Version>>) -> Set<Int> {
+// Returns each picking and plot number once.
+fn unchanged_plots(
+  db: State,
+  user: User,
+  trial_id: Str,
+  seen: Seen<List<Version>>,
+) -> Set<(Int, Int)> {
   claim if succeeds {
-    every number: Int {
-      result.has(number) == seen.value.any(it => it.number == number)
+    every place: (Int, Int) {
+      result.has(place) == seen.value.any(it => (it.picking.number, it.number) == place)
     }
   }
 
   claim if succeeds {
-    every number in result {
+    db.trials.row(trial_id) is some(found) and every place in result {
       seen.value.has(Version {
-        number,
-        revision: record.revision(db.records.row((trial_id, number))),
+        picking: found.picking(place.0),
+        number: place.1,
+        revision: record.revision(db.records.row((trial_id, place.0, place.1))),
       })
     }
   }
 
   _ = access.trial_at(db, user, trial_id, :manage, :harvest)
-  var current = List<Version>()
-  for done, plot in seen.value {
-    invariant current.size == done and every it in current {
-      it.revision == record.revision(db.records.row((trial_id, it.number)))
-    }
-
-    current.push(version_of(db, user, trial_id, plot.number))
-  }
-
-  seen.check_unchanged(current)
-  Set.of(seen.value.map(it => it.number))
+  seen.check_unchanged(seen.value.map(it => version_now(db, user, trial_id, it)))
+  Set.of(seen.value.map(it => (it.picking.number, it.number)))
 }

@@ -16,7 +16,7 @@ test "an approved weight can't be changed until the breeder reopens it" {
     expect harvest.breeder.send(harvest.approving([102])) fails e
       and e.message == "Plot 102 isn't waiting for approval."
     harvest.settle(102, 950)
-    expect harvest.ada.send(Server.sheet.history(harvest.id, 102)).map(it => it.status)
+    expect harvest.ada.send(Server.sheet.history(harvest.id, 1, 102)).map(it => it.status)
       == [:approved, :submitted, :sent_back(:weigh_again), :approved, :submitted]
   })
 }

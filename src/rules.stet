@@ -23,11 +23,14 @@ pub fn is_next_stage(db: State, id: Str, was: Trial?, now: Trial?) -> Bool {
 pub fn is_open_or_settled(db: State, id: Str, now: Trial?) -> Bool {
   changed = now else return true
   changed.stage is not :closed
-    or changed.plots.all(number => db.records.get((id, number))?.latest.status == :approved)
+    or changed.plots.all(number => db.records.get((id, 1, number))?.latest.status == :approved)
 }
 
-pub fn is_being_harvested(db: State, trial_id: Str, number: Int) -> Bool {
-  db.trials.get(trial_id) is some(found) and found.stage is :harvest and found.plots.has(number)
+pub fn is_being_harvested(db: State, trial_id: Str, picking: Int, number: Int) -> Bool {
+  db.trials.get(trial_id) is some(found)
+    and found.stage is :harvest
+    and 1 <= picking <= found.pickings
+    and found.plots.has(number)
 }
 
 pub fn adds_one_entry(was: Record?, now: Record?, user_id: Str, time: Moment) -> Bool {
@@ -121,7 +124,7 @@ pub proof fn closing_leaves_no_plot_out(db: State, id: Str) {
   require is_open_or_settled(db, id, db.trials.row(id)) and matches_its_plan(db, id)
   claim opened(db.plans.row(id)) is some(planned) and every row, seeds in planned.rows {
     every at in 0..seeds.size {
-      db.records.row((id, plot_number(row, at)))?.latest.status == :approved
+      db.records.row((id, 1, plot_number(row, at)))?.latest.status == :approved
     }
   }
 }

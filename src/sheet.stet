@@ -6,25 +6,34 @@ import ./access
 import ./account
 import ./model/oddity { Oddity }
 import ./model/record { Entry, Reading, Record, Status }
+import ./model/trial { Picking }
 import ./state { State }
 
-// A plot as someone saw it. They pass this back with a decision, which is refused if the plot has
-// had another entry since.
-pub data Version { key number: Int, revision: Int }
+// A plot in a picking, as someone saw it. They pass this back with an entry or a decision, which is
+// refused if that picking has been removed, or the plot has had another entry in it since.
+pub data Version { picking: Picking, number: Int, revision: Int }
 
-// Every record that has changed is of a plot in `seen`, and was still just as it had been seen.
+pub spec fn Version.saved_in(self, db: State, trial_id: Str) -> Record? {
+  db.records.row((trial_id, @picking.number, @number))
+}
+
+// Every record that has changed is of a plot and a picking in `seen`, and was still just as it had
+// been seen.
 pub spec fn changes_only_as_seen(
   before: State,
   after: State,
   trial_id: Str,
   seen: [Version],
 ) -> Bool {
-  every id: Text {
-    every number: Int {
-      was = before.records.row((id, number))
-      identical(after.records.row((id, number)), was)
-        or (id == trial_id and seen.has(Version { number, revision: record.revision(was) }))
-    }
+  every key: (Text, Int, Int) {
+    (id, picking, number) = key
+    was = before.records.row(key)
+    identical(after.records.row(key), was)
+      or (id == trial_id and before.trials.row(id) is some(found) and seen.has(Version {
+        picking: found.picking(picking),
+        number,
+        revision: record.revision(was),
+      }))
   }
 }
 
@@ -42,6 +51,9 @@ pub data SheetPlot { key number: Int, version: Version, latest: ShownEntry?, odd
 
 pub SheetPlot is fields.Fields
 
+// It has no plots before the harvest, or if there's no such picking.
+pub data Sheet { picking: Picking, plots: List<SheetPlot> }
+
 fn shown(db: State, entry: Entry) -> ShownEntry {
   ShownEntry {
     reading: entry.reading,
@@ -57,23 +69,38 @@ fn weight_of(saved: Record?) -> Int? {
   if saved?.latest.reading is some(:weighed(grams)) { grams } else { none }
 }
 
-export query plots(user: User, db: State, trial_id: Text) -> List<SheetPlot> {
+// One picking's sheet, which is the newest if none is named.
+export query plots(user: User, db: State, trial_id: Text, picking: Int? = none) -> Sheet {
   // Every plot is listed, and the version and the author that are sent with an entry are its own.
   claim if succeeds {
-    db.trials.row(trial_id)?.plots == result.map(it => it.number) and every plot in result {
-      saved = db.records.row((trial_id, plot.number))
-      plot.version == Version { number: plot.number, revision: record.revision(saved) }
-        and plot.latest?.reading == saved?.latest.reading
-        and plot.latest?.status == saved?.latest.status
-        and plot.latest?.author_id == saved?.latest.author_id
-    }
+    db.trials.row(trial_id) is some(found)
+      and result.picking == found.picking(picking else found.pickings)
+      and (not found.has_picking(result.picking)
+        or found.plots == result.plots.map(it => it.number))
+      and every plot in result.plots {
+        saved = db.records.row((trial_id, result.picking.number, plot.number))
+        plot.version == Version {
+          picking: result.picking,
+          number: plot.number,
+          revision: record.revision(saved),
+        }
+          and plot.latest?.reading == saved?.latest.reading
+          and plot.latest?.status == saved?.latest.status
+          and plot.latest?.author_id == saved?.latest.author_id
+      }
   }
 
-  records = access.records(db, user, trial_id)
+  found = access.trial(db, user, trial_id)
+  chosen = found.picking(picking else found.pickings)
+  Sheet { picking: chosen, plots: plots_in(db, user, trial_id, chosen) }
+}
+
+fn plots_in(db: State, user: User, trial_id: Str, picking: Picking) -> List<SheetPlot> {
+  records = access.records(db, user, trial_id, picking.number)
   usual = oddity.usual_weight(records.filter_map(((_, saved)) => weight_of(saved)))
   records.map(((number, saved)) => SheetPlot {
     number,
-    version: Version { number, revision: record.revision(saved) },
+    version: Version { picking, number, revision: record.revision(saved) },
     latest: saved.map(it => shown(db, it.latest)),
     oddity: if (weight_of(saved), usual) is (some(grams), some(twice_usual)) {
       oddity.oddity_of(grams, twice_usual)
@@ -83,15 +110,21 @@ export query plots(user: User, db: State, trial_id: Text) -> List<SheetPlot> {
   })
 }
 
-// Every entry for one plot, newest first.
-export query history(user: User, db: State, trial_id: Text, number: Int) -> List<ShownEntry> {
+// Every entry for one plot in one picking, newest first.
+export query history(
+  user: User,
+  db: State,
+  trial_id: Text,
+  picking: Int,
+  number: Int,
+) -> List<ShownEntry> {
   // Each is sent with the account that made it.
-  claim if succeeds and db.records.row((trial_id, number)) is some(found) {
+  claim if succeeds and db.records.row((trial_id, picking, number)) is some(found) {
     result.map(it => (it.reading, it.status, it.author_id))
       == (found.earlier + [found.latest]).reversed()
         .map(it => (it.reading, it.status, it.author_id))
   }
 
-  saved = access.record(db, user, trial_id, number) else return []
+  saved = access.record(db, user, trial_id, picking, number) else return []
   saved.entries().reversed().map(entry => shown(db, entry))
 }

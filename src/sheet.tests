@@ -111,7 +111,7 @@ test "the last plot's form is empty once it's saved, so a second press saves not
     expect tab.value("Lost to") == "" and tab.value("Note") == ""
     wait(2s)
     tab.click("Report as lost")
-    expect harvest.ada.send(Server.sheet.history(harvest.id, 103)).map(it => it.reading)
+    expect harvest.ada.send(Server.sheet.history(harvest.id, 1, 103)).map(it => it.reading)
       == [:lost(:disease), :weighed(1_010), :weighed(1_000)]
     tab.click("Harvested")
     expect tab.value("Weight in grams") == "" and tab.value("Note") == ""

@@ -31,7 +31,7 @@ export mutation back_to_planning(user: User, edit db: State, id: Text) {
 // This can't be undone, since the assistants then see what grew where.
 export mutation close(user: User, edit db: State, id: Text) {
   var saved = access.trial_at(db, user, id, :manage, :harvest)
-  if saved.plots.first_where(number => db.status_of(id, number) != :approved) is some(number) {
+  if saved.plots.first_where(number => db.status_of(id, 1, number) != :approved) is some(number) {
     fail calls.invalid("Plot {number} still needs an approved weight, or to be marked lost.")
   }
 

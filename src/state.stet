@@ -22,23 +22,27 @@ pub type State {
   // By trial id. Only access.plan can look inside one.
   pub plans: store.Table<Text, Private<Plan>> = store.Table(),
 
-  // By trial id and plot number. A plot has none until its first entry. Only `add_entry` edits it.
-  pub readonly records: store.Table<(Text, Int), Record> = store.Table(),
+  // By trial id, picking and plot number. A plot has none in a picking until its first entry there.
+  // Only `add_entry` edits it.
+  pub readonly records: store.Table<(Text, Int, Int), Record> = store.Table(),
 }
 
-pub State is store.Tables
+pub State is store.Tables { records as store.key_version(2, by: in_first_picking) }
+
+// A plot used to take one weight, so its key had no picking.
+fn in_first_picking(was: (Text, Int)) -> (Text, Int, Int)? { (was.0, 1, was.1) }
 
 pub fn State.save_plan(edit self, trial_id: Str, take changed: Plan) {
   @plans.put(trial_id, Private(trial_id, changed))
 }
 
-pub fn State.status_of(self, trial_id: Str, number: Int) -> Status? {
-  @records.get((trial_id, number))?.latest.status
+pub fn State.status_of(self, trial_id: Str, picking: Int, number: Int) -> Status? {
+  @records.get((trial_id, picking, number))?.latest.status
 }
 
-pub fn State.add_entry(edit self, trial_id: Str, number: Int, take entry: Entry) {
-  earlier = if @records.get((trial_id, number)) is some(was) { was.entries() } else { [] }
-  @records.put((trial_id, number), Record { latest: entry, earlier })
+pub fn State.add_entry(edit self, trial_id: Str, picking: Int, number: Int, take entry: Entry) {
+  earlier = if @records.get((trial_id, picking, number)) is some(was) { was.entries() } else { [] }
+  @records.put((trial_id, picking, number), Record { latest: entry, earlier })
 }
 
 pub const database = saved_state.Database<State>.new()
@@ -128,7 +132,7 @@ pub State is saved_state.Stored {
 
     in_harvest = records.all_changes(
       before.records,
-      (key, _, _) => rules.is_being_harvested(before, key.0, key.1),
+      (key, _, _) => rules.is_being_harvested(before, key.0, key.1, key.2),
     )
     kept_harvest =
       tx.keeps_rule("entries are made only for real plots, during the harvest", in_harvest)

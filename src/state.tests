@@ -37,7 +37,7 @@ fn entry_by(author_id: Str, reading: Reading, status: Status) -> Entry {
 // whose one plot has the entry `first`.
 fn rule_broken(role: Role, stage: Stage, first: Entry? = none, make_edit: fn(edit State)) -> Text? {
   var before = state_with(stage, one_plot)
-  if first is some(entry) { before.add_entry("t", 101, entry) }
+  if first is some(entry) { before.add_entry("t", 1, 101, entry) }
   var after = copy before, tx = saved_state.fake_tx("ann", Moment.epoch(), role.rank())
   make_edit(edit after)
   saved_state.run_rules(before, after, edit tx)
@@ -93,9 +93,10 @@ const anns_weight = entry_by("ann", :weighed(900), :submitted)
 const bos_weight = entry_by("bo", :weighed(800), :submitted)
 
 test "entries are made only for real plots, during the harvest" (stage: Stage) {
-  expect is_allowed(:assistant, stage, db => db.add_entry("t", 101, anns_weight))
+  expect is_allowed(:assistant, stage, db => db.add_entry("t", 1, 101, anns_weight))
     == (stage is :harvest)
-  expect not is_allowed(:assistant, stage, db => db.add_entry("t", 102, anns_weight))
+  expect not is_allowed(:assistant, stage, db => db.add_entry("t", 1, 102, anns_weight))
+  expect not is_allowed(:assistant, stage, db => db.add_entry("t", each(0, 2), 101, anns_weight))
 }
 
 test "every entry is kept, with who made it and when" {
@@ -103,41 +104,46 @@ test "every entry is kept, with who made it and when" {
     :assistant,
     :harvest,
     first: bos_weight,
-    db => db.add_entry("t", 101, anns_weight),
+    db => db.add_entry("t", 1, 101, anns_weight),
   )
   expect not is_allowed(:assistant, :harvest, first: bos_weight, db => {
-    db.records.put(("t", 101), Record { latest: anns_weight })
+    db.records.put(("t", 1, 101), Record { latest: anns_weight })
   })
 
-  expect not is_allowed(:breeder, :harvest, first: bos_weight, db => db.records.remove(("t", 101)))
+  expect not is_allowed(
+    :breeder,
+    :harvest,
+    first: bos_weight,
+    db => db.records.remove(("t", 1, 101)),
+  )
   misdated = Entry { ..anns_weight, at: Moment.epoch() + 1h }
   expect not is_allowed(
     :assistant,
     :harvest,
-    db => db.add_entry("t", 101, each(bos_weight, misdated)),
+    db => db.add_entry("t", 1, 101, each(bos_weight, misdated)),
   )
 }
 
 test "after 20 entries in a row, a plot waits for a breeder" {
   (count, role) = (each(19, 20, 500), each(Role.assistant, :breeder))
   var before = state_with(:harvest, one_plot)
-  for _ in 0..count { before.add_entry("t", 101, bos_weight) }
+  for _ in 0..count { before.add_entry("t", 1, 101, bos_weight) }
   var after = copy before, tx = saved_state.fake_tx("ann", Moment.epoch(), role.rank())
   status = if role is :breeder { Status.approved } else { :submitted }
-  after.add_entry("t", 101, entry_by("ann", :weighed(800), status))
+  after.add_entry("t", 1, 101, entry_by("ann", :weighed(800), status))
   saved_state.run_rules(before, after, edit tx)
   expect (tx.broken_rule is none) == (role is :breeder or count < 20)
 }
 
 test "only an assistant enters a weight" (role: Role) {
-  expect is_allowed(role, :harvest, db => db.add_entry("t", 101, anns_weight))
+  expect is_allowed(role, :harvest, db => db.add_entry("t", 1, 101, anns_weight))
     == (role is :assistant)
   altered = entry_by("ann", :weighed(801), each(:approved, :sent_back(:weigh_again)))
   expect not is_allowed(
     :breeder,
     :harvest,
     first: bos_weight,
-    db => db.add_entry("t", 101, altered),
+    db => db.add_entry("t", 1, 101, altered),
   )
 }
 
@@ -152,21 +158,26 @@ test "a trial doesn't go back to planning once it has an entry" {
 
 test "only a breeder approves, sends back or reopens" (role: Role) {
   decided = entry_by("ann", :weighed(800), each(:approved, :sent_back(:weigh_again)))
-  expect is_allowed(role, :harvest, first: bos_weight, db => db.add_entry("t", 101, decided))
+  expect is_allowed(role, :harvest, first: bos_weight, db => db.add_entry("t", 1, 101, decided))
     == (role is :breeder)
   approved = entry_by("cy", :weighed(800), :approved)
   expect not is_allowed(
     :assistant,
     :harvest,
     first: approved,
-    db => db.add_entry("t", 101, anns_weight),
+    db => db.add_entry("t", 1, 101, anns_weight),
   )
 }
 
 test "an approved weight was entered by someone else" {
   approval = entry_by("ann", :weighed(900), :approved)
   previous = each(anns_weight, entry_by("cy", :weighed(900), :sent_back(:weigh_again)))
-  expect not is_allowed(:breeder, :harvest, first: previous, db => db.add_entry("t", 101, approval))
+  expect not is_allowed(
+    :breeder,
+    :harvest,
+    first: previous,
+    db => db.add_entry("t", 1, 101, approval),
+  )
 }
 
 test "a trial closes only when every plot is settled" (status: Status?) {
@@ -243,7 +254,7 @@ test "nobody weighs in a trial that has their variety" {
   student_id = each("ann", "bo")
   before = state_with(:harvest, plan_crediting(student_id))
   var after = copy before, tx = saved_state.fake_tx("ann", Moment.epoch(), Role.assistant.rank())
-  after.add_entry("t", 101, entry_by("ann", each(:weighed(900), :lost(:pests)), :submitted))
+  after.add_entry("t", 1, 101, entry_by("ann", each(:weighed(900), :lost(:pests)), :submitted))
   saved_state.run_rules(before, after, edit tx)
   expect (tx.broken_rule is none) == (student_id == "bo")
 }
@@ -260,7 +271,7 @@ test "no breeder changes an open trial that has their variety" (part: Part) {
     :details => after.trials.put("t", Trial { details: TrialDetails { name: "Renamed" } })
     :existence => after.remove_trial("t")
     :credit => after.save_plan("t", plan_crediting(none))
-    :decision => after.add_entry("t", 101, entry_by("ann", :lost(:pests), :approved))
+    :decision => after.add_entry("t", 1, 101, entry_by("ann", :lost(:pests), :approved))
   }
 
   saved_state.run_rules(before, after, edit tx)

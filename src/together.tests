@@ -27,7 +27,7 @@ test "three assistants weigh one plot at once, and just one entry is saved" {
       replies = tasks.map_index(3, i => assistants[i].post_call(calls[i]))
       expect replies.count(reply => reply.status() == 200) == 1
       winner = replies.find_where(reply => reply.status() == 200) else panic("one was saved")
-      expect harvest.ada.send(Server.sheet.history(harvest.id, 102)).map(it => it.reading)
+      expect harvest.ada.send(Server.sheet.history(harvest.id, 1, 102)).map(it => it.reading)
         == [:weighed(900 + winner)]
     })
   })

@@ -40,7 +40,7 @@ fn summarize(db: State, user: User, id: Str, saved: Trial) -> TrialSummary {
 fn progress_of(db: State, id: Str, saved: Trial) -> Progress {
   plots = saved.plots.size
   if saved.stage is :closed { return Progress { plots, settled: plots, waiting: 0 } }
-  statuses = saved.plots.map(number => db.status_of(id, number))
+  statuses = saved.plots.map(number => db.status_of(id, 1, number))
   Progress {
     plots,
     settled: statuses.count(it => it == :approved),

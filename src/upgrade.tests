@@ -31,7 +31,7 @@ test "an earlier release's harvest opens with the same ranking, histories and sp
       == old_lines.map(it => "{it}\r\n").join("")
 
     histories =
-      [101, 102, 103, 104, 105].map(it => spring.ada.send(Server.sheet.history(spring.id, it)))
+      [101, 102, 103, 104, 105].map(it => spring.ada.send(Server.sheet.history(spring.id, 1, it)))
     expect histories.map(it => it.size) == [2, 4, 2, 2, 2]
     expect histories[1].map(it => (it.author, it.reading, it.status, it.note)) == [
       ("Breeder", :weighed(700), :approved, ""),

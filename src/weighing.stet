@@ -18,7 +18,7 @@ export mutation weigh(
 ) {
   claim if succeeds { changes_only_as_seen(old db, db, trial_id, [seen.value]) }
   claim if succeeds {
-    db.records.row((trial_id, seen.value.number))?.latest.reading == :weighed(grams)
+    seen.value.saved_in(db, trial_id)?.latest.reading == :weighed(grams)
   }
 
   claim succeeds == is_open_to(old db, user, trial_id, seen.value)
@@ -37,7 +37,7 @@ export mutation report_lost(
 ) {
   claim if succeeds { changes_only_as_seen(old db, db, trial_id, [seen.value]) }
   claim if succeeds {
-    db.records.row((trial_id, seen.value.number))?.latest.reading == :lost(loss)
+    seen.value.saved_in(db, trial_id)?.latest.reading == :lost(loss)
   }
 
   claim succeeds == is_open_to(old db, user, trial_id, seen.value)
@@ -48,10 +48,11 @@ export mutation report_lost(
 // An assistant can enter any plot of a harvest that they've seen as it is, unless it's approved or
 // has had 20 entries in a row.
 spec fn is_open_to(db: State, user: User, trial_id: Str, seen: Version) -> Bool {
-  saved = db.records.row((trial_id, seen.number))
+  saved = seen.saved_in(db, trial_id)
   user.role == Role.assistant.rank()
     and db.trials.row(trial_id) is some(found)
     and found.stage is :harvest
+    and found.has_picking(seen.picking)
     and found.plots.has(seen.number)
     and saved?.latest.status != :approved
     and not record.needs_decision(saved)
@@ -67,8 +68,8 @@ fn submit(
   reading: Reading,
   note: Note,
 ) {
-  number = seen.value.number
-  saved = access.record_to_change(db, user, trial_id, number, :weigh)
+  (picking, number) = (seen.value.picking, seen.value.number)
+  saved = access.record_to_change(db, user, trial_id, picking, number, :weigh)
   if saved?.latest.status == :approved {
     fail calls.invalid("Plot {number} has been approved. Ask the breeder to reopen it.")
   }
@@ -79,8 +80,8 @@ fn submit(
     )
   }
 
-  seen.check_unchanged(Version { number, revision: record.revision(saved) })
-  db.add_entry(trial_id, number, Entry {
+  seen.check_unchanged(Version { picking, number, revision: record.revision(saved) })
+  db.add_entry(trial_id, picking.number, number, Entry {
     reading,
     status: :submitted,
     note,

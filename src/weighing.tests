@@ -11,10 +11,10 @@ test "an assistant enters a weight and corrects it, and both entries are kept" {
     harvest = harvest_of(["SRS", "SJS"])
     harvest.ada.send(harvest.weighing(202, 12_000))
     harvest.ada.send(harvest.weighing(202, 1_200))
-    entries = harvest.ada.send(Server.sheet.history(harvest.id, 202))
+    entries = harvest.ada.send(Server.sheet.history(harvest.id, 1, 202))
     expect entries.map(it => it.reading) == [:weighed(1_200), :weighed(12_000)]
     expect entries.all(it => it.author == "Ada" and it.status is :submitted)
-    on_sheet = harvest.ada.send(Server.sheet.plots(harvest.id))
+    on_sheet = harvest.ada.send(Server.sheet.plots(harvest.id)).plots
     expect on_sheet.map(it => it.number) == [101, 102, 103, 201, 202, 203]
     expect on_sheet.filter(it => it.latest is not none).map(it => it.number) == [202]
   })
@@ -39,7 +39,7 @@ test "nobody but an assistant can enter anything" {
 test "a weight needs a plot that exists, and a harvest that has started" {
   play(() => {
     harvest = harvest_of(["SRS"])
-    nowhere = Seen.of(Version { number: 104, revision: 0 })
+    nowhere = Seen.of(Version { ..harvest.plot(101).version, number: 104 })
     expect harvest.ada.send(Server.weighing.weigh(harvest.id, nowhere, 900, "")) fails e
       and e.message == "This trial has no plot 104."
     too_late = harvest.weighing(102, 900)
@@ -74,6 +74,6 @@ test "a plot takes 20 entries in a row, and then waits for the breeder" {
 
     for grams in 1..=20 { harvest.ada.send(harvest.weighing(102, grams)) }
     harvest.breeder.send(harvest.approving([102]))
-    expect harvest.ada.send(Server.sheet.history(harvest.id, 102)).size == 63
+    expect harvest.ada.send(Server.sheet.history(harvest.id, 1, 102)).size == 63
   })
 }

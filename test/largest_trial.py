@@ -79,13 +79,13 @@ def plant(breeder, rows):
 def harvest(breeder, assistant, trial, rows):
     breeder.call("stages/start_harvest", id=trial)
     weights = [grams for row in rows for _, grams in row]
-    for plot, grams in zip(assistant.call("sheet/plots", trial_id=trial), weights, strict=True):
+    for plot, grams in zip(assistant.call("sheet/plots", trial_id=trial)["plots"], weights, strict=True):
         entry = {"trial_id": trial, "seen": plot["version"], "note": ""}
         if grams is None:
             assistant.call("weighing/report_lost", loss="pests", **entry)
         else:
             assistant.call("weighing/weigh", grams=grams, **entry)
-    versions = [plot["version"] for plot in breeder.call("sheet/plots", trial_id=trial)]
+    versions = [plot["version"] for plot in breeder.call("sheet/plots", trial_id=trial)["plots"]]
     breeder.call("review/approve", trial_id=trial, seen=versions)
     breeder.call("stages/close", id=trial)
 

@@ -22,9 +22,9 @@ const columns = [
 ]
 
 view ReviewScreen(id: Text) at "/trials/{id}/review" in TrialFrame {
-  live all = await Server.sheet.plots(id)
+  live shown = await Server.sheet.plots(id)
   live summary = await Server.trials.one(id)
-  live waiting = @all.filter(it => it.latest?.status == :submitted)
+  live waiting = @shown.plots.filter(it => it.latest?.status == :submitted)
   live table = data_table.table(
     @waiting,
     it => "{it.number}",

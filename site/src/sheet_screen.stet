@@ -18,7 +18,8 @@ fn next_to_weigh(all: [SheetPlot], after: Int) -> Int? {
 
 view SheetScreen(id: Text, edit plot: Int? = none) at "/trials/{id}/sheet" in TrialFrame {
   live summary = await Server.trials.one(id)
-  live all = await Server.sheet.plots(id)
+  live shown = await Server.sheet.plots(id)
+  live all = @shown.plots
 
   // This is a var, so that someone else's entry can't swap the plot under the person's fingers.
   var suggested = next_to_weigh(@all, 0) else 101

@@ -39,7 +39,7 @@ pub view CloseButton(summary: TrialSummary) {
 }
 
 view CloseDialog(trial_id: Text, on.close) {
-  live plots = Server.sheet.plots(trial_id)
+  live shown = Server.sheet.plots(trial_id)
 
   action close() {
     skip if running
@@ -50,7 +50,7 @@ view CloseDialog(trial_id: Text, on.close) {
 
   <dialog.Dialog aria-label="Close the trial" on.close={on.close()}>
     <div class="stack">
-      if @plots is some(all) {
+      if @shown?.plots is some(all) {
         is_settled = all.all(it => standing_of(it) is :approved | :lost)
         if is_settled {
           <h2>"Close the trial?"</h2>

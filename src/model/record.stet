@@ -1,4 +1,4 @@
-// What's been entered and decided about one plot. None of it tells what grows there.
+// What's been entered and decided about one plot in one picking. None of it tells what grows there.
 
 pub type Grams = Int where 0 <= it <= 100_000, "Enter whole grams, from 0 to 100,000."
 pub type Note = Text where it.char_count() <= 200, "Keep the note to 200 characters."
