@@ -175,7 +175,7 @@ fn plan_a_trial(breeder: TestClient, student_id: Text) {
   breeder.send(Server.stages.back_to_planning(id))
 }
 
-// Leaves a trial with one weight waiting for approval.
+// Leaves a trial with one weight waiting for approval, and a second picking that has no entry.
 fn harvest_a_trial(breeder: TestClient, assistant: TestClient, student: TestClient) {
   id = planted_trial(breeder, ["SRS"])
   breeder.send(Server.stages.start_harvest(id))
@@ -183,6 +183,8 @@ fn harvest_a_trial(breeder: TestClient, assistant: TestClient, student: TestClie
   harvest.settle(101, 900)
   harvest.lose([103])
   assistant.send(harvest.weighing(102, 950))
+  breeder.send(harvest.next().removing())
+  breeder.send(harvest.opening())
 }
 
 // Takes a trial all the way to its close, with a report of a lost plot on the way.

@@ -4,12 +4,14 @@ import server/scenarios { TestClient, anonymous, checkpoint }
 import ./account { mailed_code, signed_in }
 import ./layout { planted_trial }
 import ./model/record { Grams }
+import ./model/trial { Picking }
 import ./people { invited }
+import ./pickings
 import ./reset
 import ./review
-import ./sheet { SheetPlot, Version }
+import ./sheet { SheetPlot, ShownEntry, Version }
 import ./stages
-import ./trials
+import ./trials { TrialSummary }
 import ./weighing
 
 // A trial whose harvest has started, and someone in each role. Sam bred Ruby. Its methods are
@@ -59,6 +61,35 @@ pub fn Harvest.settle(self, number: Int, grams: Grams) {
 
 pub fn Harvest.lose(self, numbers: [Int]) {
   @breeder.send(Server.review.mark_lost(@id, @all_seen(numbers), :pests))
+}
+
+// Settles the first row's plots, in order.
+pub fn Harvest.settle_row(self, weights: [Grams]) {
+  for at, grams in weights { @settle(101 + at, grams) }
+}
+
+pub fn Harvest.history(self, number: Int) -> List<ShownEntry> {
+  @breeder.send(Server.sheet.history(@id, @picking, number))
+}
+
+pub fn Harvest.summary(self) -> TrialSummary { @breeder.send(Server.trials.one(@id)) }
+
+// ## Pickings
+
+pub fn Harvest.in_picking(self, picking: Int) -> Harvest { Harvest { ..self, picking } }
+
+fn Harvest.seen_picking(self) -> Seen<Picking> {
+  Seen.of(@breeder.send(Server.sheet.plots(@id, picking: @picking)).picking)
+}
+
+// Opens the picking after this one.
+pub fn Harvest.opening(self) -> ExportCall<()> { Server.pickings.open(@id, @seen_picking()) }
+
+pub fn Harvest.removing(self) -> ExportCall<()> { Server.pickings.remove(@id, @seen_picking()) }
+
+pub fn Harvest.next(self) -> Harvest {
+  @breeder.send(@opening())
+  @in_picking(@picking + 1)
 }
 
 // ## Data that an earlier release saved

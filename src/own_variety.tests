@@ -126,6 +126,17 @@ test "a breeder with a variety can't run its harvest, and the first breeder can"
   })
 }
 
+test "nor can they open or remove a picking" {
+  play_with(old_data, () => {
+    spring = old_spring()
+    for step in 0..2 {
+      call = if step == 0 { spring.opening() } else { spring.in_picking(2).removing() }
+      expect spring.sam.send(call) fails e and e.message == why
+      spring.breeder.send(call)
+    }
+  })
+}
+
 test "nor can they change its plan, even to take their name off the variety" {
   play_with(old_data, () => {
     (sam, breeder) = (returning("sam"), returning("breeder"))

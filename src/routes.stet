@@ -5,6 +5,7 @@ import ./account
 import ./account_mail
 import ./layout
 import ./people
+import ./pickings
 import ./reset
 import ./results
 import ./review
@@ -27,6 +28,7 @@ pub fn add(edit router: backend.Router) {
   account.add_routes(edit router)
   layout.add_routes(edit router)
   people.add_routes(edit router)
+  pickings.add_routes(edit router)
   reset.add_routes(edit router)
   results.add_routes(edit router)
   review.add_routes(edit router)

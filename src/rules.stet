@@ -3,7 +3,7 @@
 import server/members { Members }
 import server/private_rows
 import server/private_rows { Private }
-import ../share/plots { plot_number }
+import ../share/plots { max_pickings, plot_number }
 import ./model/plan { Plan }
 import ./model/record { Record }
 import ./model/trial { Trial }
@@ -20,10 +20,37 @@ pub fn is_next_stage(db: State, id: Str, was: Trial?, now: Trial?) -> Bool {
   }
 }
 
+// Pickings come and go one at a time, in the harvest. Each removal is counted, so that a picking
+// that's opened later can't pass for the one that has gone.
+pub fn are_next_pickings(db: State, id: Str, was: Trial?, now: Trial?) -> Bool {
+  changed = now else return true
+  previous = was else return changed.pickings == 1
+  newest: Int = previous.pickings
+  is_in_harvest = previous.stage is :harvest and changed.stage is :harvest
+  has_entry = db.records.count_under((id, newest)) > 0
+  is_opening = changed.pickings == newest + 1 and is_in_harvest and has_entry
+  is_removal = changed.pickings == newest - 1 and is_in_harvest and not has_entry
+  for number in 1..=max_pickings {
+    (counted, recounted) = (previous.picking(number).removals, changed.picking(number).removals)
+    is_right = if is_removal and number == newest { recounted > counted } else { recounted == counted }
+    if not is_right { return false }
+  }
+
+  changed.pickings == newest or is_opening or is_removal
+}
+
 pub fn is_open_or_settled(db: State, id: Str, now: Trial?) -> Bool {
   changed = now else return true
-  changed.stage is not :closed
-    or changed.plots.all(number => db.records.get((id, 1, number))?.latest.status == :approved)
+  if changed.stage is not :closed { return true }
+  for picking in 1..=Int(changed.pickings) {
+    if not changed.plots.all(number => is_settled(db, id, picking, number)) { return false }
+  }
+
+  true
+}
+
+fn is_settled(db: State, id: Str, picking: Int, number: Int) -> Bool {
+  db.records.get((id, picking, number))?.latest.status == :approved
 }
 
 pub fn is_being_harvested(db: State, trial_id: Str, picking: Int, number: Int) -> Bool {

@@ -31,8 +31,12 @@ export mutation back_to_planning(user: User, edit db: State, id: Text) {
 // This can't be undone, since the assistants then see what grew where.
 export mutation close(user: User, edit db: State, id: Text) {
   var saved = access.trial_at(db, user, id, :manage, :harvest)
-  if saved.plots.first_where(number => db.status_of(id, 1, number) != :approved) is some(number) {
-    fail calls.invalid("Plot {number} still needs an approved weight, or to be marked lost.")
+  for picking in 1..=Int(saved.pickings) {
+    if saved.plots.first_where(it => db.status_of(id, picking, it) != :approved) is some(number) {
+      fail calls.invalid(
+        "Plot {number} still needs an approved weight in picking {picking}, or to be marked lost."
+      )
+    }
   }
 
   saved.stage = :closed

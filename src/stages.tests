@@ -49,7 +49,7 @@ test "the breeder settles what's left, and then closes the trial" with test_tabs
     for number in [101, 102] { harvest.settle(number, 1_000) }
     harvest.ada.send(harvest.weighing(103, 900))
     expect harvest.breeder.send(Server.stages.close(harvest.id)) fails e
-      and e.message == "Plot 103 still needs an approved weight, or to be marked lost."
+      and e.message == "Plot 103 still needs an approved weight in picking 1, or to be marked lost."
 
     tab = harvest.breeder.open_tab("/trials/{harvest.id}/review")
     expect tab.is_visible("2 of 5 plots settled, 1 waiting for approval")

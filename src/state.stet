@@ -40,6 +40,10 @@ pub fn State.status_of(self, trial_id: Str, picking: Int, number: Int) -> Status
   @records.get((trial_id, picking, number))?.latest.status
 }
 
+pub fn State.has_entry(self, trial_id: Str, picking: Int) -> Bool {
+  @records.count_under((trial_id, picking)) > 0
+}
+
 pub fn State.add_entry(edit self, trial_id: Str, picking: Int, number: Int, take entry: Entry) {
   earlier = if @records.get((trial_id, picking, number)) is some(was) { was.entries() } else { [] }
   @records.put((trial_id, picking, number), Record { latest: entry, earlier })
@@ -85,6 +89,16 @@ pub State is saved_state.Stored {
     kept_stages =
       tx.keeps_rule("stages come in order, and a closed trial never changes", stages_in_order)
     proved require kept_stages
+
+    pickings_in_order = trials.all_changes(
+      before.trials,
+      (id, was, now) => rules.are_next_pickings(after, id, was, now),
+    )
+    kept_pickings = tx.keeps_rule(
+      "a picking opens after one with an entry, and only an empty newest one is removed",
+      pickings_in_order,
+    )
+    proved require kept_pickings
 
     closes_settled =
       trials.all_changes(before.trials, (id, _, now) => rules.is_open_or_settled(after, id, now))

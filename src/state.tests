@@ -2,7 +2,7 @@
 // would notice if a rule were weakened or removed.
 import ./model/plan { Seed, Variety, VarietyDetails }
 import ./model/record { Reading, Status }
-import ./model/trial { Stage, TrialDetails }
+import ./model/trial { PickingCount, Stage, TrialDetails }
 
 fn trial_at(stage: Stage) -> Trial {
   Trial {
@@ -185,6 +185,48 @@ test "a trial closes only when every plot is settled" (status: Status?) {
   expect is_allowed(:breeder, :harvest, first: first, db => db.trials.put("t", trial_at(:closed)))
     == (status == :approved)
 }
+
+// ## Pickings
+
+// Plot 101 has an approved weight in each of the first `entered` pickings.
+fn picked(stage: Stage, pickings: PickingCount, entered: Int) -> State {
+  var db = State {}
+  db.add_trial("t", Trial { ..trial_at(stage), pickings })
+  for picking in 1..=entered {
+    db.add_entry("t", picking, 101, entry_by("bo", :weighed(800), :approved))
+  }
+
+  db
+}
+
+fn may_change(role: Role, before: State, make_edit: fn(edit State)) -> Bool {
+  var after = copy before, tx = saved_state.fake_tx("ann", Moment.epoch(), role.rank())
+  make_edit(edit after)
+  saved_state.run_rules(before, after, edit tx)
+  tx.broken_rule is none
+}
+
+test "a picking opens after one with an entry, and only an empty newest one is removed" {
+  (has_entry, pickings, removals) = (each(true, false), PickingCount(each(1..6)), each(0, 1))
+  changed = Trial { ..trial_at(:harvest), pickings, removals: Map.of([3], it => (it, removals)) }
+  before = picked(:harvest, 3, if has_entry { 3 } else { 2 })
+  expect may_change(:breeder, before, db => db.trials.put("t", changed))
+    == ((pickings, has_entry, removals) is (3, _, 0) | (4, true, 0) | (2, false, 1))
+}
+
+test "a trial starts with one picking, and gets no other outside the harvest" {
+  two = Trial { ..trial_at(:planning), pickings: 2 }
+  expect not may_change(:breeder, State {}, db => db.add_trial("t", two))
+  expect not may_change(:breeder, picked(:planning, 1, 1), db => db.trials.put("t", two))
+}
+
+test "a trial closes only when every picking is settled" {
+  (entered, closed) = (each(1..4), Trial { ..trial_at(:closed), pickings: 3 })
+  expect may_change(:breeder, picked(:harvest, 3, entered), db => db.trials.put("t", closed))
+    == (entered == 3)
+}
+
+// ## Layouts
 
 test "a trial lists exactly the plots of its layout" {
   wrong = "a trial lists exactly the plots of its layout"

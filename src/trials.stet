@@ -3,7 +3,7 @@ import calls { Edit, Seen }
 import server/backend { Tx, User }
 import ./access
 import ./model/plan { Plan, VarietyName }
-import ./model/trial { Stage, Trial, TrialDetails }
+import ./model/trial { Picking, Stage, Trial, TrialDetails }
 import ./state { State }
 
 // A plot is settled once its weight or its loss has been approved.
@@ -13,7 +13,11 @@ pub data TrialSummary {
   key id: Text,
   details: TrialDetails,
   stage: Stage,
+  // That of each picking in order, and their sum.
+  pickings: List<Progress>,
   progress: Progress,
+  newest: Picking,
+  newest_has_entry: Bool,
   may_review: Bool,
   // A breeder may manage a trial unless there's a reason that they're barred from it.
   may_manage: Bool,
@@ -24,11 +28,19 @@ pub data TrialSummary {
 
 fn summarize(db: State, user: User, id: Str, saved: Trial) -> TrialSummary {
   (is_breeder, why_barred) = (access.allows(user, :manage), access.why_barred(db, user, id))
+  pickings = List.filled_by(saved.pickings, at => progress_of(db, id, saved, at + 1))
   TrialSummary {
     id,
     details: saved.details,
     stage: saved.stage,
-    progress: progress_of(db, id, saved),
+    pickings,
+    progress: Progress {
+      plots: pickings.sum(it => it.plots),
+      settled: pickings.sum(it => it.settled),
+      waiting: pickings.sum(it => it.waiting),
+    },
+    newest: saved.picking(saved.pickings),
+    newest_has_entry: db.has_entry(id, saved.pickings),
     may_review: is_breeder,
     may_manage: is_breeder and why_barred is none,
     why_barred,
@@ -37,10 +49,10 @@ fn summarize(db: State, user: User, id: Str, saved: Trial) -> TrialSummary {
   }
 }
 
-fn progress_of(db: State, id: Str, saved: Trial) -> Progress {
+fn progress_of(db: State, id: Str, saved: Trial, picking: Int) -> Progress {
   plots = saved.plots.size
   if saved.stage is :closed { return Progress { plots, settled: plots, waiting: 0 } }
-  statuses = saved.plots.map(number => db.status_of(id, 1, number))
+  statuses = saved.plots.map(number => db.status_of(id, picking, number))
   Progress {
     plots,
     settled: statuses.count(it => it == :approved),

@@ -1,0 +1,162 @@
+import tasks
+import server/scenarios
+import ./helpers { harvest_of }
+import ./main { play }
+import ./people { invited }
+import ./review
+import ./sheet
+import ./stages
+import ./trials { Progress }
+import ./weighing
+
+with scenarios
+
+test "a picking opens only in the harvest, once the newest has an entry, and up to 8" {
+  play(() => {
+    var harvest = harvest_of(["SRS"])
+    (id, breeder, too_soon) = (copy harvest.id, copy harvest.breeder, harvest.opening())
+    breeder.send(Server.stages.back_to_planning(id))
+    expect breeder.send(too_soon) fails e and e.message == "The harvest hasn't started yet."
+    breeder.send(Server.stages.start_harvest(id))
+    for number in 1..8 {
+      expect breeder.send(harvest.opening()) fails e
+        and e.message == "Picking {number} has no entry yet, so another can't be opened."
+      harvest.ada.send(harvest.weighing(102, 900))
+      harvest = harvest.next()
+    }
+
+    harvest.ada.send(harvest.weighing(102, 900))
+    expect breeder.send(harvest.opening()) fails e
+      and e.message == "A trial can have up to 8 pickings."
+    expect harvest.summary().newest.number == 8
+  })
+}
+
+test "only a breeder opens or removes a picking, and not once the trial has closed" {
+  play(() => {
+    first = harvest_of(["SRS"])
+    first.settle_row([900, 900, 900])
+    second = first.next()
+    second.settle_row([900, 900, 900])
+    calls = [second.opening(), second.removing()]
+    for client in [copy first.ada, copy first.sam] {
+      for call in calls {
+        expect client.send(call) fails e and e.message == "Only the breeder can do that."
+      }
+    }
+
+    first.breeder.send(Server.stages.close(first.id))
+    for call in calls {
+      expect first.breeder.send(call) fails e
+        and e.message == "This trial has closed, and can't be changed."
+    }
+  })
+}
+
+test "only the newest picking is removed, while it has no entry, and never the first" {
+  play(() => {
+    first = harvest_of(["SRS"])
+    breeder = copy first.breeder
+    expect breeder.send(first.removing()) fails e and e.message == "Picking 1 can't be removed."
+    first.ada.send(first.weighing(101, 900))
+    second = first.next()
+    second.lose([101])
+    removing_third = second.next().removing()
+    expect breeder.send(second.removing()) fails e
+      and e.message == "Only the newest picking can be removed."
+    breeder.send(removing_third)
+    expect breeder.send(second.removing()) fails e
+      and e.message == "Picking 2 has an entry, so it can't be removed."
+    expect first.summary().newest.number == 2
+  })
+}
+
+test "what was meant for a removed picking is refused, even once its number is in use again" {
+  play(() => {
+    first = harvest_of(["SRS"])
+    first.settle(101, 900)
+    second = first.next()
+    (weighing, removing, opening) = (second.weighing(101, 600), second.removing(), second.opening())
+    losing = Server.review.mark_lost(first.id, second.all_seen([101]), :pests)
+    first.breeder.send(removing)
+    if each(false, true) { _ = first.next() }
+    gone = "Picking 2 has been removed, so that wasn't saved."
+    expect first.ada.send(weighing) fails e and e.message == gone
+    expect first.breeder.send(losing) fails e and e.message == gone
+    expect first.breeder.send(removing) fails e and e.message == "Picking 2 was already removed."
+    expect first.breeder.send(opening) fails e and e.code == "changed_elsewhere"
+    expect first.history(101).size == 2 and second.history(101).is_empty()
+  })
+}
+
+test "each picking has its own entries, decisions and limit of 20 in a row" {
+  play(() => {
+    first = harvest_of(["SRS"])
+    first.settle(101, 400)
+    for grams in 1..=20 { first.ada.send(first.weighing(102, grams)) }
+    second = first.next()
+    second.ada.send(second.weighing(101, 600))
+    for grams in 1..=20 { second.ada.send(second.weighing(102, grams)) }
+    first.breeder.send(Server.review.send_back(first.id, first.seen(102), :weigh_again))
+    expect second.ada.send(second.weighing(102, 21)) fails e
+      and e.message.starts_with("Plot 102 has been corrected too often.")
+    first.ada.send(first.weighing(102, 700))
+    expect first.history(101).map(it => it.reading) == [:weighed(400), :weighed(400)]
+    expect second.history(101).map(it => it.reading) == [:weighed(600)]
+    expect first.summary().pickings == [
+      Progress { plots: 3, settled: 1, waiting: 1 },
+      Progress { plots: 3, settled: 0, waiting: 2 },
+    ]
+    expect first.summary().progress == Progress { plots: 6, settled: 1, waiting: 3 }
+  })
+}
+
+test "a trial closes only when every picking is settled" {
+  play(() => {
+    first = harvest_of(["SRS"])
+    for number in [101, 102] { first.settle(number, 900) }
+    second = first.next()
+    for number in [101, 103] { second.settle(number, 900) }
+    for (picking, number) in [(first, 103), (second, 102)] {
+      expect first.breeder.send(Server.stages.close(first.id)) fails e
+        and e.message
+          == "Plot {number} still needs an approved weight in picking {picking.picking}, or to be marked lost."
+      picking.settle(number, 0)
+    }
+
+    first.breeder.send(Server.stages.close(first.id))
+  })
+}
+
+// ## At the same time
+
+test "two breeders who press it at once open one picking, even if it gets an entry at once" {
+  play(() => {
+    harvest = harvest_of(["SRS"])
+    harvest.settle(101, 900)
+    (breeders, opening) = ([copy harvest.breeder, invited("Bo", :breeder).0], harvest.opening())
+    simulate(only: [], () => {
+      replies = tasks.map_index(2, i => breeders[i].post_call(opening))
+      expect replies.count(reply => reply.status() == 200) == 1
+      harvest.in_picking(2).settle(101, 900)
+      expect breeders[1].send(opening) fails e and e.code == "changed_elsewhere"
+      expect harvest.summary().newest.number == 2
+    })
+  })
+}
+
+test "when an entry races its picking's removal, just one of them is saved" {
+  play(() => {
+    first = harvest_of(["SRS"])
+    first.settle(101, 900)
+    second = first.next()
+    (clients, calls) =
+      ([copy first.ada, copy first.breeder], [second.weighing(102, 600), second.removing()])
+    simulate(only: [], () => {
+      replies = tasks.map_index(2, i => clients[i].post_call(calls[i]))
+      is_kept = first.summary().newest.number == 2
+      expect replies.map(it => it.status() == 200) == [is_kept, not is_kept]
+      expect second.history(102).is_empty() != is_kept and first.history(102).is_empty()
+    })
+  })
+}
