@@ -156,5 +156,11 @@ pub fn record_to_change(
     fail calls.invalid("Picking {picking.number} has been removed, so that wasn't saved.")
   }
 
+  if db.lost_before(trial_id, picking.number, number) is some(lost_in) {
+    fail calls.invalid(
+      "Plot {number} was lost in picking {lost_in}, so it takes nothing in picking {picking.number}."
+    )
+  }
+
   record(db, user, trial_id, picking.number, number)
 }

@@ -89,6 +89,12 @@ pub fn field_sheet(db: State, user: User, swap: Swap, id: Text, picking: Int?) -
   reads_the_same(db, user, swap, it => sheet.plots(user, it, id, picking: picking))
 }
 
+pub fn unsettled_plots(db: State, user: User, swap: Swap, id: Text) -> ProofOnly<Bool> {
+  claim result
+
+  reads_the_same(db, user, swap, it => sheet.unsettled(user, it, id))
+}
+
 pub fn plot_history(
   db: State,
   user: User,

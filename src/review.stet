@@ -7,7 +7,8 @@ import ./model/scoring
 import ./sheet { Version, changes_only_as_seen }
 import ./state { State }
 
-// Approves all of these plots, or none of them.
+// Approves all of these entries, or none of them. They're checked before any is approved, so a loss
+// doesn't stop its plot's later entry that's listed with it.
 export mutation approve(
   user: User,
   edit db: State,

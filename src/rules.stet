@@ -51,6 +51,16 @@ pub fn is_open_or_settled(db: State, id: Str, now: Trial?) -> Bool {
 
 fn is_settled(db: State, id: Str, picking: Int, number: Int) -> Bool {
   db.records.get((id, picking, number))?.latest.status == :approved
+    or was_lost_earlier(db, id, picking, number)
+}
+
+pub fn was_lost_earlier(db: State, id: Str, picking: Int, number: Int) -> Bool {
+  for earlier in 1..picking {
+    entry = db.records.get((id, earlier, number))?.latest else continue
+    if entry.status is :approved and entry.reading is :lost(_) { return true }
+  }
+
+  false
 }
 
 pub fn is_being_harvested(db: State, trial_id: Str, picking: Int, number: Int) -> Bool {

@@ -47,7 +47,15 @@ pub data ShownEntry {
   at: Moment,
 }
 
-pub data SheetPlot { key number: Int, version: Version, latest: ShownEntry?, oddity: Oddity? }
+// If `lost_in` names an earlier picking that lost the plot, `latest` counts for nothing.
+pub data SheetPlot {
+  key picking: Int,
+  key number: Int,
+  version: Version,
+  latest: ShownEntry?,
+  lost_in: Int?,
+  oddity: Oddity?,
+}
 
 pub SheetPlot is fields.Fields
 
@@ -65,8 +73,8 @@ fn shown(db: State, entry: Entry) -> ShownEntry {
   }
 }
 
-fn weight_of(saved: Record?) -> Int? {
-  if saved?.latest.reading is some(:weighed(grams)) { grams } else { none }
+fn weight_of(saved: Record?, lost_in: Int?) -> Int? {
+  if lost_in is none and saved?.latest.reading is some(:weighed(grams)) { grams } else { none }
 }
 
 // One picking's sheet, which is the newest if none is named.
@@ -95,14 +103,25 @@ export query plots(user: User, db: State, trial_id: Text, picking: Int? = none) 
   Sheet { picking: chosen, plots: plots_in(db, user, trial_id, chosen) }
 }
 
+// What every picking still needs an entry or a decision for, earliest first.
+export query unsettled(user: User, db: State, trial_id: Text) -> List<SheetPlot> {
+  found = access.trial(db, user, trial_id)
+  List.filled_by(found.pickings, at => plots_in(db, user, trial_id, found.picking(at + 1)))
+    .flat_map(it => it)
+    .filter(it => it.lost_in is none and it.latest?.status != :approved)
+}
+
 fn plots_in(db: State, user: User, trial_id: Str, picking: Picking) -> List<SheetPlot> {
   records = access.records(db, user, trial_id, picking.number)
-  usual = oddity.usual_weight(records.filter_map(((_, saved)) => weight_of(saved)))
-  records.map(((number, saved)) => SheetPlot {
+    .map(((number, saved)) => (number, saved, db.lost_before(trial_id, picking.number, number)))
+  usual = oddity.usual_weight(records.filter_map(((_, saved, lost_in)) => weight_of(saved, lost_in)))
+  records.map(((number, saved, lost_in)) => SheetPlot {
+    picking: picking.number,
     number,
     version: Version { picking, number, revision: record.revision(saved) },
     latest: saved.map(it => shown(db, it.latest)),
-    oddity: if (weight_of(saved), usual) is (some(grams), some(twice_usual)) {
+    lost_in,
+    oddity: if (weight_of(saved, lost_in), usual) is (some(grams), some(twice_usual)) {
       oddity.oddity_of(grams, twice_usual)
     } else {
       none

@@ -32,7 +32,7 @@ export mutation back_to_planning(user: User, edit db: State, id: Text) {
 export mutation close(user: User, edit db: State, id: Text) {
   var saved = access.trial_at(db, user, id, :manage, :harvest)
   for picking in 1..=Int(saved.pickings) {
-    if saved.plots.first_where(it => db.status_of(id, picking, it) != :approved) is some(number) {
+    if saved.plots.first_where(it => not db.is_settled(id, picking, it)) is some(number) {
       fail calls.invalid(
         "Plot {number} still needs an approved weight in picking {picking}, or to be marked lost."
       )

@@ -6,6 +6,7 @@ import server/saved_state
 import server/store
 import ./model/plan { Plan }
 import ./model/record { Entry, Record, Status }
+import ./model/scoring { Outcome }
 import ./model/trial { Trial }
 import ./roles { Role }
 import ./rules
@@ -38,6 +39,21 @@ pub fn State.save_plan(edit self, trial_id: Str, take changed: Plan) {
 
 pub fn State.status_of(self, trial_id: Str, picking: Int, number: Int) -> Status? {
   @records.get((trial_id, picking, number))?.latest.status
+}
+
+// What each of a plot's records says, from picking 1 on.
+pub fn State.outcomes_up_to(self, trial_id: Str, picking: Int, number: Int) -> List<Outcome> {
+  List.filled_by(picking, at => scoring.outcome_of(@records.get((trial_id, at + 1, number))))
+}
+
+// The first picking before this one in which the plot has an approved loss.
+pub fn State.lost_before(self, trial_id: Str, picking: Int, number: Int) -> Int? {
+  1 + try @outcomes_up_to(trial_id, picking - 1, number).find_where(it => it is :lost)
+}
+
+pub fn State.is_settled(self, trial_id: Str, picking: Int, number: Int) -> Bool {
+  @status_of(trial_id, picking, number) == :approved
+    or @lost_before(trial_id, picking, number) is not none
 }
 
 pub fn State.has_entry(self, trial_id: Str, picking: Int) -> Bool {
@@ -151,6 +167,14 @@ pub State is saved_state.Stored {
     kept_harvest =
       tx.keeps_rule("entries are made only for real plots, during the harvest", in_harvest)
     proved require kept_harvest
+
+    // This goes by the data as it was, so a loss can be approved along with its plot's later entry.
+    not_lost = records.all_changes(
+      before.records,
+      (key, _, _) => not rules.was_lost_earlier(before, key.0, key.1, key.2),
+    )
+    kept_losses = tx.keeps_rule("a plot takes nothing in the pickings after its loss", not_lost)
+    proved require kept_losses
 
     is_logged = records.all_changes(
       before.records,

@@ -226,6 +226,20 @@ test "a trial closes only when every picking is settled" {
     == (entered == 3)
 }
 
+test "a plot takes nothing after its approved loss, and needs nothing more to close" (
+  status: Status,
+) {
+  var before = picked(:harvest, 4, 1)
+  before.add_entry("t", 2, 101, entry_by("bo", :lost(:pests), status))
+  (picking, marking) = (each(1..5), entry_by("ann", :lost(:disease), :approved))
+  expect may_change(:breeder, before, db => db.add_entry("t", picking, 101, marking))
+    == (picking <= 2 or status is not :approved)
+  expect may_change(:assistant, before, db => db.add_entry("t", 4, 101, anns_weight))
+    == (status is not :approved)
+  closed = Trial { ..trial_at(:closed), pickings: 4 }
+  expect may_change(:breeder, before, db => db.trials.put("t", closed)) == (status is :approved)
+}
+
 // ## Layouts
 
 test "a trial lists exactly the plots of its layout" {

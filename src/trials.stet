@@ -3,10 +3,11 @@ import calls { Edit, Seen }
 import server/backend { Tx, User }
 import ./access
 import ./model/plan { Plan, VarietyName }
+import ./model/record { Status }
 import ./model/trial { Picking, Stage, Trial, TrialDetails }
 import ./state { State }
 
-// A plot is settled once its weight or its loss has been approved.
+// A plot is settled once its weight or its loss has been approved, or if it was lost earlier.
 pub data Progress { plots: Int, settled: Int, waiting: Int }
 
 pub data TrialSummary {
@@ -52,7 +53,10 @@ fn summarize(db: State, user: User, id: Str, saved: Trial) -> TrialSummary {
 fn progress_of(db: State, id: Str, saved: Trial, picking: Int) -> Progress {
   plots = saved.plots.size
   if saved.stage is :closed { return Progress { plots, settled: plots, waiting: 0 } }
-  statuses = saved.plots.map(number => db.status_of(id, picking, number))
+  statuses = saved.plots.map(number => {
+    if db.is_settled(id, picking, number) { some(Status.approved) } else { db.status_of(id, picking, number) }
+  })
+
   Progress {
     plots,
     settled: statuses.count(it => it == :approved),

@@ -41,3 +41,14 @@ test "an earlier release's harvest opens with the same ranking, histories and sp
     ]
   })
 }
+
+test "it takes a second picking, whose weights are flagged only against each other" {
+  play_with(old_data, () => {
+    first = old_spring()
+    second = first.next()
+    for at, grams in [100, 110, 120, 130, 500] { second.ada.send(second.weighing(101 + at, grams)) }
+    numbers = [101, 102, 103, 104, 105]
+    expect numbers.map(it => second.plot(it).oddity) == [none, none, none, none, :heavy]
+    expect numbers.all(it => first.plot(it).oddity is none)
+  })
+}

@@ -4,6 +4,7 @@ import server/backend { Tx, User }
 import ./access
 import ./model/record { Entry, Grams, Loss, Note, Reading }
 import ./roles { Role }
+import ./rules
 import ./sheet { Version, changes_only_as_seen }
 import ./state { State }
 
@@ -45,8 +46,8 @@ export mutation report_lost(
   submit(user, edit db, tx, trial_id, seen, :lost(loss), note)
 }
 
-// An assistant can enter any plot of a harvest that they've seen as it is, unless it's approved or
-// has had 20 entries in a row.
+// An assistant can enter any plot of a harvest that they've seen as it is, unless it's approved,
+// was lost in an earlier picking, or has had 20 entries in a row.
 spec fn is_open_to(db: State, user: User, trial_id: Str, seen: Version) -> Bool {
   saved = seen.saved_in(db, trial_id)
   user.role == Role.assistant.rank()
@@ -54,6 +55,7 @@ spec fn is_open_to(db: State, user: User, trial_id: Str, seen: Version) -> Bool 
     and found.stage is :harvest
     and found.has_picking(seen.picking)
     and found.plots.has(seen.number)
+    and not rules.was_lost_earlier(db, trial_id, seen.picking.number, seen.number)
     and saved?.latest.status != :approved
     and not record.needs_decision(saved)
     and seen.revision == record.revision(saved)

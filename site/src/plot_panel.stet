@@ -14,7 +14,7 @@ import ./words
 
 // `on.saved` gives the plot's number, since another plot may be open by the time that it's saved.
 pub view PlotPanel(summary: TrialSummary, plot: SheetPlot, on.saved: Int) {
-  live entries = Server.sheet.history(summary.id, plot.version.picking.number, plot.number)
+  live entries = Server.sheet.history(summary.id, plot.picking, plot.number)
   live is_open_to_entry =
     summary.stage is :harvest and summary.may_weigh and plot.latest?.status != :approved
 
