@@ -101,25 +101,25 @@ pub fn plan_to_change(db: State, user: User, id: Str) -> Plan {
 }
 
 // From the start of the harvest, a trial lists every plot of its layout, as State.invariants shows.
-pub spec fn approved_outcome(db: State, trial_id: Str, number: Int) -> Outcome {
+pub spec fn approved_outcomes(db: State, trial_id: Str, up_to: Int, number: Int) -> List<Outcome> {
   if db.trials.row(trial_id) is some(found) and found.plots.has(number) {
-    scoring.outcome_of(db.records.row((trial_id, 1, number)))
+    List.filled_by(up_to, at => scoring.outcome_of(db.records.row((trial_id, at + 1, number))))
   } else {
-    :pending
+    []
   }
 }
 
-// By plot number. This is all that a student learns of a record.
-pub fn outcomes(db: State, user: User, trial_id: Str) -> Map<Int, Outcome> {
+// By plot number, from picking 1 on. This is all that a student learns of a record.
+pub fn outcomes(db: State, user: User, trial_id: Str, up_to: Int) -> Map<Int, List<Outcome>> {
   claim if succeeds {
     every number: Int {
-      (result.get(number) else :pending) == approved_outcome(db, trial_id, number)
+      (result.get(number) else []) == approved_outcomes(db, trial_id, up_to, number)
     }
   }
 
   // The records are read into a list first, which lets blind.stet compare two runs of this.
   listed = trial(db, user, trial_id).plots.map(number => {
-    (number, scoring.outcome_of(db.records.get((trial_id, 1, number))))
+    (number, db.outcomes_up_to(trial_id, up_to, number))
   })
 
   Map.of(listed, it => it)

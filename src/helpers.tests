@@ -92,6 +92,25 @@ pub fn Harvest.next(self) -> Harvest {
   @in_picking(@picking + 1)
 }
 
+// Plots 101 to 105 are the standard, Ruby, the standard, Jade and the standard. Picking 1 is approved.
+pub fn spring() -> Harvest {
+  first = harvest_of(["SRSJS"])
+  first.settle_row([400, 700, 600, 500, 600])
+  first
+}
+
+// Picking 2 is approved too, and 103 is lost in it.
+pub fn spring_with_a_loss() -> Harvest {
+  second = spring().next()
+  for (number, grams) in [(101, 600), (102, 400), (104, 900), (105, 740)] {
+    second.settle(number, grams)
+  }
+
+  second.ada.send(Server.weighing.report_lost(second.id, second.seen(103), :pests, ""))
+  second.breeder.send(second.approving([103]))
+  second
+}
+
 // ## Data that an earlier release saved
 
 // A scene can't check a password that a real server saved, so this sets a new one.

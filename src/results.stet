@@ -7,16 +7,20 @@ import ./access
 import ./model/plan { Plan, Seed, Variety }
 import ./model/ranking { Gain }
 import ./model/scoring { Outcome, Plot, Score }
+import ./model/total
+import ./model/trial { Trial }
 import ./roles { Role }
 import ./rules
 import ./state { State }
 import ./varieties
 
-// `baseline` is the average of the plot's two standards. Only a scored plot has that and a gain.
+// `outcome` is the total of `pickings`. `baseline` is the average of the plot's two standards. Only
+// a scored plot has that and a gain.
 pub data ResultPlot {
   key number: Int,
   seed: Seed,
   name: Text,
+  pickings: List<Outcome>,
   outcome: Outcome,
   score: Score,
   baseline: Gain? = none,
@@ -36,17 +40,33 @@ pub data Contender {
 
 pub Contender is fields.Fields
 
-// The ranking has the best first, and then those that have no score.
-pub data Results { standard: Text, rows: List<List<ResultPlot>>, ranking: List<Contender> }
+// These cover pickings 1 to `up_to`, of the trial's `pickings`. The ranking has the best first, and
+// then those that have no score.
+pub data Results {
+  standard: Text,
+  up_to: Int,
+  pickings: Int,
+  rows: List<List<ResultPlot>>,
+  ranking: List<Contender>,
+}
 
-export query of_trial(user: User, db: State, trial_id: Text) -> Results {
-  // Every plot of the layout is sent, with its own record's outcome, and is scored in its own row.
+// If `up_to` names no picking, as when that has been removed, they run to the latest settled one.
+export query of_trial(user: User, db: State, trial_id: Text, up_to: Int? = none) -> Results {
+  claim if succeeds {
+    db.trials.row(trial_id) is some(found)
+      and result.pickings == found.pickings
+      and 1 <= result.up_to <= found.pickings
+      and if up_to is some(chosen) and 1 <= chosen <= found.pickings { result.up_to == chosen }
+  }
+
+  // Every plot of the layout is sent, with the total of its own records over the same pickings as
+  // every other, and is scored in its own row.
   claim if succeeds {
     rules.opened(db.plans.row(trial_id)) is some(planned)
       and result.rows.size == planned.rows.size
       and every row, sent in result.rows {
         shows_row(sent, planned, row) and is_scored(sent) and every plot in sent {
-          plot.outcome == access.approved_outcome(db, trial_id, plot.number)
+          adds_up(plot, access.approved_outcomes(db, trial_id, result.up_to, plot.number))
         }
       }
   }
@@ -72,7 +92,14 @@ export query of_trial(user: User, db: State, trial_id: Text) -> Results {
   }
 
   saved = access.plan(db, user, trial_id)
-  outcomes = access.outcomes(db, user, trial_id)
+  found = access.trial(db, user, trial_id)
+  last = if up_to is some(chosen) and 1 <= chosen <= found.pickings {
+    chosen
+  } else {
+    latest_settled(db, trial_id, found)
+  }
+
+  outcomes = access.outcomes(db, user, trial_id, last)
   rows = List.filled_by(saved.rows.size, row => scored_row(saved, row, outcomes))
   all_plots = rows.flat_map(it => it)
   contenders = saved.varieties.map(entered => contender(db, user, entered, all_plots))
@@ -81,23 +108,39 @@ export query of_trial(user: User, db: State, trial_id: Text) -> Results {
   prove in_order.map(unranked).map(it => (it.id, it.name)) == in_order.map(it => (it.id, it.name))
   prove contenders.map(unranked).map(it => (it.id, it.name))
     == saved.varieties.map(it => (it.id, Text(it.details.name)))
-  Results { standard: saved.standard, rows, ranking: in_order }
+  Results {
+    standard: saved.standard,
+    up_to: last,
+    pickings: found.pickings,
+    rows,
+    ranking: in_order,
+  }
 }
 
-fn scored_row(saved: Plan, row: Int, outcomes: Map<Int, Outcome>) -> List<ResultPlot> {
+// The latest picking that's settled along with all before it, or else picking 1.
+fn latest_settled(db: State, trial_id: Str, found: Trial) -> Int {
+  are_settled = List.filled_by(found.pickings, at => {
+    not found.plots.map(number => db.is_settled(trial_id, at + 1, number)).has(false)
+  })
+
+  max(1, are_settled.find(false) else are_settled.size)
+}
+
+fn scored_row(saved: Plan, row: Int, outcomes: Map<Int, List<Outcome>>) -> List<ResultPlot> {
   require 0 <= row < saved.rows.size
   claim if succeeds {
     shows_row(result, saved, row)
       and is_scored(result)
-      and every plot in result { plot.outcome == (outcomes.get(plot.number) else :pending) }
+      and every plot in result { adds_up(plot, outcomes.get(plot.number) else []) }
   }
 
   claim if saved.knows_its_seeds() { succeeds }
 
   seeds = saved.rows[row]
+  picked = List.filled_by(seeds.size, at => outcomes.get(plot_number(row, at)) else [])
   harvested = List.filled_by(seeds.size, at => Plot {
     is_standard: seeds[at] is :standard,
-    outcome: outcomes.get(plot_number(row, at)) else :pending,
+    outcome: total.total_of(picked[at]),
   })
 
   names = seeds.map(seed => saved.name_of(seed))
@@ -107,6 +150,7 @@ fn scored_row(saved: Plan, row: Int, outcomes: Map<Int, Outcome>) -> List<Result
       number: plot_number(row, at),
       seed: seeds[at],
       name: names[at],
+      pickings: total.as_counted(picked[at]),
       outcome: harvested[at].outcome,
       score,
       baseline: baseline_of(score),
@@ -206,6 +250,10 @@ spec fn shows_row(sent: [ResultPlot], planned: Plan, row: Int) -> Bool {
 spec fn names_its_seed(plot: ResultPlot, planned: Plan) -> Bool {
   :variety(id) = plot.seed else return plot.name == planned.standard
   any entered in planned.varieties { entered.id == id and entered.details.name == plot.name }
+}
+
+spec fn adds_up(plot: ResultPlot, picked: [Outcome]) -> Bool {
+  plot.outcome == total.total_of(picked) and plot.pickings == total.as_counted(picked)
 }
 
 spec fn as_harvested(plot: ResultPlot) -> Plot {

@@ -1,8 +1,12 @@
 // Scores a plot against the nearest standard on each side of it, in its own row.
-import ./record { Grams, Record }
+import ../../share/plots { max_pickings }
+import ./record { Record }
+
+// The weight of one picking, or the total of several.
+pub type Total = Int where 0 <= it <= max_pickings * 100_000
 
 // What's known of a plot. A weight or a loss is `pending` until the breeder has approved it.
-pub type Outcome = pending | lost | weighed(Grams)
+pub type Outcome = pending | lost | weighed(Total)
 
 pub fn outcome_of(saved: Record?) -> Outcome {
   claim (result is :pending) == (saved?.latest.status != :approved)
@@ -20,7 +24,7 @@ pub fn outcome_of(saved: Record?) -> Outcome {
 pub data Plot { is_standard: Bool, outcome: Outcome }
 
 // One of the two standards that a plot is judged against.
-pub data Yardstick { position: Int, grams: Grams }
+pub data Yardstick { position: Int, grams: Total }
 
 // The average of two weights may end in a half, so a gain is kept doubled.
 pub data Comparison { left: Yardstick, right: Yardstick, twice_gain: Int }

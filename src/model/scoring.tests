@@ -1,5 +1,5 @@
-fn standard(grams: Grams) -> Plot { Plot { is_standard: true, outcome: :weighed(grams) } }
-fn bean(grams: Grams) -> Plot { Plot { is_standard: false, outcome: :weighed(grams) } }
+fn standard(grams: Total) -> Plot { Plot { is_standard: true, outcome: :weighed(grams) } }
+fn bean(grams: Total) -> Plot { Plot { is_standard: false, outcome: :weighed(grams) } }
 
 const lost_standard = Plot { is_standard: true, outcome: :lost }
 const pending_standard = Plot { is_standard: true, outcome: :pending }
@@ -38,7 +38,7 @@ test "a plot waits for its nearest standard, and isn't scored against a farther 
 
 // This takes the lost plots out of the row altogether, and then walks along what's left.
 fn plain_gains(row: [Plot]) -> List<F64> {
-  var gains = List<F64>(), between = List<Grams>(), previous: Plot? = none
+  var gains = List<F64>(), between = List<Total>(), previous: Plot? = none
   for plot in row.filter(it => it.outcome is not :lost) {
     if not plot.is_standard {
       if plot.outcome is :weighed(grams) { between.push(grams) }

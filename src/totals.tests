@@ -1,0 +1,124 @@
+// The results of a trial that's picked several times.
+import calls { Seen }
+import server/scenarios { TestClient }
+import ./helpers { Harvest, harvest_of, spring, spring_with_a_loss }
+import ./main { play }
+import ./model/ranking { Gain }
+import ./results
+import ./review
+import ./sheet
+import ./stages
+
+with scenarios
+
+// The last picking that they cover, and the varieties that have a rank.
+fn standings(
+  client: TestClient,
+  harvest: Harvest,
+  up_to: Int? = none,
+) -> (Int, List<(Text, Gain)>) {
+  found = client.send(Server.results.of_trial(harvest.id, up_to: up_to))
+  ranked = found.ranking.filter(it => it.rank is not none)
+  (found.up_to, ranked.filter_map(listed => listed.middle.map(it => (listed.name, it))))
+}
+
+test "the results start on the latest settled picking, and any other can be chosen" {
+  play(() => {
+    first = spring()
+    second = first.next()
+    expect standings(first.sam, first) == (1, [("Ruby", 200), ("Jade", -100)])
+    expect standings(first.sam, first, up_to: 2) == (2, [])
+    second.settle_row([600, 400, 500, 900, 740])
+    expect standings(first.sam, first) == (2, [("Jade", 180), ("Ruby", 50)])
+    expect standings(first.sam, first, up_to: 1) == (1, [("Ruby", 200), ("Jade", -100)])
+    for missing in [-1, 0, 3, 99] { expect standings(first.sam, first, up_to: missing).0 == 2 }
+
+    // Picking 2 is still settled, but not along with all before it.
+    first.breeder.send(Server.review.send_back(first.id, first.seen(105), :weigh_again))
+    expect standings(first.sam, first) == (1, [("Ruby", 200)])
+    expect standings(first.sam, first, up_to: 2) == (2, [("Ruby", 50)])
+  })
+}
+
+test "a plot waits for a standard's picking that isn't approved" {
+  play(() => {
+    second = spring().next()
+    second.settle_row([600, 400, 500, 900])
+    second.ada.send(second.weighing(105, 740))
+    expect standings(second.sam, second).0 == 1
+    expect standings(second.sam, second, up_to: 2) == (2, [("Ruby", 50)])
+    row = copy second.sam.send(Server.results.of_trial(second.id, up_to: 2)).rows[0]
+    expect row[3].score is :standard_pending
+    expect row[4].outcome is :pending and row[4].pickings == [:weighed(600), :pending]
+    expect second.sam.send(Server.sheet.unsettled(second.id)) fails e and e.kind is :forbidden
+    expect second.breeder.send(Server.stages.close(second.id)) fails e
+      and e.message == "Plot 105 still needs an approved weight in picking 2, or to be marked lost."
+  })
+}
+
+test "a standard that's lost in picking 2 is skipped from then on, and used before then" {
+  play(() => {
+    second = spring_with_a_loss()
+    expect standings(second.sam, second) == (2, [("Jade", 230), ("Ruby", -70)])
+    row = copy second.sam.send(Server.results.of_trial(second.id)).rows[0]
+    expect row.map(it => it.baseline) == [none, 1_170, none, 1_170, none]
+    expect standings(second.sam, second, up_to: 1) == (1, [("Ruby", 200), ("Jade", -100)])
+
+    third = second.next()
+    expect third.breeder.send(Server.sheet.unsettled(third.id)).map(it => it.number)
+      == [101, 102, 104, 105]
+    expect third.ada.send(third.weighing(103, 50)) fails e
+      and e.message == "Plot 103 was lost in picking 2, so it takes nothing in picking 3."
+    for (number, grams) in [(101, 100), (102, 0), (104, 200), (105, 60)] {
+      third.settle(number, grams)
+    }
+
+    expect standings(third.sam, third) == (3, [("Jade", 350), ("Ruby", -150)])
+    for up_to in 1..=3 {
+      expect standings(third.ada, third, up_to: up_to) fails e and e.kind is :forbidden
+    }
+
+    third.breeder.send(Server.stages.close(third.id))
+    expect [1, 2, 3].map(it => standings(third.ada, third, up_to: it).1) == [
+      [("Ruby", 200), ("Jade", -100)],
+      [("Jade", 230), ("Ruby", -70)],
+      [("Jade", 350), ("Ruby", -150)],
+    ]
+  })
+}
+
+test "a plot that's lost in picking 1 has no score, until it's reopened and weighed again" {
+  play(() => {
+    first = spring()
+    second = first.next()
+    for (number, grams) in [(101, 600), (103, 500), (104, 900), (105, 740)] {
+      second.settle(number, grams)
+    }
+
+    second.ada.send(second.weighing(102, 400))
+    first.lose([102])
+    expect standings(first.sam, first) == (2, [("Jade", 180)])
+    expect standings(first.sam, first, up_to: 1) == (1, [("Jade", -100)])
+    first.breeder.send(Server.review.send_back(first.id, first.seen(102), :look_again))
+    first.ada.send(first.weighing(102, 700))
+    waiting = first.breeder.send(Server.sheet.unsettled(first.id))
+    expect waiting.map(it => it.latest?.reading) == [:weighed(700), :weighed(400)]
+    first.breeder.send(Server.review.approve(first.id, Seen.of(waiting.map(it => it.version))))
+    expect standings(first.sam, first) == (2, [("Jade", 180), ("Ruby", 50)])
+  })
+}
+
+test "a plot with 100,000 g in each of 8 pickings weighs 800,000 g" {
+  play(() => {
+    var harvest = harvest_of(["SRS"])
+    for picking in 1..=8 {
+      if picking > 1 { harvest = harvest.next() }
+      harvest.settle_row([100_000, 0, 100_000])
+    }
+
+    found = harvest.sam.send(Server.results.of_trial(harvest.id))
+    expect found.rows[0].map(it => it.outcome)
+      == [:weighed(800_000), :weighed(0), :weighed(800_000)]
+    expect standings(harvest.sam, harvest) == (8, [("Ruby", -800_000)])
+  })
+}
