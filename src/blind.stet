@@ -126,10 +126,10 @@ pub fn trial_results(db: State, user: User, swap: Swap, id: Text, up_to: Int?) -
   reads_the_same(db, user, swap, it => results.of_trial(user, it, id, up_to: up_to))
 }
 
-pub fn plots_csv(db: State, user: User, swap: Swap, id: Text) -> ProofOnly<Bool> {
+pub fn plots_csv(db: State, user: User, swap: Swap, id: Text, up_to: Int?) -> ProofOnly<Bool> {
   claim result
 
-  reads_the_same(db, user, swap, it => spreadsheet.plots_csv(user, it, id))
+  reads_the_same(db, user, swap, it => spreadsheet.plots_csv(user, it, id, up_to: up_to))
 }
 
 // ## What an assistant enters

@@ -1,8 +1,9 @@
 // Every plot of a trial as a spreadsheet, for a breeder's own statistics or a student's report.
+import calls
 import csv
 import server/backend { User }
-import ./model/scoring { Score }
-import ./results { ResultPlot }
+import ./model/scoring { Outcome, Score }
+import ./results { ResultPlot, Results }
 import ./state { State }
 
 const headings: List<Text> = [
@@ -16,15 +17,24 @@ const headings: List<Text> = [
   "Gain (g)",
 ]
 
-export query plots_csv(user: User, db: State, trial_id: Text) -> Text {
-  as_csv(results.of_trial(user, db, trial_id).rows)
+export query plots_csv(user: User, db: State, trial_id: Text, up_to: Int? = none) -> Text {
+  found = results.of_trial(user, db, trial_id, up_to: up_to)
+  if up_to is some(chosen) and chosen != found.up_to {
+    fail calls.not_found("This trial has no picking {chosen}.")
+  }
+
+  as_csv(found)
 }
 
-fn as_csv(rows: [List<ResultPlot>]) -> Text {
+fn as_csv(found: Results) -> Text {
+  // A trial's only picking is already in the column of weights.
+  columns = if found.pickings > 1 { found.up_to } else { 0 }
   var sheet = csv.Writer.for_people(',', [:general, :words])
-  sheet.write_row(headings)
-  for row in rows {
-    for plot in row { sheet.write_row(cells(plot, row)) }
+  sheet.write_row(headings + List.filled_by(columns, at => "Picking {at + 1} (g)"))
+  for row in found.rows {
+    for plot in row {
+      sheet.write_row(cells(plot, row) + plot.pickings[..columns].map(weight))
+    }
   }
 
   "\u{feff}{sheet.take_text()}"  // Excel needs this mark to read the text as UTF-8.
@@ -32,12 +42,15 @@ fn as_csv(rows: [List<ResultPlot>]) -> Text {
 
 // What a plot doesn't have is left blank, so that a spreadsheet can't average it in as zero.
 fn cells(plot: ResultPlot, row: [ResultPlot]) -> List<Text> {
-  weight = if plot.outcome is :weighed(grams) { "{grams}" } else { "" }
-  known: List<Text> = ["{plot.number}", plot.name, describe(plot.score), weight]
+  known: List<Text> = ["{plot.number}", plot.name, describe(plot.score), weight(plot.outcome)]
   (:scored(found), some(baseline), some(gain)) =
     (plot.score, plot.baseline, plot.gain) else return known + List.filled(4, Text(""))
   (left, right) = (row[found.left.position], row[found.right.position])
   known + ["{left.number}", "{right.number}", "{baseline}", "{gain}"]
+}
+
+fn weight(outcome: Outcome) -> Text {
+  if outcome is :weighed(grams) { "{grams}" } else { "" }
 }
 
 table describe(score: Score) -> Str {

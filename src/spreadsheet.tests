@@ -1,7 +1,9 @@
 import test_tabs
 import server/scenarios
+import ./helpers { Harvest, spring, spring_with_a_loss }
 import ./main { play }
 import ./results { worked_harvest }
+import ./review
 
 test "the spreadsheet has every plot, with blanks and not zeros for what's missing"
     with scenarios, test_tabs {
@@ -21,6 +23,48 @@ test "the spreadsheet has every plot, with blanks and not zeros for what's missi
       "201,Provider,standard,800,,,,",
       "202,Ruby,scored,1000,201,206,899.50,100.50",
       "203,Provider,lost,,,,,",
+    ]
+  })
+}
+
+fn lines_up_to(harvest: Harvest, picking: Int) -> List<Text> {
+  text = harvest.sam.send(Server.spreadsheet.plots_csv(harvest.id, up_to: picking))
+  text.replace("\"", "").lines().map(it => Text(it.trim()))
+}
+
+test "with several pickings the weight is the total, and each that's covered has a column"
+    with scenarios {
+  play(() => {
+    second = spring_with_a_loss()
+    second.next().settle(101, 100)
+    expect lines_up_to(second, 2) == [
+      "Plot,Variety,Result,Weight (g),Left standard,Right standard,Standards' average (g),Gain (g),Picking 1 (g),Picking 2 (g)",
+      "101,Provider,standard,1000,,,,,400,600",
+      "102,Ruby,scored,1100,101,105,1170.00,-70.00,700,400",
+      "103,Provider,lost,,,,,,600,",
+      "104,Jade,scored,1400,101,105,1170.00,230.00,500,900",
+      "105,Provider,standard,1340,,,,,600,740",
+    ]
+    expect lines_up_to(second, 1)[0].ends_with("Gain (g),Picking 1 (g)")
+    expect lines_up_to(second, 1)[3] == "103,Provider,standard,600,,,,,600"
+    expect lines_up_to(second, 4) fails e and e.message == "This trial has no picking 4."
+  })
+}
+
+test "a picking's cell is blank unless its weight is approved, and comes before any loss"
+    with scenarios {
+  play(() => {
+    first = spring()
+    second = first.next()
+    second.settle_row([600, 400, 0, 900])
+    second.ada.send(second.weighing(105, 740))
+    first.lose([102])
+    first.breeder.send(Server.review.send_back(first.id, first.seen(104), :weigh_again))
+    expect lines_up_to(second, 2)[2..] == [
+      "102,Ruby,lost,,,,,,,",
+      "103,Provider,standard,600,,,,,600,0",
+      "104,Jade,waiting,,,,,,,900",
+      "105,Provider,standard,,,,,,600,",
     ]
   })
 }
