@@ -92,7 +92,8 @@ pub fn Harvest.next(self) -> Harvest {
   @in_picking(@picking + 1)
 }
 
-// Plots 101 to 105 are the standard, Ruby, the standard, Jade and the standard. Picking 1 is approved.
+// Plots 101 to 105 are the standard, Ruby, the standard, Jade and the standard. Picking 1 is
+// approved.
 pub fn spring() -> Harvest {
   first = harvest_of(["SRSJS"])
   first.settle_row([400, 700, 600, 500, 600])

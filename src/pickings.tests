@@ -4,10 +4,8 @@ import ./helpers { harvest_of }
 import ./main { play }
 import ./people { invited }
 import ./review
-import ./sheet
 import ./stages
 import ./trials { Progress }
-import ./weighing
 
 with scenarios
 

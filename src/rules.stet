@@ -32,7 +32,12 @@ pub fn are_next_pickings(db: State, id: Str, was: Trial?, now: Trial?) -> Bool {
   is_removal = changed.pickings == newest - 1 and is_in_harvest and not has_entry
   for number in 1..=max_pickings {
     (counted, recounted) = (previous.picking(number).removals, changed.picking(number).removals)
-    is_right = if is_removal and number == newest { recounted > counted } else { recounted == counted }
+    is_right = if is_removal and number == newest {
+      recounted > counted
+    } else {
+      recounted == counted
+    }
+
     if not is_right { return false }
   }
 

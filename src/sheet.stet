@@ -106,7 +106,8 @@ export query plots(user: User, db: State, trial_id: Text, picking: Int? = none) 
 // What every picking still needs an entry or a decision for, earliest first.
 export query unsettled(user: User, db: State, trial_id: Text) -> List<SheetPlot> {
   found = access.trial(db, user, trial_id)
-  List.filled_by(found.pickings, at => plots_in(db, user, trial_id, found.picking(at + 1)))
+  List
+    .filled_by(found.pickings, at => plots_in(db, user, trial_id, found.picking(at + 1)))
     .flat_map(it => it)
     .filter(it => it.lost_in is none and it.latest?.status != :approved)
 }
@@ -114,7 +115,8 @@ export query unsettled(user: User, db: State, trial_id: Text) -> List<SheetPlot>
 fn plots_in(db: State, user: User, trial_id: Str, picking: Picking) -> List<SheetPlot> {
   records = access.records(db, user, trial_id, picking.number)
     .map(((number, saved)) => (number, saved, db.lost_before(trial_id, picking.number, number)))
-  usual = oddity.usual_weight(records.filter_map(((_, saved, lost_in)) => weight_of(saved, lost_in)))
+  usual =
+    oddity.usual_weight(records.filter_map(((_, saved, lost_in)) => weight_of(saved, lost_in)))
   records.map(((number, saved, lost_in)) => SheetPlot {
     picking: picking.number,
     number,

@@ -15,7 +15,7 @@ test "an assistant works along a row, and is taken to each plot that needs a wei
     tab.click("Spring")
     tab.type("Weight in grams", each("1200", "1,200"))
     tab.press("enter")
-    expect tab.texts(css("h2")) == ["Plot 103"] and tab.is_focused("Weight in grams")
+    expect tab.texts(css(".plot-panel h2")) == ["Plot 103"] and tab.is_focused("Weight in grams")
     expect tab.value("Weight in grams") == ""
 
     tab.click("Plot was lost")
@@ -80,7 +80,7 @@ test "an assistant who starts partway goes on from there, and then round to the 
     for next in ["Plot 202", "Plot 101"] {
       tab.type("Weight in grams", "900")
       tab.click("Save and go on")
-      expect tab.texts(css("h2")) == [next]
+      expect tab.texts(css(".plot-panel h2")) == [next]
     }
   })
 }
@@ -147,7 +147,8 @@ test "a form is empty after each save, and keeps what was typed after each refus
     tab = harvest.ada.open_tab("/trials/{harvest.id}/sheet")
     var is_overtaken = false  // Bo's entry stops the next press that has a valid weight or loss.
     for attempt in attempts {
-      number = tab.texts(css("h2"))[0].strip_prefix("Plot ")?.to_int() else panic("a plot is open")
+      number = tab.texts(css(".plot-panel h2"))[0].strip_prefix("Plot ")?.to_int()
+        else panic("a plot is open")
       is_loss = attempt.typing is :loss
       tab.click(if is_loss { "Plot was lost" } else { "Harvested" })
       field = if is_loss { "Lost to" } else { "Weight in grams" }

@@ -125,7 +125,8 @@ test "a weight is saved once, whatever the field's signal does" with test_tabs {
     tab.set_network(each(:lost_request(1), :lost_reply(1), :repeat(5s)))
     tab.click("Save and go on")
     wait(45s)
-    expect harvest.plot(101).version.revision == 1 and tab.texts(css("h2")) == ["Plot 102"]
+    expect harvest.plot(101).version.revision == 1
+      and tab.texts(css(".plot-panel h2")) == ["Plot 102"]
   })
 }
 
@@ -137,7 +138,8 @@ test "with no signal, the weight stays in its field until it can be saved" with 
     tab.set_network(:offline)
     tab.click("Save and go on")
     wait(1m)
-    expect tab.texts(css("h2")) == ["Plot 101"] and tab.value("Weight in grams") == "900"
+    expect tab.texts(css(".plot-panel h2")) == ["Plot 101"]
+      and tab.value("Weight in grams") == "900"
     tab.set_network(:ok)
     tab.click("Save and go on")
     wait(10s)
@@ -157,7 +159,7 @@ test "a slow save goes to its own plot, and leaves alone the one that's been ope
     tab.type("Weight in grams", "77")
     wait(20s)
     expect tab.texts(css(".stake span")) == ["900 g", "–", "–", "–"]
-    expect tab.texts(css("h2")) == ["Plot 104"] and tab.value("Weight in grams") == "77"
+    expect tab.texts(css(".plot-panel h2")) == ["Plot 104"] and tab.value("Weight in grams") == "77"
   })
 }
 

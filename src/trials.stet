@@ -54,7 +54,11 @@ fn progress_of(db: State, id: Str, saved: Trial, picking: Int) -> Progress {
   plots = saved.plots.size
   if saved.stage is :closed { return Progress { plots, settled: plots, waiting: 0 } }
   statuses = saved.plots.map(number => {
-    if db.is_settled(id, picking, number) { some(Status.approved) } else { db.status_of(id, picking, number) }
+    if db.is_settled(id, picking, number) {
+      some(Status.approved)
+    } else {
+      db.status_of(id, picking, number)
+    }
   })
 
   Progress {

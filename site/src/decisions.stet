@@ -51,7 +51,8 @@ pub view MarkLostButton(trial_id: Text, versions: List<Version>, label: Str) {
       >
         <h2>"Mark {words.plots(versions.map(it => it.number))} as lost?"</h2>
         <p class="muted">
-          "A lost plot is left out of every score, and isn't counted as zero. You can reopen it until the trial closes."
+          if versions.first() is some(first) { "This is from picking {first.picking.number} on. " }
+          "A lost plot is left out of those scores, and isn't counted as zero. You can reopen it until the trial closes."
         </p>
         <LossField/>
         <footer>

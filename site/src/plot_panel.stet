@@ -13,17 +13,30 @@ import ./standing { OddityBadge, standing_of }
 import ./words
 
 // `on.saved` gives the plot's number, since another plot may be open by the time that it's saved.
-pub view PlotPanel(summary: TrialSummary, plot: SheetPlot, on.saved: Int) {
+// `children` go under the heading, where they're in sight while a phone's keyboard is up.
+pub view PlotPanel(summary: TrialSummary, plot: SheetPlot, children: view(), on.saved: Int) {
   live entries = Server.sheet.history(summary.id, plot.picking, plot.number)
-  live is_open_to_entry =
-    summary.stage is :harvest and summary.may_weigh and plot.latest?.status != :approved
+  live may_change = summary.stage is :harvest and plot.lost_in is none
+  live is_open_to_entry = @may_change and summary.may_weigh and plot.latest?.status != :approved
 
   <div class="card stack plot-panel">
     <div class="row">
       <h2 tabindex="-1" autofocus={not @is_open_to_entry}>"Plot {plot.number}"</h2>
+      <span class="badge primary">"Picking {plot.picking}"</span>
       <OddityBadge plot={plot}/>
     </div>
-    if plot.latest is some(entry) {
+    children()
+    if plot.lost_in is some(picking) {
+      <p class="alert">
+        <span>
+          <a href="/trials/{summary.id}/sheet?picking={picking}&plot={plot.number}">
+            "Lost in picking {picking}"
+          </a>
+          ", so it needs nothing here."
+          if plot.latest is not none { " What was entered counts only if that loss is reopened." }
+        </span>
+      </p>
+    } else if plot.latest is some(entry) {
       <Verdict entry={entry}/>
     } else if not summary.may_weigh {
       <p class="muted">"Nothing has been entered yet."</p>
@@ -31,7 +44,7 @@ pub view PlotPanel(summary: TrialSummary, plot: SheetPlot, on.saved: Int) {
     if @is_open_to_entry {
       <EntryForm trial_id={summary.id} plot={plot} on.saved={on.saved(value)}/>
     }
-    if summary.stage is :harvest and summary.may_manage {
+    if @may_change and summary.may_manage {
       <div class="row">
         <Decisions trial_id={summary.id} plot={plot}/>
         if standing_of(plot) is not :lost {
@@ -70,17 +83,23 @@ view HistoryLine(entry: ShownEntry, shows_address: Bool) {
 
 view EntryForm(trial_id: Text, plot: SheetPlot, on.saved: Int) {
   live decision = calls.deciding_on(plot.version)
+
+  // The page puts unsaved typing back into the form that has the same key.
+  live form_key = "{plot.picking}.{plot.version.picking.removals}.{plot.number}"
   var is_lost = false
   var typed = ""
 
   fn weigh(grams: Grams, note: Note) {
     await Server.weighing.weigh(trial_id, @decision.seen, grams, note)
-    toasts.show("Saved {words.grams(grams)} for plot {plot.number}.", kind: :success)
+    toasts.show(
+      "Saved {words.grams(grams)} for plot {plot.number} in picking {plot.picking}.",
+      kind: :success,
+    )
   }
 
   fn report_lost(loss: Loss, note: Note) {
     await Server.weighing.report_lost(trial_id, @decision.seen, loss, note)
-    toasts.show("Reported plot {plot.number} as lost.", kind: :success)
+    toasts.show("Reported plot {plot.number} as lost in picking {plot.picking}.", kind: :success)
   }
 
   // The weight's field goes, and comes back empty.
@@ -101,7 +120,7 @@ view EntryForm(trial_id: Text, plot: SheetPlot, on.saved: Int) {
   </div>
   if @is_lost {
     <form
-      key={plot.number}
+      key={@form_key}
       on.submit={
         await report_lost(form)
         form.reset()
@@ -109,12 +128,15 @@ view EntryForm(trial_id: Text, plot: SheetPlot, on.saved: Int) {
       }
     >
       <LossField/>
+      <small class="muted">
+        "This loses the plot for every later picking too. If nothing is ripe, enter 0 g instead."
+      </small>
       <Field label="Note" name="note" placeholder="Optional" autocomplete="off"/>
       <button class="primary">"Report as lost"</button>
     </form>
   } else {
     <form
-      key={plot.number}
+      key={@form_key}
       on.submit={
         await weigh(form)
         form.reset()
@@ -133,7 +155,7 @@ view EntryForm(trial_id: Text, plot: SheetPlot, on.saved: Int) {
       />
       if @typed.trim().to_int() == 0 {
         <p class="alert warning">
-          "0 g counts as a real result. If the crop was destroyed, choose “Plot was lost”."
+          "0 g counts as a real result. It's right if nothing was ripe. If the crop was destroyed, choose “Plot was lost”."
         </p>
       }
       <Field label="Note" name="note" placeholder="Optional" autocomplete="off"/>

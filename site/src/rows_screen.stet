@@ -43,7 +43,7 @@ view RowsScreen(
   <Legend standard={@found.standard}/>
   <div class="field" style.--longest={@longest}>
     for index, row in @found.rows key index {
-      open_plot = row.first_where(it => it.number == @plot)
+      open_plot: read ResultPlot? = row.first_where(it => it.number == @plot)
       <div class="field-row">
         <h3>"Row {index + 1}"</h3>
         <div class="plots">
@@ -74,7 +74,7 @@ fn weight_of(plot: ResultPlot) -> Int {
 }
 
 // Whether `other` is one of the two standards that the open plot is judged against.
-fn is_compared(open_plot: ResultPlot?, other: ResultPlot) -> Bool {
+fn is_compared(open_plot: read ResultPlot?, other: ResultPlot) -> Bool {
   position = place_of(other.number).1
   open_plot?.score is some(:scored(found))
     and (position == found.left.position or position == found.right.position)

@@ -1,8 +1,10 @@
-// The field sheet, which shows plots by number alone. One plot is open beside the rows.
+// The field sheet, which shows one picking's plots by number alone. One plot is open beside the
+// rows.
 import icons { Icon }
 import ../../share/plots { place_of }
-import ../../src/sheet { SheetPlot }
-import ../../src/trials
+import ../../src/sheet { Sheet, SheetPlot }
+import ../../src/trials { TrialSummary }
+import ./picking_bar { NewerPicking, PickingBar }
 import ./plot_panel { PlotPanel }
 import ./standing { Standing, standing_of }
 import ./trial_frame { TrialFrame }
@@ -16,39 +18,94 @@ fn next_to_weigh(all: [SheetPlot], after: Int) -> Int? {
   to_weigh.first_where(it => it > after) else try to_weigh.first()
 }
 
-view SheetScreen(id: Text, edit plot: Int? = none) at "/trials/{id}/sheet" in TrialFrame {
+view SheetScreen(
+  id: Text,
+  edit picking: Int? = none,
+  edit plot: Int? = none,
+) at "/trials/{id}/sheet" in TrialFrame {
   live summary = await Server.trials.one(id)
-  live shown = await Server.sheet.plots(id)
-  live all = @shown.plots
+  live shown = await Server.sheet.plots(id, picking: @picking)
 
-  // This is a var, so that someone else's entry can't swap the plot under the person's fingers.
-  var suggested = next_to_weigh(@all, 0) else 101
-  live open_number = @plot else @suggested
+  // It starts on the newest picking. Once that's in the address, not even a reload moves it on.
+  task stay {
+    run while @picking is none
 
-  fn move_on(saved: Int) {
-    if @open_number == saved { @plot = next_to_weigh(@all, saved) else saved }
+    @picking = @shown.picking.number
   }
 
-  if @all.is_empty() {
+  if @summary.stage is :planning {
     <div class="empty">
       <Icon name={icons.sprout}/>
       <p>"The plots' numbers will appear here when the breeder starts the harvest."</p>
     </div>
     return
   }
+  <PickingSheet
+    key={@shown.picking.number}
+    summary={@summary}
+    shown={@shown}
+    picking={edit @picking}
+    plot={edit @plot}
+  />
+}
+
+view PickingSheet(summary: TrialSummary, shown: Sheet, edit picking: Int?, edit plot: Int?) {
+  live all = shown.plots
+  live number = shown.picking.number
+
+  // These are vars, so that nobody else can swap the picking or the plot under the person's
+  // fingers.
+  var chosen = shown.picking
+  var suggested = next_to_weigh(@all, 0) else 101
+  live open_number = @plot else @suggested
+  live is_removed = @all.is_empty() or @chosen != shown.picking
+
+  // They may have gone to another plot or picking by the time that it's saved.
+  fn move_on(saved: Int) {
+    if @picking == @number and @open_number == saved {
+      @plot = next_to_weigh(@all, saved) else saved
+    }
+  }
+
+  // The other picking will suggest its own plot. Until that has come, this one stays open.
+  fn choose(wanted: Int) {
+    @suggested = @open_number
+    @picking = wanted
+    @plot = none
+    if wanted == @number { @chosen = shown.picking }
+  }
+
+  <PickingBar
+    summary={summary}
+    number={@number}
+    is_removed={@is_removed}
+    on.choose={choose(value)}
+  />
+  if @is_removed {
+    <p class="alert danger" role="alert">
+      if shown.picking.removals > 0 {
+        "Picking {@number} has been removed, so nothing that you typed for it was saved."
+      } else {
+        "This trial has no picking {@number}."
+      }
+    </p>
+    return
+  }
   <Reminders
     all={@all}
-    may_weigh={@summary.may_weigh and @summary.stage is :harvest}
+    may_weigh={summary.may_weigh and summary.stage is :harvest}
     on.open={@plot = value}
   />
   <div class="sheet">
     if @all.first_where(it => it.number == @open_number) is some(open_plot) {
       <PlotPanel
         key={open_plot.number}
-        summary={@summary}
+        summary={summary}
         plot={open_plot}
         on.saved={move_on(value)}
-      />
+      >
+        <NewerPicking summary={summary} number={@number} on.choose={choose(value)}/>
+      </PlotPanel>
     } else {
       <p class="empty">"This trial has no plot {@open_number}."</p>
     }
@@ -122,10 +179,10 @@ view SheetTile(plot: SheetPlot, ...button) {
         :approved => <Icon name={icons.check}/>
         else => {}
       }
-      match plot.latest?.reading {
-        some(:weighed(grams)) => "{words.grams(grams)}"
-        some(:lost(_)) => "Lost"
-        none => "–"
+      match (@standing, plot.latest?.reading) {
+        (:lost, _) | (_, some(:lost(_))) => "Lost"
+        (_, some(:weighed(grams))) => "{words.grams(grams)}"
+        (_, none) => "–"
       }
     </span>
   </button>

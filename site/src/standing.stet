@@ -11,6 +11,7 @@ pub table Standing | label: Str {
 }
 
 pub fn standing_of(plot: SheetPlot) -> Standing {
+  if plot.lost_in is not none { return :lost }
   entry = plot.latest else return :unweighed
   match entry.status {
     :submitted => :submitted

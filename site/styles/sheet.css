@@ -25,6 +25,9 @@
   border-radius: 3px;
   background: var(--fill);
 }
+.picking-bar { display: flex; flex-wrap: wrap; align-items: center; gap: 0.6rem 1.5rem }
+.picking-bar > h2 { margin: 0; font: 700 1.7rem / 1.2 var(--font-heading) }
+.picking-bar > .toolbox { flex-basis: 100% }
 .sheet { display: grid; gap: 1.5rem 2rem; align-items: start }
 .sheet-row > h3 {
   margin-block-end: 0.4rem;
@@ -68,6 +71,7 @@
   font-variant-numeric: tabular-nums;
   scroll-margin-top: 14rem;
 }
+.plot-panel:has(.newer) .scale { scroll-margin-top: 21rem }
 .history {
   display: grid;
   gap: 0.6rem;
