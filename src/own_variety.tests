@@ -170,7 +170,9 @@ test "their page shows the trial, says why they can't change it, and offers no c
     expect tab.screen().contains("+100 g") and tab.screen().contains("−300 g")
     tab.click(css("[role=tab]", showing: "Review"))
     expect tab.is_visible("1,500 g")
-    for label in ["Approve plot 104", "Send back plot 104", "Close the trial", "More"] {
+    for label in [
+      "Approve plot 104", "Send back plot 104", "Open picking 2", "Close the trial", "More",
+    ] {
       expect tab.is_visible(label) != is_barred
     }
 

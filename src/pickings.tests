@@ -1,6 +1,7 @@
 import tasks
+import test_tabs { becomes_true, css, wait }
 import server/scenarios
-import ./helpers { harvest_of }
+import ./helpers { harvest_of, spring }
 import ./main { play }
 import ./people { invited }
 import ./review
@@ -156,5 +157,101 @@ test "when an entry races its picking's removal, just one of them is saved" {
       expect replies.map(it => it.status() == 200) == [is_kept, not is_kept]
       expect second.history(102).is_empty() != is_kept and first.history(102).is_empty()
     })
+  })
+}
+
+// ## Through the page
+
+test "the breeder opens a picking, and removes it until it has an entry" with test_tabs {
+  play(() => {
+    first = harvest_of(["SRS"])
+    tab = first.breeder.open_tab("/trials/{first.id}/review")
+    expect not tab.is_visible("Open picking 2")
+    first.settle(101, 400)
+    wait(15s)
+    for is_kept in [false, true] {
+      tab.click("Open picking 2")
+      tab.click("Open")
+      expect tab.is_visible("1 of 6 settled over 2 pickings")
+        and not tab.is_visible("Open picking 3")
+      if is_kept { break }
+      tab.click("More")
+      tab.click("Remove picking 2")
+      tab.click("Remove")
+      expect tab.is_visible("1 of 3 plots settled")
+      wait(1s)
+    }
+
+    first.in_picking(2).settle(101, 600)
+    expect becomes_true(15s, () => tab.is_visible("Open picking 3"))
+    tab.click("More")
+    expect tab.texts(css("[role=menuitem]")) == ["Rename"]
+  })
+}
+
+test "a breeder who's asked about picking 2 doesn't open picking 3" with test_tabs {
+  play(() => {
+    first = spring()
+    tab = first.breeder.open_tab("/trials/{first.id}/review")
+    tab.click("Open picking 2")
+    first.next().settle(101, 600)
+    wait(15s)
+    tab.click("Open")
+    expect tab.screen().contains("Another breeder has just changed the pickings")
+    expect first.summary().newest.number == 2
+  })
+}
+
+test "the review names each entry's picking, and approves them together" with test_tabs {
+  play(() => {
+    first = harvest_of(["SRS"])
+    for (number, grams) in [(102, 700), (103, 600)] {
+      first.ada.send(first.weighing(number, grams))
+    }
+
+    second = first.next()
+    for at, grams in [610, 400, 500] { second.ada.send(second.weighing(101 + at, grams)) }
+    first.lose([101])
+    tab = first.breeder.open_tab("/trials/{first.id}")
+    expect tab.texts(css("[role=tab] .badge")) == ["4"]
+    expect tab.texts(css("td a")) == ["102", "103", "102", "103"]
+    expect tab.texts(css("td:nth-child(3)")) == ["1", "1", "2", "2"]
+    expect tab.texts(css("td strong")) == ["700 g", "600 g", "400 g", "500 g"]
+    tab.click(css("tr:first-child td a"))
+    expect tab.texts(css("h2")) == ["Picking 1", "Plot 102"]
+    tab.back()
+
+    tab.click("Send back plot 103 in picking 2")
+    tab.click("Please weigh it again")
+    tab.click(css("th input"))
+    tab.click("Approve 3 ticked")
+    expect [102, 103].map(it => first.plot(it).latest?.status) == [:approved, :approved]
+    expect [101, 102, 103].map(it => second.plot(it).latest?.status)
+      == [:submitted, :approved, :sent_back(:weigh_again)]
+  })
+}
+
+test "the breeder is shown what each picking needs before the trial can close" with test_tabs {
+  play(() => {
+    second = spring().next()
+    second.settle_row([600, 400, 500])
+    second.ada.send(second.weighing(105, 740))
+    third = second.next()
+    tab = third.breeder.open_tab("/trials/{third.id}/review")
+    tab.click("Close the trial")
+    expect tab.texts(css("dialog h3, dialog small"))
+      == ["Picking 2", "plot 105", "plot 104", "Picking 3", "plots 101, 102, 103, 104, 105"]
+    expect tab.is_disabled("Close for good") and tab.has_text(css("dialog .alert"), "remove it")
+    tab.click(css("dialog ul:first-of-type button"))
+    expect tab.screen().contains("This is from picking 2 on.")
+    tab.type("Lost to", "Disease")
+    tab.click("Mark as lost")
+    expect tab.texts(css("dialog small")) == ["plot 105", "plots 101, 102, 103, 105"]
+
+    third.breeder.send(third.removing())
+    third.breeder.send(second.approving([105]))
+    wait(15s)
+    tab.click("Close for good")
+    expect tab.is_visible("Closed")
   })
 }

@@ -9,7 +9,9 @@ import ../../src/sheet { SheetPlot, Version }
 import ./plot_panel { LossField }
 import ./words
 
-pub view Decisions(trial_id: Text, plot: SheetPlot) {
+// A list that may have the plot more than once sets `names_picking`.
+pub view Decisions(trial_id: Text, plot: SheetPlot, names_picking: Bool = false) {
+  live name = "plot {plot.number}{if names_picking { " in picking {plot.picking}" } else { "" }}"
   live status = plot.latest?.status
   live as_list = calls.deciding_on(List.filled(1, plot.version))
   live decision = calls.deciding_on(plot.version)
@@ -18,14 +20,14 @@ pub view Decisions(trial_id: Text, plot: SheetPlot) {
   if @status == :submitted {
     <button
       class="small"
-      aria-label="Approve plot {plot.number}"
+      aria-label="Approve {@name}"
       on.click={await Server.review.approve(trial_id, @as_list.seen)}
     >
       <Icon name={icons.check}/>"Approve"
     </button>
   }
   if @status is some(:submitted | :approved) {
-    <menus.Menu class="ghost small" aria-label="{@verb} plot {plot.number}">
+    <menus.Menu class="ghost small" aria-label="{@verb} {@name}">
       view label() { {@verb} <Icon name={icons.chevron_down}/> }
       for doubt in Doubt.all key doubt {
         <menus.MenuItem on.click={await Server.review.send_back(trial_id, @decision.seen, doubt)}>

@@ -1,7 +1,8 @@
 // How much of a harvest is done.
 import ../../src/trials { Progress }
 
-pub view ProgressBar(progress: Progress) {
+// `pickings` is how many it adds up.
+pub view ProgressBar(progress: Progress, pickings: Int = 1) {
   live total = F64(max(progress.plots, 1))
 
   <div class="progress">
@@ -10,7 +11,8 @@ pub view ProgressBar(progress: Progress) {
       <span class="is-submitted" style.width="{100.0 * F64(progress.waiting) / @total}%"></span>
     </div>
     <small class="muted">
-      "{progress.settled} of {progress.plots} plots settled"
+      "{progress.settled} of {progress.plots} "
+      if pickings == 1 { "plots settled" } else { "settled over {pickings} pickings" }
       if progress.waiting > 0 { ", {progress.waiting} waiting for approval" }
     </small>
   </div>

@@ -1,4 +1,5 @@
-// The entries that wait for the breeder. It names no varieties, so they can't sway a decision.
+// Every picking's entries that wait for the breeder. It names no varieties, so they can't sway a
+// decision.
 import calls { Seen }
 import icons { Icon }
 import extra/data_table
@@ -15,6 +16,7 @@ import ./words
 
 const columns = [
   data_table.column("number", "Plot", width: 90),
+  data_table.column("picking", "Picking", width: 110),
   data_table.column("reading", "Entry", has_data: false),
   data_table.column("author", "Entered by", cell_class: "wrap", has_data: false),
   data_table.column("note", "Note", cell_class: "wrap", has_data: false),
@@ -22,14 +24,14 @@ const columns = [
 ]
 
 view ReviewScreen(id: Text) at "/trials/{id}/review" in TrialFrame {
-  live shown = await Server.sheet.plots(id)
+  live unsettled = await Server.sheet.unsettled(id)
   live summary = await Server.trials.one(id)
-  live waiting = @shown.plots.filter(it => it.latest?.status == :submitted)
+  live waiting = @unsettled.filter(it => it.latest?.status == :submitted)
   live table = data_table.table(
     @waiting,
-    it => "{it.number}",
+    it => "{it.picking}.{it.number}",
     columns,
-    default_sort: "number",
+    default_sort: "picking,number",
     selectable: true,
   )
 
@@ -63,7 +65,10 @@ view ReviewScreen(id: Text) at "/trials/{id}/review" in TrialFrame {
     view cell(plot, field) {
       entry = plot.latest else return
       match field {
-        "number" => <a href="/trials/{id}/sheet?plot={plot.number}">"{plot.number}"</a>
+        "number" => <a href="/trials/{id}/sheet?picking={plot.picking}&plot={plot.number}">
+          "{plot.number}"
+        </a>
+        "picking" => "{plot.picking}"
         "reading" => <span class="reading">
           <strong>"{words.reading(entry.reading)}"</strong><OddityBadge plot={plot}/>
         </span>
@@ -72,7 +77,9 @@ view ReviewScreen(id: Text) at "/trials/{id}/review" in TrialFrame {
           if @summary.may_review { <Address person_id={entry.author_id}/> }
         </span>
         "note" => "{entry.note}"
-        else => if @summary.may_manage { <Decisions trial_id={id} plot={plot}/> }
+        else => if @summary.may_manage {
+          <Decisions trial_id={id} plot={plot} names_picking={@summary.pickings.size > 1}/>
+        }
       }
     }
   </data_table.Table>

@@ -6,6 +6,7 @@ import ../../src/sheet { SheetPlot }
 import ../../src/stages
 import ../../src/trials { TrialSummary }
 import ./decisions { MarkLostButton }
+import ./picking_buttons { may_remove_newest }
 import ./standing { Standing, standing_of }
 import ./words
 
@@ -34,31 +35,31 @@ pub view CloseButton(summary: TrialSummary) {
     <Icon name={icons.flag}/>"Close the trial"
   </button>
   if @is_asking {
-    <CloseDialog trial_id={summary.id} on.close={@is_asking = false}/>
+    <CloseDialog summary={summary} on.close={@is_asking = false}/>
   }
 }
 
-view CloseDialog(trial_id: Text, on.close) {
-  live shown = Server.sheet.plots(trial_id)
+view CloseDialog(summary: TrialSummary, on.close) {
+  live unsettled = Server.sheet.unsettled(summary.id)
 
   action close() {
     skip if running
 
-    await Server.stages.close(trial_id)
-    router.push("/trials/{trial_id}")
+    await Server.stages.close(summary.id)
+    router.push("/trials/{summary.id}")
   }
 
   <dialog.Dialog aria-label="Close the trial" on.close={on.close()}>
     <div class="stack">
-      if @shown?.plots is some(all) {
-        is_settled = all.all(it => standing_of(it) is :approved | :lost)
+      if @unsettled is some(all) {
+        is_settled = all.is_empty()
         if is_settled {
           <h2>"Close the trial?"</h2>
           <p>
             "The ranking becomes final, and the assistants see what grew where. A closed trial can't be changed or reopened."
           </p>
         } else {
-          <Unsettled trial_id={trial_id} all={all}/>
+          <Unsettled summary={summary} all={all}/>
         }
         <div class="row">
           <button class="end" on.click={on.close()}>"Not yet"</button>
@@ -71,9 +72,23 @@ view CloseDialog(trial_id: Text, on.close) {
   </dialog.Dialog>
 }
 
-view Unsettled(trial_id: Text, all: List<SheetPlot>) {
+view Unsettled(summary: TrialSummary, all: List<SheetPlot>) {
   <h2>"Some plots aren't settled"</h2>
-  <p>"Every plot needs an approved weight, or to be marked lost."</p>
+  <p>"Every plot needs an approved weight in each picking, or to be marked lost."</p>
+  for picking in 1..=summary.newest.number {
+    plots = all.filter(it => it.picking == picking)
+    if plots.is_empty() { continue }
+    <h3>"Picking {picking}"</h3>
+    if picking == summary.newest.number and may_remove_newest(summary) {
+      <p class="alert warning">
+        "If this picking won't take place, remove it from the More menu. Marking its plots lost would leave them out of the final ranking."
+      </p>
+    }
+    <UnsettledPlots trial_id={summary.id} all={plots}/>
+  }
+}
+
+view UnsettledPlots(trial_id: Text, all: List<SheetPlot>) {
   <ul class="list">
     for standing in [Standing.submitted, Standing.sent_back, Standing.unweighed] key standing {
       versions = all.filter(it => standing_of(it) == standing).map(it => it.version)

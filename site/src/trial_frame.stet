@@ -9,6 +9,7 @@ import ../../src/model/trial { Stage }
 import ../../src/stages
 import ../../src/trials { TrialSummary }
 import ./frames { Field, Shell }
+import ./picking_buttons { OpenPickingButton, RemovePickingItem }
 import ./progress { ProgressBar }
 import ./sections { SectionTabs, first_section }
 import ./stage_buttons { CloseButton, StartButton }
@@ -23,12 +24,15 @@ pub view TrialFrame(id: Text, children: view()) at "/trials/{id}" in Shell {
       <h1>{@summary.details.name}</h1>
       <p class="row"><StageBadge stage={@summary.stage}/>{@summary.details.site}</p>
     </hgroup>
-    if @summary.stage is :harvest { <ProgressBar progress={@summary.progress}/> }
+    if @summary.stage is :harvest {
+      <ProgressBar progress={@summary.progress} pickings={@summary.pickings.size}/>
+    }
     if @summary.may_manage and @summary.stage is not :closed {
       <div class="row">
         if @summary.stage is :planning {
           <StartButton trial_id={id}/>
         } else {
+          <OpenPickingButton summary={@summary}/>
           <CloseButton summary={@summary}/>
         }
         <TrialMenu summary={@summary}/>
@@ -81,6 +85,8 @@ view TrialMenu(summary: TrialSummary) {
     <menus.MenuItem on.click={@is_renaming = true}>"Rename"</menus.MenuItem>
     if summary.stage is :planning {
       <menus.MenuItem on.click={delete()}>"Delete trial"</menus.MenuItem>
+    } else if summary.pickings.size > 1 {
+      <RemovePickingItem summary={summary}/>
     } else if summary.progress.settled + summary.progress.waiting == 0 {
       <menus.MenuItem on.click={back_to_planning()}>"Back to planning"</menus.MenuItem>
     }

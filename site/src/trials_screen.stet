@@ -68,7 +68,9 @@ view TrialCard(summary: TrialSummary) {
     <h2><a href="/trials/{summary.id}/{first_section(summary).name}">{summary.details.name}</a></h2>
     <p class="row muted"><StageBadge stage={summary.stage}/>{summary.details.site}</p>
     <p>{next_step(summary.stage, summary.may_manage, summary.may_weigh)}</p>
-    if summary.stage is :harvest { <ProgressBar progress={summary.progress}/> }
+    if summary.stage is :harvest {
+      <ProgressBar progress={summary.progress} pickings={summary.pickings.size}/>
+    }
   </article>
 }
 
