@@ -1,5 +1,6 @@
 // The results of a trial that's picked several times.
 import calls { Seen }
+import test_tabs { becomes_true, css }
 import server/scenarios { TestClient }
 import ./helpers { Harvest, harvest_of, spring, spring_with_a_loss }
 import ./main { play }
@@ -120,5 +121,90 @@ test "a plot with 100,000 g in each of 8 pickings weighs 800,000 g" {
     expect found.rows[0].map(it => it.outcome)
       == [:weighed(800_000), :weighed(0), :weighed(800_000)]
     expect standings(harvest.sam, harvest) == (8, [("Ruby", -800_000)])
+  })
+}
+
+// ## Through the page
+
+test "the ranking says what it covers, and the rows and the spreadsheet follow the choice"
+    with test_tabs {
+  play(() => {
+    first = spring()
+    tab = first.sam.open_tab("/trials/{first.id}")
+    expect tab.count(css(".coverage")) == 0
+    second = first.next()
+    provisional = "out of 2. They're provisional until the trial closes."
+    expect becomes_true(15s, () => tab.is_visible("These results cover picking 1, {provisional}"))
+    expect tab.texts(css(".ranking a, .ranking .gain"))
+      == ["Ruby", "+200 g", "Jade", "−100 g", "Onyx"]
+    expect tab.is_visible("Leading up to picking 1")
+
+    second.settle_row([600, 400, 500, 900, 740])
+    tab.reload()
+    expect tab.is_visible("These results cover pickings 1 and 2, {provisional}")
+    expect tab.texts(css(".ranking a, .ranking .gain"))
+      == ["Jade", "+180 g", "Ruby", "+50 g", "Onyx"]
+    tab.click("Rows")
+    tab.click("Plot 102, Ruby, +50 g")
+    expect tab.texts(css(".working p")) == [
+      "Its total for pickings 1 and 2 is 700 + 400 = 1,100 g.",
+      "The nearest Provider plots are 101 (1,000 g) and 103 (1,100 g), which average 1,050 g.",
+      "1,100 g − 1,050 g = +50 g",
+    ]
+    tab.click("Download as CSV")
+
+    tab.type("Pickings to count", "Up to picking 1")
+    tab.click("Ranking")
+    expect tab.texts(css(".ranking a, .ranking .gain"))
+      == ["Ruby", "+200 g", "Jade", "−100 g", "Onyx"]
+    tab.click(each("Rows", "Ruby"))
+    expect tab.value("Pickings to count") == "1"
+    expect tab.texts(css(".caption")) == ["400 g", "+200 g", "600 g", "−100 g", "600 g"]
+    tab.click("Download as CSV")
+    expect tab.downloads().map(it => (it.name, Text(it.text().lines()[1].trim()))) == [
+      ("Spring up to picking 2.csv", "101,Provider,standard,1000,,,,,400,600"),
+      ("Spring up to picking 1.csv", "101,Provider,standard,400,,,,,400"),
+    ]
+  })
+}
+
+test "a student sees which picking a plot waits for, and isn't sent its weight or a total with it"
+    with test_tabs {
+  play(() => {
+    second = spring().next()
+    second.settle_row([600, 400, 500, 900])
+    second.ada.send(second.weighing(105, 740))
+    tab = second.sam.open_tab("/trials/{second.id}/ranking")
+    tab.type("Pickings to count", "Up to picking 2")
+    expect tab.texts(css(".ranking .rank")) == ["1", "–", "–"]
+    tab.click("Rows")
+    expect tab.texts(css(".caption")) == ["1,000 g", "+50 g", "1,100 g", "Waiting", "Waiting"]
+    tab.click("Plot 105, Provider, Waiting")
+    expect tab.texts(css(".working p"))[0] == "Picking 1: 600 g. Picking 2: waiting."
+    tab.click("Download as CSV")
+
+    // An id may have any digits in it, so this looks at whole words.
+    received = tab.received_text().bytes
+      .map(it => if it is '0'..='9' | 'a'..='z' { it } else { u8(' ') })
+      .utf8_lossy()
+    expect [" 900 ", " 740 ", " 1340 "].map(it => received.contains(it)) == [true, false, false]
+  })
+}
+
+test "once it closes, an assistant chooses a picking, and only the last has a first place"
+    with test_tabs {
+  play(() => {
+    second = spring_with_a_loss()
+    second.breeder.send(Server.stages.close(second.id))
+    tab = second.ada.open_tab("/trials/{second.id}")
+    expect tab.is_visible("First place") and not tab.screen().contains("provisional")
+    expect tab.texts(css(".ranking a, .ranking .gain"))
+      == ["Jade", "+230 g", "Ruby", "−70 g", "Onyx"]
+    tab.click("Rows")
+    tab.click("Plot 103, Provider, Lost")
+    expect tab.texts(css(".working p"))[0] == "Picking 1: 600 g. Picking 2: lost."
+    tab.type("Pickings to count", "Up to picking 1")
+    tab.click("Ranking")
+    expect tab.is_visible("Leading up to picking 1") and not tab.is_visible("First place")
   })
 }

@@ -4,6 +4,7 @@ import extra/data_table
 import ../../src/model/ranking { Gain }
 import ../../src/results { Contender, Results }
 import ../../src/trials
+import ./coverage { Coverage }
 import ./trial_frame { TrialFrame }
 import ./words
 
@@ -16,9 +17,9 @@ const columns = [
   data_table.column("scored", "Plots scored", width: 120, numeric: true, has_data: false),
 ]
 
-view RankingScreen(id: Text) at "/trials/{id}/ranking" in TrialFrame {
+view RankingScreen(id: Text, edit up_to: Int? = none) at "/trials/{id}/ranking" in TrialFrame {
   live summary = await Server.trials.one(id)
-  live found = await Server.results.of_trial(id)
+  live found = await Server.results.of_trial(id, up_to: @up_to)
   live widest = @found.ranking.flat_map(it => it.gains.map(gain => gain.units.abs())).max() else 0
   var query = data_table.Query { page_size: 100 }
   live table = data_table.table(
@@ -30,12 +31,13 @@ view RankingScreen(id: Text) at "/trials/{id}/ranking" in TrialFrame {
     on.query: @query = value,
   )
 
+  <Coverage found={@found} is_final={@summary.stage is :closed} on.choose={@up_to = value}/>
   <Headlines found={@found} is_final={@summary.stage is :closed}/>
   <data_table.Table table={@table} label="Ranking" class="ranking">
     view cell(contender, field) {
       match field {
         "rank" => <Rank rank={contender.rank}/>
-        "name" => <VarietyLink trial_id={id} contender={contender}/>
+        "name" => <VarietyLink trial_id={id} contender={contender} up_to={@up_to}/>
         "student" => "{contender.student}"
         "middle" => if contender.middle is some(middle) {
           <GainText gain={middle}/>
@@ -74,7 +76,14 @@ view Headlines(found: Results, is_final: Bool) {
   <dl class="headlines">
     <div class="card leader">
       <dt>
-        <Icon name={icons.trophy}/>if is_final { "First place" } else { "Leading so far" }
+        <Icon name={icons.trophy}/>
+        if found.up_to < found.pickings {
+          "Leading up to picking {found.up_to}"
+        } else if is_final {
+          "First place"
+        } else {
+          "Leading so far"
+        }
       </dt>
       <dd>{@leaders.map(it => it.name).join(" and ")}</dd>
       <dd>"{words.gain(best)} against {found.standard}"</dd>
@@ -108,8 +117,12 @@ view Rank(rank: Int?) {
   }
 }
 
-view VarietyLink(trial_id: Text, contender: Contender) {
-  <a href="/trials/{trial_id}/rows?variety={contender.id}">{contender.name}</a>
+view VarietyLink(trial_id: Text, contender: Contender, up_to: Int?) {
+  if up_to is some(picking) {
+    <a href="/trials/{trial_id}/rows?variety={contender.id}&up_to={picking}">{contender.name}</a>
+  } else {
+    <a href="/trials/{trial_id}/rows?variety={contender.id}">{contender.name}</a>
+  }
   if contender.is_mine { <span class="badge primary mine">"Yours"</span> }
 }
 

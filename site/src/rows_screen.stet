@@ -5,6 +5,7 @@ import ../../src/model/ranking { Gain }
 import ../../src/results { ResultPlot }
 import ../../src/spreadsheet
 import ../../src/trials
+import ./coverage { Coverage }
 import ./ranking_screen { GainText }
 import ./scroll_hint { ScrollHint }
 import ./trial_frame { TrialFrame }
@@ -15,19 +16,22 @@ view RowsScreen(
   id: Text,
   edit variety: Int? = none,
   edit plot: Int? = none,
+  edit up_to: Int? = none,
 ) at "/trials/{id}/rows" in TrialFrame {
   live summary = await Server.trials.one(id)
-  live found = await Server.results.of_trial(id)
+  live found = await Server.results.of_trial(id, up_to: @up_to)
   live heaviest = @found.rows.flat_map(row => row.map(weight_of)).max() else 0
   live longest = @found.rows.map(row => row.size).max() else 1
 
   action download() {
     skip if running
 
-    text = await Server.spreadsheet.plots_csv(id)
-    Files.download(Files.from_bytes("{@summary.details.name}.csv", "text/csv", text.bytes))
+    covered = if @found.pickings > 1 { " up to picking {@found.up_to}" } else { "" }
+    text = await Server.spreadsheet.plots_csv(id, up_to: @found.up_to)
+    Files.download(Files.from_bytes("{@summary.details.name}{covered}.csv", "text/csv", text.bytes))
   }
 
+  <Coverage found={@found} is_final={@summary.stage is :closed} on.choose={@up_to = value}/>
   <div class="row">
     <select aria-label="Pick out a variety" class="variety-choice" value={edit @variety}>
       <option value="">"All varieties"</option>

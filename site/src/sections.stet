@@ -29,6 +29,15 @@ pub fn first_section(summary: TrialSummary) -> Section {
   sections_for(summary).first() else :varieties
 }
 
+// The ranking and the rows run up to the same picking.
+fn go_to(trial_id: Str, section: Section) {
+  if section is :ranking | :rows and router.query("up_to")?.to_int() is some(up_to) {
+    router.push("/trials/{trial_id}/{section.name}?up_to={up_to}")
+  } else {
+    router.push("/trials/{trial_id}/{section.name}")
+  }
+}
+
 pub view SectionTabs(summary: TrialSummary, children: view()) {
   live offered = sections_for(summary)
   live current = Section.from_name(router.segments().get(2) else "") else first_section(summary)
@@ -39,7 +48,7 @@ pub view SectionTabs(summary: TrialSummary, children: view()) {
       aria-label="This trial"
       items={@offered}
       selected={@current}
-      on.select={router.push("/trials/{summary.id}/{value.name}")}
+      on.select={go_to(summary.id, value)}
     >
       view label(section) {
         {section.label}

@@ -80,3 +80,9 @@ pub fn plots(numbers: [Int]) -> Text {
     else => "plots {listed} and {numbers.size - 8} more"
   }
 }
+
+pub table pickings_up_to(last: Int) -> Text {
+  1    => "picking 1"
+  2    => "pickings 1 and 2"
+  else => "pickings 1 to {last}"
+}

@@ -1,20 +1,23 @@
 // Shows how one plot got its score, or says why it has none.
-import ../../src/model/scoring { Comparison }
+import ../../src/model/scoring { Comparison, Outcome }
 import ../../src/results { ResultPlot }
 import ./ranking_screen { GainText }
 import ./words
 
 pub view Working(plot: ResultPlot, row: List<ResultPlot>, standard: Str) {
+  live weight = if plot.pickings.size > 1 { "total" } else { "weight" }
+
   <div class="card working" role="status">
     <h4>
       "Plot {plot.number}: {plot.name}"
       if plot.outcome is :weighed(grams) { ", {words.grams(grams)}" }
     </h4>
+    if plot.pickings.size > 1 { <Pickings plot={plot}/> }
     match plot.score {
       :scored(found) => <Sum plot={plot} found={found} row={row} standard={standard}/>
       :standard => if plot.outcome is :pending {
         <p>
-          "This standard has no approved weight yet. The plots that are judged against it are waiting."
+          "This standard has no approved {@weight} yet. The plots that are judged against it are waiting."
         </p>
       } else {
         <p>
@@ -25,12 +28,36 @@ pub view Working(plot: ResultPlot, row: List<ResultPlot>, standard: Str) {
       :no_standard => <p>
         "This plot is unscored, since its row has no usable {standard} plot on one side of it."
       </p>
-      :pending => <p>"This plot has no approved weight yet."</p>
+      :pending => <p>"This plot has no approved {@weight} yet."</p>
       :standard_pending => <p>
-        "This plot will be scored once the nearest {standard} plot on each side has an approved weight."
+        "This plot will be scored once the nearest {standard} plot on each side has an approved {@weight}."
       </p>
     }
   </div>
+}
+
+// A plot that has no total gets what's known of each picking, so that nothing looks like a sum.
+view Pickings(plot: ResultPlot) {
+  if plot.outcome is :weighed(total) {
+    parts = plot.pickings.filter_map(it => if it is :weighed(grams) {
+      some(grams.with_commas())
+    } else {
+      none
+    })
+    <p>
+      "Its total for {words.pickings_up_to(plot.pickings.size)} is {parts.join(" + ")} = {words.grams(total)}."
+    </p>
+  } else {
+    parts =
+      List.filled_by(plot.pickings.size, at => "Picking {at + 1}: {described(plot.pickings[at])}.")
+    <p>"{parts.join(" ")}"</p>
+  }
+}
+
+table described(outcome: Outcome) -> Text {
+  :weighed(grams) => words.grams(grams)
+  :pending        => "waiting"
+  :lost           => "lost"
 }
 
 view Sum(plot: ResultPlot, found: Comparison, row: List<ResultPlot>, standard: Str) {

@@ -54,7 +54,7 @@
 .footnote { max-width: 48rem; font-size: 0.9rem }
 
 /* The rows, drawn as bars */
-.variety-choice { width: auto; max-width: 100% }
+.variety-choice, .coverage > select { width: auto; max-width: 100% }
 .track {
   position: relative;
   width: 100%;
