@@ -164,7 +164,7 @@ test "bars are drawn to the heaviest plot, and a variety's link picks out its pl
 
 test "a row that runs off the screen says so, and one that fits doesn't" with test_tabs {
   play(() => {
-    harvest = harvest_of(["SRJOSRJOSRJOS", "SRS"])
+    harvest = harvest_of(["SRJOSRJOSRJOS", "SRS", "SRSJS"])
     screen = each("rows", "layout")
     if screen == "layout" {
       harvest.breeder.send(Server.stages.back_to_planning(harvest.id))
@@ -174,8 +174,10 @@ test "a row that runs off the screen says so, and one that fits doesn't" with te
     for (width, is_cut_off) in [(390, true), (800, true), (1_400, false)] {
       tab.resize(width, 800)
       expect tab.overflows_horizontally(css(".field-row:first-child .plots")) == is_cut_off
+
+      // Five plots just fit on a phone, but not with the layout's buttons after them.
       expect tab.bounding_boxes(css(".scroll-hint small")).map(it => it.height > 0.0)
-        == [is_cut_off, false]
+        == [is_cut_off, false, width == 390 and screen == "layout"]
     }
 
     tab.resize(390, 800)

@@ -20,7 +20,8 @@
 .plots > .icon { flex: none }
 .scroll-hint { grid-column: -2; container-type: inline-size }
 .scroll-hint > small {
-  --hidden-width: calc(var(--places) * (var(--least-plot) + 4px) - 100cqi);
+  /* A last plot that's only clipped by 1rem can still be read. */
+  --hidden-width: calc(var(--places) * (var(--least-plot) + 4px) - 100cqi - 1rem);
   display: flex;
   align-items: center;
   justify-content: end;
