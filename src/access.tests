@@ -10,7 +10,10 @@ import ./main { play }
 import ./model/plan { Seed, Variety, VarietyDetails }
 import ./model/shuffle { Design }
 import ./people { change_role, id_of, invited }
+import ./results
 import ./review
+import ./sheet
+import ./spreadsheet
 import ./stages
 import ./weighing
 import ./varieties
@@ -67,8 +70,29 @@ test "nothing that an assistant reads or does tells them what grows where" with 
       _ = client.post_call(Server.review.mark_lost(id, harvest.all_seen([103]), :pests))
     }
 
+    harvest.lose([104])
+    second = harvest.next()
+    second.settle(103, 2_000)
+    for client in outsiders {
+      for number in [102, 104] { _ = client.post_call(second.weighing(number, 500)) }
+      for call in [second.opening(), second.removing()] { _ = client.post_call(call) }
+      read_each_picking(client, id)
+    }
+
     try_changing_layout(outsiders, id)
   })
+}
+
+// These have too many combinations of arguments for two_worlds to try them all.
+fn read_each_picking(client: TestClient, id: Str) {
+  for picking in 1..=2 {
+    _ = client.post_call(Server.sheet.plots(id, picking: picking))
+    _ = client.post_call(Server.results.of_trial(id, up_to: picking))
+    _ = client.post_call(Server.spreadsheet.plots_csv(id, up_to: picking))
+    for number in 101..=106 {
+      _ = client.post_call(Server.sheet.history(id, picking, number))
+    }
+  }
 }
 
 // two_worlds can't make up these calls' arguments by itself.
@@ -85,8 +109,14 @@ fn try_changing_layout(clients: [TestClient], id: Str) {
 
 test "a student can't tell what weight is waiting for approval" with scenarios {
   set_time_limit(5m)
+  picking = each(1, 2)
   two_worlds.run(play, worlds => {
-    harvest = harvest_of(["SRS"])
+    var harvest = harvest_of(["SRS"])
+    if picking == 2 {
+      harvest.settle_row([400, 700, 600])
+      harvest = harvest.next()
+    }
+
     for number in [101, 103] { harvest.settle(number, 1_000) }
     (light, heavy) = (harvest.weighing(102, 700), harvest.weighing(102, 1_900))
     _ = worlds.secretly_either(
@@ -95,6 +125,7 @@ test "a student can't tell what weight is waiting for approval" with scenarios {
       () => harvest.ada.post_call(light),
       () => harvest.ada.post_call(heavy),
     )
+    read_each_picking(harvest.sam, harvest.id)
     try_changing_layout([harvest.sam], harvest.id)
   })
 }

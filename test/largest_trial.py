@@ -1,6 +1,7 @@
 #!/usr/bin/env python3
 """Takes a trial of the largest size through the built server, from planning to closing, and
-compares its ranking with one that's worked out here in fractions."""
+compares its ranking up to each picking with one that's worked out here in fractions."""
+import csv
 import http.client
 import json
 import os
@@ -9,11 +10,12 @@ import re
 import statistics
 import subprocess
 import time
+from concurrent.futures import ThreadPoolExecutor
 from fractions import Fraction
 
 PORT = int(os.environ["PORT"])
 PASSWORD = "a-long-password"
-VARIETIES, ROWS, ROW_SIZE = 60, 30, 60
+VARIETIES, ROWS, ROW_SIZE, PICKINGS = 60, 30, 60, 8
 
 
 def wait_for_log(pattern):
@@ -59,8 +61,13 @@ def expected_middles(rows):
 
 
 def random_plot(chance):
+    """Returns a variety, and each picking's grams or None for a loss."""
     variety = None if chance.random() < 0.2 else chance.randint(1, VARIETIES)
-    return variety, None if chance.random() < 0.1 else chance.randint(0, 100_000)
+    return variety, [None if chance.random() < 0.03 else chance.randint(0, 100_000) for _ in range(PICKINGS)]
+
+
+def total(picked):
+    return None if None in picked else sum(picked)
 
 
 def plant(breeder, rows):
@@ -77,15 +84,23 @@ def plant(breeder, rows):
 
 
 def harvest(breeder, assistant, trial, rows):
-    breeder.call("stages/start_harvest", id=trial)
-    weights = [grams for row in rows for _, grams in row]
-    for plot, grams in zip(assistant.call("sheet/plots", trial_id=trial)["plots"], weights, strict=True):
+    """Nothing is approved until the end, so a lost plot's later pickings have entries too."""
+    def enter(plot, grams):
         entry = {"trial_id": trial, "seen": plot["version"], "note": ""}
         if grams is None:
             assistant.call("weighing/report_lost", loss="pests", **entry)
         else:
             assistant.call("weighing/weigh", grams=grams, **entry)
-    versions = [plot["version"] for plot in breeder.call("sheet/plots", trial_id=trial)["plots"]]
+
+    breeder.call("stages/start_harvest", id=trial)
+    for at in range(PICKINGS):
+        if at > 0:
+            breeder.call("pickings/open", trial_id=trial, seen=breeder.call("trials/one", id=trial)["newest"])
+        plots = assistant.call("sheet/plots", trial_id=trial)["plots"]
+        with ThreadPoolExecutor(4) as pool:
+            list(pool.map(enter, plots, [picked[at] for row in rows for _, picked in row]))
+    versions = [plot["version"] for plot in breeder.call("sheet/unsettled", trial_id=trial)]
+    assert len(versions) == ROWS * ROW_SIZE * PICKINGS
     breeder.call("review/approve", trial_id=trial, seen=versions)
     breeder.call("stages/close", id=trial)
 
@@ -102,10 +117,17 @@ def run():
     trial = plant(breeder, rows)
     harvest(breeder, assistant, trial, rows)
 
-    ranking = assistant.call("results/of_trial", trial_id=trial)["ranking"]
-    expected = sorted(expected_middles(rows).items(), key=lambda pair: -pair[1])
-    assert [(it["id"], Fraction(it["middle"])) for it in ranking] == expected
-    assert [it["rank"] for it in ranking] == list(range(1, VARIETIES + 1))
+    for up_to in range(1, PICKINGS + 1):
+        ranking = assistant.call("results/of_trial", trial_id=trial, up_to=up_to)["ranking"]
+        totals = [[(variety, total(picked[:up_to])) for variety, picked in row] for row in rows]
+        expected = sorted(expected_middles(totals).items(), key=lambda pair: -pair[1])
+        assert [(it["id"], Fraction(it["middle"])) for it in ranking] == expected
+        assert [it["rank"] for it in ranking] == list(range(1, VARIETIES + 1))
+
+    lines = csv.reader(assistant.call("spreadsheet/plots_csv", trial_id=trial).splitlines()[1:])
+    for line, (_, picked) in zip(lines, [plot for row in rows for plot in row], strict=True):
+        counted = [None if None in picked[:at] else grams for at, grams in enumerate(picked)]
+        assert [int(cell) if cell else None for cell in [line[3], *line[8:]]] == [total(picked), *counted]
 
 
 settings = {"SMTP": "log", "ADMIN_EMAIL": "breeder@example.com", "ADMIN_PASSWORD": PASSWORD}
