@@ -118,9 +118,7 @@ pub fn outcomes(db: State, user: User, trial_id: Str, up_to: Int) -> Map<Int, Li
   }
 
   // The records are read into a list first, which lets blind.stet compare two runs of this.
-  listed = trial(db, user, trial_id).plots
-    .map(number => { (number, db.outcomes_up_to(trial_id, up_to, number)) })
-
+  listed = db.outcomes_up_to(trial_id, up_to, trial(db, user, trial_id).plots)
   Map.of(listed, it => it)
 }
 

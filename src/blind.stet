@@ -3,10 +3,12 @@
 // query, and for each new mutation that an assistant may call.
 import calls { Seen }
 import server/backend { Tx, User }
+import ./access
 import ./account
 import ./layout
 import ./model/plan { Plan }
 import ./model/record { Entry, Note, Reading }
+import ./model/trial { Trial }
 import ./results
 import ./roles { Role }
 import ./sheet
@@ -74,11 +76,19 @@ pub fn own_account(db: State, user: User, swap: Swap) -> ProofOnly<Bool> {
 pub fn trial_list(db: State, user: User, swap: Swap) -> ProofOnly<Bool> {
   claim result
 
+  if swapped(db, user, swap) is some(other) {
+    proof trials_agree(db, other, access.trials(db, user))
+  }
+
   reads_the_same(db, user, swap, it => trials.list(user, it))
 }
 
 pub fn one_trial(db: State, user: User, swap: Swap, id: Text) -> ProofOnly<Bool> {
   claim result
+
+  if swapped(db, user, swap) is some(other) and db.trials.get(id) is some(saved) {
+    proof trial_agrees(db, other, id, saved)
+  }
 
   reads_the_same(db, user, swap, it => trials.one(user, it, id))
 }
@@ -123,11 +133,19 @@ pub fn layout_rows(db: State, user: User, swap: Swap, id: Text) -> ProofOnly<Boo
 pub fn trial_results(db: State, user: User, swap: Swap, id: Text, up_to: Int?) -> ProofOnly<Bool> {
   claim result
 
+  if swapped(db, user, swap) is some(other) {
+    proof outcomes_agree(db, other, id)
+  }
+
   reads_the_same(db, user, swap, it => results.of_trial(user, it, id, up_to: up_to))
 }
 
 pub fn plots_csv(db: State, user: User, swap: Swap, id: Text, up_to: Int?) -> ProofOnly<Bool> {
   claim result
+
+  if swapped(db, user, swap) is some(other) {
+    proof outcomes_agree(db, other, id)
+  }
 
   reads_the_same(db, user, swap, it => spreadsheet.plots_csv(user, it, id, up_to: up_to))
 }
@@ -170,5 +188,56 @@ fn enter(
   match reading {
     :weighed(grams) => weighing.weigh(user, edit db, edit tx, id, seen, grams, note)
     :lost(loss) => weighing.report_lost(user, edit db, edit tx, id, seen, loss, note)
+  }
+}
+
+// ## What's added up over the pickings
+
+// A swap changes no status, and no entry that's approved.
+spec fn has_same_approvals(db: State, other: State) -> Bool {
+  every key: (Text, Int, Int) {
+    (was, now) = (db.records.row(key), other.records.row(key))
+    was?.latest.status == now?.latest.status
+      and (was?.latest.status != :approved or identical(was, now))
+  }
+}
+
+proof fn picking_agrees(db: State, other: State, id: Str, saved: Trial, picking: Int) {
+  require has_same_approvals(db, other)
+  claim trials.progress_of(db, id, saved, picking) == trials.progress_of(other, id, saved, picking)
+}
+
+proof fn trial_agrees(db: State, other: State, id: Str, saved: Trial) {
+  require has_same_approvals(db, other)
+  claim identical(trials.counted(db, id, saved), trials.counted(other, id, saved))
+
+  prove every picking: Int {
+    trials.progress_of(db, id, saved, picking) == trials.progress_of(other, id, saved, picking)
+  } by {
+    picking_agrees(db, other, id, saved, picking)
+  }
+}
+
+proof fn trials_agree(db: State, other: State, listed: [(Text, Trial)]) {
+  require has_same_approvals(db, other)
+  claim identical(trials.each_counted(db, listed), trials.each_counted(other, listed))
+
+  prove every one in listed {
+    identical(trials.counted(db, one.0, one.1), trials.counted(other, one.0, one.1))
+  } by {
+    trial_agrees(db, other, one.0, one.1)
+  }
+}
+
+proof fn outcomes_agree(db: State, other: State, id: Str) {
+  require has_same_approvals(db, other)
+  claim if db.trials.row(id) is some(saved) {
+    results.latest_settled(db, id, saved) == results.latest_settled(other, id, saved)
+  }
+
+  claim if db.trials.row(id) is some(saved) {
+    every up_to in 1..=Int(saved.pickings) {
+      db.outcomes_up_to(id, up_to, saved.plots) == other.outcomes_up_to(id, up_to, saved.plots)
+    }
   }
 }

@@ -56,7 +56,11 @@ export query of_trial(user: User, db: State, trial_id: Text, up_to: Int? = none)
     db.trials.row(trial_id) is some(found)
       and result.pickings == found.pickings
       and 1 <= result.up_to <= found.pickings
-      and if up_to is some(chosen) and 1 <= chosen <= found.pickings { result.up_to == chosen }
+      and if up_to is some(chosen) and 1 <= chosen <= found.pickings {
+        result.up_to == chosen
+      } else {
+        result.up_to == latest_settled(db, trial_id, found)
+      }
   }
 
   // Every plot of the layout is sent, with the total of its own records over the same pickings as
@@ -118,9 +122,15 @@ export query of_trial(user: User, db: State, trial_id: Text, up_to: Int? = none)
 }
 
 // The latest picking that's settled along with all before it, or else picking 1.
-fn latest_settled(db: State, trial_id: Str, found: Trial) -> Int {
-  are_settled = List.filled_by(found.pickings, at => {
-    not found.plots.map(number => db.is_settled(trial_id, at + 1, number)).has(false)
+pub fn latest_settled(db: State, trial_id: Str, found: Trial) -> Int {
+  claim 1 <= result <= found.pickings
+  claim result == 1 or every picking in 1..=result { is_settled(db, trial_id, found, picking) }
+  claim result == found.pickings
+    or any picking in 1..=result + 1 { not is_settled(db, trial_id, found, picking) }
+
+  if found.pickings == 1 { return 1 }
+  are_settled = found.picking_numbers().map(picking => {
+    not found.plots.map(number => db.is_settled(trial_id, picking, number)).has(false)
   })
 
   max(1, are_settled.find(false) else are_settled.size)
@@ -250,6 +260,10 @@ spec fn shows_row(sent: [ResultPlot], planned: Plan, row: Int) -> Bool {
 spec fn names_its_seed(plot: ResultPlot, planned: Plan) -> Bool {
   :variety(id) = plot.seed else return plot.name == planned.standard
   any entered in planned.varieties { entered.id == id and entered.details.name == plot.name }
+}
+
+spec fn is_settled(db: State, trial_id: Str, found: Trial, picking: Int) -> Bool {
+  every number in found.plots { db.is_settled(trial_id, picking, number) }
 }
 
 spec fn adds_up(plot: ResultPlot, picked: [Outcome]) -> Bool {

@@ -4,6 +4,7 @@ import server/backend { Tx, User }
 import ./access
 import ./model/record { Doubt, Entry, Loss, Reading, Status }
 import ./model/scoring
+import ./rules
 import ./sheet { Version, changes_only_as_seen }
 import ./state { State }
 
@@ -94,8 +95,18 @@ fn latest_entry(db: State, user: User, trial_id: Str, picking: Int, number: Int)
     else fail calls.invalid("Nothing has been entered for plot {number}.")
 }
 
+// It's a plot that can be decided on in that picking, just as it's saved.
+spec fn is_current(db: State, trial_id: Str, plot: Version) -> Bool {
+  db.trials.row(trial_id)?.has_picking(plot.picking) == true
+    and rules.is_being_harvested(db, trial_id, plot.picking.number, plot.number)
+    and not rules.was_lost_earlier(db, trial_id, plot.picking.number, plot.number)
+    and plot.revision == record.revision(plot.saved_in(db, trial_id))
+}
+
 // This refuses a plot that the user can't decide on in that picking.
 fn version_now(db: State, user: User, trial_id: Str, seen: Version) -> Version {
+  claim if succeeds { is_current(db, trial_id, result) }
+
   saved = access.record_to_change(db, user, trial_id, seen.picking, seen.number, :manage)
   Version { ..seen, revision: record.revision(saved) }
 }
@@ -115,15 +126,24 @@ fn unchanged_plots(
 
   claim if succeeds {
     db.trials.row(trial_id) is some(found) and every place in result {
-      seen.value.has(Version {
-        picking: found.picking(place.0),
-        number: place.1,
-        revision: record.revision(db.records.row((trial_id, place.0, place.1))),
-      })
+      rules.is_being_harvested(db, trial_id, place.0, place.1)
+        and not rules.was_lost_earlier(db, trial_id, place.0, place.1)
+        and seen.value.has(Version {
+          picking: found.picking(place.0),
+          number: place.1,
+          revision: record.revision(db.records.row((trial_id, place.0, place.1))),
+        })
     }
   }
 
   _ = access.trial_at(db, user, trial_id, :manage, :harvest)
-  seen.check_unchanged(seen.value.map(it => version_now(db, user, trial_id, it)))
+  var current = List<Version>()
+  for done, plot in seen.value {
+    invariant current.size == done and every it in current { is_current(db, trial_id, it) }
+
+    current.push(version_now(db, user, trial_id, plot))
+  }
+
+  seen.check_unchanged(current)
   Set.of(seen.value.map(it => (it.picking.number, it.number)))
 }

@@ -6,7 +6,7 @@ import server/private_rows { Private }
 import ../share/plots { max_pickings, plot_number }
 import ./model/plan { Plan }
 import ./model/record { Record }
-import ./model/trial { Trial }
+import ./model/trial { Picking, Trial }
 import ./roles { Role }
 import ./state { State }
 
@@ -60,6 +60,8 @@ fn is_settled(db: State, id: Str, picking: Int, number: Int) -> Bool {
 }
 
 pub fn was_lost_earlier(db: State, id: Str, picking: Int, number: Int) -> Bool {
+  claim result == any earlier in 1..picking { db.has_approved_loss(id, earlier, number) }
+
   for earlier in 1..picking {
     entry = db.records.get((id, earlier, number))?.latest else continue
     if entry.status is :approved and entry.reading is :lost(_) { return true }
@@ -166,7 +168,10 @@ pub proof fn closing_leaves_no_plot_out(db: State, id: Str) {
   require is_open_or_settled(db, id, db.trials.row(id)) and matches_its_plan(db, id)
   claim opened(db.plans.row(id)) is some(planned) and every row, seeds in planned.rows {
     every at in 0..seeds.size {
-      db.records.row((id, 1, plot_number(row, at)))?.latest.status == :approved
+      every picking in 1..=Int(db.trials.row(id)?.pickings else 0) {
+        db.records.row((id, picking, plot_number(row, at)))?.latest.status == :approved
+          or any earlier in 1..picking { db.has_approved_loss(id, earlier, plot_number(row, at)) }
+      }
     }
   }
 }
@@ -175,4 +180,22 @@ pub proof fn closing_leaves_no_plot_out(db: State, id: Str) {
 pub proof fn each_change_is_a_new_revision(was: Record?, now: Record?, user_id: Str, time: Moment) {
   require adds_one_entry(was, now, user_id, time)
   claim record.revision(now) == record.revision(was) + 1
+}
+
+spec fn is_gone(seen: Picking, found: Trial) -> Bool {
+  found.picking(seen.number).removals > seen.removals
+}
+
+// So what was meant for a picking that has been removed can never land in a later one.
+pub proof fn a_removed_picking_never_returns(
+  db: State,
+  id: Str,
+  was: Trial,
+  now: Trial,
+  seen: Picking,
+) {
+  require are_next_pickings(db, id, was, now) and 1 <= seen.number <= max_pickings
+  claim if was.has_picking(seen) { now.has_picking(seen) or is_gone(seen, now) }
+  claim if is_gone(seen, was) { is_gone(seen, now) }
+  claim if is_gone(seen, now) { not now.has_picking(seen) }
 }

@@ -95,6 +95,7 @@ export query plots(user: User, db: State, trial_id: Text, picking: Int? = none) 
           and plot.latest?.reading == saved?.latest.reading
           and plot.latest?.status == saved?.latest.status
           and plot.latest?.author_id == saved?.latest.author_id
+          and plot.lost_in == db.lost_before(trial_id, result.picking.number, plot.number)
       }
   }
 
@@ -105,11 +106,10 @@ export query plots(user: User, db: State, trial_id: Text, picking: Int? = none) 
 
 // What every picking still needs an entry or a decision for, earliest first.
 export query unsettled(user: User, db: State, trial_id: Text) -> List<SheetPlot> {
+  access.permit(user, :see_sheet)
   found = access.trial(db, user, trial_id)
-  List
-    .filled_by(found.pickings, at => plots_in(db, user, trial_id, found.picking(at + 1)))
-    .flat_map(it => it)
-    .filter(it => it.lost_in is none and it.latest?.status != :approved)
+  sheets = found.picking_numbers().map(it => plots_in(db, user, trial_id, found.picking(it)))
+  sheets.flat_map(it => it).filter(it => it.lost_in is none and it.latest?.status != :approved)
 }
 
 fn plots_in(db: State, user: User, trial_id: Str, picking: Picking) -> List<SheetPlot> {

@@ -41,22 +41,56 @@ pub fn State.status_of(self, trial_id: Str, picking: Int, number: Int) -> Status
   @records.get((trial_id, picking, number))?.latest.status
 }
 
-// What each of a plot's records says, from picking 1 on.
-pub fn State.outcomes_up_to(self, trial_id: Str, picking: Int, number: Int) -> List<Outcome> {
-  List.filled_by(picking, at => scoring.outcome_of(@records.get((trial_id, at + 1, number))))
+// Each plot's number, and what its records say from picking 1 on.
+pub fn State.outcomes_up_to(
+  self,
+  trial_id: Str,
+  picking: Size,
+  numbers: [Int],
+) -> List<(Int, List<Outcome>)> {
+  numbers.map(number => {
+    (
+      number,
+      List.filled_by(picking, at => scoring.outcome_of(@records.get((trial_id, at + 1, number)))),
+    )
+  })
+}
+
+pub spec fn State.has_approved_loss(self, trial_id: Str, picking: Int, number: Int) -> Bool {
+  @records.row((trial_id, picking, number)) is some(found)
+    and found.latest.status is :approved
+    and found.latest.reading is :lost(_)
 }
 
 // The first picking before this one in which the plot has an approved loss.
 pub fn State.lost_before(self, trial_id: Str, picking: Int, number: Int) -> Int? {
-  1 + try @outcomes_up_to(trial_id, picking - 1, number).find_where(it => it is :lost)
+  claim if result is some(first) {
+    1 <= first < picking and @has_approved_loss(trial_id, first, number)
+  }
+
+  claim every earlier in 1..(result else picking) {
+    not @has_approved_loss(trial_id, earlier, number)
+  }
+
+  for earlier in 1..picking {
+    if scoring.outcome_of(@records.get((trial_id, earlier, number))) is :lost { return earlier }
+  }
+
+  none
 }
 
 pub fn State.is_settled(self, trial_id: Str, picking: Int, number: Int) -> Bool {
+  claim result
+    == (@records.row((trial_id, picking, number))?.latest.status == :approved
+      or any earlier in 1..picking { @has_approved_loss(trial_id, earlier, number) })
+
   @status_of(trial_id, picking, number) == :approved
     or @lost_before(trial_id, picking, number) is not none
 }
 
 pub fn State.has_entry(self, trial_id: Str, picking: Int) -> Bool {
+  claim result == any number: Int { @records.row((trial_id, picking, number)) is not none }
+
   @records.count_under((trial_id, picking)) > 0
 }
 

@@ -27,21 +27,20 @@ pub data TrialSummary {
   may_see_plan: Bool,
 }
 
-fn summarize(db: State, user: User, id: Str, saved: Trial) -> TrialSummary {
-  (is_breeder, why_barred) = (access.allows(user, :manage), access.why_barred(db, user, id))
-  pickings = List.filled_by(saved.pickings, at => progress_of(db, id, saved, at + 1))
+// A trial, and all that its summary takes from the plots' records.
+pub data Counted { id: Text, saved: Trial, pickings: List<Progress>, newest_has_entry: Bool }
+
+fn summarize(user: User, found: Counted, why_barred: Text?) -> TrialSummary {
+  Counted { id, saved, pickings, newest_has_entry } = found
+  is_breeder = access.allows(user, :manage)
   TrialSummary {
     id,
     details: saved.details,
     stage: saved.stage,
     pickings,
-    progress: Progress {
-      plots: pickings.sum(it => it.plots),
-      settled: pickings.sum(it => it.settled),
-      waiting: pickings.sum(it => it.waiting),
-    },
+    progress: sum_of(pickings),
     newest: saved.picking(saved.pickings),
-    newest_has_entry: db.has_entry(id, saved.pickings),
+    newest_has_entry,
     may_review: is_breeder,
     may_manage: is_breeder and why_barred is none,
     why_barred,
@@ -50,7 +49,20 @@ fn summarize(db: State, user: User, id: Str, saved: Trial) -> TrialSummary {
   }
 }
 
-fn progress_of(db: State, id: Str, saved: Trial, picking: Int) -> Progress {
+pub fn counted(db: State, id: Str, saved: Trial) -> Counted {
+  Counted {
+    id,
+    saved,
+    pickings: saved.picking_numbers().map(picking => progress_of(db, id, saved, picking)),
+    newest_has_entry: saved.plots.any(it => db.status_of(id, saved.pickings, it) is not none),
+  }
+}
+
+pub fn each_counted(db: State, listed: [(Text, Trial)]) -> List<Counted> {
+  listed.map(((id, saved)) => counted(db, id, saved))
+}
+
+pub fn progress_of(db: State, id: Str, saved: Trial, picking: Int) -> Progress {
   plots = saved.plots.size
   if saved.stage is :closed { return Progress { plots, settled: plots, waiting: 0 } }
   statuses = saved.plots.map(number => {
@@ -68,12 +80,22 @@ fn progress_of(db: State, id: Str, saved: Trial, picking: Int) -> Progress {
   }
 }
 
+fn sum_of(pickings: [Progress]) -> Progress {
+  Progress {
+    plots: pickings.sum(it => it.plots),
+    settled: pickings.sum(it => it.settled),
+    waiting: pickings.sum(it => it.waiting),
+  }
+}
+
 export query list(user: User, db: State) -> List<TrialSummary> {
-  access.trials(db, user).map(((id, saved)) => summarize(db, user, id, saved))
+  // The records are all read first, which lets blind.stet compare two runs of this.
+  each_counted(db, access.trials(db, user))
+    .map(it => summarize(user, it, access.why_barred(db, user, it.id)))
 }
 
 export query one(user: User, db: State, id: Text) -> TrialSummary {
-  summarize(db, user, id, access.trial(db, user, id))
+  summarize(user, counted(db, id, access.trial(db, user, id)), access.why_barred(db, user, id))
 }
 
 // Returns the new trial's id.

@@ -27,6 +27,8 @@ pub data Trial {
   removals: Map<Int, Int> = Map(),
 }
 
+pub fn Trial.picking_numbers(self) -> List<Int> { List.filled_by(@pickings, at => at + 1) }
+
 pub fn Trial.picking(self, number: Int) -> Picking {
   Picking { number, removals: @removals.get(number) else 0 }
 }
