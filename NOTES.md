@@ -1,7 +1,13 @@
 # Notes
 
 ## Open questions
-None.
+1. Once a picking has any entry it can't be removed, even if that entry was a slip and has been sent
+   back. Every plot then needs a weight in it, if only 0 g, before the trial can close. Should a
+   breeder be able to set such a picking aside? For now they can't, as the ticket says.
+2. "Spilled, mixed up or not picked" is a loss like any other, so one spilled bag loses the plot for
+   the rest of the season. Is that wanted? The form warns of it.
+3. If most plots have nothing ripe, the picking's middle weight is 0 g, and every weight above that
+   is flagged as heavy. Should zeros be left out of the middle? For now they count, as before.
 
 ## Rules that always hold
 
@@ -53,6 +59,7 @@ None.
   nothing is ripe, and counts.
 - For opening and removing a picking, anything in a plot's history there is an entry, even the
   breeder's own mark of a loss, or a weight that an earlier loss has set aside.
+- The breeder confirms opening or removing a picking. Each is offered only while it's allowed.
 - A picking that's removed and opened again is a new one, and refuses what was typed for the old one.
 - The field sheet starts on the newest picking, and then stays where it is, even through a reload. It
   says when there's a newer one. If its picking is removed, it says so in place of the form.
