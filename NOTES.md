@@ -1,13 +1,11 @@
 # Notes
 
 ## Open questions
-1. Once a picking has any entry it can't be removed, even if that entry was a slip and has been sent
-   back. Every plot then needs a weight in it, if only 0 g, before the trial can close. Should a
-   breeder be able to set such a picking aside? For now they can't, as the ticket says.
-2. "Spilled, mixed up or not picked" is a loss like any other, so one spilled bag loses the plot for
-   the rest of the season. Is that wanted? The form warns of it.
-3. If most plots have nothing ripe, the picking's middle weight is 0 g, and every weight above that
-   is flagged as heavy. Should zeros be left out of the middle? For now they count, as before.
+1. The ticket asks for flags by variety on the field sheet, which assistants read too. But "others:
+   900 to 950 g" shows which plots share a variety, and so does a bare flag that comes or goes as
+   they try weights. That would break rule 1. So until the trial closes, an assistant's flags use only
+   the picking's middle weight, and an early variety can still look heavy to them. Would you rather
+   they saw no flags at all?
 
 ## Rules that always hold
 
@@ -49,6 +47,8 @@
 22. An approved loss loses the plot from that picking on. Its later pickings take no entry or
     decision, and what they already have counts for nothing unless the loss is reopened.
 23. A student sees no unapproved weight in any picking, nor a total that has one.
+24. A flag stops nothing, and changes no weight, score or rank.
+25. A flag never compares a weight with one from another picking or another trial.
 
 ## Other rules that you'd notice
 - Plots are numbered by row: 101, 102, … and then 201, 202, … A trial has up to 60 varieties, and
@@ -58,7 +58,10 @@
 - Weights are whole grams, from 0 to 100,000 in each picking. A weight of 0 is a real result, as when
   nothing is ripe, and counts.
 - For opening and removing a picking, anything in a plot's history there is an entry, even the
-  breeder's own mark of a loss, or a weight that an earlier loss has set aside.
+  breeder's own mark of a loss, a slip that was sent back, or a weight that an earlier loss has set
+  aside.
+- "Spilled, mixed up or not picked" loses the plot from then on, like any other loss, since its total
+  can't be known. The form warns of it.
 - The breeder confirms opening or removing a picking. Each is offered only while it's allowed.
 - A picking that's removed and opened again is a new one, and refuses what was typed for the old one.
 - The field sheet starts on the newest picking, and then stays where it is, even through a reload. It
@@ -89,8 +92,16 @@
 - The breeder sends an entry back with a reason from a fixed list, so that no remark can name a variety.
 - Assistants see each other's weights and notes, and the trial's name and site, so the breeder
   should keep varieties out of those two.
-- A weight is flagged if it's over twice or under half its picking's middle weight, once five plots
-  have been weighed in that picking, leaving out any that were lost earlier. A flag stops nothing.
+- Flags go by each plot's latest weight in the picking, whether it's waiting, approved or sent back. A
+  plot has none if its latest entry is a loss, or if it was lost earlier.
+- A weight is compared with the other plots of its variety, in any row, that weigh over 0 g. The
+  standard counts as a variety. With two or more of those, it's heavy if it's over twice the heaviest,
+  and light if it's under half the lightest, as 0 g is. The flag gives their range, and no name.
+- With fewer, a weight is flagged "for this picking" if it's over twice or under half the middle of
+  the picking's weights above 0 g, its own included, once there are five. That never flags 0 g.
+- Until the trial closes, an assistant gets that second comparison for every plot, so their flags can
+  differ from the breeder's. After that they're the same.
+- Flags follow each entry and decision without a reload. The field sheet shows the open plot's flag.
 - A shuffle puts the standards at both ends of each row and at even steps between, in the same places
   every time, since that makes the scores fairer. The breeder can move them by hand.
 - Starting, closing and deleting a trial go ahead despite another breeder's change, except that a
