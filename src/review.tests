@@ -83,7 +83,8 @@ test "the breeder sends back a weight that's flagged, and approves the rest toge
 
     tab = harvest.breeder.open_tab("/trials/{harvest.id}/review")
     expect tab.texts(css("td strong")) == ["1,000 g", "11,000 g", "900 g", "400 g", "1,100 g"]
-    expect tab.texts(css("td .badge")) == ["Unusually heavy", "Unusually light"]
+    expect tab.texts(css("td .badge"))
+      == ["Unusually heavy for this picking", "Unusually light for this picking"]
     tab.click("Send back plot 102")
     tab.click("Check for a typing slip")
     tab.click("Approve plot 104")

@@ -22,6 +22,6 @@ pub fn standing_of(plot: SheetPlot) -> Standing {
 
 pub view OddityBadge(plot: SheetPlot) {
   if plot.oddity is some(odd) {
-    <span class="badge danger"><Icon name={icons.triangle_alert}/>"Unusually {odd.name}"</span>
+    <span class="badge danger"><Icon name={icons.triangle_alert}/>"Unusually {odd.name} for this picking"</span>
   }
 }
