@@ -95,6 +95,11 @@ pub fn plan(db: State, user: User, id: Str) -> Plan {
   stored.read(private_rows.read_as(id)) else panic("a plan belongs to its trial")
 }
 
+// Returns none where `plan` would refuse them.
+pub fn plan_if_allowed(db: State, user: User, id: Str) -> Plan? {
+  if may_see_plan(user, trial(db, user, id).stage) { plan(db, user, id) } else { none }
+}
+
 pub fn plan_to_change(db: State, user: User, id: Str) -> Plan {
   _ = trial_at(db, user, id, :manage, :planning)
   plan(db, user, id)

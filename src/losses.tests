@@ -3,6 +3,7 @@ import calls { Seen }
 import server/scenarios
 import ./helpers { Harvest, harvest_of }
 import ./main { play }
+import ./model/oddity { Spread }
 import ./model/record { Reading }
 import ./review
 import ./sheet
@@ -91,7 +92,8 @@ test "a weight that a loss has set aside isn't flagged, and doesn't count toward
     }
 
     first.lose([106])
-    expect [105, 106].map(it => second.plot(it).oddity) == [:heavy, none]
+    expect [105, 106].map(it => second.plot(it).oddity)
+      == [:for_variety(:heavy, Spread { lightest: 100, heaviest: 120 }), none]
     first.lose([101])
     expect second.plot(105).oddity is none
   })

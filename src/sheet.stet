@@ -1,10 +1,10 @@
 // The field sheet: each plot's number, and what's been entered for it. Assistants read this, so
-// nothing here looks at the plan.
+// only the flags look at the plan, and only for someone who may see it.
 import fields
 import server/backend { User }
 import ./access
 import ./account
-import ./model/oddity { Oddity }
+import ./model/oddity { Oddity, Picked }
 import ./model/record { Entry, Reading, Record, Status }
 import ./model/trial { Picking }
 import ./state { State }
@@ -115,19 +115,24 @@ export query unsettled(user: User, db: State, trial_id: Text) -> List<SheetPlot>
 fn plots_in(db: State, user: User, trial_id: Str, picking: Picking) -> List<SheetPlot> {
   records = access.records(db, user, trial_id, picking.number)
     .map(((number, saved)) => (number, saved, db.lost_before(trial_id, picking.number, number)))
-  usual =
-    oddity.usual_weight(records.filter_map(((_, saved, lost_in)) => weight_of(saved, lost_in)))
-  records.map(((number, saved, lost_in)) => SheetPlot {
-    picking: picking.number,
-    number,
-    version: Version { picking, number, revision: record.revision(saved) },
-    latest: saved.map(it => shown(db, it.latest)),
-    lost_in,
-    oddity: if (weight_of(saved, lost_in), usual) is (some(grams), some(twice_usual)) {
-      oddity.oddity_of(grams, twice_usual)
-    } else {
-      none
-    },
+
+  // Even a flag with no name or figures would show an assistant which plots share a variety.
+  planned = access.plan_if_allowed(db, user, trial_id)
+  flags = oddity.oddities(records.map(((number, saved, lost_in)) => Picked {
+    seed: planned?.seed_at(number),
+    grams: weight_of(saved, lost_in),
+  }))
+
+  List.filled_by(records.size, at => {
+    (number, saved, lost_in) = records[at]
+    SheetPlot {
+      picking: picking.number,
+      number,
+      version: Version { picking, number, revision: record.revision(saved) },
+      latest: saved.map(it => shown(db, it.latest)),
+      lost_in,
+      oddity: flags[at],
+    }
   })
 }
 

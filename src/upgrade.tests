@@ -2,6 +2,7 @@
 import server/scenarios
 import ./helpers { old_spring }
 import ./main { play_with }
+import ./model/oddity { Spread }
 import ./results
 import ./sheet
 import ./spreadsheet
@@ -48,7 +49,8 @@ test "it takes a second picking, whose weights are flagged only against each oth
     second = first.next()
     for at, grams in [100, 110, 120, 130, 500] { second.ada.send(second.weighing(101 + at, grams)) }
     numbers = [101, 102, 103, 104, 105]
-    expect numbers.map(it => second.plot(it).oddity) == [none, none, none, none, :heavy]
+    expect numbers.map(it => second.plot(it).oddity)
+      == [none, none, none, none, :for_variety(:heavy, Spread { lightest: 100, heaviest: 120 })]
     expect numbers.all(it => first.plot(it).oddity is none)
   })
 }

@@ -1,6 +1,7 @@
 // How far each plot of the field sheet has got.
 import icons { Icon }
 import ../../src/sheet { SheetPlot }
+import ./words
 
 pub table Standing | label: Str {
   unweighed        | "To weigh"
@@ -22,6 +23,6 @@ pub fn standing_of(plot: SheetPlot) -> Standing {
 
 pub view OddityBadge(plot: SheetPlot) {
   if plot.oddity is some(odd) {
-    <span class="badge danger"><Icon name={icons.triangle_alert}/>"Unusually {odd.name} for this picking"</span>
+    <span class="badge danger"><Icon name={icons.triangle_alert}/>{words.flag(odd)}</span>
   }
 }

@@ -1,4 +1,5 @@
 // How the page words the server's values.
+import ../../src/model/oddity { Oddity, Spread }
 import ../../src/model/ranking { Gain }
 import ../../src/model/record { Doubt, Loss, Reading }
 import ../../src/model/trial { Stage }
@@ -57,6 +58,18 @@ pub fn reading(entered: Reading) -> Text {
     :weighed(weight) => grams(weight)
     :lost(cause) => "Lost ({loss(cause).lower_ascii()})"
   }
+}
+
+pub fn flag(odd: Oddity) -> Text {
+  match odd {
+    :for_variety(direction, others) => "Unusually {direction.name} for its variety (others: {spread(others)})"
+    :for_picking(direction) => "Unusually {direction.name} for this picking"
+  }
+}
+
+fn spread(weights: Spread) -> Text {
+  if weights.lightest == weights.heaviest { return grams(weights.heaviest) }
+  "{weights.lightest.with_commas()} to {grams(weights.heaviest)}"
 }
 
 // What an entry's author did, to follow their name.

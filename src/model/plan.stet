@@ -92,6 +92,11 @@ pub spec fn Plan.has_plot(self, number: Int) -> Bool {
   0 <= row < @rows.size and 0 <= position < @rows[row].size
 }
 
+pub fn Plan.seed_at(self, number: Int) -> Seed {
+  (row, position) = place_of(number)
+  @rows[row][position]
+}
+
 pub fn Plan.plot_numbers(self) -> List<Int> {
   // Every plot of the layout is listed, and nothing else is.
   claim every row, seeds in @rows {

@@ -1,0 +1,148 @@
+// The flags on odd weights, as the review and the field sheet show them.
+import test_tabs { BrowserTab, becomes_true, css }
+import server/scenarios
+import server/scenarios { TestClient }
+import ./helpers { Harvest, harvest_of }
+import ./main { play }
+import ./model/record { Grams }
+import ./results
+import ./review
+import ./sheet
+
+with scenarios, test_tabs
+
+// The standard is in 101, 104, 107 and 110, Ruby in 102, 105 and 108, and Jade in the rest.
+const spring_row = "SRJSRJSRJS"
+const early_ruby: List<Grams> = [200, 900, 210, 220, 950, 190, 180, 1_000, 230, 240]
+
+// Leaves the first row's weights waiting for approval.
+fn weigh_row(harvest: Harvest, weights: [Grams]) {
+  for at, grams in weights { weigh(harvest, 101 + at, grams) }
+}
+
+fn weigh(harvest: Harvest, number: Int, grams: Grams) {
+  harvest.ada.send(harvest.weighing(number, grams))
+}
+
+fn spring_weighing(weights: [Grams]) -> Harvest {
+  spring = harvest_of([spring_row])
+  weigh_row(spring, weights)
+  spring
+}
+
+fn flags_on(tab: BrowserTab) -> List<Text> { tab.texts(css(".badge.danger")) }
+
+// Opens each plot in turn, and returns those that have a flag.
+fn sheet_flags(harvest: Harvest, reader: TestClient) -> List<(Int, Text)> {
+  tab = reader.open_tab("/trials/{harvest.id}/sheet?picking={harvest.picking}")
+  var found = List<(Int, Text)>()
+  for plot in reader.send(Server.sheet.plots(harvest.id)).plots {
+    tab.click(css(".stake strong", text: "{plot.number}"))
+    for flag in flags_on(tab) { found.push((plot.number, flag)) }
+  }
+
+  tab.close()
+  found
+}
+
+// The breeder sees just these, both on the field sheet and in the review.
+fn expect_flags(harvest: Harvest, expected: List<(Int, Text)>) {
+  expect sheet_flags(harvest, harvest.breeder) == expected
+  tab = harvest.breeder.open_tab("/trials/{harvest.id}/review")
+  expect tab.texts(css("tr:has(.badge) a")) == expected.map(((number, _)) => "{number}")
+  expect flags_on(tab) == expected.map(((_, flag)) => flag)
+  tab.close()
+}
+
+test "an early variety isn't flagged for being heavier than the rest" {
+  play(() => expect_flags(spring_weighing(early_ruby), []))
+}
+
+test "a weight that's light for its variety is flagged, and is approved and scored as it is" {
+  play(() => {
+    spring = spring_weighing(early_ruby)
+    weigh(spring, 108, 190)
+    expect_flags(spring, [(108, "Unusually light for its variety (others: 900 to 950 g)")])
+    spring.breeder.open_tab("/trials/{spring.id}/review").click("Approve plot 108")
+    spring.breeder.send(spring.approving([107, 110]))
+    scored = spring.sam.send(Server.results.of_trial(spring.id)).rows[0][7]
+    expect scored.outcome == :weighed(190) and scored.gain == -20
+  })
+}
+
+test "the standard counts as a variety" {
+  play(() => {
+    spring = spring_weighing(early_ruby)
+    weigh(spring, 110, 2_400)
+    expect_flags(spring, [(110, "Unusually heavy for its variety (others: 180 to 220 g)")])
+  })
+}
+
+test "a weight is flagged under half the lightest of the others, or over twice the heaviest" {
+  play(() => {
+    spring = spring_weighing([])
+    for (number, grams) in [(102, 900), (105, 950)] { weigh(spring, number, grams) }
+    for grams in [0, 449] {
+      weigh(spring, 108, grams)
+      expect_flags(spring, [(108, "Unusually light for its variety (others: 900 to 950 g)")])
+    }
+
+    for grams in [450, 1_900] {
+      weigh(spring, 108, grams)
+      expect_flags(spring, [])
+    }
+
+    weigh(spring, 108, 1_901)
+    expect_flags(spring, [(108, "Unusually heavy for its variety (others: 900 to 950 g)")])
+    weigh(spring, 105, 900)
+    expect_flags(spring, [(108, "Unusually heavy for its variety (others: 900 g)")])
+  })
+}
+
+test "where most plots have nothing ripe, only a slip is flagged" {
+  play(() => {
+    spring = spring_weighing([0, 120, 0, 0, 140, 0, 0, 130, 0, 0])
+    expect_flags(spring, [])
+    weigh(spring, 108, 1_300)
+    expect_flags(spring, [(108, "Unusually heavy for its variety (others: 120 to 140 g)")])
+  })
+}
+
+test "with too few of its variety, a weight is compared with five in the picking that are over 0 g" {
+  play(() => {
+    spring = spring_weighing([100, 110, 120, 130, 500, 0])
+    expect_flags(spring, [(105, "Unusually heavy for this picking")])
+    weigh(spring, 104, 0)
+    expect_flags(spring, [])
+  })
+}
+
+test "a flag keeps to its picking, and follows losses and entries without a reload" {
+  play(() => {
+    first = spring_weighing(early_ruby)
+    second = first.next()
+    for (number, grams) in [(102, 900), (105, 950), (108, 190)] { weigh(second, number, grams) }
+    light = "Unusually light for its variety (others: 900 to 950 g)"
+    expect_flags(second, [(108, light)])
+    expect sheet_flags(first, first.breeder) == []
+
+    tabs = ["review", "sheet?plot=108"].map(it => first.breeder.open_tab("/trials/{first.id}/{it}"))
+    expect tabs.all(it => flags_on(it) == [light])
+    first.lose([105])
+    expect becomes_true(15s, () => tabs.all(it => not flags_on(it).has(light)))
+    expect flags_on(tabs[1]) == []
+
+    // In picking 1, that leaves too few of Ruby's plots to compare with each other.
+    heavy = "Unusually heavy for this picking"
+    expect flags_on(tabs[0]) == [heavy, heavy]
+    expect sheet_flags(first, first.breeder) == [(102, heavy), (108, heavy)]
+
+    first.breeder.send(Server.review.send_back(first.id, first.seen(105), :look_again))
+    expect becomes_true(15s, () => tabs.map(flags_on) == [[heavy, heavy, light], [light]])
+    weigh(first, 105, 950)
+    expect becomes_true(15s, () => tabs.all(it => flags_on(it) == [light]))
+    weigh(second, 102, 1_200)
+    wider = "Unusually light for its variety (others: 950 to 1,200 g)"
+    expect becomes_true(15s, () => tabs.all(it => flags_on(it) == [wider]))
+  })
+}
