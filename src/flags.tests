@@ -30,7 +30,7 @@ fn spring_weighing(weights: [Grams]) -> Harvest {
   spring
 }
 
-fn flags_on(tab: BrowserTab) -> List<Text> { tab.texts(css(".badge.danger")) }
+fn flags_on(tab: BrowserTab) -> List<Text> { tab.texts(css(".flag")) }
 
 // Opens each plot in turn, and returns those that have a flag.
 fn sheet_flags(harvest: Harvest, reader: TestClient) -> List<(Int, Text)> {
@@ -49,7 +49,7 @@ fn sheet_flags(harvest: Harvest, reader: TestClient) -> List<(Int, Text)> {
 fn expect_flags(harvest: Harvest, expected: List<(Int, Text)>) {
   expect sheet_flags(harvest, harvest.breeder) == expected
   tab = harvest.breeder.open_tab("/trials/{harvest.id}/review")
-  expect tab.texts(css("tr:has(.badge) a")) == expected.map(((number, _)) => "{number}")
+  expect tab.texts(css("tr:has(.flag) a")) == expected.map(((number, _)) => "{number}")
   expect flags_on(tab) == expected.map(((_, flag)) => flag)
   tab.close()
 }
@@ -144,5 +144,23 @@ test "a flag keeps to its picking, and follows losses and entries without a relo
     weigh(second, 102, 1_200)
     wider = "Unusually light for its variety (others: 950 to 1,200 g)"
     expect becomes_true(15s, () => tabs.all(it => flags_on(it) == [wider]))
+  })
+}
+
+test "the longest flag can be read whole, even on a phone" {
+  play(() => {
+    spring = spring_weighing([])
+    for (number, grams) in [(102, 99_999), (105, 100_000), (108, 10_000)] {
+      weigh(spring, number, grams)
+    }
+
+    tab = spring.breeder.open_tab("/trials/{spring.id}/{each("review", "sheet?plot=108")}")
+    for width in [320, 390, 844, 1_200] {
+      tab.resize(width, 800)
+      expect flags_on(tab) == ["Unusually light for its variety (others: 99,999 to 100,000 g)"]
+      expect not tab.overflows_horizontally(css("html, td, .plot-panel, .flag"))
+      flag = tab.bounding_box(css(".flag"))
+      expect flag.x + flag.width <= F64(width)
+    }
   })
 }

@@ -23,6 +23,6 @@ pub fn standing_of(plot: SheetPlot) -> Standing {
 
 pub view OddityBadge(plot: SheetPlot) {
   if plot.oddity is some(odd) {
-    <span class="badge danger"><Icon name={icons.triangle_alert}/>{words.flag(odd)}</span>
+    <span class="badge danger flag"><Icon name={icons.triangle_alert}/>{words.flag(odd)}</span>
   }
 }

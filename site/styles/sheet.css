@@ -88,5 +88,9 @@
   .plot-panel { position: sticky; top: 4.5rem }
 }
 
+/* A flag is a sentence, so unlike other badges it wraps. */
+.flag { min-width: 9rem; max-width: 100%; height: auto; white-space: normal }
+.flag > svg { flex: none }
+
 /* The review */
 .reading { display: flex; flex-wrap: wrap; align-items: center; gap: 0.2rem 0.5rem }
