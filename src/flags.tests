@@ -3,11 +3,14 @@ import test_tabs { BrowserTab, becomes_true, css }
 import server/scenarios
 import server/scenarios { TestClient }
 import ./helpers { Harvest, harvest_of }
+import ./layout { planted_trial }
 import ./main { play }
 import ./model/record { Grams }
 import ./results
 import ./review
 import ./sheet
+import ./stages
+import ./weighing
 
 with scenarios, test_tabs
 
@@ -161,6 +164,42 @@ test "the longest flag can be read whole, even on a phone" {
       expect not tab.overflows_horizontally(css("html, td, .plot-panel, .flag"))
       flag = tab.bounding_box(css(".flag"))
       expect flag.x + flag.width <= F64(width)
+    }
+  })
+}
+
+test "a variety's plots count in any row and with any status, but not in another trial" {
+  play(() => {
+    spring = harvest_of(["SRS", "RS", "SSJRR"])
+    spring.settle(102, 900)
+    for (number, grams) in [(201, 950), (303, 200), (304, 190), (305, 200)] {
+      weigh(spring, number, grams)
+    }
+
+    spring.breeder.send(Server.review.send_back(spring.id, spring.seen(201), :weigh_again))
+    spring.ada.send(Server.weighing.report_lost(spring.id, spring.seen(305), :pests, ""))
+
+    // Ruby has the same id and name there.
+    fall = Harvest { ..spring, id: planted_trial(spring.breeder, ["SRRS"]) }
+    fall.breeder.send(Server.stages.start_harvest(fall.id))
+    weigh_row(fall, [200, 200, 9_000])
+    expect_flags(spring, [(304, "Unusually light for its variety (others: 900 to 950 g)")])
+    expect_flags(fall, [])
+  })
+}
+
+test "an assistant's flags ignore the varieties until the trial closes" {
+  play(() => {
+    spring = spring_weighing(early_ruby)
+    weigh(spring, 108, 190)
+    heavy = "Unusually heavy for this picking"
+    expect sheet_flags(spring, spring.ada) == [(102, heavy), (105, heavy)]
+    spring.breeder.send(spring.approving(List.filled_by(10, at => 101 + at)))
+    expect sheet_flags(spring, spring.ada) == [(102, heavy), (105, heavy)]
+    spring.breeder.send(Server.stages.close(spring.id))
+    for reader in [spring.ada, spring.breeder] {
+      expect sheet_flags(spring, reader)
+        == [(108, "Unusually light for its variety (others: 900 to 950 g)")]
     }
   })
 }

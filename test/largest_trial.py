@@ -1,6 +1,6 @@
 #!/usr/bin/env python3
 """Takes a trial of the largest size through the built server, from planning to closing, and
-compares its ranking up to each picking with one that's worked out here in fractions."""
+compares its flags, and its ranking up to each picking, with those that are worked out here."""
 import csv
 import http.client
 import json
@@ -60,6 +60,18 @@ def expected_middles(rows):
     return {variety: statistics.median(own) for variety, own in gains.items()}
 
 
+def expected_flags(plots):
+    """Each plot is (variety, grams or None if lost). No variety here has too few plots to compare."""
+    for at, (variety, grams) in enumerate(plots):
+        others = [weight for i, (other, weight) in enumerate(plots) if other == variety and weight and i != at]
+        assert len(others) >= 2
+        if grams is None or min(others) / 2 <= grams <= max(others) * 2:
+            yield None
+        else:
+            spread = {"lightest": min(others), "heaviest": max(others)}
+            yield {"for_variety": ["heavy" if grams > max(others) else "light", spread]}
+
+
 def random_plot(chance):
     """Returns a variety, and each picking's grams or None for a loss."""
     variety = None if chance.random() < 0.2 else chance.randint(1, VARIETIES)
@@ -99,7 +111,11 @@ def harvest(breeder, assistant, trial, rows):
         plots = assistant.call("sheet/plots", trial_id=trial)["plots"]
         with ThreadPoolExecutor(4) as pool:
             list(pool.map(enter, plots, [picked[at] for row in rows for _, picked in row]))
-    versions = [plot["version"] for plot in breeder.call("sheet/unsettled", trial_id=trial)]
+    waiting = breeder.call("sheet/unsettled", trial_id=trial)
+    for at in range(PICKINGS):
+        expected = list(expected_flags([(variety, picked[at]) for row in rows for variety, picked in row]))
+        assert any(expected) and [plot.get("oddity") for plot in waiting if plot["picking"] == at + 1] == expected
+    versions = [plot["version"] for plot in waiting]
     assert len(versions) == ROWS * ROW_SIZE * PICKINGS
     breeder.call("review/approve", trial_id=trial, seen=versions)
     breeder.call("stages/close", id=trial)
