@@ -15,9 +15,11 @@ import server/private_rows
 import server/saved_state
 import ./access
 import ./blind  // so that its claims are proved
+import ./model/oddity
 import ./people
 import ./review
 import ./routes
+import ./sheet
 import ./state { database }
 import ./weighing
 
@@ -45,6 +47,9 @@ claim never uses state.State.add_entry except [
   review.send_back,
   review.mark_lost,
 ]
+
+// Only these two queries work out flags, so none can stop a change, or alter a weight or a result.
+claim never uses oddity.oddities except [sheet.plots, sheet.unsettled]
 
 fn main() {
   system.private_file_modes()  // so that this machine's other users can't read what it saves

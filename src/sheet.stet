@@ -4,7 +4,8 @@ import fields
 import server/backend { User }
 import ./access
 import ./account
-import ./model/oddity { Oddity, Picked }
+import ./flags { adds_flags, flagged, flags_are_right, has_right_flag, lists_picking }
+import ./model/oddity { Oddity }
 import ./model/record { Entry, Reading, Record, Status }
 import ./model/trial { Picking }
 import ./state { State }
@@ -73,10 +74,6 @@ fn shown(db: State, entry: Entry) -> ShownEntry {
   }
 }
 
-fn weight_of(saved: Record?, lost_in: Int?) -> Int? {
-  if lost_in is none and saved?.latest.reading is some(:weighed(grams)) { grams } else { none }
-}
-
 // One picking's sheet, which is the newest if none is named.
 export query plots(user: User, db: State, trial_id: Text, picking: Int? = none) -> Sheet {
   // Every plot is listed, and the version and the author that are sent with an entry are its own.
@@ -99,40 +96,51 @@ export query plots(user: User, db: State, trial_id: Text, picking: Int? = none) 
       }
   }
 
+  claim if succeeds {
+    every plot in result.plots { has_right_flag(db, user, trial_id, plot) }
+  }
+
   found = access.trial(db, user, trial_id)
   chosen = found.picking(picking else found.pickings)
-  Sheet { picking: chosen, plots: plots_in(db, user, trial_id, chosen) }
+  planned = access.plan_if_allowed(db, user, trial_id)
+  Sheet { picking: chosen, plots: flagged(plots_in(db, user, trial_id, chosen), planned) }
 }
 
 // What every picking still needs an entry or a decision for, earliest first.
 export query unsettled(user: User, db: State, trial_id: Text) -> List<SheetPlot> {
+  claim if succeeds {
+    every plot in result { has_right_flag(db, user, trial_id, plot) }
+  }
+
   access.permit(user, :see_sheet)
   found = access.trial(db, user, trial_id)
+  planned = access.plan_if_allowed(db, user, trial_id)
   sheets = found.picking_numbers().map(it => plots_in(db, user, trial_id, found.picking(it)))
-  sheets.flat_map(it => it).filter(it => it.lost_in is none and it.latest?.status != :approved)
+  with_flags = sheets.map(it => flagged(it, planned))
+  prove every at, all in sheets { lists_picking(db, trial_id, at + 1, all) }
+  prove every at, all in with_flags { adds_flags(sheets[at], planned, all) }
+  prove every at, all in with_flags {
+    every plot in all { has_right_flag(db, user, trial_id, plot) }
+  } by {
+    flags_are_right(db, user, trial_id, at + 1, sheets[at], planned, all)
+  }
+
+  with_flags.flat_map(it => it).filter(it => it.lost_in is none and it.latest?.status != :approved)
 }
 
+// They have no flags yet.
 fn plots_in(db: State, user: User, trial_id: Str, picking: Picking) -> List<SheetPlot> {
-  records = access.records(db, user, trial_id, picking.number)
-    .map(((number, saved)) => (number, saved, db.lost_before(trial_id, picking.number, number)))
+  claim if succeeds and db.trials.row(trial_id)?.has_picking(picking) == true {
+    lists_picking(db, trial_id, picking.number, result)
+  }
 
-  // Even a flag with no name or figures would show an assistant which plots share a variety.
-  planned = access.plan_if_allowed(db, user, trial_id)
-  flags = oddity.oddities(records.map(((number, saved, lost_in)) => Picked {
-    seed: planned?.seed_at(number),
-    grams: weight_of(saved, lost_in),
-  }))
-
-  List.filled_by(records.size, at => {
-    (number, saved, lost_in) = records[at]
-    SheetPlot {
-      picking: picking.number,
-      number,
-      version: Version { picking, number, revision: record.revision(saved) },
-      latest: saved.map(it => shown(db, it.latest)),
-      lost_in,
-      oddity: flags[at],
-    }
+  access.records(db, user, trial_id, picking.number).map(((number, saved)) => SheetPlot {
+    picking: picking.number,
+    number,
+    version: Version { picking, number, revision: record.revision(saved) },
+    latest: saved.map(it => shown(db, it.latest)),
+    lost_in: db.lost_before(trial_id, picking.number, number),
+    oddity: none,
   })
 }
 

@@ -62,7 +62,8 @@ pub fn reading(entered: Reading) -> Text {
 
 pub fn flag(odd: Oddity) -> Text {
   match odd {
-    :for_variety(direction, others) => "Unusually {direction.name} for its variety (others: {spread(others)})"
+    :for_variety(direction, others) =>
+      "Unusually {direction.name} for its variety (others: {spread(others)})"
     :for_picking(direction) => "Unusually {direction.name} for this picking"
   }
 }
