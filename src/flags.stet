@@ -70,7 +70,7 @@ pub spec fn lists_picking(db: State, trial_id: Str, picking: Int, all: [SheetPlo
     }
 }
 
-pub spec fn adds_flags(bare: [SheetPlot], planned: Plan?, all: [SheetPlot]) -> Bool {
+spec fn adds_flags(bare: [SheetPlot], planned: Plan?, all: [SheetPlot]) -> Bool {
   picked = bare.map(it => Picked { seed: seed_in(planned, it.number), grams: weight_of(it) })
   all.size == bare.size and every at, plot in all {
     identical(plot, SheetPlot { ..bare[at], oddity: plot.oddity })

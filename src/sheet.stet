@@ -4,7 +4,7 @@ import fields
 import server/backend { User }
 import ./access
 import ./account
-import ./flags { adds_flags, flagged, flags_are_right, has_right_flag, lists_picking }
+import ./flags { flagged, flags_are_right, has_right_flag, lists_picking }
 import ./model/oddity { Oddity }
 import ./model/record { Entry, Reading, Record, Status }
 import ./model/trial { Picking }
@@ -117,8 +117,6 @@ export query unsettled(user: User, db: State, trial_id: Text) -> List<SheetPlot>
   planned = access.plan_if_allowed(db, user, trial_id)
   sheets = found.picking_numbers().map(it => plots_in(db, user, trial_id, found.picking(it)))
   with_flags = sheets.map(it => flagged(it, planned))
-  prove every at, all in sheets { lists_picking(db, trial_id, at + 1, all) }
-  prove every at, all in with_flags { adds_flags(sheets[at], planned, all) }
   prove every at, all in with_flags {
     every plot in all { has_right_flag(db, user, trial_id, plot) }
   } by {

@@ -36,7 +36,6 @@ fn oddity_at(
 
   grams = try plots[at].grams
   if plots[at].seed is some(seed) {
-    proof splits_at(plots, at, seed, grams)
     proof leaves_out_own(
       ripe_of(plots[..at], seed),
       grams,
@@ -166,14 +165,6 @@ spec fn is_usual(ripe: [Int], twice_usual: Int?) -> Bool {
 
 spec fn if_ripe(grams: Int) -> [Int] {
   if grams > 0 { [grams] } else { [] }
-}
-
-proof fn splits_at(plots: [Picked], at: Int, seed: Seed, grams: Int) {
-  require 0 <= at < plots.size and plots[at].seed == seed and plots[at].grams == grams
-  claim ripe_of(plots, seed)
-    == ripe_of(plots[..at], seed) + if_ripe(grams) + ripe_of(plots[at + 1..], seed)
-
-  prove plots == plots[..at] + [plots[at]] + plots[at + 1..]
 }
 
 proof fn leaves_out_own(before: [Int], own: Int, after: [Int], ripe: [Int]) {
