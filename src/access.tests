@@ -63,7 +63,10 @@ test "nothing that an assistant reads or does tells them what grows where" with 
       harvest.settle(number, grams)
     }
 
+    // Where 103 is a standard, it's now heavy for its variety.
     harvest.ada.send(harvest.weighing(106, 1_000))
+    _ = harvest.ada.post_call(Server.sheet.plots(id))
+    _ = harvest.ada.post_call(Server.sheet.unsettled(id))
     for client in outsiders {
       _ = client.post_call(Server.weighing.report_lost(id, harvest.seen(106), :pests, ""))
       _ = client.post_call(Server.review.send_back(id, harvest.seen(103), :weigh_again))
