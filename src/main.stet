@@ -48,7 +48,8 @@ claim never uses state.State.add_entry except [
   review.mark_lost,
 ]
 
-// Only these two queries work out flags, so none can stop a change, or alter a weight or a result.
+// Only these two queries work out flags. Entries, decisions, closing and the results each claim
+// that they use none, even by way of these.
 claim never uses oddity.oddities except [sheet.plots, sheet.unsettled]
 
 fn main() {

@@ -2,6 +2,7 @@
 import calls
 import server/backend { User }
 import ./access
+import ./model/oddity
 import ./state { State }
 
 // This fixes the plan, and gives the assistants the plots' numbers.
@@ -30,6 +31,8 @@ export mutation back_to_planning(user: User, edit db: State, id: Text) {
 
 // This can't be undone, since the assistants then see what grew where.
 export mutation close(user: User, edit db: State, id: Text) {
+  claim never uses oddity.oddities
+
   var saved = access.trial_at(db, user, id, :manage, :harvest)
   for picking in 1..=Int(saved.pickings) {
     if saved.plots.first_where(it => not db.is_settled(id, picking, it)) is some(number) {
