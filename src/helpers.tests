@@ -3,6 +3,7 @@ import calls { ExportCall, Seen }
 import server/scenarios { TestClient, anonymous, checkpoint }
 import ./account { mailed_code, signed_in }
 import ./layout { planted_trial }
+import ./model/plan { Variety, VarietyDetails }
 import ./model/record { Grams }
 import ./model/trial { Picking }
 import ./people { invited }
@@ -12,6 +13,7 @@ import ./review
 import ./sheet { SheetPlot, ShownEntry, Version }
 import ./stages
 import ./trials { TrialSummary }
+import ./varieties
 import ./weighing
 
 // A trial whose harvest has started, and someone in each role. Sam bred Ruby. Its methods are
@@ -98,6 +100,15 @@ pub fn spring() -> Harvest {
   first = harvest_of(["SRSJS"])
   first.settle_row([400, 700, 600, 500, 600])
   first
+}
+
+// The same row, in a trial that has only Ruby and Jade, and is still being planned.
+pub fn planned_spring() -> Harvest {
+  (breeder, (ada, _), (sam, _)) = (signed_in("breeder"), invited("Ada", :assistant), invited("Sam"))
+  id = planted_trial(breeder, ["SRSJS"])
+  onyx = Variety { id: 3, details: VarietyDetails { name: "Onyx" } }
+  breeder.send(Server.varieties.remove(id, Seen.of(onyx)))
+  Harvest { id, breeder, ada, sam }
 }
 
 // Picking 2 is approved too, and 103 is lost in it.

@@ -1,0 +1,94 @@
+// What the breeder is told before a trial closes.
+import test_tabs { BrowserTab, css, wait }
+import server/scenarios
+import ./helpers { Harvest, planned_spring }
+import ./main { play }
+import ./results
+import ./review
+import ./stages
+
+with scenarios
+
+with test_tabs
+
+const loss_warning = "Plots that are marked lost are left out of the final ranking, earlier weights and all. A plot with nothing to pick needs an approved 0 g instead."
+
+const removal_hint = "If this picking won't take place, remove it from the More menu."
+
+// Picking 1 is approved, and picking 2 is open.
+fn second_picking() -> Harvest {
+  first = planned_spring()
+  first.breeder.send(Server.stages.start_harvest(first.id))
+  first.settle_row([400, 700, 600, 500, 600])
+  first.next()
+}
+
+// It has one entry, which was sent back, so it can't be removed.
+fn picking_opened_by_mistake() -> Harvest {
+  second = second_picking()
+  second.ada.send(second.weighing(101, 50))
+  second.breeder.send(Server.review.send_back(second.id, second.seen(101), :check_plot_number))
+  second
+}
+
+fn closing_dialog(harvest: Harvest, screen: Str = "ranking") -> BrowserTab {
+  tab = harvest.breeder.open_tab("/trials/{harvest.id}/{screen}")
+  tab.click("Close the trial")
+  tab
+}
+
+fn warnings(tab: BrowserTab) -> List<Text> { tab.texts(css("dialog .alert p")) }
+
+fn named_as_unscored(tab: BrowserTab) -> List<Text> { tab.texts(css("dialog .alert li")) }
+
+test "the breeder is warned before losing a picking's plots, and before closing with no score" {
+  play(() => {
+    second = picking_opened_by_mistake()
+    tab = closing_dialog(second)
+    expect warnings(tab) == [loss_warning]
+    tab.click("Mark these lost")
+    tab.type("Lost to", "Spilled, mixed up or not picked")
+    tab.click("Mark as lost")
+    second.lose([101])
+    wait(15s)
+    expect warnings(tab) == ["These varieties will have no final score:"]
+    expect named_as_unscored(tab) == ["Jade", "Ruby"]
+    tab.click("Close for good")
+    expect tab.is_visible("Closed") and tab.is_visible("No plot could be scored.")
+  })
+}
+
+test "removing the picking is suggested only until it has an entry" {
+  play(() => {
+    second = second_picking()
+    tab = closing_dialog(second)
+    expect warnings(tab) == [loss_warning, removal_hint]
+    second.ada.send(second.weighing(101, 50))
+    wait(15s)
+    expect warnings(tab) == [loss_warning]
+  })
+}
+
+test "a picking that's approved at 0 g costs no variety its score" {
+  play(() => {
+    second = picking_opened_by_mistake()
+    second.settle_row([0, 0, 0, 0, 0])
+    tab = closing_dialog(second)
+    expect tab.count(css("dialog .alert")) == 0
+    tab.click("Close for good")
+    expect tab.texts(css(".ranking a, .ranking .gain")) == ["Ruby", "+200 g", "Jade", "−100 g"]
+  })
+}
+
+test "a variety that loses its standard is named, whichever pickings are on the screen" {
+  play(() => {
+    second = picking_opened_by_mistake()
+    second.lose([101])
+    for number in 102..=105 { second.settle(number, 100) }
+    tab = closing_dialog(second, screen: each("ranking", "ranking?up_to=1", "rows?up_to=1"))
+    expect warnings(tab) == ["This variety will have no final score:"]
+    expect named_as_unscored(tab) == ["Ruby"]
+    tab.click("Close for good")
+    expect tab.texts(css(".headlines dd"))[..2] == ["Jade", "−100 g against Provider"]
+  })
+}
