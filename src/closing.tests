@@ -5,6 +5,7 @@ import ./helpers { Harvest, planned_spring }
 import ./main { play }
 import ./results
 import ./review
+import ./sheet
 import ./stages
 
 with scenarios
@@ -90,5 +91,68 @@ test "a variety that loses its standard is named, whichever pickings are on the 
     expect named_as_unscored(tab) == ["Ruby"]
     tab.click("Close for good")
     expect tab.texts(css(".headlines dd"))[..2] == ["Jade", "−100 g against Provider"]
+  })
+}
+
+// ## Any season
+
+type Plot = Int where 101 <= it <= 105
+type Step = open_picking | enter(Plot) | approve(Plot) | send_back(Plot) | lose(Plot)
+type Steps = List<Step> where it.size <= 10
+
+// Each step is in the newest picking, and does nothing if it's refused.
+fn take_step(harvest: Harvest, step: Step) {
+  newest = harvest.in_picking(harvest.summary().newest.number)
+  call = match step {
+    :open_picking => newest.opening()
+    :enter(number) => newest.weighing(number, 100)
+    :approve(number) => newest.approving([number])
+    :send_back(number) => Server.review.send_back(newest.id, newest.seen(number), :look_again)
+    :lose(number) => Server.review.mark_lost(newest.id, newest.all_seen([number]), :pests)
+  }
+
+  _ = (if step is :enter(_) { harvest.ada } else { harvest.breeder }).post_call(call)
+}
+
+test "the dialog warns of each loss that it offers, and foretells the final ranking's gaps" (
+  steps: Steps,
+) {
+  set_time_limit(5m)
+  play(() => {
+    harvest = second_picking()
+    for step in steps { take_step(harvest, step) }
+    tab = closing_dialog(harvest)
+    expect warnings(tab).has(loss_warning) == tab.is_visible("Mark these lost")
+    suggests_removal = warnings(tab).has(removal_hint)
+    newest = harvest.in_picking(harvest.summary().newest.number)
+    if suggests_removal { harvest.breeder.send(newest.removing()) }
+
+    for plot in harvest.breeder.send(Server.sheet.unsettled(harvest.id)) {
+      harvest.in_picking(plot.picking).settle(plot.number, 0)
+    }
+
+    wait(15s)
+    named = named_as_unscored(tab)
+    tab.click("Close for good")
+    expect tab.is_visible("Closed")
+    expect named == tab.texts(css(".ranking tr:not(:has(.gain)) a"))
+  })
+}
+
+test "a late press closes the trial, unless a variety has lost its score meanwhile" {
+  (lost, is_closed) = each((103, true), (104, false))
+  play(() => {
+    second = second_picking()
+    second.settle_row([0, 0, 0, 0, 0])
+    tab = closing_dialog(second)
+    tab.set_network(:late_request(5s))
+    tab.click("Close for good")
+    second.lose([lost])
+    wait(20s)
+    expect (second.summary().stage is :closed) == is_closed
+    if is_closed { return }
+    expect named_as_unscored(tab) == ["Jade"] and tab.screen().contains("wasn't closed")
+    tab.click("Close for good")
+    expect tab.is_visible("Closed")
   })
 }
