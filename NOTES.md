@@ -49,6 +49,7 @@
 23. A student sees no unapproved weight in any picking, nor a total that has one.
 24. A flag stops nothing, and changes no weight, score or rank.
 25. A flag never compares a weight with one from another picking or another trial.
+26. Before closing a trial, the breeder sees every variety that will have no final score.
 
 ## Other rules that you'd notice
 - Plots are numbered by row: 101, 102, … and then 201, 202, … A trial has up to 60 varieties, and
@@ -105,7 +106,13 @@
 - A shuffle puts the standards at both ends of each row and at even steps between, in the same places
   every time, since that makes the scores fairer. The breeder can move them by hand.
 - Starting, closing and deleting a trial go ahead despite another breeder's change, except that a
-  deletion stops at a new name or site.
+  deletion stops at a new name or site, and closing at an unscored variety that its dialog hadn't
+  shown yet.
+- Wherever the closing dialog offers to mark plots lost, it warns that they'll be left out of the
+  final ranking, earlier weights and all, and that nothing to pick needs an approved 0 g. It suggests
+  removing the picking only while that's allowed.
+- Once everything is settled, that dialog names each variety with no score over all the pickings,
+  even one that was never planted. The breeder can still close.
 - The harvest can start once some new variety is planted between two standards.
 - A trial can go back to planning until its first entry, and can be deleted only in planning.
 - A variety can't be removed while it's planted, and no two in a trial share a name.

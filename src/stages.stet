@@ -3,6 +3,7 @@ import calls
 import server/backend { User }
 import ./access
 import ./model/oddity
+import ./results
 import ./state { State }
 
 // This fixes the plan, and gives the assistants the plots' numbers.
@@ -29,8 +30,9 @@ export mutation back_to_planning(user: User, edit db: State, id: Text) {
   db.trials.put(id, saved)
 }
 
-// This can't be undone, since the assistants then see what grew where.
-export mutation close(user: User, edit db: State, id: Text) {
+// This can't be undone, since the assistants then see what grew where. The page passes the ids of
+// the varieties that it showed as having no final score, so that no other ends that way unseen.
+export mutation close(user: User, edit db: State, id: Text, warned_of: List<Int>? = none) {
   claim never uses oddity.oddities
 
   var saved = access.trial_at(db, user, id, :manage, :harvest)
@@ -39,6 +41,13 @@ export mutation close(user: User, edit db: State, id: Text) {
       fail calls.invalid(
         "Plot {number} still needs an approved weight in picking {picking}, or to be marked lost."
       )
+    }
+  }
+
+  if warned_of is some(named) {
+    ranking = results.of_trial(user, db, id, up_to: saved.pickings).ranking
+    if ranking.first_where(it => it.middle is none and not named.has(it.id)) is some(unseen) {
+      fail calls.invalid("The trial wasn't closed, because {unseen.name} has just lost its score.")
     }
   }
 

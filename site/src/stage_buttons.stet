@@ -2,6 +2,7 @@
 import icons { Icon }
 import router
 import widgets/dialog
+import ../../src/results { Contender }
 import ../../src/sheet { SheetPlot }
 import ../../src/stages
 import ../../src/trials { TrialSummary }
@@ -41,35 +42,51 @@ pub view CloseButton(summary: TrialSummary) {
 
 view CloseDialog(summary: TrialSummary, on.close) {
   live unsettled = Server.sheet.unsettled(summary.id)
+  live final = Server.results.of_trial(summary.id, up_to: summary.newest.number)
+  live unscored = @final?.ranking.filter(it => it.middle is none)
 
-  action close() {
+  action close(named: List<Contender>) {
     skip if running
 
-    await Server.stages.close(summary.id)
+    await Server.stages.close(summary.id, warned_of: named.map(it => it.id))
     router.push("/trials/{summary.id}")
   }
 
   <dialog.Dialog aria-label="Close the trial" on.close={on.close()}>
     <div class="stack">
-      if @unsettled is some(all) {
+      if (@unsettled, @unscored) is (some(all), some(named)) {
         is_settled = all.is_empty()
         if is_settled {
           <h2>"Close the trial?"</h2>
           <p>
             "The ranking becomes final, and the assistants see what grew where. A closed trial can't be changed or reopened."
           </p>
+          <Unscored varieties={named}/>
         } else {
           <Unsettled summary={summary} all={all}/>
         }
         <div class="row">
           <button class="end" on.click={on.close()}>"Not yet"</button>
-          <button class="primary" disabled={not is_settled} on.click={close()}>
+          <button class="primary" disabled={not is_settled} on.click={close(named)}>
             "Close for good"
           </button>
         </div>
       }
     </div>
   </dialog.Dialog>
+}
+
+view Unscored(varieties: List<Contender>) {
+  if varieties.is_empty() { return }
+  <div class="alert warning warnings">
+    <p>
+      if varieties.size == 1 { "This variety" } else { "These varieties" }
+      " will have no final score:"
+    </p>
+    <ul>
+      for variety in varieties { <li>{variety.name}</li> }
+    </ul>
+  </div>
 }
 
 view Unsettled(summary: TrialSummary, all: List<SheetPlot>) {
@@ -79,16 +96,23 @@ view Unsettled(summary: TrialSummary, all: List<SheetPlot>) {
     plots = all.filter(it => it.picking == picking)
     if plots.is_empty() { continue }
     <h3>"Picking {picking}"</h3>
-    if picking == summary.newest.number and may_remove_newest(summary) {
-      <p class="alert warning">
-        "If this picking won't take place, remove it from the More menu. Marking its plots lost would leave them out of the final ranking."
-      </p>
-    }
-    <UnsettledPlots trial_id={summary.id} all={plots}/>
+    <UnsettledPlots
+      trial_id={summary.id}
+      all={plots}
+      may_remove={picking == summary.newest.number and may_remove_newest(summary)}
+    />
   }
 }
 
-view UnsettledPlots(trial_id: Text, all: List<SheetPlot>) {
+view UnsettledPlots(trial_id: Text, all: List<SheetPlot>, may_remove: Bool) {
+  if all.any(it => standing_of(it) is :unweighed) {
+    <div class="alert warning warnings">
+      <p>
+        "Plots that are marked lost are left out of the final ranking, earlier weights and all. A plot with nothing to pick needs an approved 0 g instead."
+      </p>
+      if may_remove { <p>"If this picking won't take place, remove it from the More menu."</p> }
+    </div>
+  }
   <ul class="list">
     for standing in [Standing.submitted, Standing.sent_back, Standing.unweighed] key standing {
       versions = all.filter(it => standing_of(it) == standing).map(it => it.version)
