@@ -1,5 +1,6 @@
 // Every plot's name can be read whole, in the layout and in the rows.
-import test_tabs { BrowserTab, css }
+import test_tabs { BoundingBox, BrowserTab, css }
+import unicode
 import server/scenarios
 import ./account { signed_in }
 import ./helpers { Harvest }
@@ -32,6 +33,8 @@ fn row_of(names: [VarietyName], size: Int) -> Harvest {
   Harvest { id, breeder, ada, sam }
 }
 
+type Screen = layout | rows
+
 // The paper is A4, upright, less a browser's usual margins.
 table Medium | width: Int {
   phone      | 390
@@ -44,6 +47,57 @@ fn show_on(tab: BrowserTab, medium: Medium) {
   tab.resize(medium.width, 1_000)
 }
 
+fn open_row(trial: Harvest, screen: Screen, size: Int) -> BrowserTab {
+  if screen is :rows {
+    trial.breeder.send(Server.stages.start_harvest(trial.id))
+    trial.settle_row(List.filled_by(size, at => 900 + 25 * at))
+  }
+
+  trial.breeder.open_tab("/trials/{trial.id}/{screen.name}")
+}
+
+// A letter's box may stand a little proud of its line.
+fn is_inside(inner: BoundingBox, outer: BoundingBox) -> Bool {
+  inner.x >= outer.x - 1.0
+    and inner.y >= outer.y - 3.0
+    and inner.x + inner.width <= outer.x + outer.width + 1.0
+    and inner.y + inner.height <= outer.y + outer.height + 3.0
+}
+
+// A `bdi` is inline, so its box takes in all of its text, even what's hidden.
+fn expect_whole_names(tab: BrowserTab) {
+  (plots, places, texts) = (
+    tab.bounding_boxes(css(".plot")),
+    tab.bounding_boxes(css(".plot-name")),
+    tab.bounding_boxes(css(".plot-name bdi")),
+  )
+
+  for at, plot in plots {
+    expect is_inside(texts[at], places[at]) and is_inside(places[at], plot)
+  }
+
+  expect not tab.overflows_horizontally(css("html, .plot, .plot-name"))
+}
+
+// How many lines the row takes. Within each, the plots and their bars have to be level.
+fn lines_taken(tab: BrowserTab, screen: Screen) -> Int {
+  plots = tab.bounding_boxes(css(".plot"))
+  bars = if screen is :rows { tab.bounding_boxes(css(".track")) } else { plots }
+  var lines = 1
+  for at in 1..plots.size {
+    if plots[at].x <= plots[at - 1].x {
+      lines += 1
+      continue
+    }
+
+    for boxes in [plots, bars] {
+      expect (boxes[at].y, boxes[at].height) == (boxes[at - 1].y, boxes[at - 1].height)
+    }
+  }
+
+  lines
+}
+
 const sister_lines: List<VarietyName> = [
   "Kentucky Wonder F5-1",
   "Kentucky Wonder F5-2",
@@ -52,22 +106,46 @@ const sister_lines: List<VarietyName> = [
 
 test "sister lines can be told apart in a row of 13, whose plots and bars stand on one line" {
   play(() => {
-    (trial, screen) = (row_of(sister_lines, 13), each("layout", "rows"))
-    if screen == "rows" {
-      trial.breeder.send(Server.stages.start_harvest(trial.id))
-      trial.settle_row(List.filled_by(13, at => 900 + 25 * at))
-    }
-
-    tab = trial.breeder.open_tab("/trials/{trial.id}/{screen}")
+    screen = each(Screen.layout, :rows)
+    tab = open_row(row_of(sister_lines, 13), screen, 13)
     for medium in Medium.all {
       show_on(tab, medium)
       expect tab.texts(css(".plot-name"))[1..4] == sister_lines.map(it => Text(it))
-      expect not tab.overflows_horizontally(css("html, .plot, .plot-name"))
-      heights = tab.bounding_boxes(css(".plot-name")).map(it => it.height)
-      expect heights[0] < heights[3]
-      lined_up = tab.bounding_boxes(css(if screen == "rows" { ".track" } else { ".plot" }))
-      expect Set.of(lined_up.map(it => (it.y.round().to_int(), it.height.round().to_int()))).size
-        == 1
+      expect_whole_names(tab)
+      expect lines_taken(tab, screen) == 1
+    }
+  })
+}
+
+table Piece | text: Str {
+  word      | "Wonder "
+  wide      | "WWWWW"
+  hyphen    | "F5-"
+  no_break  | "Blue\u{a0}"
+  letter    | "i "
+  ideograph | "菜豆"
+}
+
+type Pieces = List<Piece> where it.size <= 6
+type RowSize = Int where 4 <= it <= 60
+
+test "any name is drawn whole in its own plot, in a row of any length" (
+  pieces: Pieces,
+  size: RowSize,
+  screen: Screen,
+) {
+  set_time_limit(5m)
+  play(() => {
+    text = "A{pieces.map(it => it.text).join("")}"
+    names = [text, "B{text.repeat(40)}"].map(it => VarietyName(unicode.first_graphemes(it, 40)))
+    tab = open_row(row_of(names, size), screen, size)
+    for medium in Medium.all {
+      show_on(tab, medium)
+      expect_whole_names(tab)
+
+      // Paper can't scroll, so there a long row goes on below.
+      expect lines_taken(tab, screen) == 1 or (medium is :paper and size > 13)
+      expect medium is not :paper or not tab.overflows_horizontally(css(".plots"))
     }
   })
 }

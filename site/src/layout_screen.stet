@@ -175,6 +175,6 @@ view PlannedTile(trial_id: Text, numbering: Seen<Int>, plot: PlannedPlot, tool: 
     }}
   >
     <span class="plot-number">"{plot.number}"</span>
-    <span class="plot-name">{plot.name}</span>
+    <span class="plot-name"><bdi>{plot.name}</bdi></span>
   </button>
 }

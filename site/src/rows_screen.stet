@@ -128,7 +128,7 @@ view PlotBar(plot: ResultPlot, heaviest: Int, ...button) {
     <span class="caption">
       if plot.gain is some(gain) { <GainText gain={gain}/> } else { "{caption(plot)}" }
     </span>
-    <span class="plot-name" data-tip={plot.name}>{plot.name}</span>
+    <span class="plot-name" data-tip={plot.name}><bdi>{plot.name}</bdi></span>
   </button>
 }
 
