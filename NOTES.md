@@ -54,6 +54,8 @@
 ## Other rules that you'd notice
 - Plots are numbered by row: 101, 102, … and then 201, 202, … A trial has up to 60 varieties, and
   up to 30 rows of up to 60 plots.
+- The layout and the rows show every plot's whole name, on as many lines as it needs. On upright A4
+  paper 13 plots fit on a line, and a longer row goes on below.
 - Each plot takes its own weight or loss in each picking, with its own history. Earlier pickings
   needn't be finished, and stay open. A trial that an earlier release saved has one picking.
 - Weights are whole grams, from 0 to 100,000 in each picking. A weight of 0 is a real result, as when

@@ -341,7 +341,7 @@ test "a row that moves up while the breeder is asked to confirm isn't removed" w
   })
 }
 
-test "a name that's cut short can be read with the keyboard alone" with test_tabs {
+test "a plot's name can be shown on one line with the keyboard alone" with test_tabs {
   play(() => {
     id = planted_trial(signed_in("breeder"), ["SRS"])
     tab = invited("Sam", each(:student, :breeder)).0.open_tab("/trials/{id}/layout")

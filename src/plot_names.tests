@@ -76,7 +76,8 @@ fn expect_whole_names(tab: BrowserTab) {
     expect is_inside(texts[at], places[at]) and is_inside(places[at], plot)
   }
 
-  expect not tab.overflows_horizontally(css("html, .plot, .plot-name"))
+  // The standards' average is drawn across the gaps between plots.
+  expect not tab.overflows_horizontally(css("html, .plot:not(:has(.bar-baseline)), .plot-name"))
 }
 
 // How many lines the row takes. Within each, the plots and their bars have to be level.
@@ -127,7 +128,7 @@ table Piece | text: Str {
 }
 
 type Pieces = List<Piece> where it.size <= 6
-type RowSize = Int where 4 <= it <= 60
+type RowSize = Int where 5 <= it <= 60  // A shorter row has no second standard, so can't start.
 
 test "any name is drawn whole in its own plot, in a row of any length" (
   pieces: Pieces,

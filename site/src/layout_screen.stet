@@ -154,7 +154,7 @@ view PlannedRow(
   </div>
 }
 
-// With no tool it does nothing, but still takes the focus, which shows a name that's cut short.
+// With no tool it does nothing, but still takes the focus, which shows its name on one line.
 view PlannedTile(trial_id: Text, numbering: Seen<Int>, plot: PlannedPlot, tool: Tool?) {
   // allow(unchecked-edit): `deciding_on` would stop the breeder at each plot that they had moved.
   live seen = Seen.of(plot.seed)

@@ -50,27 +50,30 @@
   color: var(--muted-foreground);
 }
 .plot-name {
-  display: -webkit-box;
-  -webkit-box-orient: vertical;
-  -webkit-line-clamp: 2;
   max-width: 100%;
   min-height: 2.3em;
   padding-inline: 2px;
-  overflow: hidden;
-  overflow-wrap: normal;
-  text-overflow: ellipsis;
+  overflow-wrap: anywhere;
   font-size: 0.72rem;
   font-weight: 600;
   line-height: 1.15;
 }
 
+/* Paper can't scroll. An upright sheet holds 13 plots to a line, and a longer row goes on below. */
 @media print {
-  .plots { flex-wrap: wrap; print-color-adjust: exact }
+  .field { --least-plot: 3rem }
+  .field .field-row { grid-template-columns: minmax(0, 1fr) }
+  .field .working { grid-column: 1 }
+  .plots { flex-wrap: wrap; overflow: visible; print-color-adjust: exact }
+  .plot { break-inside: avoid }
+  .plot .plot-name, .plot .caption { padding-inline: 0; font-size: 0.62rem }
+  .plot .gain { white-space: normal }
   .scroll-hint { display: none }
 }
 
 /* The layout */
 .toolbox { display: flex; flex-wrap: wrap; gap: 0.4rem }
+.toolbox > button { max-width: 100%; height: auto; white-space: normal; overflow-wrap: anywhere }
 .toolbox > [aria-pressed=true] { outline: 2px solid var(--primary); outline-offset: -1px }
 .planted { background: var(--wash); box-shadow: inset 0 -4px var(--ink) }
 .planted .plot-number { color: inherit }
