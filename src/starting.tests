@@ -1,11 +1,15 @@
 // What the breeder is told before a harvest starts.
 import test_tabs { BrowserTab, css, wait }
-import server/scenarios { TestClient }
-import ./helpers { planned_spring }
-import ./layout { as_first_numbered }
+import server/scenarios { TestClient, anonymous }
+import ./account { signed_in }
+import ./helpers { Harvest, planned_spring }
+import ./layout { as_first_numbered, planted_trial }
 import ./main { play }
 import ./model/plan { VarietyDetails }
 import ./model/trial { Stage }
+import ./people { invited }
+import ./results
+import ./sheet
 import ./varieties
 
 with scenarios
@@ -39,5 +43,109 @@ test "the starting dialog gives the layout's warnings on any tab, and the breede
     }
 
     expect tab.address().ends_with("/ranking")
+  })
+}
+
+table Sowing | letter: Str {
+  standard   | "S"
+  ruby       | "R"
+  jade       | "J"
+  onyx       | "O"
+}
+
+type Row = List<Sowing> where 1 <= it.size <= 7
+type Rows = List<Row> where it.size <= 3
+type Screen = varieties | layout
+
+fn stranded_warning(numbers: [Int]) -> Text {
+  more = if numbers.size > 8 { " and {numbers.size - 8} more" } else { "" }
+  listed = numbers[..min(numbers.size, 8)].map(it => "{it}").join(", ")
+  "Can't be scored without a standard on both sides: {listed}{more}."
+}
+
+test "whatever the layout, the dialog warns of just what a faultless harvest leaves unscored" (
+  rows: Rows,
+  screen: Screen,
+) {
+  set_time_limit(5m)
+  play(() => {
+    (breeder, (ada, _)) = (signed_in("breeder"), invited("Ada", :assistant))
+
+    // Without the last row, it might not be allowed to start.
+    letters = rows.map(row => row.map(it => it.letter).join("")) + ["SRS"]
+    id = planted_trial(breeder, letters.map(it => it[..]))
+    tab = starting_dialog(breeder, id, screen: screen.name)
+    shown = warnings(tab)
+    tab.click("Start")
+    tab.close()
+
+    harvest = Harvest { id, breeder, ada, sam: anonymous() }
+    for plot in harvest.ada.send(Server.sheet.plots(id)).plots { harvest.settle(plot.number, 500) }
+    found = harvest.breeder.send(Server.results.of_trial(id))
+    unscored = found.rows.flat_map(it => it).filter(it => it.seed != :standard and it.gain is none)
+    missing = found.ranking.filter(it => it.plot_count == 0).map(it => it.name)
+    var expected = List<Text>()
+    if not unscored.is_empty() {
+      expected.push(stranded_warning(unscored.map(it => it.number)))
+    }
+
+    if not missing.is_empty() { expected.push("Not planted yet: {missing.join(", ")}.") }
+    expect shown == expected
+  })
+}
+
+test "the dialog names every unplanted variety even on a phone, and counts plots after eight" {
+  play(() => {
+    breeder = signed_in("breeder")
+    id = planted_trial(breeder, ["SRS{"JO".repeat(5)}"])
+    names = List.filled_by(57, at => "{"W".repeat(38)}{at.zero_pad(2)}")
+    for name in names {
+      breeder.send(Server.varieties.add(id, VarietyDetails { name }))
+    }
+
+    tab = starting_dialog(breeder, id, screen: "layout")
+    tab.resize(390, 800)
+    expect warnings(tab) == [
+      "Can't be scored without a standard on both sides: 104, 105, 106, 107, 108, 109, 110, 111 and 2 more.",
+      "Not planted yet: {names.join(", ")}.",
+    ]
+    expect not tab.overflows_horizontally(css("html, dialog, .alert"))
+    tab.click("Cancel")
+    expect tab.has_text(css(".alert"), "111, 112, 113.")
+  })
+}
+
+test "with no rows, the dialog names every variety, and Start says what's needed" {
+  play(() => {
+    breeder = signed_in("breeder")
+    tab = starting_dialog(breeder, planted_trial(breeder, []))
+    expect warnings(tab) == ["Not planted yet: Ruby, Jade, Onyx."]
+    tab.click("Start")
+    expect tab.screen().contains("Plant at least one new variety between two standards first.")
+  })
+}
+
+test "a late press starts the harvest, unless the layout has a new warning meanwhile" {
+  change = each(0, 1, 2)
+  play(() => {
+    spring = planned_spring()
+    tab = starting_dialog(spring.breeder, spring.id)
+    tab.set_network(:late_request(5s))
+    tab.click("Start")
+    spring.breeder.send(match change {
+      0 => Server.layout.add_plot(spring.id, as_first_numbered(), 0, :standard)
+      1 => Server.layout.add_plot(spring.id, as_first_numbered(), 0, :variety(2))
+      else => Server.varieties.add(spring.id, VarietyDetails { name: "Onyx" })
+    })
+
+    wait(20s)
+    if change > 0 {
+      expect spring.summary().stage is :planning and tab.screen().contains("wasn't started")
+      expect warnings(tab)
+        == [if change == 1 { stranded_warning([106]) } else { "Not planted yet: Onyx." }]
+      tab.click("Start")
+    }
+
+    expect spring.summary().stage is :harvest
   })
 }
