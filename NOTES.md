@@ -49,7 +49,8 @@
 23. A student sees no unapproved weight in any picking, nor a total that has one.
 24. A flag stops nothing, and changes no weight, score or rank.
 25. A flag never compares a weight with one from another picking or another trial.
-26. Before closing a trial, the breeder sees every variety that will have no final score.
+26. Before starting a harvest, the breeder sees the layout's warnings, and before closing, every
+    variety without a final score.
 
 ## Other rules that you'd notice
 - Plots are numbered by row: 101, 102, … and then 201, 202, … A trial has up to 60 varieties, and
@@ -108,8 +109,10 @@
 - A shuffle puts the standards at both ends of each row and at even steps between, in the same places
   every time, since that makes the scores fairer. The breeder can move them by hand.
 - Starting, closing and deleting a trial go ahead despite another breeder's change, except that a
-  deletion stops at a new name or site, and closing at an unscored variety that its dialog hadn't
+  deletion stops at a new name or site, and starting or closing at a warning that its dialog hadn't
   shown yet.
+- On any tab, the starting dialog names each variety that isn't planted, and each plot that lacks a
+  standard on one side. After eight plots it counts the rest. The breeder can still start.
 - Wherever the closing dialog offers to mark plots lost, it warns that they'll be left out of the
   final ranking, earlier weights and all, and that nothing to pick needs an approved 0 g. It suggests
   removing the picking only while that's allowed.

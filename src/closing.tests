@@ -3,10 +3,12 @@ import test_tabs { BrowserTab, css, wait }
 import server/scenarios
 import ./helpers { Harvest, planned_spring }
 import ./main { play }
+import ./model/plan { VarietyDetails }
 import ./results
 import ./review
 import ./sheet
 import ./stages
+import ./varieties
 
 with scenarios
 
@@ -91,6 +93,23 @@ test "a variety that loses its standard is named, whichever pickings are on the 
     expect named_as_unscored(tab) == ["Ruby"]
     tab.click("Close for good")
     expect tab.texts(css(".headlines dd"))[..2] == ["Jade", "−100 g against Provider"]
+  })
+}
+
+test "every variety that was never planted is named too, and the list starts in view on a phone" {
+  play(() => {
+    spring = planned_spring()
+    names = List.filled_by(58, at => "{"W".repeat(38)}{at.zero_pad(2)}")
+    for name in names {
+      spring.breeder.send(Server.varieties.add(spring.id, VarietyDetails { name }))
+    }
+
+    spring.breeder.send(Server.stages.start_harvest(spring.id))
+    spring.settle_row([400, 700, 600, 500, 600])
+    tab = closing_dialog(spring, screen: "review")
+    tab.resize(390, 800)
+    expect named_as_unscored(tab) == names and tab.bounding_box(css("dialog h2")).y > 0.0
+    expect not tab.overflows_horizontally(css("html, dialog, .alert"))
   })
 }
 

@@ -3,21 +3,21 @@ import calls { Seen }
 import server/backend { User }
 import ../share/plots { max_row_size, max_rows, place_of, plot_number }
 import ./access
-import ./model/plan { Plan, Seed }
+import ./model/plan { Plan, Seed, Warnings }
 import ./model/shuffle { Design }
 import ./state { State }
 
-// A stranded plot has a new variety with no standard on one side, so it could never be scored.
 pub data PlannedPlot { key number: Int, seed: Seed, name: Text, is_stranded: Bool }
 
 // An edit that names a row or a plot passes `numbering` back.
-pub data PlannedRows { numbering: Int, rows: List<List<PlannedPlot>> }
+pub data PlannedRows { numbering: Int, rows: List<List<PlannedPlot>>, warnings: Warnings }
 
 export query rows(user: User, db: State, trial_id: Text) -> PlannedRows {
   saved = access.plan(db, user, trial_id)
   PlannedRows {
     numbering: saved.numbering,
     rows: List.filled_by(saved.rows.size, row => planned_row(saved, row)),
+    warnings: saved.warnings(),
   }
 }
 
@@ -27,7 +27,7 @@ fn planned_row(saved: Plan, row: Int) -> List<PlannedPlot> {
     number: plot_number(row, position),
     seed: seeds[position],
     name: saved.name_of(seeds[position]),
-    is_stranded: seeds[position] is :variety(_) and not plan.is_between_standards(seeds, position),
+    is_stranded: plan.is_stranded(seeds, position),
   })
 }
 

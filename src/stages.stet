@@ -3,15 +3,21 @@ import calls
 import server/backend { User }
 import ./access
 import ./model/oddity
+import ./model/plan { Warnings }
 import ./results
 import ./state { State }
 
-// This fixes the plan, and gives the assistants the plots' numbers.
-export mutation start_harvest(user: User, edit db: State, id: Text) {
+// This fixes the plan, and gives the assistants the plots' numbers. The page passes the warnings
+// that it showed, so that none goes unseen.
+export mutation start_harvest(user: User, edit db: State, id: Text, warned_of: Warnings? = none) {
   var saved = access.trial_at(db, user, id, :manage, :planning)
   planned = access.plan(db, user, id)
   if not planned.has_plot_to_score() {
     fail calls.invalid("Plant at least one new variety between two standards first.")
+  }
+
+  if warned_of is some(shown) and not shown.covers(planned.warnings()) {
+    fail calls.invalid("The harvest wasn't started, because the layout has a new warning.")
   }
 
   saved.stage = :harvest

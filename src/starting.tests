@@ -110,6 +110,7 @@ test "the dialog names every unplanted variety even on a phone, and counts plots
       "Not planted yet: {names.join(", ")}.",
     ]
     expect not tab.overflows_horizontally(css("html, dialog, .alert"))
+    expect tab.bounding_box(css("dialog h2")).y > 0.0
     tab.click("Cancel")
     expect tab.has_text(css(".alert"), "111, 112, 113.")
   })

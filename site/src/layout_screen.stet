@@ -7,6 +7,7 @@ import ../../src/model/plan { Seed }
 import ../../src/trials
 import ../../src/varieties { VarietyList }
 import ./colors { Swatch, hue_of }
+import ./layout_warnings { LayoutWarnings }
 import ./scroll_hint { ScrollHint }
 import ./shuffle_dialog { ShuffleDialog }
 import ./trial_frame { TrialFrame }
@@ -33,7 +34,7 @@ view LayoutScreen(id: Text) at "/trials/{id}/layout" in TrialFrame {
       </button>
     </div>
     <Toolbox listed={@listed} tool={edit @tool}/>
-    <Warnings listed={@listed} rows={@rows}/>
+    if not @rows.is_empty() { <LayoutWarnings found={@laid_out.warnings}/> }
   }
   if @rows.is_empty() {
     <div class="empty"><Icon name={icons.rows_3}/><p>"No rows have been laid out yet."</p></div>
@@ -85,21 +86,6 @@ view Toolbox(listed: VarietyList, edit tool: Tool) {
 
 view ToolButton(choice: Tool, edit tool: Tool, children: view()) {
   <button class="small" aria-pressed={@tool == choice} on.click={@tool = choice}>children()</button>
-}
-
-view Warnings(listed: VarietyList, rows: List<List<PlannedPlot>>) {
-  live stranded =
-    rows.flat_map(planned => planned.filter(it => it.is_stranded).map(it => "{it.number}"))
-  live unplanted = listed.varieties.filter(it => it.plot_count == 0).map(it => "{it.details.name}")
-
-  if not rows.is_empty() and not (@stranded.is_empty() and @unplanted.is_empty()) {
-    <div class="alert warning">
-      if not @stranded.is_empty() {
-        <p>"Can't be scored without a standard on both sides: {@stranded.join(", ")}."</p>
-      }
-      if not @unplanted.is_empty() { <p>"Not planted yet: {@unplanted.join(", ")}."</p> }
-    </div>
-  }
 }
 
 // With no tool, the row is only shown.

@@ -2,28 +2,55 @@
 import icons { Icon }
 import router
 import widgets/dialog
+import ../../src/layout
+import ../../src/model/plan { Warnings }
 import ../../src/results { Contender }
 import ../../src/sheet { SheetPlot }
 import ../../src/stages
 import ../../src/trials { TrialSummary }
 import ./decisions { MarkLostButton }
+import ./layout_warnings { LayoutWarnings }
 import ./picking_buttons { may_remove_newest }
 import ./standing { Standing, standing_of }
 import ./words
 
 pub view StartButton(trial_id: Text) {
-  <button
-    class="primary"
-    on.click={
-      detail = "Field assistants can then enter weights. After the first entry, the varieties and the layout are fixed for good."
-      if await dialog.confirm("Start the harvest?", detail: detail, accept: "Start") {
-        await Server.stages.start_harvest(trial_id)
-        router.push("/trials/{trial_id}")
-      }
-    }
-  >
+  var is_asking = false
+
+  <button class="primary" on.click={@is_asking = true}>
     <Icon name={icons.weight}/>"Start the harvest"
   </button>
+  if @is_asking {
+    <StartDialog trial_id={trial_id} on.close={@is_asking = false}/>
+  }
+}
+
+view StartDialog(trial_id: Text, on.close) {
+  live laid_out = Server.layout.rows(trial_id)
+
+  action start(shown: Warnings) {
+    skip if running
+
+    await Server.stages.start_harvest(trial_id, warned_of: shown)
+    router.push("/trials/{trial_id}")
+  }
+
+  <dialog.Dialog aria-label="Start the harvest?" on.close={on.close()}>
+    <div class="stack">
+      // The focus starts here, or a long list would open at its end, by the buttons.
+      <h2 tabindex="-1" autofocus>"Start the harvest?"</h2>
+      <p>
+        "Field assistants can then enter weights. After the first entry, the varieties and the layout are fixed for good."
+      </p>
+      if @laid_out?.warnings is some(found) {
+        <LayoutWarnings found={found} is_brief={true}/>
+        <div class="row">
+          <button class="end" on.click={on.close()}>"Cancel"</button>
+          <button class="primary" on.click={start(found)}>"Start"</button>
+        </div>
+      }
+    </div>
+  </dialog.Dialog>
 }
 
 pub view CloseButton(summary: TrialSummary) {

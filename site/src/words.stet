@@ -85,14 +85,15 @@ pub fn deed(entry: ShownEntry) -> Text {
   }
 }
 
-// As in "plot 101" or "plots 101, 102". A long list is cut short.
+// As in "plot 101" or "plots 101, 102".
 pub fn plots(numbers: [Int]) -> Text {
+  "{if numbers.size == 1 { "plot" } else { "plots" }} {first_numbers(numbers)}"
+}
+
+// A list of over eight ends with a count of the rest.
+pub fn first_numbers(numbers: [Int]) -> Text {
   listed = numbers[..min(numbers.size, 8)].map(it => "{it}").join(", ")
-  match numbers.size {
-    1 => "plot {listed}"
-    2..=8 => "plots {listed}"
-    else => "plots {listed} and {numbers.size - 8} more"
-  }
+  if numbers.size > 8 { "{listed} and {numbers.size - 8} more" } else { listed }
 }
 
 pub table pickings_up_to(last: Int) -> Text {

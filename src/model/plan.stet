@@ -46,8 +46,32 @@ pub fn Plan.check_seed(self, seed: Seed) {
   if seed is :variety(id) { _ = @variety(id) }
 }
 
-pub fn is_between_standards(row: [Seed], position: Int) -> Bool {
+fn is_between_standards(row: [Seed], position: Int) -> Bool {
   row[..position].has(:standard) and row[position + 1..].has(:standard)
+}
+
+// A stranded plot has a new variety with no standard on one side, so it could never be scored.
+pub fn is_stranded(row: [Seed], position: Int) -> Bool {
+  row[position] is :variety(_) and not is_between_standards(row, position)
+}
+
+// The numbers of the stranded plots, and the names of the varieties that have no plot.
+pub data Warnings { stranded: List<Int>, unplanted: List<Text> }
+
+pub fn Plan.warnings(self) -> Warnings {
+  var stranded = List<Int>()
+  for row, seeds in @rows {
+    for position in 0..seeds.size {
+      if is_stranded(seeds, position) { stranded.push(plot_number(row, position)) }
+    }
+  }
+
+  unplanted = @varieties.filter(it => @plot_count(:variety(it.id)) == 0)
+  Warnings { stranded, unplanted: unplanted.map(it => Text(it.details.name)) }
+}
+
+pub fn Warnings.covers(self, other: Warnings) -> Bool {
+  other.stranded.all(it => @stranded.has(it)) and other.unplanted.all(it => @unplanted.has(it))
 }
 
 pub fn Plan.has_plot_to_score(self) -> Bool {
