@@ -4,6 +4,7 @@ import server/scenarios
 import ./helpers { Harvest, harvest_of }
 import ./main { play }
 import ./model/record { Grams, Note }
+import ./people { invited }
 import ./review
 import ./sheet
 import ./weighing
@@ -77,5 +78,88 @@ test "a flag and two long notes can be read, and decided on, without scrolling s
     wait(15s)
     tab.click("Approve plot 102")
     expect harvest.plot(102).latest?.status == :approved
+  })
+}
+
+// ## Any history, and any screen
+
+table Remark | note: Note {
+  nothing    | ""
+  spaces     | "  "
+  torn       | "Bag torn"
+  wet        | "Wet pods"
+}
+
+type Deed = weigh(Remark) | report_lost(Remark) | send_back | approve | mark_lost
+data Step { is_second_picking: Bool, is_second_plot: Bool, deed: Deed }
+type Steps = List<Step> where it.size <= 16
+
+// Returns the note that was saved, and what it was written for.
+fn take_step(harvest: Harvest, number: Int, deed: Deed, grams: Grams) -> (Text, Text)? {
+  (id, seen) = (copy harvest.id, harvest.seen(number))
+  (call, note, written_for) = match deed {
+    :weigh(it) => (Server.weighing.weigh(id, seen, grams, it.note), it.note, "{grams} g")
+    :report_lost(it) =>
+      (Server.weighing.report_lost(id, seen, :disease, it.note), it.note, "a loss (disease)")
+    :send_back => (Server.review.send_back(id, seen, :look_again), "", "")
+    :approve => (harvest.approving([number]), "", "")
+    :mark_lost => (Server.review.mark_lost(id, harvest.all_seen([number]), :pests), "", "")
+  }
+
+  is_entry = deed is :weigh(_) | :report_lost(_)
+  reply = (if is_entry { harvest.ada } else { harvest.breeder }).post_call(call)
+  if is_entry and reply.status() == 200 { (Text(note), written_for) } else { none }
+}
+
+test "whatever has been done to a waiting plot, the review has its notes, newest first" (
+  steps: Steps,
+) {
+  set_time_limit(5m)
+  play(() => {
+    first = harvest_of(["SRS"])
+    first.settle(103, 500)
+    _ = first.next()
+    var written = Map<(Int, Int), List<(Text, Text)>>()
+    for at, step in steps {
+      (picking, number) = (1 + Int(step.is_second_picking), 101 + Int(step.is_second_plot))
+      noted = take_step(first.in_picking(picking), number, step.deed, at) else continue
+      written.get_or_insert((picking, number), []).insert(0, noted)
+    }
+
+    tab = open_review(first)
+    waiting = first.breeder.send(Server.sheet.unsettled(first.id))
+      .filter(it => it.latest?.status == :submitted)
+    for row, plot in waiting {
+      var expected = List<Text>()
+      for age, (note, written_for) in written[(plot.picking, plot.number)] {
+        if note.is_blank() { continue }
+        expected.push(if age == 0 { note } else { "Earlier, for {written_for}: {note}" })
+      }
+
+      expect notes_in(tab, row + 1) == expected
+    }
+  })
+}
+
+test "the review fits every screen from a small phone up, with the longest of everything" {
+  set_time_limit(5m)
+  play(() => {
+    harvest = harvest_of(["SRRRS"])
+    (aide, _) = invited("w".repeat(60), :assistant)
+    for (number, grams) in [(103, 99_999), (104, 100_000)] { harvest.settle(number, grams) }
+    for number in [102, 101] {
+      aide.send(
+        Server.weighing.report_lost(
+          harvest.id,
+          harvest.seen(number),
+          :spoiled_sample,
+          "W".repeat(200),
+        )
+      )
+    }
+
+    weigh(harvest, 102, 10_000, "W".repeat(200))
+    tab = open_review(harvest)
+    for width in 320..=1_440 by 16 { expect_review_fits(tab, width) }
   })
 }

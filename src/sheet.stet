@@ -48,12 +48,16 @@ pub data ShownEntry {
   at: Moment,
 }
 
+// A note on an entry that has since been replaced, and the weight or loss that it was written for.
+pub data EarlierNote { reading: Reading, note: Text }
+
 // If `lost_in` names an earlier picking that lost the plot, `latest` counts for nothing.
 pub data SheetPlot {
   key picking: Int,
   key number: Int,
   version: Version,
   latest: ShownEntry?,
+  earlier_notes: List<EarlierNote>,
   lost_in: Int?,
   oddity: Oddity?,
 }
@@ -112,6 +116,10 @@ export query unsettled(user: User, db: State, trial_id: Text) -> List<SheetPlot>
     every plot in result { has_right_flag(db, user, trial_id, plot) }
   }
 
+  claim if succeeds {
+    every plot in result { has_its_notes(db, trial_id, plot) }
+  }
+
   access.permit(user, :see_sheet)
   found = access.trial(db, user, trial_id)
   planned = access.plan_if_allowed(db, user, trial_id)
@@ -126,6 +134,16 @@ export query unsettled(user: User, db: State, trial_id: Text) -> List<SheetPlot>
   with_flags.flat_map(it => it).filter(it => it.lost_in is none and it.latest?.status != :approved)
 }
 
+// Every note that was written on the plot in that picking is sent, and no other. The earlier ones
+// come newest first.
+spec fn has_its_notes(db: State, trial_id: Str, plot: SheetPlot) -> Bool {
+  saved = db.records.row((trial_id, plot.picking, plot.number))
+    else return plot.latest is none and plot.earlier_notes.is_empty()
+  written = saved.earlier.filter(it => not it.note.is_blank()).reversed()
+  plot.latest?.note == Text(saved.latest.note)
+    and plot.earlier_notes == written.map(it => EarlierNote { reading: it.reading, note: it.note })
+}
+
 // They have no flags yet.
 fn plots_in(db: State, user: User, trial_id: Str, picking: Picking) -> List<SheetPlot> {
   claim if succeeds and db.trials.row(trial_id)?.has_picking(picking) == true {
@@ -137,6 +155,7 @@ fn plots_in(db: State, user: User, trial_id: Str, picking: Picking) -> List<Shee
     number,
     version: Version { picking, number, revision: record.revision(saved) },
     latest: saved.map(it => shown(db, it.latest)),
+    earlier_notes: [],
     lost_in: db.lost_before(trial_id, picking.number, number),
     oddity: none,
   })
