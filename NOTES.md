@@ -51,6 +51,7 @@
 25. A flag never compares a weight with one from another picking or another trial.
 26. Before starting a harvest, the breeder sees the layout's warnings, and before closing, every
     variety without a final score.
+27. The review shows every note that was written on a waiting plot in that picking.
 
 ## Other rules that you'd notice
 - Plots are numbered by row: 101, 102, … and then 201, 202, … A trial has up to 60 varieties, and
@@ -72,6 +73,9 @@
   says when there's a newer one. If its picking is removed, it says so in place of the form.
 - The review lists the waiting entries of every picking. A plot's loss can be approved together with
   its entry in a later picking, which is then approved too, but counts only if the loss is reopened.
+- Under a waiting entry's own note come the plot's earlier notes in that picking, newest first, each
+  marked as earlier, with its weight or loss. On a phone or a tablet each entry is a card, so the
+  review never scrolls sideways.
 - Up to a picking, a plot is lost if it has an approved loss by then, has its total if every weight
   is approved, and otherwise waits. Later pickings make no difference.
 - The results start on the latest picking that's settled along with all before it, or else on

@@ -78,6 +78,12 @@ fn shown(db: State, entry: Entry) -> ShownEntry {
   }
 }
 
+// A decision has no note, so none is listed twice.
+fn earlier_notes_of(saved: Record) -> List<EarlierNote> {
+  noted = saved.earlier.filter(it => not it.note.is_blank())
+  noted.reversed().map(it => EarlierNote { reading: it.reading, note: it.note })
+}
+
 // One picking's sheet, which is the newest if none is named.
 export query plots(user: User, db: State, trial_id: Text, picking: Int? = none) -> Sheet {
   // Every plot is listed, and the version and the author that are sent with an entry are its own.
@@ -131,6 +137,12 @@ export query unsettled(user: User, db: State, trial_id: Text) -> List<SheetPlot>
     flags_are_right(db, user, trial_id, at + 1, sheets[at], planned, all)
   }
 
+  prove every at, all in with_flags {
+    every i, plot in all {
+      has_its_notes(db, trial_id, sheets[at][i]) and has_its_notes(db, trial_id, plot)
+    }
+  }
+
   with_flags.flat_map(it => it).filter(it => it.lost_in is none and it.latest?.status != :approved)
 }
 
@@ -150,12 +162,16 @@ fn plots_in(db: State, user: User, trial_id: Str, picking: Picking) -> List<Shee
     lists_picking(db, trial_id, picking.number, result)
   }
 
+  claim if succeeds {
+    every plot in result { has_its_notes(db, trial_id, plot) }
+  }
+
   access.records(db, user, trial_id, picking.number).map(((number, saved)) => SheetPlot {
     picking: picking.number,
     number,
     version: Version { picking, number, revision: record.revision(saved) },
     latest: saved.map(it => shown(db, it.latest)),
-    earlier_notes: [],
+    earlier_notes: saved.map(earlier_notes_of) else [],
     lost_in: db.lost_before(trial_id, picking.number, number),
     oddity: none,
   })

@@ -6,7 +6,7 @@ import extra/data_table
 import widgets/relative_time { RelativeTime }
 import widgets/toasts
 import ../../src/review
-import ../../src/sheet
+import ../../src/sheet { EarlierNote }
 import ../../src/trials
 import ./address { Address }
 import ./decisions { Decisions }
@@ -17,7 +17,7 @@ import ./words
 const columns = [
   data_table.column("number", "Plot", width: 90),
   data_table.column("picking", "Picking", width: 110),
-  data_table.column("reading", "Entry", has_data: false),
+  data_table.column("reading", "Entry", cell_class: "wrap", has_data: false),
   data_table.column("author", "Entered by", cell_class: "wrap", has_data: false),
   data_table.column("note", "Note", cell_class: "wrap", has_data: false),
   data_table.actions_column("Decide", width: 240),
@@ -61,7 +61,7 @@ view ReviewScreen(id: Text) at "/trials/{id}/review" in TrialFrame {
       </button>
     </div>
   }
-  <data_table.Table table={@table} label="Waiting for approval">
+  <data_table.Table table={@table} label="Waiting for approval" class="review in-pane">
     view cell(plot, field) {
       entry = plot.latest else return
       match field {
@@ -76,7 +76,7 @@ view ReviewScreen(id: Text) at "/trials/{id}/review" in TrialFrame {
           "{entry.author}, " <RelativeTime at={entry.at} is_past={true}/>
           if @summary.may_review { <Address person_id={entry.author_id}/> }
         </span>
-        "note" => "{entry.note}"
+        "note" => <Notes latest={entry.note} earlier={plot.earlier_notes}/>
         else => if @summary.may_manage {
           <Decisions trial_id={id} plot={plot} names_picking={@summary.pickings.size > 1}/>
         }
@@ -84,4 +84,14 @@ view ReviewScreen(id: Text) at "/trials/{id}/review" in TrialFrame {
     }
   </data_table.Table>
   if @table.page_count > 1 { <data_table.Footer table={@table}/> }
+}
+
+view Notes(latest: Text, earlier: List<EarlierNote>) {
+  if latest.is_blank() and earlier.is_empty() { return }
+  <div class="notes">
+    if not latest.is_blank() { <p>{latest}</p> }
+    for i, replaced in earlier key i {
+      <p><span class="muted">"{words.earlier(replaced.reading)} "</span>{replaced.note}</p>
+    }
+  </div>
 }

@@ -31,7 +31,7 @@ view StartDialog(trial_id: Text, on.close) {
   action start(shown: Warnings) {
     skip if running
 
-    await Server.stages.start_harvest(trial_id, warned_of: shown)
+    await Server.stages.start_harvest(trial_id, warned_of: copy shown)
     router.push("/trials/{trial_id}")
   }
 

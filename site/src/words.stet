@@ -60,6 +60,14 @@ pub fn reading(entered: Reading) -> Text {
   }
 }
 
+// What goes before a note whose entry has been replaced.
+pub fn earlier(entered: Reading) -> Text {
+  match entered {
+    :weighed(weight) => "Earlier, for {grams(weight)}:"
+    :lost(cause) => "Earlier, for a loss ({loss(cause).lower_ascii()}):"
+  }
+}
+
 pub fn flag(odd: Oddity) -> Text {
   match odd {
     :for_variety(direction, others) =>
