@@ -1,0 +1,2 @@
+
+2668943782 10466 23 2 5145
