@@ -4,7 +4,6 @@ import server/scenarios
 import ./helpers { Harvest, planned_spring }
 import ./main { play }
 import ./model/plan { VarietyDetails }
-import ./results
 import ./review
 import ./sheet
 import ./stages

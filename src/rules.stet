@@ -4,6 +4,7 @@ import server/members { Members }
 import server/private_rows
 import server/private_rows { Private }
 import ../share/plots { max_pickings, plot_number }
+import ./model/names
 import ./model/plan { Plan }
 import ./model/record { Record }
 import ./model/trial { Picking, Trial }
@@ -138,6 +139,22 @@ pub fn credits_only_students(was: Private<Plan>?, now: Private<Plan>?, people: M
   changed.varieties.all(it => {
     id = it.details.student_id else return true
     has_variety(was, id) or people.get(id)?.role == Role.student.rank()
+  })
+}
+
+// An earlier release let some pairs through, so this looks only at names that the change gives.
+pub fn gives_only_free_names(was: Private<Plan>?, now: Private<Plan>?) -> Bool {
+  changed = opened(now) else return true
+  previous = opened(was)
+  is_standard_free = previous?.standard == changed.standard
+    or changed.varieties.all(it => names.key(it.details.name) != names.key(changed.standard))
+  is_standard_free and changed.varieties.all(one => {
+    name = one.details.name
+    previous?.varieties.any(it => it.id == one.id and it.details.name == name) == true
+      or (names.key(name) != names.key(changed.standard)
+        and changed.varieties.all(
+          it => it.id == one.id or names.key(it.details.name) != names.key(name)
+        ))
   })
 }
 

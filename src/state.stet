@@ -169,6 +169,11 @@ pub State is saved_state.Stored {
     kept_credits = tx.keeps_rule("a variety is credited only to a student", for_students)
     proved require kept_credits
 
+    are_free =
+      plans.all_changes(before.plans, (_, was, now) => rules.gives_only_free_names(was, now))
+    kept_apart = tx.keeps_rule("no variety or standard is given a name that another has", are_free)
+    proved require kept_apart
+
     // A proof can't tell that a change begins with no new roles, so this is proved of
     // people.give_role instead, and main.stet claims that nothing else gives one.
     no_stake = tx.members.new_roles().all(given => {

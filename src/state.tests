@@ -1,6 +1,6 @@
 // These tests break each rule in `State.rules` on purpose. The mutations never do, so nothing else
 // would notice if a rule were weakened or removed.
-import ./model/plan { Seed, Variety, VarietyDetails }
+import ./model/plan { Seed, Variety, VarietyDetails, VarietyName }
 import ./model/record { Reading, Status }
 import ./model/trial { PickingCount, Stage, TrialDetails }
 
@@ -282,6 +282,32 @@ fn add_person(edit tx: saved_state.Tx, role: Role) -> Text {
   person = members.add_account(edit tx, "ivy@example.com", members.no_password(), database)
   members.set_role(edit tx, person.id, role.rank(), members.allowed_by_app(), database)
   copy person.id
+}
+
+// The first name is the standard's.
+fn plan_named(given: [VarietyName]) -> Plan {
+  varieties = List.filled_by(given.size - 1, at => Variety {
+    id: at + 1,
+    details: VarietyDetails { name: given[at + 1] },
+  })
+
+  Plan { standard: given[0], varieties, next_id: given.size }
+}
+
+fn may_rename(was: [VarietyName], now: [VarietyName]) -> Bool {
+  before = state_with(:planning, plan_named(was))
+  var after = copy before, tx = saved_state.fake_tx("ann", Moment.epoch(), Role.breeder.rank())
+  after.save_plan("t", plan_named(now))
+  saved_state.run_rules(before, after, edit tx)
+  tx.broken_rule is none
+}
+
+test "no variety or standard is given a name that another has, but an old pair may stay" {
+  expect may_rename(["A", "B"], ["a", "b", "C"])
+  expect not may_rename(["A", "B"], ["A", "B", each("A", " b\u{200b}")])
+  expect not may_rename(["A", "B"], ["b", "B"]) and not may_rename(["A", "B"], ["A", "a"])
+  expect may_rename(["A", "A ", "B", "B "], ["A", "A ", "B", "B ", "C"])
+  expect not may_rename(["A", "B", "B "], ["A", "B", "b"])
 }
 
 test "a variety is credited only to a student" (role: Role) {

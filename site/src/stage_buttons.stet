@@ -137,7 +137,9 @@ view UnsettledPlots(trial_id: Text, all: List<SheetPlot>, may_remove: Bool) {
       <p>
         "Plots that are marked lost are left out of the final ranking, earlier weights and all. A plot with nothing to pick needs an approved 0 g instead."
       </p>
-      if may_remove { <p>"If this picking won't take place, remove it from the More menu."</p> }
+      if may_remove {
+        <p>"If this picking won't take place, remove it from the More menu."</p>
+      }
     </div>
   }
   <ul class="list">
