@@ -52,6 +52,7 @@
 26. Before starting a harvest, the breeder sees the layout's warnings, and before closing, every
     variety without a final score.
 27. The review shows every note that was written on a waiting plot in that picking.
+28. No variety or standard is given a name that another in its trial has.
 
 ## Other rules that you'd notice
 - Plots are numbered by row: 101, 102, … and then 201, 202, … A trial has up to 60 varieties, and
@@ -124,7 +125,9 @@
   even one that was never planted. The breeder can still close.
 - The harvest can start once some new variety is planted between two standards.
 - A trial can go back to planning until its first entry, and can be deleted only in planning.
-- A variety can't be removed while it's planted, and no two in a trial share a name.
+- A variety can't be removed while it's planted.
+- Two varieties, or a variety and the standard, that an earlier release let share a name can keep it,
+  and their trial runs as usual. If either name is changed at all, it has to be to a free one.
 - A variety can be credited only to a student. Until that trial closes, they can't be made a breeder
   or a field assistant, by a change of role or by a second invitation. Nor can their invitation be
   withdrawn, since they could then be invited afresh, but they can be disabled.

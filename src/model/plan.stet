@@ -1,7 +1,7 @@
 // A trial's varieties, and what's planted in each plot. This is what assistants mustn't learn.
 import calls
-import unicode
 import ../../share/plots { max_row_size, max_rows, place_of, plot_number }
+import ./names
 
 pub const max_varieties = 60
 
@@ -163,9 +163,9 @@ pub fn Plan.add_variety(edit self, details: VarietyDetails) {
     fail calls.invalid("A trial can have up to {max_varieties} varieties.")
   }
 
+  @check_name_is_free(:variety(@next_id), details.name)
   @varieties.push(Variety { id: @next_id, details })
   @next_id += 1
-  @check_name_is_unique(details.name)
 }
 
 pub fn Plan.change_variety(edit self, id: Int, details: VarietyDetails) {
@@ -177,13 +177,14 @@ pub fn Plan.change_variety(edit self, id: Int, details: VarietyDetails) {
       and identical(@varieties[i].details, if was.id == id { details } else { was.details })
   }
 
+  keeps_name = @varieties.any(it => it.id == id and it.details.name == details.name)
   @varieties = @varieties.map(it => if it.id == id { Variety { id, details } } else { it })
-  @check_name_is_unique(details.name)
+  if not keeps_name { @check_name_is_free(:variety(id), details.name) }
 }
 
 pub fn Plan.rename_standard(edit self, name: VarietyName) {
+  if name != @standard { @check_name_is_free(:standard, name) }
   @standard = name
-  @check_name_is_unique(name)
 }
 
 pub fn Plan.remove_variety(edit self, id: Int) {
@@ -196,10 +197,13 @@ pub fn Plan.remove_variety(edit self, id: Int) {
   @varieties.retain(it => it.id != id)
 }
 
-// This is called after the name is put in, and its failure stops the plan from being saved.
-fn Plan.check_name_is_unique(self, name: Str) {
-  names = [Text(@standard)] + @varieties.map(it => Text(it.details.name))
-  if names.count(it => unicode.name_key(it) == unicode.name_key(name)) > 1 {
+// Its failure stops the plan from being saved. It's not for a name that's kept as it was, since an
+// earlier release let some pairs through.
+fn Plan.check_name_is_free(self, seed: Seed, name: Str) {
+  wanted = names.key(name)
+  is_taken = (seed is not :standard and names.key(@standard) == wanted)
+    or @varieties.any(it => seed != :variety(it.id) and names.key(it.details.name) == wanted)
+  if is_taken {
     fail calls.invalid("This trial already has a variety called {name}.")
   }
 }
