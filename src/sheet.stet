@@ -51,7 +51,8 @@ pub data ShownEntry {
 // A note on an entry that has since been replaced, and the weight or loss that it was written for.
 pub data EarlierNote { reading: Reading, note: Text }
 
-// If `lost_in` names an earlier picking that lost the plot, `latest` counts for nothing.
+// If `lost_in` names an earlier picking that lost the plot, `latest` counts for nothing. Only
+// `unsettled` sends `earlier_notes`, since the field sheet has them in the open plot's history.
 pub data SheetPlot {
   key picking: Int,
   key number: Int,
@@ -129,7 +130,8 @@ export query unsettled(user: User, db: State, trial_id: Text) -> List<SheetPlot>
   access.permit(user, :see_sheet)
   found = access.trial(db, user, trial_id)
   planned = access.plan_if_allowed(db, user, trial_id)
-  sheets = found.picking_numbers().map(it => plots_in(db, user, trial_id, found.picking(it)))
+  sheets = found.picking_numbers()
+    .map(it => plots_in(db, user, trial_id, found.picking(it), with_notes: true))
   with_flags = sheets.map(it => flagged(it, planned))
   prove every at, all in with_flags {
     every plot in all { has_right_flag(db, user, trial_id, plot) }
@@ -157,12 +159,18 @@ spec fn has_its_notes(db: State, trial_id: Str, plot: SheetPlot) -> Bool {
 }
 
 // They have no flags yet.
-fn plots_in(db: State, user: User, trial_id: Str, picking: Picking) -> List<SheetPlot> {
+fn plots_in(
+  db: State,
+  user: User,
+  trial_id: Str,
+  picking: Picking,
+  with_notes: Bool = false,
+) -> List<SheetPlot> {
   claim if succeeds and db.trials.row(trial_id)?.has_picking(picking) == true {
     lists_picking(db, trial_id, picking.number, result)
   }
 
-  claim if succeeds {
+  claim if succeeds and with_notes {
     every plot in result { has_its_notes(db, trial_id, plot) }
   }
 
@@ -171,7 +179,7 @@ fn plots_in(db: State, user: User, trial_id: Str, picking: Picking) -> List<Shee
     number,
     version: Version { picking, number, revision: record.revision(saved) },
     latest: saved.map(it => shown(db, it.latest)),
-    earlier_notes: saved.map(earlier_notes_of) else [],
+    earlier_notes: if with_notes and saved is some(found) { earlier_notes_of(found) } else { [] },
     lost_in: db.lost_before(trial_id, picking.number, number),
     oddity: none,
   })
