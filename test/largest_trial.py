@@ -1,6 +1,7 @@
 #!/usr/bin/env python3
 """Takes a trial of the largest size through the built server, from planning to closing, and
-compares its flags, and its ranking up to each picking, with those that are worked out here."""
+compares its warnings, notes and flags, and its ranking up to each picking, with those that are
+worked out here."""
 import csv
 import http.client
 import json
@@ -16,6 +17,7 @@ from fractions import Fraction
 PORT = int(os.environ["PORT"])
 PASSWORD = "a-long-password"
 VARIETIES, ROWS, ROW_SIZE, PICKINGS = 60, 30, 60, 8
+LONG_NOTE = "Bag torn. " * 20
 
 
 def wait_for_log(pattern):
@@ -72,6 +74,12 @@ def expected_flags(plots):
             yield {"for_variety": ["heavy" if grams > max(others) else "light", spread]}
 
 
+def expected_stranded(rows):
+    for index, row in enumerate(rows):
+        standards = [at for at, (variety, _) in enumerate(row) if variety is None]
+        yield from (index * 100 + 101 + at for at in range(len(row)) if not standards[0] <= at <= standards[-1])
+
+
 def random_plot(chance):
     """Returns a variety, and each picking's grams or None for a loss."""
     variety = None if chance.random() < 0.2 else chance.randint(1, VARIETIES)
@@ -96,7 +104,8 @@ def plant(breeder, rows):
 
 
 def harvest(breeder, assistant, trial, rows):
-    """Nothing is approved until the end, so a lost plot's later pickings have entries too."""
+    """Nothing is approved until the end, so a lost plot's later pickings have entries too. Each of
+    picking 1's corrects a slip that has a note."""
     def enter(plot, grams):
         entry = {"trial_id": trial, "seen": plot["version"], "note": ""}
         if grams is None:
@@ -104,21 +113,28 @@ def harvest(breeder, assistant, trial, rows):
         else:
             assistant.call("weighing/weigh", grams=grams, **entry)
 
-    breeder.call("stages/start_harvest", id=trial)
+    warnings = breeder.call("layout/rows", trial_id=trial)["warnings"]
+    assert warnings == {"stranded": list(expected_stranded(rows)), "unplanted": []}
+    breeder.call("stages/start_harvest", id=trial, warned_of=warnings)
     for at in range(PICKINGS):
         if at > 0:
             breeder.call("pickings/open", trial_id=trial, seen=breeder.call("trials/one", id=trial)["newest"])
+        else:
+            for plot in assistant.call("sheet/plots", trial_id=trial)["plots"]:
+                assistant.call("weighing/weigh", trial_id=trial, seen=plot["version"], grams=1, note=LONG_NOTE)
         plots = assistant.call("sheet/plots", trial_id=trial)["plots"]
         with ThreadPoolExecutor(4) as pool:
             list(pool.map(enter, plots, [picked[at] for row in rows for _, picked in row]))
     waiting = breeder.call("sheet/unsettled", trial_id=trial)
+    noted = [{"reading": {"weighed": 1}, "note": LONG_NOTE}]
+    assert all(plot["earlier_notes"] == (noted if plot["picking"] == 1 else []) for plot in waiting)
     for at in range(PICKINGS):
         expected = list(expected_flags([(variety, picked[at]) for row in rows for variety, picked in row]))
         assert any(expected) and [plot.get("oddity") for plot in waiting if plot["picking"] == at + 1] == expected
     versions = [plot["version"] for plot in waiting]
     assert len(versions) == ROWS * ROW_SIZE * PICKINGS
     breeder.call("review/approve", trial_id=trial, seen=versions)
-    breeder.call("stages/close", id=trial)
+    breeder.call("stages/close", id=trial, warned_of=[])
 
 
 def run():
