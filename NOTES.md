@@ -1,11 +1,10 @@
 # Notes
 
 ## Open questions
-1. The ticket asks for flags by variety on the field sheet, which assistants read too. But "others:
-   900 to 950 g" shows which plots share a variety, and so does a bare flag that comes or goes as
-   they try weights. That would break rule 1. So until the trial closes, an assistant's flags use only
-   the picking's middle weight, and an early variety can still look heavy to them. Would you rather
-   they saw no flags at all?
+1. You chose that starting and closing go ahead despite another breeder's change. But the breeder now
+   has to see every warning first (rule 26), and a change can arrive just before their press. So if it
+   brings a warning that the dialog hadn't shown, that press is refused, and a second goes ahead.
+   Would you rather the first went ahead even then?
 
 ## Rules that always hold
 
@@ -109,7 +108,7 @@
 - With fewer, a weight is flagged "for this picking" if it's over twice or under half the middle of
   the picking's weights above 0 g, its own included, once there are five. That never flags 0 g.
 - Until the trial closes, an assistant gets that second comparison for every plot, so their flags can
-  differ from the breeder's. After that they're the same.
+  differ from the breeder's, and an early variety can look heavy to them. After that they're the same.
 - Flags follow each entry and decision without a reload. The field sheet shows the open plot's flag.
 - A shuffle puts the standards at both ends of each row and at even steps between, in the same places
   every time, since that makes the scores fairer. The breeder can move them by hand.
