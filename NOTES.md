@@ -1,11 +1,5 @@
 # Notes
 
-## Open questions
-1. You chose that starting and closing go ahead despite another breeder's change. But the breeder now
-   has to see every warning first (rule 26), and a change can arrive just before their press. So if it
-   brings a warning that the dialog hadn't shown, that press is refused, and a second goes ahead.
-   Would you rather the first went ahead even then?
-
 ## Rules that always hold
 
 | Who | Sees | Does |
@@ -49,7 +43,8 @@
 24. A flag stops nothing, and changes no weight, score or rank.
 25. A flag never compares a weight with one from another picking or another trial.
 26. Before starting a harvest, the breeder sees the layout's warnings, and before closing, every
-    variety without a final score.
+    variety without a final score. A press that meets a warning which its dialog hadn't shown is
+   refused.
 27. The review shows every note that was written on a waiting plot in that picking.
 28. No variety or standard is given a name that another in its trial has.
 
