@@ -3,13 +3,15 @@ import server/access_test { Customer }
 import server/request_search
 import server/scenarios { TestClient, anonymous }
 import server/two_worlds
-import ./account { joined, signed_in }
-import ./helpers { Harvest, harvest_of }
-import ./layout { as_first_numbered, as_now_numbered, planted_trial }
+import ./helpers {
+  Harvest, as_first_numbered, as_now_numbered, change_role, harvest_of, id_of, invited, joined,
+  planted_trial, signed_in,
+}
+import ./layout
 import ./main { play }
 import ./model/plan { Seed, Variety, VarietyDetails }
 import ./model/shuffle { Design }
-import ./people { change_role, id_of, invited }
+import ./people
 import ./results
 import ./review
 import ./sheet

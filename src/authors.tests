@@ -2,11 +2,10 @@
 import calls { Edit }
 import test_tabs { css }
 import server/scenarios { TestClient }
-import ./account { signed_in }
-import ./helpers { Harvest, harvest_of }
-import ./layout { planted_trial }
+import ./account
+import ./helpers { Harvest, change_role, harvest_of, id_of, invited, planted_trial, role_of }
 import ./main { play }
-import ./people { change_role, id_of, invited, role_of }
+import ./people
 import ./results
 import ./review
 import ./spreadsheet

@@ -2,8 +2,7 @@
 import test_tabs { BrowserTab, becomes_true, css }
 import server/scenarios
 import server/scenarios { TestClient }
-import ./helpers { Harvest, harvest_of }
-import ./layout { planted_trial }
+import ./helpers { Harvest, harvest_of, planted_trial }
 import ./main { play }
 import ./model/record { Grams }
 import ./results

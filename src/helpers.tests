@@ -1,20 +1,149 @@
-// What the scenes of a harvest share.
+// All the set-up that scenes share, apart from `play` in main.tests, which starts the server.
 import calls { ExportCall, Seen }
-import server/scenarios { TestClient, anonymous, checkpoint }
-import ./account { mailed_code, signed_in }
-import ./layout { planted_trial }
-import ./model/plan { Variety, VarietyDetails }
+import test_tabs { BrowserTab }
+import server/scenarios {
+  Checkpoint, Reply, TestClient, anonymous, as_user, becomes_true, checkpoint, last_as_reply,
+}
+import ../share/joining { anyone_may_join }
+import ../share/plots { plot_number }
+import ./account
+import ./layout
+import ./model/plan { Seed, Variety, VarietyDetails }
 import ./model/record { Grams }
-import ./model/trial { Picking }
-import ./people { invited }
+import ./model/trial { Picking, TrialDetails }
+import ./people
 import ./pickings
 import ./reset
 import ./review
+import ./roles { Role }
 import ./sheet { SheetPlot, ShownEntry, Version }
 import ./stages
 import ./trials { TrialSummary }
 import ./varieties
 import ./weighing
+
+// ## People
+
+// `Server.FILE.NAME(…)` makes the call that the page would. A client's `send` sends it and returns
+// the result, or fails as it would on the page. `post_call` returns the whole reply.
+pub fn joined(name: Str) -> TestClient {
+  if not anyone_may_join { return invited(name).0 }
+  since = checkpoint()
+  _ = post_join(name, none)
+  as_user(name).with_login(post_join(name, mailed_code(name, since)))
+}
+
+pub fn post_join(name: Str, code: Text?) -> Reply {
+  anonymous().post_call(Server.account.join(name, "{name}@example.com", "a-password", code))
+}
+
+// Returns the code in the newest mail to them, which starts with that or with a link that ends in
+// it.
+pub fn mailed_code(name: Str, since: Checkpoint) -> Text {
+  to_them: Text = "MAIL {name.lower_ascii()}@example.com"
+  expect becomes_true(20s, () => not since.outgoing_calls(to_them).is_empty())
+  line = copy last_as_reply(since.outgoing_calls(to_them)).body.lines()[0]
+  Text(line.cut('#').1 else line)
+}
+
+// The settings in `play` add a breeder, who is `signed_in("breeder")`.
+pub fn signed_in(name: Str) -> TestClient {
+  signing_in = Server.account.sign_in("{name}@example.com", "a-password")
+  as_user(name).with_login(anonymous().post_call(signing_in))
+}
+
+pub fn join_by_form(tab: BrowserTab, name: Str) {
+  if not anyone_may_join {
+    _ = invited(name)
+    return sign_in_by_form(tab, name, "a-password")
+  }
+
+  tab.click("Create an account")
+  tab.type("Email", "{name}@example.com")
+  tab.type("Name", name)
+  tab.type("Password", "a-password")
+  since = checkpoint()
+  tab.click("Join")
+  tab.type("Code", mailed_code(name, since))
+  tab.click("Join")
+}
+
+pub fn sign_in_by_form(tab: BrowserTab, name: Str, password: Str) {
+  tab.type("Email", "{name}@example.com")
+  tab.type("Password", password)
+  tab.click("Sign in")
+}
+
+// Returns someone whom the breeder has invited, and their account's id.
+pub fn invited(name: Str, role: Role = :student) -> (TestClient, Text) {
+  (breeder, since) = (signed_in("breeder"), checkpoint())
+  breeder.send(Server.people.invite(name, "{name.lower_ascii()}@example.com", role))
+  anonymous().send(Server.reset.set_password(mailed_code(name, since), "a-password"))
+  (signed_in(name), id_of(breeder, name))
+}
+
+pub fn id_of(breeder: TestClient, name: Str) -> Text {
+  email = "{name.lower_ascii()}@example.com"
+  everyone = breeder.send(Server.people.list())
+  copy (everyone.first_where(it => it.email == email) else panic("not listed")).id
+}
+
+pub fn role_of(breeder: TestClient, id: Str) -> Role? {
+  breeder.send(Server.people.list()).first_where(it => it.id == id)?.role
+}
+
+pub fn change_role(breeder: TestClient, id: Text, role: Role) {
+  shown = role_of(breeder, id) else panic("not listed")
+  breeder.send(Server.people.set_role(id, Seen.of(shown), role))
+}
+
+// ## Plans
+
+// Creates a trial called Spring, whose standard is Provider, and returns its id.
+pub fn new_trial(breeder: TestClient) -> Text {
+  breeder.send(Server.trials.create(TrialDetails { name: "Spring" }, "Provider"))
+}
+
+// Creates a trial with the varieties Ruby, Jade and Onyx, and plants it. Each row has a letter for
+// each plot, which is S for the standard or a variety's initial.
+pub fn planted_trial(breeder: TestClient, letters: [Str], rubys_student: Text? = none) -> Text {
+  id = new_trial(breeder)
+  breeder.send(Server.varieties.add(id, VarietyDetails { name: "Ruby", student_id: rubys_student }))
+  breeder.send(Server.varieties.add(id, VarietyDetails { name: "Jade" }))
+  breeder.send(Server.varieties.add(id, VarietyDetails { name: "Onyx" }))
+  for row, initials in letters {
+    breeder.send(Server.layout.add_row(id))
+    for position, initial in initials.bytes {
+      seed = seed_for(initial)
+      if position > 0 {
+        breeder.send(Server.layout.add_plot(id, as_first_numbered(), row, seed))
+      } else if seed is not :standard {
+        first = plot_number(row, 0)
+        breeder.send(
+          Server.layout.replant(id, as_first_numbered(), first, Seen.of(Seed.standard), seed)
+        )
+      }
+    }
+  }
+
+  id
+}
+
+// For a layout that has had no removal or shuffle.
+pub fn as_first_numbered() -> Seen<Int> { Seen.of(0) }
+
+pub fn as_now_numbered(breeder: TestClient, id: Str) -> Seen<Int> {
+  Seen.of(breeder.send(Server.layout.rows(id)).numbering)
+}
+
+pub table seed_for(initial: u8) -> Seed {
+  'R'  => :variety(1)
+  'J'  => :variety(2)
+  'O'  => :variety(3)
+  else => :standard
+}
+
+// ## Harvests
 
 // A trial whose harvest has started, and someone in each role. Sam bred Ruby. Its methods are
 // about one picking.
@@ -92,6 +221,26 @@ pub fn Harvest.removing(self) -> ExportCall<()> { Server.pickings.remove(@id, @s
 pub fn Harvest.next(self) -> Harvest {
   @breeder.send(@opening())
   @in_picking(@picking + 1)
+}
+
+// ## Trials that several files use
+
+// Worked by hand. Ruby's gains are +200, +100.5 and -900, so its middle is +100.5 and its mean is
+// below Jade's. Jade's are -100 and +50.5. Onyx is lost once, and has no standard beyond it once.
+//
+//     Row 1   S 1000   R 1300   J 1000   S 1200   O 5000
+//     Row 2   S 800    R 1000   S lost   J 950    O lost   S 999
+//     Row 3   R 700    S 900    R 0      S 900
+pub fn worked_harvest() -> Harvest {
+  harvest = harvest_of(["SRJSO", "SRSJOS", "RSRS"])
+  weights = [
+    (101, 1_000), (102, 1_300), (103, 1_000), (104, 1_200), (105, 5_000),
+    (201, 800), (202, 1_000), (204, 950), (206, 999),
+    (301, 700), (302, 900), (303, 0), (304, 900),
+  ]
+  for (number, grams) in weights { harvest.settle(number, grams) }
+  harvest.lose([203, 205])
+  harvest
 }
 
 // Plots 101 to 105 are the standard, Ruby, the standard, Jade and the standard. Picking 1 is

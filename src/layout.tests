@@ -1,53 +1,11 @@
 import calls { ExportCall }
 import test_tabs { css, wait }
 import server/scenarios { TestClient }
-import ./account { signed_in }
+import ./helpers { as_first_numbered, as_now_numbered, invited, planted_trial, seed_for, signed_in }
 import ./main { play }
 import ./model/plan { VarietyDetails }
-import ./people { invited }
-import ./trials { new_trial }
-import ./varieties
 
 with scenarios
-
-// Creates a trial with the varieties Ruby, Jade and Onyx, and plants it. Each row has a letter for
-// each plot, which is S for the standard or a variety's initial.
-pub fn planted_trial(breeder: TestClient, letters: [Str], rubys_student: Text? = none) -> Text {
-  id = new_trial(breeder)
-  breeder.send(Server.varieties.add(id, VarietyDetails { name: "Ruby", student_id: rubys_student }))
-  breeder.send(Server.varieties.add(id, VarietyDetails { name: "Jade" }))
-  breeder.send(Server.varieties.add(id, VarietyDetails { name: "Onyx" }))
-  for row, initials in letters {
-    breeder.send(Server.layout.add_row(id))
-    for position, initial in initials.bytes {
-      seed = seed_for(initial)
-      if position > 0 {
-        breeder.send(Server.layout.add_plot(id, as_first_numbered(), row, seed))
-      } else if seed is not :standard {
-        first = plot_number(row, 0)
-        breeder.send(
-          Server.layout.replant(id, as_first_numbered(), first, Seen.of(Seed.standard), seed)
-        )
-      }
-    }
-  }
-
-  id
-}
-
-// For a layout that has had no removal or shuffle.
-pub fn as_first_numbered() -> Seen<Int> { Seen.of(0) }
-
-pub fn as_now_numbered(breeder: TestClient, id: Str) -> Seen<Int> {
-  Seen.of(breeder.send(Server.layout.rows(id)).numbering)
-}
-
-table seed_for(initial: u8) -> Seed {
-  'R'  => :variety(1)
-  'J'  => :variety(2)
-  'O'  => :variety(3)
-  else => :standard
-}
 
 fn names(breeder: TestClient, id: Str) -> List<Text> {
   breeder.send(Server.layout.rows(id)).rows

@@ -2,14 +2,17 @@
 import calls { Edit, Seen }
 import test_tabs { css }
 import server/scenarios { TestClient, anonymous, checkpoint, start }
-import ./account { mailed_code, signed_in }
-import ./helpers { Harvest, old_spring, returning, trial_named }
-import ./layout { as_first_numbered, planted_trial }
+import ./account
+import ./helpers {
+  Harvest, as_first_numbered, change_role, id_of, invited, mailed_code, old_spring, planted_trial,
+  returning, role_of, signed_in, trial_named,
+}
+import ./layout
 import ./main { play, play_with }
 import ./model/plan { VarietyDetails }
 import ./model/ranking { Gain }
 import ./model/trial { TrialDetails }
-import ./people { change_role, id_of, invited, role_of }
+import ./people
 import ./reset
 import ./results
 import ./review

@@ -1,8 +1,9 @@
 import test_tabs { becomes_true, wait }
 import server/scenarios { TestClient, anonymous, checkpoint }
-import ./account { joined, mailed_code, signed_in }
-import ./helpers { Harvest }
-import ./layout { planted_trial }
+import ./account
+import ./helpers {
+  Harvest, change_role, id_of, invited, joined, mailed_code, planted_trial, role_of, signed_in,
+}
 import ./main { play }
 import ./people
 import ./reset
@@ -10,25 +11,6 @@ import ./results
 import ./roles { Role }
 import ./stages
 import ./varieties
-
-// Returns someone whom the breeder has invited, and their account's id.
-pub fn invited(name: Str, role: Role = :student) -> (TestClient, Text) {
-  (breeder, since) = (signed_in("breeder"), checkpoint())
-  breeder.send(Server.people.invite(name, "{name.lower_ascii()}@example.com", role))
-  anonymous().send(Server.reset.set_password(mailed_code(name, since), "a-password"))
-  (signed_in(name), id_of(breeder, name))
-}
-
-pub fn id_of(breeder: TestClient, name: Str) -> Text {
-  email = "{name.lower_ascii()}@example.com"
-  everyone = breeder.send(Server.people.list())
-  copy (everyone.first_where(it => it.email == email) else panic("not listed")).id
-}
-
-pub fn change_role(breeder: TestClient, id: Text, role: Role) {
-  shown = role_of(breeder, id) else panic("not listed")
-  breeder.send(Server.people.set_role(id, Seen.of(shown), role))
-}
 
 test "a breeder invites another, demotes them, and disables them" with scenarios, test_tabs {
   play(() => {
@@ -139,10 +121,6 @@ fn credit_ivy(breeder: TestClient) -> (Text, Text) {
   breeder.send(Server.people.invite("Ivy", "ivy@example.com", :student))
   ivy_id = id_of(breeder, "Ivy")
   (planted_trial(breeder, ["SRS"], rubys_student: ivy_id), ivy_id)
-}
-
-pub fn role_of(breeder: TestClient, id: Str) -> Role? {
-  breeder.send(Server.people.list()).first_where(it => it.id == id)?.role
 }
 
 test "a second invitation can't make an assistant of someone with a variety" with scenarios {

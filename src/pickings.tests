@@ -1,9 +1,8 @@
 import tasks
 import test_tabs { becomes_true, css, wait }
 import server/scenarios
-import ./helpers { harvest_of, spring }
+import ./helpers { harvest_of, invited, spring }
 import ./main { play }
-import ./people { invited }
 import ./review
 import ./stages
 import ./trials { Progress }

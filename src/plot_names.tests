@@ -2,14 +2,11 @@
 import test_tabs { BoundingBox, BrowserTab, css }
 import unicode
 import server/scenarios
-import ./account { signed_in }
-import ./helpers { Harvest }
-import ./layout { as_first_numbered }
+import ./helpers { Harvest, as_first_numbered, invited, new_trial, signed_in }
+import ./layout
 import ./main { play }
 import ./model/plan { Seed, VarietyDetails, VarietyName }
-import ./people { invited }
 import ./stages
-import ./trials { new_trial }
 import ./varieties
 
 with scenarios

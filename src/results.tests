@@ -1,30 +1,12 @@
 import test_tabs { becomes_true, css }
 import server/scenarios
-import ./helpers { Harvest, harvest_of }
+import ./helpers { Harvest, harvest_of, worked_harvest }
 import ./main { play }
 import ./weighing
 import ./review
 import ./stages
 
 with scenarios
-
-// Worked by hand. Ruby's gains are +200, +100.5 and -900, so its middle is +100.5 and its mean is
-// below Jade's. Jade's are -100 and +50.5. Onyx is lost once, and has no standard beyond it once.
-//
-//     Row 1   S 1000   R 1300   J 1000   S 1200   O 5000
-//     Row 2   S 800    R 1000   S lost   J 950    O lost   S 999
-//     Row 3   R 700    S 900    R 0      S 900
-pub fn worked_harvest() -> Harvest {
-  harvest = harvest_of(["SRJSO", "SRSJOS", "RSRS"])
-  weights = [
-    (101, 1_000), (102, 1_300), (103, 1_000), (104, 1_200), (105, 5_000),
-    (201, 800), (202, 1_000), (204, 950), (206, 999),
-    (301, 700), (302, 900), (303, 0), (304, 900),
-  ]
-  for (number, grams) in weights { harvest.settle(number, grams) }
-  harvest.lose([203, 205])
-  harvest
-}
 
 fn ranking_of(harvest: Harvest) -> List<(Int?, Text, Gain?)> {
   harvest.sam.send(Server.results.of_trial(harvest.id)).ranking

@@ -1,8 +1,7 @@
 import test_tabs { becomes_true, css }
 import server/scenarios
-import ./helpers { harvest_of }
+import ./helpers { change_role, harvest_of, id_of }
 import ./main { play }
-import ./people { change_role, id_of }
 
 with scenarios
 

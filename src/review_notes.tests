@@ -1,10 +1,9 @@
 // The review shows every note that was written on a waiting plot in that picking.
 import test_tabs { BrowserTab, becomes_true, css, wait }
 import server/scenarios
-import ./helpers { Harvest, harvest_of }
+import ./helpers { Harvest, harvest_of, invited }
 import ./main { play }
 import ./model/record { Grams, Note }
-import ./people { invited }
 import ./review
 import ./sheet
 import ./weighing

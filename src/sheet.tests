@@ -1,8 +1,7 @@
 import test_tabs { css }
 import server/scenarios { wait }
-import ./helpers { harvest_of }
+import ./helpers { harvest_of, invited }
 import ./main { play }
-import ./people { invited }
 import ./review
 
 with scenarios, test_tabs

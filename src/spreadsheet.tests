@@ -1,8 +1,7 @@
 import test_tabs
 import server/scenarios
-import ./helpers { Harvest, spring, spring_with_a_loss }
+import ./helpers { Harvest, spring, spring_with_a_loss, worked_harvest }
 import ./main { play }
-import ./results { worked_harvest }
 import ./review
 
 test "the spreadsheet has every plot, with blanks and not zeros for what's missing"

@@ -1,8 +1,7 @@
 import test_tabs { css }
 import server/scenarios
-import ./account { signed_in }
-import ./helpers { harvest_of }
-import ./layout { as_first_numbered, planted_trial }
+import ./helpers { as_first_numbered, harvest_of, planted_trial, signed_in }
+import ./layout
 import ./main { play }
 import ./model/plan { VarietyDetails }
 import ./varieties

@@ -1,13 +1,11 @@
 // What the breeder is told before a harvest starts.
 import test_tabs { BrowserTab, css, wait }
 import server/scenarios { TestClient, anonymous }
-import ./account { signed_in }
-import ./helpers { Harvest, planned_spring }
-import ./layout { as_first_numbered, planted_trial }
+import ./helpers { Harvest, as_first_numbered, invited, planned_spring, planted_trial, signed_in }
+import ./layout
 import ./main { play }
 import ./model/plan { VarietyDetails }
 import ./model/trial { Stage }
-import ./people { invited }
 import ./results
 import ./sheet
 import ./varieties

@@ -3,17 +3,16 @@ import calls { Seen }
 import tasks
 import test_tabs { becomes_true, css, wait }
 import server/scenarios { kill, start }
-import ./account { signed_in }
-import ./helpers { harvest_of }
+import ./helpers { change_role, harvest_of, id_of, invited, new_trial, role_of, signed_in }
 import ./main { play }
 import ./model/plan { VarietyDetails }
-import ./people { change_role, id_of, invited, role_of }
+import ./people
 import ./results
 import ./review
 import ./roles { Role }
 import ./sheet
 import ./stages
-import ./trials { new_trial }
+import ./trials
 import ./varieties
 
 with scenarios

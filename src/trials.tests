@@ -1,15 +1,9 @@
 import test_tabs { css, open_tab }
 import server/scenarios { TestClient, anonymous }
-import ./account { join_by_form, signed_in }
+import ./helpers { invited, join_by_form, new_trial, signed_in }
 import ./main { play }
-import ./people { invited }
 
 with scenarios
-
-// Creates a trial called Spring, whose standard is Provider, and returns its id.
-pub fn new_trial(breeder: TestClient) -> Text {
-  breeder.send(Server.trials.create(TrialDetails { name: "Spring" }, "Provider"))
-}
 
 test "the breeder creates trials, and a student sees them, newest first" with test_tabs {
   play(() => {

@@ -1,9 +1,7 @@
 import test_tabs { css }
 import server/scenarios
-import ./account { signed_in }
+import ./helpers { change_role, invited, new_trial, signed_in }
 import ./main { play }
-import ./people { change_role, invited }
-import ./trials { new_trial }
 
 with scenarios
 

@@ -2,9 +2,7 @@
 import calls { Edit, ExportCall }
 import test_tabs { css }
 import server/scenarios { TestClient }
-import ./account { signed_in }
-import ./helpers { old_spring }
-import ./layout { planted_trial }
+import ./helpers { old_spring, planted_trial, signed_in }
 import ./main { play, play_with }
 import ./model/plan { VarietyDetails, VarietyName }
 import ./results
