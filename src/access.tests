@@ -13,11 +13,9 @@ import ./model/plan { Seed, Variety, VarietyDetails }
 import ./model/shuffle { Design }
 import ./people
 import ./results
-import ./review
 import ./sheet
 import ./spreadsheet
 import ./stages
-import ./weighing
 import ./varieties
 
 // Everyone works on the same trials, so this is about roles. It finds each export by itself, and
@@ -66,13 +64,13 @@ test "nothing that an assistant reads or does tells them what grows where" with 
     }
 
     // Where 103 is a standard, it's now heavy for its variety.
-    harvest.ada.send(harvest.weighing(106, 1_000))
+    harvest.weigh(106, 1_000)
     _ = harvest.ada.post_call(Server.sheet.plots(id))
     _ = harvest.ada.post_call(Server.sheet.unsettled(id))
     for client in outsiders {
-      _ = client.post_call(Server.weighing.report_lost(id, harvest.seen(106), :pests, ""))
-      _ = client.post_call(Server.review.send_back(id, harvest.seen(103), :weigh_again))
-      _ = client.post_call(Server.review.mark_lost(id, harvest.all_seen([103]), :pests))
+      _ = client.post_call(harvest.reporting_lost(106, :pests))
+      _ = client.post_call(harvest.sending_back(103, :weigh_again))
+      _ = client.post_call(harvest.marking_lost([103], :pests))
     }
 
     harvest.lose([104])
@@ -228,9 +226,9 @@ fn close_a_trial(breeder: TestClient, assistant: TestClient, student: TestClient
   id = planted_trial(breeder, ["SRS"])
   breeder.send(Server.stages.start_harvest(id))
   harvest = Harvest { id, breeder, ada: assistant, sam: student }
-  assistant.send(Server.weighing.report_lost(id, harvest.seen(102), :pests, ""))
-  breeder.send(Server.review.send_back(id, harvest.seen(102), :look_again))
-  assistant.send(Server.weighing.report_lost(id, harvest.seen(102), :disease, ""))
+  assistant.send(harvest.reporting_lost(102, :pests))
+  breeder.send(harvest.sending_back(102, :look_again))
+  assistant.send(harvest.reporting_lost(102, :disease))
   breeder.send(harvest.approving([102]))
   harvest.lose([101, 103])
   breeder.send(Server.stages.close(id))

@@ -7,7 +7,6 @@ import ./helpers { Harvest, change_role, harvest_of, id_of, invited, planted_tri
 import ./main { play }
 import ./people
 import ./results
-import ./review
 import ./spreadsheet
 import ./varieties
 import ./stages
@@ -22,7 +21,7 @@ fn rename(client: TestClient, name: account.UserName) {
 fn two_adas() -> (Harvest, TestClient) {
   (harvest, (una, _)) = (harvest_of(["SRRRJS"]), invited("Una", :assistant))
   harvest.settle(105, 1_100)
-  harvest.breeder.send(Server.review.send_back(harvest.id, harvest.seen(105), :weigh_again))
+  harvest.send_back(105, :weigh_again)
   una.send(harvest.weighing(105, 5))
   rename(una, "Ada")
   (harvest, una)
@@ -51,7 +50,7 @@ test "no screen sends an assistant or a student another's address, even once the
   play(() => {
     (harvest, una) = two_adas()
     if is_closed {
-      harvest.breeder.send(harvest.approving([105]))
+      harvest.approve([105])
       harvest.lose([101, 102, 103, 104, 106])
       harvest.breeder.send(Server.stages.close(harvest.id))
     }
@@ -167,9 +166,9 @@ test "whatever people do, a breeder is shown the account behind each entry and d
     for step in [Step.weigh(:ada)] + steps {
       (person, call) = match step {
         :weigh(who) => (who, harvest.weighing(102, 900))
-        :lose(who) => (who, Server.review.mark_lost(id, harvest.all_seen([102]), :pests))
+        :lose(who) => (who, harvest.marking_lost([102], :pests))
         :approve(who) => (who, harvest.approving([102]))
-        :send_back(who) => (who, Server.review.send_back(id, harvest.seen(102), :look_again))
+        :send_back(who) => (who, harvest.sending_back(102, :look_again))
         :rename(who, alias) => {
           rename(clients[Int(who)], alias.text()) catch e { expect e.kind is :signed_out }
           continue

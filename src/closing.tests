@@ -4,7 +4,6 @@ import server/scenarios
 import ./helpers { Harvest, planned_spring }
 import ./main { play }
 import ./model/plan { VarietyDetails }
-import ./review
 import ./sheet
 import ./stages
 import ./varieties
@@ -28,8 +27,8 @@ fn second_picking() -> Harvest {
 // It has one entry, which was sent back, so it can't be removed.
 fn picking_opened_by_mistake() -> Harvest {
   second = second_picking()
-  second.ada.send(second.weighing(101, 50))
-  second.breeder.send(Server.review.send_back(second.id, second.seen(101), :check_plot_number))
+  second.weigh(101, 50)
+  second.send_back(101, :check_plot_number)
   second
 }
 
@@ -65,7 +64,7 @@ test "removing the picking is suggested only until it has an entry" {
     second = second_picking()
     tab = closing_dialog(second)
     expect warnings(tab) == [loss_warning, removal_hint]
-    second.ada.send(second.weighing(101, 50))
+    second.weigh(101, 50)
     wait(15s)
     expect warnings(tab) == [loss_warning]
   })
@@ -125,8 +124,8 @@ fn take_step(harvest: Harvest, step: Step) {
     :open_picking => newest.opening()
     :enter(number) => newest.weighing(number, 100)
     :approve(number) => newest.approving([number])
-    :send_back(number) => Server.review.send_back(newest.id, newest.seen(number), :look_again)
-    :lose(number) => Server.review.mark_lost(newest.id, newest.all_seen([number]), :pests)
+    :send_back(number) => newest.sending_back(number, :look_again)
+    :lose(number) => newest.marking_lost([number], :pests)
   }
 
   _ = (if step is :enter(_) { harvest.ada } else { harvest.breeder }).post_call(call)

@@ -6,10 +6,8 @@ import ./helpers { Harvest, harvest_of, planted_trial }
 import ./main { play }
 import ./model/record { Grams }
 import ./results
-import ./review
 import ./sheet
 import ./stages
-import ./weighing
 
 with scenarios, test_tabs
 
@@ -17,18 +15,9 @@ with scenarios, test_tabs
 const spring_row = "SRJSRJSRJS"
 const early_ruby: List<Grams> = [200, 900, 210, 220, 950, 190, 180, 1_000, 230, 240]
 
-// Leaves the first row's weights waiting for approval.
-fn weigh_row(harvest: Harvest, weights: [Grams]) {
-  for at, grams in weights { weigh(harvest, 101 + at, grams) }
-}
-
-fn weigh(harvest: Harvest, number: Int, grams: Grams) {
-  harvest.ada.send(harvest.weighing(number, grams))
-}
-
 fn spring_weighing(weights: [Grams]) -> Harvest {
   spring = harvest_of([spring_row])
-  weigh_row(spring, weights)
+  spring.weigh_row(weights)
   spring
 }
 
@@ -63,10 +52,10 @@ test "an early variety isn't flagged for being heavier than the rest" {
 test "a weight that's light for its variety is flagged, and is approved and scored as it is" {
   play(() => {
     spring = spring_weighing(early_ruby)
-    weigh(spring, 108, 190)
+    spring.weigh(108, 190)
     expect_flags(spring, [(108, "Unusually light for its variety (others: 900 to 950 g)")])
     spring.breeder.open_tab("/trials/{spring.id}/review").click("Approve plot 108")
-    spring.breeder.send(spring.approving([107, 110]))
+    spring.approve([107, 110])
     scored = spring.sam.send(Server.results.of_trial(spring.id)).rows[0][7]
     expect scored.outcome == :weighed(190) and scored.gain == -20
   })
@@ -75,7 +64,7 @@ test "a weight that's light for its variety is flagged, and is approved and scor
 test "the standard counts as a variety" {
   play(() => {
     spring = spring_weighing(early_ruby)
-    weigh(spring, 110, 2_400)
+    spring.weigh(110, 2_400)
     expect_flags(spring, [(110, "Unusually heavy for its variety (others: 180 to 220 g)")])
   })
 }
@@ -83,20 +72,20 @@ test "the standard counts as a variety" {
 test "a weight is flagged under half the lightest of the others, or over twice the heaviest" {
   play(() => {
     spring = spring_weighing([])
-    for (number, grams) in [(102, 900), (105, 950)] { weigh(spring, number, grams) }
+    for (number, grams) in [(102, 900), (105, 950)] { spring.weigh(number, grams) }
     for grams in [0, 449] {
-      weigh(spring, 108, grams)
+      spring.weigh(108, grams)
       expect_flags(spring, [(108, "Unusually light for its variety (others: 900 to 950 g)")])
     }
 
     for grams in [450, 1_900] {
-      weigh(spring, 108, grams)
+      spring.weigh(108, grams)
       expect_flags(spring, [])
     }
 
-    weigh(spring, 108, 1_901)
+    spring.weigh(108, 1_901)
     expect_flags(spring, [(108, "Unusually heavy for its variety (others: 900 to 950 g)")])
-    weigh(spring, 105, 900)
+    spring.weigh(105, 900)
     expect_flags(spring, [(108, "Unusually heavy for its variety (others: 900 g)")])
   })
 }
@@ -105,7 +94,7 @@ test "where most plots have nothing ripe, only a slip is flagged" {
   play(() => {
     spring = spring_weighing([0, 120, 0, 0, 140, 0, 0, 130, 0, 0])
     expect_flags(spring, [])
-    weigh(spring, 108, 1_300)
+    spring.weigh(108, 1_300)
     expect_flags(spring, [(108, "Unusually heavy for its variety (others: 120 to 140 g)")])
   })
 }
@@ -114,7 +103,7 @@ test "with too few of its variety, a weight is compared with five in the picking
   play(() => {
     spring = spring_weighing([100, 110, 120, 130, 500, 0])
     expect_flags(spring, [(105, "Unusually heavy for this picking")])
-    weigh(spring, 104, 0)
+    spring.weigh(104, 0)
     expect_flags(spring, [])
   })
 }
@@ -123,7 +112,7 @@ test "a flag keeps to its picking, and follows losses and entries without a relo
   play(() => {
     first = spring_weighing(early_ruby)
     second = first.next()
-    for (number, grams) in [(102, 900), (105, 950), (108, 190)] { weigh(second, number, grams) }
+    for (number, grams) in [(102, 900), (105, 950), (108, 190)] { second.weigh(number, grams) }
     light = "Unusually light for its variety (others: 900 to 950 g)"
     expect_flags(second, [(108, light)])
     expect sheet_flags(first, first.breeder) == []
@@ -139,11 +128,11 @@ test "a flag keeps to its picking, and follows losses and entries without a relo
     expect flags_on(tabs[0]) == [heavy, heavy]
     expect sheet_flags(first, first.breeder) == [(102, heavy), (108, heavy)]
 
-    first.breeder.send(Server.review.send_back(first.id, first.seen(105), :look_again))
+    first.send_back(105, :look_again)
     expect becomes_true(15s, () => tabs.map(flags_on) == [[heavy, heavy, light], [light]])
-    weigh(first, 105, 950)
+    first.weigh(105, 950)
     expect becomes_true(15s, () => tabs.all(it => flags_on(it) == [light]))
-    weigh(second, 102, 1_200)
+    second.weigh(102, 1_200)
     wider = "Unusually light for its variety (others: 950 to 1,200 g)"
     expect becomes_true(15s, () => tabs.all(it => flags_on(it) == [wider]))
   })
@@ -153,7 +142,7 @@ test "the longest flag can be read whole, even on a phone" {
   play(() => {
     spring = spring_weighing([])
     for (number, grams) in [(102, 99_999), (105, 100_000), (108, 10_000)] {
-      weigh(spring, number, grams)
+      spring.weigh(number, grams)
     }
 
     tab = spring.breeder.open_tab("/trials/{spring.id}/{each("review", "sheet?plot=108")}")
@@ -172,16 +161,16 @@ test "a variety's plots count in any row and with any status, but not in another
     spring = harvest_of(["SRS", "RS", "SSJRR"])
     spring.settle(102, 900)
     for (number, grams) in [(201, 950), (303, 200), (304, 190), (305, 200)] {
-      weigh(spring, number, grams)
+      spring.weigh(number, grams)
     }
 
-    spring.breeder.send(Server.review.send_back(spring.id, spring.seen(201), :weigh_again))
-    spring.ada.send(Server.weighing.report_lost(spring.id, spring.seen(305), :pests, ""))
+    spring.send_back(201, :weigh_again)
+    spring.report_lost(305, :pests)
 
     // Ruby has the same id and name there.
     fall = Harvest { ..spring, id: planted_trial(spring.breeder, ["SRRS"]) }
     fall.breeder.send(Server.stages.start_harvest(fall.id))
-    weigh_row(fall, [200, 200, 9_000])
+    fall.weigh_row([200, 200, 9_000])
     expect_flags(spring, [(304, "Unusually light for its variety (others: 900 to 950 g)")])
     expect_flags(fall, [])
   })
@@ -190,7 +179,7 @@ test "a variety's plots count in any row and with any status, but not in another
 test "an assistant's flags ignore the varieties until the trial closes" {
   play(() => {
     spring = spring_weighing(early_ruby)
-    weigh(spring, 108, 190)
+    spring.weigh(108, 190)
     heavy = "Unusually heavy for this picking"
     expect sheet_flags(spring, spring.ada) == [(102, heavy), (105, heavy)]
     spring.breeder.send(spring.approving(List.filled_by(10, at => 101 + at)))

@@ -9,7 +9,7 @@ import ../share/plots { plot_number }
 import ./account
 import ./layout
 import ./model/plan { Seed, Variety, VarietyDetails }
-import ./model/record { Grams }
+import ./model/record { Doubt, Grams, Loss, Note }
 import ./model/trial { Picking, TrialDetails }
 import ./people
 import ./pickings
@@ -172,31 +172,8 @@ pub fn Harvest.plot(self, number: Int) -> SheetPlot {
 
 pub fn Harvest.seen(self, number: Int) -> Seen<Version> { Seen.of(@plot(number).version) }
 
-pub fn Harvest.weighing(self, number: Int, grams: Grams) -> ExportCall<()> {
-  Server.weighing.weigh(@id, @seen(number), grams, "")
-}
-
 pub fn Harvest.all_seen(self, numbers: [Int]) -> Seen<List<Version>> {
   Seen.of(numbers.map(number => @plot(number).version))
-}
-
-pub fn Harvest.approving(self, numbers: [Int]) -> ExportCall<()> {
-  Server.review.approve(@id, @all_seen(numbers))
-}
-
-// Has Ada weigh a plot, and the breeder approve it.
-pub fn Harvest.settle(self, number: Int, grams: Grams) {
-  @ada.send(@weighing(number, grams))
-  @breeder.send(@approving([number]))
-}
-
-pub fn Harvest.lose(self, numbers: [Int]) {
-  @breeder.send(Server.review.mark_lost(@id, @all_seen(numbers), :pests))
-}
-
-// Settles the first row's plots, in order.
-pub fn Harvest.settle_row(self, weights: [Grams]) {
-  for at, grams in weights { @settle(101 + at, grams) }
 }
 
 pub fn Harvest.history(self, number: Int) -> List<ShownEntry> {
@@ -204,6 +181,63 @@ pub fn Harvest.history(self, number: Int) -> List<ShownEntry> {
 }
 
 pub fn Harvest.summary(self) -> TrialSummary { @breeder.send(Server.trials.one(@id)) }
+
+// ## Entries and decisions
+
+// A method that ends in -ing returns a call, for the plots as they are now. A scene can send it
+// later, or as someone else.
+
+pub fn Harvest.weighing(self, number: Int, grams: Grams, note: Note = "") -> ExportCall<()> {
+  Server.weighing.weigh(@id, @seen(number), grams, note)
+}
+
+pub fn Harvest.reporting_lost(self, number: Int, loss: Loss, note: Note = "") -> ExportCall<()> {
+  Server.weighing.report_lost(@id, @seen(number), loss, note)
+}
+
+pub fn Harvest.approving(self, numbers: [Int]) -> ExportCall<()> {
+  Server.review.approve(@id, @all_seen(numbers))
+}
+
+pub fn Harvest.sending_back(self, number: Int, doubt: Doubt) -> ExportCall<()> {
+  Server.review.send_back(@id, @seen(number), doubt)
+}
+
+pub fn Harvest.marking_lost(self, numbers: [Int], loss: Loss) -> ExportCall<()> {
+  Server.review.mark_lost(@id, @all_seen(numbers), loss)
+}
+
+// The rest send their call at once. Ada makes each entry, and the breeder each decision.
+
+pub fn Harvest.weigh(self, number: Int, grams: Grams, note: Note = "") {
+  @ada.send(@weighing(number, grams, note: note))
+}
+
+pub fn Harvest.report_lost(self, number: Int, loss: Loss) {
+  @ada.send(@reporting_lost(number, loss))
+}
+
+pub fn Harvest.approve(self, numbers: [Int]) { @breeder.send(@approving(numbers)) }
+
+pub fn Harvest.send_back(self, number: Int, doubt: Doubt) {
+  @breeder.send(@sending_back(number, doubt))
+}
+
+pub fn Harvest.lose(self, numbers: [Int]) { @breeder.send(@marking_lost(numbers, :pests)) }
+
+pub fn Harvest.settle(self, number: Int, grams: Grams) {
+  @weigh(number, grams)
+  @approve([number])
+}
+
+// These two go along the first row, from plot 101.
+pub fn Harvest.weigh_row(self, weights: [Grams]) {
+  for at, grams in weights { @weigh(101 + at, grams) }
+}
+
+pub fn Harvest.settle_row(self, weights: [Grams]) {
+  for at, grams in weights { @settle(101 + at, grams) }
+}
 
 // ## Pickings
 
@@ -267,8 +301,8 @@ pub fn spring_with_a_loss() -> Harvest {
     second.settle(number, grams)
   }
 
-  second.ada.send(Server.weighing.report_lost(second.id, second.seen(103), :pests, ""))
-  second.breeder.send(second.approving([103]))
+  second.report_lost(103, :pests)
+  second.approve([103])
   second
 }
 

@@ -9,7 +9,6 @@ import ./review
 import ./sheet
 import ./stages
 import ./trials { Progress }
-import ./weighing
 
 with scenarios
 
@@ -25,18 +24,18 @@ test "a lost plot's later pickings need nothing, and refuse entries and decision
     second = first.next()
     second.settle(101, 600)
     third = second.next()
-    third.ada.send(third.weighing(102, 50))
-    second.ada.send(Server.weighing.report_lost(first.id, second.seen(102), :pests, ""))
+    third.weigh(102, 50)
+    second.report_lost(102, :pests)
     expect third.plot(102).lost_in is none
-    second.breeder.send(second.approving([102]))
+    second.approve([102])
     expect [first, second, third].map(it => it.plot(102).lost_in) == [none, none, 2]
 
     for (client, call) in [
       (first.ada, third.weighing(102, 60)),
-      (first.ada, Server.weighing.report_lost(first.id, third.seen(102), :pests, "")),
+      (first.ada, third.reporting_lost(102, :pests)),
       (first.breeder, third.approving([102])),
-      (first.breeder, Server.review.send_back(first.id, third.seen(102), :weigh_again)),
-      (first.breeder, Server.review.mark_lost(first.id, third.all_seen([101, 102]), :pests)),
+      (first.breeder, third.sending_back(102, :weigh_again)),
+      (first.breeder, third.marking_lost([101, 102], :pests)),
     ] {
       expect client.send(call) fails e
         and e.message == "Plot 102 was lost in picking 2, so it takes nothing in picking 3."
@@ -55,14 +54,14 @@ test "what was entered after a loss leaves the review, and returns if the loss i
     first.settle_row([400, 700, 600])
     second = first.next()
     for number in [101, 103] { second.settle(number, 500) }
-    second.ada.send(second.weighing(102, 400))
+    second.weigh(102, 400)
     approving = second.approving([102])
     first.lose([102])
     expect unsettled(first).is_empty() and second.history(102).size == 1
     expect first.breeder.send(approving) fails e and e.message.starts_with("Plot 102 was lost")
     expect first.summary().progress == Progress { plots: 6, settled: 6, waiting: 0 }
 
-    first.breeder.send(Server.review.send_back(first.id, first.seen(102), :look_again))
+    first.send_back(102, :look_again)
     expect unsettled(first) == [(1, 102, :lost(:pests)), (2, 102, :weighed(400))]
     expect first.summary().progress == Progress { plots: 6, settled: 4, waiting: 1 }
     first.breeder.send(approving)
@@ -72,9 +71,9 @@ test "what was entered after a loss leaves the review, and returns if the loss i
 test "a loss is approved together with its plot's later weight, whichever is listed first" {
   play(() => {
     first = harvest_of(["SRS"])
-    first.ada.send(Server.weighing.report_lost(first.id, first.seen(102), :pests, ""))
+    first.report_lost(102, :pests)
     second = first.next()
-    second.ada.send(second.weighing(102, 400))
+    second.weigh(102, 400)
     versions = [first, second].map(it => it.plot(102).version)
     listed = if each(true, false) { versions } else { versions.reversed() }
     first.breeder.send(Server.review.approve(first.id, Seen.of(listed)))
@@ -87,9 +86,7 @@ test "a weight that a loss has set aside isn't flagged, and doesn't count toward
     first = harvest_of(["SRSJSS"])
     first.settle(101, 900)
     second = first.next()
-    for at, grams in [100, 110, 120, 130, 500, 9_000] {
-      second.ada.send(second.weighing(101 + at, grams))
-    }
+    second.weigh_row([100, 110, 120, 130, 500, 9_000])
 
     first.lose([106])
     expect [105, 106].map(it => second.plot(it).oddity)

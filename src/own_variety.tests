@@ -15,7 +15,6 @@ import ./model/trial { TrialDetails }
 import ./people
 import ./reset
 import ./results
-import ./review
 import ./stages
 import ./trials
 import ./varieties
@@ -37,11 +36,10 @@ test "a student isn't made a breeder while their trial is being planned or harve
 
     breeder.send(Server.stages.start_harvest(id))
     harvest = Harvest { id, breeder, ada, sam }
-    for at, grams in [1_000, 700, 800, 1_500, 1_100, 1_000] { harvest.settle(101 + at, grams) }
+    harvest.settle_row([1_000, 700, 800, 1_500, 1_100, 1_000])
     expect change_role(breeder, sam_id, :breeder) fails e and e.message == refusal
     expect role_of(breeder, sam_id) == :student
-    expect sam.send(Server.review.mark_lost(id, harvest.all_seen([102, 103]), :pests)) fails e
-      and e.kind is :forbidden
+    expect sam.send(harvest.marking_lost([102, 103], :pests)) fails e and e.kind is :forbidden
     expect middles(sam, id) == [("Jade", 100), ("Ruby", -200)]
   })
 }
@@ -115,8 +113,8 @@ test "a breeder with a variety can't run its harvest, and the first breeder can"
     _ = breeder.send(Server.trials.rename(id, renamed))
     for step in 0..4 {
       call = match step {
-        0 => Server.review.send_back(id, spring.seen(102), :weigh_again)
-        1 => Server.review.mark_lost(id, spring.all_seen([102]), :pests)
+        0 => spring.sending_back(102, :weigh_again)
+        1 => spring.marking_lost([102], :pests)
         2 => spring.approving([104])
         else => Server.stages.close(id)
       }

@@ -115,7 +115,7 @@ test "a weight for a picking that's removed is saved nowhere, and the screen say
 test "a plot that was lost earlier shows as lost, with its history and nothing to do" {
   play(() => {
     third = spring_with_a_loss().next()
-    third.ada.send(third.weighing(104, 200))
+    third.weigh(104, 200)
     third.in_picking(1).lose([104])
     tab = third.ada.open_tab("/trials/{third.id}/sheet?plot=102")
     expect tab.texts(css(".stake span")) == ["–", "–", "Lost", "Lost", "–"]

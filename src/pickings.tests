@@ -3,7 +3,6 @@ import test_tabs { becomes_true, css, wait }
 import server/scenarios
 import ./helpers { harvest_of, invited, spring }
 import ./main { play }
-import ./review
 import ./stages
 import ./trials { Progress }
 
@@ -19,11 +18,11 @@ test "a picking opens only in the harvest, once the newest has an entry, and up 
     for number in 1..8 {
       expect breeder.send(harvest.opening()) fails e
         and e.message == "Picking {number} has no entry yet, so another can't be opened."
-      harvest.ada.send(harvest.weighing(102, 900))
+      harvest.weigh(102, 900)
       harvest = harvest.next()
     }
 
-    harvest.ada.send(harvest.weighing(102, 900))
+    harvest.weigh(102, 900)
     expect breeder.send(harvest.opening()) fails e
       and e.message == "A trial can have up to 8 pickings."
     expect harvest.summary().newest.number == 8
@@ -56,7 +55,7 @@ test "only the newest picking is removed, while it has no entry, and never the f
     first = harvest_of(["SRS"])
     breeder = copy first.breeder
     expect breeder.send(first.removing()) fails e and e.message == "Picking 1 can't be removed."
-    first.ada.send(first.weighing(101, 900))
+    first.weigh(101, 900)
     second = first.next()
     second.lose([101])
     removing_third = second.next().removing()
@@ -75,7 +74,7 @@ test "what was meant for a removed picking is refused, even once its number is i
     first.settle(101, 900)
     second = first.next()
     (weighing, removing, opening) = (second.weighing(101, 600), second.removing(), second.opening())
-    losing = Server.review.mark_lost(first.id, second.all_seen([101]), :pests)
+    losing = second.marking_lost([101], :pests)
     first.breeder.send(removing)
     if each(false, true) { _ = first.next() }
     gone = "Picking 2 has been removed, so that wasn't saved."
@@ -91,14 +90,14 @@ test "each picking has its own entries, decisions and limit of 20 in a row" {
   play(() => {
     first = harvest_of(["SRS"])
     first.settle(101, 400)
-    for grams in 1..=20 { first.ada.send(first.weighing(102, grams)) }
+    for grams in 1..=20 { first.weigh(102, grams) }
     second = first.next()
-    second.ada.send(second.weighing(101, 600))
-    for grams in 1..=20 { second.ada.send(second.weighing(102, grams)) }
-    first.breeder.send(Server.review.send_back(first.id, first.seen(102), :weigh_again))
+    second.weigh(101, 600)
+    for grams in 1..=20 { second.weigh(102, grams) }
+    first.send_back(102, :weigh_again)
     expect second.ada.send(second.weighing(102, 21)) fails e
       and e.message.starts_with("Plot 102 has been corrected too often.")
-    first.ada.send(first.weighing(102, 700))
+    first.weigh(102, 700)
     expect first.history(101).map(it => it.reading) == [:weighed(400), :weighed(400)]
     expect second.history(101).map(it => it.reading) == [:weighed(600)]
     expect first.summary().pickings == [
@@ -204,12 +203,10 @@ test "a breeder who's asked about picking 2 doesn't open picking 3" with test_ta
 test "the review names each entry's picking, and approves them together" with test_tabs {
   play(() => {
     first = harvest_of(["SRS"])
-    for (number, grams) in [(102, 700), (103, 600)] {
-      first.ada.send(first.weighing(number, grams))
-    }
+    for (number, grams) in [(102, 700), (103, 600)] { first.weigh(number, grams) }
 
     second = first.next()
-    for at, grams in [610, 400, 500] { second.ada.send(second.weighing(101 + at, grams)) }
+    second.weigh_row([610, 400, 500])
     first.lose([101])
     tab = first.breeder.open_tab("/trials/{first.id}")
     expect tab.texts(css("[role=tab] .badge")) == ["4"]
@@ -234,7 +231,7 @@ test "the breeder is shown what each picking needs before the trial can close" w
   play(() => {
     second = spring().next()
     second.settle_row([600, 400, 500])
-    second.ada.send(second.weighing(105, 740))
+    second.weigh(105, 740)
     third = second.next()
     tab = third.breeder.open_tab("/trials/{third.id}/review")
     tab.click("Close the trial")

@@ -2,8 +2,6 @@ import test_tabs { becomes_true, css }
 import server/scenarios
 import ./helpers { Harvest, harvest_of, worked_harvest }
 import ./main { play }
-import ./weighing
-import ./review
 import ./stages
 
 with scenarios
@@ -28,14 +26,14 @@ test "an entry counts only while it's approved" {
   play(() => {
     harvest = harvest_of(["SRSS"])
     for number in [101, 104] { harvest.settle(number, 1_000) }
-    harvest.ada.send(harvest.weighing(102, 1_100))
-    harvest.ada.send(Server.weighing.report_lost(harvest.id, harvest.seen(103), :disease, ""))
+    harvest.weigh(102, 1_100)
+    harvest.report_lost(103, :disease)
     expect harvest.sam.send(Server.results.of_trial(harvest.id)).rows[0][1].outcome is :pending
-    harvest.breeder.send(harvest.approving([102]))
+    harvest.approve([102])
     expect ranking_of(harvest).all(it => it.0 is none)
-    harvest.breeder.send(harvest.approving([103]))
+    harvest.approve([103])
     expect ranking_of(harvest)[0] == (1, "Ruby", 100)
-    harvest.breeder.send(Server.review.send_back(harvest.id, harvest.seen(101), :weigh_again))
+    harvest.send_back(101, :weigh_again)
     expect ranking_of(harvest).all(it => it.0 is none)
   })
 }

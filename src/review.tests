@@ -11,7 +11,7 @@ test "an approved weight can't be changed until the breeder reopens it" {
     harvest.settle(102, 900)
     expect harvest.ada.send(harvest.weighing(102, 950)) fails e
       and e.message == "Plot 102 has been approved. Ask the breeder to reopen it."
-    harvest.breeder.send(Server.review.send_back(harvest.id, harvest.seen(102), :weigh_again))
+    harvest.send_back(102, :weigh_again)
     expect harvest.breeder.send(harvest.approving([102])) fails e
       and e.message == "Plot 102 isn't waiting for approval."
     harvest.settle(102, 950)
@@ -23,11 +23,11 @@ test "an approved weight can't be changed until the breeder reopens it" {
 test "if one of several weights has changed since the breeder looked, none is approved" {
   play(() => {
     harvest = harvest_of(["SRS"])
-    for number in [101, 102] { harvest.ada.send(harvest.weighing(number, 80)) }
+    for number in [101, 102] { harvest.weigh(number, 80) }
     approving = harvest.approving([101, 102])
-    sending_back = Server.review.send_back(harvest.id, harvest.seen(102), :weigh_again)
-    losing = Server.review.mark_lost(harvest.id, harvest.all_seen([101, 102]), :weather)
-    harvest.ada.send(harvest.weighing(102, 8_000))
+    sending_back = harvest.sending_back(102, :weigh_again)
+    losing = harvest.marking_lost([101, 102], :weather)
+    harvest.weigh(102, 8_000)
     for call in [approving, sending_back, losing] {
       expect harvest.breeder.send(call) fails e and e.code == "changed_elsewhere"
     }
@@ -39,9 +39,9 @@ test "if one of several weights has changed since the breeder looked, none is ap
 test "only the breeder decides" {
   play(() => {
     harvest = harvest_of(["SRS"])
-    harvest.ada.send(harvest.weighing(102, 900))
-    sending_back = Server.review.send_back(harvest.id, harvest.seen(102), :weigh_again)
-    losing = Server.review.mark_lost(harvest.id, harvest.all_seen([102]), :weather)
+    harvest.weigh(102, 900)
+    sending_back = harvest.sending_back(102, :weigh_again)
+    losing = harvest.marking_lost([102], :weather)
     for call in [harvest.approving([102]), sending_back, losing] {
       for client in [copy harvest.ada, copy harvest.sam] {
         expect client.send(call) fails e and e.message == "Only the breeder can do that."
@@ -53,7 +53,7 @@ test "only the breeder decides" {
 test "an assistant who becomes a breeder can't approve their own weight" {
   play(() => {
     harvest = harvest_of(["SRS"])
-    harvest.ada.send(harvest.weighing(102, 900))
+    harvest.weigh(102, 900)
     change_role(harvest.breeder, id_of(harvest.breeder, "Ada"), :breeder)
     expect harvest.ada.send(harvest.approving([102])) fails e
       and e.message.starts_with("You entered plot 102")
@@ -77,7 +77,7 @@ test "the breeder sends back a weight that's flagged, and approves the rest toge
   play(() => {
     harvest = harvest_of(["SRJOS"])
     for (number, grams) in [(101, 1_000), (102, 11_000), (103, 900), (104, 400), (105, 1_100)] {
-      harvest.ada.send(harvest.weighing(number, grams))
+      harvest.weigh(number, grams)
     }
 
     tab = harvest.breeder.open_tab("/trials/{harvest.id}/review")
@@ -98,10 +98,10 @@ test "the breeder sends back a weight that's flagged, and approves the rest toge
 test "a weight that changes under the breeder's eyes isn't approved unread" with test_tabs {
   play(() => {
     harvest = harvest_of(["SRS"])
-    harvest.ada.send(harvest.weighing(102, 80))
+    harvest.weigh(102, 80)
     tab = harvest.breeder.open_tab("/trials/{harvest.id}/review")
     tab.click(css("th input"))
-    harvest.ada.send(harvest.weighing(102, 8_000))
+    harvest.weigh(102, 8_000)
     expect becomes_true(15s, () => tab.is_visible("8,000 g"))
     tab.click(each("Approve plot 102", "Approve 1 ticked"))
     expect tab.screen().contains("changed since") and harvest.plot(102).latest?.status == :submitted
@@ -127,7 +127,7 @@ test "the breeder ticks every entry, sends one back, and approves those that are
     with test_tabs {
   play(() => {
     harvest = harvest_of(["SRS"])
-    for number in 101..=103 { harvest.ada.send(harvest.weighing(number, 900)) }
+    for number in 101..=103 { harvest.weigh(number, 900) }
     tab = harvest.breeder.open_tab("/trials/{harvest.id}/review")
     tab.click(css("th input"))
     tab.click("Send back plot 102")

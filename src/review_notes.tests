@@ -12,10 +12,6 @@ with scenarios
 
 with test_tabs
 
-fn weigh(harvest: Harvest, number: Int, grams: Grams, note: Note) {
-  harvest.ada.send(Server.weighing.weigh(harvest.id, harvest.seen(number), grams, note))
-}
-
 fn open_review(harvest: Harvest) -> BrowserTab {
   harvest.breeder.open_tab("/trials/{harvest.id}/review")
 }
@@ -29,20 +25,20 @@ test "a corrected weight keeps its earlier note in the review, but only in its o
   play(() => {
     first = harvest_of(["SRSJS"])
     student = first.sam.open_tab("/trials/{first.id}/rows?plot=102", browser: "dorm")
-    weigh(first, 102, 70, "Bag torn, a third spilled")
-    weigh(first, 102, 700, "")
+    first.weigh(102, 70, note: "Bag torn, a third spilled")
+    first.weigh(102, 700)
     tab = open_review(first)
     earlier = "Earlier, for 70 g: Bag torn, a third spilled"
     expect tab.texts(css("td strong")) == ["700 g"] and notes_in(tab, 1) == [earlier]
 
     tab.click("Send back plot 102")
     tab.click("Please weigh it again")
-    weigh(first, 102, 710, "Weighed again")
-    weigh(first.next(), 102, 300, "")
+    first.weigh(102, 710, note: "Weighed again")
+    first.next().weigh(102, 300)
     expect becomes_true(15s, () => tab.texts(css("td strong")) == ["710 g", "300 g"])
     expect notes_in(tab, 1) == ["Weighed again", earlier] and notes_in(tab, 2) == []
 
-    first.breeder.send(first.approving([102]))
+    first.approve([102])
     wait(15s)
     student.visit("/trials/{first.id}/ranking")
     expect ["Bag torn", "Weighed again"].all(it => not student.received_text().contains(it))
@@ -65,15 +61,15 @@ test "a flag and two long notes can be read, and decided on, without scrolling s
     harvest = harvest_of(["SRRRS"])
     for number in [103, 104] { harvest.settle(number, 100_000) }
     (spaced, solid) = ("Pods wet. ".repeat(19) + "Bag split.", "W".repeat(200))
-    weigh(harvest, 102, 70, spaced)
-    weigh(harvest, 102, 10_000, solid)
+    harvest.weigh(102, 70, note: spaced)
+    harvest.weigh(102, 10_000, note: solid)
     tab = open_review(harvest)
     expect_review_fits(tab, width)
     expect notes_in(tab, 1) == [solid, "Earlier, for 70 g: {spaced}"]
     expect tab.texts(css(".flag")) == ["Unusually light for its variety (others: 100,000 g)"]
     tab.click("Send back plot 102")
     tab.click("Please weigh it again")
-    weigh(harvest, 102, 10_000, spaced)
+    harvest.weigh(102, 10_000, note: spaced)
     wait(15s)
     tab.click("Approve plot 102")
     expect harvest.plot(102).latest?.status == :approved
@@ -102,7 +98,7 @@ fn take_step(harvest: Harvest, number: Int, deed: Deed, grams: Grams) -> (Text, 
       (Server.weighing.report_lost(id, seen, :disease, it.note), it.note, "a loss (disease)")
     :send_back => (Server.review.send_back(id, seen, :look_again), "", "")
     :approve => (harvest.approving([number]), "", "")
-    :mark_lost => (Server.review.mark_lost(id, harvest.all_seen([number]), :pests), "", "")
+    :mark_lost => (harvest.marking_lost([number], :pests), "", "")
   }
 
   is_entry = deed is :weigh(_) | :report_lost(_)
@@ -147,17 +143,10 @@ test "the review fits every screen from a small phone up, with the longest of ev
     (aide, _) = invited("w".repeat(60), :assistant)
     for (number, grams) in [(103, 99_999), (104, 100_000)] { harvest.settle(number, grams) }
     for number in [102, 101] {
-      aide.send(
-        Server.weighing.report_lost(
-          harvest.id,
-          harvest.seen(number),
-          :spoiled_sample,
-          "W".repeat(200),
-        )
-      )
+      aide.send(harvest.reporting_lost(number, :spoiled_sample, note: "W".repeat(200)))
     }
 
-    weigh(harvest, 102, 10_000, "W".repeat(200))
+    harvest.weigh(102, 10_000, note: "W".repeat(200))
     tab = open_review(harvest)
     for width in 320..=1_440 by 16 { expect_review_fits(tab, width) }
   })

@@ -6,10 +6,8 @@ import ./main { play }
 import ./model/record { Grams }
 import ./model/scoring { Outcome }
 import ./results
-import ./review
 import ./sheet
 import ./stages
-import ./weighing
 
 type Position = Int where 0 <= it < 3
 
@@ -68,10 +66,10 @@ fn Season.after(self, picking: Int, position: Int, deed: Deed) -> Cell? {
 fn call_for(harvest: Harvest, number: Int, deed: Deed) -> ExportCall<()> {
   match deed {
     :weigh(grams) => harvest.weighing(number, grams)
-    :report_lost => Server.weighing.report_lost(harvest.id, harvest.seen(number), :pests, "")
+    :report_lost => harvest.reporting_lost(number, :pests)
     :approve => harvest.approving([number])
-    :send_back => Server.review.send_back(harvest.id, harvest.seen(number), :look_again)
-    :mark_lost => Server.review.mark_lost(harvest.id, harvest.all_seen([number]), :pests)
+    :send_back => harvest.sending_back(number, :look_again)
+    :mark_lost => harvest.marking_lost([number], :pests)
   }
 }
 

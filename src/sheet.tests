@@ -2,7 +2,6 @@ import test_tabs { css }
 import server/scenarios { wait }
 import ./helpers { harvest_of, invited }
 import ./main { play }
-import ./review
 
 with scenarios, test_tabs
 
@@ -52,8 +51,8 @@ test "an assistant sees what was sent back and why, and has no form for an appro
   play(() => {
     harvest = harvest_of(["SRS"])
     harvest.settle(101, 1_000)
-    harvest.ada.send(harvest.weighing(103, 95))
-    harvest.breeder.send(Server.review.send_back(harvest.id, harvest.seen(103), :check_typing))
+    harvest.weigh(103, 95)
+    harvest.send_back(103, :check_typing)
     tab = harvest.ada.open_tab("/trials/{harvest.id}/sheet?plot=101")
     expect tab.is_visible("1,000 g, approved.") and tab.count(css("form")) == 0
     tab.click("Open 103")

@@ -2,7 +2,6 @@ import test_tabs
 import server/scenarios
 import ./helpers { Harvest, spring, spring_with_a_loss, worked_harvest }
 import ./main { play }
-import ./review
 
 test "the spreadsheet has every plot, with blanks and not zeros for what's missing"
     with scenarios, test_tabs {
@@ -56,9 +55,9 @@ test "a picking's cell is blank unless its weight is approved, and comes before 
     first = spring()
     second = first.next()
     second.settle_row([600, 400, 0, 900])
-    second.ada.send(second.weighing(105, 740))
+    second.weigh(105, 740)
     first.lose([102])
-    first.breeder.send(Server.review.send_back(first.id, first.seen(104), :weigh_again))
+    first.send_back(104, :weigh_again)
     expect lines_up_to(second, 2)[2..] == [
       "102,Ruby,lost,,,,,,,",
       "103,Provider,standard,600,,,,,600,0",

@@ -7,7 +7,6 @@ import ./model/plan { VarietyDetails }
 import ./varieties
 import ./trials
 import ./results
-import ./review
 
 with scenarios
 
@@ -46,7 +45,7 @@ test "the breeder settles what's left, and then closes the trial" with test_tabs
   play(() => {
     harvest = harvest_of(["SRSJS"])
     for number in [101, 102] { harvest.settle(number, 1_000) }
-    harvest.ada.send(harvest.weighing(103, 900))
+    harvest.weigh(103, 900)
     expect harvest.breeder.send(Server.stages.close(harvest.id)) fails e
       and e.message == "Plot 103 still needs an approved weight in picking 1, or to be marked lost."
 
@@ -87,8 +86,8 @@ test "once a trial closes, assistants see the varieties, and nobody can change a
     expect breeder.send(Server.trials.rename(id, calls.Edit.of(details, details))) fails e
       and e.message == closed
     for call in [
-      Server.review.send_back(id, harvest.seen(102), :weigh_again),
-      Server.review.mark_lost(id, harvest.all_seen([102]), :pests),
+      harvest.sending_back(102, :weigh_again),
+      harvest.marking_lost([102], :pests),
       Server.stages.back_to_planning(id),
       Server.stages.start_harvest(id),
       Server.trials.delete(id, calls.Seen.of(details)),

@@ -8,7 +8,6 @@ import ./main { play }
 import ./model/plan { VarietyDetails }
 import ./people
 import ./results
-import ./review
 import ./roles { Role }
 import ./sheet
 import ./stages
@@ -35,7 +34,7 @@ test "three assistants weigh one plot at once, and just one entry is saved" {
 test "when a correction races an approval, only a weight that the breeder saw is approved" {
   play(() => {
     harvest = harvest_of(["SRS"])
-    harvest.ada.send(harvest.weighing(102, 80))
+    harvest.weigh(102, 80)
     (clients, calls) = (
       [copy harvest.ada, copy harvest.breeder],
       [harvest.weighing(102, 8_000), harvest.approving([102])],
@@ -55,10 +54,7 @@ test "one breeder closes as another reopens a plot, and only one of them succeed
     harvest = harvest_of(["SRS"])
     for number in 101..=103 { harvest.settle(number, 1_000) }
     breeders = [copy harvest.breeder, invited("Bo", :breeder).0]
-    calls = [
-      Server.stages.close(harvest.id),
-      Server.review.send_back(harvest.id, harvest.seen(102), :weigh_again),
-    ]
+    calls = [Server.stages.close(harvest.id), harvest.sending_back(102, :weigh_again)]
     simulate(only: [], () => {
       _ = tasks.map_index(2, i => breeders[i].post_call(calls[i]))
       is_closed = harvest.sam.send(Server.trials.one(harvest.id)).stage is :closed
@@ -167,7 +163,7 @@ test "an assistant is stopped once if another has just weighed the same plot" wi
     harvest = harvest_of(["SRS"])
     tab = invited("Bo", :assistant).0.open_tab("/trials/{harvest.id}/sheet")
     tab.type("Weight in grams", "950")
-    harvest.ada.send(harvest.weighing(101, 900))
+    harvest.weigh(101, 900)
     expect becomes_true(15s, () => tab.is_visible("900 g, waiting for approval."))
     tab.click("Save and go on")
     expect tab.screen().contains("changed since")

@@ -35,7 +35,7 @@ test "the results start on the latest settled picking, and any other can be chos
     for missing in [-1, 0, 3, 99] { expect standings(first.sam, first, up_to: missing).0 == 2 }
 
     // Picking 2 is still settled, but not along with all before it.
-    first.breeder.send(Server.review.send_back(first.id, first.seen(105), :weigh_again))
+    first.send_back(105, :weigh_again)
     expect standings(first.sam, first) == (1, [("Ruby", 200)])
     expect standings(first.sam, first, up_to: 2) == (2, [("Ruby", 50)])
   })
@@ -45,7 +45,7 @@ test "a plot waits for a standard's picking that isn't approved" {
   play(() => {
     second = spring().next()
     second.settle_row([600, 400, 500, 900])
-    second.ada.send(second.weighing(105, 740))
+    second.weigh(105, 740)
     expect standings(second.sam, second).0 == 1
     expect standings(second.sam, second, up_to: 2) == (2, [("Ruby", 50)])
     row = copy second.sam.send(Server.results.of_trial(second.id, up_to: 2)).rows[0]
@@ -96,12 +96,12 @@ test "a plot that's lost in picking 1 has no score, until it's reopened and weig
       second.settle(number, grams)
     }
 
-    second.ada.send(second.weighing(102, 400))
+    second.weigh(102, 400)
     first.lose([102])
     expect standings(first.sam, first) == (2, [("Jade", 180)])
     expect standings(first.sam, first, up_to: 1) == (1, [("Jade", -100)])
-    first.breeder.send(Server.review.send_back(first.id, first.seen(102), :look_again))
-    first.ada.send(first.weighing(102, 700))
+    first.send_back(102, :look_again)
+    first.weigh(102, 700)
     waiting = first.breeder.send(Server.sheet.unsettled(first.id))
     expect waiting.map(it => it.latest?.reading) == [:weighed(700), :weighed(400)]
     first.breeder.send(Server.review.approve(first.id, Seen.of(waiting.map(it => it.version))))
@@ -173,7 +173,7 @@ test "a student sees which picking a plot waits for, and isn't sent its weight o
   play(() => {
     second = spring().next()
     second.settle_row([600, 400, 500, 900])
-    second.ada.send(second.weighing(105, 740))
+    second.weigh(105, 740)
     tab = second.sam.open_tab("/trials/{second.id}/ranking")
     tab.type("Pickings to count", "Up to picking 2")
     expect tab.texts(css(".ranking .rank")) == ["1", "–", "–"]

@@ -47,7 +47,7 @@ test "it takes a second picking, whose weights are flagged only against each oth
   play_with(old_data, () => {
     first = old_spring()
     second = first.next()
-    for at, grams in [100, 110, 120, 130, 500] { second.ada.send(second.weighing(101 + at, grams)) }
+    second.weigh_row([100, 110, 120, 130, 500])
     numbers = [101, 102, 103, 104, 105]
     expect numbers.map(it => second.plot(it).oddity)
       == [none, none, none, none, :for_variety(:heavy, Spread { lightest: 100, heaviest: 120 })]

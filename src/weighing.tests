@@ -1,7 +1,6 @@
 import server/scenarios { anonymous }
 import ./helpers { harvest_of }
 import ./main { play }
-import ./review
 import ./stages
 
 with scenarios
@@ -9,8 +8,8 @@ with scenarios
 test "an assistant enters a weight and corrects it, and both entries are kept" {
   play(() => {
     harvest = harvest_of(["SRS", "SJS"])
-    harvest.ada.send(harvest.weighing(202, 12_000))
-    harvest.ada.send(harvest.weighing(202, 1_200))
+    harvest.weigh(202, 12_000)
+    harvest.weigh(202, 1_200)
     entries = harvest.ada.send(Server.sheet.history(harvest.id, 1, 202))
     expect entries.map(it => it.reading) == [:weighed(1_200), :weighed(12_000)]
     expect entries.all(it => it.author == "Ada" and it.status is :submitted)
@@ -23,7 +22,7 @@ test "an assistant enters a weight and corrects it, and both entries are kept" {
 test "nobody but an assistant can enter anything" {
   play(() => {
     harvest = harvest_of(["SRS"])
-    losing = Server.weighing.report_lost(harvest.id, harvest.seen(102), :pests, "")
+    losing = harvest.reporting_lost(102, :pests)
     for call in [harvest.weighing(102, 900), losing] {
       for client in [copy harvest.sam, copy harvest.breeder] {
         expect client.send(call) fails e and e.message == "Only field assistants enter weights."
@@ -51,7 +50,7 @@ test "a weight needs a plot that exists, and a harvest that has started" {
 test "a trial can't go back to planning after its first entry" {
   play(() => {
     harvest = harvest_of(["SRS"])
-    harvest.ada.send(harvest.weighing(102, 900))
+    harvest.weigh(102, 900)
     expect harvest.breeder.send(Server.stages.back_to_planning(harvest.id)) fails e
       and e.message.starts_with("Entries have been made")
   })
@@ -61,19 +60,19 @@ test "a plot takes 20 entries in a row, and then waits for the breeder" {
   play(() => {
     harvest = harvest_of(["SRS"])
     for _round in 0..2 {
-      for grams in 1..=20 { harvest.ada.send(harvest.weighing(102, grams)) }
-      losing = Server.weighing.report_lost(harvest.id, harvest.seen(102), :pests, "")
+      for grams in 1..=20 { harvest.weigh(102, grams) }
+      losing = harvest.reporting_lost(102, :pests)
       for call in [harvest.weighing(102, 21), losing] {
         expect harvest.ada.send(call) fails e
           and e.message == "Plot 102 has been corrected too often. Ask the breeder to send it back."
       }
 
-      harvest.ada.send(harvest.weighing(101, 900))
-      harvest.breeder.send(Server.review.send_back(harvest.id, harvest.seen(102), :weigh_again))
+      harvest.weigh(101, 900)
+      harvest.send_back(102, :weigh_again)
     }
 
-    for grams in 1..=20 { harvest.ada.send(harvest.weighing(102, grams)) }
-    harvest.breeder.send(harvest.approving([102]))
+    for grams in 1..=20 { harvest.weigh(102, grams) }
+    harvest.approve([102])
     expect harvest.ada.send(Server.sheet.history(harvest.id, 1, 102)).size == 63
   })
 }
