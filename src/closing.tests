@@ -1,7 +1,7 @@
 // What the breeder is told before a trial closes.
 import test_tabs { BrowserTab, css, wait }
 import server/scenarios
-import ./helpers { Harvest, planned_spring }
+import ./helpers { Harvest, dialog_warnings, planned_spring }
 import ./main { play }
 import ./model/plan { VarietyDetails }
 import ./sheet
@@ -38,21 +38,19 @@ fn closing_dialog(harvest: Harvest, screen: Str = "ranking") -> BrowserTab {
   tab
 }
 
-fn warnings(tab: BrowserTab) -> List<Text> { tab.texts(css("dialog .alert p")) }
-
 fn named_as_unscored(tab: BrowserTab) -> List<Text> { tab.texts(css("dialog .alert li")) }
 
 test "the breeder is warned before losing a picking's plots, and before closing with no score" {
   play(() => {
     second = picking_opened_by_mistake()
     tab = closing_dialog(second)
-    expect warnings(tab) == [loss_warning]
+    expect dialog_warnings(tab) == [loss_warning]
     tab.click("Mark these lost")
     tab.type("Lost to", "Spilled, mixed up or not picked")
     tab.click("Mark as lost")
     second.lose([101])
     wait(15s)
-    expect warnings(tab) == ["These varieties will have no final score:"]
+    expect dialog_warnings(tab) == ["These varieties will have no final score:"]
     expect named_as_unscored(tab) == ["Jade", "Ruby"]
     tab.click("Close for good")
     expect tab.is_visible("Closed") and tab.is_visible("No plot could be scored.")
@@ -63,10 +61,10 @@ test "removing the picking is suggested only until it has an entry" {
   play(() => {
     second = second_picking()
     tab = closing_dialog(second)
-    expect warnings(tab) == [loss_warning, removal_hint]
+    expect dialog_warnings(tab) == [loss_warning, removal_hint]
     second.weigh(101, 50)
     wait(15s)
-    expect warnings(tab) == [loss_warning]
+    expect dialog_warnings(tab) == [loss_warning]
   })
 }
 
@@ -87,7 +85,7 @@ test "a variety that loses its standard is named, whichever pickings are on the 
     second.lose([101])
     for number in 102..=105 { second.settle(number, 100) }
     tab = closing_dialog(second, screen: each("ranking", "ranking?up_to=1", "rows?up_to=1"))
-    expect warnings(tab) == ["This variety will have no final score:"]
+    expect dialog_warnings(tab) == ["This variety will have no final score:"]
     expect named_as_unscored(tab) == ["Ruby"]
     tab.click("Close for good")
     expect tab.texts(css(".headlines dd"))[..2] == ["Jade", "−100 g against Provider"]
@@ -119,16 +117,14 @@ type Steps = List<Step> where it.size <= 10
 
 // Each step is in the newest picking, and does nothing if it's refused.
 fn take_step(harvest: Harvest, step: Step) {
-  newest = harvest.in_picking(harvest.summary().newest.number)
-  call = match step {
-    :open_picking => newest.opening()
-    :enter(number) => newest.weighing(number, 100)
-    :approve(number) => newest.approving([number])
-    :send_back(number) => newest.sending_back(number, :look_again)
-    :lose(number) => newest.marking_lost([number], :pests)
+  newest = harvest.in_newest()
+  _ = match step {
+    :open_picking => newest.breeder.post_call(newest.opening()).status()
+    :enter(number) => newest.attempt(number, :weigh)
+    :approve(number) => newest.attempt(number, :approve)
+    :send_back(number) => newest.attempt(number, :send_back)
+    :lose(number) => newest.attempt(number, :mark_lost)
   }
-
-  _ = (if step is :enter(_) { harvest.ada } else { harvest.breeder }).post_call(call)
 }
 
 test "the dialog warns of each loss that it offers, and foretells the final ranking's gaps" (
@@ -139,10 +135,9 @@ test "the dialog warns of each loss that it offers, and foretells the final rank
     harvest = second_picking()
     for step in steps { take_step(harvest, step) }
     tab = closing_dialog(harvest)
-    expect warnings(tab).has(loss_warning) == tab.is_visible("Mark these lost")
-    suggests_removal = warnings(tab).has(removal_hint)
-    newest = harvest.in_picking(harvest.summary().newest.number)
-    if suggests_removal { harvest.breeder.send(newest.removing()) }
+    expect dialog_warnings(tab).has(loss_warning) == tab.is_visible("Mark these lost")
+    suggests_removal = dialog_warnings(tab).has(removal_hint)
+    if suggests_removal { harvest.breeder.send(harvest.in_newest().removing()) }
 
     for plot in harvest.breeder.send(Server.sheet.unsettled(harvest.id)) {
       harvest.in_picking(plot.picking).settle(plot.number, 0)

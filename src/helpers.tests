@@ -1,6 +1,6 @@
 // All the set-up that scenes share, apart from `play` in main.tests, which starts the server.
 import calls { ExportCall, Seen }
-import test_tabs { BrowserTab }
+import test_tabs { BrowserTab, css }
 import server/scenarios {
   Checkpoint, Reply, TestClient, anonymous, as_user, becomes_true, checkpoint, last_as_reply,
 }
@@ -239,9 +239,27 @@ pub fn Harvest.settle_row(self, weights: [Grams]) {
   for at, grams in weights { @settle(101 + at, grams) }
 }
 
+// What a generated test may draw to do to a plot.
+pub type Deed = weigh | report_lost | approve | send_back | mark_lost
+
+// Returns the reply's status, since a drawn deed may well be refused.
+pub fn Harvest.attempt(self, number: Int, deed: Deed, grams: Grams = 100, note: Note = "") -> Int {
+  reply = match deed {
+    :weigh => @ada.post_call(@weighing(number, grams, note: note))
+    :report_lost => @ada.post_call(@reporting_lost(number, :disease, note: note))
+    :approve => @breeder.post_call(@approving([number]))
+    :send_back => @breeder.post_call(@sending_back(number, :look_again))
+    :mark_lost => @breeder.post_call(@marking_lost([number], :pests))
+  }
+
+  reply.status()
+}
+
 // ## Pickings
 
 pub fn Harvest.in_picking(self, picking: Int) -> Harvest { Harvest { ..self, picking } }
+
+pub fn Harvest.in_newest(self) -> Harvest { @in_picking(@summary().newest.number) }
 
 fn Harvest.seen_picking(self) -> Seen<Picking> {
   Seen.of(@breeder.send(Server.sheet.plots(@id, picking: @picking)).picking)
@@ -256,6 +274,10 @@ pub fn Harvest.next(self) -> Harvest {
   @breeder.send(@opening())
   @in_picking(@picking + 1)
 }
+
+// ## The page
+
+pub fn dialog_warnings(tab: BrowserTab) -> List<Text> { tab.texts(css("dialog .alert p")) }
 
 // ## Trials that several files use
 

@@ -1,9 +1,9 @@
 // The review shows every note that was written on a waiting plot in that picking.
 import test_tabs { BrowserTab, becomes_true, css, wait }
 import server/scenarios
-import ./helpers { Harvest, harvest_of, invited }
+import ./helpers { Deed, Harvest, harvest_of, invited }
 import ./main { play }
-import ./model/record { Grams, Note }
+import ./model/record { Note }
 import ./review
 import ./sheet
 import ./weighing
@@ -85,26 +85,9 @@ table Remark | note: Note {
   wet        | "Wet pods"
 }
 
-type Deed = weigh(Remark) | report_lost(Remark) | send_back | approve | mark_lost
-data Step { is_second_picking: Bool, is_second_plot: Bool, deed: Deed }
+// Only an entry takes its remark.
+data Step { is_second_picking: Bool, is_second_plot: Bool, deed: Deed, remark: Remark }
 type Steps = List<Step> where it.size <= 16
-
-// Returns the note that was saved, and what it was written for.
-fn take_step(harvest: Harvest, number: Int, deed: Deed, grams: Grams) -> (Text, Text)? {
-  (id, seen) = (copy harvest.id, harvest.seen(number))
-  (call, note, written_for) = match deed {
-    :weigh(it) => (Server.weighing.weigh(id, seen, grams, it.note), it.note, "{grams} g")
-    :report_lost(it) =>
-      (Server.weighing.report_lost(id, seen, :disease, it.note), it.note, "a loss (disease)")
-    :send_back => (Server.review.send_back(id, seen, :look_again), "", "")
-    :approve => (harvest.approving([number]), "", "")
-    :mark_lost => (harvest.marking_lost([number], :pests), "", "")
-  }
-
-  is_entry = deed is :weigh(_) | :report_lost(_)
-  reply = (if is_entry { harvest.ada } else { harvest.breeder }).post_call(call)
-  if is_entry and reply.status() == 200 { (Text(note), written_for) } else { none }
-}
 
 test "whatever has been done to a waiting plot, the review has its notes, newest first" (
   steps: Steps,
@@ -114,11 +97,16 @@ test "whatever has been done to a waiting plot, the review has its notes, newest
     first = harvest_of(["SRS"])
     first.settle(103, 500)
     _ = first.next()
+
+    // By picking and plot, each note that was saved and what it was written for.
     var written = Map<(Int, Int), List<(Text, Text)>>()
     for at, step in steps {
       (picking, number) = (1 + Int(step.is_second_picking), 101 + Int(step.is_second_plot))
-      noted = take_step(first.in_picking(picking), number, step.deed, at) else continue
-      written.get_or_insert((picking, number), []).insert(0, noted)
+      note = step.remark.note
+      status = first.in_picking(picking).attempt(number, step.deed, grams: at, note: note)
+      if status != 200 or step.deed is not :weigh | :report_lost { continue }
+      written_for: Text = if step.deed is :weigh { "{at} g" } else { "a loss (disease)" }
+      written.get_or_insert((picking, number), []).insert(0, (Text(note), written_for))
     }
 
     tab = open_review(first)

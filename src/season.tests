@@ -1,7 +1,6 @@
 // Plays any run of entries, decisions and pickings, against a plain model of the rules.
-import calls { ExportCall }
 import server/scenarios
-import ./helpers { Harvest, harvest_of }
+import ./helpers { Deed, Harvest, harvest_of }
 import ./main { play }
 import ./model/record { Grams }
 import ./model/scoring { Outcome }
@@ -14,8 +13,7 @@ type Position = Int where 0 <= it < 3
 // A step's picking is this many before the newest, going round to the newest again.
 data Place { back: Position, position: Position }
 
-type Deed = weigh(Grams) | report_lost | approve | send_back | mark_lost
-type Step = act(Place, Deed) | settle_picking(back: Position, grams: Grams) | open | remove
+type Step = act(Place, Deed, Grams) | settle_picking(back: Position, grams: Grams) | open | remove
 type Steps = List<Step> where it.size <= 20
 
 // `grams` is none for a loss.
@@ -49,12 +47,12 @@ fn Season.outcome(self, pickings: Int, position: Int) -> Outcome {
 }
 
 // Returns none if the deed is refused.
-fn Season.after(self, picking: Int, position: Int, deed: Deed) -> Cell? {
+fn Season.after(self, picking: Int, position: Int, deed: Deed, grams: Grams) -> Cell? {
   if @is_lost_by(picking, position) { return none }
   cell = @cells[picking][position]
   match (deed, cell?.status) {
-    (:weigh(_) | :report_lost, some(:approved)) => none
-    (:weigh(grams), _) => Cell { grams, status: :waiting }
+    (:weigh | :report_lost, some(:approved)) => none
+    (:weigh, _) => Cell { grams, status: :waiting }
     (:report_lost, _) => Cell { grams: none, status: :waiting }
     (:approve, some(:waiting)) => Cell { ..try cell, status: :approved }
     (:approve, _) => none
@@ -63,22 +61,11 @@ fn Season.after(self, picking: Int, position: Int, deed: Deed) -> Cell? {
   }
 }
 
-fn call_for(harvest: Harvest, number: Int, deed: Deed) -> ExportCall<()> {
-  match deed {
-    :weigh(grams) => harvest.weighing(number, grams)
-    :report_lost => harvest.reporting_lost(number, :pests)
-    :approve => harvest.approving([number])
-    :send_back => harvest.sending_back(number, :look_again)
-    :mark_lost => harvest.marking_lost([number], :pests)
-  }
-}
-
-fn Season.act(edit self, harvest: Harvest, place: Place, deed: Deed) {
+fn Season.act(edit self, harvest: Harvest, place: Place, deed: Deed, grams: Grams) {
   picking = @cells.size - 1 - place.back % @cells.size
-  call = call_for(harvest.in_picking(picking + 1), 101 + place.position, deed)
-  client = if deed is :weigh(_) | :report_lost { harvest.ada } else { harvest.breeder }
-  changed = @after(picking, place.position, deed)
-  expect client.post_call(call).status() == if changed is none { 400 } else { 200 }
+  status = harvest.in_picking(picking + 1).attempt(101 + place.position, deed, grams: grams)
+  changed = @after(picking, place.position, deed, grams)
+  expect status == if changed is none { 400 } else { 200 }
   if changed is not none { @cells[picking][place.position] = changed }
 }
 
@@ -86,10 +73,10 @@ fn Season.take_step(edit self, harvest: Harvest, step: Step) {
   newest = harvest.in_picking(@cells.size)
   has_entry = @cells[@cells.size - 1].any(it => it is not none)
   match step {
-    :act(place, deed) => @act(harvest, place, deed)
+    :act(place, deed, grams) => @act(harvest, place, deed, grams)
     :settle_picking(back, grams) => for position in 0..3 {
-      for deed in [Deed.weigh(grams / (position + 1)), :approve] {
-        @act(harvest, Place { back, position }, deed)
+      for deed in [Deed.weigh, :approve] {
+        @act(harvest, Place { back, position }, deed, grams / (position + 1))
       }
     }
     :open => {

@@ -1,7 +1,9 @@
 // What the breeder is told before a harvest starts.
 import test_tabs { BrowserTab, css, wait }
 import server/scenarios { TestClient, anonymous }
-import ./helpers { Harvest, as_first_numbered, invited, planned_spring, planted_trial, signed_in }
+import ./helpers {
+  Harvest, as_first_numbered, dialog_warnings, invited, planned_spring, planted_trial, signed_in,
+}
 import ./layout
 import ./main { play }
 import ./model/plan { VarietyDetails }
@@ -20,8 +22,6 @@ fn starting_dialog(breeder: TestClient, id: Str, screen: Str = "varieties") -> B
   tab
 }
 
-fn warnings(tab: BrowserTab) -> List<Text> { tab.texts(css("dialog .alert p")) }
-
 test "the starting dialog gives the layout's warnings on any tab, and the breeder can still start" {
   play(() => {
     spring = planned_spring()
@@ -34,7 +34,7 @@ test "the starting dialog gives the layout's warnings on any tab, and the breede
     wait(15s)
     for (answer, stage) in [("Cancel", Stage.planning), ("Start", :harvest)] {
       tab.click("Start the harvest")
-      expect warnings(tab)
+      expect dialog_warnings(tab)
         == ["Can't be scored without a standard on both sides: 106.", "Not planted yet: Onyx."]
       tab.click(answer)
       expect spring.summary().stage == stage and not tab.is_visible("Start the harvest?")
@@ -73,7 +73,7 @@ test "whatever the layout, the dialog warns of just what a faultless harvest lea
     letters = rows.map(row => row.map(it => it.letter).join("")) + ["SRS"]
     id = planted_trial(breeder, letters.map(it => it[..]))
     tab = starting_dialog(breeder, id, screen: screen.name)
-    shown = warnings(tab)
+    shown = dialog_warnings(tab)
     tab.click("Start")
     tab.close()
 
@@ -103,7 +103,7 @@ test "the dialog names every unplanted variety even on a phone, and counts plots
 
     tab = starting_dialog(breeder, id, screen: "layout")
     tab.resize(390, 800)
-    expect warnings(tab) == [
+    expect dialog_warnings(tab) == [
       "Can't be scored without a standard on both sides: 104, 105, 106, 107, 108, 109, 110, 111 and 2 more.",
       "Not planted yet: {names.join(", ")}.",
     ]
@@ -118,7 +118,7 @@ test "with no rows, the dialog names every variety, and Start says what's needed
   play(() => {
     breeder = signed_in("breeder")
     tab = starting_dialog(breeder, planted_trial(breeder, []))
-    expect warnings(tab) == ["Not planted yet: Ruby, Jade, Onyx."]
+    expect dialog_warnings(tab) == ["Not planted yet: Ruby, Jade, Onyx."]
     tab.click("Start")
     expect tab.screen().contains("Plant at least one new variety between two standards first.")
   })
@@ -140,7 +140,7 @@ test "a late press starts the harvest, unless the layout has a new warning meanw
     wait(20s)
     if change > 0 {
       expect spring.summary().stage is :planning and tab.screen().contains("wasn't started")
-      expect warnings(tab)
+      expect dialog_warnings(tab)
         == [if change == 1 { stranded_warning([106]) } else { "Not planted yet: Onyx." }]
       tab.click("Start")
     }
