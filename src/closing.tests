@@ -1,12 +1,10 @@
 // What the breeder is told before a trial closes.
 import test_tabs { BrowserTab, css, wait }
 import server/scenarios
-import ./helpers { Harvest, dialog_warnings, planned_spring }
+import ./helpers { Harvest, dialog_warnings, settled_five_plots }
 import ./main { play }
-import ./model/plan { VarietyDetails }
+import ./model/plan { VarietyName }
 import ./sheet
-import ./stages
-import ./varieties
 
 with scenarios
 
@@ -16,17 +14,9 @@ const loss_warning = "Plots that are marked lost are left out of the final ranki
 
 const removal_hint = "If this picking won't take place, remove it from the More menu."
 
-// Picking 1 is approved, and picking 2 is open.
-fn second_picking() -> Harvest {
-  first = planned_spring()
-  first.breeder.send(Server.stages.start_harvest(first.id))
-  first.settle_row([400, 700, 600, 500, 600])
-  first.next()
-}
-
-// It has one entry, which was sent back, so it can't be removed.
+// Picking 2 has one entry, which was sent back, so it can't be removed.
 fn picking_opened_by_mistake() -> Harvest {
-  second = second_picking()
+  second = settled_five_plots().next()
   second.weigh(101, 50)
   second.send_back(101, :check_plot_number)
   second
@@ -59,7 +49,7 @@ test "the breeder is warned before losing a picking's plots, and before closing 
 
 test "removing the picking is suggested only until it has an entry" {
   play(() => {
-    second = second_picking()
+    second = settled_five_plots().next()
     tab = closing_dialog(second)
     expect dialog_warnings(tab) == [loss_warning, removal_hint]
     second.weigh(101, 50)
@@ -94,15 +84,9 @@ test "a variety that loses its standard is named, whichever pickings are on the 
 
 test "every variety that was never planted is named too, and the list starts in view on a phone" {
   play(() => {
-    spring = planned_spring()
     names = List.filled_by(58, at => "{"W".repeat(38)}{at.zero_pad(2)}")
-    for name in names {
-      spring.breeder.send(Server.varieties.add(spring.id, VarietyDetails { name }))
-    }
-
-    spring.breeder.send(Server.stages.start_harvest(spring.id))
-    spring.settle_row([400, 700, 600, 500, 600])
-    tab = closing_dialog(spring, screen: "review")
+    harvest = settled_five_plots(unplanted: names.map(it => VarietyName(it)))
+    tab = closing_dialog(harvest, screen: "review")
     tab.resize(390, 800)
     expect named_as_unscored(tab) == names and tab.bounding_box(css("dialog h2")).y > 0.0
     expect not tab.overflows_horizontally(css("html, dialog, .alert"))
@@ -132,7 +116,7 @@ test "the dialog warns of each loss that it offers, and foretells the final rank
 ) {
   set_time_limit(5m)
   play(() => {
-    harvest = second_picking()
+    harvest = settled_five_plots().next()
     for step in steps { take_step(harvest, step) }
     tab = closing_dialog(harvest)
     expect dialog_warnings(tab).has(loss_warning) == tab.is_visible("Mark these lost")
@@ -154,7 +138,7 @@ test "the dialog warns of each loss that it offers, and foretells the final rank
 test "a late press closes the trial, unless a variety has lost its score meanwhile" {
   (lost, is_closed) = each((103, true), (104, false))
   play(() => {
-    second = second_picking()
+    second = settled_five_plots().next()
     second.settle_row([0, 0, 0, 0, 0])
     tab = closing_dialog(second)
     tab.set_network(:late_request(5s))

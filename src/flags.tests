@@ -12,13 +12,13 @@ import ./stages
 with scenarios, test_tabs
 
 // The standard is in 101, 104, 107 and 110, Ruby in 102, 105 and 108, and Jade in the rest.
-const spring_row = "SRJSRJSRJS"
+const ten_plots = "SRJSRJSRJS"
 const early_ruby: List<Grams> = [200, 900, 210, 220, 950, 190, 180, 1_000, 230, 240]
 
-fn spring_weighing(weights: [Grams]) -> Harvest {
-  spring = harvest_of([spring_row])
-  spring.weigh_row(weights)
-  spring
+fn ten_plots_weighing(weights: [Grams]) -> Harvest {
+  harvest = harvest_of([ten_plots])
+  harvest.weigh_row(weights)
+  harvest
 }
 
 fn flags_on(tab: BrowserTab) -> List<Text> { tab.texts(css(".flag")) }
@@ -46,71 +46,71 @@ fn expect_flags(harvest: Harvest, expected: List<(Int, Text)>) {
 }
 
 test "an early variety isn't flagged for being heavier than the rest" {
-  play(() => expect_flags(spring_weighing(early_ruby), []))
+  play(() => expect_flags(ten_plots_weighing(early_ruby), []))
 }
 
 test "a weight that's light for its variety is flagged, and is approved and scored as it is" {
   play(() => {
-    spring = spring_weighing(early_ruby)
-    spring.weigh(108, 190)
-    expect_flags(spring, [(108, "Unusually light for its variety (others: 900 to 950 g)")])
-    spring.breeder.open_tab("/trials/{spring.id}/review").click("Approve plot 108")
-    spring.approve([107, 110])
-    scored = spring.sam.send(Server.results.of_trial(spring.id)).rows[0][7]
+    harvest = ten_plots_weighing(early_ruby)
+    harvest.weigh(108, 190)
+    expect_flags(harvest, [(108, "Unusually light for its variety (others: 900 to 950 g)")])
+    harvest.breeder.open_tab("/trials/{harvest.id}/review").click("Approve plot 108")
+    harvest.approve([107, 110])
+    scored = harvest.sam.send(Server.results.of_trial(harvest.id)).rows[0][7]
     expect scored.outcome == :weighed(190) and scored.gain == -20
   })
 }
 
 test "the standard counts as a variety" {
   play(() => {
-    spring = spring_weighing(early_ruby)
-    spring.weigh(110, 2_400)
-    expect_flags(spring, [(110, "Unusually heavy for its variety (others: 180 to 220 g)")])
+    harvest = ten_plots_weighing(early_ruby)
+    harvest.weigh(110, 2_400)
+    expect_flags(harvest, [(110, "Unusually heavy for its variety (others: 180 to 220 g)")])
   })
 }
 
 test "a weight is flagged under half the lightest of the others, or over twice the heaviest" {
   play(() => {
-    spring = spring_weighing([])
-    for (number, grams) in [(102, 900), (105, 950)] { spring.weigh(number, grams) }
+    harvest = ten_plots_weighing([])
+    for (number, grams) in [(102, 900), (105, 950)] { harvest.weigh(number, grams) }
     for grams in [0, 449] {
-      spring.weigh(108, grams)
-      expect_flags(spring, [(108, "Unusually light for its variety (others: 900 to 950 g)")])
+      harvest.weigh(108, grams)
+      expect_flags(harvest, [(108, "Unusually light for its variety (others: 900 to 950 g)")])
     }
 
     for grams in [450, 1_900] {
-      spring.weigh(108, grams)
-      expect_flags(spring, [])
+      harvest.weigh(108, grams)
+      expect_flags(harvest, [])
     }
 
-    spring.weigh(108, 1_901)
-    expect_flags(spring, [(108, "Unusually heavy for its variety (others: 900 to 950 g)")])
-    spring.weigh(105, 900)
-    expect_flags(spring, [(108, "Unusually heavy for its variety (others: 900 g)")])
+    harvest.weigh(108, 1_901)
+    expect_flags(harvest, [(108, "Unusually heavy for its variety (others: 900 to 950 g)")])
+    harvest.weigh(105, 900)
+    expect_flags(harvest, [(108, "Unusually heavy for its variety (others: 900 g)")])
   })
 }
 
 test "where most plots have nothing ripe, only a slip is flagged" {
   play(() => {
-    spring = spring_weighing([0, 120, 0, 0, 140, 0, 0, 130, 0, 0])
-    expect_flags(spring, [])
-    spring.weigh(108, 1_300)
-    expect_flags(spring, [(108, "Unusually heavy for its variety (others: 120 to 140 g)")])
+    harvest = ten_plots_weighing([0, 120, 0, 0, 140, 0, 0, 130, 0, 0])
+    expect_flags(harvest, [])
+    harvest.weigh(108, 1_300)
+    expect_flags(harvest, [(108, "Unusually heavy for its variety (others: 120 to 140 g)")])
   })
 }
 
 test "with too few of its variety, a weight is compared with five in the picking that are over 0 g" {
   play(() => {
-    spring = spring_weighing([100, 110, 120, 130, 500, 0])
-    expect_flags(spring, [(105, "Unusually heavy for this picking")])
-    spring.weigh(104, 0)
-    expect_flags(spring, [])
+    harvest = ten_plots_weighing([100, 110, 120, 130, 500, 0])
+    expect_flags(harvest, [(105, "Unusually heavy for this picking")])
+    harvest.weigh(104, 0)
+    expect_flags(harvest, [])
   })
 }
 
 test "a flag keeps to its picking, and follows losses and entries without a reload" {
   play(() => {
-    first = spring_weighing(early_ruby)
+    first = ten_plots_weighing(early_ruby)
     second = first.next()
     for (number, grams) in [(102, 900), (105, 950), (108, 190)] { second.weigh(number, grams) }
     light = "Unusually light for its variety (others: 900 to 950 g)"
@@ -140,12 +140,12 @@ test "a flag keeps to its picking, and follows losses and entries without a relo
 
 test "the longest flag can be read whole, even on a phone" {
   play(() => {
-    spring = spring_weighing([])
+    harvest = ten_plots_weighing([])
     for (number, grams) in [(102, 99_999), (105, 100_000), (108, 10_000)] {
-      spring.weigh(number, grams)
+      harvest.weigh(number, grams)
     }
 
-    tab = spring.breeder.open_tab("/trials/{spring.id}/{each("review", "sheet?plot=108")}")
+    tab = harvest.breeder.open_tab("/trials/{harvest.id}/{each("review", "sheet?plot=108")}")
     for width in [320, 390, 844, 1_200] {
       tab.resize(width, 800)
       expect flags_on(tab) == ["Unusually light for its variety (others: 99,999 to 100,000 g)"]
@@ -158,35 +158,35 @@ test "the longest flag can be read whole, even on a phone" {
 
 test "a variety's plots count in any row and with any status, but not in another trial" {
   play(() => {
-    spring = harvest_of(["SRS", "RS", "SSJRR"])
-    spring.settle(102, 900)
+    harvest = harvest_of(["SRS", "RS", "SSJRR"])
+    harvest.settle(102, 900)
     for (number, grams) in [(201, 950), (303, 200), (304, 190), (305, 200)] {
-      spring.weigh(number, grams)
+      harvest.weigh(number, grams)
     }
 
-    spring.send_back(201, :weigh_again)
-    spring.report_lost(305, :pests)
+    harvest.send_back(201, :weigh_again)
+    harvest.report_lost(305, :pests)
 
     // Ruby has the same id and name there.
-    fall = Harvest { ..spring, id: planted_trial(spring.breeder, ["SRRS"]) }
-    fall.breeder.send(Server.stages.start_harvest(fall.id))
-    fall.weigh_row([200, 200, 9_000])
-    expect_flags(spring, [(304, "Unusually light for its variety (others: 900 to 950 g)")])
-    expect_flags(fall, [])
+    other = Harvest { ..harvest, id: planted_trial(harvest.breeder, ["SRRS"]) }
+    other.breeder.send(Server.stages.start_harvest(other.id))
+    other.weigh_row([200, 200, 9_000])
+    expect_flags(harvest, [(304, "Unusually light for its variety (others: 900 to 950 g)")])
+    expect_flags(other, [])
   })
 }
 
 test "an assistant's flags ignore the varieties until the trial closes" {
   play(() => {
-    spring = spring_weighing(early_ruby)
-    spring.weigh(108, 190)
+    harvest = ten_plots_weighing(early_ruby)
+    harvest.weigh(108, 190)
     heavy = "Unusually heavy for this picking"
-    expect sheet_flags(spring, spring.ada) == [(102, heavy), (105, heavy)]
-    spring.breeder.send(spring.approving(List.filled_by(10, at => 101 + at)))
-    expect sheet_flags(spring, spring.ada) == [(102, heavy), (105, heavy)]
-    spring.breeder.send(Server.stages.close(spring.id))
-    for reader in [spring.ada, spring.breeder] {
-      expect sheet_flags(spring, reader)
+    expect sheet_flags(harvest, harvest.ada) == [(102, heavy), (105, heavy)]
+    harvest.breeder.send(harvest.approving(List.filled_by(10, at => 101 + at)))
+    expect sheet_flags(harvest, harvest.ada) == [(102, heavy), (105, heavy)]
+    harvest.breeder.send(Server.stages.close(harvest.id))
+    for reader in [harvest.ada, harvest.breeder] {
+      expect sheet_flags(harvest, reader)
         == [(108, "Unusually light for its variety (others: 900 to 950 g)")]
     }
   })

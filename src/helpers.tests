@@ -8,9 +8,9 @@ import ../share/joining { anyone_may_join }
 import ../share/plots { plot_number }
 import ./account
 import ./layout
-import ./model/plan { Seed, Variety, VarietyDetails }
+import ./model/plan { Seed, VarietyDetails, VarietyName }
 import ./model/record { Doubt, Grams, Loss, Note }
-import ./model/trial { Picking, TrialDetails }
+import ./model/trial { Picking, Stage, TrialDetails }
 import ./people
 import ./pickings
 import ./reset
@@ -104,13 +104,18 @@ pub fn new_trial(breeder: TestClient) -> Text {
   breeder.send(Server.trials.create(TrialDetails { name: "Spring" }, "Provider"))
 }
 
-// Creates a trial with the varieties Ruby, Jade and Onyx, and plants it. Each row has a letter for
-// each plot, which is S for the standard or a variety's initial.
+// Creates a trial with the varieties Ruby, Jade and Onyx, and plants it as `plant` does.
 pub fn planted_trial(breeder: TestClient, letters: [Str], rubys_student: Text? = none) -> Text {
   id = new_trial(breeder)
   breeder.send(Server.varieties.add(id, VarietyDetails { name: "Ruby", student_id: rubys_student }))
   breeder.send(Server.varieties.add(id, VarietyDetails { name: "Jade" }))
   breeder.send(Server.varieties.add(id, VarietyDetails { name: "Onyx" }))
+  plant(breeder, id, letters)
+  id
+}
+
+// Each row has a letter for each plot, which is S for the standard or a variety's initial.
+fn plant(breeder: TestClient, id: Text, letters: [Str]) {
   for row, initials in letters {
     breeder.send(Server.layout.add_row(id))
     for position, initial in initials.bytes {
@@ -125,8 +130,6 @@ pub fn planted_trial(breeder: TestClient, letters: [Str], rubys_student: Text? =
       }
     }
   }
-
-  id
 }
 
 // For a layout that has had no removal or shuffle.
@@ -143,10 +146,32 @@ pub table seed_for(initial: u8) -> Seed {
   else => :standard
 }
 
+// A trial that's being planned, and someone in each role. Ada is an assistant, and Sam a student.
+pub data Planning { id: Text, breeder: TestClient, ada: TestClient, sam: TestClient }
+
+// It has no rows yet. Sam bred the first of these varieties.
+pub fn planning_with(names: [VarietyName]) -> Planning {
+  (breeder, (ada, _), (sam, sam_id)) =
+    (signed_in("breeder"), invited("Ada", :assistant), invited("Sam"))
+  id = new_trial(breeder)
+  for at, name in names {
+    student_id = if at == 0 { some(sam_id) } else { none }
+    breeder.send(Server.varieties.add(id, VarietyDetails { name, student_id }))
+  }
+
+  Planning { id, breeder, ada, sam }
+}
+
+pub fn Planning.stage(self) -> Stage { @breeder.send(Server.trials.one(@id)).stage }
+
+pub fn Planning.start(self) -> Harvest {
+  @breeder.send(Server.stages.start_harvest(@id))
+  Harvest { id: @id, breeder: @breeder, ada: @ada, sam: @sam }
+}
+
 // ## Harvests
 
-// A trial whose harvest has started, and someone in each role. Sam bred Ruby. Its methods are
-// about one picking.
+// The same once its harvest has started. Its methods are about one picking.
 pub data Harvest {
   id: Text,
   breeder: TestClient,
@@ -155,13 +180,11 @@ pub data Harvest {
   picking: Int = 1,
 }
 
-// The rows are written as for `planted_trial`.
+// Its varieties are Ruby, which is Sam's, Jade and Onyx. The rows are written as for `plant`.
 pub fn harvest_of(letters: [Str]) -> Harvest {
-  (breeder, (ada, _), (sam, sam_id)) =
-    (signed_in("breeder"), invited("Ada", :assistant), invited("Sam"))
-  id = planted_trial(breeder, letters, rubys_student: sam_id)
-  breeder.send(Server.stages.start_harvest(id))
-  Harvest { id, breeder, ada, sam }
+  planning = planning_with(["Ruby", "Jade", "Onyx"])
+  plant(planning.breeder, planning.id, letters)
+  planning.start()
 }
 
 pub fn Harvest.plot(self, number: Int) -> SheetPlot {
@@ -299,26 +322,24 @@ pub fn worked_harvest() -> Harvest {
   harvest
 }
 
-// Plots 101 to 105 are the standard, Ruby, the standard, Jade and the standard. Picking 1 is
-// approved.
-pub fn spring() -> Harvest {
-  first = harvest_of(["SRSJS"])
+// Plots 101 to 105 are Provider, Ruby, Provider, Jade and Provider. Ruby is Sam's.
+pub fn planned_five_plots(unplanted: List<VarietyName> = []) -> Planning {
+  planted: List<VarietyName> = ["Ruby", "Jade"]
+  planning = planning_with(planted + unplanted)
+  plant(planning.breeder, planning.id, ["SRSJS"])
+  planning
+}
+
+// Picking 1 is approved, which gives Ruby +200 g and Jade -100 g.
+pub fn settled_five_plots(unplanted: List<VarietyName> = []) -> Harvest {
+  first = planned_five_plots(unplanted: unplanted).start()
   first.settle_row([400, 700, 600, 500, 600])
   first
 }
 
-// The same row, in a trial that has only Ruby and Jade, and is still being planned.
-pub fn planned_spring() -> Harvest {
-  (breeder, (ada, _), (sam, _)) = (signed_in("breeder"), invited("Ada", :assistant), invited("Sam"))
-  id = planted_trial(breeder, ["SRSJS"])
-  onyx = Variety { id: 3, details: VarietyDetails { name: "Onyx" } }
-  breeder.send(Server.varieties.remove(id, Seen.of(onyx)))
-  Harvest { id, breeder, ada, sam }
-}
-
 // Picking 2 is approved too, and 103 is lost in it.
-pub fn spring_with_a_loss() -> Harvest {
-  second = spring().next()
+pub fn five_plots_with_a_loss(unplanted: List<VarietyName> = []) -> Harvest {
+  second = settled_five_plots(unplanted: unplanted).next()
   for (number, grams) in [(101, 600), (102, 400), (104, 900), (105, 740)] {
     second.settle(number, grams)
   }
@@ -343,12 +364,14 @@ pub fn trial_named(client: TestClient, name: Str) -> Text {
   copy (listed.first_where(it => it.details.name == name) else panic("no such trial")).id
 }
 
-pub fn old_spring() -> Harvest {
+// Each folder in old_data has a trial called Spring. Use the one of these that suits its stage.
+pub fn old_planning() -> Planning {
   breeder = returning("breeder")
-  Harvest {
-    id: trial_named(breeder, "Spring"),
-    breeder,
-    ada: returning("ada"),
-    sam: returning("sam"),
-  }
+  id = trial_named(breeder, "Spring")
+  Planning { id, breeder, ada: returning("ada"), sam: returning("sam") }
+}
+
+pub fn old_harvest() -> Harvest {
+  Planning { id, breeder, ada, sam } = old_planning()
+  Harvest { id, breeder, ada, sam }
 }

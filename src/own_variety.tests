@@ -3,7 +3,10 @@ import calls { Edit, Seen }
 import test_tabs { css }
 import server/scenarios { TestClient, anonymous, checkpoint, start }
 import ./account
-import ./helpers { Harvest, as_first_numbered, change_role, id_of, invited, mailed_code, old_spring, planted_trial, returning, role_of, signed_in, trial_named }
+import ./helpers {
+  Harvest, as_first_numbered, change_role, id_of, invited, mailed_code, old_harvest, planted_trial,
+  returning, role_of, signed_in, trial_named,
+}
 import ./layout
 import ./main { play, play_with }
 import ./model/plan { VarietyDetails }
@@ -99,10 +102,10 @@ const why = "You have a variety in this trial, so only another breeder can chang
 
 test "a breeder with a variety can't run its harvest, and the first breeder can" {
   play_with(old_data, () => {
-    spring = old_spring()
-    (id, breeder, sam) = (copy spring.id, copy spring.breeder, copy spring.sam)
+    harvest = old_harvest()
+    (id, breeder, sam) = (copy harvest.id, copy harvest.breeder, copy harvest.sam)
     expect sam.send(Server.account.me()).role is :breeder
-    expect spring.plot(103).latest?.reading == :lost(:pests)
+    expect harvest.plot(103).latest?.reading == :lost(:pests)
     expect middles(sam, id) == [("Jade", 100), ("Ruby", -300)]
 
     renamed = Edit.of(TrialDetails { name: "Spring" }, TrialDetails { name: "May" })
@@ -110,9 +113,9 @@ test "a breeder with a variety can't run its harvest, and the first breeder can"
     _ = breeder.send(Server.trials.rename(id, renamed))
     for step in 0..4 {
       call = match step {
-        0 => spring.sending_back(102, :weigh_again)
-        1 => spring.marking_lost([102], :pests)
-        2 => spring.approving([104])
+        0 => harvest.sending_back(102, :weigh_again)
+        1 => harvest.marking_lost([102], :pests)
+        2 => harvest.approving([104])
         else => Server.stages.close(id)
       }
 
@@ -126,11 +129,11 @@ test "a breeder with a variety can't run its harvest, and the first breeder can"
 
 test "nor can they open or remove a picking" {
   play_with(old_data, () => {
-    spring = old_spring()
+    harvest = old_harvest()
     for step in 0..2 {
-      call = if step == 0 { spring.opening() } else { spring.in_picking(2).removing() }
-      expect spring.sam.send(call) fails e and e.message == why
-      spring.breeder.send(call)
+      call = if step == 0 { harvest.opening() } else { harvest.in_picking(2).removing() }
+      expect harvest.sam.send(call) fails e and e.message == why
+      harvest.breeder.send(call)
     }
   })
 }

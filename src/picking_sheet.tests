@@ -1,7 +1,7 @@
 // The field sheet of a trial that's picked several times.
 import test_tabs { becomes_true, css, wait }
 import server/scenarios
-import ./helpers { harvest_of, spring, spring_with_a_loss }
+import ./helpers { five_plots_with_a_loss, harvest_of, settled_five_plots }
 import ./main { play }
 
 with scenarios, test_tabs
@@ -90,7 +90,7 @@ test "a slow save goes to its own picking, and leaves alone the one that's been 
 test "a weight for a picking that's removed is saved nowhere, and the screen says why" {
   (is_sent, is_opened_again) = (each(false, true), each(false, true))
   play(() => {
-    first = spring()
+    first = settled_five_plots()
     second = first.next()
     tab = first.ada.open_tab("/trials/{first.id}/sheet")
     tab.type("Weight in grams", "600")
@@ -114,7 +114,7 @@ test "a weight for a picking that's removed is saved nowhere, and the screen say
 
 test "a plot that was lost earlier shows as lost, with its history and nothing to do" {
   play(() => {
-    third = spring_with_a_loss().next()
+    third = five_plots_with_a_loss().next()
     third.weigh(104, 200)
     third.in_picking(1).lose([104])
     tab = third.ada.open_tab("/trials/{third.id}/sheet?plot=102")
@@ -136,7 +136,7 @@ test "a plot that was lost earlier shows as lost, with its history and nothing t
 
 test "a link to a picking that was never opened says so" {
   play(() => {
-    harvest = spring()
+    harvest = settled_five_plots()
     tab = harvest.ada.open_tab("/trials/{harvest.id}/sheet?picking=5")
     expect tab.is_visible("This trial has no picking 5.") and tab.count(css("form")) == 0
   })

@@ -1,7 +1,7 @@
 import tasks
 import test_tabs { becomes_true, css, wait }
 import server/scenarios
-import ./helpers { harvest_of, invited, spring }
+import ./helpers { harvest_of, invited, settled_five_plots }
 import ./main { play }
 import ./stages
 import ./trials { Progress }
@@ -189,7 +189,7 @@ test "the breeder opens a picking, and removes it until it has an entry" with te
 
 test "a breeder who's asked about picking 2 doesn't open picking 3" with test_tabs {
   play(() => {
-    first = spring()
+    first = settled_five_plots()
     tab = first.breeder.open_tab("/trials/{first.id}/review")
     tab.click("Open picking 2")
     first.next().settle(101, 600)
@@ -229,7 +229,7 @@ test "the review names each entry's picking, and approves them together" with te
 
 test "the breeder is shown what each picking needs before the trial can close" with test_tabs {
   play(() => {
-    second = spring().next()
+    second = settled_five_plots(unplanted: ["Onyx"]).next()
     second.settle_row([600, 400, 500])
     second.weigh(105, 740)
     third = second.next()

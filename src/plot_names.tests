@@ -2,32 +2,25 @@
 import test_tabs { BoundingBox, BrowserTab, css }
 import unicode
 import server/scenarios
-import ./helpers { Harvest, as_first_numbered, invited, new_trial, signed_in }
+import ./helpers { Planning, as_first_numbered, planning_with }
 import ./layout
 import ./main { play }
-import ./model/plan { Seed, VarietyDetails, VarietyName }
-import ./stages
-import ./varieties
+import ./model/plan { Seed, VarietyName }
 
 with scenarios
 
 with test_tabs
 
-// A trial in planning, whose one row has the standard in every fourth plot, and these between.
-fn row_of(names: [VarietyName], size: Int) -> Harvest {
-  (breeder, (ada, _), (sam, _)) = (signed_in("breeder"), invited("Ada", :assistant), invited("Sam"))
-  id = new_trial(breeder)
-  for name in names {
-    breeder.send(Server.varieties.add(id, VarietyDetails { name }))
-  }
-
-  breeder.send(Server.layout.add_row(id))
+// Its one row has the standard in every fourth plot, and these between.
+fn row_of(names: [VarietyName], size: Int) -> Planning {
+  planning = planning_with(names)
+  planning.breeder.send(Server.layout.add_row(planning.id))
   for at in 1..size {
     seed = if at % 4 == 0 { Seed.standard } else { :variety((at % 4 - 1) % names.size + 1) }
-    breeder.send(Server.layout.add_plot(id, as_first_numbered(), 0, seed))
+    planning.breeder.send(Server.layout.add_plot(planning.id, as_first_numbered(), 0, seed))
   }
 
-  Harvest { id, breeder, ada, sam }
+  planning
 }
 
 type Screen = layout | rows
@@ -44,13 +37,12 @@ fn show_on(tab: BrowserTab, medium: Medium) {
   tab.resize(medium.width, 1_000)
 }
 
-fn open_row(trial: Harvest, screen: Screen, size: Int) -> BrowserTab {
+fn open_row(planning: Planning, screen: Screen, size: Int) -> BrowserTab {
   if screen is :rows {
-    trial.breeder.send(Server.stages.start_harvest(trial.id))
-    trial.settle_row(List.filled_by(size, at => 900 + 25 * at))
+    planning.start().settle_row(List.filled_by(size, at => 900 + 25 * at))
   }
 
-  trial.breeder.open_tab("/trials/{trial.id}/{screen.name}")
+  planning.breeder.open_tab("/trials/{planning.id}/{screen.name}")
 }
 
 // A letter's box may stand a little proud of its line.

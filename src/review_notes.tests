@@ -4,9 +4,7 @@ import server/scenarios
 import ./helpers { Deed, Harvest, harvest_of, invited }
 import ./main { play }
 import ./model/record { Note }
-import ./review
 import ./sheet
-import ./weighing
 
 with scenarios
 

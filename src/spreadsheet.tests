@@ -1,6 +1,6 @@
 import test_tabs
 import server/scenarios
-import ./helpers { Harvest, spring, spring_with_a_loss, worked_harvest }
+import ./helpers { Harvest, five_plots_with_a_loss, settled_five_plots, worked_harvest }
 import ./main { play }
 
 test "the spreadsheet has every plot, with blanks and not zeros for what's missing"
@@ -33,7 +33,7 @@ fn lines_up_to(harvest: Harvest, picking: Int) -> List<Text> {
 test "with several pickings the weight is the total, and each that's covered has a column"
     with scenarios {
   play(() => {
-    second = spring_with_a_loss()
+    second = five_plots_with_a_loss()
     second.next().settle(101, 100)
     expect lines_up_to(second, 2) == [
       "Plot,Variety,Result,Weight (g),Left standard,Right standard,Standards' average (g),Gain (g),Picking 1 (g),Picking 2 (g)",
@@ -52,7 +52,7 @@ test "with several pickings the weight is the total, and each that's covered has
 test "a picking's cell is blank unless its weight is approved, and comes before any loss"
     with scenarios {
   play(() => {
-    first = spring()
+    first = settled_five_plots()
     second = first.next()
     second.settle_row([600, 400, 0, 900])
     second.weigh(105, 740)

@@ -2,7 +2,8 @@
 import test_tabs { BrowserTab, css, wait }
 import server/scenarios { TestClient, anonymous }
 import ./helpers {
-  Harvest, as_first_numbered, dialog_warnings, invited, planned_spring, planted_trial, signed_in,
+  Harvest, as_first_numbered, dialog_warnings, invited, planned_five_plots, planted_trial,
+  signed_in,
 }
 import ./layout
 import ./main { play }
@@ -24,20 +25,20 @@ fn starting_dialog(breeder: TestClient, id: Str, screen: Str = "varieties") -> B
 
 test "the starting dialog gives the layout's warnings on any tab, and the breeder can still start" {
   play(() => {
-    spring = planned_spring()
-    tab = starting_dialog(spring.breeder, spring.id, screen: each("varieties", "layout"))
+    planning = planned_five_plots()
+    tab = starting_dialog(planning.breeder, planning.id, screen: each("varieties", "layout"))
     expect tab.is_visible("Start the harvest?") and tab.count(css("dialog .alert")) == 0
     tab.click("Cancel")
 
-    spring.breeder.send(Server.varieties.add(spring.id, VarietyDetails { name: "Onyx" }))
-    spring.breeder.send(Server.layout.add_plot(spring.id, as_first_numbered(), 0, :variety(2)))
+    planning.breeder.send(Server.varieties.add(planning.id, VarietyDetails { name: "Onyx" }))
+    planning.breeder.send(Server.layout.add_plot(planning.id, as_first_numbered(), 0, :variety(2)))
     wait(15s)
     for (answer, stage) in [("Cancel", Stage.planning), ("Start", :harvest)] {
       tab.click("Start the harvest")
       expect dialog_warnings(tab)
         == ["Can't be scored without a standard on both sides: 106.", "Not planted yet: Onyx."]
       tab.click(answer)
-      expect spring.summary().stage == stage and not tab.is_visible("Start the harvest?")
+      expect planning.stage() == stage and not tab.is_visible("Start the harvest?")
     }
 
     expect tab.address().ends_with("/ranking")
@@ -127,24 +128,24 @@ test "with no rows, the dialog names every variety, and Start says what's needed
 test "a late press starts the harvest, unless the layout has a new warning meanwhile" {
   change = each(0, 1, 2)
   play(() => {
-    spring = planned_spring()
-    tab = starting_dialog(spring.breeder, spring.id)
+    planning = planned_five_plots()
+    tab = starting_dialog(planning.breeder, planning.id)
     tab.set_network(:late_request(5s))
     tab.click("Start")
-    spring.breeder.send(match change {
-      0 => Server.layout.add_plot(spring.id, as_first_numbered(), 0, :standard)
-      1 => Server.layout.add_plot(spring.id, as_first_numbered(), 0, :variety(2))
-      else => Server.varieties.add(spring.id, VarietyDetails { name: "Onyx" })
+    planning.breeder.send(match change {
+      0 => Server.layout.add_plot(planning.id, as_first_numbered(), 0, :standard)
+      1 => Server.layout.add_plot(planning.id, as_first_numbered(), 0, :variety(2))
+      else => Server.varieties.add(planning.id, VarietyDetails { name: "Onyx" })
     })
 
     wait(20s)
     if change > 0 {
-      expect spring.summary().stage is :planning and tab.screen().contains("wasn't started")
+      expect planning.stage() is :planning and tab.screen().contains("wasn't started")
       expect dialog_warnings(tab)
         == [if change == 1 { stranded_warning([106]) } else { "Not planted yet: Onyx." }]
       tab.click("Start")
     }
 
-    expect spring.summary().stage is :harvest
+    expect planning.stage() is :harvest
   })
 }

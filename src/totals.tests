@@ -2,7 +2,7 @@
 import calls { Seen }
 import test_tabs { becomes_true, css }
 import server/scenarios { TestClient }
-import ./helpers { Harvest, harvest_of, spring, spring_with_a_loss }
+import ./helpers { Harvest, five_plots_with_a_loss, harvest_of, settled_five_plots }
 import ./main { play }
 import ./model/ranking { Gain }
 import ./results
@@ -25,7 +25,7 @@ fn standings(
 
 test "the results start on the latest settled picking, and any other can be chosen" {
   play(() => {
-    first = spring()
+    first = settled_five_plots()
     second = first.next()
     expect standings(first.sam, first) == (1, [("Ruby", 200), ("Jade", -100)])
     expect standings(first.sam, first, up_to: 2) == (2, [])
@@ -43,7 +43,7 @@ test "the results start on the latest settled picking, and any other can be chos
 
 test "a plot waits for a standard's picking that isn't approved" {
   play(() => {
-    second = spring().next()
+    second = settled_five_plots().next()
     second.settle_row([600, 400, 500, 900])
     second.weigh(105, 740)
     expect standings(second.sam, second).0 == 1
@@ -59,7 +59,7 @@ test "a plot waits for a standard's picking that isn't approved" {
 
 test "a standard that's lost in picking 2 is skipped from then on, and used before then" {
   play(() => {
-    second = spring_with_a_loss()
+    second = five_plots_with_a_loss()
     expect standings(second.sam, second) == (2, [("Jade", 230), ("Ruby", -70)])
     row = copy second.sam.send(Server.results.of_trial(second.id)).rows[0]
     expect row.map(it => it.baseline) == [none, 1_170, none, 1_170, none]
@@ -90,7 +90,7 @@ test "a standard that's lost in picking 2 is skipped from then on, and used befo
 
 test "a plot that's lost in picking 1 has no score, until it's reopened and weighed again" {
   play(() => {
-    first = spring()
+    first = settled_five_plots()
     second = first.next()
     for (number, grams) in [(101, 600), (103, 500), (104, 900), (105, 740)] {
       second.settle(number, grams)
@@ -129,7 +129,7 @@ test "a plot with 100,000 g in each of 8 pickings weighs 800,000 g" {
 test "the ranking says what it covers, and the rows and the spreadsheet follow the choice"
     with test_tabs {
   play(() => {
-    first = spring()
+    first = settled_five_plots(unplanted: ["Onyx"])
     tab = first.sam.open_tab("/trials/{first.id}")
     expect tab.count(css(".coverage")) == 0
     second = first.next()
@@ -171,7 +171,7 @@ test "the ranking says what it covers, and the rows and the spreadsheet follow t
 test "a student sees which picking a plot waits for, and isn't sent its weight or a total with it"
     with test_tabs {
   play(() => {
-    second = spring().next()
+    second = settled_five_plots(unplanted: ["Onyx"]).next()
     second.settle_row([600, 400, 500, 900])
     second.weigh(105, 740)
     tab = second.sam.open_tab("/trials/{second.id}/ranking")
@@ -194,7 +194,7 @@ test "a student sees which picking a plot waits for, and isn't sent its weight o
 test "once it closes, an assistant chooses a picking, and only the last has a first place"
     with test_tabs {
   play(() => {
-    second = spring_with_a_loss()
+    second = five_plots_with_a_loss(unplanted: ["Onyx"])
     second.breeder.send(Server.stages.close(second.id))
     tab = second.ada.open_tab("/trials/{second.id}")
     expect tab.is_visible("First place") and not tab.screen().contains("provisional")

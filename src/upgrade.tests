@@ -1,6 +1,6 @@
 // Data from before a trial could have several pickings.
 import server/scenarios
-import ./helpers { old_spring }
+import ./helpers { old_harvest }
 import ./main { play_with }
 import ./model/oddity { Spread }
 import ./results
@@ -25,14 +25,14 @@ const old_lines: List<Text> = [
 
 test "an earlier release's harvest opens with the same ranking, histories and spreadsheet" {
   play_with(old_data, () => {
-    spring = old_spring()
-    ranking = spring.sam.send(Server.results.of_trial(spring.id)).ranking
+    harvest = old_harvest()
+    ranking = harvest.sam.send(Server.results.of_trial(harvest.id)).ranking
     expect ranking.map(it => (it.rank, it.name, it.middle)) == [(1, "Ruby", 200), (2, "Jade", -100)]
-    expect spring.sam.send(Server.spreadsheet.plots_csv(spring.id))
+    expect harvest.sam.send(Server.spreadsheet.plots_csv(harvest.id))
       == old_lines.map(it => "{it}\r\n").join("")
 
     histories =
-      [101, 102, 103, 104, 105].map(it => spring.ada.send(Server.sheet.history(spring.id, 1, it)))
+      [101, 102, 103, 104, 105].map(it => harvest.ada.send(Server.sheet.history(harvest.id, 1, it)))
     expect histories.map(it => it.size) == [2, 4, 2, 2, 2]
     expect histories[1].map(it => (it.author, it.reading, it.status, it.note)) == [
       ("Breeder", :weighed(700), :approved, ""),
@@ -45,7 +45,7 @@ test "an earlier release's harvest opens with the same ranking, histories and sp
 
 test "it takes a second picking, whose weights are flagged only against each other" {
   play_with(old_data, () => {
-    first = old_spring()
+    first = old_harvest()
     second = first.next()
     second.weigh_row([100, 110, 120, 130, 500])
     numbers = [101, 102, 103, 104, 105]

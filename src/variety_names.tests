@@ -2,7 +2,7 @@
 import calls { Edit, ExportCall }
 import test_tabs { css }
 import server/scenarios { TestClient }
-import ./helpers { old_spring, planted_trial, signed_in }
+import ./helpers { old_planning, planted_trial, signed_in }
 import ./main { play, play_with }
 import ./model/plan { VarietyDetails, VarietyName }
 import ./results
@@ -60,15 +60,15 @@ const old_data = embed "old_data/same_names/"
 
 test "the breeder can change the student of either" with test_tabs {
   play_with(old_data, () => {
-    spring = old_spring()
-    tab = spring.breeder.open_tab("/trials/{spring.id}/varieties")
+    planning = old_planning()
+    tab = planning.breeder.open_tab("/trials/{planning.id}/varieties")
     for row in [1, 2] {
       tab.click(css("tbody tr:nth-child({row}) .variety-buttons > button:first-child"))
       tab.type("Student", "Sam (sam@example.com)")
       tab.click("Save")
     }
 
-    listed = spring.sam.send(Server.varieties.list(spring.id)).varieties
+    listed = planning.sam.send(Server.varieties.list(planning.id)).varieties
     expect listed.map(it => (Text(it.details.name), it.student))
       == [("Blue Lake", "Sam"), ("Blue  Lake", "Sam")]
   })
@@ -76,25 +76,24 @@ test "the breeder can change the student of either" with test_tabs {
 
 test "one of them can be renamed, but not to another spelling of the same name" {
   play_with(old_data, () => {
-    spring = old_spring()
-    expect spring.breeder.send(
-      renaming(spring.id, 2, "Blue  Lake", each("Blue Lake", "BLUE  LAKE"))
+    planning = old_planning()
+    expect planning.breeder.send(
+      renaming(planning.id, 2, "Blue  Lake", each("Blue Lake", "BLUE  LAKE"))
     ) fails e and e.message.starts_with("This trial already has")
-    _ = spring.breeder.send(renaming(spring.id, 2, "Blue  Lake", "Blue Lake 2"))
-    expect names(spring.sam, spring.id) == ["Blue Lake", "Blue Lake 2"]
+    _ = planning.breeder.send(renaming(planning.id, 2, "Blue  Lake", "Blue Lake 2"))
+    expect names(planning.sam, planning.id) == ["Blue Lake", "Blue Lake 2"]
   })
 }
 
 test "or both can stay, through other changes of the plan and to the trial's close" {
   play_with(old_data, () => {
-    spring = old_spring()
-    (breeder, id) = (copy spring.breeder, copy spring.id)
+    planning = old_planning()
+    (breeder, id) = (copy planning.breeder, copy planning.id)
     breeder.send(Server.varieties.add(id, VarietyDetails { name: "Ruby" }))
     _ = breeder.send(Server.varieties.rename_standard(id, Edit.of("Provider", "Contender")))
-    breeder.send(Server.stages.start_harvest(id))
-    spring.settle_row([400, 700, 600, 500, 600])
+    planning.start().settle_row([400, 700, 600, 500, 600])
     breeder.send(Server.stages.close(id))
-    expect spring.sam.send(Server.results.of_trial(id)).ranking.map(it => (it.name, it.middle))
+    expect planning.sam.send(Server.results.of_trial(id)).ranking.map(it => (it.name, it.middle))
       == [("Blue Lake", 200), ("Blue  Lake", -100), ("Ruby", none)]
   })
 }
