@@ -6,7 +6,6 @@ import ./account
 import ./helpers { Harvest, change_role, harvest_of, id_of, invited, planted_trial, role_of }
 import ./main { play }
 import ./people
-import ./results
 import ./spreadsheet
 import ./varieties
 import ./stages
@@ -92,7 +91,7 @@ test "the breeder credits the right one of two Sams, and students see just the n
     expect listed[1].details.student_id == other_id
 
     harvest.breeder.send(Server.stages.start_harvest(harvest.id))
-    ranking = harvest.sam.send(Server.results.of_trial(harvest.id)).ranking
+    ranking = harvest.results().ranking
     expect ranking.map(it => (it.name, it.student))
       == [("Jade", "Sam"), ("Onyx", ""), ("Ruby", "Sam")]
     students_tab = harvest.sam.open_tab("/trials/{harvest.id}/ranking")

@@ -5,7 +5,6 @@ import server/scenarios { TestClient }
 import ./helpers { Harvest, harvest_of, planted_trial }
 import ./main { play }
 import ./model/record { Grams }
-import ./results
 import ./sheet
 import ./stages
 
@@ -56,7 +55,7 @@ test "a weight that's light for its variety is flagged, and is approved and scor
     expect_flags(harvest, [(108, "Unusually light for its variety (others: 900 to 950 g)")])
     harvest.breeder.open_tab("/trials/{harvest.id}/review").click("Approve plot 108")
     harvest.approve([107, 110])
-    scored = harvest.sam.send(Server.results.of_trial(harvest.id)).rows[0][7]
+    scored = harvest.results().rows[0][7]
     expect scored.outcome == :weighed(190) and scored.gain == -20
   })
 }

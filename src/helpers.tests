@@ -9,11 +9,13 @@ import ../share/plots { plot_number }
 import ./account
 import ./layout
 import ./model/plan { Seed, VarietyDetails, VarietyName }
+import ./model/ranking { Gain }
 import ./model/record { Doubt, Grams, Loss, Note }
 import ./model/trial { Picking, Stage, TrialDetails }
 import ./people
 import ./pickings
 import ./reset
+import ./results { Results }
 import ./review
 import ./roles { Role }
 import ./sheet { SheetPlot, ShownEntry, Version }
@@ -204,6 +206,22 @@ pub fn Harvest.history(self, number: Int) -> List<ShownEntry> {
 }
 
 pub fn Harvest.summary(self) -> TrialSummary { @breeder.send(Server.trials.one(@id)) }
+
+// Sam reads these, unless another reader is given.
+pub fn Harvest.results(self, up_to: Int? = none, reader: TestClient? = none) -> Results {
+  (reader else @sam).send(Server.results.of_trial(@id, up_to: up_to))
+}
+
+// Each variety's rank, name and middle gain, in order. `up_to` has to be one of the pickings.
+pub fn Harvest.ranking(
+  self,
+  up_to: Int? = none,
+  reader: TestClient? = none,
+) -> List<(Int?, Text, Gain?)> {
+  found = @results(up_to: up_to, reader: reader)
+  expect up_to is none or found.up_to == up_to
+  found.ranking.map(it => (it.rank, it.name, it.middle))
+}
 
 // ## Entries and decisions
 

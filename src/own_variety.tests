@@ -10,21 +10,14 @@ import ./helpers {
 import ./layout
 import ./main { play, play_with }
 import ./model/plan { VarietyDetails }
-import ./model/ranking { Gain }
 import ./model/trial { TrialDetails }
 import ./people
 import ./reset
-import ./results
 import ./stages
 import ./trials
 import ./varieties
 
 with scenarios
-
-fn middles(client: TestClient, id: Str) -> List<(Text, Gain)> {
-  ranking = client.send(Server.results.of_trial(id)).ranking
-  ranking.filter_map(listed => listed.middle.map(it => (listed.name, it)))
-}
 
 test "a student isn't made a breeder while their trial is being planned or harvested" {
   play(() => {
@@ -40,7 +33,7 @@ test "a student isn't made a breeder while their trial is being planned or harve
     expect change_role(breeder, sam_id, :breeder) fails e and e.message == refusal
     expect role_of(breeder, sam_id) == :student
     expect sam.send(harvest.marking_lost([102, 103], :pests)) fails e and e.kind is :forbidden
-    expect middles(sam, id) == [("Jade", 100), ("Ruby", -200)]
+    expect harvest.ranking() == [(1, "Jade", 100), (2, "Ruby", -200), (none, "Onyx", none)]
   })
 }
 
@@ -106,7 +99,7 @@ test "a breeder with a variety can't run its harvest, and the first breeder can"
     (id, breeder, sam) = (copy harvest.id, copy harvest.breeder, copy harvest.sam)
     expect sam.send(Server.account.me()).role is :breeder
     expect harvest.plot(103).latest?.reading == :lost(:pests)
-    expect middles(sam, id) == [("Jade", 100), ("Ruby", -300)]
+    expect harvest.ranking() == [(1, "Jade", 100), (2, "Ruby", -300)]
 
     renamed = Edit.of(TrialDetails { name: "Spring" }, TrialDetails { name: "May" })
     expect sam.send(Server.trials.rename(id, renamed)) fails e and e.message == why
@@ -200,6 +193,6 @@ test "they can create and run another trial" {
     }
 
     sam.send(Server.stages.close(id))
-    expect middles(sam, id) == [("Ruby", 200)]
+    expect harvest.ranking() == [(1, "Ruby", 200), (none, "Jade", none), (none, "Onyx", none)]
   })
 }

@@ -1,21 +1,16 @@
 import test_tabs { becomes_true, css }
 import server/scenarios
-import ./helpers { Harvest, harvest_of, worked_harvest }
+import ./helpers { harvest_of, worked_harvest }
 import ./main { play }
 import ./stages
 
 with scenarios
 
-fn ranking_of(harvest: Harvest) -> List<(Int?, Text, Gain?)> {
-  harvest.sam.send(Server.results.of_trial(harvest.id)).ranking
-    .map(it => (it.rank, it.name, it.middle))
-}
-
 test "plots are scored within their row, and varieties are ranked by their middle gain" {
   play(() => {
     harvest = worked_harvest()
-    expect ranking_of(harvest) == [(1, "Ruby", 100.5), (2, "Jade", -24.75), (none, "Onyx", none)]
-    rows = harvest.sam.send(Server.results.of_trial(harvest.id)).rows
+    expect harvest.ranking() == [(1, "Ruby", 100.5), (2, "Jade", -24.75), (none, "Onyx", none)]
+    rows = harvest.results().rows
     expect rows[0].map(it => it.gain) == [none, 200, -100, none, none]
     expect rows[1].map(it => it.gain) == [none, 100.5, none, 50.5, none, none]
     expect rows[2].map(it => it.gain) == [none, none, -900, none]
@@ -28,13 +23,13 @@ test "an entry counts only while it's approved" {
     for number in [101, 104] { harvest.settle(number, 1_000) }
     harvest.weigh(102, 1_100)
     harvest.report_lost(103, :disease)
-    expect harvest.sam.send(Server.results.of_trial(harvest.id)).rows[0][1].outcome is :pending
+    expect harvest.results().rows[0][1].outcome is :pending
     harvest.approve([102])
-    expect ranking_of(harvest).all(it => it.0 is none)
+    expect harvest.ranking().all(it => it.0 is none)
     harvest.approve([103])
-    expect ranking_of(harvest)[0] == (1, "Ruby", 100)
+    expect harvest.ranking()[0] == (1, "Ruby", 100)
     harvest.send_back(101, :weigh_again)
-    expect ranking_of(harvest).all(it => it.0 is none)
+    expect harvest.ranking().all(it => it.0 is none)
   })
 }
 
@@ -45,7 +40,7 @@ test "varieties that tie share a rank" {
       harvest.settle(number, grams)
     }
 
-    expect ranking_of(harvest) == [(1, "Jade", 10), (1, "Ruby", 10), (3, "Onyx", -5)]
+    expect harvest.ranking() == [(1, "Jade", 10), (1, "Ruby", 10), (3, "Onyx", -5)]
   })
 }
 

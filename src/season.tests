@@ -4,7 +4,6 @@ import ./helpers { Deed, Harvest, harvest_of }
 import ./main { play }
 import ./model/record { Grams }
 import ./model/scoring { Outcome }
-import ./results
 import ./sheet
 import ./stages
 
@@ -100,11 +99,11 @@ fn Season.compare(self, harvest: Harvest) {
     }
 
     if unsettled.is_empty() { start = picking + 1 }
-    found = harvest.sam.send(Server.results.of_trial(harvest.id, up_to: picking + 1))
+    found = harvest.results(up_to: picking + 1)
     expect found.rows[0].map(it => it.outcome) == [0, 1, 2].map(it => @outcome(picking + 1, it))
   }
 
-  expect harvest.sam.send(Server.results.of_trial(harvest.id)).up_to == start
+  expect harvest.results().up_to == start
   expect harvest.breeder.send(Server.sheet.unsettled(harvest.id)).map(it => (it.picking, it.number))
     == unsettled
   expect harvest.summary().pickings.map(it => it.settled == it.plots)

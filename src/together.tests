@@ -105,7 +105,7 @@ test "the results, and what assistants may not see, last through a restart" {
 
     kill()
     start([])
-    expect harvest.sam.send(Server.results.of_trial(harvest.id)).ranking[0].middle == 200
+    expect harvest.results().ranking[0].middle == 200
     expect harvest.ada.send(Server.results.of_trial(harvest.id)) fails e and e.kind is :forbidden
   })
 }

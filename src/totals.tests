@@ -1,43 +1,33 @@
 // The results of a trial that's picked several times.
 import calls { Seen }
 import test_tabs { becomes_true, css }
-import server/scenarios { TestClient }
-import ./helpers { Harvest, five_plots_with_a_loss, harvest_of, settled_five_plots }
+import server/scenarios
+import ./helpers { five_plots_with_a_loss, harvest_of, settled_five_plots }
 import ./main { play }
-import ./model/ranking { Gain }
-import ./results
 import ./review
 import ./sheet
 import ./stages
 
 with scenarios
 
-// The last picking that they cover, and the varieties that have a rank.
-fn standings(
-  client: TestClient,
-  harvest: Harvest,
-  up_to: Int? = none,
-) -> (Int, List<(Text, Gain)>) {
-  found = client.send(Server.results.of_trial(harvest.id, up_to: up_to))
-  ranked = found.ranking.filter(it => it.rank is not none)
-  (found.up_to, ranked.filter_map(listed => listed.middle.map(it => (listed.name, it))))
-}
-
 test "the results start on the latest settled picking, and any other can be chosen" {
   play(() => {
     first = settled_five_plots()
     second = first.next()
-    expect standings(first.sam, first) == (1, [("Ruby", 200), ("Jade", -100)])
-    expect standings(first.sam, first, up_to: 2) == (2, [])
+    expect first.results().up_to == 1
+    expect first.ranking() == [(1, "Ruby", 200), (2, "Jade", -100)]
+    expect first.ranking(up_to: 2) == [(none, "Jade", none), (none, "Ruby", none)]
     second.settle_row([600, 400, 500, 900, 740])
-    expect standings(first.sam, first) == (2, [("Jade", 180), ("Ruby", 50)])
-    expect standings(first.sam, first, up_to: 1) == (1, [("Ruby", 200), ("Jade", -100)])
-    for missing in [-1, 0, 3, 99] { expect standings(first.sam, first, up_to: missing).0 == 2 }
+    expect first.results().up_to == 2
+    expect first.ranking() == [(1, "Jade", 180), (2, "Ruby", 50)]
+    expect first.ranking(up_to: 1) == [(1, "Ruby", 200), (2, "Jade", -100)]
+    for missing in [-1, 0, 3, 99] { expect first.results(up_to: missing).up_to == 2 }
 
     // Picking 2 is still settled, but not along with all before it.
     first.send_back(105, :weigh_again)
-    expect standings(first.sam, first) == (1, [("Ruby", 200)])
-    expect standings(first.sam, first, up_to: 2) == (2, [("Ruby", 50)])
+    expect first.results().up_to == 1
+    expect first.ranking() == [(1, "Ruby", 200), (none, "Jade", none)]
+    expect first.ranking(up_to: 2) == [(1, "Ruby", 50), (none, "Jade", none)]
   })
 }
 
@@ -46,9 +36,9 @@ test "a plot waits for a standard's picking that isn't approved" {
     second = settled_five_plots().next()
     second.settle_row([600, 400, 500, 900])
     second.weigh(105, 740)
-    expect standings(second.sam, second).0 == 1
-    expect standings(second.sam, second, up_to: 2) == (2, [("Ruby", 50)])
-    row = copy second.sam.send(Server.results.of_trial(second.id, up_to: 2)).rows[0]
+    expect second.results().up_to == 1
+    expect second.ranking(up_to: 2) == [(1, "Ruby", 50), (none, "Jade", none)]
+    row = copy second.results(up_to: 2).rows[0]
     expect row[3].score is :standard_pending
     expect row[4].outcome is :pending and row[4].pickings == [:weighed(600), :pending]
     expect second.sam.send(Server.sheet.unsettled(second.id)) fails e and e.kind is :forbidden
@@ -60,10 +50,11 @@ test "a plot waits for a standard's picking that isn't approved" {
 test "a standard that's lost in picking 2 is skipped from then on, and used before then" {
   play(() => {
     second = five_plots_with_a_loss()
-    expect standings(second.sam, second) == (2, [("Jade", 230), ("Ruby", -70)])
-    row = copy second.sam.send(Server.results.of_trial(second.id)).rows[0]
+    expect second.results().up_to == 2
+    expect second.ranking() == [(1, "Jade", 230), (2, "Ruby", -70)]
+    row = copy second.results().rows[0]
     expect row.map(it => it.baseline) == [none, 1_170, none, 1_170, none]
-    expect standings(second.sam, second, up_to: 1) == (1, [("Ruby", 200), ("Jade", -100)])
+    expect second.ranking(up_to: 1) == [(1, "Ruby", 200), (2, "Jade", -100)]
 
     third = second.next()
     expect third.breeder.send(Server.sheet.unsettled(third.id)).map(it => it.number)
@@ -74,16 +65,17 @@ test "a standard that's lost in picking 2 is skipped from then on, and used befo
       third.settle(number, grams)
     }
 
-    expect standings(third.sam, third) == (3, [("Jade", 350), ("Ruby", -150)])
+    expect third.results().up_to == 3
+    expect third.ranking() == [(1, "Jade", 350), (2, "Ruby", -150)]
     for up_to in 1..=3 {
-      expect standings(third.ada, third, up_to: up_to) fails e and e.kind is :forbidden
+      expect third.results(up_to: up_to, reader: third.ada) fails e and e.kind is :forbidden
     }
 
     third.breeder.send(Server.stages.close(third.id))
-    expect [1, 2, 3].map(it => standings(third.ada, third, up_to: it).1) == [
-      [("Ruby", 200), ("Jade", -100)],
-      [("Jade", 230), ("Ruby", -70)],
-      [("Jade", 350), ("Ruby", -150)],
+    expect [1, 2, 3].map(it => third.ranking(up_to: it, reader: third.ada)) == [
+      [(1, "Ruby", 200), (2, "Jade", -100)],
+      [(1, "Jade", 230), (2, "Ruby", -70)],
+      [(1, "Jade", 350), (2, "Ruby", -150)],
     ]
   })
 }
@@ -98,14 +90,16 @@ test "a plot that's lost in picking 1 has no score, until it's reopened and weig
 
     second.weigh(102, 400)
     first.lose([102])
-    expect standings(first.sam, first) == (2, [("Jade", 180)])
-    expect standings(first.sam, first, up_to: 1) == (1, [("Jade", -100)])
+    expect first.results().up_to == 2
+    expect first.ranking() == [(1, "Jade", 180), (none, "Ruby", none)]
+    expect first.ranking(up_to: 1) == [(1, "Jade", -100), (none, "Ruby", none)]
     first.send_back(102, :look_again)
     first.weigh(102, 700)
     waiting = first.breeder.send(Server.sheet.unsettled(first.id))
     expect waiting.map(it => it.latest?.reading) == [:weighed(700), :weighed(400)]
     first.breeder.send(Server.review.approve(first.id, Seen.of(waiting.map(it => it.version))))
-    expect standings(first.sam, first) == (2, [("Jade", 180), ("Ruby", 50)])
+    expect first.results().up_to == 2
+    expect first.ranking() == [(1, "Jade", 180), (2, "Ruby", 50)]
   })
 }
 
@@ -117,10 +111,11 @@ test "a plot with 100,000 g in each of 8 pickings weighs 800,000 g" {
       harvest.settle_row([100_000, 0, 100_000])
     }
 
-    found = harvest.sam.send(Server.results.of_trial(harvest.id))
+    found = harvest.results()
     expect found.rows[0].map(it => it.outcome)
       == [:weighed(800_000), :weighed(0), :weighed(800_000)]
-    expect standings(harvest.sam, harvest) == (8, [("Ruby", -800_000)])
+    expect found.up_to == 8
+    expect harvest.ranking() == [(1, "Ruby", -800_000), (none, "Jade", none), (none, "Onyx", none)]
   })
 }
 

@@ -3,7 +3,6 @@ import server/scenarios
 import ./helpers { old_harvest }
 import ./main { play_with }
 import ./model/oddity { Spread }
-import ./results
 import ./sheet
 import ./spreadsheet
 
@@ -26,8 +25,7 @@ const old_lines: List<Text> = [
 test "an earlier release's harvest opens with the same ranking, histories and spreadsheet" {
   play_with(old_data, () => {
     harvest = old_harvest()
-    ranking = harvest.sam.send(Server.results.of_trial(harvest.id)).ranking
-    expect ranking.map(it => (it.rank, it.name, it.middle)) == [(1, "Ruby", 200), (2, "Jade", -100)]
+    expect harvest.ranking() == [(1, "Ruby", 200), (2, "Jade", -100)]
     expect harvest.sam.send(Server.spreadsheet.plots_csv(harvest.id))
       == old_lines.map(it => "{it}\r\n").join("")
 

@@ -5,7 +5,6 @@ import server/scenarios { TestClient }
 import ./helpers { old_planning, planted_trial, signed_in }
 import ./main { play, play_with }
 import ./model/plan { VarietyDetails, VarietyName }
-import ./results
 import ./stages
 import ./varieties
 
@@ -91,9 +90,10 @@ test "or both can stay, through other changes of the plan and to the trial's clo
     (breeder, id) = (copy planning.breeder, copy planning.id)
     breeder.send(Server.varieties.add(id, VarietyDetails { name: "Ruby" }))
     _ = breeder.send(Server.varieties.rename_standard(id, Edit.of("Provider", "Contender")))
-    planning.start().settle_row([400, 700, 600, 500, 600])
+    harvest = planning.start()
+    harvest.settle_row([400, 700, 600, 500, 600])
     breeder.send(Server.stages.close(id))
-    expect planning.sam.send(Server.results.of_trial(id)).ranking.map(it => (it.name, it.middle))
-      == [("Blue Lake", 200), ("Blue  Lake", -100), ("Ruby", none)]
+    expect harvest.ranking()
+      == [(1, "Blue Lake", 200), (2, "Blue  Lake", -100), (none, "Ruby", none)]
   })
 }
