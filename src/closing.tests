@@ -1,14 +1,62 @@
-// What the breeder is told before a trial closes.
+// Closing a trial, and what the breeder is told before it.
+import calls
 import test_tabs { BrowserTab, css, wait }
 import server/scenarios
-import ./helpers { Harvest, dialog_warnings, settled_five_plots }
+import ./helpers { Harvest, dialog_warnings, harvest_of, settled_five_plots }
 import ./main { play }
 import ./model/plan { VarietyName }
+import ./results
 import ./sheet
+import ./stages
+import ./trials
 
-with scenarios
+with scenarios, test_tabs
 
-with test_tabs
+test "a trial closes only when every picking is settled" {
+  play(() => {
+    first = harvest_of(["SRS"])
+    for number in [101, 102] { first.settle(number, 900) }
+    second = first.next()
+    for number in [101, 103] { second.settle(number, 900) }
+    for (picking, number) in [(first, 103), (second, 102)] {
+      expect first.breeder.send(Server.stages.close(first.id)) fails e
+        and e.message
+          == "Plot {number} still needs an approved weight in picking {picking.picking}, or to be marked lost."
+      picking.settle(number, 0)
+    }
+
+    first.breeder.send(Server.stages.close(first.id))
+  })
+}
+
+test "once a trial closes, assistants see the varieties, and nobody can change anything" {
+  play(() => {
+    harvest = harvest_of(["SRS"])
+    (id, breeder) = (copy harvest.id, copy harvest.breeder)
+    for number in [101, 102, 103] { harvest.settle(number, 1_000) }
+    expect harvest.ada.send(Server.results.of_trial(id)) fails e and e.kind is :forbidden
+    expect harvest.ada.send(Server.stages.close(id)) fails e and e.kind is :forbidden
+    breeder.send(Server.stages.close(id))
+    expect harvest.ada.send(Server.results.of_trial(id)).rows[0][1].name == "Ruby"
+
+    closed = "This trial has closed, and can't be changed."
+    details = breeder.send(Server.trials.one(id)).details
+    expect harvest.ada.send(harvest.weighing(102, 5)) fails e and e.message == closed
+    expect breeder.send(Server.trials.rename(id, calls.Edit.of(details, details))) fails e
+      and e.message == closed
+    for call in [
+      harvest.sending_back(102, :weigh_again),
+      harvest.marking_lost([102], :pests),
+      Server.stages.back_to_planning(id),
+      Server.stages.start_harvest(id),
+      Server.trials.delete(id, calls.Seen.of(details)),
+    ] {
+      expect breeder.send(call) fails e and e.message == closed
+    }
+  })
+}
+
+// ## The dialog
 
 const loss_warning = "Plots that are marked lost are left out of the final ranking, earlier weights and all. A plot with nothing to pick needs an approved 0 g instead."
 
@@ -29,6 +77,60 @@ fn closing_dialog(harvest: Harvest, screen: Str = "ranking") -> BrowserTab {
 }
 
 fn named_as_unscored(tab: BrowserTab) -> List<Text> { tab.texts(css("dialog .alert li")) }
+
+test "the breeder settles what's left, and then closes the trial" {
+  play(() => {
+    harvest = harvest_of(["SRSJS"])
+    for number in [101, 102] { harvest.settle(number, 1_000) }
+    harvest.weigh(103, 900)
+    expect harvest.breeder.send(Server.stages.close(harvest.id)) fails e
+      and e.message == "Plot 103 still needs an approved weight in picking 1, or to be marked lost."
+
+    tab = harvest.breeder.open_tab("/trials/{harvest.id}/review")
+    expect tab.is_visible("2 of 5 plots settled, 1 waiting for approval")
+    expect tab.texts(css("[role=tab] .badge")) == ["1"]
+    for (part, width) in [("approved", "40%"), ("submitted", "20%")] {
+      expect (tab.attribute(css(".progress .is-{part}"), "style") else "").contains(width)
+    }
+
+    tab.click("Close the trial")
+    expect tab.texts(css("dialog small")) == ["plot 103", "plots 104, 105"]
+      and tab.is_disabled("Close for good")
+    tab.click("Mark these lost")
+    tab.type("Lost to", "Weather or flooding")
+    tab.click("Mark as lost")
+    tab.click("Not yet")
+    tab.click("Approve plot 103")
+    tab.click("Close the trial")
+    tab.click("Close for good")
+    expect tab.is_visible("Closed") and not tab.is_visible("Close the trial")
+  })
+}
+
+test "the breeder is shown what each picking needs before the trial can close" {
+  play(() => {
+    second = settled_five_plots(unplanted: ["Onyx"]).next()
+    second.settle_row([600, 400, 500])
+    second.weigh(105, 740)
+    third = second.next()
+    tab = third.breeder.open_tab("/trials/{third.id}/review")
+    tab.click("Close the trial")
+    expect tab.texts(css("dialog h3, dialog small"))
+      == ["Picking 2", "plot 105", "plot 104", "Picking 3", "plots 101, 102, 103, 104, 105"]
+    expect tab.is_disabled("Close for good") and tab.has_text(css("dialog .alert"), "remove it")
+    tab.click(css("dialog ul:first-of-type button"))
+    expect tab.screen().contains("This is from picking 2 on.")
+    tab.type("Lost to", "Disease")
+    tab.click("Mark as lost")
+    expect tab.texts(css("dialog small")) == ["plot 105", "plots 101, 102, 103, 105"]
+
+    third.breeder.send(third.removing())
+    third.breeder.send(second.approving([105]))
+    wait(15s)
+    tab.click("Close for good")
+    expect tab.is_visible("Closed")
+  })
+}
 
 test "the breeder is warned before losing a picking's plots, and before closing with no score" {
   play(() => {
@@ -93,6 +195,24 @@ test "every variety that was never planted is named too, and the list starts in 
   })
 }
 
+test "a late press closes the trial, unless a variety has lost its score meanwhile" {
+  (lost, is_closed) = each((103, true), (104, false))
+  play(() => {
+    second = settled_five_plots().next()
+    second.settle_row([0, 0, 0, 0, 0])
+    tab = closing_dialog(second)
+    tab.set_network(:late_request(5s))
+    tab.click("Close for good")
+    second.lose([lost])
+    wait(20s)
+    expect (second.summary().stage is :closed) == is_closed
+    if is_closed { return }
+    expect named_as_unscored(tab) == ["Jade"] and tab.screen().contains("wasn't closed")
+    tab.click("Close for good")
+    expect tab.is_visible("Closed")
+  })
+}
+
 // ## Any season
 
 type Plot = Int where 101 <= it <= 105
@@ -132,23 +252,5 @@ test "the dialog warns of each loss that it offers, and foretells the final rank
     tab.click("Close for good")
     expect tab.is_visible("Closed")
     expect named == tab.texts(css(".ranking tr:not(:has(.gain)) a"))
-  })
-}
-
-test "a late press closes the trial, unless a variety has lost its score meanwhile" {
-  (lost, is_closed) = each((103, true), (104, false))
-  play(() => {
-    second = settled_five_plots().next()
-    second.settle_row([0, 0, 0, 0, 0])
-    tab = closing_dialog(second)
-    tab.set_network(:late_request(5s))
-    tab.click("Close for good")
-    second.lose([lost])
-    wait(20s)
-    expect (second.summary().stage is :closed) == is_closed
-    if is_closed { return }
-    expect named_as_unscored(tab) == ["Jade"] and tab.screen().contains("wasn't closed")
-    tab.click("Close for good")
-    expect tab.is_visible("Closed")
   })
 }

@@ -1,9 +1,7 @@
 import test_tabs { becomes_true, wait }
 import server/scenarios { TestClient, anonymous, checkpoint }
 import ./account
-import ./helpers {
-  Harvest, change_role, id_of, invited, joined, mailed_code, planted_trial, role_of, signed_in,
-}
+import ./helpers { Harvest, change_role, id_of, invited, joined, mailed_code, planted_trial, role_of, signed_in }
 import ./main { play }
 import ./people
 import ./reset

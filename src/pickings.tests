@@ -108,23 +108,6 @@ test "each picking has its own entries, decisions and limit of 20 in a row" {
   })
 }
 
-test "a trial closes only when every picking is settled" {
-  play(() => {
-    first = harvest_of(["SRS"])
-    for number in [101, 102] { first.settle(number, 900) }
-    second = first.next()
-    for number in [101, 103] { second.settle(number, 900) }
-    for (picking, number) in [(first, 103), (second, 102)] {
-      expect first.breeder.send(Server.stages.close(first.id)) fails e
-        and e.message
-          == "Plot {number} still needs an approved weight in picking {picking.picking}, or to be marked lost."
-      picking.settle(number, 0)
-    }
-
-    first.breeder.send(Server.stages.close(first.id))
-  })
-}
-
 // ## At the same time
 
 test "two breeders who press it at once open one picking, even if it gets an entry at once" {
@@ -224,30 +207,5 @@ test "the review names each entry's picking, and approves them together" with te
     expect [102, 103].map(it => first.plot(it).latest?.status) == [:approved, :approved]
     expect [101, 102, 103].map(it => second.plot(it).latest?.status)
       == [:submitted, :approved, :sent_back(:weigh_again)]
-  })
-}
-
-test "the breeder is shown what each picking needs before the trial can close" with test_tabs {
-  play(() => {
-    second = settled_five_plots(unplanted: ["Onyx"]).next()
-    second.settle_row([600, 400, 500])
-    second.weigh(105, 740)
-    third = second.next()
-    tab = third.breeder.open_tab("/trials/{third.id}/review")
-    tab.click("Close the trial")
-    expect tab.texts(css("dialog h3, dialog small"))
-      == ["Picking 2", "plot 105", "plot 104", "Picking 3", "plots 101, 102, 103, 104, 105"]
-    expect tab.is_disabled("Close for good") and tab.has_text(css("dialog .alert"), "remove it")
-    tab.click(css("dialog ul:first-of-type button"))
-    expect tab.screen().contains("This is from picking 2 on.")
-    tab.type("Lost to", "Disease")
-    tab.click("Mark as lost")
-    expect tab.texts(css("dialog small")) == ["plot 105", "plots 101, 102, 103, 105"]
-
-    third.breeder.send(third.removing())
-    third.breeder.send(second.approving([105]))
-    wait(15s)
-    tab.click("Close for good")
-    expect tab.is_visible("Closed")
   })
 }

@@ -1,9 +1,10 @@
-// What the breeder is told before a harvest starts.
+// Starting a harvest, what the breeder is told before it, and going back to planning.
+import calls
 import test_tabs { BrowserTab, css, wait }
 import server/scenarios { TestClient, anonymous }
 import ./helpers {
-  Harvest, as_first_numbered, dialog_warnings, invited, planned_five_plots, planted_trial,
-  signed_in,
+  Harvest, as_first_numbered, dialog_warnings, harvest_of, invited, planned_five_plots,
+  planted_trial, signed_in,
 }
 import ./layout
 import ./main { play }
@@ -11,11 +12,53 @@ import ./model/plan { VarietyDetails }
 import ./model/trial { Stage }
 import ./results
 import ./sheet
+import ./stages
+import ./trials
 import ./varieties
 
-with scenarios
+with scenarios, test_tabs
 
-with test_tabs
+test "the harvest can't start until some plot could be scored" {
+  play(() => {
+    breeder = signed_in("breeder")
+    id = planted_trial(breeder, [each("", "SS", "RSJ"), "S"].filter(it => not it.is_empty()))
+    expect breeder.send(Server.stages.start_harvest(id)) fails e
+      and e.message == "Plant at least one new variety between two standards first."
+  })
+}
+
+test "starting the harvest fixes the plan, until the breeder goes back" {
+  play(() => {
+    breeder = signed_in("breeder")
+    id = planted_trial(breeder, ["SRS"])
+    tab = breeder.open_tab("/trials/{id}/layout")
+    tab.click("Start the harvest")
+    tab.click("Start")
+    fixed = "The harvest has started, so the plan is fixed."
+    expect breeder.send(Server.layout.add_plot(id, as_first_numbered(), 0, :standard)) fails e
+      and e.message == fixed
+    expect breeder.send(Server.varieties.add(id, VarietyDetails { name: "Late" })) fails e
+      and e.message == fixed
+    details = breeder.send(Server.trials.one(id)).details
+    expect breeder.send(Server.trials.delete(id, calls.Seen.of(details))) fails e
+      and e.message == fixed
+
+    tab.click("More")
+    tab.click("Back to planning")
+    breeder.send(Server.layout.add_plot(id, as_first_numbered(), 0, :standard))
+  })
+}
+
+test "a trial can't go back to planning after its first entry" {
+  play(() => {
+    harvest = harvest_of(["SRS"])
+    harvest.weigh(102, 900)
+    expect harvest.breeder.send(Server.stages.back_to_planning(harvest.id)) fails e
+      and e.message.starts_with("Entries have been made")
+  })
+}
+
+// ## The dialog
 
 fn starting_dialog(breeder: TestClient, id: Str, screen: Str = "varieties") -> BrowserTab {
   tab = breeder.open_tab("/trials/{id}/{screen}")

@@ -47,15 +47,6 @@ test "a weight needs a plot that exists, and a harvest that has started" {
   })
 }
 
-test "a trial can't go back to planning after its first entry" {
-  play(() => {
-    harvest = harvest_of(["SRS"])
-    harvest.weigh(102, 900)
-    expect harvest.breeder.send(Server.stages.back_to_planning(harvest.id)) fails e
-      and e.message.starts_with("Entries have been made")
-  })
-}
-
 test "a plot takes 20 entries in a row, and then waits for the breeder" {
   play(() => {
     harvest = harvest_of(["SRS"])
