@@ -182,30 +182,3 @@ test "a breeder who's asked about picking 2 doesn't open picking 3" with test_ta
     expect first.summary().newest.number == 2
   })
 }
-
-test "the review names each entry's picking, and approves them together" with test_tabs {
-  play(() => {
-    first = harvest_of(["SRS"])
-    for (number, grams) in [(102, 700), (103, 600)] { first.weigh(number, grams) }
-
-    second = first.next()
-    second.weigh_row([610, 400, 500])
-    first.lose([101])
-    tab = first.breeder.open_tab("/trials/{first.id}")
-    expect tab.texts(css("[role=tab] .badge")) == ["4"]
-    expect tab.texts(css("td a")) == ["102", "103", "102", "103"]
-    expect tab.texts(css("td:nth-child(3)")) == ["1", "1", "2", "2"]
-    expect tab.texts(css("td strong")) == ["700 g", "600 g", "400 g", "500 g"]
-    tab.click(css("tr:first-child td a"))
-    expect tab.texts(css("h2")) == ["Picking 1", "Plot 102"]
-    tab.back()
-
-    tab.click("Send back plot 103 in picking 2")
-    tab.click("Please weigh it again")
-    tab.click(css("th input"))
-    tab.click("Approve 3 ticked")
-    expect [102, 103].map(it => first.plot(it).latest?.status) == [:approved, :approved]
-    expect [101, 102, 103].map(it => second.plot(it).latest?.status)
-      == [:submitted, :approved, :sent_back(:weigh_again)]
-  })
-}

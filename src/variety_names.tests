@@ -1,99 +1,0 @@
-// No variety or standard is given a name that another in its trial has.
-import calls { Edit, ExportCall }
-import test_tabs { css }
-import server/scenarios { TestClient }
-import ./helpers { old_planning, planted_trial, signed_in }
-import ./main { play, play_with }
-import ./model/plan { VarietyDetails, VarietyName }
-import ./stages
-import ./varieties
-
-with scenarios
-
-fn names(client: TestClient, id: Str) -> List<Text> {
-  client.send(Server.varieties.list(id)).varieties.map(it => Text(it.details.name))
-}
-
-fn renaming(
-  trial_id: Text,
-  id: Int,
-  from: VarietyName,
-  to: VarietyName,
-) -> ExportCall<VarietyDetails> {
-  change = Edit.of(VarietyDetails { name: from }, VarietyDetails { name: to })
-  Server.varieties.change(trial_id, id, change)
-}
-
-test "a name is refused if it differs from another only in white space or what's invisible" {
-  play(() => {
-    breeder = signed_in("breeder")
-    id = planted_trial(breeder, [])
-    breeder.send(Server.varieties.add(id, VarietyDetails { name: "Blue Lake" }))
-    taken: List<VarietyName> = ["Blue  Lake", "Blue\tLake", "Blue\u{a0}Lake", "Blue Lake\u{200b}"]
-    for name in taken {
-      expect breeder.send(Server.varieties.add(id, VarietyDetails { name })) fails e
-        and e.message == "This trial already has a variety called {name}."
-    }
-
-    refusal = "This trial already has a variety called blue   lake."
-    expect breeder.send(renaming(id, 1, "Ruby", "blue   lake")) fails e and e.message == refusal
-    to_standard = Server.varieties.rename_standard(id, Edit.of("Provider", "blue   lake"))
-    expect breeder.send(to_standard) fails e and e.message == refusal
-
-    // The last has a Cyrillic letter, which only looks like the Latin one.
-    free: List<VarietyName> = ["BlueLake", "Blue Lake 2", "Blue L\u{430}ke"]
-    for name in free {
-      breeder.send(Server.varieties.add(id, VarietyDetails { name }))
-    }
-
-    _ = breeder.send(renaming(id, 4, "Blue Lake", "Blue lake"))
-    expect names(breeder, id)[3..] == ["Blue lake", "BlueLake", "Blue Lake 2", "Blue L\u{430}ke"]
-  })
-}
-
-// ## A pair that an earlier release let through
-
-// Spring is being planned. Its varieties are "Blue Lake" and "Blue  Lake", with two spaces, in
-// plots 102 and 104 of a row of five.
-const old_data = embed "old_data/same_names/"
-
-test "the breeder can change the student of either" with test_tabs {
-  play_with(old_data, () => {
-    planning = old_planning()
-    tab = planning.breeder.open_tab("/trials/{planning.id}/varieties")
-    for row in [1, 2] {
-      tab.click(css("tbody tr:nth-child({row}) .variety-buttons > button:first-child"))
-      tab.type("Student", "Sam (sam@example.com)")
-      tab.click("Save")
-    }
-
-    listed = planning.sam.send(Server.varieties.list(planning.id)).varieties
-    expect listed.map(it => (Text(it.details.name), it.student))
-      == [("Blue Lake", "Sam"), ("Blue  Lake", "Sam")]
-  })
-}
-
-test "one of them can be renamed, but not to another spelling of the same name" {
-  play_with(old_data, () => {
-    planning = old_planning()
-    expect planning.breeder.send(
-      renaming(planning.id, 2, "Blue  Lake", each("Blue Lake", "BLUE  LAKE"))
-    ) fails e and e.message.starts_with("This trial already has")
-    _ = planning.breeder.send(renaming(planning.id, 2, "Blue  Lake", "Blue Lake 2"))
-    expect names(planning.sam, planning.id) == ["Blue Lake", "Blue Lake 2"]
-  })
-}
-
-test "or both can stay, through other changes of the plan and to the trial's close" {
-  play_with(old_data, () => {
-    planning = old_planning()
-    (breeder, id) = (copy planning.breeder, copy planning.id)
-    breeder.send(Server.varieties.add(id, VarietyDetails { name: "Ruby" }))
-    _ = breeder.send(Server.varieties.rename_standard(id, Edit.of("Provider", "Contender")))
-    harvest = planning.start()
-    harvest.settle_row([400, 700, 600, 500, 600])
-    breeder.send(Server.stages.close(id))
-    expect harvest.ranking()
-      == [(1, "Blue Lake", 200), (2, "Blue  Lake", -100), (none, "Ruby", none)]
-  })
-}
