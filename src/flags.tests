@@ -1,9 +1,9 @@
 // The flags on odd weights, as the review and the field sheet show them.
 import test_tabs { BrowserTab, becomes_true, css }
-import server/scenarios
 import server/scenarios { TestClient }
 import ./helpers { Harvest, harvest_of, planted_trial }
 import ./main { play }
+import ./model/oddity { Spread }
 import ./model/record { Grams }
 import ./sheet
 import ./stages
@@ -134,6 +134,21 @@ test "a flag keeps to its picking, and follows losses and entries without a relo
     second.weigh(102, 1_200)
     wider = "Unusually light for its variety (others: 950 to 1,200 g)"
     expect becomes_true(15s, () => tabs.all(it => flags_on(it) == [wider]))
+  })
+}
+
+test "a weight that a loss has set aside isn't flagged, and doesn't count towards a flag" {
+  play(() => {
+    first = harvest_of(["SRSJSS"])
+    first.settle(101, 900)
+    second = first.next()
+    second.weigh_row([100, 110, 120, 130, 500, 9_000])
+
+    first.lose([106])
+    expect [105, 106].map(it => second.plot(it).oddity)
+      == [:for_variety(:heavy, Spread { lightest: 100, heaviest: 120 }), none]
+    first.lose([101])
+    expect second.plot(105).oddity is none
   })
 }
 

@@ -298,16 +298,3 @@ test "a row that moves up while the breeder is asked to confirm isn't removed" w
     expect names(breeder, id) == ["101 Provider, 102 Jade"]
   })
 }
-
-test "a plot's name can be shown on one line with the keyboard alone" with test_tabs {
-  play(() => {
-    id = planted_trial(signed_in("breeder"), ["SRS"])
-    tab = invited("Sam", each(:student, :breeder)).0.open_tab("/trials/{id}/layout")
-    for _ in 0..30 {
-      if not tab.is_focused("Plot 102, Ruby") { tab.press("tab") }
-    }
-
-    wait(1s)
-    expect tab.is_focused("Plot 102, Ruby") and tab.texts(css("[role=tooltip]")) == ["Ruby"]
-  })
-}

@@ -3,7 +3,6 @@ import calls { Seen }
 import server/scenarios
 import ./helpers { Harvest, harvest_of }
 import ./main { play }
-import ./model/oddity { Spread }
 import ./model/record { Reading }
 import ./review
 import ./sheet
@@ -78,20 +77,5 @@ test "a loss is approved together with its plot's later weight, whichever is lis
     listed = if each(true, false) { versions } else { versions.reversed() }
     first.breeder.send(Server.review.approve(first.id, Seen.of(listed)))
     expect second.plot(102).latest?.status == :approved and second.plot(102).lost_in == 1
-  })
-}
-
-test "a weight that a loss has set aside isn't flagged, and doesn't count towards a flag" {
-  play(() => {
-    first = harvest_of(["SRSJSS"])
-    first.settle(101, 900)
-    second = first.next()
-    second.weigh_row([100, 110, 120, 130, 500, 9_000])
-
-    first.lose([106])
-    expect [105, 106].map(it => second.plot(it).oddity)
-      == [:for_variety(:heavy, Spread { lightest: 100, heaviest: 120 }), none]
-    first.lose([101])
-    expect second.plot(105).oddity is none
   })
 }

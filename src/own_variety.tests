@@ -3,18 +3,41 @@ import calls { Edit, Seen }
 import test_tabs { css }
 import server/scenarios { TestClient, anonymous, checkpoint, start }
 import ./account
-import ./helpers { Harvest, as_first_numbered, change_role, id_of, invited, mailed_code, old_harvest, planted_trial, returning, role_of, signed_in, trial_named }
+import ./helpers {
+  Harvest, as_first_numbered, change_role, id_of, invited, mailed_code, new_trial, old_harvest,
+  planted_trial, returning, role_of, signed_in, trial_named,
+}
 import ./layout
 import ./main { play, play_with }
 import ./model/plan { VarietyDetails }
 import ./model/trial { TrialDetails }
 import ./people
 import ./reset
+import ./results
+import ./roles { Role }
 import ./stages
 import ./trials
 import ./varieties
 
 with scenarios
+
+test "only a student can have a variety, and can't then become an assistant" {
+  play(() => {
+    (breeder, (_, sam_id), (_, ada_id)) =
+      (signed_in("breeder"), invited("Sam"), invited("Ada", :assistant))
+    id = new_trial(breeder)
+    for_ada = VarietyDetails { name: "Ruby", student_id: ada_id }
+    expect breeder.send(Server.varieties.add(id, for_ada)) fails e
+      and e.message == "That person isn't a student."
+
+    for_sam = VarietyDetails { name: "Ruby", student_id: sam_id }
+    breeder.send(Server.varieties.add(id, for_sam))
+    expect breeder.send(Server.varieties.change(id, 1, Edit.of(for_sam, for_ada))) fails e
+      and e.message == "That person isn't a student."
+    expect change_role(breeder, sam_id, :assistant) fails e
+      and e.message == "Sam has a variety in Spring, so can't be an assistant until that closes."
+  })
+}
 
 test "a student isn't made a breeder while their trial is being planned or harvested" {
   play(() => {
@@ -31,22 +54,6 @@ test "a student isn't made a breeder while their trial is being planned or harve
     expect role_of(breeder, sam_id) == :student
     expect sam.send(harvest.marking_lost([102, 103], :pests)) fails e and e.kind is :forbidden
     expect harvest.ranking() == [(1, "Jade", 100), (2, "Ruby", -200), (none, "Onyx", none)]
-  })
-}
-
-test "nor by a second invitation, and their first link still makes a student" {
-  play(() => {
-    (breeder, since) = (signed_in("breeder"), checkpoint())
-    breeder.send(Server.people.invite("Ivy", "ivy@example.com", :student))
-    first_code = mailed_code("Ivy", since)
-    _ = planted_trial(breeder, ["SRS"], rubys_student: id_of(breeder, "Ivy"))
-    for address in ["ivy@example.com", "IVY@example.com"] {
-      expect breeder.send(Server.people.invite("Ivy", address, :breeder)) fails e
-        and e.message == "Ivy has a variety in Spring, so can't be a breeder until that closes."
-    }
-
-    anonymous().send(Server.reset.set_password(first_code, "a-password"))
-    expect signed_in("Ivy").send(Server.account.me()).role is :student
   })
 }
 
@@ -77,6 +84,105 @@ test "they can be made a breeder once no open trial has a variety of theirs" {
     change_role(breeder, sam_id, :breeder)
     expect role_of(breeder, sam_id) == :breeder
     expect sam.send(Server.varieties.list(spring)).varieties[0].student == "Sam"
+  })
+}
+
+// ## Someone who hasn't accepted their invitation
+
+test "nor by a second invitation, and their first link still makes a student" {
+  play(() => {
+    (breeder, since) = (signed_in("breeder"), checkpoint())
+    breeder.send(Server.people.invite("Ivy", "ivy@example.com", :student))
+    first_code = mailed_code("Ivy", since)
+    _ = planted_trial(breeder, ["SRS"], rubys_student: id_of(breeder, "Ivy"))
+    for address in ["ivy@example.com", "IVY@example.com"] {
+      expect breeder.send(Server.people.invite("Ivy", address, :breeder)) fails e
+        and e.message == "Ivy has a variety in Spring, so can't be a breeder until that closes."
+    }
+
+    anonymous().send(Server.reset.set_password(first_code, "a-password"))
+    expect signed_in("Ivy").send(Server.account.me()).role is :student
+  })
+}
+
+// Ivy is invited as a student, and credited with Ruby before she has accepted.
+fn credit_ivy(breeder: TestClient) -> (Text, Text) {
+  breeder.send(Server.people.invite("Ivy", "ivy@example.com", :student))
+  ivy_id = id_of(breeder, "Ivy")
+  (planted_trial(breeder, ["SRS"], rubys_student: ivy_id), ivy_id)
+}
+
+test "a second invitation can't make an assistant of someone with a variety" {
+  play(() => {
+    breeder = signed_in("breeder")
+    (id, ivy_id) = credit_ivy(breeder)
+    if each(false, true) { breeder.send(Server.stages.start_harvest(id)) }
+    for address in ["ivy@example.com", "IVY@example.com"] {
+      expect breeder.send(Server.people.invite("Ivy", address, :assistant)) fails e
+        and e.message == "Ivy has a variety in Spring, so can't be an assistant until that closes."
+    }
+
+    expect role_of(breeder, ivy_id) == :student
+    breeder.send(Server.people.invite("Ivy", "ivy@example.com", :student))
+  })
+}
+
+test "nor can withdrawing their invitation, which would free their address" {
+  play(() => {
+    breeder = signed_in("breeder")
+    (_, ivy_id) = credit_ivy(breeder)
+    expect breeder.send(Server.people.withdraw(ivy_id)) fails e
+      and e.message
+        == "Ivy has a variety in Spring, so can't be removed until that closes. Disable them instead."
+    breeder.send(Server.people.set_disabled(ivy_id, true))
+    expect breeder.send(Server.people.invite("Ivy", "ivy@example.com", :assistant)) fails _
+    expect role_of(breeder, ivy_id) == :student
+  })
+}
+
+test "someone invited can't shed their variety by joining afresh at that address" {
+  play(() => {
+    (breeder, at_first) = (signed_in("breeder"), checkpoint())
+    (_, ivy_id) = credit_ivy(breeder)
+    _ = mailed_code("Ivy", at_first)  // Her invitation arrives first.
+    since = checkpoint()
+    _ = anonymous().post_call(Server.account.join("Ivy", "ivy@example.com", "a-password", none))
+    joining = Server.account.join("Ivy", "ivy@example.com", "a-password", mailed_code("Ivy", since))
+    expect anonymous().send(joining) fails e and e.code == "invited"
+    expect id_of(breeder, "Ivy") == ivy_id and role_of(breeder, ivy_id) == :student
+  })
+}
+
+test "once their trial has closed, they can be made an assistant or removed" {
+  play(() => {
+    breeder = signed_in("breeder")
+    (id, ivy_id) = credit_ivy(breeder)
+    breeder.send(Server.stages.start_harvest(id))
+    Harvest { id, breeder, ada: anonymous(), sam: anonymous() }.lose([101, 102, 103])
+    breeder.send(Server.stages.close(id))
+    breeder.send(
+      each(
+        Server.people.invite("Ivy", "ivy@example.com", :assistant),
+        Server.people.set_role(ivy_id, Seen.of(Role.student), :assistant),
+      )
+    )
+    expect role_of(breeder, ivy_id) == :assistant
+    breeder.send(Server.people.withdraw(ivy_id))
+    expect role_of(breeder, ivy_id) is none
+  })
+}
+
+test "a closed trial still names a student whose invitation has been withdrawn" {
+  play(() => {
+    breeder = signed_in("breeder")
+    (id, ivy_id) = credit_ivy(breeder)
+    breeder.send(Server.stages.start_harvest(id))
+    Harvest { id, breeder, ada: anonymous(), sam: anonymous() }.lose([101, 102, 103])
+    breeder.send(Server.stages.close(id))
+    final = breeder.send(Server.results.of_trial(id))
+    breeder.send(Server.people.withdraw(ivy_id))
+    expect breeder.send(Server.varieties.list(id)).varieties[0].student == "Ivy"
+    expect breeder.send(Server.results.of_trial(id)) == final
   })
 }
 

@@ -1,14 +1,11 @@
 import test_tabs { becomes_true, wait }
 import server/scenarios { TestClient, anonymous, checkpoint }
 import ./account
-import ./helpers { Harvest, change_role, id_of, invited, joined, mailed_code, planted_trial, role_of, signed_in }
+import ./helpers { change_role, id_of, invited, joined, mailed_code, role_of, signed_in }
 import ./main { play }
 import ./people
 import ./reset
-import ./results
 import ./roles { Role }
-import ./stages
-import ./varieties
 
 test "a breeder invites another, demotes them, and disables them" with scenarios, test_tabs {
   play(() => {
@@ -111,86 +108,5 @@ test "a role is changed only from the one that the breeder was shown" with scena
     if office.is_visible("Change role") { office.click("Change role") }
     wait(20s)
     expect role_of(breeder, cy_id) == if meanwhile == shown { pressed } else { meanwhile }
-  })
-}
-
-// Ivy is invited as a student, and credited with Ruby before she has accepted.
-fn credit_ivy(breeder: TestClient) -> (Text, Text) {
-  breeder.send(Server.people.invite("Ivy", "ivy@example.com", :student))
-  ivy_id = id_of(breeder, "Ivy")
-  (planted_trial(breeder, ["SRS"], rubys_student: ivy_id), ivy_id)
-}
-
-test "a second invitation can't make an assistant of someone with a variety" with scenarios {
-  play(() => {
-    breeder = signed_in("breeder")
-    (id, ivy_id) = credit_ivy(breeder)
-    if each(false, true) { breeder.send(Server.stages.start_harvest(id)) }
-    for address in ["ivy@example.com", "IVY@example.com"] {
-      expect breeder.send(Server.people.invite("Ivy", address, :assistant)) fails e
-        and e.message == "Ivy has a variety in Spring, so can't be an assistant until that closes."
-    }
-
-    expect role_of(breeder, ivy_id) == :student
-    breeder.send(Server.people.invite("Ivy", "ivy@example.com", :student))
-  })
-}
-
-test "nor can withdrawing their invitation, which would free their address" with scenarios {
-  play(() => {
-    breeder = signed_in("breeder")
-    (_, ivy_id) = credit_ivy(breeder)
-    expect breeder.send(Server.people.withdraw(ivy_id)) fails e
-      and e.message
-        == "Ivy has a variety in Spring, so can't be removed until that closes. Disable them instead."
-    breeder.send(Server.people.set_disabled(ivy_id, true))
-    expect breeder.send(Server.people.invite("Ivy", "ivy@example.com", :assistant)) fails _
-    expect role_of(breeder, ivy_id) == :student
-  })
-}
-
-test "once their trial has closed, they can be made an assistant or removed" with scenarios {
-  play(() => {
-    breeder = signed_in("breeder")
-    (id, ivy_id) = credit_ivy(breeder)
-    breeder.send(Server.stages.start_harvest(id))
-    Harvest { id, breeder, ada: anonymous(), sam: anonymous() }.lose([101, 102, 103])
-    breeder.send(Server.stages.close(id))
-    breeder.send(
-      each(
-        Server.people.invite("Ivy", "ivy@example.com", :assistant),
-        Server.people.set_role(ivy_id, Seen.of(Role.student), :assistant),
-      )
-    )
-    expect role_of(breeder, ivy_id) == :assistant
-    breeder.send(Server.people.withdraw(ivy_id))
-    expect role_of(breeder, ivy_id) is none
-  })
-}
-
-test "a closed trial still names a student whose invitation has been withdrawn" with scenarios {
-  play(() => {
-    breeder = signed_in("breeder")
-    (id, ivy_id) = credit_ivy(breeder)
-    breeder.send(Server.stages.start_harvest(id))
-    Harvest { id, breeder, ada: anonymous(), sam: anonymous() }.lose([101, 102, 103])
-    breeder.send(Server.stages.close(id))
-    final = breeder.send(Server.results.of_trial(id))
-    breeder.send(Server.people.withdraw(ivy_id))
-    expect breeder.send(Server.varieties.list(id)).varieties[0].student == "Ivy"
-    expect breeder.send(Server.results.of_trial(id)) == final
-  })
-}
-
-test "someone invited can't shed their variety by joining afresh at that address" with scenarios {
-  play(() => {
-    (breeder, at_first) = (signed_in("breeder"), checkpoint())
-    (_, ivy_id) = credit_ivy(breeder)
-    _ = mailed_code("Ivy", at_first)  // Her invitation arrives first.
-    since = checkpoint()
-    _ = anonymous().post_call(Server.account.join("Ivy", "ivy@example.com", "a-password", none))
-    joining = Server.account.join("Ivy", "ivy@example.com", "a-password", mailed_code("Ivy", since))
-    expect anonymous().send(joining) fails e and e.code == "invited"
-    expect id_of(breeder, "Ivy") == ivy_id and role_of(breeder, ivy_id) == :student
   })
 }

@@ -1,7 +1,7 @@
 import tasks
 import test_tabs { becomes_true, css, wait }
 import server/scenarios
-import ./helpers { harvest_of, invited, settled_five_plots }
+import ./helpers { harvest_of, settled_five_plots }
 import ./main { play }
 import ./stages
 import ./trials { Progress }
@@ -105,39 +105,6 @@ test "each picking has its own entries, decisions and limit of 20 in a row" {
       Progress { plots: 3, settled: 0, waiting: 2 },
     ]
     expect first.summary().progress == Progress { plots: 6, settled: 1, waiting: 3 }
-  })
-}
-
-// ## At the same time
-
-test "two breeders who press it at once open one picking, even if it gets an entry at once" {
-  play(() => {
-    harvest = harvest_of(["SRS"])
-    harvest.settle(101, 900)
-    (breeders, opening) = ([copy harvest.breeder, invited("Bo", :breeder).0], harvest.opening())
-    simulate(only: [], () => {
-      replies = tasks.map_index(2, i => breeders[i].post_call(opening))
-      expect replies.count(reply => reply.status() == 200) == 1
-      harvest.in_picking(2).settle(101, 900)
-      expect breeders[1].send(opening) fails e and e.code == "changed_elsewhere"
-      expect harvest.summary().newest.number == 2
-    })
-  })
-}
-
-test "when an entry races its picking's removal, just one of them is saved" {
-  play(() => {
-    first = harvest_of(["SRS"])
-    first.settle(101, 900)
-    second = first.next()
-    (clients, calls) =
-      ([copy first.ada, copy first.breeder], [second.weighing(102, 600), second.removing()])
-    simulate(only: [], () => {
-      replies = tasks.map_index(2, i => clients[i].post_call(calls[i]))
-      is_kept = first.summary().newest.number == 2
-      expect replies.map(it => it.status() == 200) == [is_kept, not is_kept]
-      expect second.history(102).is_empty() != is_kept and first.history(102).is_empty()
-    })
   })
 }
 

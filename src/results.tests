@@ -1,7 +1,10 @@
-import test_tabs { becomes_true, css }
+// The scores and the ranking that the server sends. results_screens.tests has the page.
+import calls { Seen }
 import server/scenarios
-import ./helpers { harvest_of, worked_harvest }
+import ./helpers { five_plots_with_a_loss, harvest_of, settled_five_plots, worked_harvest }
 import ./main { play }
+import ./review
+import ./sheet
 import ./stages
 
 with scenarios
@@ -44,118 +47,113 @@ test "varieties that tie share a rank" {
   })
 }
 
-// ## Through the page
+// ## Several pickings
 
-test "a student reads the ranking, and where their own variety stands" with test_tabs {
+test "the results start on the latest settled picking, and any other can be chosen" {
   play(() => {
-    harvest = worked_harvest()
-    tab = harvest.sam.open_tab("/trials/{harvest.id}")
-    expect tab.texts(css(".ranking .rank")) == ["1", "2", "–"]
-    expect tab.texts(css(".ranking a")) == ["Ruby", "Jade", "Onyx"]
-    expect tab.texts(css(".ranking td:nth-child(4)")) == ["+100.5 g", "−24.75 g", "No score"]
-    expect tab.texts(css(".ranking td:last-child")) == ["3 of 4", "2 of 2", "0 of 2"]
-    expect tab.texts(css(".headlines dd")) == [
-      "Ruby",
-      "+100.5 g against Provider",
-      "1 of 2",
-      "scored varieties",
-      "Ruby",
-      "Rank 1 of 2, at +100.5 g",
+    first = settled_five_plots()
+    second = first.next()
+    expect first.results().up_to == 1
+    expect first.ranking() == [(1, "Ruby", 200), (2, "Jade", -100)]
+    expect first.ranking(up_to: 2) == [(none, "Jade", none), (none, "Ruby", none)]
+    second.settle_row([600, 400, 500, 900, 740])
+    expect first.results().up_to == 2
+    expect first.ranking() == [(1, "Jade", 180), (2, "Ruby", 50)]
+    expect first.ranking(up_to: 1) == [(1, "Ruby", 200), (2, "Jade", -100)]
+    for missing in [-1, 0, 3, 99] { expect first.results(up_to: missing).up_to == 2 }
+
+    // Picking 2 is still settled, but not along with all before it.
+    first.send_back(105, :weigh_again)
+    expect first.results().up_to == 1
+    expect first.ranking() == [(1, "Ruby", 200), (none, "Jade", none)]
+    expect first.ranking(up_to: 2) == [(1, "Ruby", 50), (none, "Jade", none)]
+  })
+}
+
+test "a plot waits for a standard's picking that isn't approved" {
+  play(() => {
+    second = settled_five_plots().next()
+    second.settle_row([600, 400, 500, 900])
+    second.weigh(105, 740)
+    expect second.results().up_to == 1
+    expect second.ranking(up_to: 2) == [(1, "Ruby", 50), (none, "Jade", none)]
+    row = copy second.results(up_to: 2).rows[0]
+    expect row[3].score is :standard_pending
+    expect row[4].outcome is :pending and row[4].pickings == [:weighed(600), :pending]
+    expect second.sam.send(Server.sheet.unsettled(second.id)) fails e and e.kind is :forbidden
+    expect second.breeder.send(Server.stages.close(second.id)) fails e
+      and e.message == "Plot 105 still needs an approved weight in picking 2, or to be marked lost."
+  })
+}
+
+test "a standard that's lost in picking 2 is skipped from then on, and used before then" {
+  play(() => {
+    second = five_plots_with_a_loss()
+    expect second.results().up_to == 2
+    expect second.ranking() == [(1, "Jade", 230), (2, "Ruby", -70)]
+    row = copy second.results().rows[0]
+    expect row.map(it => it.baseline) == [none, 1_170, none, 1_170, none]
+    expect second.ranking(up_to: 1) == [(1, "Ruby", 200), (2, "Jade", -100)]
+
+    third = second.next()
+    expect third.breeder.send(Server.sheet.unsettled(third.id)).map(it => it.number)
+      == [101, 102, 104, 105]
+    expect third.ada.send(third.weighing(103, 50)) fails e
+      and e.message == "Plot 103 was lost in picking 2, so it takes nothing in picking 3."
+    for (number, grams) in [(101, 100), (102, 0), (104, 200), (105, 60)] {
+      third.settle(number, grams)
+    }
+
+    expect third.results().up_to == 3
+    expect third.ranking() == [(1, "Jade", 350), (2, "Ruby", -150)]
+    for up_to in 1..=3 {
+      expect third.results(up_to: up_to, reader: third.ada) fails e and e.kind is :forbidden
+    }
+
+    third.breeder.send(Server.stages.close(third.id))
+    expect [1, 2, 3].map(it => third.ranking(up_to: it, reader: third.ada)) == [
+      [(1, "Ruby", 200), (2, "Jade", -100)],
+      [(1, "Jade", 230), (2, "Ruby", -70)],
+      [(1, "Jade", 350), (2, "Ruby", -150)],
     ]
-    expect tab.is_visible("Leading so far")
-    expect tab.texts(css(".gain.ahead")) == ["+100.5 g"]
-      and tab.texts(css(".gain.behind")) == ["−24.75 g"]
-    expect tab.count(css(".dot.ahead")) == 3 and tab.count(css(".dot.behind")) == 2
-    expect tab.count(css(".mine")) == 1
-    expect harvest.breeder.open_tab("/trials/{harvest.id}", browser: "office").count(css(".mine"))
-      == 0
-
-    // The widest gain, 900 g, is 48% from the center.
-    rubys = ".ranking tr:first-child .spread"
-    expect tab.attribute(css(rubys), "aria-label") == "−900 g, +100.5 g, +200 g"
-    drawn = [1, 2, 3, 4].map(n => tab.attribute(css("{rubys} > :nth-child({n})"), "style") else "")
-    for i, left in [" 2%", "55.4%", "60.7%", "55.4%"] { expect drawn[i].contains(left) }
   })
 }
 
-test "the ranking follows the breeder's approvals, and becomes final" with test_tabs {
+test "a plot that's lost in picking 1 has no score, until it's reopened and weighed again" {
   play(() => {
-    harvest = harvest_of(["SRJS"])
-    tab = harvest.sam.open_tab("/trials/{harvest.id}")
-    expect tab.screen().contains("No plot has a score yet.")
-    for number in 101..=104 { harvest.settle(number, 1_000) }
-    harvest.breeder.send(Server.stages.close(harvest.id))
-    expect becomes_true(15s, () => tab.is_visible("First place"))
-    expect tab.texts(css(".headlines dd"))[..3]
-      == ["Jade and Ruby", "0 g against Provider", "0 of 2"]
-    expect not tab.screen().contains("provisional")
-  })
-}
-
-test "the rows show each plot's score, and how it was worked out" with test_tabs {
-  play(() => {
-    harvest = worked_harvest()
-    tab = harvest.sam.open_tab("/trials/{harvest.id}/rows")
-    expect tab.texts(css(".caption")).join(" | ")
-      == "1,000 g | +200 g | −100 g | 1,200 g | Unscored | "
-        + "800 g | +100.5 g | Lost | +50.5 g | Lost | 999 g | "
-        + "Unscored | 900 g | −900 g | 900 g"
-
-    tab.click("Plot 204, Jade, +50.5 g")
-    expect tab.texts(css(".working p")) == [
-      "The nearest Provider plots are 201 (800 g) and 206 (999 g), which average 899.5 g. That skips lost plot 203.",
-      "950 g − 899.5 g = +50.5 g",
-    ]
-    expect tab.texts(css(".compared .plot-number")) == ["201", "206"]
-    tab.click("Plot 105, Onyx, Unscored")
-    expect tab.has_text(css(".working"), "no usable Provider plot on one side")
-      and tab.count(css(".compared")) == 0
-  })
-}
-
-test "bars are drawn to the heaviest plot, and a variety's link picks out its plots"
-    with test_tabs {
-  play(() => {
-    harvest = worked_harvest()
-    tab = harvest.sam.open_tab("/trials/{harvest.id}")
-    tab.click("Jade")
-    expect tab.texts(css(".plot:not(.faded, .standard) .plot-number")) == ["103", "204"]
-
-    // Out of 5,000 g, Ruby's 1,300 g is 26% and Jade's 1,000 g is 20%, against 22% for the
-    // standards.
-    for (position, part, drawn) in [
-      (2, "variety", "height: 26%"), (2, "ahead", "bottom: 22%"), (2, "ahead", "height: 4%"),
-      (2, "baseline", "bottom: 22%"), (3, "variety", "height: 20%"), (3, "behind", "bottom: 20%"),
-      (3, "behind", "height: 2%"), (4, "standard", "height: 24%"),
-    ] {
-      bar = css(".field-row:first-child .plot:nth-child({position}) .bar-{part}")
-      expect (tab.attribute(bar, "style") else "").contains(drawn)
+    first = settled_five_plots()
+    second = first.next()
+    for (number, grams) in [(101, 600), (103, 500), (104, 900), (105, 740)] {
+      second.settle(number, grams)
     }
 
-    tab.type("Pick out a variety", "All varieties")
-    expect tab.count(css(".faded")) == 0
+    second.weigh(102, 400)
+    first.lose([102])
+    expect first.results().up_to == 2
+    expect first.ranking() == [(1, "Jade", 180), (none, "Ruby", none)]
+    expect first.ranking(up_to: 1) == [(1, "Jade", -100), (none, "Ruby", none)]
+    first.send_back(102, :look_again)
+    first.weigh(102, 700)
+    waiting = first.breeder.send(Server.sheet.unsettled(first.id))
+    expect waiting.map(it => it.latest?.reading) == [:weighed(700), :weighed(400)]
+    first.breeder.send(Server.review.approve(first.id, Seen.of(waiting.map(it => it.version))))
+    expect first.results().up_to == 2
+    expect first.ranking() == [(1, "Jade", 180), (2, "Ruby", 50)]
   })
 }
 
-test "a row that runs off the screen says so, and one that fits doesn't" with test_tabs {
+test "a plot with 100,000 g in each of 8 pickings weighs 800,000 g" {
   play(() => {
-    harvest = harvest_of(["SRJOSRJOSRJOS", "SRS", "SRSJS"])
-    screen = each("rows", "layout")
-    if screen == "layout" {
-      harvest.breeder.send(Server.stages.back_to_planning(harvest.id))
+    var harvest = harvest_of(["SRS"])
+    for picking in 1..=8 {
+      if picking > 1 { harvest = harvest.next() }
+      harvest.settle_row([100_000, 0, 100_000])
     }
 
-    tab = harvest.breeder.open_tab("/trials/{harvest.id}/{screen}")
-    for (width, is_cut_off) in [(390, true), (800, true), (1_400, false)] {
-      tab.resize(width, 800)
-      expect tab.overflows_horizontally(css(".field-row:first-child .plots")) == is_cut_off
-
-      // Five plots just fit on a phone, but not with the layout's buttons after them.
-      expect tab.bounding_boxes(css(".scroll-hint small")).map(it => it.height > 0.0)
-        == [is_cut_off, false, width == 390 and screen == "layout"]
-    }
-
-    tab.resize(390, 800)
-    expect tab.texts(css(".scroll-hint small"))[0] == "13 plots. Scroll sideways for more"
+    found = harvest.results()
+    expect found.rows[0].map(it => it.outcome)
+      == [:weighed(800_000), :weighed(0), :weighed(800_000)]
+    expect found.up_to == 8
+    expect harvest.ranking() == [(1, "Ruby", -800_000), (none, "Jade", none), (none, "Onyx", none)]
   })
 }

@@ -6,8 +6,6 @@ import ./helpers { Deed, Harvest, change_role, harvest_of, id_of, invited }
 import ./main { play }
 import ./model/record { Note }
 import ./sheet
-import ./stages
-import ./trials
 
 with scenarios
 

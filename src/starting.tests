@@ -2,7 +2,10 @@
 import calls
 import test_tabs { BrowserTab, css, wait }
 import server/scenarios { TestClient, anonymous }
-import ./helpers { Harvest, as_first_numbered, dialog_warnings, harvest_of, invited, planned_five_plots, planted_trial, signed_in }
+import ./helpers {
+  Harvest, as_first_numbered, dialog_warnings, harvest_of, invited, planned_five_plots,
+  planted_trial, signed_in,
+}
 import ./layout
 import ./main { play }
 import ./model/plan { VarietyDetails }

@@ -1,7 +1,7 @@
 import calls { Edit, ExportCall }
 import test_tabs { css }
 import server/scenarios { TestClient }
-import ./helpers { change_role, invited, new_trial, old_planning, planted_trial, signed_in }
+import ./helpers { invited, new_trial, old_planning, planted_trial, signed_in }
 import ./main { play, play_with }
 import ./model/plan { VarietyDetails, VarietyName }
 import ./stages
@@ -20,24 +20,6 @@ test "a student sees the varieties that the breeder enters, and an assistant doe
       and e.message == "Field assistants see only plot numbers until the trial closes."
     expect sam.send(Server.varieties.add(id, VarietyDetails { name: "Jade" })) fails e
       and e.kind is :forbidden
-  })
-}
-
-test "only a student can have a variety, and can't then become an assistant" {
-  play(() => {
-    (breeder, (_, sam_id), (_, ada_id)) =
-      (signed_in("breeder"), invited("Sam"), invited("Ada", :assistant))
-    id = new_trial(breeder)
-    for_ada = VarietyDetails { name: "Ruby", student_id: ada_id }
-    expect breeder.send(Server.varieties.add(id, for_ada)) fails e
-      and e.message == "That person isn't a student."
-
-    for_sam = VarietyDetails { name: "Ruby", student_id: sam_id }
-    breeder.send(Server.varieties.add(id, for_sam))
-    expect breeder.send(Server.varieties.change(id, 1, Edit.of(for_sam, for_ada))) fails e
-      and e.message == "That person isn't a student."
-    expect change_role(breeder, sam_id, :assistant) fails e
-      and e.message == "Sam has a variety in Spring, so can't be an assistant until that closes."
   })
 }
 

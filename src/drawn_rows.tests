@@ -1,15 +1,17 @@
-// Every plot's name can be read whole, in the layout and in the rows.
-import test_tabs { BoundingBox, BrowserTab, css }
+// How the layout and the rows draw their plots: each name is whole, and a long row says so.
+import calls
+import test_tabs { BoundingBox, BrowserTab, css, wait }
 import unicode
 import server/scenarios
-import ./helpers { Planning, as_first_numbered, planning_with }
+import ./helpers {
+  Planning, as_first_numbered, harvest_of, invited, planning_with, planted_trial, signed_in,
+}
 import ./layout
 import ./main { play }
 import ./model/plan { Seed, VarietyName }
+import ./stages
 
-with scenarios
-
-with test_tabs
+with scenarios, test_tabs
 
 // Its one row has the standard in every fourth plot, and these between.
 fn row_of(names: [VarietyName], size: Int) -> Planning {
@@ -137,5 +139,41 @@ test "any name is drawn whole in its own plot, in a row of any length" (
       expect lines_taken(tab, screen) == 1 or (medium is :paper and size > 13)
       expect medium is not :paper or not tab.overflows_horizontally(css(".plots"))
     }
+  })
+}
+
+test "a plot's name can be shown on one line with the keyboard alone" {
+  play(() => {
+    id = planted_trial(signed_in("breeder"), ["SRS"])
+    tab = invited("Sam", each(:student, :breeder)).0.open_tab("/trials/{id}/layout")
+    for _ in 0..30 {
+      if not tab.is_focused("Plot 102, Ruby") { tab.press("tab") }
+    }
+
+    wait(1s)
+    expect tab.is_focused("Plot 102, Ruby") and tab.texts(css("[role=tooltip]")) == ["Ruby"]
+  })
+}
+
+test "a row that runs off the screen says so, and one that fits doesn't" {
+  play(() => {
+    harvest = harvest_of(["SRJOSRJOSRJOS", "SRS", "SRSJS"])
+    screen = each("rows", "layout")
+    if screen == "layout" {
+      harvest.breeder.send(Server.stages.back_to_planning(harvest.id))
+    }
+
+    tab = harvest.breeder.open_tab("/trials/{harvest.id}/{screen}")
+    for (width, is_cut_off) in [(390, true), (800, true), (1_400, false)] {
+      tab.resize(width, 800)
+      expect tab.overflows_horizontally(css(".field-row:first-child .plots")) == is_cut_off
+
+      // Five plots just fit on a phone, but not with the layout's buttons after them.
+      expect tab.bounding_boxes(css(".scroll-hint small")).map(it => it.height > 0.0)
+        == [is_cut_off, false, width == 390 and screen == "layout"]
+    }
+
+    tab.resize(390, 800)
+    expect tab.texts(css(".scroll-hint small"))[0] == "13 plots. Scroll sideways for more"
   })
 }
