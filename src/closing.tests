@@ -184,7 +184,7 @@ test "a variety that loses its standard is named, whichever pickings are on the 
   })
 }
 
-test "every variety that was never planted is named too, and the list starts in view on a phone" {
+test "the closing dialog names every unplanted variety, and its list starts in view on a phone" {
   play(() => {
     names = List.filled_by(58, at => "{"W".repeat(38)}{at.zero_pad(2)}")
     harvest = settled_five_plots(unplanted: names.map(it => VarietyName(it)))

@@ -60,7 +60,7 @@ test "a weight that's light for its variety is flagged, and is approved and scor
   })
 }
 
-test "the standard counts as a variety" {
+test "the standard counts as a variety for flags" {
   play(() => {
     harvest = ten_plots_weighing(early_ruby)
     harvest.weigh(110, 2_400)

@@ -57,7 +57,7 @@ test "a student isn't made a breeder while their trial is being planned or harve
   })
 }
 
-test "nor by starting the server with their address as ADMIN_EMAIL" {
+test "a student isn't made a breeder by starting the server with their address as ADMIN_EMAIL" {
   play(() => {
     (breeder, (_, sam_id)) = (signed_in("breeder"), invited("Sam"))
     _ = planted_trial(breeder, ["SRS"], rubys_student: sam_id)
@@ -66,7 +66,7 @@ test "nor by starting the server with their address as ADMIN_EMAIL" {
   })
 }
 
-test "they can be made a breeder once no open trial has a variety of theirs" {
+test "a student can be made a breeder once no open trial has a variety of theirs" {
   play(() => {
     (breeder, (sam, sam_id)) = (signed_in("breeder"), invited("Sam"))
     autumn = breeder.send(Server.trials.create(TrialDetails { name: "Autumn" }, "Provider"))
@@ -89,7 +89,7 @@ test "they can be made a breeder once no open trial has a variety of theirs" {
 
 // ## Someone who hasn't accepted their invitation
 
-test "nor by a second invitation, and their first link still makes a student" {
+test "a second invitation can't make a breeder of a credited student, whose first link works" {
   play(() => {
     (breeder, since) = (signed_in("breeder"), checkpoint())
     breeder.send(Server.people.invite("Ivy", "ivy@example.com", :student))
@@ -127,7 +127,7 @@ test "a second invitation can't make an assistant of someone with a variety" {
   })
 }
 
-test "nor can withdrawing their invitation, which would free their address" {
+test "a credited student's invitation can't be withdrawn, which would free their address" {
   play(() => {
     breeder = signed_in("breeder")
     (_, ivy_id) = credit_ivy(breeder)
@@ -153,7 +153,7 @@ test "someone invited can't shed their variety by joining afresh at that address
   })
 }
 
-test "once their trial has closed, they can be made an assistant or removed" {
+test "once their trial has closed, an invited student can be made an assistant or removed" {
   play(() => {
     breeder = signed_in("breeder")
     (id, ivy_id) = credit_ivy(breeder)
@@ -223,7 +223,7 @@ test "a breeder with a variety can't run its harvest, and the first breeder can"
   })
 }
 
-test "nor can they open or remove a picking" {
+test "a breeder with a variety can't open or remove a picking" {
   play_with(old_data, () => {
     harvest = old_harvest()
     for step in 0..2 {
@@ -234,7 +234,7 @@ test "nor can they open or remove a picking" {
   })
 }
 
-test "nor can they change its plan, even to take their name off the variety" {
+test "a breeder with a variety can't change its plan, even to take their name off" {
   play_with(old_data, () => {
     (sam, breeder) = (returning("sam"), returning("breeder"))
     id = trial_named(sam, "Autumn")
@@ -256,8 +256,7 @@ test "nor can they change its plan, even to take their name off the variety" {
   })
 }
 
-test "their page shows the trial, says why they can't change it, and offers no change"
-    with test_tabs {
+test "a breeder with a variety is shown the trial, told why, and offered no change" with test_tabs {
   play_with(old_data, () => {
     (name, is_barred) = each(("sam", true), ("breeder", false))
     tab = returning(name).open_tab("/")
@@ -285,7 +284,7 @@ test "their page shows the trial, says why they can't change it, and offers no c
   })
 }
 
-test "they can create and run another trial" {
+test "a breeder with a variety can create and run another trial" {
   play_with(old_data, () => {
     (sam, ada) = (returning("sam"), returning("ada"))
     id = planted_trial(sam, ["SRS"])

@@ -29,7 +29,7 @@ test "a breeder invites another, demotes them, and disables them" with scenarios
   })
 }
 
-test "nobody else can invite someone, give a role or disable an account" with scenarios {
+test "nobody but a breeder can invite someone, give a role or disable an account" with scenarios {
   play(() => {
     ((ann, ann_id), (_, bo_id)) =
       (invited("ann", each(:waiting, :student, :assistant)), invited("bo"))

@@ -162,7 +162,7 @@ test "a student sees which picking a plot waits for, and isn't sent its weight o
   })
 }
 
-test "once it closes, an assistant chooses a picking, and only the last has a first place" {
+test "once a trial closes, an assistant chooses a picking, and only the last has a first place" {
   play(() => {
     second = five_plots_with_a_loss(unplanted: ["Onyx"])
     second.breeder.send(Server.stages.close(second.id))

@@ -85,7 +85,7 @@ test "one breeder credits a student as another changes their role, and only one 
   })
 }
 
-test "two breeders who press it at once open one picking, even if it gets an entry at once" {
+test "two breeders who press Open at once open one picking, even if it gets an entry at once" {
   play(() => {
     harvest = harvest_of(["SRS"])
     harvest.settle(101, 900)

@@ -23,7 +23,7 @@ test "the breeder creates trials, and a student sees them, newest first" with te
   })
 }
 
-test "nobody else can create a trial" {
+test "nobody but a breeder can create a trial" {
   play(() => {
     (ann, _) = invited("ann", each(:waiting, :student, :assistant))
     creating = Server.trials.create(TrialDetails { name: "Mine" }, "Provider")

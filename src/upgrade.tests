@@ -41,7 +41,7 @@ test "an earlier release's harvest opens with the same ranking, histories and sp
   })
 }
 
-test "it takes a second picking, whose weights are flagged only against each other" {
+test "an earlier release's harvest takes a second picking, which is flagged only against itself" {
   play_with(old_data, () => {
     first = old_harvest()
     second = first.next()

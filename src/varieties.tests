@@ -115,7 +115,8 @@ test "a name is refused if it differs from another only in white space or what's
 // plots 102 and 104 of a row of five.
 const old_data = embed "old_data/same_names/"
 
-test "the breeder can change the student of either" with test_tabs {
+test "the breeder can change the student of either variety in an old pair of one name"
+    with test_tabs {
   play_with(old_data, () => {
     planning = old_planning()
     tab = planning.breeder.open_tab("/trials/{planning.id}/varieties")
@@ -131,7 +132,7 @@ test "the breeder can change the student of either" with test_tabs {
   })
 }
 
-test "one of them can be renamed, but not to another spelling of the same name" {
+test "one of an old pair can be renamed, but not to another spelling of the same name" {
   play_with(old_data, () => {
     planning = old_planning()
     expect planning.breeder.send(
@@ -142,7 +143,7 @@ test "one of them can be renamed, but not to another spelling of the same name" 
   })
 }
 
-test "or both can stay, through other changes of the plan and to the trial's close" {
+test "an old pair can keep their name, through other changes of the plan and to the trial's close" {
   play_with(old_data, () => {
     planning = old_planning()
     (breeder, id) = (copy planning.breeder, copy planning.id)
