@@ -213,6 +213,22 @@ test "a late press closes the trial, unless a variety has lost its score meanwhi
   })
 }
 
+test "a late press closes the trial if the variety that it was warned of has a score again" {
+  play(() => {
+    harvest = settled_five_plots()
+    harvest.lose([102])
+    tab = closing_dialog(harvest)
+    expect named_as_unscored(tab) == ["Ruby"]
+    tab.set_network(:late_request(5s))
+    tab.click("Close for good")
+    harvest.send_back(102, :look_again)
+    harvest.settle(102, 700)
+    wait(20s)
+    expect harvest.summary().stage is :closed
+    expect harvest.ranking() == [(1, "Ruby", 200), (2, "Jade", -100)]
+  })
+}
+
 // ## Any season
 
 type Plot = Int where 101 <= it <= 105

@@ -116,8 +116,9 @@ pub fn planted_trial(breeder: TestClient, letters: [Str], rubys_student: Text? =
   id
 }
 
-// Each row has a letter for each plot, which is S for the standard or a variety's initial.
-fn plant(breeder: TestClient, id: Text, letters: [Str]) {
+// Each row has a letter for each plot. S is the standard, and R, J and O are the first three
+// varieties, which are usually Ruby, Jade and Onyx.
+pub fn plant(breeder: TestClient, id: Text, letters: [Str]) {
   for row, initials in letters {
     breeder.send(Server.layout.add_row(id))
     for position, initial in initials.bytes {

@@ -1,7 +1,7 @@
 // An approved loss loses a plot from that picking on.
 import calls { Seen }
 import server/scenarios
-import ./helpers { Harvest, harvest_of }
+import ./helpers { Harvest, harvest_of, settled_five_plots }
 import ./main { play }
 import ./model/record { Reading }
 import ./review
@@ -64,6 +64,22 @@ test "what was entered after a loss leaves the review, and returns if the loss i
     expect unsettled(first) == [(1, 102, :lost(:pests)), (2, 102, :weighed(400))]
     expect first.summary().progress == Progress { plots: 6, settled: 4, waiting: 1 }
     first.breeder.send(approving)
+  })
+}
+
+test "reopening a loss doesn't bring back the weight that it replaced" {
+  play(() => {
+    harvest = settled_five_plots()
+    harvest.lose([102])
+    harvest.send_back(102, :look_again)
+    expect harvest.ranking() == [(1, "Jade", -100), (none, "Ruby", none)]
+    expect harvest.approve([102]) fails e and e.message == "Plot 102 isn't waiting for approval."
+    expect harvest.breeder.send(Server.stages.close(harvest.id)) fails e
+      and e.message == "Plot 102 still needs an approved weight in picking 1, or to be marked lost."
+
+    harvest.settle(102, 700)
+    expect harvest.ranking() == [(1, "Ruby", 200), (2, "Jade", -100)]
+    expect harvest.history(102).size == 6
   })
 }
 

@@ -1,11 +1,14 @@
 import test_tabs { becomes_true, wait }
-import server/scenarios { TestClient, anonymous, checkpoint }
+import server/scenarios { anonymous, checkpoint }
 import ./account
-import ./helpers { change_role, id_of, invited, joined, mailed_code, role_of, signed_in }
+import ./helpers {
+  change_role, id_of, invited, joined, mailed_code, role_of, settled_five_plots, signed_in,
+}
 import ./main { play }
 import ./people
 import ./reset
 import ./roles { Role }
+import ./stages
 
 test "a breeder invites another, demotes them, and disables them" with scenarios, test_tabs {
   play(() => {
@@ -51,6 +54,25 @@ test "a breeder can disable another, even the first, but not themselves" with sc
   })
 }
 
+test "a variety stays credited to a student who is disabled, and follows their change of name"
+    with scenarios {
+  play(() => {
+    harvest = settled_five_plots()
+    (breeder, sam_id) = (copy harvest.breeder, id_of(harvest.breeder, "Sam"))
+    breeder.send(Server.people.set_disabled(sam_id, true))
+    expect harvest.results() fails e and e.kind is :signed_out
+    leader = copy harvest.results(reader: breeder).ranking[0]
+    expect (leader.rank, leader.name, leader.student) == (1, "Ruby", "Sam")
+
+    breeder.send(Server.people.set_disabled(sam_id, false))
+    breeder.send(Server.stages.close(harvest.id))
+    sam = signed_in("Sam")
+    _ = sam.send(Server.account.rename(calls.Edit.of("Sam", "Samira")))
+    winner = copy harvest.results(reader: sam).ranking[0]
+    expect (winner.name, winner.student, winner.middle) == ("Ruby", "Samira", 200)
+  })
+}
+
 test "a newcomer's page opens up once the breeder lets them in" with scenarios, test_tabs {
   play(() => {
     newcomer = joined("ann").open_tab("/")
@@ -70,6 +92,19 @@ test "the breeder is warned before making a student an assistant" with scenarios
     expect ann.send(Server.account.me()).role is :student
     office.click("Change role")
     expect ann.send(Server.account.me()).role is :assistant
+  })
+}
+
+test "the breeder is warned before making an assistant a student, and can cancel"
+    with scenarios, test_tabs {
+  play(() => {
+    ((ada, _), office) = (invited("Ada", :assistant), signed_in("breeder").open_tab("/people"))
+    office.click("Change ada@example.com")
+    office.click("Make student")
+    expect office.is_visible("Make Ada a student?")
+    expect office.is_visible("They'll see what grows where, even in trials that they're weighing.")
+    office.click("Cancel")
+    expect ada.send(Server.account.me()).role is :assistant
   })
 }
 

@@ -1,7 +1,9 @@
 // The ranking and the rows, as the page shows them.
 import test_tabs { becomes_true, css }
 import server/scenarios
-import ./helpers { five_plots_with_a_loss, harvest_of, settled_five_plots, worked_harvest }
+import ./helpers {
+  five_plots_with_a_loss, harvest_of, planned_five_plots, settled_five_plots, worked_harvest,
+}
 import ./main { play }
 import ./stages
 
@@ -71,6 +73,28 @@ test "the rows show each plot's score, and how it was worked out" {
     tab.click("Plot 105, Onyx, Unscored")
     expect tab.has_text(css(".working"), "no usable Provider plot on one side")
       and tab.count(css(".compared")) == 0
+  })
+}
+
+test "the rows say why each plot has no score" {
+  play(() => {
+    harvest = planned_five_plots().start()
+    harvest.weigh(101, 400)
+    harvest.settle(102, 700)
+    harvest.lose([103])
+    harvest.settle(105, 600)
+    tab = harvest.sam.open_tab("/trials/{harvest.id}/rows")
+    reasons: List<Text> = [
+      "This standard has no approved weight yet. The plots that are judged against it are waiting.",
+      "This plot will be scored once the nearest Provider plot on each side has an approved weight.",
+      "This plot was lost. It's skipped, and isn't counted as zero.",
+      "This plot has no approved weight yet.",
+      "This is the standard. The plots beside it are judged against it, and it has no score of its own.",
+    ]
+    for at, reason in reasons {
+      tab.click(css(".plot-number", text: "{101 + at}"))
+      expect tab.texts(css(".working p")) == [reason]
+    }
   })
 }
 

@@ -1,7 +1,9 @@
 // The field sheet, as an assistant uses it.
 import test_tabs { becomes_true, css, wait }
 import server/scenarios
-import ./helpers { five_plots_with_a_loss, harvest_of, invited, settled_five_plots }
+import ./helpers {
+  five_plots_with_a_loss, harvest_of, invited, planned_five_plots, settled_five_plots,
+}
 import ./main { play }
 
 with scenarios, test_tabs
@@ -45,6 +47,21 @@ test "a weight that isn't whole grams in range is explained, and not saved" {
     tab.type("Weight in grams", each("-5", "100001", "1.2", "1,2", "heavy"))
     tab.click("Save and go on")
     expect tab.count(css(".field-error")) == 1 and harvest.plot(101).latest is none
+  })
+}
+
+test "a note can have 200 characters, however many bytes they take" {
+  play(() => {
+    harvest = planned_five_plots().start()
+    tab = harvest.ada.open_tab("/trials/{harvest.id}/sheet")
+    tab.type("Weight in grams", "400")
+    tab.type("Note", "é".repeat(201))
+    tab.click("Save and go on")
+    expect tab.texts(css(".field-error")) == ["Keep the note to 200 characters."]
+    expect harvest.plot(101).latest is none
+    tab.type("Note", "é".repeat(200))
+    tab.click("Save and go on")
+    expect harvest.plot(101).latest?.note == "é".repeat(200)
   })
 }
 

@@ -1,6 +1,8 @@
-import test_tabs
+import test_tabs { css }
 import server/scenarios
-import ./helpers { Harvest, five_plots_with_a_loss, settled_five_plots, worked_harvest }
+import ./helpers {
+  Harvest, five_plots_with_a_loss, planning_with, plant, settled_five_plots, worked_harvest,
+}
 import ./main { play }
 
 test "the spreadsheet has every plot, with blanks and not zeros for what's missing"
@@ -64,5 +66,19 @@ test "a picking's cell is blank unless its weight is approved, and comes before 
       "104,Jade,waiting,,,,,,,900",
       "105,Provider,standard,,,,,,600,",
     ]
+  })
+}
+
+test "a name that a spreadsheet would take for a number or a formula is marked as text"
+    with scenarios, test_tabs {
+  play(() => {
+    planning = planning_with(["007", "=1+1", `Ruby, "tall"`])
+    plant(planning.breeder, planning.id, ["SRJOS"])
+    harvest = planning.start()
+    harvest.settle_row([100, 400, 300, 200, 100])
+    tab = harvest.sam.open_tab("/trials/{harvest.id}/ranking")
+    expect tab.texts(css(".ranking a")) == ["007", "=1+1", `Ruby, "tall"`]
+    lines = csv.rows(harvest.sam.send(Server.spreadsheet.plots_csv(harvest.id)), ',')
+    expect lines[2..=4].map(it => it[1]) == ["'007", "'=1+1", `Ruby, "tall"`]
   })
 }

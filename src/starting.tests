@@ -8,7 +8,7 @@ import ./helpers {
 }
 import ./layout
 import ./main { play }
-import ./model/plan { VarietyDetails }
+import ./model/plan { Variety, VarietyDetails }
 import ./model/trial { Stage }
 import ./results
 import ./sheet
@@ -189,6 +189,20 @@ test "a late press starts the harvest, unless the layout has a new warning meanw
       tab.click("Start")
     }
 
+    expect planning.stage() is :harvest
+  })
+}
+
+test "a late press starts the harvest if what it was warned of has gone" {
+  play(() => {
+    planning = planned_five_plots(unplanted: ["Onyx"])
+    tab = starting_dialog(planning.breeder, planning.id)
+    expect dialog_warnings(tab) == ["Not planted yet: Onyx."]
+    tab.set_network(:late_request(5s))
+    tab.click("Start")
+    onyx = Variety { id: 3, details: VarietyDetails { name: "Onyx" } }
+    planning.breeder.send(Server.varieties.remove(planning.id, calls.Seen.of(onyx)))
+    wait(20s)
     expect planning.stage() is :harvest
   })
 }

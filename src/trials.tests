@@ -1,7 +1,8 @@
 import test_tabs { css, open_tab }
 import server/scenarios { TestClient, anonymous }
-import ./helpers { invited, join_by_form, new_trial, signed_in }
+import ./helpers { Planning, invited, join_by_form, new_trial, planned_five_plots, signed_in }
 import ./main { play }
+import ./stages
 
 with scenarios
 
@@ -58,5 +59,50 @@ test "the breeder renames a trial, and then deletes it" with test_tabs {
     expect tab.is_visible("No trials yet")
     tab.visit("/trials/{id}")
     expect tab.is_visible("There's no such trial. It may have been deleted.")
+  })
+}
+
+test "a trial's name can have 80 characters, however many bytes they take" with test_tabs {
+  play(() => {
+    tab = signed_in("breeder").open_tab("/")
+    tab.click("New trial")
+    tab.type("Standard variety", "Provider")
+    tab.type("Name", "é".repeat(81))
+    tab.click("Create trial")
+    expect tab.texts(css(".field-error")) == ["Enter a name of up to 80 characters."]
+    tab.type("Name", "é".repeat(80))
+    tab.click("Create trial")
+    expect tab.texts(css("h1")) == ["é".repeat(80)]
+  })
+}
+
+// ## A trial's own address
+
+fn expect_tabs(client: TestClient, id: Str, labels: List<Text>, lands_on: Str) {
+  tab = client.open_tab("/trials/{id}")
+  expect tab.texts(css("[role=tab]")) == labels
+  expect tab.address() == "/trials/{id}/{lands_on}"
+  tab.close()
+}
+
+test "each role has its own tabs at each stage, and lands on the one that it needs" with test_tabs {
+  play(() => {
+    planning = planned_five_plots()
+    Planning { id, breeder, ada, sam } = planning
+    expect_tabs(breeder, id, ["Varieties", "Layout"], "varieties")
+    expect_tabs(sam, id, ["Varieties", "Layout"], "varieties")
+    expect_tabs(ada, id, [], "sheet?picking=1")
+
+    harvest = planning.start()
+    harvest.weigh(101, 400)
+    expect_tabs(breeder, id, ["Ranking", "Rows", "Varieties", "Review 1", "Field sheet"], "review")
+    expect_tabs(sam, id, ["Ranking", "Rows", "Varieties"], "ranking")
+    expect_tabs(ada, id, [], "sheet?picking=1")
+
+    harvest.settle_row([400, 700, 600, 500, 600])
+    breeder.send(Server.stages.close(id))
+    expect_tabs(breeder, id, ["Ranking", "Rows", "Varieties", "Field sheet"], "ranking")
+    expect_tabs(ada, id, ["Ranking", "Rows", "Varieties", "Field sheet"], "ranking")
+    expect_tabs(sam, id, ["Ranking", "Rows", "Varieties"], "ranking")
   })
 }

@@ -109,6 +109,21 @@ test "a name is refused if it differs from another only in white space or what's
   })
 }
 
+test "a variety's name can have 40 characters, however many bytes they take" with test_tabs {
+  play(() => {
+    breeder = signed_in("breeder")
+    id = new_trial(breeder)
+    tab = breeder.open_tab("/trials/{id}/varieties")
+    tab.click("Add varieties")
+    tab.type("Name", "é".repeat(41))
+    tab.click("Add")
+    expect tab.texts(css(".field-error")) == ["Enter a name of up to 40 characters."]
+    tab.type("Name", "é".repeat(40))
+    tab.click("Add")
+    expect names(breeder, id) == ["é".repeat(40)]
+  })
+}
+
 // ## A pair that an earlier release let through
 
 // Spring is being planned. Its varieties are "Blue Lake" and "Blue  Lake", with two spaces, in
