@@ -9,7 +9,7 @@ import ./model/scoring { Outcome }
 import ./model/trial { Picking, Stage, Trial }
 import ./roles
 import ./roles { Role }
-import ./rules
+import ./rules/questions
 import ./state { State }
 
 pub type Action = see_trials | see_open_plan | see_sheet | weigh | manage
@@ -88,7 +88,7 @@ pub fn plan(db: State, user: User, id: Str) -> Plan {
       or (user.role == Role.assistant.rank() and db.trials.row(id)?.stage == :closed)
   }
 
-  claim if succeeds { rules.opened(db.plans.row(id)) == result }
+  claim if succeeds { questions.opened(db.plans.row(id)) == result }
 
   if trial(db, user, id).stage is not :closed { permit(user, :see_open_plan) }
   stored = db.plans.get(id) else panic("a trial is created with its plan")

@@ -3,7 +3,10 @@ import server/access_test { Customer }
 import server/request_search
 import server/scenarios { TestClient, anonymous }
 import server/two_worlds
-import ./helpers { Harvest, as_first_numbered, as_now_numbered, change_role, harvest_of, id_of, invited, joined, planted_trial, signed_in }
+import ./helpers {
+  Harvest, as_first_numbered, as_now_numbered, change_role, harvest_of, id_of, invited, joined,
+  planted_trial, signed_in,
+}
 import ./layout
 import ./main { play }
 import ./model/plan { Seed, Variety, VarietyDetails }

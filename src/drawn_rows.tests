@@ -3,7 +3,9 @@ import calls
 import test_tabs { BoundingBox, BrowserTab, css, wait }
 import unicode
 import server/scenarios
-import ./helpers { Planning, as_first_numbered, harvest_of, invited, planning_with, planted_trial, signed_in }
+import ./helpers {
+  Planning, as_first_numbered, harvest_of, invited, planning_with, planted_trial, signed_in,
+}
 import ./layout
 import ./main { play }
 import ./model/plan { Seed, VarietyName }

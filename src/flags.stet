@@ -4,7 +4,7 @@ import ../share/plots { place_of }
 import ./model/oddity { Picked }
 import ./model/plan { Plan, Seed }
 import ./roles { Role }
-import ./rules
+import ./rules/questions
 import ./sheet { SheetPlot }
 import ./state { State }
 
@@ -41,7 +41,7 @@ spec fn latest_weight(db: State, trial_id: Str, picking: Int, number: Int) -> In
 
 spec fn known_plan(db: State, user: User, trial_id: Str) -> Plan? {
   if user.role != Role.breeder.rank() and db.trials.row(trial_id)?.stage != :closed { return none }
-  rules.opened(db.plans.row(trial_id))
+  questions.opened(db.plans.row(trial_id))
 }
 
 spec fn seed_in(known: Plan?, number: Int) -> Seed? {

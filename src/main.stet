@@ -19,6 +19,7 @@ import ./model/oddity
 import ./people
 import ./review
 import ./routes
+import ./rules/lemmas  // so that its claims are proved
 import ./sheet
 import ./state { database }
 import ./weighing

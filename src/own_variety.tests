@@ -3,7 +3,10 @@ import calls { Edit, Seen }
 import test_tabs { css }
 import server/scenarios { TestClient, anonymous, checkpoint, start }
 import ./account
-import ./helpers { Harvest, as_first_numbered, change_role, id_of, invited, mailed_code, new_trial, old_harvest, planted_trial, returning, role_of, signed_in, trial_named }
+import ./helpers {
+  Harvest, as_first_numbered, change_role, id_of, invited, mailed_code, new_trial, old_harvest,
+  planted_trial, returning, role_of, signed_in, trial_named,
+}
 import ./layout
 import ./main { play, play_with }
 import ./model/plan { VarietyDetails }

@@ -14,7 +14,7 @@ import ./account { UserName }
 import ./account_mail
 import ./roles
 import ./roles { Role }
-import ./rules
+import ./rules/questions
 import ./state { database, State }
 
 // If the role went to whoever joined first, a stranger could take over a new server. If no breeder
@@ -74,7 +74,7 @@ Invitation is backend.Change {
 // Removes someone who hasn't accepted, which ends their link and frees their address. Their name
 // stays, since a closed trial may credit them.
 export mutation withdraw(staff: Staff, edit db: State, edit tx: Tx, id: Text) {
-  claim if succeeds { not rules.has_open_variety(db, id) }
+  claim if succeeds { not questions.has_open_variety(db, id) }
 
   // They could otherwise be invited afresh as an assistant, under an id that has no variety.
   check_has_no_variety(db, staff, id, "be removed until that closes. Disable them instead.")
@@ -98,7 +98,7 @@ export mutation set_role(
 // Nobody should weigh their own variety, or decide about its plots.
 fn give_role(staff: Staff, db: State, edit tx: Tx, id: Str, role: Role) {
   claim before members.set_role(_, given_id, rank, _, _) {
-    not rules.judges(rank) or not rules.has_open_variety(db, given_id)
+    not questions.judges(rank) or not questions.has_open_variety(db, given_id)
   }
 
   match role {
@@ -112,14 +112,14 @@ fn give_role(staff: Staff, db: State, edit tx: Tx, id: Str, role: Role) {
 
 // `refused` ends the message, by saying what they can't do.
 fn check_has_no_variety(db: State, staff: Staff, person_id: Str, refused: Str) {
-  claim if succeeds { not rules.has_open_variety(db, person_id) }
+  claim if succeeds { not questions.has_open_variety(db, person_id) }
 
   breeder = User.of_staff(staff)
   access.permit(breeder, :manage)
   listed = access.trials(db, breeder)
   for done, (trial_id, trial) in listed {
     invariant every entry in listed[..done] {
-      entry.1.stage is :closed or not rules.has_variety(db.plans.row(entry.0), person_id)
+      entry.1.stage is :closed or not questions.has_variety(db.plans.row(entry.0), person_id)
     }
 
     if trial.stage is :closed { continue }

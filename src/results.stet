@@ -11,7 +11,7 @@ import ./model/scoring { Outcome, Plot, Score }
 import ./model/total
 import ./model/trial { Trial }
 import ./roles { Role }
-import ./rules
+import ./rules/questions
 import ./state { State }
 import ./varieties
 
@@ -68,7 +68,7 @@ export query of_trial(user: User, db: State, trial_id: Text, up_to: Int? = none)
   // Every plot of the layout is sent, with the total of its own records over the same pickings as
   // every other, and is scored in its own row.
   claim if succeeds {
-    rules.opened(db.plans.row(trial_id)) is some(planned)
+    questions.opened(db.plans.row(trial_id)) is some(planned)
       and result.rows.size == planned.rows.size
       and every row, sent in result.rows {
         shows_row(sent, planned, row) and is_scored(sent) and every plot in sent {
@@ -79,7 +79,7 @@ export query of_trial(user: User, db: State, trial_id: Text, up_to: Int? = none)
 
   // Each variety is listed once, and is judged by all of its own scored plots and no others.
   claim if succeeds {
-    rules.opened(db.plans.row(trial_id)) is some(planned)
+    questions.opened(db.plans.row(trial_id)) is some(planned)
       and is_permutation(
         result.ranking.map(it => (it.id, it.name)),
         planned.varieties.map(it => (it.id, Text(it.details.name))),
@@ -93,7 +93,7 @@ export query of_trial(user: User, db: State, trial_id: Text, up_to: Int? = none)
   // this.
   claim if (user.role == Role.student.rank() or user.role == Role.breeder.rank())
       and db.trials.row(trial_id) is not none
-      and rules.knows_its_seeds(db.plans.row(trial_id)) {
+      and questions.knows_its_seeds(db.plans.row(trial_id)) {
     succeeds
   }
 

@@ -5,7 +5,7 @@ import ./access
 import ./model/oddity
 import ./model/record { Doubt, Entry, Loss, Reading, Status }
 import ./model/scoring
-import ./rules
+import ./rules/questions
 import ./sheet { Version, changes_only_as_seen }
 import ./state { State }
 
@@ -102,8 +102,8 @@ fn latest_entry(db: State, user: User, trial_id: Str, picking: Int, number: Int)
 // It's a plot that can be decided on in that picking, just as it's saved.
 spec fn is_current(db: State, trial_id: Str, plot: Version) -> Bool {
   db.trials.row(trial_id)?.has_picking(plot.picking) == true
-    and rules.is_being_harvested(db, trial_id, plot.picking.number, plot.number)
-    and not rules.was_lost_earlier(db, trial_id, plot.picking.number, plot.number)
+    and questions.is_being_harvested(db, trial_id, plot.picking.number, plot.number)
+    and not questions.was_lost_earlier(db, trial_id, plot.picking.number, plot.number)
     and plot.revision == record.revision(plot.saved_in(db, trial_id))
 }
 
@@ -130,8 +130,8 @@ fn unchanged_plots(
 
   claim if succeeds {
     db.trials.row(trial_id) is some(found) and every place in result {
-      rules.is_being_harvested(db, trial_id, place.0, place.1)
-        and not rules.was_lost_earlier(db, trial_id, place.0, place.1)
+      questions.is_being_harvested(db, trial_id, place.0, place.1)
+        and not questions.was_lost_earlier(db, trial_id, place.0, place.1)
         and seen.value.has(Version {
           picking: found.picking(place.0),
           number: place.1,

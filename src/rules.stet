@@ -1,7 +1,6 @@
 // The tests that `State.rules` applies to each change. A row is none before it's added, and after
 // it's removed.
 import server/members { Members }
-import server/private_rows
 import server/private_rows { Private }
 import ../share/plots { max_pickings, plot_number }
 import ./model/names
@@ -9,6 +8,7 @@ import ./model/plan { Plan }
 import ./model/record { Record }
 import ./model/trial { Picking, Trial }
 import ./roles { Role }
+import ./rules/questions { has_variety, opened, was_lost_earlier }
 import ./state { State }
 
 // A trial moves on one stage at a time, and only goes back while nothing has been entered.
@@ -55,27 +55,10 @@ pub fn is_open_or_settled(db: State, id: Str, now: Trial?) -> Bool {
   true
 }
 
+// This repeats State.is_settled on purpose. stages.close goes by that, and this checks it.
 fn is_settled(db: State, id: Str, picking: Int, number: Int) -> Bool {
   db.records.get((id, picking, number))?.latest.status == :approved
     or was_lost_earlier(db, id, picking, number)
-}
-
-pub fn was_lost_earlier(db: State, id: Str, picking: Int, number: Int) -> Bool {
-  claim result == any earlier in 1..picking { db.has_approved_loss(id, earlier, number) }
-
-  for earlier in 1..picking {
-    entry = db.records.get((id, earlier, number))?.latest else continue
-    if entry.status is :approved and entry.reading is :lost(_) { return true }
-  }
-
-  false
-}
-
-pub fn is_being_harvested(db: State, trial_id: Str, picking: Int, number: Int) -> Bool {
-  db.trials.get(trial_id) is some(found)
-    and found.stage is :harvest
-    and 1 <= picking <= found.pickings
-    and found.plots.has(number)
 }
 
 pub fn adds_one_entry(was: Record?, now: Record?, user_id: Str, time: Moment) -> Bool {
@@ -106,31 +89,6 @@ pub fn approves_only_anothers_weight(was: Record?, now: Record?) -> Bool {
   entry.status is :submitted
     and entry.reading == approval.reading
     and entry.author_id != approval.author_id
-}
-
-// Only the rules and claims may call this, as main.stet claims, since it doesn't ask who's looking.
-pub fn opened(stored: Private<Plan>?) -> Plan? {
-  found = try stored
-  found.read(private_rows.read_as(found.owner))
-}
-
-pub fn has_variety(stored: Private<Plan>?, person_id: Str) -> Bool {
-  opened(stored) is some(found) and found.varieties.any(it => it.details.student_id == person_id)
-}
-
-pub fn competes_in(db: State, trial_id: Str, person_id: Str) -> Bool {
-  db.trials.get(trial_id) is some(found)
-    and found.stage is not :closed
-    and has_variety(db.plans.get(trial_id), person_id)
-}
-
-// Whether someone of this rank has a say in a trial's results.
-pub fn judges(rank: Int) -> Bool { rank == Role.assistant.rank() or rank == Role.breeder.rank() }
-
-pub fn has_open_variety(db: State, person_id: Str) -> Bool {
-  db.trials.all().to_list().any(((id, found)) => {
-    found.stage is not :closed and has_variety(db.plans.get(id), person_id)
-  })
 }
 
 // Someone who was credited as a student may since have become a breeder.
@@ -174,45 +132,3 @@ pub fn still_matches(before: State, after: State, id: Str) -> Bool {
 }
 
 pub fn fits(stored: Private<Plan>?) -> Bool { opened(stored)?.fits() else true }
-
-pub fn knows_its_seeds(stored: Private<Plan>?) -> Bool {
-  opened(stored)?.knows_its_seeds() else true
-}
-
-// The rule about closing reads the trial's list of numbers. This says what that means in the field.
-pub proof fn closing_leaves_no_plot_out(db: State, id: Str) {
-  require db.trials.row(id)?.stage == :closed
-  require is_open_or_settled(db, id, db.trials.row(id)) and matches_its_plan(db, id)
-  claim opened(db.plans.row(id)) is some(planned) and every row, seeds in planned.rows {
-    every at in 0..seeds.size {
-      every picking in 1..=Int(db.trials.row(id)?.pickings else 0) {
-        db.records.row((id, picking, plot_number(row, at)))?.latest.status == :approved
-          or any earlier in 1..picking { db.has_approved_loss(id, earlier, plot_number(row, at)) }
-      }
-    }
-  }
-}
-
-// So a plot that has the revision that someone saw has had no entry since, and still has that one.
-pub proof fn each_change_is_a_new_revision(was: Record?, now: Record?, user_id: Str, time: Moment) {
-  require adds_one_entry(was, now, user_id, time)
-  claim record.revision(now) == record.revision(was) + 1
-}
-
-spec fn is_gone(seen: Picking, found: Trial) -> Bool {
-  found.picking(seen.number).removals > seen.removals
-}
-
-// So what was meant for a picking that has been removed can never land in a later one.
-pub proof fn a_removed_picking_never_returns(
-  db: State,
-  id: Str,
-  was: Trial,
-  now: Trial,
-  seen: Picking,
-) {
-  require are_next_pickings(db, id, was, now) and 1 <= seen.number <= max_pickings
-  claim if was.has_picking(seen) { now.has_picking(seen) or is_gone(seen, now) }
-  claim if is_gone(seen, was) { is_gone(seen, now) }
-  claim if is_gone(seen, now) { not now.has_picking(seen) }
-}

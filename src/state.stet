@@ -10,6 +10,7 @@ import ./model/scoring { Outcome }
 import ./model/trial { Trial }
 import ./roles { Role }
 import ./rules
+import ./rules/questions
 
 // A form shows the message that follows each `where`.
 pub type UserName = Text
@@ -177,7 +178,7 @@ pub State is saved_state.Stored {
     // A proof can't tell that a change begins with no new roles, so this is proved of
     // people.give_role instead, and main.stet claims that nothing else gives one.
     no_stake = tx.members.new_roles().all(given => {
-      not rules.judges(given.role) or not rules.has_open_variety(after, given.id)
+      not questions.judges(given.role) or not questions.has_open_variety(after, given.id)
     })
 
     tx.guard_rule(
@@ -187,13 +188,17 @@ pub State is saved_state.Stored {
 
     // An earlier release could make a breeder of such a person. This goes by the plan as it was, so
     // they can't take their own name off it either.
-    not_own_trial =
-      trials.all_changes(before.trials, (id, _, _) => not rules.competes_in(before, id, tx.user_id))
-    not_own_plan =
-      plans.all_changes(before.plans, (id, _, _) => not rules.competes_in(before, id, tx.user_id))
+    not_own_trial = trials.all_changes(
+      before.trials,
+      (id, _, _) => not questions.competes_in(before, id, tx.user_id),
+    )
+    not_own_plan = plans.all_changes(
+      before.plans,
+      (id, _, _) => not questions.competes_in(before, id, tx.user_id),
+    )
     not_own_plots = records.all_changes(
       before.records,
-      (key, _, _) => not (is_breeder and rules.competes_in(before, key.0, tx.user_id)),
+      (key, _, _) => not (is_breeder and questions.competes_in(before, key.0, tx.user_id)),
     )
     stays_out = not_own_trial and not_own_plan and not_own_plots
     kept_out = tx.keeps_rule("no breeder changes an open trial that has their variety", stays_out)
@@ -201,7 +206,7 @@ pub State is saved_state.Stored {
 
     in_harvest = records.all_changes(
       before.records,
-      (key, _, _) => rules.is_being_harvested(before, key.0, key.1, key.2),
+      (key, _, _) => questions.is_being_harvested(before, key.0, key.1, key.2),
     )
     kept_harvest =
       tx.keeps_rule("entries are made only for real plots, during the harvest", in_harvest)
@@ -210,7 +215,7 @@ pub State is saved_state.Stored {
     // This goes by the data as it was, so a loss can be approved along with its plot's later entry.
     not_lost = records.all_changes(
       before.records,
-      (key, _, _) => not rules.was_lost_earlier(before, key.0, key.1, key.2),
+      (key, _, _) => not questions.was_lost_earlier(before, key.0, key.1, key.2),
     )
     kept_losses = tx.keeps_rule("a plot takes nothing in the pickings after its loss", not_lost)
     proved require kept_losses
@@ -239,7 +244,7 @@ pub State is saved_state.Stored {
     // An earlier release could make an assistant of such a person. They're refused for every plot
     // of the trial, since a refusal for their own plots alone would show them which those are.
     is_impartial = records.all_changes(before.records, (key, was, now) => {
-      not (rules.enters_weight(was, now) and rules.has_variety(plans.get(key.0), tx.user_id))
+      not (rules.enters_weight(was, now) and questions.has_variety(plans.get(key.0), tx.user_id))
     })
 
     tx.guard_rule(
@@ -283,7 +288,7 @@ pub State is saved_state.Stored {
 
     are_entered = plans.all_changes(
       before.plans,
-      (_, was, now) => rules.knows_its_seeds(now) or not rules.knows_its_seeds(was),
+      (_, was, now) => questions.knows_its_seeds(now) or not questions.knows_its_seeds(was),
     )
     kept_seeds =
       checks.keeps_rule("each plot has the standard, or one of the trial's varieties", are_entered)

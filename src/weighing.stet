@@ -5,7 +5,7 @@ import ./access
 import ./model/oddity
 import ./model/record { Entry, Grams, Loss, Note, Reading }
 import ./roles { Role }
-import ./rules
+import ./rules/questions
 import ./sheet { Version, changes_only_as_seen }
 import ./state { State }
 
@@ -58,7 +58,7 @@ spec fn is_open_to(db: State, user: User, trial_id: Str, seen: Version) -> Bool 
     and found.stage is :harvest
     and found.has_picking(seen.picking)
     and found.plots.has(seen.number)
-    and not rules.was_lost_earlier(db, trial_id, seen.picking.number, seen.number)
+    and not questions.was_lost_earlier(db, trial_id, seen.picking.number, seen.number)
     and saved?.latest.status != :approved
     and not record.needs_decision(saved)
     and seen.revision == record.revision(saved)
