@@ -9,8 +9,12 @@ import ./model/record { Entry, Record, Status }
 import ./model/scoring { Outcome }
 import ./model/trial { Trial }
 import ./roles { Role }
-import ./rules
-import ./rules/questions
+import ./rules/layout_checks { fits, still_matches }
+import ./rules/own_variety_rules
+import ./rules/plan_rules
+import ./rules/questions { is_breeder, knows_its_seeds }
+import ./rules/record_rules
+import ./rules/trial_rules
 
 // A form shows the message that follows each `where`.
 pub type UserName = Text
@@ -118,155 +122,42 @@ pub State is saved_state.Stored {
   staff_role = Role.breeder.rank()  // The lowest rank for an export that takes `Staff`.
 
   // This runs after every change, whichever mutation made it, and nothing is saved if a rule is
-  // broken. Each `proved require` has the prover show that no mutation can break that rule.
+  // broken. A rule that ends in `proved require` has the prover show that no mutation can break it.
+  // In each, a row is none before it's added, and after it's removed.
   fn rules(before: State, after: State, edit tx: saved_state.Tx) {
-    State { names, trials, plans, records } = after
-    is_breeder = tx.role == Role.breeder.rank()
+    // A new table won't compile until it's listed here, as a reminder to give it rules.
+    State { names, trials: _, plans: _, records: _ } = after
 
     only_own_name = names.all_changes(before.names, (member_id, _, _) => member_id == tx.user_id)
-    tx.guard_rule("only a breeder sets someone else's name", only_own_name or is_breeder)
+    tx.guard_rule("only a breeder sets someone else's name", only_own_name or is_breeder(tx))
 
     // A closed trial's ranking and its plots' histories look people's names up here.
     stay_named = names.all_changes(before.names, (_, _, now) => now is not none)
     kept_names = tx.keeps_rule("a name is never removed", stay_named)
     proved require kept_names
 
-    breeder_runs_trials = trials.all_changes(before.trials, (_, _, _) => is_breeder)
-    kept_trials = tx.keeps_rule("only a breeder changes a trial", breeder_runs_trials)
-    proved require kept_trials
+    // The rest are in rules/. Their proofs are passed on to the mutations only by a function that
+    // has a `proved require` of its own, so the one above has to stay here.
+    trial_rules.only_a_breeder_changes_one(before, after, edit tx)
+    trial_rules.stages_come_in_order(before, after, edit tx)
+    trial_rules.pickings_come_in_order(before, after, edit tx)
+    trial_rules.closing_needs_every_plot_settled(before, after, edit tx)
 
-    stages_in_order =
-      trials.all_changes(before.trials, (id, was, now) => rules.is_next_stage(after, id, was, now))
-    kept_stages =
-      tx.keeps_rule("stages come in order, and a closed trial never changes", stages_in_order)
-    proved require kept_stages
+    plan_rules.only_a_breeder_changes_one_in_planning(before, after, edit tx)
+    plan_rules.only_students_are_credited(before, after, edit tx)
+    plan_rules.no_name_is_given_twice(before, after, edit tx)
 
-    pickings_in_order = trials.all_changes(
-      before.trials,
-      (id, was, now) => rules.are_next_pickings(after, id, was, now),
-    )
-    kept_pickings = tx.keeps_rule(
-      "a picking opens after one with an entry, and only an empty newest one is removed",
-      pickings_in_order,
-    )
-    proved require kept_pickings
+    record_rules.only_plots_in_harvest_change(before, after, edit tx)
+    record_rules.nothing_follows_a_loss(before, after, edit tx)
+    record_rules.every_entry_is_kept(before, after, edit tx)
+    record_rules.entries_in_a_row_are_limited(before, after, edit tx)
+    record_rules.only_an_assistant_weighs(before, after, edit tx)
+    record_rules.only_a_breeder_decides(before, after, edit tx)
+    record_rules.nobody_approves_their_own_weight(before, after, edit tx)
 
-    closes_settled =
-      trials.all_changes(before.trials, (id, _, now) => rules.is_open_or_settled(after, id, now))
-    kept_closing = tx.keeps_rule("a trial closes only when every plot is settled", closes_settled)
-    proved require kept_closing
-
-    plan_is_open = plans.all_changes(before.plans, (id, _, _) => {
-      is_breeder and (before.trials.get(id)?.stage else :planning) is :planning
-    })
-
-    kept_plans = tx.keeps_rule("only a breeder changes a plan, before the harvest", plan_is_open)
-    proved require kept_plans
-
-    for_students = plans.all_changes(
-      before.plans,
-      (_, was, now) => rules.credits_only_students(was, now, tx.members),
-    )
-    kept_credits = tx.keeps_rule("a variety is credited only to a student", for_students)
-    proved require kept_credits
-
-    are_free =
-      plans.all_changes(before.plans, (_, was, now) => rules.gives_only_free_names(was, now))
-    kept_apart = tx.keeps_rule("no variety or standard is given a name that another has", are_free)
-    proved require kept_apart
-
-    // A proof can't tell that a change begins with no new roles, so this is proved of
-    // people.give_role instead, and main.stet claims that nothing else gives one.
-    no_stake = tx.members.new_roles().all(given => {
-      not questions.judges(given.role) or not questions.has_open_variety(after, given.id)
-    })
-
-    tx.guard_rule(
-      "nobody with a variety in an open trial is made an assistant or a breeder",
-      no_stake,
-    )
-
-    // An earlier release could make a breeder of such a person. This goes by the plan as it was, so
-    // they can't take their own name off it either.
-    not_own_trial = trials.all_changes(
-      before.trials,
-      (id, _, _) => not questions.competes_in(before, id, tx.user_id),
-    )
-    not_own_plan = plans.all_changes(
-      before.plans,
-      (id, _, _) => not questions.competes_in(before, id, tx.user_id),
-    )
-    not_own_plots = records.all_changes(
-      before.records,
-      (key, _, _) => not (is_breeder and questions.competes_in(before, key.0, tx.user_id)),
-    )
-    stays_out = not_own_trial and not_own_plan and not_own_plots
-    kept_out = tx.keeps_rule("no breeder changes an open trial that has their variety", stays_out)
-    proved require kept_out
-
-    in_harvest = records.all_changes(
-      before.records,
-      (key, _, _) => questions.is_being_harvested(before, key.0, key.1, key.2),
-    )
-    kept_harvest =
-      tx.keeps_rule("entries are made only for real plots, during the harvest", in_harvest)
-    proved require kept_harvest
-
-    // This goes by the data as it was, so a loss can be approved along with its plot's later entry.
-    not_lost = records.all_changes(
-      before.records,
-      (key, _, _) => not questions.was_lost_earlier(before, key.0, key.1, key.2),
-    )
-    kept_losses = tx.keeps_rule("a plot takes nothing in the pickings after its loss", not_lost)
-    proved require kept_losses
-
-    is_logged = records.all_changes(
-      before.records,
-      (_, was, now) => rules.adds_one_entry(was, now, tx.user_id, tx.now),
-    )
-    kept_log = tx.keeps_rule("every entry is kept, with who made it and when", is_logged)
-    proved require kept_log
-
-    is_bounded = records.all_changes(
-      before.records,
-      (_, was, _) => is_breeder or not record.needs_decision(was),
-    )
-    kept_bound = tx.keeps_rule("after 20 entries in a row, a plot waits for a breeder", is_bounded)
-    proved require kept_bound
-
-    by_assistant = records.all_changes(
-      before.records,
-      (_, was, now) => tx.role == Role.assistant.rank() or not rules.enters_weight(was, now),
-    )
-    kept_weighing = tx.keeps_rule("only an assistant enters a weight", by_assistant)
-    proved require kept_weighing
-
-    // An earlier release could make an assistant of such a person. They're refused for every plot
-    // of the trial, since a refusal for their own plots alone would show them which those are.
-    is_impartial = records.all_changes(before.records, (key, was, now) => {
-      not (rules.enters_weight(was, now) and questions.has_variety(plans.get(key.0), tx.user_id))
-    })
-
-    tx.guard_rule(
-      "nobody weighs in a trial that has their variety",
-      is_impartial,
-      message: "You have a variety in this trial, so another assistant has to enter its plots.",
-    )
-
-    by_breeder = records.all_changes(
-      before.records,
-      (_, was, now) => is_breeder or not rules.decides(was, now),
-    )
-    kept_deciding = tx.keeps_rule("only a breeder approves, sends back or reopens", by_breeder)
-    proved require kept_deciding
-
-    is_second_look = records.all_changes(
-      before.records,
-      (_, was, now) => rules.approves_only_anothers_weight(was, now),
-    )
-    kept_second_look =
-      tx.keeps_rule("an approved weight was entered by someone else", is_second_look)
-    proved require kept_second_look
+    own_variety_rules.no_competitor_is_made_a_judge(after, edit tx)
+    own_variety_rules.no_competitor_runs_their_trial(before, after, edit tx)
+    own_variety_rules.no_competitor_weighs(before, after, edit tx)
   }
 
   // These are true of all the rows. A proof starts from any rows at all, so it shows that no change
@@ -274,21 +165,18 @@ pub State is saved_state.Stored {
   fn invariants(before: State, after: State, edit checks: saved_state.Checks) {
     State { trials, plans, .. } = after
 
-    in_step = trials.all_changes(
-      before.trials,
-      (id, _, _) => rules.still_matches(before, after, id),
-    ) and plans.all_changes(before.plans, (id, _, _) => rules.still_matches(before, after, id))
+    in_step = trials.all_changes(before.trials, (id, _, _) => still_matches(before, after, id))
+      and plans.all_changes(before.plans, (id, _, _) => still_matches(before, after, id))
     kept_plots = checks.keeps_rule("a trial lists exactly the plots of its layout", in_step)
     proved require kept_plots
 
-    in_limits =
-      plans.all_changes(before.plans, (_, was, now) => rules.fits(now) or not rules.fits(was))
+    in_limits = plans.all_changes(before.plans, (_, was, now) => fits(now) or not fits(was))
     kept_limits = checks.keeps_rule("a layout has up to 30 rows of up to 60 plots", in_limits)
     proved require kept_limits
 
     are_entered = plans.all_changes(
       before.plans,
-      (_, was, now) => questions.knows_its_seeds(now) or not questions.knows_its_seeds(was),
+      (_, was, now) => knows_its_seeds(now) or not knows_its_seeds(was),
     )
     kept_seeds =
       checks.keeps_rule("each plot has the standard, or one of the trial's varieties", are_entered)

@@ -2,9 +2,11 @@
 import ../../share/plots { max_pickings, plot_number }
 import ../model/record { Record }
 import ../model/trial { Picking, Trial }
-import ../rules { adds_one_entry, are_next_pickings, is_open_or_settled, matches_its_plan }
 import ../state { State }
+import ./layout_checks { matches_its_plan }
 import ./questions { opened }
+import ./record_rules { adds_one_entry }
+import ./trial_rules { are_next_pickings, is_open_or_settled }
 
 // The rule about closing reads the trial's list of numbers. This says what that means in the field.
 pub proof fn closing_leaves_no_plot_out(db: State, id: Str) {

@@ -1,11 +1,14 @@
-// What the rules ask about the saved data, and the claims in other files ask too. A query or a
-// mutation gets its answers from access.stet and State instead, so that a slip in one of those is
-// caught by a rule and not shared by it.
+// The questions that several files' rules or claims ask. A query or a mutation gets its answers
+// from access.stet and State instead, so that a rule catches a slip in those, and doesn't share it.
 import server/private_rows
 import server/private_rows { Private }
+import server/saved_state { Tx }
 import ../model/plan { Plan }
+import ../model/record { Record }
 import ../roles { Role }
 import ../state { State }
+
+pub fn is_breeder(tx: Tx) -> Bool { tx.role == Role.breeder.rank() }
 
 // ## Plots
 
@@ -26,6 +29,13 @@ pub fn was_lost_earlier(db: State, id: Str, picking: Int, number: Int) -> Bool {
   }
 
   false
+}
+
+// A decision repeats the reading that it's about, which doesn't count as entering it.
+pub fn enters_weight(was: Record?, now: Record?) -> Bool {
+  entry = now?.latest else return false
+  entry.status is :submitted
+    or (entry.reading is :weighed(_) and was?.latest.reading != entry.reading)
 }
 
 // ## Plans
