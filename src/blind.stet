@@ -12,11 +12,11 @@ import ./model/trial { Trial }
 import ./results
 import ./roles { Role }
 import ./sheet
-import ./sheet { Version }
 import ./spreadsheet
 import ./state { State }
 import ./trials
 import ./varieties
+import ./versions { Version }
 import ./weighing
 
 // Assistants mustn't learn a plan, and students mustn't learn an entry that isn't approved.

@@ -18,10 +18,11 @@ import ./reset
 import ./results { Results }
 import ./review
 import ./roles { Role }
-import ./sheet { SheetPlot, ShownEntry, Version }
+import ./sheet { SheetPlot, ShownEntry }
 import ./stages
 import ./trials { TrialSummary }
 import ./varieties
+import ./versions { Version }
 import ./weighing
 
 // ## People

@@ -6,8 +6,8 @@ import ./model/oddity
 import ./model/record { Doubt, Entry, Loss, Reading, Status }
 import ./model/scoring
 import ./rules/questions
-import ./sheet { Version, changes_only_as_seen }
 import ./state { State }
+import ./versions { Version, changes_only_as_seen }
 
 // Approves all of these entries, or none of them. They're checked before any is approved, so a loss
 // doesn't stop its plot's later entry that's listed with it.

@@ -6,8 +6,8 @@ import ./model/oddity
 import ./model/record { Entry, Grams, Loss, Note, Reading }
 import ./roles { Role }
 import ./rules/questions
-import ./sheet { Version, changes_only_as_seen }
 import ./state { State }
+import ./versions { Version, changes_only_as_seen }
 
 export mutation weigh(
   user: User,

@@ -2,6 +2,7 @@ import server/scenarios { anonymous }
 import ./helpers { harvest_of }
 import ./main { play }
 import ./stages
+import ./sheet
 
 with scenarios
 

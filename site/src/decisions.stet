@@ -5,7 +5,8 @@ import widgets/dialog
 import widgets/menus
 import ../../src/model/record { Doubt }
 import ../../src/review
-import ../../src/sheet { SheetPlot, Version }
+import ../../src/sheet { SheetPlot }
+import ../../src/versions { Version }
 import ./plot_panel { LossField }
 import ./words
 
