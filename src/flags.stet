@@ -1,7 +1,7 @@
-// Puts the flags for odd weights on a picking's sheet. The rule itself is in model/oddity.stet.
+// Puts the flags on a picking's sheet. The rule itself is in model/flagging.stet.
 import server/backend { User }
 import ../share/plots { place_of }
-import ./model/oddity { Picked }
+import ./model/flagging { Picked }
 import ./model/plan { Plan, Seed }
 import ./roles { Role }
 import ./rules/questions
@@ -14,8 +14,8 @@ pub fn flagged(all: [SheetPlot], planned: Plan?) -> List<SheetPlot> {
   claim adds_flags(all, planned, result)
 
   picked = all.map(it => Picked { seed: planned?.seed_at(it.number), grams: weight_of(it) })
-  flags = oddity.oddities(picked)
-  List.filled_by(all.size, at => SheetPlot { ..all[at], oddity: flags[at] })
+  flags = flagging.flags_of(picked)
+  List.filled_by(all.size, at => SheetPlot { ..all[at], flag: flags[at] })
 }
 
 fn weight_of(plot: SheetPlot) -> Int? {
@@ -54,7 +54,7 @@ pub spec fn has_right_flag(db: State, user: User, trial_id: Str, plot: SheetPlot
   found = db.trials.row(trial_id) else return false
   picked = found.plots.map(number => as_picked(db, user, trial_id, plot.picking, number))
   any at, number in found.plots {
-    number == plot.number and oddity.is_right_flag(picked, at, plot.oddity)
+    number == plot.number and flagging.is_right_flag(picked, at, plot.flag)
   }
 }
 
@@ -73,8 +73,8 @@ pub spec fn lists_picking(db: State, trial_id: Str, picking: Int, all: [SheetPlo
 spec fn adds_flags(bare: [SheetPlot], planned: Plan?, all: [SheetPlot]) -> Bool {
   picked = bare.map(it => Picked { seed: seed_in(planned, it.number), grams: weight_of(it) })
   all.size == bare.size and every at, plot in all {
-    identical(plot, SheetPlot { ..bare[at], oddity: plot.oddity })
-      and oddity.is_right_flag(picked, at, plot.oddity)
+    identical(plot, SheetPlot { ..bare[at], flag: plot.flag })
+      and flagging.is_right_flag(picked, at, plot.flag)
   }
 }
 

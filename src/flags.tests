@@ -1,9 +1,9 @@
-// The flags on odd weights, as the review and the field sheet show them.
+// The flags on weights that may be slips, as the review and the field sheet show them.
 import test_tabs { BrowserTab, becomes_true, css }
 import server/scenarios { TestClient }
 import ./helpers { Harvest, harvest_of, planted_trial }
 import ./main { play }
-import ./model/oddity { Spread }
+import ./model/flagging { Spread }
 import ./model/record { Grams }
 import ./sheet
 import ./stages
@@ -145,10 +145,10 @@ test "a weight that a loss has set aside isn't flagged, and doesn't count toward
     second.weigh_row([100, 110, 120, 130, 500, 9_000])
 
     first.lose([106])
-    expect [105, 106].map(it => second.plot(it).oddity)
+    expect [105, 106].map(it => second.plot(it).flag)
       == [:for_variety(:heavy, Spread { lightest: 100, heaviest: 120 }), none]
     first.lose([101])
-    expect second.plot(105).oddity is none
+    expect second.plot(105).flag is none
   })
 }
 

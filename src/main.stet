@@ -15,7 +15,7 @@ import server/private_rows
 import server/saved_state
 import ./access
 import ./blind  // so that its claims are proved
-import ./model/oddity
+import ./model/flagging
 import ./people
 import ./review
 import ./routes
@@ -51,7 +51,7 @@ claim never uses state.State.add_entry except [
 
 // Only these two queries work out flags. Entries, decisions, closing and the results each claim
 // that they use none, even by way of these.
-claim never uses oddity.oddities except [sheet.plots, sheet.unsettled]
+claim never uses flagging.flags_of except [sheet.plots, sheet.unsettled]
 
 fn main() {
   system.private_file_modes()  // so that this machine's other users can't read what it saves

@@ -4,7 +4,7 @@ import fields
 import server/backend { User }
 import ../share/plots { plot_number }
 import ./access
-import ./model/oddity
+import ./model/flagging
 import ./model/plan { Plan, Seed, Variety }
 import ./model/ranking { Gain }
 import ./model/scoring { Outcome, Plot, Score }
@@ -53,7 +53,7 @@ pub data Results {
 
 // If `up_to` names no picking, as when that has been removed, they run to the latest settled one.
 export query of_trial(user: User, db: State, trial_id: Text, up_to: Int? = none) -> Results {
-  claim never uses oddity.oddities
+  claim never uses flagging.flags_of
   claim if succeeds {
     db.trials.row(trial_id) is some(found)
       and result.pickings == found.pickings

@@ -2,7 +2,7 @@
 import calls { Seen }
 import server/backend { Tx, User }
 import ./access
-import ./model/oddity
+import ./model/flagging
 import ./model/record { Doubt, Entry, Loss, Reading, Status }
 import ./model/scoring
 import ./rules/questions
@@ -18,7 +18,7 @@ export mutation approve(
   trial_id: Text,
   seen: Seen<List<Version>>,
 ) {
-  claim never uses oddity.oddities
+  claim never uses flagging.flags_of
   claim if succeeds { changes_only_as_seen(old db, db, trial_id, seen.value) }
   claim if succeeds {
     every plot in seen.value { plot.saved_in(db, trial_id)?.latest.status == :approved }
@@ -52,7 +52,7 @@ export mutation send_back(
   seen: Seen<Version>,
   doubt: Doubt,
 ) {
-  claim never uses oddity.oddities
+  claim never uses flagging.flags_of
   claim if succeeds { changes_only_as_seen(old db, db, trial_id, [seen.value]) }
   claim if succeeds {
     seen.value.saved_in(db, trial_id)?.latest.status == :sent_back(doubt)
@@ -73,7 +73,7 @@ export mutation mark_lost(
   seen: Seen<List<Version>>,
   loss: Loss,
 ) {
-  claim never uses oddity.oddities
+  claim never uses flagging.flags_of
   claim if succeeds { changes_only_as_seen(old db, db, trial_id, seen.value) }
   claim if succeeds {
     every plot in seen.value { scoring.outcome_of(plot.saved_in(db, trial_id)) is :lost }

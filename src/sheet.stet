@@ -1,11 +1,12 @@
 // The field sheet: each plot's number, and what's been entered for it. Assistants read this, so
 // only the flags look at the plan, and only for someone who may see it.
 import fields
+import json { Json }
 import server/backend { User }
 import ./access
 import ./account
 import ./flags { flagged, flags_are_right, has_right_flag, lists_picking }
-import ./model/oddity { Oddity }
+import ./model/flagging { Flag }
 import ./model/record { Entry, Reading, Record, Status }
 import ./model/trial { Picking }
 import ./state { State }
@@ -33,10 +34,13 @@ pub data SheetPlot {
   latest: ShownEntry?,
   earlier_notes: List<EarlierNote>,
   lost_in: Int?,
-  oddity: Oddity?,
+  flag: Flag?,
 }
 
 pub SheetPlot is fields.Fields
+
+// Pages that are still open know a flag by the name that it was first sent under.
+pub SheetPlot is Json { flag as "oddity" }
 
 // It has no plots before the harvest, or if there's no such picking.
 pub data Sheet { picking: Picking, plots: List<SheetPlot> }
@@ -154,7 +158,7 @@ fn plots_in(
     latest: saved.map(it => shown(db, it.latest)),
     earlier_notes: if with_notes and saved is some(found) { earlier_notes_of(found) } else { [] },
     lost_in: db.lost_before(trial_id, picking.number, number),
-    oddity: none,
+    flag: none,
   })
 }
 

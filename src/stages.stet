@@ -2,7 +2,7 @@
 import calls
 import server/backend { User }
 import ./access
-import ./model/oddity
+import ./model/flagging
 import ./model/plan { Warnings }
 import ./results
 import ./state { State }
@@ -39,7 +39,7 @@ export mutation back_to_planning(user: User, edit db: State, id: Text) {
 // This can't be undone, since the assistants then see what grew where. The page passes the ids of
 // the varieties that it showed as having no final score, so that no other ends that way unseen.
 export mutation close(user: User, edit db: State, id: Text, warned_of: List<Int>? = none) {
-  claim never uses oddity.oddities
+  claim never uses flagging.flags_of
 
   var saved = access.trial_at(db, user, id, :manage, :harvest)
   for picking in 1..=Int(saved.pickings) {

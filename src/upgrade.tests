@@ -2,7 +2,7 @@
 import server/scenarios
 import ./helpers { old_harvest }
 import ./main { play_with }
-import ./model/oddity { Spread }
+import ./model/flagging { Spread }
 import ./sheet
 import ./spreadsheet
 
@@ -47,8 +47,8 @@ test "an earlier release's harvest takes a second picking, which is flagged only
     second = first.next()
     second.weigh_row([100, 110, 120, 130, 500])
     numbers = [101, 102, 103, 104, 105]
-    expect numbers.map(it => second.plot(it).oddity)
+    expect numbers.map(it => second.plot(it).flag)
       == [none, none, none, none, :for_variety(:heavy, Spread { lightest: 100, heaviest: 120 })]
-    expect numbers.all(it => first.plot(it).oddity is none)
+    expect numbers.all(it => first.plot(it).flag is none)
   })
 }

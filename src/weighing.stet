@@ -2,7 +2,7 @@
 import calls { Seen }
 import server/backend { Tx, User }
 import ./access
-import ./model/oddity
+import ./model/flagging
 import ./model/record { Entry, Grams, Loss, Note, Reading }
 import ./roles { Role }
 import ./rules/questions
@@ -18,7 +18,7 @@ export mutation weigh(
   grams: Grams,
   note: Note,
 ) {
-  claim never uses oddity.oddities
+  claim never uses flagging.flags_of
   claim if succeeds { changes_only_as_seen(old db, db, trial_id, [seen.value]) }
   claim if succeeds {
     seen.value.saved_in(db, trial_id)?.latest.reading == :weighed(grams)
@@ -38,7 +38,7 @@ export mutation report_lost(
   loss: Loss,
   note: Note,
 ) {
-  claim never uses oddity.oddities
+  claim never uses flagging.flags_of
   claim if succeeds { changes_only_as_seen(old db, db, trial_id, [seen.value]) }
   claim if succeeds {
     seen.value.saved_in(db, trial_id)?.latest.reading == :lost(loss)

@@ -19,7 +19,6 @@ PASSWORD = "a-long-password"
 VARIETIES, ROWS, ROW_SIZE, PICKINGS = 60, 30, 60, 8
 LONG_NOTE = "Bag torn. " * 20
 
-
 def wait_for_log(pattern):
     for _ in range(600):
         with open("server.log") as log:
@@ -27,7 +26,6 @@ def wait_for_log(pattern):
                 return found
         time.sleep(0.1)
     raise TimeoutError(f"the server never logged {pattern}")
-
 
 class Person:
     cookie = ""
@@ -42,12 +40,10 @@ class Person:
         self.cookie = reply.getheader("set-cookie", self.cookie).split(";")[0]
         return json.loads(body, parse_float=Fraction)
 
-
 def signed_in(email):
     person = Person()
     person.call("account/sign_in", email=email, password=PASSWORD)
     return person
-
 
 def expected_middles(rows):
     """Each row is a list of (variety or None for the standard, grams or None if lost)."""
@@ -61,7 +57,6 @@ def expected_middles(rows):
                 gains.setdefault(variety, []).append(grams - Fraction(left[-1] + right[0], 2))
     return {variety: statistics.median(own) for variety, own in gains.items()}
 
-
 def expected_flags(plots):
     """Each plot is (variety, grams or None if lost). No variety here has too few plots to compare."""
     for at, (variety, grams) in enumerate(plots):
@@ -73,22 +68,18 @@ def expected_flags(plots):
             spread = {"lightest": min(others), "heaviest": max(others)}
             yield {"for_variety": ["heavy" if grams > max(others) else "light", spread]}
 
-
 def expected_stranded(rows):
     for index, row in enumerate(rows):
         standards = [at for at, (variety, _) in enumerate(row) if variety is None]
         yield from (index * 100 + 101 + at for at in range(len(row)) if not standards[0] <= at <= standards[-1])
-
 
 def random_plot(chance):
     """Returns a variety, and each picking's grams or None for a loss."""
     variety = None if chance.random() < 0.2 else chance.randint(1, VARIETIES)
     return variety, [None if chance.random() < 0.03 else chance.randint(0, 100_000) for _ in range(PICKINGS)]
 
-
 def total(picked):
     return None if None in picked else sum(picked)
-
 
 def plant(breeder, rows):
     trial = breeder.call("trials/create", details={"name": "Largest"}, standard="Provider")
@@ -101,7 +92,6 @@ def plant(breeder, rows):
         for seed in rest:
             breeder.call("layout/add_plot", trial_id=trial, numbering=0, row=index, seed=seed)
     return trial
-
 
 def harvest(breeder, assistant, trial, rows):
     """Nothing is approved until the end, so a lost plot's later pickings have entries too. Each of
@@ -128,14 +118,13 @@ def harvest(breeder, assistant, trial, rows):
     waiting = breeder.call("sheet/unsettled", trial_id=trial)
     noted = [{"reading": {"weighed": 1}, "note": LONG_NOTE}]
     assert all(plot["earlier_notes"] == (noted if plot["picking"] == 1 else []) for plot in waiting)
-    for at in range(PICKINGS):
+    for at in range(PICKINGS):  # A flag is sent as "oddity", as src/sheet.stet explains.
         expected = list(expected_flags([(variety, picked[at]) for row in rows for variety, picked in row]))
         assert any(expected) and [plot.get("oddity") for plot in waiting if plot["picking"] == at + 1] == expected
     versions = [plot["version"] for plot in waiting]
     assert len(versions) == ROWS * ROW_SIZE * PICKINGS
     breeder.call("review/approve", trial_id=trial, seen=versions)
     breeder.call("stages/close", id=trial, warned_of=[])
-
 
 def run():
     wait_for_log("ready")
@@ -160,7 +149,6 @@ def run():
     for line, (_, picked) in zip(lines, [plot for row in rows for plot in row], strict=True):
         counted = [None if None in picked[:at] else grams for at, grams in enumerate(picked)]
         assert [int(cell) if cell else None for cell in [line[3], *line[8:]]] == [total(picked), *counted]
-
 
 settings = {"SMTP": "log", "ADMIN_EMAIL": "breeder@example.com", "ADMIN_PASSWORD": PASSWORD}
 with open("server.log", "w") as output:

@@ -9,7 +9,7 @@ import ../../src/weighing
 import ./address { Address }
 import ./decisions { Decisions, MarkLostButton }
 import ./frames { Field }
-import ./standing { OddityBadge, standing_of }
+import ./standing { FlagBadge, standing_of }
 import ./words
 
 // `on.saved` gives the plot's number, since another plot may be open by the time that it's saved.
@@ -23,7 +23,7 @@ pub view PlotPanel(summary: TrialSummary, plot: SheetPlot, children: view(), on.
     <div class="row">
       <h2 tabindex="-1" autofocus={not @is_open_to_entry}>"Plot {plot.number}"</h2>
       <span class="badge primary">"Picking {plot.picking}"</span>
-      <OddityBadge plot={plot}/>
+      <FlagBadge plot={plot}/>
     </div>
     children()
     if plot.lost_in is some(picking) {

@@ -10,7 +10,7 @@ import ../../src/sheet { EarlierNote }
 import ../../src/trials
 import ./address { Address }
 import ./decisions { Decisions }
-import ./standing { OddityBadge }
+import ./standing { FlagBadge }
 import ./trial_frame { TrialFrame }
 import ./words
 
@@ -70,7 +70,7 @@ view ReviewScreen(id: Text) at "/trials/{id}/review" in TrialFrame {
         </a>
         "picking" => "{plot.picking}"
         "reading" => <span class="reading">
-          <strong>"{words.reading(entry.reading)}"</strong><OddityBadge plot={plot}/>
+          <strong>"{words.reading(entry.reading)}"</strong><FlagBadge plot={plot}/>
         </span>
         "author" => <span>
           "{entry.author}, " <RelativeTime at={entry.at} is_past={true}/>

@@ -21,8 +21,8 @@ pub fn standing_of(plot: SheetPlot) -> Standing {
   }
 }
 
-pub view OddityBadge(plot: SheetPlot) {
-  if plot.oddity is some(odd) {
-    <span class="badge danger flag"><Icon name={icons.triangle_alert}/>{words.flag(odd)}</span>
+pub view FlagBadge(plot: SheetPlot) {
+  if plot.flag is some(flag) {
+    <span class="badge danger flag"><Icon name={icons.triangle_alert}/>{words.flag(flag)}</span>
   }
 }

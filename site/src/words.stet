@@ -1,5 +1,5 @@
 // How the page words the server's values.
-import ../../src/model/oddity { Oddity, Spread }
+import ../../src/model/flagging { Flag, Spread }
 import ../../src/model/ranking { Gain }
 import ../../src/model/record { Doubt, Loss, Reading }
 import ../../src/model/trial { Stage }
@@ -68,8 +68,8 @@ pub fn earlier(entered: Reading) -> Text {
   }
 }
 
-pub fn flag(odd: Oddity) -> Text {
-  match odd {
+pub fn flag(raised: Flag) -> Text {
+  match raised {
     :for_variety(direction, others) =>
       "Unusually {direction.name} for its variety (others: {spread(others)})"
     :for_picking(direction) => "Unusually {direction.name} for this picking"

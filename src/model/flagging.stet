@@ -8,27 +8,22 @@ pub data Picked { seed: Seed?, grams: Int? }
 
 pub type Direction = heavy | light
 pub data Spread { lightest: Int, heaviest: Int }
-pub type Oddity = for_variety(direction: Direction, others: Spread) | for_picking(Direction)
+pub type Flag = for_variety(direction: Direction, others: Spread) | for_picking(Direction)
 
 // Fewer weights than these say too little about what's usual.
 const least_of_variety = 2
 const least_of_picking = 5
 
 // Takes all the plots of one picking, and returns the flag of each.
-pub fn oddities(plots: [Picked]) -> List<Oddity?> {
+pub fn flags_of(plots: [Picked]) -> List<Flag?> {
   claim result.size == plots.size and every at, flag in result { is_right_flag(plots, at, flag) }
 
   by_seed = ripe_by_seed(plots)
   twice_usual = usual_weight(plots.filter_map(it => it.grams))
-  List.filled_by(plots.size, at => oddity_at(plots, at, by_seed, twice_usual))
+  List.filled_by(plots.size, at => flag_at(plots, at, by_seed, twice_usual))
 }
 
-fn oddity_at(
-  plots: [Picked],
-  at: Int,
-  by_seed: Map<Seed, List<Int>>,
-  twice_usual: Int?,
-) -> Oddity? {
+fn flag_at(plots: [Picked], at: Int, by_seed: Map<Seed, List<Int>>, twice_usual: Int?) -> Flag? {
   require 0 <= at < plots.size
   proved require every seed: Seed { (by_seed.get(seed) else []) == ripe_of(plots, seed).sorted() }
   proved require is_usual(plots.filter_map(it => it.grams).filter(it => it > 0), twice_usual)
@@ -77,7 +72,7 @@ fn spread_without(own: Int, ripe: [Int]) -> Spread? {
   }
 }
 
-fn against_variety(grams: Int, others: Spread) -> Oddity? {
+fn against_variety(grams: Int, others: Spread) -> Flag? {
   if grams > 2 * others.heaviest { return :for_variety(:heavy, others) }
   if 2 * grams < others.lightest { :for_variety(:light, others) } else { none }
 }
@@ -90,9 +85,9 @@ fn usual_weight(weights: [Int]) -> Int? {
   if ripe.size < least_of_picking { none } else { twice_median(ripe) }
 }
 
-// A weight is odd if it's over twice or under half the middle one. A late variety may well have
+// A weight is flagged if it's over twice or under half the middle one. A late variety may well have
 // nothing ripe, so 0 g isn't.
-fn against_picking(grams: Int, twice_usual: Int) -> Oddity? {
+fn against_picking(grams: Int, twice_usual: Int) -> Flag? {
   if grams > twice_usual { return :for_picking(:heavy) }
   if 0 < 4 * grams < twice_usual { :for_picking(:light) } else { none }
 }
@@ -106,7 +101,7 @@ expect [0, 1].map(it => against_picking(it, 2_000)) == [none, :for_picking(:ligh
 expect [499, 500, 2_000, 2_001].map(it => against_picking(it, 2_000))
   == [:for_picking(:light), none, none, :for_picking(:heavy)]
 
-// ## What `oddities` claims
+// ## What `flags_of` claims
 
 spec fn ripe_of(plots: [Picked], seed: Seed) -> [Int] {
   plots.filter_map(it => if it.seed == seed and it.grams is some(grams) and grams > 0 {
@@ -128,7 +123,7 @@ spec fn Spread.spans(self, weights: [Int]) -> Bool {
 }
 
 // The whole rule, for one of a picking's plots.
-pub spec fn is_right_flag(plots: [Picked], at: Int, flag: Oddity?) -> Bool {
+pub spec fn is_right_flag(plots: [Picked], at: Int, flag: Flag?) -> Bool {
   grams = plots[at].grams else return flag is none
   others = others_of_variety(plots, at)
   if others.size >= 2 {
@@ -138,7 +133,7 @@ pub spec fn is_right_flag(plots: [Picked], at: Int, flag: Oddity?) -> Bool {
   }
 }
 
-spec fn is_right_for_variety(grams: Int, others: [Int], flag: Oddity?) -> Bool {
+spec fn is_right_for_variety(grams: Int, others: [Int], flag: Flag?) -> Bool {
   is_heavy = every it in others { grams > 2 * it }
   is_light = every it in others { 2 * grams < it }
   match flag {
@@ -149,7 +144,7 @@ spec fn is_right_for_variety(grams: Int, others: [Int], flag: Oddity?) -> Bool {
   }
 }
 
-spec fn is_right_for_picking(grams: Int, ripe: [Int], flag: Oddity?) -> Bool {
+spec fn is_right_for_picking(grams: Int, ripe: [Int], flag: Flag?) -> Bool {
   if grams <= 0 or ripe.size < 5 { return flag is none }
   twice_middle = ripe.sorted()[(ripe.size - 1) / 2] + ripe.sorted()[ripe.size / 2]
   if grams > twice_middle { return flag == :for_picking(:heavy) }

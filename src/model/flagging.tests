@@ -1,6 +1,6 @@
 // Compares the flags with a plain model of the rules.
 
-fn plain_flag(plots: [Picked], at: Int) -> Oddity? {
+fn plain_flag(plots: [Picked], at: Int) -> Flag? {
   grams = try plots[at].grams
   var ripe = List<Int>(), others = List<Int>()
   for i, plot in plots {
@@ -37,5 +37,5 @@ test "any picking's flags agree with a plain model" (
     Picked { seed: if is_blind { none } else { seed }, grams: grams.map(it => Int(it)) }
   })
 
-  expect oddities(plots) == List.filled_by(plots.size, at => plain_flag(plots, at))
+  expect flags_of(plots) == List.filled_by(plots.size, at => plain_flag(plots, at))
 }
