@@ -127,13 +127,19 @@ pub fn outcomes(db: State, user: User, trial_id: Str, up_to: Int) -> Map<Int, Li
   Map.of(listed, it => it)
 }
 
-// Each plot's number and its record in one picking, in order. It's empty if there's no such
-// picking.
-pub fn records(db: State, user: User, trial_id: Str, picking: Int) -> List<(Int, Record?)> {
+// If `lost_in` names an earlier picking that lost the plot, `saved` counts for nothing.
+pub data PlotRecord { number: Int, saved: Record?, lost_in: Int? }
+
+// Each plot in one picking, in order. It's empty if there's no such picking.
+pub fn records(db: State, user: User, trial_id: Str, picking: Int) -> List<PlotRecord> {
   permit(user, :see_sheet)
   found = trial(db, user, trial_id)
   if not (1 <= picking <= found.pickings) { return [] }
-  found.plots.map(number => (number, db.records.get((trial_id, picking, number))))
+  found.plots.map(number => PlotRecord {
+    number,
+    saved: db.records.get((trial_id, picking, number)),
+    lost_in: db.lost_before(trial_id, picking, number),
+  })
 }
 
 // Returns none if nothing has been entered for the plot in that picking.

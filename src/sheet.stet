@@ -3,10 +3,11 @@
 import fields
 import json { Json }
 import server/backend { User }
-import ./access
+import ./access { PlotRecord }
 import ./account
-import ./flags { flagged, flags_are_right, has_right_flag, lists_picking }
+import ./flags
 import ./model/flagging { Flag }
+import ./model/plan { Plan }
 import ./model/record { Entry, Reading, Record, Status }
 import ./model/trial { Picking }
 import ./state { State }
@@ -57,9 +58,28 @@ fn shown(db: State, entry: Entry) -> ShownEntry {
 }
 
 // A decision has no note, so none is listed twice.
-fn earlier_notes_of(saved: Record) -> List<EarlierNote> {
-  noted = saved.earlier.filter(it => not it.note.is_blank())
+fn earlier_notes_of(saved: Record?) -> List<EarlierNote> {
+  found = saved else return []
+  noted = found.earlier.filter(it => not it.note.is_blank())
   noted.reversed().map(it => EarlierNote { reading: it.reading, note: it.note })
+}
+
+fn sheet_plot(
+  db: State,
+  picking: Picking,
+  plot: PlotRecord,
+  flag: Flag?,
+  take earlier_notes: List<EarlierNote>,
+) -> SheetPlot {
+  SheetPlot {
+    picking: picking.number,
+    number: plot.number,
+    version: Version { picking, number: plot.number, revision: record.revision(plot.saved) },
+    latest: plot.saved.map(it => shown(db, it.latest)),
+    earlier_notes,
+    lost_in: plot.lost_in,
+    flag,
+  }
 }
 
 // One picking's sheet, which is the newest if none is named.
@@ -90,8 +110,13 @@ export query plots(user: User, db: State, trial_id: Text, picking: Int? = none) 
 
   found = access.trial(db, user, trial_id)
   chosen = found.picking(picking else found.pickings)
-  planned = access.plan_if_allowed(db, user, trial_id)
-  Sheet { picking: chosen, plots: flagged(plots_in(db, user, trial_id, chosen), planned) }
+  all = access.records(db, user, trial_id, chosen.number)
+  raised = flags.of_picking(all, access.plan_if_allowed(db, user, trial_id))
+  proof flags.are_right(db, user, trial_id, chosen.number, all, raised)
+  Sheet {
+    picking: chosen,
+    plots: List.filled_by(all.size, at => sheet_plot(db, chosen, all[at], raised[at], [])),
+  }
 }
 
 // What every picking still needs an entry or a decision for, earliest first.
@@ -107,59 +132,37 @@ export query unsettled(user: User, db: State, trial_id: Text) -> List<SheetPlot>
   access.permit(user, :see_sheet)
   found = access.trial(db, user, trial_id)
   planned = access.plan_if_allowed(db, user, trial_id)
-  sheets = found.picking_numbers()
-    .map(it => plots_in(db, user, trial_id, found.picking(it), with_notes: true))
-  with_flags = sheets.map(it => flagged(it, planned))
-  prove every at, all in with_flags {
-    every plot in all { has_right_flag(db, user, trial_id, plot) }
-  } by {
-    flags_are_right(db, user, trial_id, at + 1, sheets[at], planned, all)
-  }
 
-  prove every at, all in with_flags {
-    every i, plot in all {
-      has_its_notes(db, trial_id, sheets[at][i]) and has_its_notes(db, trial_id, plot)
-    }
-  }
-
-  with_flags.flat_map(it => it).filter(it => it.lost_in is none and it.latest?.status != :approved)
+  // The records are read only by `map`, which lets blind.stet compare two runs of this.
+  by_picking =
+    found.picking_numbers().map(it => unsettled_in(db, user, trial_id, found.picking(it), planned))
+  by_picking.flat_map(it => it)
 }
 
-// Every note that was written on the plot in that picking is sent, and no other. The earlier ones
-// come newest first.
-spec fn has_its_notes(db: State, trial_id: Str, plot: SheetPlot) -> Bool {
-  saved = db.records.row((trial_id, plot.picking, plot.number))
-    else return plot.latest is none and plot.earlier_notes.is_empty()
-  written = saved.earlier.filter(it => not it.note.is_blank()).reversed()
-  plot.latest?.note == Text(saved.latest.note)
-    and plot.earlier_notes == written.map(it => EarlierNote { reading: it.reading, note: it.note })
-}
-
-// They have no flags yet.
-fn plots_in(
+fn unsettled_in(
   db: State,
   user: User,
   trial_id: Str,
   picking: Picking,
-  with_notes: Bool = false,
+  planned: Plan?,
 ) -> List<SheetPlot> {
-  claim if succeeds and db.trials.row(trial_id)?.has_picking(picking) == true {
-    lists_picking(db, trial_id, picking.number, result)
+  proved require planned == flags.known_plan(db, user, trial_id)
+  claim if succeeds {
+    every plot in result {
+      has_right_flag(db, user, trial_id, plot) and has_its_notes(db, trial_id, plot)
+    }
   }
 
-  claim if succeeds and with_notes {
-    every plot in result { has_its_notes(db, trial_id, plot) }
-  }
+  // A settled plot's weight counts towards the others' flags, so it's only left out after that.
+  all = access.records(db, user, trial_id, picking.number)
+  raised = flags.of_picking(all, planned)
+  proof flags.are_right(db, user, trial_id, picking.number, all, raised)
+  left = List.filled_by(all.size, at => at).filter(at => needs_work(all[at]))
+  left.map(at => sheet_plot(db, picking, all[at], raised[at], earlier_notes_of(all[at].saved)))
+}
 
-  access.records(db, user, trial_id, picking.number).map(((number, saved)) => SheetPlot {
-    picking: picking.number,
-    number,
-    version: Version { picking, number, revision: record.revision(saved) },
-    latest: saved.map(it => shown(db, it.latest)),
-    earlier_notes: if with_notes and saved is some(found) { earlier_notes_of(found) } else { [] },
-    lost_in: db.lost_before(trial_id, picking.number, number),
-    flag: none,
-  })
+fn needs_work(plot: PlotRecord) -> Bool {
+  plot.lost_in is none and plot.saved?.latest.status != :approved
 }
 
 // Every entry for one plot in one picking, newest first.
@@ -179,4 +182,20 @@ export query history(
 
   saved = access.record(db, user, trial_id, picking, number) else return []
   saved.entries().reversed().map(entry => shown(db, entry))
+}
+
+// ## What the claims mean
+
+spec fn has_right_flag(db: State, user: User, trial_id: Str, plot: SheetPlot) -> Bool {
+  flags.is_right(db, user, trial_id, plot.picking, plot.number, plot.flag)
+}
+
+// Every note that was written on the plot in that picking is sent, and no other. The earlier ones
+// come newest first.
+spec fn has_its_notes(db: State, trial_id: Str, plot: SheetPlot) -> Bool {
+  saved = db.records.row((trial_id, plot.picking, plot.number))
+    else return plot.latest is none and plot.earlier_notes.is_empty()
+  written = saved.earlier.filter(it => not it.note.is_blank()).reversed()
+  plot.latest?.note == Text(saved.latest.note)
+    and plot.earlier_notes == written.map(it => EarlierNote { reading: it.reading, note: it.note })
 }
