@@ -126,16 +126,20 @@ export query of_trial(user: User, db: State, trial_id: Text, up_to: Int? = none)
 // The latest picking that's settled along with all before it, or else picking 1.
 pub fn latest_settled(db: State, trial_id: Str, found: Trial) -> Int {
   claim 1 <= result <= found.pickings
-  claim result == 1 or every picking in 1..=result { is_settled(db, trial_id, found, picking) }
+  claim result == 1
+    or every picking in 1..=result { is_picking_settled(db, trial_id, found, picking) }
   claim result == found.pickings
-    or any picking in 1..=result + 1 { not is_settled(db, trial_id, found, picking) }
+    or any picking in 1..=result + 1 { not is_picking_settled(db, trial_id, found, picking) }
 
+  // With one picking the answer is 1 either way, so this saves reading every record twice.
   if found.pickings == 1 { return 1 }
-  are_settled = found.picking_numbers().map(picking => {
-    not found.plots.map(number => db.is_settled(trial_id, picking, number)).has(false)
-  })
+  for picking in 1..=Int(found.pickings) {
+    if not found.plots.all(number => db.is_settled(trial_id, picking, number)) {
+      return max(1, picking - 1)
+    }
+  }
 
-  max(1, are_settled.find(false) else are_settled.size)
+  found.pickings
 }
 
 fn scored_row(saved: Plan, row: Int, outcomes: Map<Int, List<Outcome>>) -> List<ResultPlot> {
@@ -264,7 +268,7 @@ spec fn names_its_seed(plot: ResultPlot, planned: Plan) -> Bool {
   any entered in planned.varieties { entered.id == id and entered.details.name == plot.name }
 }
 
-spec fn is_settled(db: State, trial_id: Str, found: Trial, picking: Int) -> Bool {
+spec fn is_picking_settled(db: State, trial_id: Str, found: Trial, picking: Int) -> Bool {
   every number in found.plots { db.is_settled(trial_id, picking, number) }
 }
 

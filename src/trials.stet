@@ -3,7 +3,6 @@ import calls { Edit, Seen }
 import server/backend { Tx, User }
 import ./access
 import ./model/plan { Plan, VarietyName }
-import ./model/record { Status }
 import ./model/trial { Picking, Stage, Trial, TrialDetails }
 import ./state { State }
 
@@ -54,7 +53,7 @@ pub fn counted(db: State, id: Str, saved: Trial) -> Counted {
     id,
     saved,
     pickings: saved.picking_numbers().map(picking => progress_of(db, id, saved, picking)),
-    newest_has_entry: saved.plots.any(it => db.status_of(id, saved.pickings, it) is not none),
+    newest_has_entry: db.has_entry(id, saved.pickings),
   }
 }
 
@@ -64,20 +63,24 @@ pub fn each_counted(db: State, listed: [(Text, Trial)]) -> List<Counted> {
 
 pub fn progress_of(db: State, id: Str, saved: Trial, picking: Int) -> Progress {
   plots = saved.plots.size
-  if saved.stage is :closed { return Progress { plots, settled: plots, waiting: 0 } }
-  statuses = saved.plots.map(number => {
-    if db.is_settled(id, picking, number) {
-      some(Status.approved)
-    } else {
-      db.status_of(id, picking, number)
-    }
-  })
 
+  // A trial closes only when all is settled. Not reading its records keeps the list of trials quick
+  // as closed ones pile up.
+  if saved.stage is :closed { return Progress { plots, settled: plots, waiting: 0 } }
+  needs = saved.plots.map(number => need_of(db, id, picking, number))
   Progress {
     plots,
-    settled: statuses.count(it => it == :approved),
-    waiting: statuses.count(it => it == :submitted),
+    settled: needs.count(it => it is :nothing),
+    waiting: needs.count(it => it is :decision),
   }
+}
+
+// What a plot still needs in one picking.
+type Need = entry | decision | nothing
+
+fn need_of(db: State, id: Str, picking: Int, number: Int) -> Need {
+  if db.is_settled(id, picking, number) { return :nothing }
+  if db.status_of(id, picking, number) == :submitted { :decision } else { :entry }
 }
 
 fn sum_of(pickings: [Progress]) -> Progress {
