@@ -7,7 +7,7 @@ import ../../src/model/record { Doubt }
 import ../../src/review
 import ../../src/sheet { SheetPlot }
 import ../../src/versions { Version }
-import ./plot_panel { LossField }
+import ./loss_field { LossField }
 import ./words
 
 // A list that may have the plot more than once sets `names_picking`.

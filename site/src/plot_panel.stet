@@ -8,8 +8,10 @@ import ../../src/trials { TrialSummary }
 import ../../src/weighing
 import ./address { Address }
 import ./decisions { Decisions, MarkLostButton }
+import ./flag_badge { FlagBadge }
 import ./frames { Field }
-import ./standing { FlagBadge, standing_of }
+import ./loss_field { LossField }
+import ./standing { standing_of }
 import ./words
 
 // `on.saved` gives the plot's number, since another plot may be open by the time that it's saved.
@@ -162,14 +164,4 @@ view EntryForm(trial_id: Text, plot: SheetPlot, on.saved: Int) {
       <button class="primary">"Save and go on"</button>
     </form>
   }
-}
-
-pub view LossField() {
-  <label>
-    "Lost to"
-    <select name="loss" required>
-      <option value="">"Choose a cause"</option>
-      for loss in Loss.all key loss { <option value={loss}>{words.loss(loss)}</option> }
-    </select>
-  </label>
 }

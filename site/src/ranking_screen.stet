@@ -5,6 +5,7 @@ import ../../src/model/ranking { Gain }
 import ../../src/results { Contender, Results }
 import ../../src/trials
 import ./coverage { Coverage }
+import ./gain_text { GainText }
 import ./trial_frame { TrialFrame }
 import ./words
 
@@ -124,10 +125,6 @@ view VarietyLink(trial_id: Text, contender: Contender, up_to: Int?) {
     <a href="/trials/{trial_id}/rows?variety={contender.id}">{contender.name}</a>
   }
   if contender.is_mine { <span class="badge primary mine">"Yours"</span> }
-}
-
-pub view GainText(gain: Gain) {
-  <strong class="gain" class.ahead={gain > 0} class.behind={gain < 0}>{words.gain(gain)}</strong>
 }
 
 // Every variety is drawn to one scale, with the standard in the center.

@@ -10,7 +10,7 @@ import ../../src/sheet { EarlierNote }
 import ../../src/trials
 import ./address { Address }
 import ./decisions { Decisions }
-import ./standing { FlagBadge }
+import ./flag_badge { FlagBadge }
 import ./trial_frame { TrialFrame }
 import ./words
 

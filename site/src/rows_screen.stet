@@ -6,7 +6,7 @@ import ../../src/results { ResultPlot }
 import ../../src/spreadsheet
 import ../../src/trials
 import ./coverage { Coverage }
-import ./ranking_screen { GainText }
+import ./gain_text { GainText }
 import ./scroll_hint { ScrollHint }
 import ./trial_frame { TrialFrame }
 import ./words

@@ -1,7 +1,5 @@
 // How far each plot of the field sheet has got.
-import icons { Icon }
 import ../../src/sheet { SheetPlot }
-import ./words
 
 pub table Standing | label: Str {
   unweighed        | "To weigh"
@@ -18,11 +16,5 @@ pub fn standing_of(plot: SheetPlot) -> Standing {
     :submitted => :submitted
     :sent_back(_) => :sent_back
     :approved => if entry.reading is :lost(_) { :lost } else { :approved }
-  }
-}
-
-pub view FlagBadge(plot: SheetPlot) {
-  if plot.flag is some(flag) {
-    <span class="badge danger flag"><Icon name={icons.triangle_alert}/>{words.flag(flag)}</span>
   }
 }

@@ -1,7 +1,7 @@
 // Shows how one plot got its score, or says why it has none.
 import ../../src/model/scoring { Comparison, Outcome }
 import ../../src/results { ResultPlot }
-import ./ranking_screen { GainText }
+import ./gain_text { GainText }
 import ./words
 
 pub view Working(plot: ResultPlot, row: List<ResultPlot>, standard: Str) {
