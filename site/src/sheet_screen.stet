@@ -24,13 +24,13 @@ view SheetScreen(
   edit plot: Int? = none,
 ) at "/trials/{id}/sheet" in TrialFrame {
   live summary = await Server.trials.one(id)
-  live shown = await Server.sheet.plots(id, picking: @picking)
+  live received = await Server.sheet.plots(id, picking: @picking)
 
   // It starts on the newest picking. Once that's in the address, not even a reload moves it on.
   task stay {
     run while @picking is none
 
-    @picking = @shown.picking.number
+    @picking = @received.picking.number
   }
 
   if @summary.stage is :planning {
@@ -41,52 +41,61 @@ view SheetScreen(
     return
   }
   <PickingSheet
-    key={@shown.picking.number}
+    key={@received.picking.number}
     summary={@summary}
-    shown={@shown}
-    picking={edit @picking}
-    plot={edit @plot}
+    received={@received}
+    asked_picking={edit @picking}
+    asked_plot={edit @plot}
   />
 }
 
-view PickingSheet(summary: TrialSummary, shown: Sheet, edit picking: Int?, edit plot: Int?) {
-  live all = shown.plots
-  live number = shown.picking.number
+// The two `asked` numbers are those in the address. `received` is the sheet of the picking that was
+// asked for last, or of the one before until that has come.
+view PickingSheet(
+  summary: TrialSummary,
+  received: Sheet,
+  edit asked_picking: Int?,
+  edit asked_plot: Int?,
+) {
+  live all = received.plots
+  live shown_picking = received.picking.number
 
   // These are vars, so that nobody else can swap the picking or the plot under the person's
   // fingers.
-  var chosen = shown.picking
-  var suggested = next_to_weigh(@all, 0) else 101
-  live open_number = @plot else @suggested
-  live is_removed = @all.is_empty() or @chosen != shown.picking
+  var removals_seen = received.picking.removals
+  var suggested_plot = next_to_weigh(@all, 0) else 101
+  live shown_plot = @asked_plot else @suggested_plot
+
+  // A picking that's removed and opened again has the same number, but another count of removals.
+  live is_removed = @all.is_empty() or @removals_seen != received.picking.removals
 
   // They may have gone to another plot or picking by the time that it's saved.
-  fn move_on(saved: Int) {
-    if @picking == @number and @open_number == saved {
-      @plot = next_to_weigh(@all, saved) else saved
+  fn move_on(saved_plot: Int) {
+    if @asked_picking == @shown_picking and @shown_plot == saved_plot {
+      @asked_plot = next_to_weigh(@all, saved_plot) else saved_plot
     }
   }
 
   // The other picking will suggest its own plot. Until that has come, this one stays open.
-  fn choose(wanted: Int) {
-    @suggested = @open_number
-    @picking = wanted
-    @plot = none
-    if wanted == @number { @chosen = shown.picking }
+  fn go_to_picking(number: Int) {
+    @suggested_plot = @shown_plot
+    @asked_picking = number
+    @asked_plot = none
+    if number == @shown_picking { @removals_seen = received.picking.removals }
   }
 
   <PickingBar
     summary={summary}
-    number={@number}
+    shown_picking={@shown_picking}
     is_removed={@is_removed}
-    on.choose={choose(value)}
+    on.choose={go_to_picking(value)}
   />
   if @is_removed {
     <p class="alert danger" role="alert">
-      if shown.picking.removals > 0 {
-        "Picking {@number} has been removed, so nothing that you typed for it was saved."
+      if received.picking.removals > 0 {
+        "Picking {@shown_picking} has been removed, so nothing that you typed for it was saved."
       } else {
-        "This trial has no picking {@number}."
+        "This trial has no picking {@shown_picking}."
       }
     </p>
     return
@@ -94,24 +103,28 @@ view PickingSheet(summary: TrialSummary, shown: Sheet, edit picking: Int?, edit 
   <Reminders
     all={@all}
     may_weigh={summary.may_weigh and summary.stage is :harvest}
-    on.open={@plot = value}
+    on.open={@asked_plot = value}
   />
   <div class="sheet">
-    if @all.first_where(it => it.number == @open_number) is some(open_plot) {
+    if @all.first_where(it => it.number == @shown_plot) is some(open_plot) {
       <PlotPanel
         key={open_plot.number}
         summary={summary}
         plot={open_plot}
         on.saved={move_on(value)}
       >
-        <NewerPicking summary={summary} number={@number} on.choose={choose(value)}/>
+        <NewerPicking
+          summary={summary}
+          shown_picking={@shown_picking}
+          on.choose={go_to_picking(value)}
+        />
       </PlotPanel>
     } else {
-      <p class="empty">"This trial has no plot {@open_number}."</p>
+      <p class="empty">"This trial has no plot {@shown_plot}."</p>
     }
     <div class="stack">
       <Legend all={@all}/>
-      <SheetRows all={@all} open_number={@open_number} on.open={@plot = value}/>
+      <SheetRows all={@all} shown_plot={@shown_plot} on.open={@asked_plot = value}/>
     </div>
   </div>
 }
@@ -144,7 +157,7 @@ view Legend(all: List<SheetPlot>) {
   </ul>
 }
 
-view SheetRows(all: List<SheetPlot>, open_number: Int, on.open: Int) {
+view SheetRows(all: List<SheetPlot>, shown_plot: Int, on.open: Int) {
   live row_count = place_of(all.last()?.number else 0).0 + 1
 
   for row in 0..@row_count {
@@ -154,7 +167,7 @@ view SheetRows(all: List<SheetPlot>, open_number: Int, on.open: Int) {
         for plot in all if place_of(plot.number).0 == row {
           <SheetTile
             plot={plot}
-            aria-pressed={plot.number == open_number}
+            aria-pressed={plot.number == shown_plot}
             on.click={on.open(plot.number)}
           />
         }
