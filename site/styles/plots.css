@@ -72,9 +72,6 @@
 }
 
 /* The layout */
-.toolbox { display: flex; flex-wrap: wrap; gap: 0.4rem }
-.toolbox > button { max-width: 100%; height: auto; white-space: normal; overflow-wrap: anywhere }
-.toolbox > [aria-pressed=true] { outline: 2px solid var(--primary); outline-offset: -1px }
 .planted { background: var(--wash); box-shadow: inset 0 -4px var(--ink) }
 .planted .plot-number { color: inherit }
 .planted:not([aria-disabled=true]):hover { outline: 2px solid var(--ink) }

@@ -47,7 +47,6 @@
 .progress span { background: var(--edge) }
 .section { gap: 1.5rem; grid-template-columns: minmax(0, 1fr) }
 .section td dialog { text-align: start }
-.warnings { display: grid; gap: 0.5rem; overflow-wrap: anywhere }
 .variety-buttons { display: inline-flex; gap: 0.25rem }
 .refusal { max-width: 40rem; margin: 2rem auto }
 .refusal h1 { font-size: 1.3rem }
