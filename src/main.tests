@@ -1,5 +1,6 @@
 // Scenes run the real main on a simulated network, disk and clock.
 import server/scenarios
+import ./helpers { joined }  // so that stet eval has it
 
 // Starts the server and runs a scene. Its settings add the first breeder.
 pub fn play(scene: fn()) { play_with([], scene) }
