@@ -177,6 +177,14 @@ pub fn Plan.change_variety(edit self, id: Int, details: VarietyDetails) {
       and identical(@varieties[i].details, if was.id == id { details } else { was.details })
   }
 
+  // The name is either the one that it had, or free.
+  claim if succeeds
+      and not (old @varieties).any(it => it.id == id and it.details.name == details.name) {
+    names.key(details.name) != names.key(@standard) and every other in @varieties {
+      other.id == id or names.key(other.details.name) != names.key(details.name)
+    }
+  }
+
   keeps_name = @varieties.any(it => it.id == id and it.details.name == details.name)
   @varieties = @varieties.map(it => if it.id == id { Variety { id, details } } else { it })
   if not keeps_name { @check_name_is_free(:variety(id), details.name) }
